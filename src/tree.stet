@@ -1,0 +1,39 @@
+// The tree that documents and their pieces are both made of.
+
+// How a node in a piece relates to the pieces before it.
+// - original: it appears here for the first time.
+// - reopened: it began in an earlier piece. Its value and number are repeats, its text is new, and
+//   its children have marks of their own.
+// - repeated: it's a copy that's only here as context, and so is everything inside it.
+pub type Mark = original | reopened | repeated
+
+// `value` is the caller's own, such as a tag with its attributes, and is copied into every piece
+// that has a part of the node. A node's text comes before its children.
+pub data Node<T: Owned> {
+  value: T,
+  text: Text = "",
+  children: List<Node<T>> = [],
+  // A list item carries its own number, so it has the same one in whichever piece it lands.
+  number: Int? = none,
+  mark: Mark = :original,
+  is_oversized: Bool = false,
+}
+
+pub fn Node.leaf(take value: T, take text: Text = "") -> Node<T> { Node { value, text } }
+
+pub fn Node.branch(take value: T, take children: List<Node<T>>) -> Node<T> {
+  Node { value, children }
+}
+
+// Makes a list, and numbers its items upward from `start`.
+pub fn Node.numbered(take value: T, take items: List<Node<T>>, start: Int = 1) -> Node<T> {
+  require start <= Int.max_value() - max(items.size - 1, 0)
+
+  for index, edit item in items { item.number = start + index }
+  Node { value, children: items }
+}
+
+// Returns the number that this list, or this part of one, starts at, as for HTML's `<ol start>`.
+pub fn Node.first_number(self) -> Int? {
+  @children.first_where(child => child.number is not none)?.number
+}
