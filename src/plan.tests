@@ -1,0 +1,23 @@
+// Each digit is a boundary between nodes at that depth, and a dot is a position that has none.
+fn depths(picture: Str) -> Boundaries {
+  picture.bytes.map(c => c.to_digit(10)
+    .map(depth => Boundary { between: :nodes, depth: u32(depth) }))
+}
+
+fn ends(picture: Str, limit: Int) -> List<Int> {
+  spans(depths(picture), (start, end) => end - start <= limit).map(span => span.end)
+}
+
+test "a higher boundary beats a fuller piece" { expect ends("0221222220", 5) == [3, 8, 9] }
+
+test "of equal boundaries, the last that fits is chosen" { expect ends("0212121210", 5) == [4, 9] }
+
+test "what fits exactly isn't cut" { expect ends("01110", 4) == [4] }
+
+test "a stretch with no boundary in reach is oversized, and is alone" {
+  expect spans(depths("01...110"), (start, end) => end - start <= 3) == [
+    Span { start: 0, end: 1 },
+    Span { start: 1, end: 5, is_oversized: true },
+    Span { start: 5, end: 7 },
+  ]
+}
