@@ -1,0 +1,25 @@
+// Builds the standalone tree for a span of a document's positions.
+
+import ./outline { Extent }
+import ./plan { Span }
+import ./tree { Node }
+
+// Returns the part of `node` that's in `span`, which has to overlap it.
+pub fn excerpt<T: Owned + Copy>(node: Node<T>, extent: Extent, span: Span) -> Node<T> {
+  if extent.is_whole { return Node { ..node, is_oversized: span.is_oversized } }
+
+  var part = Node {
+    value: node.value,
+    text: if extent.start < span.start { "" } else { node.text },
+    number: node.number,
+    mark: if extent.start < span.start { :reopened } else { :original },
+  }
+
+  first = extent.children.partition_point(child => child.end <= span.start)
+  after_last = extent.children.partition_point(child => child.start < span.end)
+  for index in first..after_last {
+    part.children.push(excerpt(node.children[index], extent.children[index], span))
+  }
+
+  part
+}

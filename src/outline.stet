@@ -1,0 +1,54 @@
+// Lays a document out as a row of positions, and finds the boundaries between them. A node that
+// can't be cut takes one position.
+
+import ./boundary { Boundary }
+import ./plan { Boundaries }
+import ./rule { Rule }
+import ./tree { Node }
+
+// The positions that a node takes. Extents form a tree of the same shape as the document, except
+// that it stops at each node that can't be cut.
+pub data Extent { start: Size, end: Size, is_whole: Bool, children: List<Extent> }
+
+pub data Outline { root: Extent, boundaries: Boundaries }
+
+pub fn Outline.new<T: Owned>(document: Node<T>, rule_for: fn(Node<T>) -> Rule) -> Outline {
+  var layout = Layout {}
+  root = layout.add_node(document, rule_for(document), 0, rule_for)
+  Outline { root, boundaries: layout.boundaries }
+}
+
+// An outline that's being made. Its last boundary is the one before the next position.
+type Layout { boundaries: List<Boundary?> = [none] } where boundaries.size >= 1
+
+fn Layout.position(self) -> Size { @boundaries.size - 1 }
+
+fn Layout.add_node<T: Owned>(
+  edit self,
+  node: Node<T>,
+  rule: Rule,
+  depth: u32,
+  rule_for: fn(Node<T>) -> Rule,
+) -> Extent {
+  start = @position()
+  @add_boundary(Boundary { between: :nodes, depth })
+
+  is_whole = rule.stays_whole or node.children.is_empty()
+  var children = List<Extent>()
+  if is_whole or not node.text.is_empty() { @boundaries.push(none) }
+  if not is_whole {
+    for child in node.children {
+      children.push(@add_node(child, rule_for(child), depth + 1, rule_for))
+    }
+  }
+
+  @add_boundary(Boundary { between: :nodes, depth })
+  Extent { start, end: @position(), is_whole, children }
+}
+
+// Where several nodes end or start together, the highest of their boundaries counts.
+fn Layout.add_boundary(edit self, boundary: Boundary) {
+  at = @position()
+  if @boundaries[at] is some(known) and known.is_above(boundary) { return }
+  @boundaries[at] = boundary
+}

@@ -1,0 +1,65 @@
+// A short way to write trees in tests: `ul(li'one' li'two')`. A list item's number follows a #.
+// Before a name, + is a reopened node, * a repeated one and ! an oversized one.
+
+import docchunks { Node, Rule }
+
+const name_bytes = ascii_set_where(c => c.is_letter() or c.is_digit())
+
+pub fn parse(source: Str) -> Node<Text> {
+  var at: Size = 0
+  root = parse_node(source, edit at)
+  expect at == source.size
+  root
+}
+
+fn parse_node(source: Str, edit at: Size) -> Node<Text> {
+  name_end = source.skip(at, name_bytes)
+  var node = Node<Text>.leaf(source[at..name_end])
+  at = name_end
+  if source.get(at) == '\'' {
+    node.text = source[at + 1..].cut('\'').0
+    at += node.text.size + 2
+  }
+
+  if source.get(at) == '(' {
+    while source[at] != ')' {
+      at += 1
+      node.children.push(parse_node(source, edit at))
+    }
+
+    at += 1
+  }
+
+  if node.value == "ol" { Node.numbered(node.value, node.children) } else { node }
+}
+
+pub fn show(node: Node<Text>) -> Text {
+  var shown: Text = match node.mark {
+    :original => ""
+    :reopened => "+"
+    :repeated => "*"
+  }
+
+  if node.is_oversized { shown.add("!") }
+  shown.add(node.value)
+  if node.number is some(number) { shown.add("#{number}") }
+  if not node.text.is_empty() { shown.add("'{node.text}'") }
+  if not node.children.is_empty() { shown.add("({node.children.map(show).join(" ")})") }
+  shown
+}
+
+pub fn text_size<T: Owned>(node: Node<T>) -> Int {
+  node.text.size + node.children.sum(child => text_size(child))
+}
+
+pub fn rule_for(node: Node<Text>) -> Rule {
+  match node.value {
+    "pre" | "tr" => Rule { stays_whole: true }
+    else => Rule {}
+  }
+}
+
+// Splits a document so that each piece has at most `limit` bytes of text.
+pub fn cut(source: Str, limit: Int) -> List<Text> {
+  docchunks.split(parse(source), limit, text_size, rule_for).map(piece => show(piece.tree))
+}
