@@ -14,6 +14,16 @@ pub type Node<T: Owned> = tree.Node<T>
 pub type Mark = tree.Mark
 pub type Rule = rule.Rule
 pub type Piece<T: Owned> = piece.Piece<T>
+pub type RejoinError = piece.RejoinError
+
+// A document's own marks couldn't be told from the new ones, so rejoining would drop its content.
+pub data AlreadyMarked {}
+
+AlreadyMarked is Shown {
+  fn text(self) -> Text {
+    "the document has marks from an earlier split: use without_marks"
+  }
+}
 
 // Cuts `document` into one or more pieces, at the highest boundaries that fit.
 //
@@ -24,7 +34,9 @@ pub fn split<T: Owned + Copy, E>(
   limit: Int,
   measure: fn(Node<T>) -> Int fails E,
   rule_for: fn(Node<T>) -> Rule,
-) -> List<Piece<T>> fails E {
+) -> List<Piece<T>> fails AlreadyMarked | E {
+  if document.has_marks() { fail AlreadyMarked {} }
+
   Outline { root, boundaries } = Outline.new(document, rule_for)
   spans = plan.spans(boundaries, (start, end) => {
     measure(excerpt(document, root, Span { start, end })) <= limit
@@ -44,4 +56,9 @@ pub fn split<T: Owned + Copy, E>(
   }
 
   pieces
+}
+
+// Drops the repeats from all of a document's pieces, given in order, and returns the document.
+pub fn rejoin<T: Owned + Copy>(pieces: [Piece<T>]) -> Node<T> fails RejoinError {
+  piece.rejoin(pieces)
 }

@@ -37,3 +37,23 @@ pub fn Node.numbered(take value: T, take items: List<Node<T>>, start: Int = 1) -
 pub fn Node.first_number(self) -> Int? {
   @children.first_where(child => child.number is not none)?.number
 }
+
+// Says whether this node or any inside it is reopened, repeated or oversized.
+pub fn Node.has_marks(self) -> Bool {
+  @mark != :original or @is_oversized or @children.any(child => child.has_marks())
+}
+
+// Turns a piece's tree into a document of its own, in which the repeats are ordinary content.
+pub fn Node.without_marks(take self) -> Node<T> { marked(self, :original) }
+
+// Gives every node in a tree the same mark, and no flag.
+pub fn marked<T: Owned>(take node: Node<T>, mark: Mark) -> Node<T> {
+  set_marks(edit node, mark)
+  node
+}
+
+fn set_marks<T: Owned>(edit node: Node<T>, mark: Mark) {
+  node.mark = mark
+  node.is_oversized = false
+  for edit child in node.children { set_marks(edit child, mark) }
+}
