@@ -6,9 +6,14 @@ pub type Between = nodes | paragraphs | lines | sentences | words | characters
 // A boundary that starts no section ranks below those that do.
 pub const no_section: u16 = 256
 
-// Between nodes, a boundary also has their depth in the tree, and the level of the section that it
-// starts.
-pub data Boundary { between: Between, depth: u32 = 0, level: u16 = no_section }
+pub data Boundary {
+  between: Between,
+  // Between nodes, these are their depth in the tree and the level of the section that starts here.
+  depth: u32 = 0,
+  level: u16 = no_section,
+  // Both sides belong to the text of one node.
+  is_inside_text: Bool = false,
+}
 
 pub fn Boundary.is_above(self, other: Boundary) -> Bool {
   (Int(@between), @depth, @level) < (Int(other.between), other.depth, other.level)

@@ -8,11 +8,15 @@ import ./tree { Node }
 pub fn excerpt<T: Owned + Copy>(node: Node<T>, extent: Extent, span: Span) -> Node<T> {
   if extent.is_whole { return Node { ..node, is_oversized: span.is_oversized } }
 
+  // The span may begin before the node's text, or end after it.
+  text_start = (span.start - extent.start).clamp(0, node.text.size)
+  text_end = min(span.end - extent.start, node.text.size)
   var part = Node {
     value: node.value,
-    text: if extent.start < span.start { "" } else { node.text },
+    text: node.text[text_start..text_end],
     number: node.number,
     mark: if extent.start < span.start { :reopened } else { :original },
+    is_oversized: span.is_oversized and text_start < text_end,
   }
 
   first = extent.children.partition_point(child => child.end <= span.start)

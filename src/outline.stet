@@ -1,8 +1,9 @@
 // Lays a document out as a row of positions, and finds the boundaries between them. A node that
-// can't be cut takes one position.
+// can't be cut takes one position, and any other text takes one for each byte.
 
 import ./boundary { Boundary }
 import ./plan { Boundaries }
+import ./prose
 import ./rule { Rule }
 import ./tree { Node }
 
@@ -33,10 +34,12 @@ fn Layout.add_node<T: Owned>(
   start = @position()
   @add_boundary(Boundary { between: :nodes, depth })
 
-  is_whole = rule.stays_whole or node.children.is_empty()
+  is_whole = rule.stays_whole or (node.text.is_empty() and node.children.is_empty())
   var children = List<Extent>()
-  if is_whole or not node.text.is_empty() { @boundaries.push(none) }
-  if not is_whole {
+  if is_whole {
+    @boundaries.push(none)
+  } else {
+    @add_text(node.text)
     for child in node.children {
       children.push(@add_node(child, rule_for(child), depth + 1, rule_for))
     }
@@ -44,6 +47,15 @@ fn Layout.add_node<T: Owned>(
 
   @add_boundary(Boundary { between: :nodes, depth })
   Extent { start, end: @position(), is_whole, children }
+}
+
+fn Layout.add_text(edit self, text: Str) {
+  if text.is_empty() { return }
+  for found in prose.breaks(text)[1..] {
+    @boundaries.push(found.map(between => Boundary { between, is_inside_text: true }))
+  }
+
+  @boundaries.push(none)
 }
 
 // Where several nodes end or start together, the highest of their boundaries counts.

@@ -29,7 +29,24 @@ fn next_span<E>(boundaries: Boundaries, start: Size, fits: fn(Size, Size) -> Boo
   fitting = ends.partition_point(end => fits(start, end))
   if fitting > 0 { return Span { start, end: ends[fitting - 1] } }
 
-  Span { start, end: ends[0], is_oversized: true }
+  Span { start, end: oversized_end(boundaries, ends[0], fits), is_oversized: true }
+}
+
+// Extends an oversized character over those after it in the same text that don't fit either.
+// Otherwise a context that leaves no room would be sent again with every character.
+fn oversized_end<E>(
+  boundaries: Boundaries,
+  first_end: Size,
+  fits: fn(Size, Size) -> Bool fails E,
+) -> Size fails E {
+  var end = first_end
+  while end < boundaries.size - 1 and boundaries[end]?.is_inside_text == true {
+    next = next_boundary(boundaries, end)
+    if fits(end, next) { break }
+    end = next
+  }
+
+  end
 }
 
 // Returns a boundary that's too far from `start` to fit, or else the document's end. Doubling the

@@ -1,0 +1,57 @@
+import docchunks { Node }
+import ./notation { cut, rule_for, text_size }
+
+fn parts(text: Str, limit: Int) -> List<Text> {
+  docchunks.split(Node<Text>.leaf("p", text), limit, text_size, rule_for)
+    .map(piece => piece.tree.text)
+}
+
+test "a text is cut only when it can't fit in a piece" {
+  expect cut("doc(p'aa' p'bb cc' p'dd ee ff')", 6)
+    == ["doc(p'aa')", "+doc(p'bb cc')", "+doc(p'dd ee ')", "+doc(+p'ff')"]
+}
+
+test "a node's text comes before its children, and isn't repeated" {
+  expect cut("li'aa bb'(p'c' p'dd')", 3) == ["li'aa '", "+li'bb'(p'c')", "+li(p'dd')"]
+}
+
+test "paragraphs rank above lines, sentences, words and characters, in that order" {
+  expect parts("a\r\n\r\nb\nc d", 9) == ["a\r\n\r\n", "b\nc d"]
+  expect parts("a\nB. C d", 7) == ["a\n", "B. C d"]
+  expect parts("A. B c d", 7) == ["A. ", "B c d"]
+  expect parts("a bcdefg", 4) == ["a ", "bcde", "fg"]
+}
+
+test "a sentence ends after its closing quote, and not before a small letter" {
+  expect parts("\"A.\" B c d", 9) == ["\"A.\" ", "B c d"]
+  expect parts("e.g. b c d", 9) == ["e.g. b c ", "d"]
+  expect parts("x a.B?C", 6) == ["x ", "a.B?C"]
+}
+
+test "Japanese is cut after a full stop" {
+  expect parts("「雨！？」風が吹く。", 21) == ["「雨！？」", "風が吹く。"]
+}
+
+test "indentation stays with its line, and leading space with the first word" {
+  expect parts("if a\n  b c", 8) == ["if a\n", "  b c"]
+  expect parts("\n\na b c", 6) == ["\n\na b ", "c"]
+}
+
+test "a no-break space holds its words together" {
+  expect parts("a 10\u{a0}km", 7) == ["a ", "10\u{a0}km"]
+}
+
+test "a character is never cut, even if it's oversized" {
+  expect parts("e\u{301}e\u{301}", 5) == ["e\u{301}", "e\u{301}"]
+  expect cut("p'a🇫🇷b'", 4) == ["p'a'", "+!p'🇫🇷'", "+p'b'"]
+}
+
+test "a text isn't cut between characters that are each oversized" {
+  expect cut("doc(p'a雨風b' p'雨' p'風')", 2) == [
+    "doc(p'a')",
+    "+doc(+!p'雨風')",
+    "+doc(+p'b')",
+    "+doc(!p'雨')",
+    "+doc(!p'風')",
+  ]
+}
