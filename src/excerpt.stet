@@ -2,7 +2,7 @@
 
 import ./outline { Extent }
 import ./plan { Span }
-import ./tree { Node }
+import ./tree { Node, marked }
 
 // Returns the part of `node` that's in `span`, which has to overlap it.
 pub fn excerpt<T: Owned + Copy>(node: Node<T>, extent: Extent, span: Span) -> Node<T> {
@@ -21,9 +21,29 @@ pub fn excerpt<T: Owned + Copy>(node: Node<T>, extent: Extent, span: Span) -> No
 
   first = extent.children.partition_point(child => child.end <= span.start)
   after_last = extent.children.partition_point(child => child.start < span.end)
+  if first < after_last {
+    part.children = context_of(first, node.children, extent.children)
+  }
+
   for index in first..after_last {
     part.children.push(excerpt(node.children[index], extent.children[index], span))
   }
 
   part
+}
+
+// Returns marked copies of the siblings that are repeated above the one at `index`, in order.
+fn context_of<T: Owned + Copy>(
+  index: Size,
+  siblings: [Node<T>],
+  extents: [Extent],
+) -> List<Node<T>> {
+  var context = List<Node<T>>(), at = index
+  while extents[at].context is some(earlier) {
+    context.push(marked(siblings[earlier], :repeated))
+    at = earlier
+  }
+
+  context.reverse()
+  context
 }

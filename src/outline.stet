@@ -9,7 +9,14 @@ import ./tree { Node }
 
 // The positions that a node takes. Extents form a tree of the same shape as the document, except
 // that it stops at each node that can't be cut.
-pub data Extent { start: Size, end: Size, is_whole: Bool, children: List<Extent> }
+pub data Extent {
+  start: Size,
+  end: Size,
+  is_whole: Bool,
+  children: List<Extent>,
+  // The index of the nearest sibling that's repeated above this node. Its own extent has the next.
+  context: Size? = none,
+}
 
 pub data Outline { root: Extent, boundaries: Boundaries }
 
@@ -34,19 +41,46 @@ fn Layout.add_node<T: Owned>(
   start = @position()
   @add_boundary(Boundary { between: :nodes, depth })
 
-  is_whole = rule.stays_whole or (node.text.is_empty() and node.children.is_empty())
+  is_whole = rule.stays_whole or rule.repeats or (node.text.is_empty() and node.children.is_empty())
   var children = List<Extent>()
   if is_whole {
     @boundaries.push(none)
   } else {
     @add_text(node.text)
-    for child in node.children {
-      children.push(@add_node(child, rule_for(child), depth + 1, rule_for))
-    }
+    children = @add_siblings(node.children, depth + 1, rule_for)
   }
 
   @add_boundary(Boundary { between: :nodes, depth })
   Extent { start, end: @position(), is_whole, children }
+}
+
+// A section that hasn't ended, with the context that applies again when it does.
+data Section { level: u8, outer_context: Size? }
+
+fn Layout.add_siblings<T: Owned>(
+  edit self,
+  nodes: [Node<T>],
+  depth: u32,
+  rule_for: fn(Node<T>) -> Rule,
+) -> List<Extent> {
+  var extents = List<Extent>(), sections = List<Section>(), context: Size? = none
+  for index, node in nodes {
+    rule = rule_for(node)
+    if rule.section_level is some(level) {
+      while sections.last() is some(section) and section.level >= level {
+        context = section.outer_context
+        _ = sections.pop()
+      }
+
+      sections.push(Section { level, outer_context: context })
+      @add_boundary(Boundary { between: :nodes, depth, level })
+    }
+
+    extents.push(Extent { ..@add_node(node, rule, depth, rule_for), context })
+    if rule.repeats { context = index }
+  }
+
+  extents
 }
 
 fn Layout.add_text(edit self, text: Str) {

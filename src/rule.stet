@@ -4,4 +4,16 @@
 pub data Rule {
   // The node is never cut, and the rules of the nodes inside it aren't asked for.
   stays_whole: Bool = false,
+  // The node is copied into each piece that has any of its later siblings, up to the end of the
+  // section that it starts or is in. It's never cut either.
+  repeats: Bool = false,
+  // The node starts a section, which ends at the next sibling with the same level or a smaller one.
+  // Among siblings, the highest boundary is the one before the smallest level.
+  section_level: u8? = none,
 }
+
+// The rule for a heading, where an `<h2>` has level 2.
+pub fn Rule.heading(level: u8) -> Rule { Rule { ..Rule.header(), section_level: level } }
+
+// The rule for a table's header or caption, or for the title of a node that holds its section.
+pub fn Rule.header() -> Rule { Rule { stays_whole: true, repeats: true } }

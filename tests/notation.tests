@@ -55,6 +55,11 @@ pub fn text_size<T: Owned>(node: Node<T>) -> Int {
 pub fn rule_for(node: Node<Text>) -> Rule {
   match node.value {
     "pre" | "tr" => Rule { stays_whole: true }
+    "h1" => Rule.heading(1)
+    "h2" => Rule.heading(2)
+    "h3" => Rule.heading(3)
+    "once" => Rule { ..Rule.heading(2), repeats: false }
+    "caption" | "thead" => Rule.header()
     else => Rule {}
   }
 }

@@ -1,0 +1,29 @@
+import ./notation { cut }
+
+test "a table's caption and header are repeated and counted, until the table ends" {
+  expect cut("doc(table(caption'C' thead(th'H') tr'aa' tr'bb') p'cccc')", 4) == [
+    "doc(table(caption'C' thead(th'H') tr'aa'))",
+    "+doc(+table(*caption'C' *thead(*th'H') tr'bb'))",
+    "+doc(p'cccc')",
+  ]
+}
+
+test "among siblings, the start of the largest section is the highest boundary" {
+  expect cut("doc(p'aa' h1'A' p'b' h2'B' p'c' p'd')", 6)
+    == ["doc(p'aa')", "+doc(h1'A' p'b' h2'B' p'c' p'd')"]
+}
+
+test "a heading that doesn't repeat still ends the section before it, with its headers" {
+  expect cut("doc(h2'A' thead'H' tr'a' once'B' tr'bb' tr'cc')", 3)
+    == ["doc(h2'A' thead'H' tr'a')", "+doc(once'B' tr'bb')", "+doc(tr'cc')"]
+}
+
+test "a row that fits only without its header is oversized" {
+  expect cut("table(thead'HH' tr'a' tr'bbb')", 4)
+    == ["table(thead'HH' tr'a')", "+table(*thead'HH' !tr'bbb')"]
+}
+
+test "a heading that leaves no room isn't sent once for each character" {
+  expect cut("doc(h1'Too long' p'aa bb')", 4)
+    == ["doc(!h1'Too long')", "+doc(*h1'Too long' !p'aa bb')"]
+}
