@@ -3,10 +3,11 @@
 
 pub module
 
+import ./src/bond { Bond }
 import ./src/excerpt { excerpt }
 import ./src/outline { Outline }
 import ./src/piece
-import ./src/plan { Span }
+import ./src/plan { Boundaries, Span }
 import ./src/rule
 import ./src/tree
 
@@ -37,8 +38,8 @@ pub fn split<T: Owned + Copy, E>(
 ) -> List<Piece<T>> fails AlreadyMarked | E {
   if document.has_marks() { fail AlreadyMarked {} }
 
-  Outline { root, boundaries } = Outline.new(document, rule_for)
-  spans = plan.spans(boundaries, (start, end) => {
+  Outline { root, boundaries, bonds } = Outline.new(document, rule_for)
+  spans = bound_spans(boundaries, bonds, (start, end) => {
     measure(excerpt(document, root, Span { start, end })) <= limit
   })
 
@@ -56,6 +57,15 @@ pub fn split<T: Owned + Copy, E>(
   }
 
   pieces
+}
+
+fn bound_spans<E>(
+  take boundaries: Boundaries,
+  bonds: [Bond],
+  fits: fn(Size, Size) -> Bool fails E,
+) -> List<Span> fails E {
+  bond.bind_all(edit boundaries, bonds, fits)
+  plan.spans(boundaries, fits)
 }
 
 // Drops the repeats from all of a document's pieces, given in order, and returns the document.

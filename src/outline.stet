@@ -1,6 +1,7 @@
 // Lays a document out as a row of positions, and finds the boundaries between them. A node that
 // can't be cut takes one position, and any other text takes one for each byte.
 
+import ./bond { Bond }
 import ./boundary { Boundary }
 import ./plan { Boundaries }
 import ./prose
@@ -18,16 +19,22 @@ pub data Extent {
   context: Size? = none,
 }
 
-pub data Outline { root: Extent, boundaries: Boundaries }
+pub data Outline { root: Extent, boundaries: Boundaries, bonds: List<Bond> }
 
 pub fn Outline.new<T: Owned>(document: Node<T>, rule_for: fn(Node<T>) -> Rule) -> Outline {
   var layout = Layout {}
   root = layout.add_node(document, rule_for(document), 0, rule_for)
-  Outline { root, boundaries: layout.boundaries }
+  Outline { root, boundaries: layout.boundaries, bonds: layout.bonds }
 }
 
-// An outline that's being made. Its last boundary is the one before the next position.
-type Layout { boundaries: List<Boundary?> = [none] } where boundaries.size >= 1
+// An outline that's being made.
+type Layout {
+  // The last of these is the one before the next position.
+  boundaries: List<Boundary?> = [none],
+  bonds: List<Bond> = [],
+  // The starts of the nodes that stay with the next, and have had only white space after them.
+  waiting: List<Size> = [],
+} where boundaries.size >= 1
 
 fn Layout.position(self) -> Size { @boundaries.size - 1 }
 
@@ -44,6 +51,7 @@ fn Layout.add_node<T: Owned>(
   is_whole = rule.stays_whole or rule.repeats or (node.text.is_empty() and node.children.is_empty())
   var children = List<Extent>()
   if is_whole {
+    if not is_white_space(node) { @add_bonds(start) }
     @boundaries.push(none)
   } else {
     @add_text(node.text)
@@ -51,6 +59,7 @@ fn Layout.add_node<T: Owned>(
   }
 
   @add_boundary(Boundary { between: :nodes, depth })
+  if rule.stays_with_next { @waiting.push(start) }
   Extent { start, end: @position(), is_whole, children }
 }
 
@@ -85,6 +94,7 @@ fn Layout.add_siblings<T: Owned>(
 
 fn Layout.add_text(edit self, text: Str) {
   if text.is_empty() { return }
+  if prose.content_start(text) is some(offset) { @add_bonds(@position() + offset) }
   for found in prose.breaks(text)[1..] {
     @boundaries.push(found.map(between => Boundary { between, is_inside_text: true }))
   }
@@ -92,9 +102,18 @@ fn Layout.add_text(edit self, text: Str) {
   @boundaries.push(none)
 }
 
+fn Layout.add_bonds(edit self, follower: Size) {
+  while @waiting.pop() is some(start) { @bonds.push(Bond { start, follower }) }
+}
+
 // Where several nodes end or start together, the highest of their boundaries counts.
 fn Layout.add_boundary(edit self, boundary: Boundary) {
   at = @position()
   if @boundaries[at] is some(known) and known.is_above(boundary) { return }
   @boundaries[at] = boundary
+}
+
+// A node with nothing in it, such as a picture, is content.
+fn is_white_space<T: Owned>(node: Node<T>) -> Bool {
+  node.children.is_empty() and not node.text.is_empty() and prose.content_start(node.text) is none
 }

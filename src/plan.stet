@@ -76,7 +76,7 @@ fn rising_boundaries(boundaries: Boundaries, start: Size, end: Size) -> List<Siz
   rising
 }
 
-fn next_boundary(boundaries: Boundaries, after: Size) -> Size {
+pub fn next_boundary(boundaries: Boundaries, after: Size) -> Size {
   var at = after + 1
   while boundaries[at] is none { at += 1 }
   at

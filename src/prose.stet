@@ -38,8 +38,19 @@ pub fn breaks(text: Str) -> List<Between?> {
   found
 }
 
+// Returns the offset of the first character that isn't white space.
+pub fn content_start(text: Str) -> Size? {
+  var at: Size = 0
+  for grapheme in unicode.graphemes(text) {
+    if not is_blank(grapheme) { return at }
+    at += grapheme.size
+  }
+
+  none
+}
+
 // A no-break space isn't blank, since it's there to join two words.
-pub fn is_blank(text: Str) -> Bool {
+fn is_blank(text: Str) -> Bool {
   text.chars.all(c => c.is_space() and c is not '\u{a0}' | '\u{2007}' | '\u{202f}')
 }
 

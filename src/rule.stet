@@ -4,6 +4,8 @@
 pub data Rule {
   // The node is never cut, and the rules of the nodes inside it aren't asked for.
   stays_whole: Bool = false,
+  // The node is in one piece with the first word or whole node after it, if both would fit.
+  stays_with_next: Bool = false,
   // The node is copied into each piece that has any of its later siblings, up to the end of the
   // section that it starts or is in. It's never cut either.
   repeats: Bool = false,
@@ -16,4 +18,6 @@ pub data Rule {
 pub fn Rule.heading(level: u8) -> Rule { Rule { ..Rule.header(), section_level: level } }
 
 // The rule for a table's header or caption, or for the title of a node that holds its section.
-pub fn Rule.header() -> Rule { Rule { stays_whole: true, repeats: true } }
+pub fn Rule.header() -> Rule {
+  Rule { stays_whole: true, stays_with_next: true, repeats: true }
+}

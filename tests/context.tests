@@ -8,6 +8,22 @@ test "a table's caption and header are repeated and counted, until the table end
   ]
 }
 
+test "a heading is repeated until one of its level or a smaller one" {
+  expect cut("doc(h1'A' h3'B' tr'aa' tr'bb' h2'C' tr'cc' h2'D' tr'dd' h1'E' tr'ee' tr'ff')", 4) == [
+    "doc(h1'A' h3'B' tr'aa')",
+    "+doc(*h1'A' *h3'B' tr'bb')",
+    "+doc(*h1'A' h2'C' tr'cc')",
+    "+doc(*h1'A' h2'D' tr'dd')",
+    "+doc(h1'E' tr'ee')",
+    "+doc(*h1'E' tr'ff')",
+  ]
+}
+
+test "each ancestor brings its own context" {
+  expect cut("doc(h1'A' div(h1'B' p'aa bb'))", 5)
+    == ["doc(h1'A' div(h1'B' p'aa '))", "+doc(*h1'A' +div(*h1'B' +p'bb'))"]
+}
+
 test "among siblings, the start of the largest section is the highest boundary" {
   expect cut("doc(p'aa' h1'A' p'b' h2'B' p'c' p'd')", 6)
     == ["doc(p'aa')", "+doc(h1'A' p'b' h2'B' p'c' p'd')"]

@@ -60,6 +60,7 @@ pub fn rule_for(node: Node<Text>) -> Rule {
     "h3" => Rule.heading(3)
     "once" => Rule { ..Rule.heading(2), repeats: false }
     "caption" | "thead" => Rule.header()
+    "lead" => Rule { stays_with_next: true }
     else => Rule {}
   }
 }

@@ -1,0 +1,36 @@
+// Keeps nodes with what follows them, by removing the boundaries in between wherever both would
+// fit in one piece. This comes before any cut is chosen, so no choice can strand a heading.
+
+import ./plan { Boundaries, next_boundary }
+
+// `start` is where a node that stays with the next begins, and `follower` is the first position
+// after that node that isn't white space.
+pub data Bond { start: Size, follower: Size } where start < follower
+
+pub fn bind_all<E>(edit boundaries: Boundaries, bonds: [Bond], fits: fn(Size, Size) -> Bool fails E)
+    fails E {
+  // Going backward gives each heading its own content before the heading above has a say.
+  for bond in bonds.sorted_by(each_bond => (-each_bond.start, each_bond.follower)) {
+    bind(edit boundaries, bond, fits)
+  }
+}
+
+fn bind<E>(edit boundaries: Boundaries, bond: Bond, fits: fn(Size, Size) -> Bool fails E) fails E {
+  end = bound_end(boundaries, bond, fits) else return
+  for at in bond.start + 1..end { boundaries[at] = none }
+}
+
+// Returns the end of the shortest piece that keeps the bond, or none if that wouldn't fit.
+fn bound_end<E>(boundaries: Boundaries, bond: Bond, fits: fn(Size, Size) -> Bool fails E) -> Size?
+    fails E {
+  first_end = next_boundary(boundaries, bond.follower)
+  var word_end = first_end
+  while word_end < boundaries.size - 1 and boundaries[word_end]?.between == :characters {
+    word_end = next_boundary(boundaries, word_end)
+  }
+
+  if fits(bond.start, word_end) { return word_end }
+
+  // A part of the word will do only if the word has to be cut wherever it goes.
+  if fits(bond.start, first_end) and not fits(bond.follower, word_end) { first_end } else { none }
+}

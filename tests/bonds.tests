@@ -1,0 +1,41 @@
+import ./notation { cut }
+
+test "a node moves to the next piece with what follows it" {
+  expect cut("doc(p'aa' lead'L' p'bb')", 3) == ["doc(p'aa')", "+doc(lead'L' p'bb')"]
+}
+
+test "a heading stays with the start of a long text, list or table" {
+  expect cut("doc(once'A' p'bb cc')", 5) == ["doc(once'A' p'bb ')", "+doc(+p'cc')"]
+  expect cut("doc(h1'A' ul(li'b' li'c'))", 2) == ["doc(h1'A' ul(li'b'))", "+doc(*h1'A' +ul(li'c'))"]
+  expect cut("doc(h1'A' table(thead'H' tr'b' tr'c'))", 3)
+    == ["doc(h1'A' table(thead'H' tr'b'))", "+doc(*h1'A' +table(*thead'H' tr'c'))"]
+}
+
+test "a heading at the end of a wrapper stays with what follows the wrapper" {
+  expect cut("doc(div(p'aa' h1'A') p'bb')", 3) == ["doc(div(p'aa'))", "+doc(+div(h1'A') p'bb')"]
+}
+
+test "white space doesn't count as what follows" {
+  expect cut("doc(h1'A' t'\n' p' b ccc')", 5) == ["doc(h1'A' t'\n' p' b ')", "+doc(*h1'A' +p'ccc')"]
+  expect cut("doc(p'a' lead'L' pre' ' p'b')", 3) == ["doc(p'a')", "+doc(lead'L' pre' ' p'b')"]
+}
+
+test "a node is left behind when both wouldn't fit, and isn't cut to try" {
+  expect cut("doc(lead'a b' pre'cc')", 4) == ["doc(lead'a b')", "+doc(pre'cc')"]
+  expect cut("doc(h1'A' h2'B' pre'long')", 4)
+    == ["doc(h1'A' h2'B')", "+doc(*h1'A' *h2'B' !pre'long')"]
+}
+
+test "in a run that's too long, the last nodes stay with the content" {
+  expect cut("doc(lead'a' lead'b' lead'c' lead'd' p'e')", 3)
+    == ["doc(lead'a' lead'b')", "+doc(lead'c' lead'd' p'e')"]
+}
+
+test "a word is cut for a heading only if it would be cut anyway" {
+  expect cut("doc(once'AA' p'word')", 4) == ["doc(once'AA')", "+doc(p'word')"]
+  expect cut("doc(once'AA' p'longer')", 4) == ["doc(once'AA' p'lo')", "+doc(+p'nger')"]
+}
+
+test "a heading may end the document" {
+  expect cut("doc(p'aa' h1'A' t' ')", 2) == ["doc(p'aa')", "+doc(h1'A' t' ')"]
+}
