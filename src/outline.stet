@@ -2,7 +2,7 @@
 // can't be cut takes one position, and any other text takes one for each byte.
 
 import ./bond { Bond }
-import ./boundary { Boundary }
+import ./boundary { Boundary, no_section }
 import ./plan { Boundaries }
 import ./prose
 import ./rule { Rule }
@@ -24,6 +24,7 @@ pub data Outline { root: Extent, boundaries: Boundaries, bonds: List<Bond> }
 pub fn Outline.new<T: Owned>(document: Node<T>, rule_for: fn(Node<T>) -> Rule) -> Outline {
   var layout = Layout {}
   root = layout.add_node(document, rule_for(document), 0, rule_for)
+  layout.add_block_edge(0)  // The end is the highest boundary, even if the root is inline.
   Outline { root, boundaries: layout.boundaries, bonds: layout.bonds }
 }
 
@@ -34,6 +35,8 @@ type Layout {
   bonds: List<Bond> = [],
   // The starts of the nodes that stay with the next, and have had only white space after them.
   waiting: List<Size> = [],
+  // The running text since the last edge of a block, with one byte for each position.
+  run: Text = "",
 } where boundaries.size >= 1
 
 fn Layout.position(self) -> Size { @boundaries.size - 1 }
@@ -46,19 +49,19 @@ fn Layout.add_node<T: Owned>(
   rule_for: fn(Node<T>) -> Rule,
 ) -> Extent {
   start = @position()
-  @add_boundary(Boundary { between: :nodes, depth })
+  @add_edge(rule, depth)
 
   is_whole = rule.stays_whole or rule.repeats or (node.text.is_empty() and node.children.is_empty())
   var children = List<Extent>()
   if is_whole {
-    if not is_white_space(node) { @add_bonds(start) }
-    @boundaries.push(none)
+    // To the text around it, a whole node is like one character.
+    @add_text(if is_white_space(node) { " " } else { "X" })
   } else {
     @add_text(node.text)
     children = @add_siblings(node.children, depth + 1, rule_for)
   }
 
-  @add_boundary(Boundary { between: :nodes, depth })
+  @add_edge(rule, depth)
   if rule.stays_with_next { @waiting.push(start) }
   Extent { start, end: @position(), is_whole, children }
 }
@@ -82,7 +85,7 @@ fn Layout.add_siblings<T: Owned>(
       }
 
       sections.push(Section { level, outer_context: context })
-      @add_boundary(Boundary { between: :nodes, depth, level })
+      @add_block_edge(depth, level)
     }
 
     extents.push(Extent { ..@add_node(node, rule, depth, rule_for), context })
@@ -93,17 +96,39 @@ fn Layout.add_siblings<T: Owned>(
 }
 
 fn Layout.add_text(edit self, text: Str) {
-  if text.is_empty() { return }
   if prose.content_start(text) is some(offset) { @add_bonds(@position() + offset) }
-  for found in prose.breaks(text)[1..] {
-    @boundaries.push(found.map(between => Boundary { between, is_inside_text: true }))
-  }
-
-  @boundaries.push(none)
+  @boundaries.grow_by(text.size, none)
+  @run.add(text)
 }
 
 fn Layout.add_bonds(edit self, follower: Size) {
   while @waiting.pop() is some(start) { @bonds.push(Bond { start, follower }) }
+}
+
+fn Layout.add_edge(edit self, rule: Rule, depth: u32) {
+  if rule.is_inline {
+    @add_boundary(Boundary { between: :characters })
+  } else {
+    @add_block_edge(depth)
+  }
+}
+
+fn Layout.add_block_edge(edit self, depth: u32, level: u16 = no_section) {
+  if not @run.is_empty() { @finish_run() }
+  @add_boundary(Boundary { between: :nodes, depth, level })
+}
+
+// Ranks the boundaries inside the run. So far, it has them only at the edges of its nodes.
+fn Layout.finish_run(edit self) {
+  start = @position() - @run.size
+  breaks = prose.breaks(@run)
+  for offset in 1..breaks.size {
+    between = breaks[offset] else continue
+    edit boundary = @boundaries[start + offset]
+    boundary = Boundary { between, is_inside_text: boundary is none }
+  }
+
+  @run.clear()
 }
 
 // Where several nodes end or start together, the highest of their boundaries counts.

@@ -12,6 +12,9 @@ pub data Rule {
   // The node starts a section, which ends at the next sibling with the same level or a smaller one.
   // Among siblings, the highest boundary is the one before the smallest level.
   section_level: u8? = none,
+  // The node is part of running text, as a link or a bold word is. Its edges rank as the text there
+  // does, and not as boundaries between nodes.
+  is_inline: Bool = false,
 }
 
 // The rule for a heading, where an `<h2>` has level 2.

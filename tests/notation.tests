@@ -61,6 +61,8 @@ pub fn rule_for(node: Node<Text>) -> Rule {
     "once" => Rule { ..Rule.heading(2), repeats: false }
     "caption" | "thead" => Rule.header()
     "lead" => Rule { stays_with_next: true }
+    "span" | "em" => Rule { is_inline: true }
+    "link" => Rule { is_inline: true, stays_whole: true }
     else => Rule {}
   }
 }
