@@ -29,7 +29,8 @@ fn next_span<E>(boundaries: Boundaries, start: Size, fits: fn(Size, Size) -> Boo
   fitting = ends.partition_point(end => fits(start, end))
   if fitting > 0 { return Span { start, end: ends[fitting - 1] } }
 
-  Span { start, end: oversized_end(boundaries, ends[0], fits), is_oversized: true }
+  end = oversized_end(boundaries, ends[0], fits)
+  Span { start, end, is_oversized: not fits(start, end) }
 }
 
 // Extends an oversized character over those after it in the same text that don't fit either.

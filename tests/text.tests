@@ -55,3 +55,9 @@ test "a text isn't cut between characters that are each oversized" {
     "+doc(!p'風')",
   ]
 }
+
+test "a word isn't flagged if it's one token, though each of its characters is two" {
+  word = Node<Text>.leaf("p", "雨風")
+  pieces = docchunks.split(word, 1, node => if node.text == "雨風" { 1 } else { 2 }, rule_for)
+  expect pieces.size == 1 and pieces[0].tree == word and not pieces[0].is_oversized
+}

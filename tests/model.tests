@@ -1,0 +1,212 @@
+// A slow, plain version of the splitter, which shares no code with it. It lists a document's atoms,
+// which are its characters and the nodes that can't be cut, and looks at every cut between two.
+
+import docchunks { Node }
+import ./sample { Limit, Tag, rule_of, steady_size }
+
+// A node that can't be cut has the letter B, or a space if it's only white space.
+data Atom { id: Int, letter: Char }
+
+// A node has the atoms from `start` up to `end`.
+data Place { tag: Tag, depth: Int, start: Int, end: Int }
+
+data Model {
+  document: Node<Tag>,
+  limit: Int,
+  atoms: List<Atom> = [],
+  places: Map<Int, Place> = Map(),
+}
+
+fn Model.new(document: Node<Tag>, limit: Int) -> Model {
+  var model = Model { document, limit }
+  model.add(document, 0)
+  model
+}
+
+fn Model.add(edit self, node: Node<Tag>, depth: Int) {
+  id = node.value.id
+  start = @atoms.size
+  if is_atom(node) {
+    is_space = node.children.is_empty() and node.text != "" and node.text.is_blank()
+    @atoms.push(Atom { id, letter: if is_space { ' ' } else { 'B' } })
+  } else {
+    for letter in node.text.chars { @atoms.push(Atom { id, letter }) }
+    for child in node.children { @add(child, depth + 1) }
+  }
+
+  @places[id] = Place { tag: node.value, depth, start, end: @atoms.size }
+}
+
+fn is_atom(node: Node<Tag>) -> Bool {
+  rule = node.value.rule
+  rule.stays_whole or rule.repeats or (node.text == "" and node.children.is_empty())
+}
+
+fn Model.part(self, node: Node<Tag>, start: Int, end: Int, is_oversized: Bool) -> Node<Tag> {
+  if is_atom(node) { return Node { ..node, is_oversized } }
+  var part = Node { value: node.value, number: node.number }
+  if @places[node.value.id].start < start { part.mark = :reopened }
+  for atom in @atoms[start..end] {
+    if atom.id == node.value.id { part.text.push_char(atom.letter) }
+  }
+
+  part.is_oversized = is_oversized and part.text != ""
+  is_present = node.children.map(child => {
+    place = @places[child.value.id]
+    place.start < end and start < place.end
+  })
+
+  for index, child in node.children {
+    if is_present[index] {
+      part.children.push(@part(child, start, end, is_oversized))
+    } else if child.value.rule.repeats
+        and is_present[index..scope_end(node.children, index)].has(true) {
+      part.children.push(repeated(child))
+    }
+  }
+
+  part
+}
+
+// Finds the end of the innermost section that a sibling starts or is in.
+fn scope_end(siblings: [Node<Tag>], index: Int) -> Int {
+  levels = siblings.map(node => node.value.rule.section_level)
+  level = levels[..index + 1].filter_map(found => found).last() else return siblings.size
+  for later in index + 1..siblings.size {
+    if levels[later] is some(other) and other <= level { return later }
+  }
+
+  siblings.size
+}
+
+fn repeated(node: Node<Tag>) -> Node<Tag> {
+  Node { ..node, mark: :repeated, children: node.children.map(repeated) }
+}
+
+fn Model.fits(self, start: Int, end: Int) -> Bool {
+  steady_size(@part(@document, start, end, false)) <= @limit
+}
+
+const paragraph = 1000
+const line = 1001
+const sentence = 1002
+const word = 1003
+const inside_word = 1004
+
+// The higher a cut is, the smaller its rank.
+fn Model.rank(self, cut: Int) -> Int {
+  if cut == @atoms.size { return -1 }
+  var edges = List<(Int, Int)>()
+  for _, place in @places {
+    if place.tag.rule.section_level is some(level) {
+      edges.push((place.start, place.depth * 10 + level))
+    }
+
+    if not place.tag.rule.is_inline {
+      for at in [place.start, place.end] { edges.push((at, place.depth * 10 + 9)) }
+    }
+  }
+
+  if edges.filter(edge => edge.0 == cut).map(edge => edge.1).min() is some(rank) { return rank }
+  run_start = edges.map(edge => edge.0).filter(at => at < cut).max() else 0
+  run_end = edges.map(edge => edge.0).filter(at => at > cut).min() else @atoms.size
+  text_rank(@letters(run_start, cut), @letters(cut, run_end))
+}
+
+fn Model.letters(self, start: Int, end: Int) -> Text {
+  @atoms[start..end].map(atom => "{atom.letter}").join("")
+}
+
+fn text_rank(before: Str, after: Str) -> Int {
+  if before.is_blank() or after.cut('\n').0.is_blank() { return inside_word }
+  gap = before[before.trim_end().size..]
+  if gap.ends_with("\n") {
+    return if gap.count("\n") > 1 { paragraph } else { line }
+  }
+
+  if gap.is_empty() or gap.has('\n') or after.starts_with(" ") { return inside_word }
+  is_small = after.starts_with("a") or after.starts_with("é")
+  if before.trim_end().ends_with(".") and not is_small { sentence } else { word }
+}
+
+// Lists where each node that stays with the next starts, with the first atom that follows it.
+fn Model.bonds(self) -> List<(Int, Int)> {
+  @places.values().sorted_by(place => place.tag.id).filter_map(place => {
+    if not place.tag.rule.stays_with_next { return none }
+    (
+      place.start,
+      place.end + try @atoms[place.end..].find_where(atom => not atom.letter.is_space()),
+    )
+  })
+}
+
+data Cut { at: Int, rank: Int }
+
+fn Model.allowed_cuts(self) -> List<Cut> {
+  var cuts = List.filled_by(@atoms.size, index => Cut { at: index + 1, rank: @rank(index + 1) })
+  for (start, follower) in @bonds().reversed() {
+    later = cuts.filter(cut => cut.at > follower)
+    var end = later.filter(cut => cut.rank != inside_word)[0].at
+    if not @fits(start, end) and not @fits(follower, end) { end = later[0].at }
+    if @fits(start, end) { cuts.retain(cut => cut.at <= start or cut.at >= end) }
+  }
+
+  cuts
+}
+
+fn Model.trees(self) -> List<Node<Tag>> {
+  var trees = List<Node<Tag>>(), start = 0
+  cuts = @allowed_cuts()
+  while start < @atoms.size {
+    best =
+      cuts.filter(cut => cut.at > start and @fits(start, cut.at)).min_by(cut => (cut.rank, -cut.at))
+    end = best?.at else @oversized_end(start)
+    trees.push(@part(@document, start, end, best is none))
+    start = end
+  }
+
+  trees
+}
+
+fn Model.oversized_end(self, start: Int) -> Int {
+  var end = start + 1
+  while @atoms.get(end)?.id == @atoms[start].id and not @fits(end, end + 1) { end += 1 }
+  end
+}
+
+test "the pieces are the model's" (seed: Int, limit: Limit) {
+  document = sample.document(seed)
+  pieces = docchunks.split(document, limit, steady_size, rule_of)
+  expect pieces.map(piece => piece.tree) == Model.new(document, limit).trees()
+}
+
+// Returns the end of the word after a bond, and after any bonds that start before that word ends.
+fn Model.chain_end(self, start: Int, follower: Int) -> Int {
+  var end = follower + 1
+  for (other_start, other_follower) in @bonds() {
+    if start <= other_start < end { end = max(end, other_follower + 1) }
+    while @rank(end) == inside_word { end += 1 }
+  }
+
+  end
+}
+
+fn new_atom_count(node: Node<Tag>) -> Int {
+  if node.mark == :repeated { return 0 }
+  if is_atom(node) { return 1 }
+  node.text.char_count() + node.children.sum(child => new_atom_count(child))
+}
+
+// This doesn't depend on how the model chooses its cuts.
+test "no node is stranded when it would fit with what follows" (seed: Int, limit: Limit) {
+  model = Model.new(sample.document(seed), limit)
+  var cut = 0
+  for piece in docchunks.split(model.document, limit, steady_size, rule_of) {
+    cut += new_atom_count(piece.tree)
+    for (start, follower) in model.bonds() {
+      if start < cut <= follower {
+        expect not model.fits(start, model.chain_end(start, follower))
+      }
+    }
+  }
+}
