@@ -53,6 +53,8 @@ pub fn marked<T: Owned>(take node: Node<T>, mark: Mark) -> Node<T> {
 }
 
 fn set_marks<T: Owned>(edit node: Node<T>, mark: Mark) {
+  claim terminates
+
   node.mark = mark
   node.is_oversized = false
   for edit child in node.children { set_marks(edit child, mark) }
