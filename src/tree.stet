@@ -57,5 +57,7 @@ fn set_marks<T: Owned>(edit node: Node<T>, mark: Mark) {
 
   node.mark = mark
   node.is_oversized = false
+
+  // allow(deep-input): it goes no deeper than the tree that the caller built.
   for edit child in node.children { set_marks(edit child, mark) }
 }

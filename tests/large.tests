@@ -1,0 +1,28 @@
+import docchunks { Node }
+import ./notation { rule_for, text_size }
+
+test "the measuring for each piece doesn't grow with the document" {
+  sentence = "The keeper walks the row of hives at dawn. "
+  document = Node<Text>.branch("doc", [
+    Node.leaf("h1", "Hives"),
+    Node.leaf("p", sentence.repeat(10_000)),
+    Node.branch("table", List.filled(10_000, Node<Text>.leaf("tr", sentence))),
+  ])
+
+  var sizes = List<Int>()
+  pieces = docchunks.split(document, 1_000, tree => {
+    size = text_size(tree)
+    sizes.push(size)
+    size
+  }, rule_for)
+
+  expect docchunks.rejoin(pieces) == document
+  expect sizes.size <= 25 * pieces.size and sizes.sum() <= 15 * text_size(document)
+}
+
+test "a tree may be thousands of levels deep" {
+  var document = Node<Text>.leaf("p", "aa bb")
+  for _ in 0..5_000 { document = Node.branch("div", [document]) }
+  pieces = docchunks.split(document, 3, text_size, rule_for)
+  expect pieces.size == 2 and docchunks.rejoin(pieces) == document
+}
