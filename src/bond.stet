@@ -9,15 +9,27 @@ pub data Bond { start: Size, follower: Size } where start < follower
 
 pub fn bind_all<E>(edit boundaries: Boundaries, bonds: [Bond], fits: fn(Size, Size) -> Bool fails E)
     fails E {
+  var broken: Bond? = none
+
   // Going backward gives each heading its own content before the heading above has a say.
   for bond in bonds.sorted_by(each_bond => (-each_bond.start, each_bond.follower)) {
-    bind(edit boundaries, bond, fits)
+    // A repeat may be larger than its original, as when it's labeled "(cont.)". So what didn't fit
+    // under a copy of this node gets another try under the node itself.
+    if broken is some(later) and later.start <= bond.follower < later.follower {
+      both = Bond { start: bond.start, follower: later.follower }
+      broken = if bind(edit boundaries, both, fits) { none } else { both }
+    }
+
+    if not bind(edit boundaries, bond, fits) { broken = bond }
   }
 }
 
-fn bind<E>(edit boundaries: Boundaries, bond: Bond, fits: fn(Size, Size) -> Bool fails E) fails E {
-  end = bound_end(boundaries, bond, fits) else return
+// Returns false, and changes nothing, if the node wouldn't fit with what follows.
+fn bind<E>(edit boundaries: Boundaries, bond: Bond, fits: fn(Size, Size) -> Bool fails E) -> Bool
+    fails E {
+  end = bound_end(boundaries, bond, fits) else return false
   for at in bond.start + 1..end { boundaries[at] = none }
+  true
 }
 
 // Returns the end of the shortest piece that keeps the bond, or none if that wouldn't fit.

@@ -1,4 +1,5 @@
-import ./notation { cut }
+import docchunks { Node }
+import ./notation { cut, parse, rule_for, show }
 
 test "a node moves to the next piece with what follows it" {
   expect cut("doc(p'aa' lead'L' p'bb')", 3) == ["doc(p'aa')", "+doc(lead'L' p'bb')"]
@@ -38,4 +39,15 @@ test "a word is cut for a heading only if it would be cut anyway" {
 
 test "a heading may end the document" {
   expect cut("doc(p'aa' h1'A' t' ')", 2) == ["doc(p'aa')", "+doc(h1'A' t' ')"]
+}
+
+fn size_with_labels(node: Node<Text>) -> Int {
+  label = if node.mark == :repeated { "(cont.)" } else { "" }
+  label.size + node.text.size + node.children.sum(child => size_with_labels(child))
+}
+
+test "a run of headings stays with a row that fits under them, but not under their repeats" {
+  document = parse("doc(h1'A' h2'B' table(thead'H' tr'a' tr'b'))")
+  pieces = docchunks.split(document, 4, size_with_labels, rule_for)
+  expect show(pieces[0].tree) == "doc(h1'A' h2'B' table(thead'H' tr'a'))"
 }
