@@ -36,6 +36,15 @@ pub fn split<T: Owned + Copy, E>(
   measure: fn(Node<T>) -> Int fails E,
   rule_for: fn(Node<T>) -> Rule,
 ) -> List<Piece<T>> fails AlreadyMarked | E {
+  claim if succeeds {
+    result.size >= 1 and every index, each_piece in result {
+      each_piece.size == measure(each_piece.tree)
+        and (each_piece.size <= limit or each_piece.is_oversized)
+        and each_piece.number == index + 1
+        and each_piece.count == result.size
+    }
+  }
+
   if document.has_marks() { fail AlreadyMarked {} }
 
   Outline { root, boundaries, bonds } = Outline.new(document, rule_for)

@@ -13,8 +13,26 @@ pub data Span { start: Size, end: Size, is_oversized: Bool = false }
 
 pub fn spans<E>(boundaries: Boundaries, fits: fn(Size, Size) -> Bool fails E) -> List<Span>
     fails E {
+  // The spans follow each other from the first position to the last, with no gap or overlap.
+  claim if succeeds {
+    result.size >= 1 and are_consecutive(result, boundaries.size - 1)
+  }
+
+  claim if succeeds {
+    every span in result {
+      respects(span, boundaries)
+        and if fits(span.start, span.end) returns does_fit { span.is_oversized != does_fit }
+    }
+  }
+
   var planned = List<Span>(), start: Size = 0
   while start < boundaries.size - 1 {
+    invariant start < boundaries.size and are_consecutive(planned, start)
+    invariant every span in planned {
+      respects(span, boundaries)
+        and if fits(span.start, span.end) returns does_fit { span.is_oversized != does_fit }
+    }
+
     span = next_span(boundaries, start, fits)
     planned.push(span)
     start = span.end
@@ -25,9 +43,39 @@ pub fn spans<E>(boundaries: Boundaries, fits: fn(Size, Size) -> Bool fails E) ->
 
 fn next_span<E>(boundaries: Boundaries, start: Size, fits: fn(Size, Size) -> Bool fails E) -> Span
     fails E {
-  ends = rising_boundaries(boundaries, start, horizon(boundaries, start, fits))
+  require start < boundaries.size - 1
+
+  claim if succeeds {
+    start == result.start < result.end and respects(result, boundaries)
+  }
+
+  claim if succeeds { result.is_oversized == not fits(start, result.end) }
+
+  // The cut is at the last of the highest boundaries before the place where the room runs out.
+  claim if succeeds {
+    every at in start + 1..boundaries.size {
+      if every near in start + 1..at + 1 { fits(start, near) returns true } {
+        at == result.end or is_preferred(boundaries, result.end, at)
+      }
+    }
+  }
+
+  reach = horizon(boundaries, start, fits)
+  ends = rising_boundaries(boundaries, start, reach)
   fitting = ends.partition_point(end => fits(start, end))
-  if fitting > 0 { return Span { start, end: ends[fitting - 1] } }
+  if fitting > 0 {
+    spec stop = if fitting < ends.size {
+      ends[fitting]
+    } else if reach == boundaries.size - 1 {
+      boundaries.size
+    } else {
+      reach
+    }
+
+    prove ends[fitting - 1] < stop and is_best_before(stop, ends[fitting - 1], boundaries, start)
+    prove stop == boundaries.size or not (fits(start, stop) returns true)
+    return Span { start, end: ends[fitting - 1] }
+  }
 
   end = oversized_end(boundaries, ends[0], fits)
   Span { start, end, is_oversized: not fits(start, end) }
@@ -40,6 +88,14 @@ fn oversized_end<E>(
   first_end: Size,
   fits: fn(Size, Size) -> Bool fails E,
 ) -> Size fails E {
+  require first_end < boundaries.size and boundaries[first_end] is not none
+
+  claim if succeeds {
+    first_end <= result < boundaries.size and boundaries[result] is not none
+  }
+
+  claim if succeeds { is_one_node(boundaries, first_end, result) }
+
   var end = first_end
   while end < boundaries.size - 1 and boundaries[end]?.is_inside_text == true {
     next = next_boundary(boundaries, end)
@@ -54,6 +110,14 @@ fn oversized_end<E>(
 // distance keeps the measure from being given the whole rest of the document for each piece.
 fn horizon<E>(boundaries: Boundaries, start: Size, fits: fn(Size, Size) -> Bool fails E) -> Size
     fails E {
+  require start < boundaries.size - 1
+
+  claim if succeeds {
+    start < result < boundaries.size and boundaries[result] is not none
+  }
+
+  claim if succeeds { result == boundaries.size - 1 or not fits(start, result) }
+
   last = boundaries.size - 1
   var end = next_boundary(boundaries, start)
   while end < last and fits(start, end) {
@@ -66,8 +130,15 @@ fn horizon<E>(boundaries: Boundaries, start: Size, fits: fn(Size, Size) -> Bool 
 // Lists the boundaries after `start`, up to `end`, that have no higher one before them. However
 // much fits, the last of its highest boundaries is among these.
 fn rising_boundaries(boundaries: Boundaries, start: Size, end: Size) -> List<Size> {
+  require start < end < boundaries.size
+
+  claim are_rising(result, boundaries, start, end + 1)
+
   var rising = List<Size>(), highest: Boundary? = none
   for at in start + 1..end + 1 {
+    invariant are_rising(rising, boundaries, start, at)
+    invariant highest == if rising.is_empty() { none } else { boundaries[rising[rising.size - 1]] }
+
     boundary = boundaries[at] else continue
     if highest is some(earlier) and earlier.is_above(boundary) { continue }
     highest = boundary
@@ -78,7 +149,60 @@ fn rising_boundaries(boundaries: Boundaries, start: Size, end: Size) -> List<Siz
 }
 
 pub fn next_boundary(boundaries: Boundaries, after: Size) -> Size {
+  require after < boundaries.size - 1
+
+  claim after < result < boundaries.size and boundaries[result] is not none
+  claim every skipped in after + 1..result { boundaries[skipped] is none }
+
   var at = after + 1
   while boundaries[at] is none { at += 1 }
   at
+}
+
+// The claims above are written in these terms.
+
+spec fn are_consecutive(planned: [Span], end: Int) -> Bool {
+  end == (if planned.is_empty() { 0 } else { planned[planned.size - 1].end })
+    and every index, span in planned {
+      span.start < span.end and span.start == if index == 0 { 0 } else { planned[index - 1].end }
+    }
+}
+
+// A span ends at a boundary, and an oversized one doesn't reach from one node into another.
+spec fn respects(span: Span, boundaries: [Boundary?]) -> Bool {
+  span.end < boundaries.size
+    and boundaries[span.end] is not none
+    and (not span.is_oversized or is_one_node(boundaries, span.start + 1, span.end))
+}
+
+spec fn is_one_node(boundaries: [Boundary?], first: Int, end: Int) -> Bool {
+  every at, entry in boundaries {
+    if first <= at < end and entry is some(boundary) { boundary.is_inside_text }
+  }
+}
+
+// There's a boundary at `chosen`, and any at `other` is lower, or is as high and comes earlier.
+spec fn is_preferred(boundaries: [Boundary?], chosen: Int, other: Int) -> Bool {
+  if not (0 <= chosen < boundaries.size and 0 <= other < boundaries.size) { return false }
+  winner = boundaries[chosen] else return false
+  loser = boundaries[other] else return true
+  if other < chosen { not loser.is_above(winner) } else { winner.is_above(loser) }
+}
+
+spec fn is_best_before(end: Int, chosen: Int, boundaries: [Boundary?], start: Int) -> Bool {
+  every other in start + 1..end { other == chosen or is_preferred(boundaries, chosen, other) }
+}
+
+// Each of `rising` is preferred to every other position after `start` and before the next of them.
+spec fn are_rising(rising: [Size], boundaries: [Boundary?], start: Int, end: Int) -> Bool {
+  first = if rising.is_empty() { end } else { rising[0] }
+  (every at, entry in boundaries {
+    if start < at < first { entry is none }
+  })
+    and every index, chosen in rising {
+      next = if index + 1 < rising.size { rising[index + 1] } else { end }
+      start < chosen < next <= end <= boundaries.size
+        and boundaries[chosen] is not none
+        and is_best_before(next, chosen, boundaries, start)
+    }
 }
