@@ -27,14 +27,26 @@ pub fn bind_all<E>(edit boundaries: Boundaries, bonds: [Bond], fits: fn(Size, Si
 // Returns false, and changes nothing, if the node wouldn't fit with what follows.
 fn bind<E>(edit boundaries: Boundaries, bond: Bond, fits: fn(Size, Size) -> Bool fails E) -> Bool
     fails E {
+  claim if succeeds and result {
+    every at in bond.start + 1..bond.follower + 1 { boundaries[at] is none }
+  }
+
+  // Keeping nodes together never makes a stretch that can't be cut and doesn't fit.
+  claim if succeeds and result { fits(bond.start, next_boundary(boundaries, bond.start)) }
+
   end = bound_end(boundaries, bond, fits) else return false
   for at in bond.start + 1..end { boundaries[at] = none }
+  prove next_boundary(boundaries, bond.start) == end
   true
 }
 
 // Returns the end of the shortest piece that keeps the bond, or none if that wouldn't fit.
 fn bound_end<E>(boundaries: Boundaries, bond: Bond, fits: fn(Size, Size) -> Bool fails E) -> Size?
     fails E {
+  claim if succeeds and result is some(end) {
+    bond.follower < end < boundaries.size and boundaries[end] is not none and fits(bond.start, end)
+  }
+
   first_end = next_boundary(boundaries, bond.follower)
   var word_end = first_end
   while word_end < boundaries.size - 1 and boundaries[word_end]?.between == :characters {
