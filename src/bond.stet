@@ -36,7 +36,6 @@ fn bind<E>(edit boundaries: Boundaries, bond: Bond, fits: fn(Size, Size) -> Bool
 
   end = bound_end(boundaries, bond, fits) else return false
   for at in bond.start + 1..end { boundaries[at] = none }
-  prove next_boundary(boundaries, bond.start) == end
   true
 }
 

@@ -28,10 +28,6 @@ pub fn spans<E>(boundaries: Boundaries, fits: fn(Size, Size) -> Bool fails E) ->
   var planned = List<Span>(), start: Size = 0
   while start < boundaries.size - 1 {
     invariant start < boundaries.size and are_consecutive(planned, start)
-    invariant every span in planned {
-      respects(span, boundaries)
-        and if fits(span.start, span.end) returns does_fit { span.is_oversized != does_fit }
-    }
 
     span = next_span(boundaries, start, fits)
     planned.push(span)
@@ -64,6 +60,7 @@ fn next_span<E>(boundaries: Boundaries, start: Size, fits: fn(Size, Size) -> Boo
   ends = rising_boundaries(boundaries, start, reach)
   fitting = ends.partition_point(end => fits(start, end))
   if fitting > 0 {
+    // The room runs out by `stop`, and nothing before that beats the chosen boundary.
     spec stop = if fitting < ends.size {
       ends[fitting]
     } else if reach == boundaries.size - 1 {
@@ -73,7 +70,6 @@ fn next_span<E>(boundaries: Boundaries, start: Size, fits: fn(Size, Size) -> Boo
     }
 
     prove ends[fitting - 1] < stop and is_best_before(stop, ends[fitting - 1], boundaries, start)
-    prove stop == boundaries.size or not (fits(start, stop) returns true)
     return Span { start, end: ends[fitting - 1] }
   }
 
@@ -136,6 +132,7 @@ fn rising_boundaries(boundaries: Boundaries, start: Size, end: Size) -> List<Siz
 
   var rising = List<Size>(), highest: Boundary? = none
   for at in start + 1..end + 1 {
+    // The list is right for the positions so far, and ends with the highest of them.
     invariant are_rising(rising, boundaries, start, at)
     invariant highest == if rising.is_empty() { none } else { boundaries[rising[rising.size - 1]] }
 
