@@ -18,3 +18,16 @@
    under and no others, and its list items have the numbers that they had.
 5. A node that I said stays whole is never cut.
 6. Each cut is at the highest boundary that fits.
+
+## Other rules
+- White space isn't "what follows" a heading, but an empty node, such as a picture, is.
+- A word is cut to stay with a heading only if it wouldn't fit in any piece uncut.
+- A node that stays with the next isn't cut just so that its tail can go along.
+- A heading is context only inside its own parent, though it stays with what follows that parent.
+- White space is never trimmed, since rejoining needs it, so what's new in a piece may be only white
+  space. Spaces stay with the word before them, and indentation with its line.
+- A character is what a reader sees as one, so an accent, a flag or a CR LF is never cut.
+- Neighboring characters of one text that are each oversized share one oversized piece.
+- Any limit is accepted. If nothing fits under it, every piece is oversized.
+- `split` refuses a tree that already has marks or flags. `without_marks` makes it a plain document.
+- `rejoin` checks the pieces' numbers and shapes, and not that they came from the same document.

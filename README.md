@@ -1,4 +1,117 @@
 # docchunks
 
-Cuts a document tree into consecutive pieces under a size limit, and repeats the headings and table
-headers that each piece needs.
+Cuts a document tree into consecutive pieces under a size limit, to send as short messages or to
+index a piece at a time. You give it a tree, a way to measure one, and a rule for each node. Each
+piece is a standalone tree: its ancestors are reopened, its headings and table headers are repeated
+and marked, and its list numbers carry on.
+
+## Getting started
+Add it with `stet add PATH/TO/docchunks local/docchunks`, and then:
+
+```stet
+import local/docchunks { Node, Rule }
+
+type Kind = block | heading | item
+
+fn rule_for(node: Node<Kind>) -> Rule {
+  match node.value {
+    :heading => Rule.heading(1)
+    :item => Rule { stays_whole: true }
+    :block => Rule {}
+  }
+}
+
+fn render(node: Node<Kind>) -> Text {
+  label = node.number.map(number => "{number}. ") else ""
+  match node.value {
+    :heading => "# {node.text}{if node.mark == :repeated { " (cont.)" } else { "" }}\n"
+    :item => "{label}{node.text}\n"
+    :block => node.children.map(render).join("")
+  }
+}
+
+fn main() {
+  steps = ["Boil the water", "Warm the pot", "Add the leaves"]
+  document = Node<Kind>.branch(:block, [
+    Node.leaf(:heading, "Tea"),
+    Node.numbered(:block, steps.map(step => Node.leaf(Kind.item, step))),
+  ])
+
+  for piece in docchunks.split(document, 40, tree => render(tree).size, rule_for) {
+    if piece.is_oversized { Log.line("piece {piece.number} is over the limit") }
+    Console.print(render(piece.tree))
+  }
+}
+```
+```text
+# Tea
+1. Boil the water
+2. Warm the pot
+
+# Tea (cont.)
+3. Add the leaves
+```
+
+[demo/main.stet](demo/main.stet) is a longer example, with two levels of headings and a table.
+
+## Calls
+`split(document, limit, measure, rule_for)` returns one or more pieces. Each has its `tree`, its
+`size`, `is_oversized`, and its `number` out of `count`.
+
+`rejoin(pieces)` drops the repeats and returns the document. It fails if a piece is missing or out
+of order.
+
+**The tree.** A `Node<T>` has a `value` of your own type, some `text`, and then its `children`. Only
+text and children are cut, and the value is copied into each piece that has a part of the node.
+`Node.numbered(value, items, start)` gives each item a `number`, which it keeps in every piece, and
+`list.first_number()` is the one that a piece's list starts at. In a piece, a node's `mark` is:
+
+| Mark | Meaning |
+|-|-|
+| `:original` | It appears here for the first time. |
+| `:reopened` | It began in an earlier piece. Its value and number are repeats, and its text is new. |
+| `:repeated` | It's only here as context, as is everything inside it. |
+
+**The measure** is given whole candidate pieces, with their context and marks, so it can count
+rendered bytes, characters or tokens. Sizes needn't add up, but the same tree has to get the same
+size. If the measure fails, `split` passes that failure on.
+
+**The rules.** `Rule {}` lets a node be cut anywhere. `Rule.header()` sets the first three of these
+fields, and `Rule.heading(level)` the first four.
+
+| Field | The node |
+|-|-|
+| `stays_whole` | is never cut. |
+| `stays_with_next` | is in one piece with the first word or whole node after it, if both would fit. |
+| `repeats` | is copied above its later siblings, to the end of its section or parent. It's never cut. |
+| `section_level` | starts a section, which ends at the next sibling with that level or a smaller one. |
+| `is_inline` | is part of running text, like a link, so its edges aren't preferred places to cut. |
+
+**Where it cuts.** Each piece ends at the last of the highest boundaries that fit. Highest are those
+between the shallowest nodes, and among those, the ones before the smallest section level. Then, in
+text, come blank lines, lines, sentences, words and characters.
+
+**Oversized pieces.** If a whole node or a single character doesn't fit with its context, it gets a
+piece of its own, and both the node and the piece have `is_oversized`. Context is never dropped, so
+a huge heading makes its whole section oversized. If you don't control the documents, repeat only
+short ones, as in `Rule { ..Rule.heading(1), repeats: render(node).size < 100 }`.
+
+**Cost.** The measure sees each part of a document 10 to 20 times, and is called about once more for
+each node that stays with the next. With a cheap measure, 10 MB of text takes about 0.3 seconds
+([bench/main.stet](bench/main.stet)), and about 130 MB of memory.
+
+## What's proved and what's tested
+These are proved of the calls that return, for any rules and any measure that has no side effects.
+The proofs are checked for nodes whose values are Text.
+- Every piece fits the limit with its context counted, or is flagged as oversized, and its `size`
+  is what your measure gives for it.
+- The chosen cuts divide the document with no gap or overlap. Each is at an allowed boundary, and is
+  the last of the highest before the room runs out. Finding and ranking the boundaries, and building
+  the trees between the cuts, are only tested.
+
+These are only tested, by examples and on random documents, whose pieces are also compared with a
+slow model's:
+- Rejoining the pieces restores the document.
+- A heading is never stranded from what follows when both would fit.
+- All that's new in an oversized piece is one flagged node, and a whole node is never cut.
+- Each piece has just the context that it needs, and list numbers carry on.
