@@ -97,8 +97,8 @@ a huge heading makes its whole section oversized. If you don't control the docum
 short ones, as in `Rule { ..Rule.heading(1), repeats: render(node).size < 100 }`.
 
 **Cost.** The measure sees each part of a document 10 to 20 times, and is called about once more for
-each node that stays with the next. With a cheap measure, 10 MB of text takes about 0.3 seconds
-([bench/main.stet](bench/main.stet)), and about 130 MB of memory.
+each node that stays with the next, so long runs of those cost more. With a cheap measure, 10 MB of
+text takes about 0.3 seconds ([bench/main.stet](bench/main.stet)) and 130 MB of memory.
 
 ## What's proved and what's tested
 These are proved of the calls that return, for any rules and any measure that has no side effects.

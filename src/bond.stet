@@ -4,8 +4,8 @@
 import ./plan { Boundaries, next_boundary }
 
 // `start` is where a node that stays with the next begins, and `follower` is the first position
-// after that node that isn't white space.
-pub data Bond { start: Size, follower: Size } where start < follower
+// after that node that isn't white space. `repeats` is from the node's rule.
+pub data Bond { start: Size, follower: Size, repeats: Bool } where start < follower
 
 pub fn bind_all<E>(edit boundaries: Boundaries, bonds: [Bond], fits: fn(Size, Size) -> Bool fails E)
     fails E {
@@ -16,8 +16,8 @@ pub fn bind_all<E>(edit boundaries: Boundaries, bonds: [Bond], fits: fn(Size, Si
     // A repeat may be larger than its original, as when it's labeled "(cont.)". So what didn't fit
     // under a copy of this node gets another try under the node itself.
     if broken is some(later) and later.start <= bond.follower < later.follower {
-      both = Bond { start: bond.start, follower: later.follower }
-      broken = if bind(edit boundaries, both, fits) { none } else { both }
+      both = Bond { ..bond, follower: later.follower }
+      broken = if bond.repeats and bind(edit boundaries, both, fits) { none } else { both }
     }
 
     if not bind(edit boundaries, bond, fits) { broken = bond }

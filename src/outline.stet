@@ -33,8 +33,8 @@ type Layout {
   // The last of these is the one before the next position.
   boundaries: List<Boundary?> = [none],
   bonds: List<Bond> = [],
-  // The starts of the nodes that stay with the next, and have had only white space after them.
-  waiting: List<Size> = [],
+  // The start and rule of each node that stays with the next, and has only white space after it.
+  waiting: List<(Size, Rule)> = [],
   // The running text since the last edge of a block, with one byte for each position.
   run: Text = "",
 } where boundaries.size >= 1
@@ -62,7 +62,7 @@ fn Layout.add_node<T: Owned>(
   }
 
   @add_edge(rule, depth)
-  if rule.stays_with_next { @waiting.push(start) }
+  if rule.stays_with_next { @waiting.push((start, rule)) }
   Extent { start, end: @position(), is_whole, children }
 }
 
@@ -102,7 +102,9 @@ fn Layout.add_text(edit self, text: Str) {
 }
 
 fn Layout.add_bonds(edit self, follower: Size) {
-  while @waiting.pop() is some(start) { @bonds.push(Bond { start, follower }) }
+  while @waiting.pop() is some((start, rule)) {
+    @bonds.push(Bond { start, follower, repeats: rule.repeats })
+  }
 }
 
 fn Layout.add_edge(edit self, rule: Rule, depth: u32) {

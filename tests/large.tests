@@ -26,3 +26,14 @@ test "a tree may be thousands of levels deep" {
   pieces = docchunks.split(document, 3, text_size, rule_for)
   expect pieces.size == 2 and docchunks.rejoin(pieces) == document
 }
+
+test "in a long run of nodes that stay with the next, each costs about one call of the measure" {
+  document = Node<Text>.branch("doc", List.filled(2_000, Node<Text>.leaf("lead", "a")))
+  var calls = 0
+  pieces = docchunks.split(document, 100, tree => {
+    calls += 1
+    text_size(tree)
+  }, rule_for)
+
+  expect pieces.size == 20 and calls <= 2_200
+}
