@@ -1,16 +1,18 @@
 // The rules that can be read straight off the pieces, tried on random documents.
 
 import docchunks { Node, Piece }
-import ./sample { Limit, Tag, erratic_size, rule_of, steady_size }
+import ./sample { Limit, Script, Tag, erratic_size, rule_of, steady_size }
 
-data Trial { seed: Int, limit: Limit, is_erratic: Bool }
+data Trial { seed: Int, script: Script, limit: Limit, is_erratic: Bool }
+
+fn Trial.document(self) -> Node<Tag> { sample.document(@seed, @script) }
 
 fn Trial.measure(self, node: Node<Tag>) -> Int {
   if @is_erratic { erratic_size(node) } else { steady_size(node) }
 }
 
 fn Trial.pieces(self) -> List<Piece<Tag>> {
-  docchunks.split(sample.document(@seed), @limit, node => @measure(node), rule_of)
+  docchunks.split(@document(), @limit, node => @measure(node), rule_of)
 }
 
 // Lists the nodes that aren't repeats, without looking inside those that can't be cut.
@@ -40,11 +42,11 @@ test "a piece fits, or all that's new in it is one flagged node" (trial: Trial) 
 }
 
 test "the pieces rejoin to the document" (trial: Trial) {
-  expect docchunks.rejoin(trial.pieces()) == sample.document(trial.seed)
+  expect docchunks.rejoin(trial.pieces()) == trial.document()
 }
 
 test "each node is an original once, in order, and a whole one is complete there" (trial: Trial) {
-  expected = new_nodes(sample.document(trial.seed))
+  expected = new_nodes(trial.document())
   originals =
     trial.pieces().flat_map(piece => new_nodes(piece.tree)).filter(node => node.mark == :original)
   expect originals.map(node => node.value.id) == expected.map(node => node.value.id)

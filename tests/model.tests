@@ -1,11 +1,26 @@
 // A slow, plain version of the splitter, which shares no code with it. It lists a document's atoms,
 // which are its characters and the nodes that can't be cut, and looks at every cut between two.
 
-import docchunks { Node }
-import ./sample { Limit, Tag, rule_of, steady_size }
+import docchunks { Node, Rule }
+import ./sample { Limit, Script, Tag, rule_of, steady_size }
+
+// The model knows a character only by finding it in `sample.letters`.
+type KnownScript = Script where it != :fragmented
+
+fn letters_of(text: Str) -> List<Text> {
+  if text.is_empty() { return [] }
+  letter = sample.letters.first_where(known => text.starts_with(known)) else panic("not a letter")
+  [letter] + letters_of(text[letter.size..])
+}
+
+fn is_space(letter: Str) -> Bool { letter is " " | "\t" | "\u{3000}" | "\n" | "\r\n" }
+
+fn is_line_end(letter: Str) -> Bool { letter is "\n" | "\r\n" }
+
+fn is_closer(letter: Str) -> Bool { letter is "\"" | ")" | "」" }
 
 // A node that can't be cut has the letter B, or a space if it's only white space.
-data Atom { id: Int, letter: Char }
+data Atom { id: Int, letter: Text }
 
 // A node has the atoms from `start` up to `end`.
 data Place { tag: Tag, depth: Int, start: Int, end: Int }
@@ -27,10 +42,10 @@ fn Model.add(edit self, node: Node<Tag>, depth: Int) {
   id = node.value.id
   start = @atoms.size
   if is_atom(node) {
-    is_space = node.children.is_empty() and node.text != "" and node.text.is_blank()
-    @atoms.push(Atom { id, letter: if is_space { ' ' } else { 'B' } })
+    is_blank = node.children.is_empty() and node.text != "" and letters_of(node.text).all(is_space)
+    @atoms.push(Atom { id, letter: if is_blank { " " } else { "B" } })
   } else {
-    for letter in node.text.chars { @atoms.push(Atom { id, letter }) }
+    for letter in letters_of(node.text) { @atoms.push(Atom { id, letter }) }
     for child in node.children { @add(child, depth + 1) }
   }
 
@@ -47,7 +62,7 @@ fn Model.part(self, node: Node<Tag>, start: Int, end: Int, is_oversized: Bool) -
   var part = Node { value: node.value, number: node.number }
   if @places[node.value.id].start < start { part.mark = :reopened }
   for atom in @atoms[start..end] {
-    if atom.id == node.value.id { part.text.push_char(atom.letter) }
+    if atom.id == node.value.id { part.text.add(atom.letter) }
   }
 
   part.is_oversized = is_oversized and part.text != ""
@@ -113,30 +128,34 @@ fn Model.rank(self, cut: Int) -> Int {
   text_rank(@letters(run_start, cut), @letters(cut, run_end))
 }
 
-fn Model.letters(self, start: Int, end: Int) -> Text {
-  @atoms[start..end].map(atom => "{atom.letter}").join("")
+fn Model.letters(self, start: Int, end: Int) -> List<Text> {
+  @atoms[start..end].map(atom => atom.letter)
 }
 
-fn text_rank(before: Str, after: Str) -> Int {
-  if before.is_blank() or after.cut('\n').0.is_blank() { return inside_word }
-  gap = before[before.trim_end().size..]
-  if gap.ends_with("\n") {
-    return if gap.count("\n") > 1 { paragraph } else { line }
+fn text_rank(before: [Text], after: [Text]) -> Int {
+  last = before.find_last_where(letter => not is_space(letter)) else return inside_word
+  next = after.find_where(letter => not is_space(letter)) else return inside_word
+  gap = before[last + 1..]
+  if after[..next].any(is_line_end) { return inside_word }
+  if is_line_end(before[before.size - 1]) {
+    return if gap.count(is_line_end) > 1 { paragraph } else { line }
   }
 
-  if gap.is_empty() or gap.has('\n') or after.starts_with(" ") { return inside_word }
-  is_small = after.starts_with("a") or after.starts_with("é")
-  if before.trim_end().ends_with(".") and not is_small { sentence } else { word }
+  if gap.any(is_line_end) or next > 0 { return inside_word }
+  stop = before.last_where(letter => not is_space(letter) and not is_closer(letter)) else ""
+  if stop is "。" | "！" and not is_closer(after[0]) and after[0] is not "." | "?" | "。" | "！" {
+    return sentence
+  }
+
+  if gap.is_empty() { return inside_word }
+  if stop is "." | "?" and after[0] is not "a" | "é" | "e\u{301}" { sentence } else { word }
 }
 
 // Lists where each node that stays with the next starts, with the first atom that follows it.
 fn Model.bonds(self) -> List<(Int, Int)> {
   @places.values().sorted_by(place => place.tag.id).filter_map(place => {
     if not place.tag.rule.stays_with_next { return none }
-    (
-      place.start,
-      place.end + try @atoms[place.end..].find_where(atom => not atom.letter.is_space()),
-    )
+    (place.start, place.end + try @atoms[place.end..].find_where(atom => not is_space(atom.letter)))
   })
 }
 
@@ -174,10 +193,22 @@ fn Model.oversized_end(self, start: Int) -> Int {
   end
 }
 
-test "the pieces are the model's" (seed: Int, limit: Limit) {
-  document = sample.document(seed)
+test "the pieces are the model's" (seed: Int, script: KnownScript, limit: Limit) {
+  document = sample.document(seed, script)
   pieces = docchunks.split(document, limit, steady_size, rule_of)
   expect pieces.map(piece => piece.tree) == Model.new(document, limit).trees()
+}
+
+// A cut shows a boundary's rank only if the limit falls just so, which random documents often miss.
+test "a short text is cut as the model cuts it, at every limit" {
+  ending = each("", ".", "?", "。", "！", "e\u{301}") + each("", "\"", "」")
+  gap = each("", " ", "\u{3000}", "\u{a0}", "\r\n", "\r\n\t\r\n ")
+  text = "B. B a{ending}{gap}{each("a", "B", "。", ")", "🇫🇷")}a a"
+  document = Node.leaf(Tag { id: 0, rule: Rule {} }, text)
+  for limit in 6..=text.size {
+    pieces = docchunks.split(document, limit, steady_size, rule_of)
+    expect pieces.map(piece => piece.tree) == Model.new(document, limit).trees()
+  }
 }
 
 // Returns the end of the word after a bond, and after any bonds that start before that word ends.
@@ -194,12 +225,16 @@ fn Model.chain_end(self, start: Int, follower: Int) -> Int {
 fn new_atom_count(node: Node<Tag>) -> Int {
   if node.mark == :repeated { return 0 }
   if is_atom(node) { return 1 }
-  node.text.char_count() + node.children.sum(child => new_atom_count(child))
+  letters_of(node.text).size + node.children.sum(child => new_atom_count(child))
 }
 
 // This doesn't depend on how the model chooses its cuts.
-test "no node is stranded when it would fit with what follows" (seed: Int, limit: Limit) {
-  model = Model.new(sample.document(seed), limit)
+test "no node is stranded when it would fit with what follows" (
+  seed: Int,
+  script: KnownScript,
+  limit: Limit,
+) {
+  model = Model.new(sample.document(seed, script), limit)
   var cut = 0
   for piece in docchunks.split(model.document, limit, steady_size, rule_of) {
     cut += new_atom_count(piece.tree)

@@ -9,24 +9,41 @@ pub type Limit = Int where -1 <= it <= 60
 
 pub fn rule_of(node: Node<Tag>) -> Rule { node.value.rule }
 
-pub fn document(seed: Int) -> Node<Tag> {
+// Each of these is one character to a reader, whichever of the others are beside it.
+pub const letters =
+  "a|B|é|雨|e\u{301}|🇫🇷|👩\u{200d}🔬|.|?|。|！|\"|)|」| |\t|\u{3000}|\u{a0}|\n|\r\n".split('|')
+    .map(letter => "{letter}")
+
+// These join with their neighbors, so a character may run from one node into the next.
+const fragments: List<Text> = ["\r", "\n", "\u{301}", "\u{200d}", "🇫", "👩", "\u{600}"]
+
+const plain_letters = "aaaBé雨.   \n".chars.map(letter => "{letter}")
+
+pub type Script = plain | varied | fragmented
+
+pub fn document(seed: Int, script: Script) -> Node<Tag> {
+  alphabet = match script {
+    :plain => plain_letters
+    :varied => plain_letters + letters
+    :fragmented => plain_letters + fragments
+  }
+
   var rng = random.new(seed), last_id = 0
-  random_node(edit rng, edit last_id, 0)
+  random_node(edit rng, edit last_id, 0, alphabet)
 }
 
-fn random_node(edit rng: Rng, edit last_id: Int, depth: Int) -> Node<Tag> {
+fn random_node(edit rng: Rng, edit last_id: Int, depth: Int, alphabet: [Text]) -> Node<Tag> {
   last_id += 1
   var node = Node.leaf(Tag { id: last_id, rule: random_rule(edit rng) })
   if rng.chance(0.2) { node.number = rng.below(9) }
   if depth == 0 or (depth < 3 and rng.chance(0.35)) {
     for _ in 0..rng.below(8 - depth * 2) {
-      node.children.push(random_node(edit rng, edit last_id, depth + 1))
+      node.children.push(random_node(edit rng, edit last_id, depth + 1, alphabet))
     }
   }
 
   if node.children.is_empty() or rng.chance(0.2) {
-    letters = "aaaBé雨.   \n".char_list()
-    for _ in 0..rng.below(10) { node.text.push_char(letters[rng.below(letters.size)]) }
+    for _ in 0..rng.below(10) { node.text.add(alphabet[rng.below(alphabet.size)]) }
   }
 
   node
