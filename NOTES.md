@@ -1,6 +1,9 @@
 # Notes
 
 ## Open questions
+- **Is a text "unbreakable" when not one of its characters fits?** It's taken to be, since no cut
+  would help. So under a heading as large as the limit, a paragraph of 10,000 bytes is one oversized
+  piece. The other reading gives 10,000 pieces of one character, each of them oversized too.
 - **May context be dropped to make a piece fit?** SPEC.md doesn't say so, so it never is. A row
   that fits alone, but not under its table's header, is flagged as oversized.
 - **Who gives way in a run of headings that can't all stay together?** The earlier one. A heading
@@ -10,7 +13,9 @@
 
 ## Rules that must always hold
 1. No piece is over my limit, by my measure and with its context counted, unless it's flagged as
-   oversized. Then all that's new in it is one unbreakable node, which is flagged too.
+   oversized. Then all that's new in it is one unbreakable node, which is flagged too: a node that
+   stays whole, or a stretch of one text in which not even one character fits with its context.
+   A piece that would fit without the flag never has it.
 2. Nothing is lost, doubled or moved: dropping the marked repeats and rejoining the pieces gives me
    my document back.
 3. A heading is never stranded from what follows it when both would fit.
@@ -26,8 +31,10 @@
 - A heading is context only inside its own parent, though it stays with what follows that parent.
 - White space is never trimmed, since rejoining needs it, so what's new in a piece may be only white
   space. Spaces stay with the word before them, and indentation with its line.
-- A character is what a reader sees as one, so an accent, a flag or a CR LF is never cut.
-- Neighboring characters of one text that are each oversized share one oversized piece.
+- A character is what a reader sees as one, so an accent, a flag or a CR LF is never cut,
+  unless the document itself divides it between two nodes.
+- An oversized piece's `size` is measured with its flag, so it may be within the limit if the
+  measure gives a flagged node less, as when it's sent as an attachment.
 - Any limit is accepted. If nothing fits under it, every piece is oversized.
 - `split` refuses a tree that already has marks or flags. `without_marks` makes it a plain document.
 - `rejoin` checks the pieces' numbers and shapes, and not that they came from the same document.

@@ -92,9 +92,11 @@ between the shallowest nodes, and among those, the ones before the smallest sect
 text, come blank lines, lines, sentences, words and characters.
 
 **Oversized pieces.** If a whole node or a single character doesn't fit with its context, it gets a
-piece of its own, and both the node and the piece have `is_oversized`. Context is never dropped, so
-a huge heading makes its whole section oversized. If you don't control the documents, repeat only
-short ones, as in `Rule { ..Rule.heading(1), repeats: render(node).size < 100 }`.
+piece of its own, and both the node and the piece have `is_oversized`. That's decided without the
+flag, and `size` is then measured with it. Neighboring characters that don't fit share one piece, so
+it can be far over the limit. Context is never dropped, so a huge heading makes each paragraph of
+its section one oversized piece. If you don't control the documents, repeat only short ones, as in
+`Rule { ..Rule.heading(1), repeats: render(node).size < 100 }`.
 
 **Cost.** The measure sees each part of a document 10 to 20 times, and is called about once more for
 each node that stays with the next, so long runs of those cost more. With a cheap measure, 10 MB of

@@ -7,7 +7,8 @@ pub data Piece<T: Owned> {
   tree: Node<T>,
   // What the measure gave for the tree, with its context.
   size: Int,
-  // The piece is over the limit, and all that's new in it is the one node that has the same flag.
+  // All that's new in the piece is the one node that has the same flag, and without that flag it
+  // would be over the limit. So is `size`, unless the measure gives a flagged node less.
   is_oversized: Bool,
   // This is piece `number` of `count`, counting from 1.
   number: Int,

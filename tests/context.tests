@@ -43,3 +43,8 @@ test "a heading that leaves no room isn't sent once for each character" {
   expect cut("doc(h1'Too long' p'aa bb')", 4)
     == ["doc(!h1'Too long')", "+doc(*h1'Too long' !p'aa bb')"]
 }
+
+test "a text is cut as soon as its context leaves room for one character" {
+  expect cut("doc(h1'Long' p'a b')", 5)
+    == ["doc(h1'Long' p'a')", "+doc(*h1'Long' +p' ')", "+doc(*h1'Long' +p'b')"]
+}

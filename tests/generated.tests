@@ -1,19 +1,13 @@
 // The rules that can be read straight off the pieces, tried on random documents.
 
 import docchunks { Node, Piece }
-import ./sample { Limit, Script, Tag, erratic_size, rule_of, steady_size }
+import ./sample { Limit, Measure, Script, Tag }
 
-data Trial { seed: Int, script: Script, limit: Limit, is_erratic: Bool }
+data Trial { seed: Int, script: Script, limit: Limit, measure: Measure }
 
 fn Trial.document(self) -> Node<Tag> { sample.document(@seed, @script) }
 
-fn Trial.measure(self, node: Node<Tag>) -> Int {
-  if @is_erratic { erratic_size(node) } else { steady_size(node) }
-}
-
-fn Trial.pieces(self) -> List<Piece<Tag>> {
-  docchunks.split(@document(), @limit, node => @measure(node), rule_of)
-}
+fn Trial.pieces(self) -> List<Piece<Tag>> { @measure.split(@document(), @limit) }
 
 // Lists the nodes that aren't repeats, without looking inside those that can't be cut.
 fn new_nodes(node: Node<Tag>) -> List<Node<Tag>> {
@@ -25,10 +19,15 @@ fn new_nodes(node: Node<Tag>) -> List<Node<Tag>> {
 
 fn is_whole(node: Node<Tag>) -> Bool { node.value.rule.stays_whole or node.value.rule.repeats }
 
+fn without_flags(node: Node<Tag>) -> Node<Tag> {
+  Node { ..node, is_oversized: false, children: node.children.map(without_flags) }
+}
+
 test "a piece fits, or all that's new in it is one flagged node" (trial: Trial) {
   for piece in trial.pieces() {
-    expect piece.size == trial.measure(piece.tree)
-    expect piece.is_oversized == (piece.size > trial.limit)
+    expect piece.size == trial.measure.size(piece.tree)
+    expect piece.is_oversized == (trial.measure.size(without_flags(piece.tree)) > trial.limit)
+    if trial.measure != :abridged { expect piece.is_oversized == (piece.size > trial.limit) }
 
     nodes = new_nodes(piece.tree)
     content = nodes.filter(node => is_whole(node) or node.text != "" or node.children.is_empty())

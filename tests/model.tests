@@ -2,7 +2,7 @@
 // which are its characters and the nodes that can't be cut, and looks at every cut between two.
 
 import docchunks { Node, Rule }
-import ./sample { Limit, Script, Tag, rule_of, steady_size }
+import ./sample { Limit, Measure, Script, Tag }
 
 // The model knows a character only by finding it in `sample.letters`.
 type KnownScript = Script where it != :fragmented
@@ -28,12 +28,13 @@ data Place { tag: Tag, depth: Int, start: Int, end: Int }
 data Model {
   document: Node<Tag>,
   limit: Int,
+  measure: Measure,
   atoms: List<Atom> = [],
   places: Map<Int, Place> = Map(),
 }
 
-fn Model.new(document: Node<Tag>, limit: Int) -> Model {
-  var model = Model { document, limit }
+fn Model.new(document: Node<Tag>, limit: Int, measure: Measure = :steady) -> Model {
+  var model = Model { document, limit, measure }
   model.add(document, 0)
   model
 }
@@ -99,7 +100,7 @@ fn repeated(node: Node<Tag>) -> Node<Tag> {
 }
 
 fn Model.fits(self, start: Int, end: Int) -> Bool {
-  steady_size(@part(@document, start, end, false)) <= @limit
+  @measure.size(@part(@document, start, end, false)) <= @limit
 }
 
 const paragraph = 1000
@@ -195,7 +196,7 @@ fn Model.oversized_end(self, start: Int) -> Int {
 
 test "the pieces are the model's" (seed: Int, script: KnownScript, limit: Limit) {
   document = sample.document(seed, script)
-  pieces = docchunks.split(document, limit, steady_size, rule_of)
+  pieces = Measure.steady.split(document, limit)
   expect pieces.map(piece => piece.tree) == Model.new(document, limit).trees()
 }
 
@@ -206,7 +207,7 @@ test "a short text is cut as the model cuts it, at every limit" {
   text = "B. B a{ending}{gap}{each("a", "B", "。", ")", "🇫🇷")}a a"
   document = Node.leaf(Tag { id: 0, rule: Rule {} }, text)
   for limit in 6..=text.size {
-    pieces = docchunks.split(document, limit, steady_size, rule_of)
+    pieces = Measure.steady.split(document, limit)
     expect pieces.map(piece => piece.tree) == Model.new(document, limit).trees()
   }
 }
@@ -236,12 +237,31 @@ test "no node is stranded when it would fit with what follows" (
 ) {
   model = Model.new(sample.document(seed, script), limit)
   var cut = 0
-  for piece in docchunks.split(model.document, limit, steady_size, rule_of) {
+  for piece in model.measure.split(model.document, limit) {
     cut += new_atom_count(piece.tree)
     for (start, follower) in model.bonds() {
       if start < cut <= follower {
         expect not model.fits(start, model.chain_end(start, follower))
       }
     }
+  }
+}
+
+data Trial { seed: Int, script: KnownScript, limit: Limit, measure: Measure }
+
+fn Trial.model(self) -> Model { Model.new(sample.document(@seed, @script), @limit, @measure) }
+
+test "no character or whole node of an oversized piece would fit in a piece" (trial: Trial) {
+  model = trial.model()
+  var start = 0
+  for piece in trial.measure.split(model.document, trial.limit) {
+    end = start + new_atom_count(piece.tree)
+    if piece.is_oversized {
+      for at in start..end {
+        expect model.atoms[at].id == model.atoms[start].id and not model.fits(at, at + 1)
+      }
+    }
+
+    start = end
   }
 }

@@ -33,6 +33,15 @@ test "a whole node that can't fit is flagged, in a piece of its own" {
     == [(1, 3, 1, false), (2, 3, 8, true), (3, 3, 1, false)]
 }
 
+test "a node is flagged if it wouldn't fit unflagged, though the flag may then make it fit" {
+  pieces = docchunks.split(parse("pre'eleven long'"), 10, node => {
+    node.text.size - if node.is_oversized { 3 } else { 0 }
+  }, rule_for)
+
+  expect pieces.map(piece => (show(piece.tree), piece.size, piece.is_oversized))
+    == [("!pre'eleven long'", 8, true)]
+}
+
 test "under a limit that nothing meets, every node is oversized" {
   expect cut("doc(hr pre'a')", -1) == ["doc(!hr)", "+doc(!pre'a')"]
 }

@@ -1,13 +1,11 @@
 // Random documents, in which any node may have any mix of rules, and measures for them.
 
-import docchunks { Node, Rule }
+import docchunks { Node, Piece, Rule }
 import random { Rng }
 
 pub data Tag { id: Int, rule: Rule }
 
 pub type Limit = Int where -1 <= it <= 60
-
-pub fn rule_of(node: Node<Tag>) -> Rule { node.value.rule }
 
 // Each of these is one character to a reader, whichever of the others are beside it.
 pub const letters =
@@ -61,12 +59,24 @@ fn random_rule(edit rng: Rng) -> Rule {
   }
 }
 
-// Counts the text, and one more for each node.
-pub fn steady_size(node: Node<Tag>) -> Int {
-  1 + node.text.size + node.children.sum(child => steady_size(child))
+// Each of these counts the text, and one more for each node.
+// - labeled: a repeat or a reopened node costs more than its original, as with "(cont.)".
+// - abridged: a repeat's text is left out, and so is all of an oversized node.
+// - erratic: like a tokenizer, it may give a longer text a smaller size. It also charges for marks.
+pub type Measure = steady | labeled | abridged | erratic
+
+pub fn Measure.size(self, node: Node<Tag>) -> Int {
+  if self == :abridged and node.is_oversized { return 0 }
+  own = match self {
+    :steady => 1 + node.text.size
+    :labeled => 1 + node.text.size + 6 * Int(node.mark)
+    :abridged => 1 + if node.mark == :repeated { 0 } else { node.text.size }
+    :erratic => node.text.size * 7 % 11 + Int(node.mark)
+  }
+
+  own + node.children.sum(child => @size(child))
 }
 
-// Like a tokenizer, this may give a longer text a smaller size. It also charges for marks.
-pub fn erratic_size(node: Node<Tag>) -> Int {
-  node.text.size * 7 % 11 + Int(node.mark) + node.children.sum(child => erratic_size(child))
+pub fn Measure.split(self, document: Node<Tag>, limit: Int) -> List<Piece<Tag>> {
+  docchunks.split(document, limit, node => @size(node), node => node.value.rule)
 }
