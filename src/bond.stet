@@ -9,19 +9,39 @@ pub data Bond { start: Size, follower: Size, repeats: Bool } where start < follo
 
 pub fn bind_all<E>(edit boundaries: Boundaries, bonds: [Bond], fits: fn(Size, Size) -> Bool fails E)
     fails E {
-  var broken: Bond? = none
+  ordered = bonds.sorted_by(each_bond => (each_bond.start, -each_bond.follower))
 
   // Going backward gives each heading its own content before the heading above has a say.
-  for bond in bonds.sorted_by(each_bond => (-each_bond.start, each_bond.follower)) {
-    // A repeat may be larger than its original, as when it's labeled "(cont.)". So what didn't fit
-    // under a copy of this node gets another try under the node itself.
-    if broken is some(later) and later.start <= bond.follower < later.follower {
-      both = Bond { ..bond, follower: later.follower }
-      broken = if bond.repeats and bind(edit boundaries, both, fits) { none } else { both }
+  for index in reverse 0..ordered.size {
+    bond = ordered[index]
+    if bind(edit boundaries, bond, fits) and bond.repeats {
+      bind_run(edit boundaries, bond, ordered[index + 1..], fits)
     }
-
-    if not bind(edit boundaries, bond, fits) { broken = bond }
   }
+}
+
+// A repeat may be larger than its original, as when it's labeled "(cont.)". So whatever in the run
+// after `first` didn't fit under a copy of it gets another try under the node itself.
+fn bind_run<E>(
+  edit boundaries: Boundaries,
+  first: Bond,
+  later: [Bond],
+  fits: fn(Size, Size) -> Bool fails E,
+) fails E {
+  while nearest_stranded(later, next_boundary(boundaries, first.start)) is some(follower) {
+    if not bind(edit boundaries, Bond { ..first, follower }, fits) { break }
+  }
+}
+
+// Returns the first follower that `cut` would part from its node. The bonds are in order of start.
+fn nearest_stranded(bonds: [Bond], cut: Size) -> Size? {
+  var nearest: Size? = none
+  for bond in bonds {
+    if bond.start >= cut { break }
+    if cut <= bond.follower { nearest = min(bond.follower, nearest else bond.follower) }
+  }
+
+  nearest
 }
 
 // Returns false, and changes nothing, if the node wouldn't fit with what follows.

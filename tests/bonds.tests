@@ -51,3 +51,9 @@ test "a run of headings stays with a row that fits under them, but not under the
   pieces = docchunks.split(document, 4, size_with_labels, rule_for)
   expect show(pieces[0].tree) == "doc(h1'A' h2'B' table(thead'H' tr'a'))"
 }
+
+test "a run of three headings stays with its text, though no two fit under a repeat" {
+  document = parse("doc(h1'A' h2'B' h3'C' p'aa bb')")
+  pieces = docchunks.split(document, 6, size_with_labels, rule_for)
+  expect show(pieces[0].tree) == "doc(h1'A' h2'B' h3'C' p'aa ')"
+}

@@ -37,3 +37,14 @@ test "in a long run of nodes that stay with the next, each costs about one call 
 
   expect pieces.size == 20 and calls <= 2_200
 }
+
+test "in a long run of headings, each costs only a few calls of the measure" {
+  document = Node<Text>.branch("doc", List.filled(2_000, Node<Text>.leaf("h1", "a")))
+  var calls = 0
+  pieces = docchunks.split(document, 100, tree => {
+    calls += 1
+    text_size(tree)
+  }, rule_for)
+
+  expect pieces.size == 20 and calls <= 6_200
+}

@@ -1,7 +1,7 @@
 // A slow, plain version of the splitter, which shares no code with it. It lists a document's atoms,
 // which are its characters and the nodes that can't be cut, and looks at every cut between two.
 
-import docchunks { Node, Rule }
+import docchunks { Node, Piece, Rule }
 import ./sample { Limit, Measure, Script, Tag }
 
 // The model knows a character only by finding it in `sample.letters`.
@@ -33,7 +33,7 @@ data Model {
   places: Map<Int, Place> = Map(),
 }
 
-fn Model.new(document: Node<Tag>, limit: Int, measure: Measure = :steady) -> Model {
+fn Model.new(document: Node<Tag>, limit: Int, measure: Measure) -> Model {
   var model = Model { document, limit, measure }
   model.add(document, 0)
   model
@@ -152,11 +152,16 @@ fn text_rank(before: [Text], after: [Text]) -> Int {
   if stop is "." | "?" and after[0] is not "a" | "é" | "e\u{301}" { sentence } else { word }
 }
 
-// Lists where each node that stays with the next starts, with the first atom that follows it.
-fn Model.bonds(self) -> List<(Int, Int)> {
+// A node that stays with the next, with the first atom that follows it.
+data Bond { start: Int, follower: Int, repeats: Bool }
+
+fn Bond.is_broken_by(self, cut: Int) -> Bool { @start < cut <= @follower }
+
+fn Model.bonds(self) -> List<Bond> {
   @places.values().sorted_by(place => place.tag.id).filter_map(place => {
     if not place.tag.rule.stays_with_next { return none }
-    (place.start, place.end + try @atoms[place.end..].find_where(atom => not is_space(atom.letter)))
+    gap = try @atoms[place.end..].find_where(atom => not is_space(atom.letter))
+    Bond { start: place.start, follower: place.end + gap, repeats: place.tag.rule.repeats }
   })
 }
 
@@ -164,14 +169,26 @@ data Cut { at: Int, rank: Int }
 
 fn Model.allowed_cuts(self) -> List<Cut> {
   var cuts = List.filled_by(@atoms.size, index => Cut { at: index + 1, rank: @rank(index + 1) })
-  for (start, follower) in @bonds().reversed() {
-    later = cuts.filter(cut => cut.at > follower)
-    var end = later.filter(cut => cut.rank != inside_word)[0].at
-    if not @fits(start, end) and not @fits(follower, end) { end = later[0].at }
-    if @fits(start, end) { cuts.retain(cut => cut.at <= start or cut.at >= end) }
+  bonds = @bonds()
+  for index, bond in reverse bonds {
+    // A node that repeats also takes in the run after it, for as long as that fits.
+    var follower = bond.follower
+    while @kept_end(cuts, bond.start, follower) is some(end) {
+      cuts.retain(cut => cut.at <= bond.start or cut.at >= end)
+      if not bond.repeats { break }
+      stranded = bonds[index..].filter(later => later.is_broken_by(end))
+      follower = stranded.map(later => later.follower).min() else break
+    }
   }
 
   cuts
+}
+
+fn Model.kept_end(self, cuts: [Cut], start: Int, follower: Int) -> Int? {
+  later = cuts.filter(cut => cut.at > follower)
+  var end = later.filter(cut => cut.rank != inside_word)[0].at
+  if not @fits(start, end) and not @fits(follower, end) { end = later[0].at }
+  if @fits(start, end) { end } else { none }
 }
 
 fn Model.trees(self) -> List<Node<Tag>> {
@@ -194,11 +211,18 @@ fn Model.oversized_end(self, start: Int) -> Int {
   end
 }
 
-test "the pieces are the model's" (seed: Int, script: KnownScript, limit: Limit) {
-  document = sample.document(seed, script)
-  pieces = Measure.steady.split(document, limit)
-  expect pieces.map(piece => piece.tree) == Model.new(document, limit).trees()
-}
+fn Model.pieces(self) -> List<Piece<Tag>> { @measure.split(@document, @limit) }
+
+fn Model.expect_same_pieces(self) { expect @pieces().map(piece => piece.tree) == @trees() }
+
+data Trial { seed: Int, script: KnownScript, limit: Limit, measure: Measure }
+
+fn Trial.model(self) -> Model { Model.new(sample.document(@seed, @script), @limit, @measure) }
+
+// The model looks past a cut that doesn't fit, so it needs a measure that grows with the piece.
+type GrowingTrial = Trial where it.measure != :erratic
+
+test "the pieces are the model's" (trial: GrowingTrial) { trial.model().expect_same_pieces() }
 
 // A cut shows a boundary's rank only if the limit falls just so, which random documents often miss.
 test "a short text is cut as the model cuts it, at every limit" {
@@ -206,17 +230,14 @@ test "a short text is cut as the model cuts it, at every limit" {
   gap = each("", " ", "\u{3000}", "\u{a0}", "\r\n", "\r\n\t\r\n ")
   text = "B. B a{ending}{gap}{each("a", "B", "。", ")", "🇫🇷")}a a"
   document = Node.leaf(Tag { id: 0, rule: Rule {} }, text)
-  for limit in 6..=text.size {
-    pieces = Measure.steady.split(document, limit)
-    expect pieces.map(piece => piece.tree) == Model.new(document, limit).trees()
-  }
+  for limit in 6..=text.size { Model.new(document, limit, :steady).expect_same_pieces() }
 }
 
 // Returns the end of the word after a bond, and after any bonds that start before that word ends.
-fn Model.chain_end(self, start: Int, follower: Int) -> Int {
-  var end = follower + 1
-  for (other_start, other_follower) in @bonds() {
-    if start <= other_start < end { end = max(end, other_follower + 1) }
+fn Model.chain_end(self, bond: Bond) -> Int {
+  var end = bond.follower + 1
+  for other in @bonds() {
+    if bond.start <= other.start < end { end = max(end, other.follower + 1) }
     while @rank(end) == inside_word { end += 1 }
   }
 
@@ -229,32 +250,51 @@ fn new_atom_count(node: Node<Tag>) -> Int {
   letters_of(node.text).size + node.children.sum(child => new_atom_count(child))
 }
 
-// This doesn't depend on how the model chooses its cuts.
-test "no node is stranded when it would fit with what follows" (
-  seed: Int,
-  script: KnownScript,
-  limit: Limit,
-) {
-  model = Model.new(sample.document(seed, script), limit)
+// This doesn't depend on how the model chooses its cuts. What follows a node has to fit in a piece
+// that starts at it, or at any node that repeats in the run above it.
+fn Model.expect_none_stranded(self) {
+  bonds = @bonds()
   var cut = 0
-  for piece in model.measure.split(model.document, limit) {
+  for piece in @pieces() {
     cut += new_atom_count(piece.tree)
-    for (start, follower) in model.bonds() {
-      if start < cut <= follower {
-        expect not model.fits(start, model.chain_end(start, follower))
+    for index, bond in bonds {
+      if not bond.is_broken_by(cut) { continue }
+      expect not @fits(bond.start, @chain_end(bond))
+      for above in bonds[..index] {
+        end = @chain_end(above)
+        if above.repeats and cut < end { expect not @fits(above.start, end) }
       }
     }
   }
 }
 
-data Trial { seed: Int, script: KnownScript, limit: Limit, measure: Measure }
+test "no node is stranded when it would fit with what follows" (trial: GrowingTrial) {
+  trial.model().expect_none_stranded()
+}
 
-fn Trial.model(self) -> Model { Model.new(sample.document(@seed, @script), @limit, @measure) }
+// Random documents seldom have a long run of headings.
+test "every short run of headings is kept with its text, whatever a repeat costs" {
+  rules = [Rule.heading(1), Rule.heading(2), Rule.header(), Rule { stays_with_next: true }]
+  run = [each(rules), each(rules), each(rules), each(rules)]
+  var document = Node.leaf(Tag { id: 0, rule: Rule {} })
+  for index, rule in run {
+    document.children.push(Node.leaf(Tag { id: index + 1, rule }, "B"))
+  }
+
+  document.children.push(Node.leaf(Tag { id: 5, rule: Rule {} }, "aa aa"))
+
+  measure = each(Measure.labeled, :abridged)
+  for limit in 9..=22 {
+    model = Model.new(document, limit, measure)
+    model.expect_none_stranded()
+    model.expect_same_pieces()
+  }
+}
 
 test "no character or whole node of an oversized piece would fit in a piece" (trial: Trial) {
   model = trial.model()
   var start = 0
-  for piece in trial.measure.split(model.document, trial.limit) {
+  for piece in model.pieces() {
     end = start + new_atom_count(piece.tree)
     if piece.is_oversized {
       for at in start..end {
