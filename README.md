@@ -107,13 +107,13 @@ These are proved of the calls that return, for any rules and any measure that ha
 The proofs are checked for nodes whose values are Text.
 - Every piece fits the limit with its context counted, or is flagged as oversized, and its `size`
   is what your measure gives for it.
+- Rejoining the pieces succeeds, and restores the document exactly.
 - The chosen cuts divide the document with no gap or overlap. Each is at an allowed boundary, and is
-  the last of the highest before the room runs out. Finding and ranking the boundaries, and building
-  the trees between the cuts, are only tested.
+  the last of the highest before the room runs out. Finding and ranking the boundaries is only
+  tested.
 
 These are only tested, by examples and on random documents, whose pieces are also compared with a
 slow model's:
-- Rejoining the pieces restores the document.
 - A heading is never stranded from what follows when both would fit.
 - All that's new in an oversized piece is one flagged node, and a whole node is never cut.
 - Each piece has just the context that it needs, and list numbers carry on.

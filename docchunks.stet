@@ -4,7 +4,7 @@
 pub module
 
 import ./src/bond { Bond }
-import ./src/excerpt { excerpt }
+import ./src/excerpt { excerpt, is_excerpt }
 import ./src/outline { Outline }
 import ./src/piece
 import ./src/plan { Boundaries, Span }
@@ -45,6 +45,9 @@ pub fn split<T: Owned + Copy, E>(
     }
   }
 
+  // Nothing is lost, doubled or moved.
+  claim if succeeds { identical(rejoin(result), document) }
+
   if document.has_marks() { fail AlreadyMarked {} }
 
   Outline { root, boundaries, bonds } = Outline.new(document, rule_for)
@@ -54,6 +57,12 @@ pub fn split<T: Owned + Copy, E>(
 
   var pieces = List<Piece<T>>()
   for index, span in spans {
+    invariant pieces.size == index and every at, made in pieces {
+      made.number == at + 1
+        and made.count == spans.size
+        and is_excerpt(made.tree, document, root, spans[at])
+    }
+
     part = excerpt(document, root, span)
     size = measure(part)
     pieces.push(Piece {
@@ -65,6 +74,7 @@ pub fn split<T: Owned + Copy, E>(
     })
   }
 
+  prove piece.are_pieces_of(pieces, piece.Source { document, root, spans })
   pieces
 }
 

@@ -9,6 +9,8 @@ pub data Bond { start: Size, follower: Size, repeats: Bool } where start < follo
 
 pub fn bind_all<E>(edit boundaries: Boundaries, bonds: [Bond], fits: fn(Size, Size) -> Bool fails E)
     fails E {
+  claim boundaries.size == old boundaries.size
+
   ordered = bonds.sorted_by(each_bond => (each_bond.start, -each_bond.follower))
 
   // Going backward gives each heading its own content before the heading above has a say.

@@ -1,11 +1,15 @@
 // Builds the standalone tree for a span of a document's positions.
 
-import ./outline { Extent }
+import ./outline { Extent, lays_out }
 import ./plan { Span }
-import ./tree { Node, marked }
+import ./tree { Mark, Node, marked }
 
 // Returns the part of `node` that's in `span`, which has to overlap it.
 pub fn excerpt<T: Owned + Copy>(node: Node<T>, extent: Extent, span: Span) -> Node<T> {
+  claim if lays_out(extent, node) and overlaps(span, extent) {
+    is_excerpt(result, node, extent, span)
+  }
+
   if extent.is_whole { return Node { ..node, is_oversized: span.is_oversized } }
 
   // The span may begin before the node's text, or end after it.
@@ -25,7 +29,28 @@ pub fn excerpt<T: Owned + Copy>(node: Node<T>, extent: Extent, span: Span) -> No
     part.children = context_of(first, node.children, extent.children)
   }
 
+  spec is_sound = lays_out(extent, node) and overlaps(span, extent)
+  spec context = part.children
+  prove if is_sound {
+    first == extent.ended_by(span.start)
+      and after_last == extent.begun_by(span.end)
+      and first <= after_last
+  }
+
   for index in first..after_last {
+    invariant part.children.size == context.size + index - first
+    invariant every at in 0..context.size { part.children[at].mark == :repeated }
+    invariant if is_sound {
+      every at in first..index {
+        is_excerpt(
+          part.children[context.size + at - first],
+          node.children[at],
+          extent.children[at],
+          span,
+        )
+      }
+    }
+
     part.children.push(excerpt(node.children[index], extent.children[index], span))
   }
 
@@ -38,6 +63,8 @@ fn context_of<T: Owned + Copy>(
   siblings: [Node<T>],
   extents: [Extent],
 ) -> List<Node<T>> {
+  claim every repeat in result { repeat.mark == :repeated }
+
   var context = List<Node<T>>(), at = index
   while extents[at].context is some(earlier) {
     context.push(marked(siblings[earlier], :repeated))
@@ -46,4 +73,38 @@ fn context_of<T: Owned + Copy>(
 
   context.reverse()
   context
+}
+
+// The claims above are written in these terms.
+
+pub spec fn overlaps(span: Span, extent: Extent) -> Bool {
+  span.start < span.end and span.start < extent.end and extent.start < span.end
+}
+
+// Apart from some repeats before its children, `part` has just what `node` has in the span.
+pub spec fn is_excerpt<T: Owned>(part: Node<T>, node: Node<T>, extent: Extent, span: Span) -> Bool {
+  if extent.is_whole {
+    return identical(part, Node { ..node, is_oversized: span.is_oversized })
+  }
+
+  if not lays_out(extent, node) or not overlaps(span, extent) { return false }
+
+  first = extent.ended_by(span.start)
+  after_last = extent.begun_by(span.end)
+  repeats = part.children.size - (after_last - first)
+  identical(part.value, node.value)
+    and part.number == node.number
+    and part.mark == (if extent.start < span.start { Mark.reopened } else { Mark.original })
+    and part.text
+      == node.text[
+        extent.bytes_before(span.start, node.text.size)..extent.bytes_before(
+          span.end, node.text.size,
+        )
+      ]
+    and part.is_oversized == (span.is_oversized and part.text.size > 0)
+    and 0 <= repeats <= part.children.size
+    and (every at in 0..repeats { part.children[at].mark == :repeated })
+    and every at in first..after_last {
+      is_excerpt(part.children[repeats + at - first], node.children[at], extent.children[at], span)
+    }
 }

@@ -22,6 +22,9 @@ pub data Extent {
 pub data Outline { root: Extent, boundaries: Boundaries, bonds: List<Bond> }
 
 pub fn Outline.new<T: Owned>(document: Node<T>, rule_for: fn(Node<T>) -> Rule) -> Outline {
+  claim lays_out(result.root, document)
+  claim result.root.start == 0 and result.root.end == result.boundaries.size - 1
+
   var layout = Layout {}
   root = layout.add_node(document, rule_for(document), 0, rule_for)
   layout.add_block_edge(0)  // The end is the highest boundary, even if the root is inline.
@@ -48,6 +51,10 @@ fn Layout.add_node<T: Owned>(
   depth: u32,
   rule_for: fn(Node<T>) -> Rule,
 ) -> Extent {
+  claim lays_out(result, node)
+    and result.start == (old self).position()
+    and result.end == @position()
+
   start = @position()
   @add_edge(rule, depth)
 
@@ -75,8 +82,16 @@ fn Layout.add_siblings<T: Owned>(
   depth: u32,
   rule_for: fn(Node<T>) -> Rule,
 ) -> List<Extent> {
+  claim are_in_row(result, (old self).position(), @position())
+  claim result.size == nodes.size
+    and every index, extent in result { lays_out(extent, nodes[index]) }
+
+  spec start = @position()
   var extents = List<Extent>(), sections = List<Section>(), context: Size? = none
   for index, node in nodes {
+    invariant are_in_row(extents, start, @position())
+    invariant extents.size == index and every at, extent in extents { lays_out(extent, nodes[at]) }
+
     rule = rule_for(node)
     if rule.section_level is some(level) {
       while sections.last() is some(section) and section.level >= level {
@@ -143,4 +158,40 @@ fn Layout.add_boundary(edit self, boundary: Boundary) {
 // A node with nothing in it, such as a picture, is content.
 fn is_white_space<T: Owned>(node: Node<T>) -> Bool {
   node.children.is_empty() and not node.text.is_empty() and prose.content_start(node.text) is none
+}
+
+// The claims above are written in these terms.
+
+// A node's positions are those of its text and then those of its children, with none to spare.
+pub spec fn lays_out<T: Owned>(extent: Extent, node: Node<T>) -> Bool {
+  if extent.is_whole { return extent.end == extent.start + 1 }
+  extent.start < extent.end
+    and are_in_row(extent.children, extent.start + node.text.size, extent.end)
+    and extent.children.size == node.children.size
+    and every index in 0..node.children.size {
+      lays_out(extent.children[index], node.children[index])
+    }
+}
+
+pub spec fn are_in_row(extents: [Extent], start: Int, end: Int) -> Bool {
+  end == (if extents.is_empty() { start } else { extents[extents.size - 1].end })
+    and every index, extent in extents {
+      start <= extent.start < extent.end <= end
+        and extent.start == (if index == 0 { start } else { extents[index - 1].end })
+        and every earlier in 0..index { extents[earlier].end <= extent.start }
+    }
+}
+
+// These say how much of a node comes before a cut.
+
+pub spec fn Extent.bytes_before(self, cut: Int, text_size: Int) -> Int {
+  min(max(cut - @start, 0), text_size)
+}
+
+pub spec fn Extent.ended_by(self, cut: Int) -> Int {
+  @children.find_where(child => child.end > cut) else @children.size
+}
+
+pub spec fn Extent.begun_by(self, cut: Int) -> Int {
+  @children.find_where(child => child.start >= cut) else @children.size
 }

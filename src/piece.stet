@@ -1,6 +1,11 @@
 // What a document is cut into, and how it's put back together.
 
-import ./tree { Node }
+part proofs/piece
+
+import ./excerpt { is_excerpt, overlaps }
+import ./outline { Extent, lays_out }
+import ./plan { Span, are_consecutive }
+import ./tree { Node, is_plain }
 
 pub data Piece<T: Owned> {
   // A standalone tree, whose root is the document's.
@@ -30,10 +35,32 @@ RejoinError is Shown {
 }
 
 pub fn rejoin<T: Owned + Copy>(pieces: [Piece<T>]) -> Node<T> fails RejoinError {
+  // However a document was cut, its pieces are accepted and give it back.
+  claim every source: Source<T> {
+    if are_pieces_of(pieces, source) { succeeds and identical(result, source.document) }
+  }
+
   first = pieces.first() else fail :missing(1)
   var roots = List<Node<T>>()
   for index, piece in pieces {
+    invariant roots.size == min(index, 1)
+    invariant every source: Source<T> {
+      if are_pieces_of(pieces, source) and index > 0 {
+        is_rebuilt(roots[0], source.document, source.root, source.spans[index - 1].end)
+      }
+    }
+
     number = index + 1
+    prove every source: Source<T> {
+      if are_pieces_of(pieces, source) {
+        continues(roots, piece.tree, Origin {
+          node: source.document,
+          extent: source.root,
+          span: source.spans[index],
+        })
+      }
+    }
+
     if piece.count != first.count or number > first.count { fail :mismatched(number) }
     if piece.number != number { fail :missing(number) }
     if not graft(edit roots, piece.tree) or roots.size != 1 { fail :mismatched(number) }
@@ -45,6 +72,24 @@ pub fn rejoin<T: Owned + Copy>(pieces: [Piece<T>]) -> Node<T> fails RejoinError 
 
 // Adds what's new in `part` after `siblings`. Returns false if it reopens a node that isn't there.
 fn graft<T: Owned + Copy>(edit siblings: List<Node<T>>, part: Node<T>) -> Bool {
+  claim if part.mark == :repeated { result and identical(siblings, old siblings) }
+  claim if result and part.mark != :repeated {
+    siblings.size == old siblings.size + (if part.mark == :original { 1 } else { 0 })
+      and siblings.size >= 1
+      and every at in 0..siblings.size - 1 { identical(siblings[at], (old siblings)[at]) }
+  }
+
+  claim if is_plain(Node { ..part, is_oversized: false }) {
+    result and identical(siblings[siblings.size - 1], Node { ..part, is_oversized: false })
+  }
+
+  claim every origin: Origin<T> {
+    if continues(old siblings, part, origin) {
+      result
+        and is_rebuilt(siblings[siblings.size - 1], origin.node, origin.extent, origin.span.end)
+    }
+  }
+
   match part.mark {
     :repeated => return true
     :original => siblings.push(Node { value: part.value, number: part.number })
@@ -53,9 +98,57 @@ fn graft<T: Owned + Copy>(edit siblings: List<Node<T>>, part: Node<T>) -> Bool {
 
   edit node = siblings.last() else return false
   node.text.add(part.text)
-  for child in part.children {
+  spec begun = node
+  for index, child in part.children {
+    invariant identical(node, Node { ..begun, children: node.children })
+    invariant if is_plain(Node { ..part, is_oversized: false }) {
+      identical(node.children, part.children[..index])
+    }
+
+    invariant every origin: Origin<T> {
+      if continues(old siblings, part, origin) and not origin.extent.is_whole {
+        has_grafted(node.children, part.children.size - index, origin)
+      }
+    }
+
+    spec before = node.children
+    prove every origin: Origin<T> {
+      if continues(old siblings, part, origin) and not origin.extent.is_whole {
+        Origin { node: whole, extent, span } = origin
+        at = extent.begun_by(span.end) - (part.children.size - index)
+        if at < extent.ended_by(span.start) {
+          child.mark == :repeated
+        } else {
+          continues(before, child, Origin {
+            node: whole.children[at],
+            extent: extent.children[at],
+            span,
+          })
+        }
+      }
+    }
+
     if not graft(edit node.children, child) { return false }
   }
 
   true
+}
+
+// The claims above are written in these terms.
+
+// A document, with its positions and the spans that it's cut into.
+pub data Source<T: Owned> { document: Node<T>, root: Extent, spans: List<Span> }
+
+pub spec fn are_pieces_of<T: Owned>(pieces: [Piece<T>], source: Source<T>) -> Bool {
+  is_plain(source.document)
+    and lays_out(source.root, source.document)
+    and source.root.start == 0
+    and are_consecutive(source.spans, source.root.end)
+    and (every span in source.spans { span.end <= source.root.end })
+    and pieces.size == source.spans.size
+    and every index, piece in pieces {
+      piece.number == index + 1
+        and piece.count == pieces.size
+        and is_excerpt(piece.tree, source.document, source.root, source.spans[index])
+    }
 }

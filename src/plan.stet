@@ -158,7 +158,7 @@ pub fn next_boundary(boundaries: Boundaries, after: Size) -> Size {
 
 // The claims above are written in these terms.
 
-spec fn are_consecutive(planned: [Span], end: Int) -> Bool {
+pub spec fn are_consecutive(planned: [Span], end: Int) -> Bool {
   end == (if planned.is_empty() { 0 } else { planned[planned.size - 1].end })
     and every index, span in planned {
       span.start < span.end and span.start == if index == 0 { 0 } else { planned[index - 1].end }

@@ -40,6 +40,8 @@ pub fn Node.first_number(self) -> Int? {
 
 // Says whether this node or any inside it is reopened, repeated or oversized.
 pub fn Node.has_marks(self) -> Bool {
+  claim result == not is_plain(self)
+
   @mark != :original or @is_oversized or @children.any(child => child.has_marks())
 }
 
@@ -54,10 +56,17 @@ pub fn marked<T: Owned>(take node: Node<T>, mark: Mark) -> Node<T> {
 
 fn set_marks<T: Owned>(edit node: Node<T>, mark: Mark) {
   claim terminates
+  claim node.mark == mark
 
   node.mark = mark
   node.is_oversized = false
 
   // allow(deep-input): it goes no deeper than the tree that the caller built.
   for edit child in node.children { set_marks(edit child, mark) }
+}
+
+pub spec fn is_plain<T: Owned>(node: Node<T>) -> Bool {
+  node.mark == :original
+    and not node.is_oversized
+    and every child in node.children { is_plain(child) }
 }
