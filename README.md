@@ -106,7 +106,7 @@ text takes about 0.3 seconds ([bench/main.stet](bench/main.stet)) and 130 MB of 
 These are proved of the calls that return, for any rules and any measure that has no side effects.
 The proofs are checked for nodes whose values are Text.
 - Every piece fits the limit with its context counted, or is flagged as oversized, and its `size`
-  is what your measure gives for it.
+  is what your measure gives for it. It's flagged only if it wouldn't fit without the flag.
 - Rejoining the pieces succeeds, and restores the document exactly.
 - The chosen cuts divide the document with no gap or overlap. Each is at an allowed boundary, and is
   the last of the highest before the room runs out. Finding and ranking the boundaries is only

@@ -4,8 +4,8 @@
 pub module
 
 import ./src/bond { Bond }
-import ./src/excerpt { excerpt, is_excerpt }
-import ./src/outline { Outline }
+import ./src/excerpt { excerpt, is_excerpt, only_flags_differ }
+import ./src/outline { Extent, Outline }
 import ./src/piece
 import ./src/plan { Boundaries, Span }
 import ./src/rule
@@ -45,6 +45,13 @@ pub fn split<T: Owned + Copy, E>(
     }
   }
 
+  // A piece is flagged only if it wouldn't fit without the flag.
+  claim if succeeds {
+    every each_piece in result {
+      each_piece.is_oversized == (measure(tree.without_flags(each_piece.tree)) > limit)
+    }
+  }
+
   // Nothing is lost, doubled or moved.
   claim if succeeds { identical(rejoin(result), document) }
 
@@ -52,7 +59,7 @@ pub fn split<T: Owned + Copy, E>(
 
   Outline { root, boundaries, bonds } = Outline.new(document, rule_for)
   spans = bound_spans(boundaries, bonds, (start, end) => {
-    measure(excerpt(document, root, Span { start, end })) <= limit
+    if candidate(document, root, start, end) is some(part) { measure(part) <= limit } else { true }
   })
 
   var pieces = List<Piece<T>>()
@@ -63,7 +70,19 @@ pub fn split<T: Owned + Copy, E>(
         and is_excerpt(made.tree, document, root, spans[at])
     }
 
+    invariant every made in pieces {
+      measure(tree.without_flags(made.tree)) returns unflagged
+        and made.is_oversized == (unflagged > limit)
+    }
+
     part = excerpt(document, root, span)
+    proof only_flags_differ(
+      part,
+      excerpt(document, root, Span { start: span.start, end: span.end }),
+      document,
+      root,
+      span,
+    )
     size = measure(part)
     pieces.push(Piece {
       tree: part,
@@ -78,11 +97,25 @@ pub fn split<T: Owned + Copy, E>(
   pieces
 }
 
+// Returns the tree that's measured to see whether a range would fit, which has no flag. It's never
+// none, except to a proof, where that stands for a call that didn't return.
+fn candidate<T: Owned + Copy>(document: Node<T>, root: Extent, start: Size, end: Size) -> Node<T>? {
+  excerpt(document, root, Span { start, end })
+}
+
 fn bound_spans<E>(
   take boundaries: Boundaries,
   bonds: [Bond],
   fits: fn(Size, Size) -> Bool fails E,
 ) -> List<Span> fails E {
+  claim if succeeds {
+    plan.are_consecutive(result, boundaries.size - 1) and every span in result {
+      span.end < boundaries.size
+        and fits(span.start, span.end) returns does_fit
+        and span.is_oversized != does_fit
+    }
+  }
+
   bond.bind_all(edit boundaries, bonds, fits)
   plan.spans(boundaries, fits)
 }

@@ -1,8 +1,10 @@
 // Builds the standalone tree for a span of a document's positions.
 
-import ./outline { Extent, lays_out }
+part proofs/excerpt
+
+import ./outline { Extent, are_linked_back, lays_out }
 import ./plan { Span }
-import ./tree { Mark, Node, marked }
+import ./tree { Mark, Node, is_plain, marked, with_marks, without_flags }
 
 // Returns the part of `node` that's in `span`, which has to overlap it.
 pub fn excerpt<T: Owned + Copy>(node: Node<T>, extent: Extent, span: Span) -> Node<T> {
@@ -39,7 +41,7 @@ pub fn excerpt<T: Owned + Copy>(node: Node<T>, extent: Extent, span: Span) -> No
 
   for index in first..after_last {
     invariant part.children.size == context.size + index - first
-    invariant every at in 0..context.size { part.children[at].mark == :repeated }
+    invariant every at in 0..context.size { identical(part.children[at], context[at]) }
     invariant if is_sound {
       every at in first..index {
         is_excerpt(
@@ -63,10 +65,19 @@ fn context_of<T: Owned + Copy>(
   siblings: [Node<T>],
   extents: [Extent],
 ) -> List<Node<T>> {
-  claim every repeat in result { repeat.mark == :repeated }
+  claim if index < extents.size and are_linked_back(extents) {
+    identical(result, repeats_above(index, siblings, extents))
+  }
 
   var context = List<Node<T>>(), at = index
   while extents[at].context is some(earlier) {
+    invariant if are_linked_back(extents) {
+      identical(
+        repeats_above(index, siblings, extents),
+        repeats_above(at, siblings, extents) + context.reversed(),
+      )
+    }
+
     context.push(marked(siblings[earlier], :repeated))
     at = earlier
   }
@@ -103,8 +114,24 @@ pub spec fn is_excerpt<T: Owned>(part: Node<T>, node: Node<T>, extent: Extent, s
       ]
     and part.is_oversized == (span.is_oversized and part.text.size > 0)
     and 0 <= repeats <= part.children.size
-    and (every at in 0..repeats { part.children[at].mark == :repeated })
+    and identical(
+      part.children[..repeats],
+      if first < after_last { repeats_above(first, node.children, extent.children) } else { [] },
+    )
     and every at in first..after_last {
       is_excerpt(part.children[repeats + at - first], node.children[at], extent.children[at], span)
     }
+}
+
+pub spec fn repeats_above<T: Owned>(
+  index: Int,
+  siblings: [Node<T>],
+  extents: [Extent],
+) -> [Node<T>] {
+  decreases max(index, 0)
+  claim every repeat in result { repeat.mark == :repeated }
+
+  earlier = extents.get(index)?.context else return []
+  if earlier >= min(index, siblings.size) { return [] }
+  repeats_above(earlier, siblings, extents) + [with_marks(siblings[earlier], :repeated)]
 }

@@ -82,14 +82,16 @@ fn Layout.add_siblings<T: Owned>(
   depth: u32,
   rule_for: fn(Node<T>) -> Rule,
 ) -> List<Extent> {
-  claim are_in_row(result, (old self).position(), @position())
+  claim are_in_row(result, (old self).position(), @position()) and are_linked_back(result)
   claim result.size == nodes.size
     and every index, extent in result { lays_out(extent, nodes[index]) }
 
   spec start = @position()
   var extents = List<Extent>(), sections = List<Section>(), context: Size? = none
   for index, node in nodes {
-    invariant are_in_row(extents, start, @position())
+    invariant are_in_row(extents, start, @position()) and are_linked_back(extents)
+    invariant (context else -1) < index
+      and every section in sections { (section.outer_context else -1) < index }
     invariant extents.size == index and every at, extent in extents { lays_out(extent, nodes[at]) }
 
     rule = rule_for(node)
@@ -167,6 +169,7 @@ pub spec fn lays_out<T: Owned>(extent: Extent, node: Node<T>) -> Bool {
   if extent.is_whole { return extent.end == extent.start + 1 }
   extent.start < extent.end
     and are_in_row(extent.children, extent.start + node.text.size, extent.end)
+    and are_linked_back(extent.children)
     and extent.children.size == node.children.size
     and every index in 0..node.children.size {
       lays_out(extent.children[index], node.children[index])
@@ -180,6 +183,10 @@ pub spec fn are_in_row(extents: [Extent], start: Int, end: Int) -> Bool {
         and extent.start == (if index == 0 { start } else { extents[index - 1].end })
         and every earlier in 0..index { extents[earlier].end <= extent.start }
     }
+}
+
+pub spec fn are_linked_back(extents: [Extent]) -> Bool {
+  every index, extent in extents { (extent.context else -1) < index }
 }
 
 // These say how much of a node comes before a cut.

@@ -21,7 +21,8 @@ pub fn spans<E>(boundaries: Boundaries, fits: fn(Size, Size) -> Bool fails E) ->
   claim if succeeds {
     every span in result {
       respects(span, boundaries)
-        and if fits(span.start, span.end) returns does_fit { span.is_oversized != does_fit }
+        and fits(span.start, span.end) returns does_fit
+        and span.is_oversized != does_fit
     }
   }
 

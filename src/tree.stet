@@ -56,17 +56,42 @@ pub fn marked<T: Owned>(take node: Node<T>, mark: Mark) -> Node<T> {
 
 fn set_marks<T: Owned>(edit node: Node<T>, mark: Mark) {
   claim terminates
-  claim node.mark == mark
+  claim identical(node, with_marks(old node, mark))
 
   node.mark = mark
   node.is_oversized = false
 
   // allow(deep-input): it goes no deeper than the tree that the caller built.
-  for edit child in node.children { set_marks(edit child, mark) }
+  for index, edit child in node.children {
+    invariant node.mark == mark
+      and not node.is_oversized
+      and node.children.size == (old node).children.size
+    invariant every at in 0..node.children.size {
+      before = (old node).children[at]
+      identical(node.children[at], if at < index { with_marks(before, mark) } else { before })
+    }
+
+    set_marks(edit child, mark)
+  }
 }
+
+// Claims are written in these terms.
 
 pub spec fn is_plain<T: Owned>(node: Node<T>) -> Bool {
   node.mark == :original
     and not node.is_oversized
     and every child in node.children { is_plain(child) }
+}
+
+pub spec fn with_marks<T: Owned>(node: Node<T>, mark: Mark) -> Node<T> {
+  Node {
+    ..node,
+    mark,
+    is_oversized: false,
+    children: node.children.map(child => with_marks(child, mark)),
+  }
+}
+
+pub spec fn without_flags<T: Owned>(node: Node<T>) -> Node<T> {
+  Node { ..node, is_oversized: false, children: node.children.map(child => without_flags(child)) }
 }
