@@ -108,12 +108,14 @@ The proofs are checked for nodes whose values are Text.
 - Every piece fits the limit with its context counted, or is flagged as oversized, and its `size`
   is what your measure gives for it. It's flagged only if it wouldn't fit without the flag.
 - Rejoining the pieces succeeds, and restores the document exactly.
+- No piece ends between a node that stays with the next and what follows it, if both would fit.
+  Finding those nodes and what follows them is only tested.
 - The chosen cuts divide the document with no gap or overlap. Each is at an allowed boundary, and is
   the last of the highest before the room runs out. Finding and ranking the boundaries is only
   tested.
 
 These are only tested, by examples and on random documents, whose pieces are also compared with a
 slow model's:
-- A heading is never stranded from what follows when both would fit.
+- A run of headings stays with what fits under them, though not under their larger repeats.
 - All that's new in an oversized piece is one flagged node, and a whole node is never cut.
 - Each piece has just the context that it needs, and list numbers carry on.

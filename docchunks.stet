@@ -3,12 +3,10 @@
 
 pub module
 
-import ./src/bond { Bond }
-import ./src/excerpt { excerpt, is_excerpt, only_flags_differ }
-import ./src/outline { Extent, Outline }
+import ./src/outline { Outline }
 import ./src/piece
-import ./src/plan { Boundaries, Span }
 import ./src/rule
+import ./src/splitter
 import ./src/tree
 
 pub type Node<T: Owned> = tree.Node<T>
@@ -55,69 +53,13 @@ pub fn split<T: Owned + Copy, E>(
   // Nothing is lost, doubled or moved.
   claim if succeeds { identical(rejoin(result), document) }
 
-  if document.has_marks() { fail AlreadyMarked {} }
-
-  Outline { root, boundaries, bonds } = Outline.new(document, rule_for)
-  spans = bound_spans(boundaries, bonds, (start, end) => {
-    if candidate(document, root, start, end) is some(part) { measure(part) <= limit } else { true }
-  })
-
-  var pieces = List<Piece<T>>()
-  for index, span in spans {
-    invariant pieces.size == index and every at, made in pieces {
-      made.number == at + 1
-        and made.count == spans.size
-        and is_excerpt(made.tree, document, root, spans[at])
-    }
-
-    invariant every made in pieces {
-      measure(tree.without_flags(made.tree)) returns unflagged
-        and made.is_oversized == (unflagged > limit)
-    }
-
-    part = excerpt(document, root, span)
-    proof only_flags_differ(
-      part,
-      excerpt(document, root, Span { start: span.start, end: span.end }),
-      document,
-      root,
-      span,
-    )
-    size = measure(part)
-    pieces.push(Piece {
-      tree: part,
-      size,
-      is_oversized: span.is_oversized,
-      number: index + 1,
-      count: spans.size,
-    })
-  }
-
-  prove piece.are_pieces_of(pieces, piece.Source { document, root, spans })
-  pieces
-}
-
-// Returns the tree that's measured to see whether a range would fit, which has no flag. It's never
-// none, except to a proof, where that stands for a call that didn't return.
-fn candidate<T: Owned + Copy>(document: Node<T>, root: Extent, start: Size, end: Size) -> Node<T>? {
-  excerpt(document, root, Span { start, end })
-}
-
-fn bound_spans<E>(
-  take boundaries: Boundaries,
-  bonds: [Bond],
-  fits: fn(Size, Size) -> Bool fails E,
-) -> List<Span> fails E {
+  // A heading is never stranded from what follows when both would fit.
   claim if succeeds {
-    plan.are_consecutive(result, boundaries.size - 1) and every span in result {
-      span.end < boundaries.size
-        and fits(span.start, span.end) returns does_fit
-        and span.is_oversized != does_fit
-    }
+    splitter.strand_no_heading(result, document, Outline.new(document, rule_for), limit, measure)
   }
 
-  bond.bind_all(edit boundaries, bonds, fits)
-  plan.spans(boundaries, fits)
+  if document.has_marks() { fail AlreadyMarked {} }
+  splitter.split(document, Outline.new(document, rule_for), limit, measure)
 }
 
 // Drops the repeats from all of a document's pieces, given in order, and returns the document.

@@ -1,7 +1,8 @@
 // Keeps nodes with what follows them, by removing the boundaries in between wherever both would
 // fit in one piece. This comes before any cut is chosen, so no choice can strand a heading.
 
-import ./plan { Boundaries, next_boundary }
+import ./boundary { Boundary }
+import ./plan { Boundaries, Span, next_boundary }
 
 // `start` is where a node that stays with the next begins, and `follower` is the first position
 // after that node that isn't white space. `repeats` is from the node's rule.
@@ -9,12 +10,20 @@ pub data Bond { start: Size, follower: Size, repeats: Bool } where start < follo
 
 pub fn bind_all<E>(edit boundaries: Boundaries, bonds: [Bond], fits: fn(Size, Size) -> Bool fails E)
     fails E {
-  claim boundaries.size == old boundaries.size
+  claim if succeeds { is_thinned(boundaries, old boundaries, bonds) }
+  claim if succeeds {
+    every bond in bonds { is_kept_if_it_fits(bond, boundaries, old boundaries, fits) }
+  }
 
   ordered = bonds.sorted_by(each_bond => (each_bond.start, -each_bond.follower))
 
   // Going backward gives each heading its own content before the heading above has a say.
   for index in reverse 0..ordered.size {
+    invariant is_thinned(boundaries, old boundaries, bonds)
+    invariant every done in index..ordered.size {
+      is_kept_if_it_fits(ordered[done], boundaries, old boundaries, fits)
+    }
+
     bond = ordered[index]
     if bind(edit boundaries, bond, fits) and bond.repeats {
       bind_run(edit boundaries, bond, ordered[index + 1..], fits)
@@ -30,13 +39,21 @@ fn bind_run<E>(
   later: [Bond],
   fits: fn(Size, Size) -> Bool fails E,
 ) fails E {
+  claim if succeeds { is_thinned(boundaries, old boundaries, later) }
+
   while nearest_stranded(later, next_boundary(boundaries, first.start)) is some(follower) {
+    invariant is_thinned(boundaries, old boundaries, later)
+
     if not bind(edit boundaries, Bond { ..first, follower }, fits) { break }
   }
 }
 
 // Returns the first follower that `cut` would part from its node. The bonds are in order of start.
 fn nearest_stranded(bonds: [Bond], cut: Size) -> Size? {
+  claim if result is some(follower) {
+    any bond in bonds { bond.start < cut <= bond.follower == follower }
+  }
+
   var nearest: Size? = none
   for bond in bonds {
     if bond.start >= cut { break }
@@ -56,6 +73,9 @@ fn bind<E>(edit boundaries: Boundaries, bond: Bond, fits: fn(Size, Size) -> Bool
   // Keeping nodes together never makes a stretch that can't be cut and doesn't fit.
   claim if succeeds and result { fits(bond.start, next_boundary(boundaries, bond.start)) }
 
+  claim if succeeds { is_thinned(boundaries, old boundaries, [bond]) }
+  claim if succeeds { is_kept_if_it_fits(bond, boundaries, old boundaries, fits) }
+
   end = bound_end(boundaries, bond, fits) else return false
   for at in bond.start + 1..end { boundaries[at] = none }
   true
@@ -68,6 +88,16 @@ fn bound_end<E>(boundaries: Boundaries, bond: Bond, fits: fn(Size, Size) -> Bool
     bond.follower < end < boundaries.size and boundaries[end] is not none and fits(bond.start, end)
   }
 
+  claim if succeeds and result is some(end) {
+    every at in bond.follower + 1..end { not ends_word(boundaries, at) }
+  }
+
+  claim if succeeds and result is none {
+    every end in bond.follower + 1..boundaries.size {
+      if ends_word(boundaries, end) { not fits_up_to(end, bond, boundaries, fits) }
+    }
+  }
+
   first_end = next_boundary(boundaries, bond.follower)
   var word_end = first_end
   while word_end < boundaries.size - 1 and boundaries[word_end]?.between == :characters {
@@ -78,4 +108,66 @@ fn bound_end<E>(boundaries: Boundaries, bond: Bond, fits: fn(Size, Size) -> Bool
 
   // A part of the word will do only if the word has to be cut wherever it goes.
   if fits(bond.start, first_end) and not fits(bond.follower, word_end) { first_end } else { none }
+}
+
+// The claims above are written in these terms.
+
+pub spec fn Bond.is_broken_by(self, cut: Int) -> Bool { @start < cut <= @follower }
+
+spec fn ends_word(boundaries: [Boundary?], at: Int) -> Bool {
+  boundaries.get(at) is some(some(boundary))
+    and (boundary.between != :characters or at == boundaries.size - 1)
+}
+
+// No span ends between a node and its follower, if they fit up to the end of what follows. That's
+// the end of a word, other than one that's itself kept with what comes after it.
+pub spec fn strand_none<E>(
+  spans: [Span],
+  bonds: [Bond],
+  boundaries: [Boundary?],
+  fits: fn(Size, Size) -> Bool fails E,
+) -> Bool {
+  every bond in bonds {
+    every end in bond.follower + 1..boundaries.size {
+      is_free = (any span in spans { span.end == end })
+        or every other in bonds { not other.is_broken_by(end) }
+      if ends_word(boundaries, end) and is_free and fits_up_to(end, bond, boundaries, fits) {
+        every span in spans { not bond.is_broken_by(span.end) }
+      }
+    }
+  }
+}
+
+// Boundaries have only been removed, and only from inside a bond or a word.
+spec fn is_thinned(left: [Boundary?], found: [Boundary?], bonds: [Bond]) -> Bool {
+  left.size == found.size and every at in 0..found.size {
+    left[at] == found[at]
+      or (left[at] is none
+        and (not ends_word(found, at) or any bond in bonds { bond.is_broken_by(at) }))
+  }
+}
+
+// The node fits with its follower, wherever up to `end` the piece may stop.
+spec fn fits_up_to<E>(
+  end: Int,
+  bond: Bond,
+  boundaries: [Boundary?],
+  fits: fn(Size, Size) -> Bool fails E,
+) -> Bool {
+  every near in bond.follower + 1..min(end + 1, boundaries.size) {
+    if boundaries[near] is not none { fits(bond.start, near) returns true }
+  }
+}
+
+spec fn is_kept_if_it_fits<E>(
+  bond: Bond,
+  left: [Boundary?],
+  found: [Boundary?],
+  fits: fn(Size, Size) -> Bool fails E,
+) -> Bool {
+  every end in bond.follower + 1..left.size {
+    if ends_word(left, end) and fits_up_to(end, bond, found, fits) {
+      every at in bond.start + 1..bond.follower + 1 { left[at] is none }
+    }
+  }
 }

@@ -22,8 +22,7 @@ pub data Extent {
 pub data Outline { root: Extent, boundaries: Boundaries, bonds: List<Bond> }
 
 pub fn Outline.new<T: Owned>(document: Node<T>, rule_for: fn(Node<T>) -> Rule) -> Outline {
-  claim lays_out(result.root, document)
-  claim result.root.start == 0 and result.root.end == result.boundaries.size - 1
+  claim result.covers(document)
 
   var layout = Layout {}
   root = layout.add_node(document, rule_for(document), 0, rule_for)
@@ -163,6 +162,10 @@ fn is_white_space<T: Owned>(node: Node<T>) -> Bool {
 }
 
 // The claims above are written in these terms.
+
+pub spec fn Outline.covers<T: Owned>(self, document: Node<T>) -> Bool {
+  lays_out(@root, document) and @root.start == 0 and @root.end == @boundaries.size - 1
+}
 
 // A node's positions are those of its text and then those of its children, with none to spare.
 pub spec fn lays_out<T: Owned>(extent: Extent, node: Node<T>) -> Bool {

@@ -1,0 +1,116 @@
+// Cuts a document that has been laid out, and measures the pieces.
+
+import ./bond { Bond }
+import ./excerpt { excerpt, is_excerpt, only_flags_differ }
+import ./outline { Extent, Outline }
+import ./piece { Piece, Source, are_pieces_of }
+import ./plan { Boundaries, Span }
+import ./tree { Node, is_plain, without_flags }
+
+pub fn split<T: Owned + Copy, E>(
+  document: Node<T>,
+  take outline: Outline,
+  limit: Int,
+  measure: fn(Node<T>) -> Int fails E,
+) -> List<Piece<T>> fails E {
+  proved require is_plain(document) and outline.covers(document)
+
+  claim if succeeds {
+    result.size >= 1 and every index, each_piece in result {
+      each_piece.size == measure(each_piece.tree)
+        and (each_piece.size <= limit or each_piece.is_oversized)
+        and each_piece.number == index + 1
+        and each_piece.count == result.size
+    }
+  }
+
+  claim if succeeds {
+    every each_piece in result {
+      each_piece.is_oversized == (measure(without_flags(each_piece.tree)) > limit)
+    }
+  }
+
+  claim if succeeds { identical(piece.rejoin(result), document) }
+  claim if succeeds { strand_no_heading(result, document, outline, limit, measure) }
+
+  Outline { root, boundaries, bonds } = take outline
+  spans = bound_spans(boundaries, bonds, (start, end) => {
+    if candidate(document, root, start, end) is some(part) { measure(part) <= limit } else { true }
+  })
+
+  var pieces = List<Piece<T>>()
+  for index, span in spans {
+    invariant pieces.size == index and every at, made in pieces {
+      made.number == at + 1
+        and made.count == spans.size
+        and is_excerpt(made.tree, document, root, spans[at])
+    }
+
+    invariant every made in pieces {
+      measure(without_flags(made.tree)) returns unflagged
+        and made.is_oversized == (unflagged > limit)
+    }
+
+    part = excerpt(document, root, span)
+    proof only_flags_differ(
+      part,
+      excerpt(document, root, Span { start: span.start, end: span.end }),
+      document,
+      root,
+      span,
+    )
+    size = measure(part)
+    pieces.push(Piece {
+      tree: part,
+      size,
+      is_oversized: span.is_oversized,
+      number: index + 1,
+      count: spans.size,
+    })
+  }
+
+  prove are_pieces_of(pieces, Source { document, root, spans })
+  pieces
+}
+
+// Returns the tree that's measured to see whether a range would fit, which has no flag. It's never
+// none, except to a proof, where that stands for a call that didn't return.
+fn candidate<T: Owned + Copy>(document: Node<T>, root: Extent, start: Size, end: Size) -> Node<T>? {
+  excerpt(document, root, Span { start, end })
+}
+
+fn bound_spans<E>(
+  take boundaries: Boundaries,
+  bonds: [Bond],
+  fits: fn(Size, Size) -> Bool fails E,
+) -> List<Span> fails E {
+  claim if succeeds {
+    plan.are_consecutive(result, boundaries.size - 1) and every span in result {
+      span.end < boundaries.size
+        and fits(span.start, span.end) returns does_fit
+        and span.is_oversized != does_fit
+    }
+  }
+
+  claim if succeeds { bond.strand_none(result, bonds, boundaries, fits) }
+
+  bond.bind_all(edit boundaries, bonds, fits)
+  plan.spans(boundaries, fits)
+}
+
+// The claims above are written in these terms.
+
+pub spec fn strand_no_heading<T: Owned + Copy, E>(
+  pieces: [Piece<T>],
+  document: Node<T>,
+  outline: Outline,
+  limit: Int,
+  measure: fn(Node<T>) -> Int fails E,
+) -> Bool {
+  any spans: List<Span> {
+    are_pieces_of(pieces, Source { document, root: outline.root, spans })
+      and bond.strand_none(spans, outline.bonds, outline.boundaries, (start, end) => {
+        measure(excerpt(document, outline.root, Span { start, end })) returns size and size <= limit
+      })
+  }
+}
