@@ -109,7 +109,7 @@ The proofs are checked for nodes whose values are Text.
   is what your measure gives for it. It's flagged only if it wouldn't fit without the flag.
 - Rejoining the pieces succeeds, and restores the document exactly.
 - No piece ends between a node that stays with the next and what follows it, if both would fit.
-  Finding those nodes and what follows them is only tested.
+  Telling white space from content, and finding where a word ends, are only tested.
 - The chosen cuts divide the document with no gap or overlap. Each is at an allowed boundary, and is
   the last of the highest before the room runs out. Finding and ranking the boundaries is only
   tested.

@@ -1,6 +1,8 @@
 // Lays a document out as a row of positions, and finds the boundaries between them. A node that
 // can't be cut takes one position, and any other text takes one for each byte.
 
+part outline_terms
+
 import ./bond { Bond }
 import ./boundary { Boundary, no_section }
 import ./plan { Boundaries }
@@ -24,9 +26,19 @@ pub data Outline { root: Extent, boundaries: Boundaries, bonds: List<Bond> }
 pub fn Outline.new<T: Owned>(document: Node<T>, rule_for: fn(Node<T>) -> Rule) -> Outline {
   claim result.covers(document)
 
+  // There's a bond for each node that stays with the next and has content after it, and no other.
+  claim every start: Size, follower: Size {
+    has_bond(result.bonds, start, follower)
+      == must_stay_with(result.root, document, rule_for, start, follower)
+  }
+
   var layout = Layout {}
   root = layout.add_node(document, rule_for(document), 0, rule_for)
   layout.add_block_edge(0)  // The end is the highest boundary, even if the root is inline.
+  prove every end: Size, follower: Size {
+    is_next(layout.contents, end, follower) == is_next_content(root, document, end, follower)
+  }
+
   Outline { root, boundaries: layout.boundaries, bonds: layout.bonds }
 }
 
@@ -39,7 +51,23 @@ type Layout {
   waiting: List<(Size, Rule)> = [],
   // The running text since the last edge of a block, with one byte for each position.
   run: Text = "",
+  // The start and end of each node so far that stays with the next, and where each text's first
+  // character that isn't white space is.
+  keepers: ProofOnly<List<(Size, Size)>> = proof_only([]),
+  contents: ProofOnly<List<Size>> = proof_only([]),
 } where boundaries.size >= 1
+  claim every at in @contents { at < @boundaries.size - 1 }
+  claim every (_, end) in @keepers { end < @boundaries.size }
+  // A node is waiting until some content follows it, and then it has a bond with that content.
+  claim every start: Size {
+    is_waiting(@waiting, start) == any keeper in @keepers {
+      keeper.0 == start and every at in @contents { at < keeper.1 }
+    }
+  }
+  claim every start: Size, follower: Size {
+    has_bond(@bonds, start, follower)
+      == any keeper in @keepers { keeper.0 == start and is_next(@contents, keeper.1, follower) }
+  }
 
 fn Layout.position(self) -> Size { @boundaries.size - 1 }
 
@@ -53,6 +81,16 @@ fn Layout.add_node<T: Owned>(
   claim lays_out(result, node)
     and result.start == (old self).position()
     and result.end == @position()
+  claim every at: Size {
+    @contents.has(at) == ((old @contents).has(at) or starts_content(result, node, at))
+  }
+
+  claim every start: Size, end: Size {
+    if rule == rule_for(node) {
+      @keepers.has((start, end))
+        == ((old @keepers).has((start, end)) or is_keeper(result, node, rule_for, start, end))
+    }
+  }
 
   start = @position()
   @add_edge(rule, depth)
@@ -60,16 +98,20 @@ fn Layout.add_node<T: Owned>(
   is_whole = rule.stays_whole or rule.repeats or (node.text.is_empty() and node.children.is_empty())
   var children = List<Extent>()
   if is_whole {
-    // To the text around it, a whole node is like one character.
-    @add_text(if is_white_space(node) { " " } else { "X" })
+    @add_text(stand_in(node))
   } else {
     @add_text(node.text)
     children = @add_siblings(node.children, depth + 1, rule_for)
   }
 
   @add_edge(rule, depth)
-  if rule.stays_with_next { @waiting.push((start, rule)) }
-  Extent { start, end: @position(), is_whole, children }
+  end = @position()
+  if rule.stays_with_next {
+    @waiting.push((start, rule))
+    @keepers = proof_only(@keepers + [(start, end)])
+  }
+
+  Extent { start, end, is_whole, children }
 }
 
 // A section that hasn't ended, with the context that applies again when it does.
@@ -85,13 +127,35 @@ fn Layout.add_siblings<T: Owned>(
   claim result.size == nodes.size
     and every index, extent in result { lays_out(extent, nodes[index]) }
 
-  spec start = @position()
+  claim every at: Size {
+    @contents.has(at)
+      == ((old @contents).has(at)
+        or any index, extent in result { starts_content(extent, nodes[index], at) })
+  }
+
+  claim every start: Size, end: Size {
+    @keepers.has((start, end))
+      == ((old @keepers).has((start, end))
+        or any index, extent in result { is_keeper(extent, nodes[index], rule_for, start, end) })
+  }
+
   var extents = List<Extent>(), sections = List<Section>(), context: Size? = none
   for index, node in nodes {
-    invariant are_in_row(extents, start, @position()) and are_linked_back(extents)
+    invariant are_in_row(extents, (old self).position(), @position()) and are_linked_back(extents)
     invariant (context else -1) < index
       and every section in sections { (section.outer_context else -1) < index }
     invariant extents.size == index and every at, extent in extents { lays_out(extent, nodes[at]) }
+    invariant every at: Size {
+      @contents.has(at)
+        == ((old @contents).has(at)
+          or any done, extent in extents { starts_content(extent, nodes[done], at) })
+    }
+
+    invariant every start: Size, end: Size {
+      @keepers.has((start, end))
+        == ((old @keepers).has((start, end))
+          or any done, extent in extents { is_keeper(extent, nodes[done], rule_for, start, end) })
+    }
 
     rule = rule_for(node)
     if rule.section_level is some(level) {
@@ -112,14 +176,24 @@ fn Layout.add_siblings<T: Owned>(
 }
 
 fn Layout.add_text(edit self, text: Str) {
-  if prose.content_start(text) is some(offset) { @add_bonds(@position() + offset) }
+  start = @position()
   @boundaries.grow_by(text.size, none)
   @run.add(text)
+  if prose.content_start(text) is some(offset) {
+    add_bonds(edit @bonds, edit @waiting, start + offset)
+    @contents = proof_only(@contents + [start + offset])
+  }
 }
 
-fn Layout.add_bonds(edit self, follower: Size) {
-  while @waiting.pop() is some((start, rule)) {
-    @bonds.push(Bond { start, follower, repeats: rule.repeats })
+fn add_bonds(edit bonds: List<Bond>, edit waiting: List<(Size, Rule)>, follower: Size) {
+  claim waiting.is_empty()
+  claim every start: Size, at: Size {
+    has_bond(bonds, start, at)
+      == (has_bond(old bonds, start, at) or (at == follower and is_waiting(old waiting, start)))
+  }
+
+  while waiting.pop() is some((start, rule)) {
+    bonds.push(Bond { start, follower, repeats: rule.repeats })
   }
 }
 
@@ -156,52 +230,12 @@ fn Layout.add_boundary(edit self, boundary: Boundary) {
   @boundaries[at] = boundary
 }
 
+// To the text around it, a whole node is like one character.
+fn stand_in<T: Owned>(node: Node<T>) -> Str {
+  if is_white_space(node) { " " } else { "X" }
+}
+
 // A node with nothing in it, such as a picture, is content.
 fn is_white_space<T: Owned>(node: Node<T>) -> Bool {
   node.children.is_empty() and not node.text.is_empty() and prose.content_start(node.text) is none
-}
-
-// The claims above are written in these terms.
-
-pub spec fn Outline.covers<T: Owned>(self, document: Node<T>) -> Bool {
-  lays_out(@root, document) and @root.start == 0 and @root.end == @boundaries.size - 1
-}
-
-// A node's positions are those of its text and then those of its children, with none to spare.
-pub spec fn lays_out<T: Owned>(extent: Extent, node: Node<T>) -> Bool {
-  if extent.is_whole { return extent.end == extent.start + 1 }
-  extent.start < extent.end
-    and are_in_row(extent.children, extent.start + node.text.size, extent.end)
-    and are_linked_back(extent.children)
-    and extent.children.size == node.children.size
-    and every index in 0..node.children.size {
-      lays_out(extent.children[index], node.children[index])
-    }
-}
-
-pub spec fn are_in_row(extents: [Extent], start: Int, end: Int) -> Bool {
-  end == (if extents.is_empty() { start } else { extents[extents.size - 1].end })
-    and every index, extent in extents {
-      start <= extent.start < extent.end <= end
-        and extent.start == (if index == 0 { start } else { extents[index - 1].end })
-        and every earlier in 0..index { extents[earlier].end <= extent.start }
-    }
-}
-
-pub spec fn are_linked_back(extents: [Extent]) -> Bool {
-  every index, extent in extents { (extent.context else -1) < index }
-}
-
-// These say how much of a node comes before a cut.
-
-pub spec fn Extent.bytes_before(self, cut: Int, text_size: Int) -> Int {
-  min(max(cut - @start, 0), text_size)
-}
-
-pub spec fn Extent.ended_by(self, cut: Int) -> Int {
-  @children.find_where(child => child.end > cut) else @children.size
-}
-
-pub spec fn Extent.begun_by(self, cut: Int) -> Int {
-  @children.find_where(child => child.start >= cut) else @children.size
 }

@@ -40,6 +40,8 @@ pub fn breaks(text: Str) -> List<Between?> {
 
 // Returns the offset of the first character that isn't white space.
 pub fn content_start(text: Str) -> Size? {
+  claim if result is some(at) { at < text.size }
+
   var at: Size = 0
   for grapheme in unicode.graphemes(text) {
     if not is_blank(grapheme) { return at }
