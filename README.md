@@ -110,6 +110,7 @@ The proofs are checked for nodes whose values are Text.
 - Rejoining the pieces succeeds, and restores the document exactly.
 - No piece ends between a node that stays with the next and what follows it, if both would fit.
   Telling white space from content, and finding where a word ends, are only tested.
+- A node that stays whole or repeats is never cut, and each part of a node keeps its list number.
 - The chosen cuts divide the document with no gap or overlap. Each is at an allowed boundary, and is
   the last of the highest before the room runs out. Finding and ranking the boundaries is only
   tested.
@@ -117,5 +118,5 @@ The proofs are checked for nodes whose values are Text.
 These are only tested, by examples and on random documents, whose pieces are also compared with a
 slow model's:
 - A run of headings stays with what fits under them, though not under their larger repeats.
-- All that's new in an oversized piece is one flagged node, and a whole node is never cut.
-- Each piece has just the context that it needs, and list numbers carry on.
+- All that's new in an oversized piece is one flagged node.
+- Each piece has just the context that it needs.

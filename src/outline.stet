@@ -24,7 +24,8 @@ pub data Extent {
 pub data Outline { root: Extent, boundaries: Boundaries, bonds: List<Bond> }
 
 pub fn Outline.new<T: Owned>(document: Node<T>, rule_for: fn(Node<T>) -> Rule) -> Outline {
-  claim result.covers(document)
+  claim result.covers(document) and result.has_edges()
+  claim keeps_whole(result.root, document, rule_for)
 
   // There's a bond for each node that stays with the next and has content after it, and no other.
   claim every start: Size, follower: Size {
@@ -35,6 +36,7 @@ pub fn Outline.new<T: Owned>(document: Node<T>, rule_for: fn(Node<T>) -> Rule) -
   var layout = Layout {}
   root = layout.add_node(document, rule_for(document), 0, rule_for)
   layout.add_block_edge(0)  // The end is the highest boundary, even if the root is inline.
+  prove every bond in layout.bonds { has_bond(layout.bonds, bond.start, bond.follower) }
   prove every end: Size, follower: Size {
     is_next(layout.contents, end, follower) == is_next_content(root, document, end, follower)
   }
@@ -57,7 +59,9 @@ type Layout {
   contents: ProofOnly<List<Size>> = proof_only([]),
 } where boundaries.size >= 1
   claim every at in @contents { at < @boundaries.size - 1 }
-  claim every (_, end) in @keepers { end < @boundaries.size }
+  claim every (start, end) in @keepers { is_edge(@boundaries, start) and end < @boundaries.size }
+  claim @boundaries[@boundaries.size - 1]?.is_inside_text != true and @run.size < @boundaries.size
+  claim every method { keeps_edges(@boundaries, old @boundaries) }
   // A node is waiting until some content follows it, and then it has a bond with that content.
   claim every start: Size {
     is_waiting(@waiting, start) == any keeper in @keepers {
@@ -81,6 +85,11 @@ fn Layout.add_node<T: Owned>(
   claim lays_out(result, node)
     and result.start == (old self).position()
     and result.end == @position()
+  claim if rule == rule_for(node) { keeps_whole(result, node, rule_for) }
+  claim every at: Size {
+    if has_edge_at(result, at) { is_edge(@boundaries, at) }
+  }
+
   claim every at: Size {
     @contents.has(at) == ((old @contents).has(at) or starts_content(result, node, at))
   }
@@ -124,8 +133,15 @@ fn Layout.add_siblings<T: Owned>(
   rule_for: fn(Node<T>) -> Rule,
 ) -> List<Extent> {
   claim are_in_row(result, (old self).position(), @position()) and are_linked_back(result)
-  claim result.size == nodes.size
-    and every index, extent in result { lays_out(extent, nodes[index]) }
+  claim result.size == nodes.size and every index, extent in result {
+    lays_out(extent, nodes[index]) and keeps_whole(extent, nodes[index], rule_for)
+  }
+
+  claim every extent in result {
+    every at: Size {
+      if has_edge_at(extent, at) { is_edge(@boundaries, at) }
+    }
+  }
 
   claim every at: Size {
     @contents.has(at)
@@ -144,7 +160,17 @@ fn Layout.add_siblings<T: Owned>(
     invariant are_in_row(extents, (old self).position(), @position()) and are_linked_back(extents)
     invariant (context else -1) < index
       and every section in sections { (section.outer_context else -1) < index }
-    invariant extents.size == index and every at, extent in extents { lays_out(extent, nodes[at]) }
+    invariant extents.size == index and every at, extent in extents {
+      lays_out(extent, nodes[at]) and keeps_whole(extent, nodes[at], rule_for)
+    }
+
+    invariant keeps_edges(@boundaries, old @boundaries)
+    invariant every extent in extents {
+      every at: Size {
+        if has_edge_at(extent, at) { is_edge(@boundaries, at) }
+      }
+    }
+
     invariant every at: Size {
       @contents.has(at)
         == ((old @contents).has(at)
@@ -215,6 +241,9 @@ fn Layout.finish_run(edit self) {
   start = @position() - @run.size
   breaks = prose.breaks(@run)
   for offset in 1..breaks.size {
+    invariant keeps_edges(@boundaries, old @boundaries) and @boundaries.size == old @boundaries.size
+    invariant @boundaries[@boundaries.size - 1] == (old @boundaries)[@boundaries.size - 1]
+
     between = breaks[offset] else continue
     edit boundary = @boundaries[start + offset]
     boundary = Boundary { between, is_inside_text: boundary is none }
@@ -225,6 +254,8 @@ fn Layout.finish_run(edit self) {
 
 // Where several nodes end or start together, the highest of their boundaries counts.
 fn Layout.add_boundary(edit self, boundary: Boundary) {
+  proved require not boundary.is_inside_text
+
   at = @position()
   if @boundaries[at] is some(known) and known.is_above(boundary) { return }
   @boundaries[at] = boundary

@@ -6,6 +6,42 @@ pub spec fn Outline.covers<T: Owned>(self, document: Node<T>) -> Bool {
   lays_out(@root, document) and @root.start == 0 and @root.end == @boundaries.size - 1
 }
 
+// Each node starts and ends at a boundary that's known not to be inside a text.
+pub spec fn Outline.has_edges(self) -> Bool {
+  (every at: Size {
+    if has_edge_at(@root, at) { is_edge(@boundaries, at) }
+  }) and every bond in @bonds { is_edge(@boundaries, bond.start) }
+}
+
+pub spec fn has_edge_at(extent: Extent, at: Int) -> Bool {
+  extent.start == at or extent.end == at or any child in extent.children { has_edge_at(child, at) }
+}
+
+spec fn is_edge(boundaries: [Boundary?], at: Int) -> Bool {
+  0 <= at < boundaries.size and boundaries[at]?.is_inside_text == false
+}
+
+spec fn keeps_edges(boundaries: [Boundary?], before: [Boundary?]) -> Bool {
+  every at in 0..before.size {
+    if is_edge(before, at) { is_edge(boundaries, at) }
+  }
+}
+
+// The nodes that take one position, and so can't be cut, are the empty ones and those whose rules
+// say so.
+pub spec fn keeps_whole<T: Owned>(
+  extent: Extent,
+  node: Node<T>,
+  rule_for: fn(Node<T>) -> Rule,
+) -> Bool {
+  rule = rule_for(node)
+  extent.is_whole
+      == (rule.stays_whole or rule.repeats or (node.text == "" and node.children.size == 0))
+    and every index in 0..min(extent.children.size, node.children.size) {
+      keeps_whole(extent.children[index], node.children[index], rule_for)
+    }
+}
+
 // A node's positions are those of its text and then those of its children, with none to spare.
 pub spec fn lays_out<T: Owned>(extent: Extent, node: Node<T>) -> Bool {
   if extent.is_whole { return extent.end == extent.start + 1 }

@@ -9,6 +9,8 @@ type Stop = no_stop | before_space | at_once
 // Returns what lies before each byte of `text`, or none if it's inside a character as a reader
 // sees one. Spaces stay with the word before them, but a line's indentation stays with the line.
 pub fn breaks(text: Str) -> List<Between?> {
+  claim result.size == text.size
+
   var found = List<Between?>.filled(text.size, none)
   var at: Size = 0, word_end: Size? = none, stop = Stop.no_stop
   for grapheme in unicode.graphemes(text) {
