@@ -107,6 +107,8 @@ These are proved of the calls that return, for any rules and any measure that ha
 The proofs are checked for nodes whose values are Text.
 - Every piece fits the limit with its context counted, or is flagged as oversized, and its `size`
   is what your measure gives for it. It's flagged only if it wouldn't fit without the flag.
+- All that's new in an oversized piece is one flagged node: a whole one, or a stretch of one text in
+  which nothing between two neighboring boundaries would fit.
 - Rejoining the pieces succeeds, and restores the document exactly.
 - No piece ends between a node that stays with the next and what follows it, if both would fit.
   Telling white space from content, and finding where a word ends, are only tested.
@@ -118,5 +120,4 @@ The proofs are checked for nodes whose values are Text.
 These are only tested, by examples and on random documents, whose pieces are also compared with a
 slow model's:
 - A run of headings stays with what fits under them, though not under their larger repeats.
-- All that's new in an oversized piece is one flagged node.
 - Each piece has just the context that it needs.

@@ -50,6 +50,17 @@ pub fn split<T: Owned + Copy, E>(
     }
   }
 
+  // All that's new in such a piece is one node that no cut would make fit.
+  claim if succeeds {
+    splitter.flag_only_unbreakable(
+      result,
+      document,
+      Outline.new(document, rule_for),
+      limit,
+      measure,
+    )
+  }
+
   // Nothing is lost, doubled or moved.
   claim if succeeds { identical(rejoin(result), document) }
 

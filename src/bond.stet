@@ -2,7 +2,7 @@
 // fit in one piece. This comes before any cut is chosen, so no choice can strand a heading.
 
 import ./boundary { Boundary }
-import ./plan { Boundaries, Span, next_boundary }
+import ./plan { Boundaries, Span, is_step, next_boundary }
 
 // `start` is where a node that stays with the next begins, and `follower` is the first position
 // after that node that isn't white space. `repeats` is from the node's rule.
@@ -15,6 +15,12 @@ pub fn bind_all<E>(edit boundaries: Boundaries, bonds: [Bond], fits: fn(Size, Si
     every bond in bonds { is_kept_if_it_fits(bond, boundaries, old boundaries, fits) }
   }
 
+  spec can_start = every bond in bonds {
+    bond.start < (old boundaries).size and (old boundaries)[bond.start] is not none
+  }
+
+  claim if succeeds and can_start { new_steps_fit(boundaries, old boundaries, fits) }
+
   ordered = bonds.sorted_by(each_bond => (each_bond.start, -each_bond.follower))
 
   // Going backward gives each heading its own content before the heading above has a say.
@@ -22,6 +28,13 @@ pub fn bind_all<E>(edit boundaries: Boundaries, bonds: [Bond], fits: fn(Size, Si
     invariant is_thinned(boundaries, old boundaries, bonds)
     invariant every done in index..ordered.size {
       is_kept_if_it_fits(ordered[done], boundaries, old boundaries, fits)
+    }
+
+    invariant if can_start { new_steps_fit(boundaries, old boundaries, fits) }
+    invariant every at in 0..boundaries.size {
+      if every done in index..ordered.size { at <= ordered[done].start } {
+        boundaries[at] == (old boundaries)[at]
+      }
     }
 
     bond = ordered[index]
@@ -40,9 +53,11 @@ fn bind_run<E>(
   fits: fn(Size, Size) -> Bool fails E,
 ) fails E {
   claim if succeeds { is_thinned(boundaries, old boundaries, later) }
+  claim if succeeds { is_bound_from(first.start, boundaries, old boundaries, fits) }
 
   while nearest_stranded(later, next_boundary(boundaries, first.start)) is some(follower) {
     invariant is_thinned(boundaries, old boundaries, later)
+    invariant is_bound_from(first.start, boundaries, old boundaries, fits)
 
     if not bind(edit boundaries, Bond { ..first, follower }, fits) { break }
   }
@@ -74,6 +89,7 @@ fn bind<E>(edit boundaries: Boundaries, bond: Bond, fits: fn(Size, Size) -> Bool
   claim if succeeds and result { fits(bond.start, next_boundary(boundaries, bond.start)) }
 
   claim if succeeds { is_thinned(boundaries, old boundaries, [bond]) }
+  claim if succeeds { is_bound_from(bond.start, boundaries, old boundaries, fits) }
   claim if succeeds { is_kept_if_it_fits(bond, boundaries, old boundaries, fits) }
 
   end = bound_end(boundaries, bond, fits) else return false
@@ -170,4 +186,27 @@ spec fn is_kept_if_it_fits<E>(
       every at in bond.start + 1..bond.follower + 1 { left[at] is none }
     }
   }
+}
+
+// Each stretch that has lost a boundary fits in a piece.
+pub spec fn new_steps_fit<E>(
+  left: [Boundary?],
+  found: [Boundary?],
+  fits: fn(Size, Size) -> Bool fails E,
+) -> Bool {
+  every from: Size, to: Size {
+    if is_step(left, from, to) and not is_step(found, from, to) { fits(from, to) returns true }
+  }
+}
+
+// Nothing up to `start` has changed, and what's been joined to it fits.
+spec fn is_bound_from<E>(
+  start: Int,
+  left: [Boundary?],
+  found: [Boundary?],
+  fits: fn(Size, Size) -> Bool fails E,
+) -> Bool {
+  left.size == found.size
+    and (every at in 0..min(start + 1, found.size) { left[at] == found[at] })
+    and if 0 <= start < found.size and found[start] is not none { new_steps_fit(left, found, fits) }
 }

@@ -19,16 +19,27 @@ pub fn spans<E>(boundaries: Boundaries, fits: fn(Size, Size) -> Bool fails E) ->
   }
 
   claim if succeeds {
+    every span in result { respects(span, boundaries) }
+  }
+
+  claim if succeeds {
     every span in result {
-      respects(span, boundaries)
-        and fits(span.start, span.end) returns does_fit
-        and span.is_oversized != does_fit
+      fits(span.start, span.end) returns does_fit and span.is_oversized != does_fit
+    }
+  }
+
+  claim if succeeds {
+    every span in result {
+      if span.is_oversized { no_step_fits(span.start, span.end, boundaries, fits) }
     }
   }
 
   var planned = List<Span>(), start: Size = 0
   while start < boundaries.size - 1 {
     invariant start < boundaries.size and are_consecutive(planned, start)
+    invariant every span in planned {
+      if span.is_oversized { no_step_fits(span.start, span.end, boundaries, fits) }
+    }
 
     span = next_span(boundaries, start, fits)
     planned.push(span)
@@ -47,6 +58,7 @@ fn next_span<E>(boundaries: Boundaries, start: Size, fits: fn(Size, Size) -> Boo
   }
 
   claim if succeeds { result.is_oversized == not fits(start, result.end) }
+  claim if succeeds and result.is_oversized { no_step_fits(start, result.end, boundaries, fits) }
 
   // The cut is at the last of the highest boundaries before the place where the room runs out.
   claim if succeeds {
@@ -92,9 +104,13 @@ fn oversized_end<E>(
   }
 
   claim if succeeds { is_one_node(boundaries, first_end, result) }
+  claim if succeeds { no_step_fits(first_end, result, boundaries, fits) }
 
   var end = first_end
   while end < boundaries.size - 1 and boundaries[end]?.is_inside_text == true {
+    invariant first_end <= end < boundaries.size and boundaries[end] is not none
+    invariant no_step_fits(first_end, end, boundaries, fits)
+
     next = next_boundary(boundaries, end)
     if fits(end, next) { break }
     end = next
@@ -173,9 +189,30 @@ spec fn respects(span: Span, boundaries: [Boundary?]) -> Bool {
     and (not span.is_oversized or is_one_node(boundaries, span.start + 1, span.end))
 }
 
-spec fn is_one_node(boundaries: [Boundary?], first: Int, end: Int) -> Bool {
+pub spec fn is_one_node(boundaries: [Boundary?], first: Int, end: Int) -> Bool {
   every at, entry in boundaries {
     if first <= at < end and entry is some(boundary) { boundary.is_inside_text }
+  }
+}
+
+// These are neighboring boundaries, so what's between them is the least that a piece can hold.
+pub spec fn is_step(boundaries: [Boundary?], from: Int, to: Int) -> Bool {
+  0 <= from < to < boundaries.size
+    and boundaries[from] is not none
+    and boundaries[to] is not none
+    and every at in from + 1..to { boundaries[at] is none }
+}
+
+pub spec fn no_step_fits<E>(
+  start: Int,
+  end: Int,
+  boundaries: [Boundary?],
+  fits: fn(Size, Size) -> Bool fails E,
+) -> Bool {
+  every from: Size, to: Size {
+    if start <= from and to <= end and is_step(boundaries, from, to) {
+      fits(from, to) returns false
+    }
   }
 }
 

@@ -1,10 +1,13 @@
 // Cuts a document that has been laid out, and measures the pieces.
 
+part proofs/splitter
+
 import ./bond { Bond }
+import ./boundary { Boundary }
 import ./excerpt { excerpt, is_excerpt, only_flags_differ }
-import ./outline { Extent, Outline }
+import ./outline { Extent, Outline, has_edge_at }
 import ./piece { Piece, Source, are_pieces_of }
-import ./plan { Boundaries, Span }
+import ./plan { Boundaries, Span, is_one_node, is_step, no_step_fits }
 import ./tree { Node, is_plain, without_flags }
 
 pub fn split<T: Owned + Copy, E>(
@@ -13,7 +16,7 @@ pub fn split<T: Owned + Copy, E>(
   limit: Int,
   measure: fn(Node<T>) -> Int fails E,
 ) -> List<Piece<T>> fails E {
-  proved require is_plain(document) and outline.covers(document)
+  proved require is_plain(document) and outline.covers(document) and outline.has_edges()
 
   claim if succeeds {
     result.size >= 1 and every index, each_piece in result {
@@ -32,6 +35,9 @@ pub fn split<T: Owned + Copy, E>(
 
   claim if succeeds { identical(piece.rejoin(result), document) }
   claim if succeeds { strand_no_heading(result, document, outline, limit, measure) }
+  claim if succeeds {
+    flag_only_unbreakable(result, document, outline, limit, measure)
+  }
 
   Outline { root, boundaries, bonds } = take outline
   spans = bound_spans(boundaries, bonds, (start, end) => {
@@ -43,6 +49,7 @@ pub fn split<T: Owned + Copy, E>(
     invariant pieces.size == index and every at, made in pieces {
       made.number == at + 1
         and made.count == spans.size
+        and made.is_oversized == spans[at].is_oversized
         and is_excerpt(made.tree, document, root, spans[at])
     }
 
@@ -84,6 +91,11 @@ fn bound_spans<E>(
   bonds: [Bond],
   fits: fn(Size, Size) -> Bool fails E,
 ) -> List<Span> fails E {
+  proved require boundaries[0] is not none
+  proved require every each_bond in bonds {
+    each_bond.start < boundaries.size and boundaries[each_bond.start] is not none
+  }
+
   claim if succeeds {
     plan.are_consecutive(result, boundaries.size - 1) and every span in result {
       span.end < boundaries.size
@@ -94,8 +106,31 @@ fn bound_spans<E>(
 
   claim if succeeds { bond.strand_none(result, bonds, boundaries, fits) }
 
+  claim if succeeds {
+    every span in result {
+      if span.is_oversized {
+        is_one_node(boundaries, span.start + 1, span.end)
+          and no_step_fits(span.start, span.end, boundaries, fits)
+      }
+    }
+  }
+
+  spec found = boundaries
   bond.bind_all(edit boundaries, bonds, fits)
-  plan.spans(boundaries, fits)
+  spans = plan.spans(boundaries, fits)
+
+  // What was kept together fits, so none of it is in an oversized span.
+  prove every span in spans {
+    if has_same_steps(span.start, span.end, boundaries, found) {
+      has_same_steps(span.start, span.end, found, boundaries)
+        and (not span.is_oversized or is_one_node(found, span.start + 1, span.end))
+    }
+  } by {
+    prove boundaries[span.start] is not none
+    same_steps(span.start, span.end, boundaries, found)
+  }
+
+  spans
 }
 
 // The claims above are written in these terms.
@@ -112,5 +147,28 @@ pub spec fn strand_no_heading<T: Owned + Copy, E>(
       and bond.strand_none(spans, outline.bonds, outline.boundaries, (start, end) => {
         measure(excerpt(document, outline.root, Span { start, end })) returns size and size <= limit
       })
+  }
+}
+
+// No node starts or ends inside an oversized piece, and no part of it would fit if it were cut.
+pub spec fn flag_only_unbreakable<T: Owned + Copy, E>(
+  pieces: [Piece<T>],
+  document: Node<T>,
+  outline: Outline,
+  limit: Int,
+  measure: fn(Node<T>) -> Int fails E,
+) -> Bool {
+  any spans: List<Span> {
+    are_pieces_of(pieces, Source { document, root: outline.root, spans })
+      and every index, span in spans {
+        pieces[index].is_oversized == span.is_oversized
+          and if span.is_oversized {
+            (every at in span.start + 1..span.end { not has_edge_at(outline.root, at) })
+              and no_step_fits(span.start, span.end, outline.boundaries, (start, end) => {
+                measure(excerpt(document, outline.root, Span { start, end })) returns size
+                  and size <= limit
+              })
+          }
+      }
   }
 }
