@@ -113,9 +113,9 @@ The proofs are checked for nodes whose values are Text.
 - No piece ends between a node that stays with the next and what follows it, if both would fit.
   Telling white space from content, and finding where a word ends, are only tested.
 - A node that stays whole or repeats is never cut, and each part of a node keeps its list number.
-- The chosen cuts divide the document with no gap or overlap. Each is at an allowed boundary, and is
-  the last of the highest before the room runs out. Finding and ranking the boundaries is only
-  tested.
+- The cuts divide the document with no gap or overlap. Each is at a boundary, and no higher one, or
+  later one as high, comes before the room runs out, except inside a word or before what a node
+  stays with. Finding and ranking the boundaries is only tested.
 
 These are only tested, by examples and on random documents, whose pieces are also compared with a
 slow model's:

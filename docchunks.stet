@@ -69,6 +69,11 @@ pub fn split<T: Owned + Copy, E>(
     splitter.strand_no_heading(result, document, Outline.new(document, rule_for), limit, measure)
   }
 
+  // Each cut is at the highest boundary that fits.
+  claim if succeeds {
+    splitter.end_highest(result, document, Outline.new(document, rule_for), limit, measure)
+  }
+
   if document.has_marks() { fail AlreadyMarked {} }
   splitter.split(document, Outline.new(document, rule_for), limit, measure)
 }

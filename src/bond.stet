@@ -2,7 +2,7 @@
 // fit in one piece. This comes before any cut is chosen, so no choice can strand a heading.
 
 import ./boundary { Boundary }
-import ./plan { Boundaries, Span, is_step, next_boundary }
+import ./plan { Boundaries, Span, has_room, is_preferred, is_step, next_boundary }
 
 // `start` is where a node that stays with the next begins, and `follower` is the first position
 // after that node that isn't white space. `repeats` is from the node's rule.
@@ -110,7 +110,9 @@ fn bound_end<E>(boundaries: Boundaries, bond: Bond, fits: fn(Size, Size) -> Bool
 
   claim if succeeds and result is none {
     every end in bond.follower + 1..boundaries.size {
-      if ends_word(boundaries, end) { not fits_up_to(end, bond, boundaries, fits) }
+      if ends_word(boundaries, end) {
+        not has_room(bond.start, bond.follower, end, boundaries, fits)
+      }
     }
   }
 
@@ -147,10 +149,34 @@ pub spec fn strand_none<E>(
     every end in bond.follower + 1..boundaries.size {
       is_free = (any span in spans { span.end == end })
         or every other in bonds { not other.is_broken_by(end) }
-      if ends_word(boundaries, end) and is_free and fits_up_to(end, bond, boundaries, fits) {
+      if ends_word(boundaries, end)
+          and is_free
+          and has_room(bond.start, bond.follower, end, boundaries, fits) {
         every span in spans { not bond.is_broken_by(span.end) }
       }
     }
+  }
+}
+
+// Each span ends at a boundary, and at none that's lower or earlier than it has to be. That leaves
+// out the rivals that are inside a word or a bond, which may have been removed.
+pub spec fn end_highest<E>(
+  spans: [Span],
+  bonds: [Bond],
+  boundaries: [Boundary?],
+  fits: fn(Size, Size) -> Bool fails E,
+) -> Bool {
+  every span in spans {
+    span.end < boundaries.size
+      and boundaries[span.end] is not none
+      and every at in span.start + 1..boundaries.size {
+        is_rival = at != span.end
+          and ends_word(boundaries, at)
+          and every bond in bonds { not bond.is_broken_by(at) }
+        if is_rival and has_room(span.start, span.start, at, boundaries, fits) {
+          is_preferred(boundaries, span.end, at)
+        }
+      }
   }
 }
 
@@ -163,18 +189,6 @@ spec fn is_thinned(left: [Boundary?], found: [Boundary?], bonds: [Bond]) -> Bool
   }
 }
 
-// The node fits with its follower, wherever up to `end` the piece may stop.
-spec fn fits_up_to<E>(
-  end: Int,
-  bond: Bond,
-  boundaries: [Boundary?],
-  fits: fn(Size, Size) -> Bool fails E,
-) -> Bool {
-  every near in bond.follower + 1..min(end + 1, boundaries.size) {
-    if boundaries[near] is not none { fits(bond.start, near) returns true }
-  }
-}
-
 spec fn is_kept_if_it_fits<E>(
   bond: Bond,
   left: [Boundary?],
@@ -182,14 +196,14 @@ spec fn is_kept_if_it_fits<E>(
   fits: fn(Size, Size) -> Bool fails E,
 ) -> Bool {
   every end in bond.follower + 1..left.size {
-    if ends_word(left, end) and fits_up_to(end, bond, found, fits) {
+    if ends_word(left, end) and has_room(bond.start, bond.follower, end, found, fits) {
       every at in bond.start + 1..bond.follower + 1 { left[at] is none }
     }
   }
 }
 
 // Each stretch that has lost a boundary fits in a piece.
-pub spec fn new_steps_fit<E>(
+spec fn new_steps_fit<E>(
   left: [Boundary?],
   found: [Boundary?],
   fits: fn(Size, Size) -> Bool fails E,

@@ -34,9 +34,14 @@ pub fn spans<E>(boundaries: Boundaries, fits: fn(Size, Size) -> Bool fails E) ->
     }
   }
 
+  claim if succeeds {
+    every span in result { ends_highest(span, boundaries, fits) }
+  }
+
   var planned = List<Span>(), start: Size = 0
   while start < boundaries.size - 1 {
     invariant start < boundaries.size and are_consecutive(planned, start)
+    invariant every span in planned { ends_highest(span, boundaries, fits) }
     invariant every span in planned {
       if span.is_oversized { no_step_fits(span.start, span.end, boundaries, fits) }
     }
@@ -60,14 +65,7 @@ fn next_span<E>(boundaries: Boundaries, start: Size, fits: fn(Size, Size) -> Boo
   claim if succeeds { result.is_oversized == not fits(start, result.end) }
   claim if succeeds and result.is_oversized { no_step_fits(start, result.end, boundaries, fits) }
 
-  // The cut is at the last of the highest boundaries before the place where the room runs out.
-  claim if succeeds {
-    every at in start + 1..boundaries.size {
-      if every near in start + 1..at + 1 { fits(start, near) returns true } {
-        at == result.end or is_preferred(boundaries, result.end, at)
-      }
-    }
-  }
+  claim if succeeds { ends_highest(result, boundaries, fits) }
 
   reach = horizon(boundaries, start, fits)
   ends = rising_boundaries(boundaries, start, reach)
@@ -216,8 +214,35 @@ pub spec fn no_step_fits<E>(
   }
 }
 
+// The span ends at the last of the highest boundaries before the place where the room runs out.
+pub spec fn ends_highest<E>(
+  span: Span,
+  boundaries: [Boundary?],
+  fits: fn(Size, Size) -> Bool fails E,
+) -> Bool {
+  every at in span.start + 1..boundaries.size {
+    if has_room(span.start, span.start, at, boundaries, fits) {
+      at == span.end or is_preferred(boundaries, span.end, at)
+    }
+  }
+}
+
+// A piece from `start` fits if it ends at any boundary after `after`, up to `end`. No other
+// position is asked about, since it may be inside a character.
+pub spec fn has_room<E>(
+  start: Size,
+  after: Size,
+  end: Int,
+  boundaries: [Boundary?],
+  fits: fn(Size, Size) -> Bool fails E,
+) -> Bool {
+  every near in after + 1..min(end + 1, boundaries.size) {
+    if boundaries[near] is not none { fits(start, near) returns true }
+  }
+}
+
 // There's a boundary at `chosen`, and any at `other` is lower, or is as high and comes earlier.
-spec fn is_preferred(boundaries: [Boundary?], chosen: Int, other: Int) -> Bool {
+pub spec fn is_preferred(boundaries: [Boundary?], chosen: Int, other: Int) -> Bool {
   if not (0 <= chosen < boundaries.size and 0 <= other < boundaries.size) { return false }
   winner = boundaries[chosen] else return false
   loser = boundaries[other] else return true

@@ -35,6 +35,7 @@ pub fn split<T: Owned + Copy, E>(
 
   claim if succeeds { identical(piece.rejoin(result), document) }
   claim if succeeds { strand_no_heading(result, document, outline, limit, measure) }
+  claim if succeeds { end_highest(result, document, outline, limit, measure) }
   claim if succeeds {
     flag_only_unbreakable(result, document, outline, limit, measure)
   }
@@ -105,6 +106,7 @@ fn bound_spans<E>(
   }
 
   claim if succeeds { bond.strand_none(result, bonds, boundaries, fits) }
+  claim if succeeds { bond.end_highest(result, bonds, boundaries, fits) }
 
   claim if succeeds {
     every span in result {
@@ -118,6 +120,8 @@ fn bound_spans<E>(
   spec found = boundaries
   bond.bind_all(edit boundaries, bonds, fits)
   spans = plan.spans(boundaries, fits)
+
+  prove every at in 0..found.size { boundaries[at] is none or boundaries[at] == found[at] }
 
   // What was kept together fits, so none of it is in an oversized span.
   prove every span in spans {
@@ -145,6 +149,21 @@ pub spec fn strand_no_heading<T: Owned + Copy, E>(
   any spans: List<Span> {
     are_pieces_of(pieces, Source { document, root: outline.root, spans })
       and bond.strand_none(spans, outline.bonds, outline.boundaries, (start, end) => {
+        measure(excerpt(document, outline.root, Span { start, end })) returns size and size <= limit
+      })
+  }
+}
+
+pub spec fn end_highest<T: Owned + Copy, E>(
+  pieces: [Piece<T>],
+  document: Node<T>,
+  outline: Outline,
+  limit: Int,
+  measure: fn(Node<T>) -> Int fails E,
+) -> Bool {
+  any spans: List<Span> {
+    are_pieces_of(pieces, Source { document, root: outline.root, spans })
+      and bond.end_highest(spans, outline.bonds, outline.boundaries, (start, end) => {
         measure(excerpt(document, outline.root, Span { start, end })) returns size and size <= limit
       })
   }
