@@ -103,21 +103,23 @@ each node that stays with the next, so long runs of those cost more. With a chea
 text takes about 0.3 seconds ([bench/main.stet](bench/main.stet)) and 130 MB of memory.
 
 ## What's proved and what's tested
-These are proved of the calls that return, for any rules and any measure that has no side effects.
-The proofs are checked for nodes whose values are Text.
-- Every piece fits the limit with its context counted, or is flagged as oversized, and its `size`
-  is what your measure gives for it. It's flagged only if it wouldn't fit without the flag.
-- All that's new in an oversized piece is one flagged node: a whole one, or a stretch of one text in
-  which nothing between two neighboring boundaries would fit.
-- Rejoining the pieces succeeds, and restores the document exactly.
-- No piece ends between a node that stays with the next and what follows it, if both would fit.
-  Telling white space from content, and finding where a word ends, are only tested.
-- A node that stays whole or repeats is never cut, and each part of a node keeps its list number.
-- The cuts divide the document with no gap or overlap. Each is at a boundary, and no higher one, or
-  later one as high, comes before the room runs out, except inside a word or before what a node
-  stays with. Finding and ranking the boundaries is only tested.
+These are proved of the pieces that `split` returns, for any rules and any measure that has no side
+effects. The claims are in [docchunks.stet](docchunks.stet), and those that tie them to your rules
+are on `Outline.new` in [src/outline.stet](src/outline.stet).
 
-These are only tested, by examples and on random documents, whose pieces are also compared with a
-slow model's:
-- A run of headings stays with what fits under them, though not under their larger repeats.
-- Each piece has just the context that it needs.
+| Proved | Where the proof stops |
+|-|-|
+| Every piece fits the limit with its context counted, or is flagged. It's flagged only if it wouldn't fit without the flag, and its `size` is what your measure gives for it. | |
+| All that's new in an oversized piece is one flagged node. That's a whole node, or a stretch of one text in which nothing between two neighboring boundaries would fit. | That there's a boundary between every two characters is only tested. |
+| Rejoining the pieces succeeds, and restores the document exactly. | That `rejoin` refuses missing or shuffled pieces is only tested. |
+| No piece ends between a node that stays with the next and what follows it, if both would fit in a piece that starts at that node. What follows is the next word or whole node, with anything that this is itself kept with. | Telling white space from content, and finding where a word ends, are only tested. So are a word that has to be cut, and a run of headings that fits only because its first isn't a repeat. |
+| A node that stays whole or repeats is never cut. Each piece has its ancestors, with their values and list numbers, and each repeat is a marked copy of an earlier sibling. | That the right siblings are repeated, and no others, is only tested. |
+| Each cut is at a boundary, and no higher one, or later one as high, comes before the room runs out. | That leaves out boundaries inside a word, or between a node and what it stays with. Finding and ranking the boundaries is only tested. |
+
+The proofs are checked for nodes whose values are Text. They cover the calls that return, and take
+it that a piece can be built and measured between any two boundaries. That `split` always ends, and
+doesn't panic, is only tested. Its indexes are checked as it runs.
+
+The tests use examples and random documents, whose texts have accents, emoji, CR LF, quotes and
+Japanese full stops. Their measures count text, charge more or less for marks and flags, or jump
+about as a tokenizer does. Except under that last kind, the pieces are compared with a slow model's.
