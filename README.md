@@ -116,6 +116,7 @@ are on `Outline.new` in [src/outline.stet](src/outline.stet).
 | A node that stays whole or repeats is never cut. Each piece has its ancestors, with their values and list numbers, and each repeat is a marked copy of an earlier sibling. | That the right siblings are repeated, and no others, is only tested. |
 | Each cut is at a boundary, and no higher one, or later one as high, comes before the room runs out. | That leaves out boundaries inside a word, or between a node and what it stays with. Finding and ranking the boundaries is only tested. |
 
+It's also proved that, with a measure that can't fail, `split` refuses only a tree that has marks.
 The proofs are checked for nodes whose values are Text. They cover the calls that return, and take
 it that a piece can be built and measured between any two boundaries. That `split` always ends, and
 doesn't panic, is only tested. Its indexes are checked as it runs.

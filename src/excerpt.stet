@@ -40,8 +40,6 @@ pub fn excerpt<T: Owned + Copy>(node: Node<T>, extent: Extent, span: Span) -> No
   }
 
   for index in first..after_last {
-    invariant part.children.size == context.size + index - first
-    invariant every at in 0..context.size { identical(part.children[at], context[at]) }
     invariant if is_sound {
       every at in first..index {
         is_excerpt(

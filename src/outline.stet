@@ -157,30 +157,10 @@ fn Layout.add_siblings<T: Owned>(
 
   var extents = List<Extent>(), sections = List<Section>(), context: Size? = none
   for index, node in nodes {
-    invariant are_in_row(extents, (old self).position(), @position()) and are_linked_back(extents)
     invariant (context else -1) < index
       and every section in sections { (section.outer_context else -1) < index }
     invariant extents.size == index and every at, extent in extents {
       lays_out(extent, nodes[at]) and keeps_whole(extent, nodes[at], rule_for)
-    }
-
-    invariant keeps_edges(@boundaries, old @boundaries)
-    invariant every extent in extents {
-      every at: Size {
-        if has_edge_at(extent, at) { is_edge(@boundaries, at) }
-      }
-    }
-
-    invariant every at: Size {
-      @contents.has(at)
-        == ((old @contents).has(at)
-          or any done, extent in extents { starts_content(extent, nodes[done], at) })
-    }
-
-    invariant every start: Size, end: Size {
-      @keepers.has((start, end))
-        == ((old @keepers).has((start, end))
-          or any done, extent in extents { is_keeper(extent, nodes[done], rule_for, start, end) })
     }
 
     rule = rule_for(node)
@@ -241,9 +221,6 @@ fn Layout.finish_run(edit self) {
   start = @position() - @run.size
   breaks = prose.breaks(@run)
   for offset in 1..breaks.size {
-    invariant keeps_edges(@boundaries, old @boundaries) and @boundaries.size == old @boundaries.size
-    invariant @boundaries[@boundaries.size - 1] == (old @boundaries)[@boundaries.size - 1]
-
     between = breaks[offset] else continue
     edit boundary = @boundaries[start + offset]
     boundary = Boundary { between, is_inside_text: boundary is none }

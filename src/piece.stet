@@ -51,15 +51,6 @@ pub fn rejoin<T: Owned + Copy>(pieces: [Piece<T>]) -> Node<T> fails RejoinError 
     }
 
     number = index + 1
-    prove every source: Source<T> {
-      if are_pieces_of(pieces, source) {
-        continues(roots, piece.tree, Origin {
-          node: source.document,
-          extent: source.root,
-          span: source.spans[index],
-        })
-      }
-    }
 
     if piece.count != first.count or number > first.count { fail :mismatched(number) }
     if piece.number != number { fail :missing(number) }

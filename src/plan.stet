@@ -106,9 +106,6 @@ fn oversized_end<E>(
 
   var end = first_end
   while end < boundaries.size - 1 and boundaries[end]?.is_inside_text == true {
-    invariant first_end <= end < boundaries.size and boundaries[end] is not none
-    invariant no_step_fits(first_end, end, boundaries, fits)
-
     next = next_boundary(boundaries, end)
     if fits(end, next) { break }
     end = next

@@ -54,6 +54,11 @@ pub fn split<T: Owned + Copy, E>(
         and is_excerpt(made.tree, document, root, spans[at])
     }
 
+    // Each piece is the one that was asked about when its span was chosen, apart from its flag.
+    invariant every made in pieces {
+      measure(made.tree) returns size and made.size == size and (size <= limit or made.is_oversized)
+    }
+
     invariant every made in pieces {
       measure(without_flags(made.tree)) returns unflagged
         and made.is_oversized == (unflagged > limit)

@@ -63,9 +63,6 @@ fn set_marks<T: Owned>(edit node: Node<T>, mark: Mark) {
 
   // allow(deep-input): it goes no deeper than the tree that the caller built.
   for index, edit child in node.children {
-    invariant node.mark == mark
-      and not node.is_oversized
-      and node.children.size == (old node).children.size
     invariant every at in 0..node.children.size {
       before = (old node).children[at]
       identical(node.children[at], if at < index { with_marks(before, mark) } else { before })

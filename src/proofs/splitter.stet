@@ -19,7 +19,6 @@ proof fn same_steps(start: Size, end: Size, left: [Boundary?], found: [Boundary?
   }
 
   if left[start + 1..end + 1].find_where(entry => entry is not none) is some(gap) {
-    prove is_step(left, start, start + 1 + gap)
     same_steps(start + 1 + gap, end, left, found)
   }
 }
