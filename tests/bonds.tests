@@ -21,6 +21,11 @@ test "white space doesn't count as what follows" {
   expect cut("doc(p'a' lead'L' pre' ' p'b')", 3) == ["doc(p'a')", "+doc(lead'L' pre' ' p'b')"]
 }
 
+test "a whole node is content if it has children, even if its own text is white space" {
+  expect cut("doc(p'a' lead'L' pre' '(b'c') p'dd')", 3)
+    == ["doc(p'a')", "+doc(lead'L' pre' '(b'c'))", "+doc(p'dd')"]
+}
+
 test "a node is left behind when both wouldn't fit, and isn't cut to try" {
   expect cut("doc(lead'a b' pre'cc')", 4) == ["doc(lead'a b')", "+doc(pre'cc')"]
   expect cut("doc(h1'A' h2'B' pre'long')", 4)
@@ -56,4 +61,10 @@ test "a run of three headings stays with its text, though no two fit under a rep
   document = parse("doc(h1'A' h2'B' h3'C' p'aa bb')")
   pieces = docchunks.split(document, 6, size_with_labels, rule_for)
   expect show(pieces[0].tree) == "doc(h1'A' h2'B' h3'C' p'aa ')"
+}
+
+test "a heading stays with its text inside a node that's too large to stay with the next" {
+  document = parse("doc(h1'A' lead(h2'B' p'aa bb') p'c')")
+  pieces = docchunks.split(document, 5, size_with_labels, rule_for)
+  expect show(pieces[0].tree) == "doc(h1'A' lead(h2'B' p'aa '))"
 }

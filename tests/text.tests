@@ -28,6 +28,13 @@ test "a sentence ends after its closing quote, and not before a small letter" {
   expect parts("x a.B?C", 6) == ["x ", "a.B?C"]
 }
 
+test "every kind of full stop ends a sentence, with any closing quote or bracket after it" {
+  stop = each(". ", "! ", "? ", "… ", "؟ ", "। ", "。", "！", "？")
+  closer = each("", "\"", "'", ")", "]", "”", "’", "»", "」", "』", "）")
+  sentence = "A{stop.trim()}{closer}{if stop.ends_with(" ") { " " } else { "" }}"
+  expect parts("{sentence}B c d e", sentence.size + 6)[0] == sentence
+}
+
 test "Japanese is cut after a full stop" {
   expect parts("「雨！？」風が吹く。", 21) == ["「雨！？」", "風が吹く。"]
 }
@@ -38,7 +45,8 @@ test "indentation stays with its line, and leading space with the first word" {
 }
 
 test "a no-break space holds its words together" {
-  expect parts("a 10\u{a0}km", 7) == ["a ", "10\u{a0}km"]
+  distance = "10{each("\u{a0}", "\u{2007}", "\u{202f}")}km"
+  expect parts("a {distance}", distance.size + 1) == ["a ", distance]
 }
 
 test "a character is never cut, even if it's oversized" {
