@@ -25,8 +25,8 @@
 6. Each cut is at the highest boundary that fits.
 
 ## Other rules
-- A heading and what follows "would fit" if they do in a piece that starts at that heading, or at one
-  that repeats in the run of headings just above it. They differ if a repeat costs more.
+- A heading and what follows "would fit" if they do in a piece that starts at that heading, or at
+  one that repeats in the run of headings just above it. They differ if a repeat costs more.
 - White space isn't "what follows" a heading, but an empty node, such as a picture, is.
 - A word is cut to stay with a heading only if it wouldn't fit in any piece uncut.
 - A node that stays with the next isn't cut just so that its tail can go along.

@@ -117,9 +117,11 @@ are on `Outline.new` in [src/outline.stet](src/outline.stet).
 | Each cut is at a boundary, and no higher one, or later one as high, comes before the room runs out. | That leaves out boundaries inside a word, or between a node and what it stays with. Finding and ranking the boundaries is only tested. |
 
 It's also proved that, with a measure that can't fail, `split` refuses only a tree that has marks.
+
 The proofs are checked for nodes whose values are Text. They cover the calls that return, and take
-it that a piece can be built and measured between any two boundaries. That `split` always ends, and
-doesn't panic, is only tested. Its indexes are checked as it runs.
+it that a piece can be built and measured between any two boundaries. If your measure can give a
+longer piece a smaller size, "would fit" means at each boundary on the way too. That `split` always
+ends, and doesn't panic, is only tested. Its indexes are checked as it runs.
 
 The tests use examples and random documents, whose texts have accents, emoji, CR LF, quotes and
 Japanese full stops. Their measures count text, charge more or less for marks and flags, or jump
