@@ -41,9 +41,17 @@ pub fn split<T: Owned + Copy, E>(
   }
 
   Outline { root, boundaries, bonds } = take outline
+  spec found = boundaries
   spans = bound_spans(boundaries, bonds, (start, end) => {
     if candidate(document, root, start, end) is some(part) { measure(part) <= limit } else { true }
   })
+
+  // An oversized span has no boundary but those inside a text, and no node's edge is one of those.
+  prove every span in spans {
+    if is_one_node(found, span.start + 1, span.end) {
+      every at in span.start + 1..span.end { not has_edge_at(root, at) }
+    }
+  }
 
   var pieces = List<Piece<T>>()
   for index, span in spans {
