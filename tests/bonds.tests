@@ -42,6 +42,12 @@ test "a word is cut for a heading only if it would be cut anyway" {
   expect cut("doc(once'AA' p'longer')", 4) == ["doc(once'AA' p'lo')", "+doc(+p'nger')"]
 }
 
+test "a heading stays with an indented word that would fit uncut only without its indentation" {
+  expect cut("doc(h1'A' p'  words')", 6) == ["doc(h1'A' p'  wor')", "+doc(*h1'A' +p'ds')"]
+  expect cut("doc(h1'題' p'\u{3000}雨が降る。')", 18)
+    == ["doc(h1'題' p'\u{3000}雨が降る')", "+doc(*h1'題' +p'。')"]
+}
+
 test "a heading may end the document" {
   expect cut("doc(p'aa' h1'A' t' ')", 2) == ["doc(p'aa')", "+doc(h1'A' t' ')"]
 }
