@@ -272,6 +272,42 @@ test "no node is stranded when it would fit with what follows" (trial: GrowingTr
   trial.model().expect_none_stranded()
 }
 
+// This needs no idea of what a word is. A node that's parted from what follows it can't have fit in
+// front of the piece which has that.
+fn Model.expect_none_parted_needlessly(self) {
+  var ends = List<Int>()
+  for piece in @pieces() { ends.push((ends.last() else 0) + new_atom_count(piece.tree)) }
+  for bond in @bonds() {
+    if ends.any(end => bond.is_broken_by(end)) {
+      expect not @fits(bond.start, ends.filter(end => end > bond.follower)[0])
+    }
+  }
+}
+
+test "no node is left behind by a piece that has room for it" (trial: GrowingTrial) {
+  trial.model().expect_none_parted_needlessly()
+}
+
+test "a heading is kept with a word of any length, whatever lies between them" {
+  rule = each(
+    Rule.heading(1),
+    Rule { stays_with_next: true },
+    Rule { stays_with_next: true, is_inline: true },
+  )
+  gap = each("", " ", "\u{3000}", "\n", "\n  ", "  \n")
+  text_rule = Rule { is_inline: each(false, true) }
+  document = Node.branch(Tag { id: 0, rule: Rule {} }, [
+    Node.leaf(Tag { id: 1, rule }, "BB"),
+    Node.leaf(Tag { id: 2, rule: text_rule }, "{gap}aaaaaa{each("", " a")}"),
+  ])
+
+  for limit in 4..=16 {
+    model = Model.new(document, limit, :steady)
+    model.expect_none_parted_needlessly()
+    model.expect_same_pieces()
+  }
+}
+
 // Random documents seldom have a long run of headings.
 test "every short run of headings is kept with its text, whatever a repeat costs" {
   rules = [Rule.heading(1), Rule.heading(2), Rule.header(), Rule { stays_with_next: true }]
@@ -287,6 +323,7 @@ test "every short run of headings is kept with its text, whatever a repeat costs
   for limit in 9..=22 {
     model = Model.new(document, limit, measure)
     model.expect_none_stranded()
+    model.expect_none_parted_needlessly()
     model.expect_same_pieces()
   }
 }
