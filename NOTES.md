@@ -28,7 +28,8 @@
 - A heading and what follows "would fit" if they do in a piece that starts at that heading, or at
   one that repeats in the run of headings just above it. They differ if a repeat costs more.
 - White space isn't "what follows" a heading, but an empty node, such as a picture, is.
-- A word is cut to stay with a heading only if it wouldn't fit in any piece uncut.
+- A word is cut to stay with a heading only if it wouldn't fit in any piece uncut, with its
+  indentation and the spaces after it.
 - A node that stays with the next isn't cut just so that its tail can go along.
 - A heading is context only inside its own parent, though it stays with what follows that parent.
 - White space is never trimmed, since rejoining needs it, so what's new in a piece may be only white

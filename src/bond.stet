@@ -125,7 +125,18 @@ fn bound_end<E>(boundaries: Boundaries, bond: Bond, fits: fn(Size, Size) -> Bool
   if fits(bond.start, word_end) { return word_end }
 
   // A part of the word will do only if the word has to be cut wherever it goes.
-  if fits(bond.start, first_end) and not fits(bond.follower, word_end) { first_end } else { none }
+  word_start = start_of_word(boundaries, bond)
+  if fits(bond.start, first_end) and not fits(word_start, word_end) { first_end } else { none }
+}
+
+// Returns where a piece would begin with the follower's word, which is before any indentation. It
+// looks no further back than the bond's start.
+fn start_of_word(boundaries: Boundaries, bond: Bond) -> Size {
+  for at in reverse bond.start + 1..bond.follower + 1 {
+    if boundaries[at] is some(boundary) and boundary.between != :characters { return at }
+  }
+
+  bond.start
 }
 
 // The claims above are written in these terms.
