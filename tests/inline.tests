@@ -19,3 +19,11 @@ test "oversized inline nodes each get a piece, even if a character runs across t
   expect cut("p(em'雨' em'\u{301}' link'abc')", 1)
     == ["p(!em'雨')", "+p(!em'\u{301}')", "+p(!link'abc')"]
 }
+
+test "the edges of a whole inline node rank as its text does" {
+  expect cut("p(link'aa ' span'bbbb')", 5) == ["p(link'aa ')", "+p(span'bbbb')"]
+  expect cut("p(link'A b.' span' C d e')", 9) == ["p(link'A b.' span' ')", "+p(+span'C d e')"]
+  expect cut("p(span'a b' link'\n' span'c d e')", 8) == ["p(span'a b' link'\n')", "+p(span'c d e')"]
+  expect cut("p(span'e.g. ' link'b' span' c d')", 7)
+    == ["p(span'e.g. ' link'b' span' ')", "+p(+span'c d')"]
+}
