@@ -19,8 +19,13 @@ fn is_line_end(letter: Str) -> Bool { letter is "\n" | "\r\n" }
 
 fn is_closer(letter: Str) -> Bool { letter is "\"" | ")" | "」" }
 
-// A node that can't be cut has the letter B, or a space if it's only white space.
-data Atom { id: Int, letter: Text }
+// An atom's letters are what a reader sees of it. A node with nothing in it reads as a B.
+data Atom { id: Int, letters: List<Text>, is_blank: Bool }
+
+fn letters_in(node: Node<Tag>) -> List<Text> {
+  if node.text == "" and node.children.is_empty() { return ["B"] }
+  letters_of(node.text) + node.children.flat_map(letters_in)
+}
 
 // A node has the atoms from `start` up to `end`.
 data Place { tag: Tag, depth: Int, start: Int, end: Int }
@@ -43,10 +48,13 @@ fn Model.add(edit self, node: Node<Tag>, depth: Int) {
   id = node.value.id
   start = @atoms.size
   if is_atom(node) {
-    is_blank = node.children.is_empty() and node.text != "" and letters_of(node.text).all(is_space)
-    @atoms.push(Atom { id, letter: if is_blank { " " } else { "B" } })
+    letters = letters_in(node)
+    @atoms.push(Atom { id, letters, is_blank: node.children.is_empty() and letters.all(is_space) })
   } else {
-    for letter in letters_of(node.text) { @atoms.push(Atom { id, letter }) }
+    for letter in letters_of(node.text) {
+      @atoms.push(Atom { id, letters: [letter], is_blank: is_space(letter) })
+    }
+
     for child in node.children { @add(child, depth + 1) }
   }
 
@@ -63,7 +71,7 @@ fn Model.part(self, node: Node<Tag>, start: Int, end: Int, is_oversized: Bool) -
   var part = Node { value: node.value, number: node.number }
   if @places[node.value.id].start < start { part.mark = :reopened }
   for atom in @atoms[start..end] {
-    if atom.id == node.value.id { part.text.add(atom.letter) }
+    if atom.id == node.value.id { part.text.add(atom.letters.join("")) }
   }
 
   part.is_oversized = is_oversized and part.text != ""
@@ -126,11 +134,21 @@ fn Model.rank(self, cut: Int) -> Int {
   if edges.filter(edge => edge.0 == cut).map(edge => edge.1).min() is some(rank) { return rank }
   run_start = edges.map(edge => edge.0).filter(at => at < cut).max() else 0
   run_end = edges.map(edge => edge.0).filter(at => at > cut).min() else @atoms.size
-  text_rank(@letters(run_start, cut), @letters(cut, run_end))
+
+  // The cut also stands for any place in a neighboring atom that's only white space away from it.
+  // In an atom that's all white space, those places go to the cut after it.
+  back = @atoms[cut - 1].letters.reversed().find_where(letter => not is_space(letter))
+    else @atoms[cut - 1].letters.size - 1
+  ahead = @atoms[cut].letters.find_where(letter => not is_space(letter)) else 0
+  run = @letters(run_start, run_end)
+  here = @letters(run_start, cut).size
+  var rank = inside_word
+  for at in here - back..=here + ahead { rank = min(rank, text_rank(run[..at], run[at..])) }
+  rank
 }
 
 fn Model.letters(self, start: Int, end: Int) -> List<Text> {
-  @atoms[start..end].map(atom => atom.letter)
+  @atoms[start..end].flat_map(atom => atom.letters)
 }
 
 fn text_rank(before: [Text], after: [Text]) -> Int {
@@ -160,7 +178,7 @@ fn Bond.is_broken_by(self, cut: Int) -> Bool { @start < cut <= @follower }
 fn Model.bonds(self) -> List<Bond> {
   @places.values().sorted_by(place => place.tag.id).filter_map(place => {
     if not place.tag.rule.stays_with_next { return none }
-    gap = try @atoms[place.end..].find_where(atom => not is_space(atom.letter))
+    gap = try @atoms[place.end..].find_where(atom => not atom.is_blank)
     Bond { start: place.start, follower: place.end + gap, repeats: place.tag.rule.repeats }
   })
 }
@@ -232,6 +250,24 @@ test "a short text is cut as the model cuts it, at every limit" {
   text = "B. B a{ending}{gap}{each("a", "B", "。", ")", "🇫🇷")}a a"
   document = Node.leaf(Tag { id: 0, rule: Rule {} }, text)
   for limit in 6..=text.size { Model.new(document, limit, :steady).expect_same_pieces() }
+}
+
+test "a text is cut as the model cuts it, whichever part of it is a whole inline node" {
+  letters = letters_of("a B. B\n  a? a\n\nB。B  a")
+  start = each(0..letters.size)
+  end = each(start..=letters.size)
+  inline_rule = Rule { is_inline: true }
+  whole = Tag { id: 1, rule: Rule { ..inline_rule, stays_whole: true } }
+  document = Node {
+    value: Tag { id: 0, rule: Rule {} },
+    text: letters[..start].join(""),
+    children: [
+      Node.leaf(whole, letters[start..end].join("")),
+      Node.leaf(Tag { id: 2, rule: inline_rule }, letters[end..].join("")),
+    ],
+  }
+
+  for limit in 5..=24 { Model.new(document, limit, :steady).expect_same_pieces() }
 }
 
 // Returns the end of the word after a bond, and after any bonds that start before that word ends.
