@@ -34,6 +34,8 @@
 - A heading is context only inside its own parent, though it stays with what follows that parent.
 - White space is never trimmed, since rejoining needs it, so what's new in a piece may be only white
   space. Spaces stay with the word before them, and indentation with its line.
+- If a boundary would be in the white space at either end of a whole inline node, it's at that
+  node's edge. An empty inline node, such as a picture, counts as a letter of the text around it.
 - A character is what a reader sees as one, so an accent, a flag or a CR LF is never cut,
   unless the document itself divides it between two nodes.
 - An oversized piece's `size` is measured with its flag, so it may be within the limit if the

@@ -8,6 +8,7 @@ import ./boundary { Boundary, no_section }
 import ./plan { Boundaries }
 import ./prose
 import ./rule { Rule }
+import ./run { Run }
 import ./tree { Node }
 
 // The positions that a node takes. Extents form a tree of the same shape as the document, except
@@ -51,8 +52,8 @@ type Layout {
   bonds: List<Bond> = [],
   // The start and rule of each node that stays with the next, and has only white space after it.
   waiting: List<(Size, Rule)> = [],
-  // The running text since the last edge of a block, with one byte for each position.
-  run: Text = "",
+  // The running text since the last edge of a block.
+  run: Run = Run.new(),
   // The start and end of each node so far that stays with the next, and where each text's first
   // character that isn't white space is.
   keepers: ProofOnly<List<(Size, Size)>> = proof_only([]),
@@ -108,8 +109,10 @@ fn Layout.add_node<T: Owned>(
   var children = List<Extent>()
   if is_whole {
     @add_text(stand_in(node))
+    if rule.is_inline { @run.add_whole(node) }
   } else {
     @add_text(node.text)
+    @run.add_text(node.text)
     children = @add_siblings(node.children, depth + 1, rule_for)
   }
 
@@ -184,7 +187,6 @@ fn Layout.add_siblings<T: Owned>(
 fn Layout.add_text(edit self, text: Str) {
   start = @position()
   @boundaries.grow_by(text.size, none)
-  @run.add(text)
   if prose.content_start(text) is some(offset) {
     add_bonds(edit @bonds, edit @waiting, start + offset)
     @contents = proof_only(@contents + [start + offset])
@@ -212,15 +214,15 @@ fn Layout.add_edge(edit self, rule: Rule, depth: u32) {
 }
 
 fn Layout.add_block_edge(edit self, depth: u32, level: u16 = no_section) {
-  if not @run.is_empty() { @finish_run() }
+  if @run.size > 0 { @finish_run() }
   @add_boundary(Boundary { between: :nodes, depth, level })
 }
 
 // Ranks the boundaries inside the run. So far, it has them only at the edges of its nodes.
 fn Layout.finish_run(edit self) {
   start = @position() - @run.size
-  breaks = prose.breaks(@run)
-  for offset in 1..breaks.size {
+  breaks = @run.breaks()
+  for offset in 1..@run.size {
     between = breaks[offset] else continue
     edit boundary = @boundaries[start + offset]
     boundary = Boundary { between, is_inside_text: boundary is none }
@@ -238,7 +240,7 @@ fn Layout.add_boundary(edit self, boundary: Boundary) {
   @boundaries[at] = boundary
 }
 
-// To the text around it, a whole node is like one character.
+// To a node that stays with it, a whole node is like one character.
 fn stand_in<T: Owned>(node: Node<T>) -> Str {
   if is_white_space(node) { " " } else { "X" }
 }

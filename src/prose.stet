@@ -54,7 +54,7 @@ pub fn content_start(text: Str) -> Size? {
 }
 
 // A no-break space isn't blank, since it's there to join two words.
-fn is_blank(text: Str) -> Bool {
+pub fn is_blank(text: Str) -> Bool {
   text.chars.all(c => c.is_space() and c is not '\u{a0}' | '\u{2007}' | '\u{202f}')
 }
 
