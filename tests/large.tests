@@ -1,4 +1,4 @@
-import docchunks { Node }
+import docchunks { Node, Rule }
 import ./notation { rule_for, text_size }
 
 test "the measuring for each piece doesn't grow with the document" {
@@ -47,4 +47,22 @@ test "in a long run of headings, each costs only a few calls of the measure" {
   }, rule_for)
 
   expect pieces.size == 20 and calls <= 6_200
+}
+
+// Minified JSON, in which each key stays with its value.
+test "keys in a text with no spaces aren't each measured with all the rest of it" {
+  pair: List<Node<Text>> = [Node.leaf("key", "\"id\":"), Node.leaf("span", "1234,")]
+  document = Node<Text>.branch("p", List.filled(1_000, pair).flat_map(nodes => nodes))
+  var measured = 0
+  _ = docchunks.split(
+    document,
+    100,
+    tree => {
+      measured += text_size(tree)
+      text_size(tree)
+    },
+    node => Rule { is_inline: true, stays_with_next: node.value == "key" },
+  )
+
+  expect measured <= 20 * text_size(document)
 }
