@@ -66,3 +66,31 @@ test "keys in a text with no spaces aren't each measured with all the rest of it
 
   expect measured <= 20 * text_size(document)
 }
+
+fn each_rule() -> Rule {
+  Rule {
+    stays_whole: each(false, true),
+    stays_with_next: each(false, true),
+    is_inline: each(false, true),
+  }
+}
+
+test "in a long row of small nodes, with any rules, nothing much larger than a piece is measured" {
+  pair: List<Node<Rule>> = [
+    Node.leaf(each_rule(), each("a", "a ")),
+    Node.leaf(each_rule(), each("", " ", "aa")),
+  ]
+
+  document = Node.branch(Rule {}, List.filled(100, pair).flat_map(nodes => nodes))
+  limit = 10
+  _ = docchunks.split(
+    document,
+    limit,
+    tree => {
+      size = text_size(tree)
+      expect size <= 3 * limit
+      size
+    },
+    node => node.value,
+  )
+}
