@@ -30,6 +30,8 @@
 - White space isn't "what follows" a heading, but an empty node, such as a picture, is.
 - A word is cut to stay with a heading only if it wouldn't fit in any piece uncut, with its
   indentation and the spaces after it.
+- The word that a node stays with ends early if another node that stays with the next starts in it.
+  So in minified JSON, each key stays with just its own value.
 - A node that stays with the next isn't cut just so that its tail can go along.
 - A heading is context only inside its own parent, though it stays with what follows that parent.
 - White space is never trimmed, since rejoining needs it, so what's new in a piece may be only white

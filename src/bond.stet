@@ -38,8 +38,9 @@ pub fn bind_all<E>(edit boundaries: Boundaries, bonds: [Bond], fits: fn(Size, Si
     }
 
     bond = ordered[index]
-    if bind(edit boundaries, bond, fits) and bond.repeats {
-      bind_run(edit boundaries, bond, ordered[index + 1..], fits)
+    later = ordered[index + 1..]
+    if bind(edit boundaries, bond, later, fits) and bond.repeats {
+      bind_run(edit boundaries, bond, later, fits)
     }
   }
 }
@@ -59,7 +60,7 @@ fn bind_run<E>(
     invariant is_thinned(boundaries, old boundaries, later)
     invariant is_bound_from(first.start, boundaries, old boundaries, fits)
 
-    if not bind(edit boundaries, Bond { ..first, follower }, fits) { break }
+    if not bind(edit boundaries, Bond { ..first, follower }, later, fits) { break }
   }
 }
 
@@ -79,8 +80,12 @@ fn nearest_stranded(bonds: [Bond], cut: Size) -> Size? {
 }
 
 // Returns false, and changes nothing, if the node wouldn't fit with what follows.
-fn bind<E>(edit boundaries: Boundaries, bond: Bond, fits: fn(Size, Size) -> Bool fails E) -> Bool
-    fails E {
+fn bind<E>(
+  edit boundaries: Boundaries,
+  bond: Bond,
+  later: [Bond],
+  fits: fn(Size, Size) -> Bool fails E,
+) -> Bool fails E {
   claim if succeeds and result {
     every at in bond.start + 1..bond.follower + 1 { boundaries[at] is none }
   }
@@ -92,14 +97,19 @@ fn bind<E>(edit boundaries: Boundaries, bond: Bond, fits: fn(Size, Size) -> Bool
   claim if succeeds { is_bound_from(bond.start, boundaries, old boundaries, fits) }
   claim if succeeds { is_kept_if_it_fits(bond, boundaries, old boundaries, fits) }
 
-  end = bound_end(boundaries, bond, fits) else return false
+  end = bound_end(boundaries, bond, later, fits) else return false
   for at in bond.start + 1..end { boundaries[at] = none }
   true
 }
 
-// Returns the end of the shortest piece that keeps the bond, or none if that wouldn't fit.
-fn bound_end<E>(boundaries: Boundaries, bond: Bond, fits: fn(Size, Size) -> Bool fails E) -> Size?
-    fails E {
+// Returns the end of the shortest piece that keeps the bond, or none if that wouldn't fit. `later`
+// has the bonds after this one, in order of start.
+fn bound_end<E>(
+  boundaries: Boundaries,
+  bond: Bond,
+  later: [Bond],
+  fits: fn(Size, Size) -> Bool fails E,
+) -> Size? fails E {
   claim if succeeds and result is some(end) {
     bond.follower < end < boundaries.size and boundaries[end] is not none and fits(bond.start, end)
   }
@@ -117,8 +127,14 @@ fn bound_end<E>(boundaries: Boundaries, bond: Bond, fits: fn(Size, Size) -> Bool
   }
 
   first_end = next_boundary(boundaries, bond.follower)
+
+  // A word also ends where another bond starts. Otherwise, in a text with no spaces, each of many
+  // bonds would be measured with all the rest of it.
+  next = later.partition_point(other => other.start < first_end)
+  last = boundaries.size - 1
+  stop = min(later.get(next)?.start else last, last)
   var word_end = first_end
-  while word_end < boundaries.size - 1 and boundaries[word_end]?.between == :characters {
+  while word_end < stop and boundaries[word_end]?.between == :characters {
     word_end = next_boundary(boundaries, word_end)
   }
 

@@ -27,3 +27,8 @@ test "the edges of a whole inline node rank as its text does" {
   expect cut("p(span'e.g. ' link'b' span' c d')", 7)
     == ["p(span'e.g. ' link'b' span' ')", "+p(+span'c d')"]
 }
+
+test "each key in a text with no spaces stays with its own value" {
+  expect cut("p(key'a:' span'12,' key'b:' span'34,' key'c:' span'56')", 8)
+    == ["p(key'a:' span'12,')", "+p(key'b:' span'34,')", "+p(key'c:' span'56')"]
+}

@@ -54,15 +54,10 @@ test "keys in a text with no spaces aren't each measured with all the rest of it
   pair: List<Node<Text>> = [Node.leaf("key", "\"id\":"), Node.leaf("span", "1234,")]
   document = Node<Text>.branch("p", List.filled(1_000, pair).flat_map(nodes => nodes))
   var measured = 0
-  _ = docchunks.split(
-    document,
-    100,
-    tree => {
-      measured += text_size(tree)
-      text_size(tree)
-    },
-    node => Rule { is_inline: true, stays_with_next: node.value == "key" },
-  )
+  _ = docchunks.split(document, 100, tree => {
+    measured += text_size(tree)
+    text_size(tree)
+  }, rule_for)
 
   expect measured <= 20 * text_size(document)
 }

@@ -204,7 +204,8 @@ fn Model.allowed_cuts(self) -> List<Cut> {
 
 fn Model.kept_end(self, cuts: [Cut], start: Int, follower: Int) -> Int? {
   later = cuts.filter(cut => cut.at > follower)
-  var end = later.filter(cut => cut.rank != inside_word)[0].at
+  bond_starts = @bonds().map(bond => bond.start)
+  var end = later.filter(cut => cut.rank != inside_word or bond_starts.has(cut.at))[0].at
   breaks = cuts.filter(cut => start < cut.at <= follower and cut.rank != inside_word)
   if not @fits(start, end) and not @fits(breaks.last()?.at else start, end) { end = later[0].at }
   if @fits(start, end) { end } else { none }

@@ -62,6 +62,7 @@ pub fn rule_for(node: Node<Text>) -> Rule {
     "caption" | "thead" => Rule.header()
     "lead" => Rule { stays_with_next: true }
     "span" | "em" => Rule { is_inline: true }
+    "key" => Rule { is_inline: true, stays_with_next: true }
     "link" => Rule { is_inline: true, stays_whole: true }
     else => Rule {}
   }
