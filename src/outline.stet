@@ -206,6 +206,8 @@ fn add_bonds(edit bonds: List<Bond>, edit waiting: List<(Size, Rule)>, follower:
 }
 
 fn Layout.add_edge(edit self, rule: Rule, depth: u32) {
+  claim @position() == (old self).position() and is_edge(@boundaries, @position())
+
   if rule.is_inline {
     @add_boundary(Boundary { between: :characters })
   } else {
