@@ -41,7 +41,10 @@ pub fn Run.clear(edit self) {
 
 // Returns what lies before each position, or none if it's inside a character.
 pub fn Run.breaks(self) -> List<Between?> {
-  var found = prose.breaks(@text), kept = List<Between?>(), next: Size = 0
+  var found = prose.breaks(@text)
+  if @wholes.is_empty() { return found }
+
+  var kept = List<Between?>(), next: Size = 0
   for (start, end) in @wholes {
     move_to_edges(edit found, @text, start, end)
     kept.extend(found[next..start + 1])
