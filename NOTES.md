@@ -1,15 +1,28 @@
 # Notes
 
 ## Open questions
+- **May a lower boundary be taken to avoid a blank piece?** SPEC.md asks for the highest, so it
+  never is. If a long document starts with a newline node and then a heading, as parsed HTML does,
+  its first piece is just the newline. The other way is to keep white space with content next to it.
+- **Is an empty node "what follows" a heading?** It is, since it may be a picture, and so is a
+  no-break space. So a heading and an empty anchor can be a piece, with the text in the next. The
+  other way is a rule by which the caller says that a node isn't content.
 - **Is a text "unbreakable" when not one of its characters fits?** It's taken to be, since no cut
   would help. So under a heading as large as the limit, a paragraph of 10,000 bytes is one oversized
-  piece. The other reading gives 10,000 pieces of one character, each of them oversized too.
+  piece, and each character is measured to make sure. The other reading gives 10,000 pieces of one
+  character, each of them oversized too.
 - **May context be dropped to make a piece fit?** SPEC.md doesn't say so, so it never is. A row
   that fits alone, but not under its table's header, is flagged as oversized.
 - **Who gives way in a run of headings that can't all stay together?** The earlier one. A heading
   stays with its own content before it stays with the heading above it.
 - **Should a heading join an oversized node that follows it?** SPEC.md allows such a piece just one
   node, so the heading ends the piece before, and is then repeated above the oversized node.
+- **Should a heading be kept with its text if they fit only in a piece that starts earlier?** That
+  happens when a label such as "(cont.)" is larger than the content before the heading. It's done
+  only for a run of headings. Doing it always would pass over a higher boundary.
+- **Should the search look past a boundary that doesn't fit?** It doesn't. So if a tokenizer counts
+  part of a word as more than all of it, a text that only just fits may still be cut. Looking
+  further would cost more calls of the measure.
 
 ## Rules that must always hold
 1. No piece is over my limit, by my measure and with its context counted, unless it's flagged as
@@ -27,21 +40,24 @@
 ## Other rules
 - A heading and what follows "would fit" if they do in a piece that starts at that heading, or at
   one that repeats in the run of headings just above it. They differ if a repeat costs more.
-- White space isn't "what follows" a heading, but an empty node, such as a picture, is.
+- White space isn't "what follows" a heading.
 - A word is cut to stay with a heading only if it wouldn't fit in any piece uncut, with its
   indentation and the spaces after it.
 - The word that a node stays with ends early if another node that stays with the next starts in it.
   So in minified JSON, each key stays with just its own value.
 - A node that stays with the next isn't cut just so that its tail can go along.
 - A heading is context only inside its own parent, though it stays with what follows that parent.
-- White space is never trimmed, since rejoining needs it, so what's new in a piece may be only white
-  space. Spaces stay with the word before them, and indentation with its line.
+- Spaces stay with the word before them, and indentation with its line.
+- A line ends at LF or CR LF. A lone CR, a form feed or a Unicode line separator ranks as a space.
 - If a boundary would be in the white space at either end of a whole inline node, it's at that
   node's edge. An empty inline node, such as a picture, counts as a letter of the text around it.
 - A character is what a reader sees as one, so an accent, a flag or a CR LF is never cut,
   unless the document itself divides it between two nodes.
 - An oversized piece's `size` is measured with its flag, so it may be within the limit if the
   measure gives a flagged node less, as when it's sent as an attachment.
+- If a numbered item repeats, `first_number` gives the repeat's number. The numbers then skip, so
+  such a list has to be shown with each item's own.
 - Any limit is accepted. If nothing fits under it, every piece is oversized.
 - `split` refuses a tree that already has marks or flags. `without_marks` makes it a plain document.
-- `rejoin` checks the pieces' numbers and shapes, and not that they came from the same document.
+- `rejoin` checks the pieces' numbers, and that there's a node to continue wherever one is reopened.
+  It can't tell that it's the same node, so it may join pieces of two documents with the same count.

@@ -89,7 +89,9 @@ fields, and `Rule.heading(level)` the first four.
 
 **Where it cuts.** Each piece ends at the last of the highest boundaries that fit. Highest are those
 between the shallowest nodes, and among those, the ones before the smallest section level. Then, in
-text, come blank lines, lines, sentences, words and characters.
+text, come blank lines, lines, sentences, words and characters. White space is never dropped, so it
+may be all that's new in a piece, as with the newline between `<body>` and `<h1>`. If you can't send
+a blank piece, leave such nodes out of the tree, and check for blank pieces too.
 
 **Oversized pieces.** If a whole node or a single character doesn't fit with its context, it gets a
 piece of its own, and both the node and the piece have `is_oversized`. That's decided without the
@@ -98,9 +100,14 @@ it can be far over the limit. Context is never dropped, so a huge heading makes 
 its section one oversized piece. If you don't control the documents, repeat only short ones, as in
 `Rule { ..Rule.heading(1), repeats: render(node).size < 100 }`.
 
-**Cost.** The measure sees each part of a document 10 to 20 times, and is called about once more for
-each node that stays with the next, so long runs of those cost more. With a cheap measure, 10 MB of
-text takes about 0.3 seconds ([bench/main.stet](bench/main.stet)) and 130 MB of memory.
+**Cost.** The measure usually sees each part of a document 10 to 20 times. With a cheap one, 10 MB
+of text takes about 0.3 seconds ([bench/main.stet](bench/main.stet)) and 130 MB of memory. These
+cost much more:
+- A text whose context leaves no room. The measure is called for each character, with all of that
+  context.
+- A long run of nodes that stay with the next. Each is measured with the rest of its piece. If
+  they're all white space, each is measured with the rest of the run, so 16,000 take seconds.
+- Text at each of hundreds of levels of nesting, since each level then gets a piece.
 
 ## What's proved and what's tested
 These are proved of the pieces that `split` returns, for any rules and any measure that has no side
@@ -112,7 +119,7 @@ are on `Outline.new` in [src/outline.stet](src/outline.stet).
 | Every piece fits the limit with its context counted, or is flagged. It's flagged only if it wouldn't fit without the flag, and its `size` is what your measure gives for it. | |
 | All that's new in an oversized piece is one flagged node. That's a whole node, or a stretch of one text in which nothing between two neighboring boundaries would fit. | That there's a boundary between every two characters is only tested. |
 | Rejoining the pieces succeeds, and restores the document exactly. | That `rejoin` refuses missing or shuffled pieces is only tested. |
-| No piece ends between a node that stays with the next and what follows it, if both would fit in a piece that starts at that node. What follows is the next word or whole node, with anything that this is itself kept with. | Telling white space from content, and finding where a word ends, are only tested. So are a word that has to be cut, and a run of headings that fits only because its first isn't a repeat. |
+| No piece ends between a node that stays with the next and what follows it, if both would fit in a piece that starts at that node. What follows is the next word or whole node, with anything that this is itself kept with. | Telling white space from content, finding where a word ends, and leaving that word uncut are only tested. So are a word that has to be cut, and a run of headings that fits only because its first isn't a repeat. |
 | A node that stays whole or repeats is never cut. Each piece has its ancestors, with their values and list numbers, and each repeat is a marked copy of an earlier sibling. | That the right siblings are repeated, and no others, is only tested. |
 | Each cut is at a boundary, and no higher one, or later one as high, comes before the room runs out. | That leaves out boundaries inside a word, or between a node and what it stays with. Finding and ranking the boundaries is only tested. |
 
