@@ -56,7 +56,7 @@ fn main() {
 
 ## Calls
 `split(document, limit, measure, rule_for)` returns one or more pieces. Each has its `tree`, its
-`size`, `is_oversized`, and its `number` out of `count`.
+`size`, `is_oversized`, `is_blank`, and its `number` out of `count`.
 
 `rejoin(pieces)` drops the repeats and returns the document. It fails if a piece is missing or out
 of order.

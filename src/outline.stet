@@ -22,7 +22,13 @@ pub data Extent {
   context: Size? = none,
 }
 
-pub data Outline { root: Extent, boundaries: Boundaries, bonds: List<Bond> }
+pub data Outline {
+  root: Extent,
+  boundaries: Boundaries,
+  // Whether each position has anything to read.
+  content: List<Bool>,
+  bonds: List<Bond>,
+}
 
 pub fn Outline.new<T: Owned>(document: Node<T>, rule_for: fn(Node<T>) -> Rule) -> Outline {
   claim result.covers(document) and result.has_edges()
@@ -39,16 +45,17 @@ pub fn Outline.new<T: Owned>(document: Node<T>, rule_for: fn(Node<T>) -> Rule) -
   layout.add_block_edge(0)  // The end is the highest boundary, even if the root is inline.
   prove every bond in layout.bonds { has_bond(layout.bonds, bond.start, bond.follower) }
   prove every end: Size, follower: Size {
-    is_next(layout.contents, end, follower) == is_next_content(root, document, end, follower)
+    is_next(layout.content_starts, end, follower) == is_next_content(root, document, end, follower)
   }
 
-  Outline { root, boundaries: layout.boundaries, bonds: layout.bonds }
+  Outline { root, boundaries: layout.boundaries, content: layout.content, bonds: layout.bonds }
 }
 
 // An outline that's being made.
 type Layout {
   // The last of these is the one before the next position.
   boundaries: List<Boundary?> = [none],
+  content: List<Bool> = [],
   bonds: List<Bond> = [],
   // The start and rule of each node that stays with the next, and has only white space after it.
   waiting: List<(Size, Rule)> = [],
@@ -57,21 +64,22 @@ type Layout {
   // The start and end of each node so far that stays with the next, and where each text's first
   // character that isn't white space is.
   keepers: ProofOnly<List<(Size, Size)>> = proof_only([]),
-  contents: ProofOnly<List<Size>> = proof_only([]),
+  content_starts: ProofOnly<List<Size>> = proof_only([]),
 } where boundaries.size >= 1
-  claim every at in @contents { at < @boundaries.size - 1 }
+  claim every at in @content_starts { at < @boundaries.size - 1 }
   claim every (start, end) in @keepers { is_edge(@boundaries, start) and end < @boundaries.size }
   claim @boundaries[@boundaries.size - 1]?.is_inside_text != true and @run.size < @boundaries.size
   claim every method { keeps_edges(@boundaries, old @boundaries) }
   // A node is waiting until some content follows it, and then it has a bond with that content.
   claim every start: Size {
     is_waiting(@waiting, start) == any keeper in @keepers {
-      keeper.0 == start and every at in @contents { at < keeper.1 }
+      keeper.0 == start and every at in @content_starts { at < keeper.1 }
     }
   }
   claim every start: Size, follower: Size {
-    has_bond(@bonds, start, follower)
-      == any keeper in @keepers { keeper.0 == start and is_next(@contents, keeper.1, follower) }
+    has_bond(@bonds, start, follower) == any keeper in @keepers {
+      keeper.0 == start and is_next(@content_starts, keeper.1, follower)
+    }
   }
 
 fn Layout.position(self) -> Size { @boundaries.size - 1 }
@@ -92,7 +100,7 @@ fn Layout.add_node<T: Owned>(
   }
 
   claim every at: Size {
-    @contents.has(at) == ((old @contents).has(at) or starts_content(result, node, at))
+    @content_starts.has(at) == ((old @content_starts).has(at) or starts_content(result, node, at))
   }
 
   claim every start: Size, end: Size {
@@ -147,8 +155,8 @@ fn Layout.add_siblings<T: Owned>(
   }
 
   claim every at: Size {
-    @contents.has(at)
-      == ((old @contents).has(at)
+    @content_starts.has(at)
+      == ((old @content_starts).has(at)
         or any index, extent in result { starts_content(extent, nodes[index], at) })
   }
 
@@ -187,9 +195,10 @@ fn Layout.add_siblings<T: Owned>(
 fn Layout.add_text(edit self, text: Str) {
   start = @position()
   @boundaries.grow_by(text.size, none)
+  prose.mark_content(edit @content, text)
   if prose.content_start(text) is some(offset) {
     add_bonds(edit @bonds, edit @waiting, start + offset)
-    @contents = proof_only(@contents + [start + offset])
+    @content_starts = proof_only(@content_starts + [start + offset])
   }
 }
 

@@ -53,10 +53,20 @@ pub fn content_start(text: Str) -> Size? {
   none
 }
 
-// A no-break space isn't blank, since it's there to join two words.
-pub fn is_blank(text: Str) -> Bool {
-  text.chars.all(c => c.is_space() and c is not '\u{a0}' | '\u{2007}' | '\u{202f}')
+// Adds an entry for each byte of `text`, which is true unless it's a part of white space.
+pub fn mark_content(edit content: List<Bool>, text: Str) {
+  var at = content.size
+  content.grow_by(text.size, true)
+  for c in text.chars {
+    if is_white_space(c) { content[at..at + c.utf8_size()].fill(false) }
+    at += c.utf8_size()
+  }
 }
+
+pub fn is_blank(text: Str) -> Bool { text.chars.all(is_white_space) }
+
+// A no-break space isn't white space, since it's there to join two words.
+fn is_white_space(c: Char) -> Bool { c.is_space() and c is not '\u{a0}' | '\u{2007}' | '\u{202f}' }
 
 fn within_line(stop: Stop, is_after_space: Bool, next: Char) -> Between {
   starts_sentence = match stop {

@@ -40,7 +40,7 @@ pub fn split<T: Owned + Copy, E>(
     flag_only_unbreakable(result, document, outline, limit, measure)
   }
 
-  Outline { root, boundaries, bonds } = take outline
+  Outline { root, boundaries, content, bonds } = take outline
   spec found = boundaries
   spans = bound_spans(boundaries, bonds, (start, end) => {
     if candidate(document, root, start, end) is some(part) { measure(part) <= limit } else { true }
@@ -85,6 +85,7 @@ pub fn split<T: Owned + Copy, E>(
       tree: part,
       size,
       is_oversized: span.is_oversized,
+      is_blank: not content[span.start..span.end].has(true),
       number: index + 1,
       count: spans.size,
     })

@@ -53,3 +53,19 @@ test "each node is an original once, in order, and a whole one is complete there
     if is_whole(node) { expect node.without_marks() == expected[index] }
   }
 }
+
+fn is_white_space(text: Str) -> Bool {
+  text.chars.all(c => c is ' ' | '\t' | '\r' | '\n' | '\u{3000}')
+}
+
+// This looks only at the node itself, unless it's whole.
+fn has_content(node: Node<Tag>) -> Bool {
+  if node.children.is_empty() { return node.text == "" or not is_white_space(node.text) }
+  is_whole(node) or not is_white_space(node.text)
+}
+
+test "a piece says that it's blank just if there's nothing new to read in it" (trial: Trial) {
+  for piece in trial.pieces() {
+    expect piece.is_blank == not new_nodes(piece.tree).any(has_content)
+  }
+}
