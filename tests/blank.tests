@@ -1,5 +1,17 @@
 import docchunks
-import ./notation { parse, rule_for, text_size }
+import ./notation { parse, rule_for, show, text_size }
+
+const paragraph = "p'Boil the water. Warm the pot.'"
+
+// Shows each piece with its size, and says if it's blank.
+fn report(source: Str, limit: Int) -> List<Text> {
+  document = parse(source)
+  pieces = docchunks.split(document, limit, text_size, rule_for)
+  expect docchunks.rejoin(pieces) == document
+  pieces.map(piece => "{piece.size} {if piece.is_blank { "blank " } else { "" }}{show(piece.tree)}")
+}
+
+fn each_newline() -> Text { "{each("t", "span")}'\n'" }
 
 fn blanks(source: Str, limit: Int) -> List<Bool> {
   docchunks.split(parse(source), limit, text_size, rule_for).map(piece => piece.is_blank)
@@ -12,4 +24,43 @@ test "a piece is blank if all that's new in it is white space, whatever it repea
 
 test "an empty node or a no-break space isn't blank" {
   expect blanks("doc({each("img", "p'\u{a0}'")})", 9) == [false]
+}
+
+test "a newline before the first heading goes on with it" {
+  newline = each_newline()
+  expect report("doc({newline} h1'Tea' {newline} {paragraph} {newline})", 21) == [
+    "21 doc({newline} h1'Tea' {newline} p'Boil the water. ')",
+    "17 +doc(*h1'Tea' +p'Warm the pot.' {newline})",
+  ]
+}
+
+test "a newline between paragraphs goes on to the end of a sentence" {
+  newline = each_newline()
+  expect report("doc(p'Add the tea leaves.' {newline} {paragraph})", 19) == [
+    "19 doc(p'Add the tea leaves.')",
+    "17 +doc({newline} p'Boil the water. ')",
+    "13 +doc(+p'Warm the pot.')",
+  ]
+}
+
+test "a newline that can't go on joins the piece before, unless that's oversized" {
+  newline = each_newline()
+  whole = "pre'{"a".repeat(20)}'"
+  expect report("doc(p'Stir.' div({newline} {whole} {newline}))", 10) == [
+    "6 doc(p'Stir.' div({newline}))",
+    "20 +doc(+div(!{whole}))",
+    "1 blank +doc(+div({newline}))",
+  ]
+}
+
+test "a newline stays blank if going on would strand a heading" {
+  newline = each_newline()
+  expect report("doc({newline} h1'Tea' p'Stir.')", 8)
+    == ["1 blank doc({newline})", "8 +doc(h1'Tea' p'Stir.')"]
+}
+
+test "a newline goes on into a word only if that would be cut anyway" {
+  newline = each_newline()
+  expect report("doc({newline} p'Stir.')", 5) == ["1 blank doc({newline})", "5 +doc(p'Stir.')"]
+  expect report("doc({newline} p'Stir.')", 4) == ["4 doc({newline} p'Sti')", "2 +doc(+p'r.')"]
 }

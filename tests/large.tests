@@ -89,3 +89,17 @@ test "in a long row of small nodes, with any rules, nothing much larger than a p
     node => node.value,
   )
 }
+
+test "a long run of newlines is cut into full blank pieces, with little measuring for each" {
+  newlines = List.filled(200_000, Node<Text>.leaf(each("t", "span"), "\n"))
+  document = Node<Text>.branch("doc", newlines + [Node<Text>.leaf("p", "Stir.")])
+  var measured = 0
+  pieces = docchunks.split(document, 100, tree => {
+    measured += text_size(tree)
+    text_size(tree)
+  }, rule_for)
+
+  expect pieces.map(piece => (piece.size, piece.is_blank))
+    == List.filled(2_000, (100, true)) + [(5, false)]
+  expect docchunks.rejoin(pieces) == document and measured <= 20 * text_size(document)
+}
