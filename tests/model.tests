@@ -211,18 +211,46 @@ fn Model.kept_end(self, cuts: [Cut], start: Int, follower: Int) -> Int? {
   if @fits(start, end) { end } else { none }
 }
 
+fn Model.is_blank(self, start: Int, end: Int) -> Bool {
+  @atoms[start..end].all(atom => atom.is_blank)
+}
+
+fn best(cuts: [Cut]) -> Int? { cuts.min_by(cut => (cut.rank, -cut.at))?.at }
+
 fn Model.trees(self) -> List<Node<Tag>> {
-  var trees = List<Node<Tag>>(), start = 0
+  var ranges = List<(Int, Int)>(), start = 0
   cuts = @allowed_cuts()
   while start < @atoms.size {
-    best =
-      cuts.filter(cut => cut.at > start and @fits(start, cut.at)).min_by(cut => (cut.rank, -cut.at))
-    end = best?.at else @oversized_end(start)
-    trees.push(@part(@document, start, end, best is none))
+    fitting = cuts.filter(cut => cut.at > start and @fits(start, cut.at))
+    var end = best(fitting) else @oversized_end(start)
+    if @is_blank(start, end) {
+      end = best(fitting.filter(cut => {
+        not @is_blank(start, cut.at) and not @cuts_needlessly(cuts, start, cut.at)
+      })) else end
+    }
+
+    if @is_blank(start, end)
+        and ranges.last() is some((before, _))
+        and @fits(before, start)
+        and @fits(before, end) {
+      ranges[ranges.size - 1] = (before, end)
+    } else {
+      ranges.push((start, end))
+    }
+
     start = end
   }
 
-  trees
+  ranges.map(((from, to)) => @part(@document, from, to, not @fits(from, to)))
+}
+
+// Says whether `at` comes before the last letter of a word that would fit in a piece.
+fn Model.cuts_needlessly(self, cuts: [Cut], start: Int, at: Int) -> Bool {
+  breaks = cuts.filter(cut => cut.at > start and cut.rank != inside_word).map(cut => cut.at)
+  word_start = breaks.filter(other => other < at).max() else start
+  word_end = breaks.filter(other => other >= at)[0]
+  letters_end = cuts.filter(cut => at <= cut.at <= word_end and @is_blank(cut.at, word_end))[0].at
+  at < letters_end and @fits(word_start, letters_end)
 }
 
 fn Model.oversized_end(self, start: Int) -> Int {
@@ -379,4 +407,61 @@ test "no character or whole node of an oversized piece would fit in a piece" (tr
 
     start = end
   }
+}
+
+// This doesn't depend on how the model chooses its cuts. A blank piece can't have had room for a
+// word that's kept with nothing after it, and can't have fit in the piece before.
+fn Model.expect_none_blank_needlessly(self) {
+  bonds = @bonds()
+  var start = 0, before: Int? = none
+  for piece in @pieces() {
+    end = start + new_atom_count(piece.tree)
+    if @is_blank(start, end) {
+      if before is some(earlier) { expect not @fits(earlier, end) }
+      for cut in end..=@atoms.size {
+        if @is_blank(start, cut) or bonds.any(bond => bond.is_broken_by(cut)) { continue }
+        if @rank(cut) != inside_word { expect not @fits(start, cut) }
+      }
+    }
+
+    before = if piece.is_oversized { none } else { start }
+    start = end
+  }
+}
+
+test "no piece is blank if it could have gone on or joined another" (trial: GrowingTrial) {
+  trial.model().expect_none_blank_needlessly()
+}
+
+// Random documents have few nodes that are all white space.
+test "white space around any node is cut as the model cuts it, at every limit" {
+  gap = Node.leaf(Tag { id: 0, rule: Rule { is_inline: each(false, true) } }, each("\n", "   "))
+  rule = each(Rule {}, Rule.heading(1), Rule { stays_with_next: true }, Rule { is_inline: true })
+  text = each("aaaaaa", "aaaa   a", "  aaaa", "a. B a")
+  var document = Node.branch(Tag { id: 0, rule: Rule {} }, [
+    gap,
+    Node.leaf(Tag { id: 0, rule }, "BB"),
+    Node.branch(Tag { id: 0, rule: Rule {} }, [
+      gap,
+      Node.leaf(Tag { id: 0, rule: Rule {} }, text),
+      gap,
+    ]),
+    gap,
+  ])
+
+  var last_id = 0
+  number_nodes(edit document, edit last_id)
+  measure = each(Measure.steady, :labeled)
+  for limit in 3..=26 {
+    model = Model.new(document, limit, measure)
+    model.expect_none_blank_needlessly()
+    model.expect_none_parted_needlessly()
+    model.expect_same_pieces()
+  }
+}
+
+fn number_nodes(edit node: Node<Tag>, edit last_id: Int) {
+  last_id += 1
+  node.value.id = last_id
+  for edit child in node.children { number_nodes(edit child, edit last_id) }
 }
