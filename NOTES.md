@@ -1,9 +1,6 @@
 # Notes
 
 ## Open questions
-- **May a lower boundary be taken to avoid a blank piece?** SPEC.md asks for the highest, so it
-  never is. If a long document starts with a newline node and then a heading, as parsed HTML does,
-  its first piece is just the newline. The other way is to keep white space with content next to it.
 - **Is an empty node "what follows" a heading?** It is, since it may be a picture, and so is a
   no-break space. So a heading and an empty anchor can be a piece, with the text in the next. The
   other way is a rule by which the caller says that a node isn't content.
@@ -35,7 +32,10 @@
 4. Each piece can be read alone: it has its ancestors, the headings and table headers that it's
    under and no others, and its list items have the numbers that they had.
 5. A node that I said stays whole is never cut.
-6. Each cut is at the highest boundary that fits.
+6. Each cut is at the highest boundary that fits. Avoiding a blank piece is the only reason to pass
+   one over, apart from rule 3, and it never breaks another of these rules.
+7. No piece is blank if it could have gone on to some content, or joined the piece before. One that
+   is blank says so, and no other does.
 
 ## Other rules
 - A heading and what follows "would fit" if they do in a piece that starts at that heading, or at
@@ -43,6 +43,12 @@
 - White space isn't "what follows" a heading.
 - A word is cut to stay with a heading only if it wouldn't fit in any piece uncut, with its
   indentation and the spaces after it.
+- To avoid a blank piece, a word is cut only if it wouldn't fit in a piece that starts at it, with
+  its indentation. Nor is it cut if the word that a heading would stay with fits there, so it keeps
+  the spaces after it where it can.
+- A blank piece may go on to end at a heading that wouldn't fit with what follows it anyway.
+- A blank piece joins the one before whole or not at all. It may do so even if it would be oversized
+  alone, or if that one is blank too.
 - The word that a node stays with ends early if another node that stays with the next starts in it.
   So in minified JSON, each key stays with just its own value.
 - A node that stays with the next isn't cut just so that its tail can go along.

@@ -89,9 +89,14 @@ fields, and `Rule.heading(level)` the first four.
 
 **Where it cuts.** Each piece ends at the last of the highest boundaries that fit. Highest are those
 between the shallowest nodes, and among those, the ones before the smallest section level. Then, in
-text, come blank lines, lines, sentences, words and characters. White space is never dropped, so it
-may be all that's new in a piece, as with the newline between `<body>` and `<h1>`. If you can't send
-a blank piece, leave such nodes out of the tree, and check for blank pieces too.
+text, come blank lines, lines, sentences, words and characters.
+
+**Blank pieces.** White space is never dropped. Where it would be all that's new in a piece, as with
+the newline between `<body>` and `<h1>`:
+1. The piece goes on, to the last of the highest boundaries that fit and give it some content. It
+   strands no heading to do so, and cuts a word only if that would have to be cut anyway.
+2. If it can't, it joins the end of the piece before, if that one isn't oversized and still fits.
+3. Otherwise it has `is_blank`. You can skip it when you send the pieces, but `rejoin` needs it.
 
 **Oversized pieces.** If a whole node or a single character doesn't fit with its context, it gets a
 piece of its own, and both the node and the piece have `is_oversized`. That's decided without the

@@ -2,7 +2,10 @@
 // fit in one piece. This comes before any cut is chosen, so no choice can strand a heading.
 
 import ./boundary { Boundary }
-import ./plan { Boundaries, Span, has_room, is_preferred, is_step, next_boundary }
+import ./plan {
+  Boundaries, Span, end_of_word, ends_word, has_room, is_preferred, is_step, next_boundary,
+  start_of_word,
+}
 
 // `start` is where a node that stays with the next begins, and `follower` is the first position
 // after that node that isn't white space. `repeats` is from the node's rule.
@@ -132,37 +135,17 @@ fn bound_end<E>(
   // bonds would be measured with all the rest of it.
   next = later.partition_point(other => other.start < first_end)
   last = boundaries.size - 1
-  stop = min(later.get(next)?.start else last, last)
-  var word_end = first_end
-  while word_end < stop and boundaries[word_end]?.between == :characters {
-    word_end = next_boundary(boundaries, word_end)
-  }
-
+  word_end = end_of_word(boundaries, first_end, min(later.get(next)?.start else last, last))
   if fits(bond.start, word_end) { return word_end }
 
   // A part of the word will do only if the word has to be cut wherever it goes.
-  word_start = start_of_word(boundaries, bond)
+  word_start = start_of_word(boundaries, bond.start, bond.follower)
   if fits(bond.start, first_end) and not fits(word_start, word_end) { first_end } else { none }
-}
-
-// Returns where a piece would begin with the follower's word, which is before any indentation. It
-// looks no further back than the bond's start.
-fn start_of_word(boundaries: Boundaries, bond: Bond) -> Size {
-  for at in reverse bond.start + 1..bond.follower + 1 {
-    if boundaries[at] is some(boundary) and boundary.between != :characters { return at }
-  }
-
-  bond.start
 }
 
 // The claims above are written in these terms.
 
 pub spec fn Bond.is_broken_by(self, cut: Int) -> Bool { @start < cut <= @follower }
-
-spec fn ends_word(boundaries: [Boundary?], at: Int) -> Bool {
-  boundaries.get(at) is some(some(boundary))
-    and (boundary.between != :characters or at == boundaries.size - 1)
-}
 
 // No span ends between a node and its follower, if they fit up to the end of what follows. That's
 // the end of a word, other than one that's itself kept with what comes after it.

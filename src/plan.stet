@@ -4,6 +4,7 @@
 // A longer range needn't make a larger piece, since a tokenizer may count a whole word as less
 // than a part of it. So every range that's chosen is one that was asked about.
 
+import ./blank
 import ./boundary { Boundary }
 
 // One entry for each position, and a last one for the document's end.
@@ -11,8 +12,12 @@ pub type Boundaries = List<Boundary?> where it.size >= 2 and it[it.size - 1] is 
 
 pub data Span { start: Size, end: Size, is_oversized: Bool = false }
 
-pub fn spans<E>(boundaries: Boundaries, fits: fn(Size, Size) -> Bool fails E) -> List<Span>
-    fails E {
+pub fn spans<E>(
+  boundaries: Boundaries,
+  content: [Bool],
+  bond_starts: [Size],
+  fits: fn(Size, Size) -> Bool fails E,
+) -> List<Span> fails E {
   // The spans follow each other from the first position to the last, with no gap or overlap.
   claim if succeeds {
     result.size >= 1 and are_consecutive(result, boundaries.size - 1)
@@ -46,12 +51,12 @@ pub fn spans<E>(boundaries: Boundaries, fits: fn(Size, Size) -> Bool fails E) ->
       if span.is_oversized { no_step_fits(span.start, span.end, boundaries, fits) }
     }
 
-    span = next_span(boundaries, start, fits)
+    span = blank.go_on(next_span(boundaries, start, fits), boundaries, content, bond_starts, fits)
     planned.push(span)
     start = span.end
   }
 
-  planned
+  blank.join(planned, content, fits)
 }
 
 fn next_span<E>(boundaries: Boundaries, start: Size, fits: fn(Size, Size) -> Bool fails E) -> Span
@@ -68,24 +73,46 @@ fn next_span<E>(boundaries: Boundaries, start: Size, fits: fn(Size, Size) -> Boo
   claim if succeeds { ends_highest(result, boundaries, fits) }
 
   reach = horizon(boundaries, start, fits)
-  ends = rising_boundaries(boundaries, start, reach)
-  fitting = ends.partition_point(end => fits(start, end))
-  if fitting > 0 {
-    // The room runs out by `stop`, and nothing before that beats the chosen boundary.
-    spec stop = if fitting < ends.size {
-      ends[fitting]
-    } else if reach == boundaries.size - 1 {
-      boundaries.size
-    } else {
-      reach
-    }
+  if highest_end(boundaries, start, start, reach, fits) is some(end) { return Span { start, end } }
+  end = oversized_end(boundaries, next_boundary(boundaries, start), fits)
+  Span { start, end, is_oversized: not fits(start, end) }
+}
 
-    prove ends[fitting - 1] < stop and is_best_before(stop, ends[fitting - 1], boundaries, start)
-    return Span { start, end: ends[fitting - 1] }
+// Of the boundaries after `after` at which a piece from `start` fits, returns the last of the
+// highest. `reach` is the horizon from `start`.
+pub fn highest_end<E>(
+  boundaries: Boundaries,
+  start: Size,
+  after: Size,
+  reach: Size,
+  fits: fn(Size, Size) -> Bool fails E,
+) -> Size? fails E {
+  require after < reach < boundaries.size and boundaries[reach] is not none
+
+  claim if succeeds and result is some(end) {
+    after < end <= reach and boundaries[end] is not none and fits(start, end)
   }
 
-  end = oversized_end(boundaries, ends[0], fits)
-  Span { start, end, is_oversized: not fits(start, end) }
+  claim if succeeds and result is none { not fits(start, next_boundary(boundaries, after)) }
+
+  claim if succeeds and result is some(end) {
+    if reach == boundaries.size - 1 or not fits(start, reach) {
+      every at in after + 1..boundaries.size {
+        if has_room(start, start, at, boundaries, fits) and start <= after {
+          at == end or is_preferred(boundaries, end, at)
+        }
+      }
+    }
+  }
+
+  ends = rising_boundaries(boundaries, after, reach)
+  fitting = ends.partition_point(end => fits(start, end))
+  if fitting == 0 { return none }
+
+  // The room runs out by `stop`, and nothing before that beats the chosen boundary.
+  spec stop = if fitting < ends.size { ends[fitting] } else { reach + 1 }
+  prove ends[fitting - 1] < stop and is_best_before(stop, ends[fitting - 1], boundaries, after)
+  ends[fitting - 1]
 }
 
 // Extends an oversized character over those after it in the same text that don't fit either.
@@ -116,7 +143,7 @@ fn oversized_end<E>(
 
 // Returns a boundary that's too far from `start` to fit, or else the document's end. Doubling the
 // distance keeps the measure from being given the whole rest of the document for each piece.
-fn horizon<E>(boundaries: Boundaries, start: Size, fits: fn(Size, Size) -> Bool fails E) -> Size
+pub fn horizon<E>(boundaries: Boundaries, start: Size, fits: fn(Size, Size) -> Bool fails E) -> Size
     fails E {
   require start < boundaries.size - 1
 
@@ -168,6 +195,31 @@ pub fn next_boundary(boundaries: Boundaries, after: Size) -> Size {
   at
 }
 
+// Returns where a piece would begin with the word at `position`, which is before any indentation.
+// It looks no further back than `earliest`.
+pub fn start_of_word(boundaries: Boundaries, earliest: Size, position: Size) -> Size {
+  for at in reverse earliest + 1..position + 1 {
+    if boundaries[at] is some(boundary) and boundary.between != :characters { return at }
+  }
+
+  earliest
+}
+
+// Returns the boundary that ends the word, looking from the one at `first` until it reaches `stop`.
+pub fn end_of_word(boundaries: Boundaries, first: Size, stop: Size) -> Size {
+  require first < boundaries.size and stop < boundaries.size and boundaries[first] is not none
+
+  claim first <= result < boundaries.size and boundaries[result] is not none
+  claim every at in first..result { not ends_word(boundaries, at) }
+
+  var end = first
+  while end < stop and boundaries[end]?.between == :characters {
+    end = next_boundary(boundaries, end)
+  }
+
+  end
+}
+
 // The claims above are written in these terms.
 
 pub spec fn are_consecutive(planned: [Span], end: Int) -> Bool {
@@ -188,6 +240,11 @@ pub spec fn is_one_node(boundaries: [Boundary?], first: Int, end: Int) -> Bool {
   every at, entry in boundaries {
     if first <= at < end and entry is some(boundary) { boundary.is_inside_text }
   }
+}
+
+pub spec fn ends_word(boundaries: [Boundary?], at: Int) -> Bool {
+  boundaries.get(at) is some(some(boundary))
+    and (boundary.between != :characters or at == boundaries.size - 1)
 }
 
 // These are neighboring boundaries, so what's between them is the least that a piece can hold.

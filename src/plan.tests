@@ -4,9 +4,12 @@ fn depths(picture: Str) -> Boundaries {
     .map(depth => Boundary { between: :nodes, depth: u32(depth) }))
 }
 
-fn ends(picture: Str, limit: Int) -> List<Int> {
-  spans(depths(picture), (start, end) => end - start <= limit).map(span => span.end)
+fn spans_of(picture: Str, limit: Int) -> List<Span> {
+  content = List.filled(picture.size - 1, true)
+  spans(depths(picture), content, [], (start, end) => end - start <= limit)
 }
+
+fn ends(picture: Str, limit: Int) -> List<Int> { spans_of(picture, limit).map(span => span.end) }
 
 test "a higher boundary beats a fuller piece" { expect ends("0221222220", 5) == [3, 8, 9] }
 
@@ -15,7 +18,7 @@ test "of equal boundaries, the last that fits is chosen" { expect ends("02121212
 test "what fits exactly isn't cut" { expect ends("01110", 4) == [4] }
 
 test "a stretch with no boundary in reach is oversized, and is alone" {
-  expect spans(depths("01...110"), (start, end) => end - start <= 3) == [
+  expect spans_of("01...110", 3) == [
     Span { start: 0, end: 1 },
     Span { start: 1, end: 5, is_oversized: true },
     Span { start: 5, end: 7 },

@@ -2,6 +2,7 @@
 
 part proofs/splitter
 
+import ./blank { is_blank }
 import ./bond { Bond }
 import ./boundary { Boundary }
 import ./excerpt { excerpt, is_excerpt, only_flags_differ }
@@ -42,7 +43,7 @@ pub fn split<T: Owned + Copy, E>(
 
   Outline { root, boundaries, content, bonds } = take outline
   spec found = boundaries
-  spans = bound_spans(boundaries, bonds, (start, end) => {
+  spans = bound_spans(boundaries, content, bonds, (start, end) => {
     if candidate(document, root, start, end) is some(part) { measure(part) <= limit } else { true }
   })
 
@@ -85,7 +86,7 @@ pub fn split<T: Owned + Copy, E>(
       tree: part,
       size,
       is_oversized: span.is_oversized,
-      is_blank: not content[span.start..span.end].has(true),
+      is_blank: is_blank(content, span.start, span.end),
       number: index + 1,
       count: spans.size,
     })
@@ -103,6 +104,7 @@ fn candidate<T: Owned + Copy>(document: Node<T>, root: Extent, start: Size, end:
 
 fn bound_spans<E>(
   take boundaries: Boundaries,
+  content: [Bool],
   bonds: [Bond],
   fits: fn(Size, Size) -> Bool fails E,
 ) -> List<Span> fails E {
@@ -133,7 +135,7 @@ fn bound_spans<E>(
 
   spec found = boundaries
   bond.bind_all(edit boundaries, bonds, fits)
-  spans = plan.spans(boundaries, fits)
+  spans = plan.spans(boundaries, content, bonds.map(each_bond => each_bond.start).sorted(), fits)
 
   prove every at in 0..found.size { boundaries[at] is none or boundaries[at] == found[at] }
 

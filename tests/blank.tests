@@ -64,3 +64,27 @@ test "a newline goes on into a word only if that would be cut anyway" {
   expect report("doc({newline} p'Stir.')", 5) == ["1 blank doc({newline})", "5 +doc(p'Stir.')"]
   expect report("doc({newline} p'Stir.')", 4) == ["4 doc({newline} p'Sti')", "2 +doc(+p'r.')"]
 }
+
+test "a word that fits only without the spaces after it isn't cut to avoid a blank piece" {
+  expect report("doc(t'\n' p'Stir. Go')", 5)
+    == ["1 blank doc(t'\n')", "5 +doc(p'Stir.')", "3 +doc(+p' Go')"]
+}
+
+test "a word is parted from its spaces to avoid a blank piece only if it would be anyway" {
+  expect report("doc(t'\n' p'Stir. Go')", 6)
+    == ["1 blank doc(t'\n')", "6 +doc(p'Stir. ')", "2 +doc(+p'Go')"]
+  expect report("doc(t'\n' p'Stir.  Go')", 6) == ["6 doc(t'\n' p'Stir.')", "4 +doc(+p'  Go')"]
+}
+
+test "a newline goes on with a heading that has to end a piece anyway" {
+  expect report("doc(t'\n' h1'A' pre'long')", 4)
+    == ["2 doc(t'\n' h1'A')", "5 +doc(*h1'A' !pre'long')"]
+}
+
+test "a blank piece doesn't go on into a word that the heading before it wouldn't cut" {
+  expect report("doc(h1'A' div(t'\n' p(span'aa' key'b' span'c')))", 3) == [
+    "2 doc(h1'A' div(t'\n'))",
+    "3 +doc(*h1'A' +div(p(span'aa')))",
+    "3 +doc(*h1'A' +div(+p(key'b' span'c')))",
+  ]
+}

@@ -90,6 +90,30 @@ test "in a long row of small nodes, with any rules, nothing much larger than a p
   )
 }
 
+// Under the heading's label, each of these is oversized and blank, and all of them join the
+// heading.
+test "a long run of blank nodes that join one piece aren't each measured with all the others" {
+  gaps = List.filled(2_000, Node<Text>.leaf("t", "\n"))
+  document = Node<Text>.branch("doc", [
+    Node.leaf("h1", "Tea"),
+    Node.branch("div", gaps + [Node<Text>.leaf("pre", "Stir.")]),
+  ])
+
+  var measured = 0
+  pieces = docchunks.split(document, 5, tree => {
+    measured += text_size(tree)
+    trimmed_size(tree)
+  }, rule_for)
+
+  expect pieces.map(piece => text_size(piece.tree)) == [2_003, 8]
+  expect measured <= 50 * text_size(document)
+}
+
+fn trimmed_size(node: Node<Text>) -> Int {
+  label = if node.mark == :repeated { " (cont.)" } else { "" }
+  label.size + node.text.trim().size + node.children.sum(child => trimmed_size(child))
+}
+
 test "a long run of newlines is cut into full blank pieces, with little measuring for each" {
   newlines = List.filled(200_000, Node<Text>.leaf(each("t", "span"), "\n"))
   document = Node<Text>.branch("doc", newlines + [Node<Text>.leaf("p", "Stir.")])

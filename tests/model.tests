@@ -244,13 +244,17 @@ fn Model.trees(self) -> List<Node<Tag>> {
   ranges.map(((from, to)) => @part(@document, from, to, not @fits(from, to)))
 }
 
-// Says whether `at` comes before the last letter of a word that would fit in a piece.
+// Says whether `at` is inside a word that would fit in a piece, either as a bond would keep it or
+// up to its last letter.
 fn Model.cuts_needlessly(self, cuts: [Cut], start: Int, at: Int) -> Bool {
   breaks = cuts.filter(cut => cut.at > start and cut.rank != inside_word).map(cut => cut.at)
   word_start = breaks.filter(other => other < at).max() else start
   word_end = breaks.filter(other => other >= at)[0]
   letters_end = cuts.filter(cut => at <= cut.at <= word_end and @is_blank(cut.at, word_end))[0].at
-  at < letters_end and @fits(word_start, letters_end)
+  stop =
+    @bonds().map(bond => bond.start).filter(other => at <= other < word_end).min() else word_end
+  kept_end = cuts.filter(cut => cut.at >= stop)[0].at
+  [kept_end, letters_end].any(end => at < end and @fits(word_start, end))
 }
 
 fn Model.oversized_end(self, start: Int) -> Int {
