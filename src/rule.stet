@@ -15,6 +15,9 @@ pub data Rule {
   // The node is part of running text, as a link or a bold word is. Its edges rank as the text there
   // does, and not as boundaries between nodes.
   is_inline: Bool = false,
+  // If this is false, as for an empty anchor, the node is never cut, and counts as white space with
+  // all that's inside it. So it isn't what a heading stays with, and a blank piece may hold it.
+  is_content: Bool = true,
 }
 
 // The rule for a heading, where an `<h2>` has level 2.

@@ -88,3 +88,18 @@ test "a blank piece doesn't go on into a word that the heading before it wouldn'
     "3 +doc(*h1'A' +div(+p(key'b' span'c')))",
   ]
 }
+
+test "a heading stays with its text, past a node that isn't content" {
+  name = each("anchor", "pin")
+  (filler, size) = each(("{name}", 19), ("{name}'\u{a0}'", 21))
+  expect report("doc(h1'Tea' {filler} {paragraph})", 21)
+    == ["{size} doc(h1'Tea' {filler} p'Boil the water. ')", "16 +doc(*h1'Tea' +p'Warm the pot.')"]
+}
+
+test "a picture with no such rule is what follows a heading" {
+  expect report("doc(h1'Tea' img {paragraph})", 21) == [
+    "3 doc(h1'Tea' img)",
+    "19 +doc(*h1'Tea' p'Boil the water. ')",
+    "16 +doc(*h1'Tea' +p'Warm the pot.')",
+  ]
+}

@@ -64,6 +64,8 @@ pub fn rule_for(node: Node<Text>) -> Rule {
     "span" | "em" => Rule { is_inline: true }
     "key" => Rule { is_inline: true, stays_with_next: true }
     "link" => Rule { is_inline: true, stays_whole: true }
+    "anchor" => Rule { is_content: false }
+    "pin" => Rule { is_content: false, is_inline: true }
     else => Rule {}
   }
 }
