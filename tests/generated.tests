@@ -17,7 +17,10 @@ fn new_nodes(node: Node<Tag>) -> List<Node<Tag>> {
   nodes
 }
 
-fn is_whole(node: Node<Tag>) -> Bool { node.value.rule.stays_whole or node.value.rule.repeats }
+fn is_whole(node: Node<Tag>) -> Bool {
+  rule = node.value.rule
+  rule.stays_whole or rule.repeats or not rule.is_content
+}
 
 fn without_flags(node: Node<Tag>) -> Node<Tag> {
   Node { ..node, is_oversized: false, children: node.children.map(without_flags) }
@@ -60,6 +63,7 @@ fn is_white_space(text: Str) -> Bool {
 
 // This looks only at the node itself, unless it's whole.
 fn has_content(node: Node<Tag>) -> Bool {
+  if not node.value.rule.is_content { return false }
   if node.children.is_empty() { return node.text == "" or not is_white_space(node.text) }
   is_whole(node) or not is_white_space(node.text)
 }

@@ -49,7 +49,8 @@ fn Model.add(edit self, node: Node<Tag>, depth: Int) {
   start = @atoms.size
   if is_atom(node) {
     letters = letters_in(node)
-    @atoms.push(Atom { id, letters, is_blank: node.children.is_empty() and letters.all(is_space) })
+    is_white = node.children.is_empty() and letters.all(is_space)
+    @atoms.push(Atom { id, letters, is_blank: is_white or not node.value.rule.is_content })
   } else {
     for letter in letters_of(node.text) {
       @atoms.push(Atom { id, letters: [letter], is_blank: is_space(letter) })
@@ -63,7 +64,10 @@ fn Model.add(edit self, node: Node<Tag>, depth: Int) {
 
 fn is_atom(node: Node<Tag>) -> Bool {
   rule = node.value.rule
-  rule.stays_whole or rule.repeats or (node.text == "" and node.children.is_empty())
+  rule.stays_whole
+    or rule.repeats
+    or not rule.is_content
+    or (node.text == "" and node.children.is_empty())
 }
 
 fn Model.part(self, node: Node<Tag>, start: Int, end: Int, is_oversized: Bool) -> Node<Tag> {
@@ -437,9 +441,10 @@ test "no piece is blank if it could have gone on or joined another" (trial: Grow
   trial.model().expect_none_blank_needlessly()
 }
 
-// Random documents have few nodes that are all white space.
-test "white space around any node is cut as the model cuts it, at every limit" {
-  gap = Node.leaf(Tag { id: 0, rule: Rule { is_inline: each(false, true) } }, each("\n", "   "))
+// Random documents seldom have blank nodes at every turn, as parsed HTML does.
+test "blank nodes around any other are cut as the model cuts them, at every limit" {
+  (gap_text, is_content) = each(("\n", true), ("   ", true), ("", false), ("a B", false))
+  gap = Node.leaf(Tag { id: 0, rule: Rule { is_inline: each(false, true), is_content } }, gap_text)
   rule = each(Rule {}, Rule.heading(1), Rule { stays_with_next: true }, Rule { is_inline: true })
   text = each("aaaaaa", "aaaa   a", "  aaaa", "a. B a")
   var document = Node.branch(Tag { id: 0, rule: Rule {} }, [
@@ -459,6 +464,7 @@ test "white space around any node is cut as the model cuts it, at every limit" {
   for limit in 3..=26 {
     model = Model.new(document, limit, measure)
     model.expect_none_blank_needlessly()
+    model.expect_none_stranded()
     model.expect_none_parted_needlessly()
     model.expect_same_pieces()
   }

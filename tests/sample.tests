@@ -32,7 +32,7 @@ pub fn document(seed: Int, script: Script) -> Node<Tag> {
 
 fn random_node(edit rng: Rng, edit last_id: Int, depth: Int, alphabet: [Text]) -> Node<Tag> {
   last_id += 1
-  var node = Node.leaf(Tag { id: last_id, rule: random_rule(edit rng) })
+  var node = Node.leaf(Tag { id: last_id, rule: random_rule(edit rng, depth) })
   if rng.chance(0.2) { node.number = rng.below(9) }
   if depth == 0 or (depth < 3 and rng.chance(0.35)) {
     for _ in 0..rng.below(8 - depth * 2) {
@@ -47,7 +47,7 @@ fn random_node(edit rng: Rng, edit last_id: Int, depth: Int, alphabet: [Text]) -
   node
 }
 
-fn random_rule(edit rng: Rng) -> Rule {
+fn random_rule(edit rng: Rng, depth: Int) -> Rule {
   level = u8(rng.below(3))
   if rng.chance(0.1) { return Rule.heading(level) }
   Rule {
@@ -56,6 +56,8 @@ fn random_rule(edit rng: Rng) -> Rule {
     repeats: rng.chance(0.05),
     section_level: if rng.chance(0.1) { level } else { none },
     is_inline: rng.chance(0.3),
+    // A root that isn't content would leave nothing to cut.
+    is_content: depth == 0 or rng.chance(0.9),
   }
 }
 
