@@ -1,9 +1,6 @@
 # Notes
 
 ## Open questions
-- **Is an empty node "what follows" a heading?** It is, since it may be a picture, and so is a
-  no-break space. So a heading and an empty anchor can be a piece, with the text in the next. The
-  other way is a rule by which the caller says that a node isn't content.
 - **Is a text "unbreakable" when not one of its characters fits?** It's taken to be, since no cut
   would help. So under a heading as large as the limit, a paragraph of 10,000 bytes is one oversized
   piece, and each character is measured to make sure. The other reading gives 10,000 pieces of one
@@ -28,10 +25,11 @@
    A piece that would fit without the flag never has it.
 2. Nothing is lost, doubled or moved: dropping the marked repeats and rejoining the pieces gives me
    my document back.
-3. A heading is never stranded from what follows it when both would fit.
+3. A heading is never stranded from what follows it when both would fit. White space and nodes that
+   aren't content don't count as what follows.
 4. Each piece can be read alone: it has its ancestors, the headings and table headers that it's
    under and no others, and its list items have the numbers that they had.
-5. A node that I said stays whole is never cut.
+5. A node that I said stays whole, or isn't content, is never cut.
 6. Each cut is at the highest boundary that fits. Avoiding a blank piece is the only reason to pass
    one over, apart from rule 3, and it never breaks another of these rules.
 7. No piece is blank if it could have gone on to some content, or joined the piece before. One that
@@ -40,7 +38,9 @@
 ## Other rules
 - A heading and what follows "would fit" if they do in a piece that starts at that heading, or at
   one that repeats in the run of headings just above it. They differ if a repeat costs more.
-- White space isn't "what follows" a heading.
+- An empty node or a no-break space is content, unless its rule says that it isn't.
+- The boundaries around a node that isn't content rank as they do around any whole node. If it
+  doesn't fit, its piece is both oversized and blank.
 - A word is cut to stay with a heading only if it wouldn't fit in any piece uncut, with its
   indentation and the spaces after it.
 - To avoid a blank piece, a word is cut only if it wouldn't fit in a piece that starts at it, with

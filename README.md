@@ -86,13 +86,14 @@ fields, and `Rule.heading(level)` the first four.
 | `repeats` | is copied above its later siblings, to the end of its section or parent. It's never cut. |
 | `section_level` | starts a section, which ends at the next sibling with that level or a smaller one. |
 | `is_inline` | is part of running text, like a link, so its edges aren't preferred places to cut. |
+| `is_content` | has something to read, which is the default. Set it to false for an empty anchor or a spacer, and the node counts as white space, with all that's inside it. It's then never cut, and isn't what a heading stays with. It's still measured and kept. |
 
 **Where it cuts.** Each piece ends at the last of the highest boundaries that fit. Highest are those
 between the shallowest nodes, and among those, the ones before the smallest section level. Then, in
 text, come blank lines, lines, sentences, words and characters.
 
-**Blank pieces.** White space is never dropped. Where it would be all that's new in a piece, as with
-the newline between `<body>` and `<h1>`:
+**Blank pieces.** White space and nodes that aren't content are never dropped. Where they would be
+all that's new in a piece, as with the newline between `<body>` and `<h1>`:
 1. The piece goes on, to the last of the highest boundaries that fit and give it some content. It
    strands no heading to do so, and cuts a word only if that would have to be cut anyway.
 2. If it can't, it joins the end of the piece before, if that one isn't oversized and still fits.

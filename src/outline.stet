@@ -45,7 +45,8 @@ pub fn Outline.new<T: Owned>(document: Node<T>, rule_for: fn(Node<T>) -> Rule) -
   layout.add_block_edge(0)  // The end is the highest boundary, even if the root is inline.
   prove every bond in layout.bonds { has_bond(layout.bonds, bond.start, bond.follower) }
   prove every end: Size, follower: Size {
-    is_next(layout.content_starts, end, follower) == is_next_content(root, document, end, follower)
+    is_next(layout.content_starts, end, follower)
+      == is_next_content(root, document, rule_for, end, follower)
   }
 
   Outline { root, boundaries: layout.boundaries, content: layout.content, bonds: layout.bonds }
@@ -100,7 +101,10 @@ fn Layout.add_node<T: Owned>(
   }
 
   claim every at: Size {
-    @content_starts.has(at) == ((old @content_starts).has(at) or starts_content(result, node, at))
+    if rule == rule_for(node) {
+      @content_starts.has(at)
+        == ((old @content_starts).has(at) or starts_content(result, node, rule_for, at))
+    }
   }
 
   claim every start: Size, end: Size {
@@ -113,10 +117,13 @@ fn Layout.add_node<T: Owned>(
   start = @position()
   @add_edge(rule, depth)
 
-  is_whole = rule.stays_whole or rule.repeats or (node.text.is_empty() and node.children.is_empty())
+  is_whole = rule.stays_whole
+    or rule.repeats
+    or not rule.is_content
+    or (node.text.is_empty() and node.children.is_empty())
   var children = List<Extent>()
   if is_whole {
-    @add_text(stand_in(node))
+    @add_text(stand_in(node, rule))
     if rule.is_inline { @run.add_whole(node) }
   } else {
     @add_text(node.text)
@@ -157,7 +164,7 @@ fn Layout.add_siblings<T: Owned>(
   claim every at: Size {
     @content_starts.has(at)
       == ((old @content_starts).has(at)
-        or any index, extent in result { starts_content(extent, nodes[index], at) })
+        or any index, extent in result { starts_content(extent, nodes[index], rule_for, at) })
   }
 
   claim every start: Size, end: Size {
@@ -251,12 +258,12 @@ fn Layout.add_boundary(edit self, boundary: Boundary) {
   @boundaries[at] = boundary
 }
 
-// To a node that stays with it, a whole node is like one character.
-fn stand_in<T: Owned>(node: Node<T>) -> Str {
-  if is_white_space(node) { " " } else { "X" }
+// A whole node is like one character, both to a node that stays with it and in a blank piece.
+fn stand_in<T: Owned>(node: Node<T>, rule: Rule) -> Str {
+  if not rule.is_content or is_white_space(node) { " " } else { "X" }
 }
 
-// A node with nothing in it, such as a picture, is content.
+// A node with nothing in it, such as a picture, is content unless its rule says otherwise.
 fn is_white_space<T: Owned>(node: Node<T>) -> Bool {
   node.children.is_empty() and not node.text.is_empty() and prose.content_start(node.text) is none
 }

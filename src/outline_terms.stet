@@ -36,7 +36,10 @@ pub spec fn keeps_whole<T: Owned>(
 ) -> Bool {
   rule = rule_for(node)
   extent.is_whole
-      == (rule.stays_whole or rule.repeats or (node.text == "" and node.children.size == 0))
+      == (rule.stays_whole
+        or rule.repeats
+        or not rule.is_content
+        or (node.text == "" and node.children.size == 0))
     and every index in 0..min(extent.children.size, node.children.size) {
       keeps_whole(extent.children[index], node.children[index], rule_for)
     }
@@ -78,14 +81,20 @@ pub spec fn must_stay_with<T: Owned>(
 ) -> Bool {
   any end: Size {
     is_keeper(root, document, rule_for, start, end)
-      and is_next_content(root, document, end, follower)
+      and is_next_content(root, document, rule_for, end, follower)
   }
 }
 
-spec fn is_next_content<T: Owned>(root: Extent, document: Node<T>, from: Int, next: Int) -> Bool {
+spec fn is_next_content<T: Owned>(
+  root: Extent,
+  document: Node<T>,
+  rule_for: fn(Node<T>) -> Rule,
+  from: Int,
+  next: Int,
+) -> Bool {
   from <= next
-    and starts_content(root, document, next)
-    and every at in from..next { not starts_content(root, document, at) }
+    and starts_content(root, document, rule_for, next)
+    and every at in from..next { not starts_content(root, document, rule_for, at) }
 }
 
 // This node, or one inside it, stays with the next and has these positions.
@@ -103,16 +112,21 @@ spec fn is_keeper<T: Owned>(
 }
 
 // This node, or one inside it, has its first character that isn't white space at this position.
-spec fn starts_content<T: Owned>(extent: Extent, node: Node<T>, at: Int) -> Bool {
+spec fn starts_content<T: Owned>(
+  extent: Extent,
+  node: Node<T>,
+  rule_for: fn(Node<T>) -> Rule,
+  at: Int,
+) -> Bool {
   offset = if extent.is_whole {
-    prose.content_start(stand_in(node))
+    prose.content_start(stand_in(node, rule_for(node)))
   } else {
     prose.content_start(node.text)
   }
 
   (offset is some(bytes) and at == extent.start + bytes)
     or any index in 0..min(extent.children.size, node.children.size) {
-      starts_content(extent.children[index], node.children[index], at)
+      starts_content(extent.children[index], node.children[index], rule_for, at)
     }
 }
 

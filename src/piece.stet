@@ -15,7 +15,8 @@ pub data Piece<T: Owned> {
   // All that's new in the piece is the one node that has the same flag, and without that flag it
   // would be over the limit. So is `size`, unless the measure gives a flagged node less.
   is_oversized: Bool,
-  // All that's new in the piece is white space, so a sender may skip it. `rejoin` still needs it.
+  // All that's new in the piece is white space, or nodes that aren't content. A sender may skip it,
+  // but `rejoin` needs it.
   is_blank: Bool = false,
   // This is piece `number` of `count`, counting from 1.
   number: Int,

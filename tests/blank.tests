@@ -103,3 +103,15 @@ test "a picture with no such rule is what follows a heading" {
     "16 +doc(*h1'Tea' +p'Warm the pot.')",
   ]
 }
+
+test "a node that isn't content is never cut, and a piece with nothing else is blank" {
+  expect report("doc(anchor'a b'(p'c d') p'e')", 4)
+    == ["6 blank doc(!anchor'a b'(p'c d'))", "1 +doc(p'e')"]
+  expect report("anchor'a b'", 9) == ["3 blank anchor'a b'"]
+}
+
+test "the edges of an inline node that isn't content rank as its text does" {
+  expect report("p(span'a b' pin span'cd')", 4) == ["2 p(span'a ')", "3 +p(+span'b' pin span'cd')"]
+  expect report("p(span'a b' pin'. ' span'C d e')", 8)
+    == ["5 p(span'a b' pin'. ')", "5 +p(span'C d e')"]
+}

@@ -127,3 +127,20 @@ test "a long run of newlines is cut into full blank pieces, with little measurin
     == List.filled(2_000, (100, true)) + [(5, false)]
   expect docchunks.rejoin(pieces) == document and measured <= 20 * text_size(document)
 }
+
+fn node_count(node: Node<Text>) -> Int { 1 + node.children.sum(child => node_count(child)) }
+
+test "the measuring for each node doesn't grow with a run of blank ones, of any kind" {
+  gap = Node<Text>.leaf(each("t", "span", "anchor", "pin"), each("\n", "          "))
+  item = if each(false, true) { gap } else { Node.branch("div", [gap, Node.leaf("anchor")]) }
+  before = Node<Text>.leaf(each("h1", "p"), "Tea")
+  after = Node<Text>.leaf("p", each("Stir.", "Stirrrrrrrrrr."))
+  document = Node<Text>.branch("doc", [before] + List.filled(1_000, item) + [after])
+  var measured = 0
+  _ = docchunks.split(document, 8, tree => {
+    measured += node_count(tree)
+    text_size(tree)
+  }, rule_for)
+
+  expect measured <= 100 * node_count(document)
+}
