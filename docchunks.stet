@@ -69,9 +69,14 @@ pub fn split<T: Owned + Copy, E>(
     splitter.strand_no_heading(result, document, Outline.new(document, rule_for), limit, measure)
   }
 
-  // Each cut is at the highest boundary that fits.
+  // Each cut is at the highest boundary that fits, unless that would leave a piece blank.
   claim if succeeds {
     splitter.end_highest(result, document, Outline.new(document, rule_for), limit, measure)
+  }
+
+  // No piece is blank if it could have gone on, or joined the piece before.
+  claim if succeeds {
+    splitter.avoid_blanks(result, document, Outline.new(document, rule_for), limit, measure)
   }
 
   if document.has_marks() { fail AlreadyMarked {} }

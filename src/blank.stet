@@ -2,9 +2,15 @@
 // joins the span before it. It ends only at boundaries that bonds have left, so no heading is
 // stranded for it.
 
-import ./plan { Boundaries, Span, end_of_word, highest_end, horizon, next_boundary, start_of_word }
+import ./boundary { Boundary }
+import ./plan {
+  Boundaries, Span, are_consecutive, end_of_word, ends_word, has_room, highest_end, horizon,
+  is_preferred, next_boundary, start_of_word,
+}
 
 pub fn is_blank(content: [Bool], start: Size, end: Size) -> Bool {
+  claim start <= end and result == not has_content(content, start, end)
+
   not content[start..end].has(true)
 }
 
@@ -17,6 +23,24 @@ pub fn go_on<E>(
   bond_starts: [Size],
   fits: fn(Size, Size) -> Bool fails E,
 ) -> Span fails E {
+  require span.start < span.end < boundaries.size
+
+  claim if succeeds and result != span {
+    result.start == span.start
+      and span.end < result.end < boundaries.size
+      and boundaries[result.end] is not none
+      and not result.is_oversized
+  }
+
+  claim if succeeds and result != span { fits(result.start, result.end) }
+  claim if succeeds and plan.ends_highest(span, boundaries, fits) {
+    is_best_end(result.start, result.end, boundaries, content, fits)
+  }
+
+  claim if succeeds and not has_content(content, result.start, result.end) {
+    is_stuck(result.start, boundaries, content, fits)
+  }
+
   start = span.start
   if not is_blank(content, start, span.end) { return span }
 
@@ -35,6 +59,8 @@ fn cuts_word_needlessly<E>(
   bond_starts: [Size],
   fits: fn(Size, Size) -> Bool fails E,
 ) -> Bool fails E {
+  claim if succeeds and result { not ends_word(boundaries, span.end) }
+
   word_start = start_of_word(boundaries, span.start, span.end)
   last = boundaries.size - 1
 
@@ -53,8 +79,40 @@ fn cuts_word_needlessly<E>(
 // Joins each blank span to the one before it, if that isn't oversized and still fits.
 pub fn join<E>(spans: [Span], content: [Bool], fits: fn(Size, Size) -> Bool fails E) -> List<Span>
     fails E {
+  proved require spans.size >= 1 and are_consecutive(spans, spans[spans.size - 1].end)
+
+  claim if succeeds {
+    result.size >= 1 and are_consecutive(result, spans[spans.size - 1].end)
+  }
+
+  claim if succeeds {
+    every span in result { spans.has(span) or is_joined(span, spans, content) }
+  }
+
+  claim if succeeds {
+    every span in result { spans.has(span) or fits(span.start, span.end) returns true }
+  }
+
+  claim if succeeds {
+    every index in 1..result.size {
+      cannot_join(result[index - 1], result[index], spans, content, fits)
+    }
+  }
+
   var joined = List<Span>(), first: Size = 0
   while first < spans.size {
+    invariant first <= spans.size and (first == 0) == joined.is_empty()
+    invariant are_consecutive(joined, if first == 0 { 0 } else { spans[first - 1].end })
+    invariant every span in joined { spans.has(span) or is_joined(span, spans, content) }
+    invariant every span in joined { spans.has(span) or fits(span.start, span.end) returns true }
+    invariant every index in 1..joined.size {
+      cannot_join(joined[index - 1], joined[index], spans, content, fits)
+    }
+
+    invariant if 0 < first < spans.size {
+      refuses(joined[joined.size - 1], spans[first], content, fits)
+    }
+
     last = last_to_join(spans, first, content, fits)
     joined.push(Span { ..spans[first], end: spans[last].end })
     first = last + 1
@@ -71,9 +129,37 @@ fn last_to_join<E>(
   content: [Bool],
   fits: fn(Size, Size) -> Bool fails E,
 ) -> Size fails E {
+  require first < spans.size
+
+  claim if succeeds { first <= result < spans.size }
+  claim if succeeds and result > first {
+    not spans[first].is_oversized
+      and spans[first].end <= spans[first + 1].end <= spans[result].end
+      and not has_content(content, spans[first].end, spans[result].end)
+  }
+
+  claim if succeeds and result > first { fits(spans[first].start, spans[result].end) returns true }
+  claim if succeeds and result + 1 < spans.size {
+    spans[first].is_oversized
+      or has_content(content, spans[result].end, spans[result + 1].end)
+      or fits(spans[first].start, spans[result + 1].end) returns false
+  }
+
   if spans[first].is_oversized { return first }
   var last = first, stride = 1
   while stride > 0 {
+    invariant first <= last < spans.size and stride >= 0 and (last > first or stride <= 1)
+    invariant if last > first {
+      spans[first].end <= spans[first + 1].end <= spans[last].end
+        and not has_content(content, spans[first].end, spans[last].end)
+    }
+
+    invariant if last > first { fits(spans[first].start, spans[last].end) returns true }
+    invariant if stride == 0 and last + 1 < spans.size {
+      has_content(content, spans[last].end, spans[last + 1].end)
+        or fits(spans[first].start, spans[last + 1].end) returns false
+    }
+
     if spans.get(last + stride) is some(next)
         and is_blank(content, spans[last].end, next.end)
         and fits(spans[first].start, next.end) {
@@ -85,4 +171,127 @@ fn last_to_join<E>(
   }
 
   last
+}
+
+// The claims above are written in these terms.
+
+pub spec fn has_content(content: [Bool], start: Int, end: Int) -> Bool {
+  any at in 0..content.size { start <= at < end and content[at] }
+}
+
+// A piece that ends at `end` passes over `other` only to have some content.
+pub spec fn beats(
+  end: Int,
+  other: Int,
+  start: Int,
+  boundaries: [Boundary?],
+  content: [Bool],
+) -> Bool {
+  other == end
+    or is_preferred(boundaries, end, other)
+    or (has_content(content, start, end) and not has_content(content, start, other))
+}
+
+pub spec fn is_best_end<E>(
+  start: Size,
+  end: Int,
+  boundaries: [Boundary?],
+  content: [Bool],
+  fits: fn(Size, Size) -> Bool fails E,
+) -> Bool {
+  every at in start + 1..boundaries.size {
+    if has_room(start, start, at, boundaries, fits) { beats(end, at, start, boundaries, content) }
+  }
+}
+
+// A piece from `start` has no room to reach the end of a word that gives it some content.
+pub spec fn is_stuck<E>(
+  start: Size,
+  boundaries: [Boundary?],
+  content: [Bool],
+  fits: fn(Size, Size) -> Bool fails E,
+) -> Bool {
+  every at in start + 1..boundaries.size {
+    if ends_word(boundaries, at) and has_room(start, start, at, boundaries, fits) {
+      not has_content(content, start, at)
+    }
+  }
+}
+
+// The span has its best end, apart from any blank stretch that couldn't go on and has joined it.
+pub spec fn ends_best<E>(
+  span: Span,
+  boundaries: [Boundary?],
+  content: [Bool],
+  fits: fn(Size, Size) -> Bool fails E,
+) -> Bool {
+  any own_end: Size {
+    span.start < own_end <= span.end
+      and is_best_end(span.start, own_end, boundaries, content, fits)
+      and not has_content(content, own_end, span.end)
+      and (own_end == span.end or is_stuck(own_end, boundaries, content, fits))
+  }
+}
+
+// No blank span could have gone on, or joined the one before.
+pub spec fn none_avoidable<E>(
+  spans: [Span],
+  boundaries: [Boundary?],
+  content: [Bool],
+  fits: fn(Size, Size) -> Bool fails E,
+) -> Bool {
+  none_can_join(spans, boundaries, content, fits) and every span in spans {
+    has_content(content, span.start, span.end) or is_stuck(span.start, boundaries, content, fits)
+  }
+}
+
+// No blank span would have fit at the end of the one before.
+pub spec fn none_can_join<E>(
+  spans: [Span],
+  boundaries: [Boundary?],
+  content: [Bool],
+  fits: fn(Size, Size) -> Bool fails E,
+) -> Bool {
+  every index in 1..spans.size {
+    before = spans[index - 1]
+    span = spans[index]
+    has_content(content, span.start, span.end)
+      or before.is_oversized
+      or not has_room(before.start, span.start, span.end, boundaries, fits)
+  }
+}
+
+// `span` is one of `parts` with some blank ones after it.
+spec fn is_joined(span: Span, parts: [Span], content: [Bool]) -> Bool {
+  not span.is_oversized
+    and (any part in parts { part.end == span.end })
+    and any index in 1..parts.size {
+      parts[index - 1].start == span.start
+        and parts[index].end <= span.end
+        and not has_content(content, parts[index].start, span.end)
+    }
+}
+
+spec fn refuses<E>(
+  before: Span,
+  span: Span,
+  content: [Bool],
+  fits: fn(Size, Size) -> Bool fails E,
+) -> Bool {
+  before.is_oversized
+    or has_content(content, span.start, span.end)
+    or fits(before.start, span.end) returns false
+}
+
+// `span` starts with a part that couldn't join `before`.
+spec fn cannot_join<E>(
+  before: Span,
+  span: Span,
+  parts: [Span],
+  content: [Bool],
+  fits: fn(Size, Size) -> Bool fails E,
+) -> Bool {
+  any part in parts {
+    part.start == span.start and part.end <= span.end and refuses(before, part, content, fits)
+  }
 }

@@ -1,10 +1,12 @@
 // Keeps nodes with what follows them, by removing the boundaries in between wherever both would
 // fit in one piece. This comes before any cut is chosen, so no choice can strand a heading.
 
+part proofs/bond
+
+import ./blank { has_content }
 import ./boundary { Boundary }
 import ./plan {
-  Boundaries, Span, end_of_word, ends_word, has_room, is_preferred, is_step, next_boundary,
-  start_of_word,
+  Boundaries, Span, end_of_word, ends_word, has_room, is_step, next_boundary, start_of_word,
 }
 
 // `start` is where a node that stays with the next begins, and `follower` is the first position
@@ -168,26 +170,83 @@ pub spec fn strand_none<E>(
   }
 }
 
-// Each span ends at a boundary, and at none that's lower or earlier than it has to be. That leaves
-// out the rivals that are inside a word or a bond, which may have been removed.
+// Each span ends at a boundary, and at none that's lower or earlier than it has to be, except to
+// avoid a blank piece. So a blank stretch that couldn't go on may come after the span's own end.
 pub spec fn end_highest<E>(
   spans: [Span],
   bonds: [Bond],
   boundaries: [Boundary?],
+  content: [Bool],
   fits: fn(Size, Size) -> Bool fails E,
 ) -> Bool {
   every span in spans {
     span.end < boundaries.size
       and boundaries[span.end] is not none
-      and every at in span.start + 1..boundaries.size {
-        is_rival = at != span.end
-          and ends_word(boundaries, at)
-          and every bond in bonds { not bond.is_broken_by(at) }
-        if is_rival and has_room(span.start, span.start, at, boundaries, fits) {
-          is_preferred(boundaries, span.end, at)
-        }
-      }
+      and ends_above_rivals(span, bonds, boundaries, content, fits)
   }
+}
+
+pub spec fn ends_above_rivals<E>(
+  span: Span,
+  bonds: [Bond],
+  boundaries: [Boundary?],
+  content: [Bool],
+  fits: fn(Size, Size) -> Bool fails E,
+) -> Bool {
+  any own_end: Size {
+    span.start < own_end <= span.end
+      and beats_rivals(span.start, own_end, bonds, boundaries, content, fits)
+      and not has_content(content, own_end, span.end)
+      and (own_end == span.end or cannot_go_on(own_end, bonds, boundaries, content, fits))
+  }
+}
+
+// No span is blank if it could have gone on, or joined the one before.
+pub spec fn none_blank_needlessly<E>(
+  spans: [Span],
+  bonds: [Bond],
+  boundaries: [Boundary?],
+  content: [Bool],
+  fits: fn(Size, Size) -> Bool fails E,
+) -> Bool {
+  blank.none_can_join(spans, boundaries, content, fits) and every span in spans {
+    has_content(content, span.start, span.end)
+      or cannot_go_on(span.start, bonds, boundaries, content, fits)
+  }
+}
+
+spec fn beats_rivals<E>(
+  start: Size,
+  end: Int,
+  bonds: [Bond],
+  boundaries: [Boundary?],
+  content: [Bool],
+  fits: fn(Size, Size) -> Bool fails E,
+) -> Bool {
+  every at in start + 1..boundaries.size {
+    if is_rival(at, bonds, boundaries) and has_room(start, start, at, boundaries, fits) {
+      blank.beats(end, at, start, boundaries, content)
+    }
+  }
+}
+
+spec fn cannot_go_on<E>(
+  start: Size,
+  bonds: [Bond],
+  boundaries: [Boundary?],
+  content: [Bool],
+  fits: fn(Size, Size) -> Bool fails E,
+) -> Bool {
+  every at in start + 1..boundaries.size {
+    if is_rival(at, bonds, boundaries) and has_room(start, start, at, boundaries, fits) {
+      not has_content(content, start, at)
+    }
+  }
+}
+
+// This leaves out the boundaries inside a word or a bond, which may have been removed.
+spec fn is_rival(at: Int, bonds: [Bond], boundaries: [Boundary?]) -> Bool {
+  ends_word(boundaries, at) and every bond in bonds { not bond.is_broken_by(at) }
 }
 
 // Boundaries have only been removed, and only from inside a bond or a word.

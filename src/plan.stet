@@ -4,11 +4,11 @@
 // A longer range needn't make a larger piece, since a tokenizer may count a whole word as less
 // than a part of it. So every range that's chosen is one that was asked about.
 
-import ./blank
+import ./blank { has_content, is_stuck }
 import ./boundary { Boundary }
 
-// One entry for each position, and a last one for the document's end.
-pub type Boundaries = List<Boundary?> where it.size >= 2 and it[it.size - 1] is not none
+// One entry for each position, and a last one for the document's end, which is inside no text.
+pub type Boundaries = List<Boundary?> where it.size >= 2 and it[it.size - 1]?.between == :nodes
 
 pub data Span { start: Size, end: Size, is_oversized: Bool = false }
 
@@ -40,13 +40,28 @@ pub fn spans<E>(
   }
 
   claim if succeeds {
-    every span in result { ends_highest(span, boundaries, fits) }
+    every span in result { blank.ends_best(span, boundaries, content, fits) }
   }
+
+  // No span is blank if it could have gone on, or joined the one before.
+  claim if succeeds { blank.none_avoidable(result, boundaries, content, fits) }
 
   var planned = List<Span>(), start: Size = 0
   while start < boundaries.size - 1 {
     invariant start < boundaries.size and are_consecutive(planned, start)
-    invariant every span in planned { ends_highest(span, boundaries, fits) }
+    invariant every span in planned { respects(span, boundaries) }
+    invariant every span in planned {
+      fits(span.start, span.end) returns does_fit and span.is_oversized != does_fit
+    }
+
+    invariant every span in planned {
+      blank.is_best_end(span.start, span.end, boundaries, content, fits)
+    }
+
+    invariant every span in planned {
+      has_content(content, span.start, span.end) or is_stuck(span.start, boundaries, content, fits)
+    }
+
     invariant every span in planned {
       if span.is_oversized { no_step_fits(span.start, span.end, boundaries, fits) }
     }
@@ -78,8 +93,8 @@ fn next_span<E>(boundaries: Boundaries, start: Size, fits: fn(Size, Size) -> Boo
   Span { start, end, is_oversized: not fits(start, end) }
 }
 
-// Of the boundaries after `after` at which a piece from `start` fits, returns the last of the
-// highest. `reach` is the horizon from `start`.
+// Of the boundaries after `after` and up to `reach` at which a piece from `start` fits, returns the
+// last of the highest.
 pub fn highest_end<E>(
   boundaries: Boundaries,
   start: Size,
@@ -87,20 +102,17 @@ pub fn highest_end<E>(
   reach: Size,
   fits: fn(Size, Size) -> Bool fails E,
 ) -> Size? fails E {
-  require after < reach < boundaries.size and boundaries[reach] is not none
+  require start <= after < reach < boundaries.size and boundaries[reach] is not none
 
-  claim if succeeds and result is some(end) {
-    after < end <= reach and boundaries[end] is not none and fits(start, end)
-  }
+  claim if succeeds and result is some(end) { after < end <= reach and boundaries[end] is not none }
 
+  claim if succeeds and result is some(end) { fits(start, end) }
   claim if succeeds and result is none { not fits(start, next_boundary(boundaries, after)) }
 
   claim if succeeds and result is some(end) {
-    if reach == boundaries.size - 1 or not fits(start, reach) {
-      every at in after + 1..boundaries.size {
-        if has_room(start, start, at, boundaries, fits) and start <= after {
-          at == end or is_preferred(boundaries, end, at)
-        }
+    every at in after + 1..reach + 1 {
+      if has_room(start, start, at, boundaries, fits) {
+        at == end or is_preferred(boundaries, end, at)
       }
     }
   }

@@ -2,7 +2,7 @@
 
 part proofs/splitter
 
-import ./blank { is_blank }
+import ./blank { has_content, is_blank }
 import ./bond { Bond }
 import ./boundary { Boundary }
 import ./excerpt { excerpt, is_excerpt, only_flags_differ }
@@ -37,6 +37,7 @@ pub fn split<T: Owned + Copy, E>(
   claim if succeeds { identical(piece.rejoin(result), document) }
   claim if succeeds { strand_no_heading(result, document, outline, limit, measure) }
   claim if succeeds { end_highest(result, document, outline, limit, measure) }
+  claim if succeeds { avoid_blanks(result, document, outline, limit, measure) }
   claim if succeeds {
     flag_only_unbreakable(result, document, outline, limit, measure)
   }
@@ -54,12 +55,38 @@ pub fn split<T: Owned + Copy, E>(
     }
   }
 
+  prove every span in spans {
+    if span.is_oversized {
+      no_step_fits(span.start, span.end, found, (start, end) => {
+        measure(excerpt(document, root, Span { start, end })) returns size and size <= limit
+      })
+    }
+  }
+
+  proof bond.hold_with_less_room(
+    spans,
+    bonds,
+    found,
+    content,
+    (start, end) => {
+      if candidate(document, root, start, end) is some(part) {
+        measure(part) <= limit
+      } else {
+        true
+      }
+    },
+    (start, end) => {
+      measure(excerpt(document, root, Span { start, end })) returns size and size <= limit
+    },
+  )
+
   var pieces = List<Piece<T>>()
   for index, span in spans {
     invariant pieces.size == index and every at, made in pieces {
       made.number == at + 1
         and made.count == spans.size
         and made.is_oversized == spans[at].is_oversized
+        and made.is_blank != has_content(content, spans[at].start, spans[at].end)
         and is_excerpt(made.tree, document, root, spans[at])
     }
 
@@ -122,7 +149,10 @@ fn bound_spans<E>(
   }
 
   claim if succeeds { bond.strand_none(result, bonds, boundaries, fits) }
-  claim if succeeds { bond.end_highest(result, bonds, boundaries, fits) }
+  claim if succeeds { bond.end_highest(result, bonds, boundaries, content, fits) }
+  claim if succeeds {
+    bond.none_blank_needlessly(result, bonds, boundaries, content, fits)
+  }
 
   claim if succeeds {
     every span in result {
@@ -138,6 +168,7 @@ fn bound_spans<E>(
   spans = plan.spans(boundaries, content, bonds.map(each_bond => each_bond.start).sorted(), fits)
 
   prove every at in 0..found.size { boundaries[at] is none or boundaries[at] == found[at] }
+  proof bond.hold_before_thinning(spans, bonds, boundaries, found, content, fits)
 
   // What was kept together fits, so none of it is in an oversized span.
   prove every span in spans {
@@ -179,9 +210,43 @@ pub spec fn end_highest<T: Owned + Copy, E>(
 ) -> Bool {
   any spans: List<Span> {
     are_pieces_of(pieces, Source { document, root: outline.root, spans })
-      and bond.end_highest(spans, outline.bonds, outline.boundaries, (start, end) => {
-        measure(excerpt(document, outline.root, Span { start, end })) returns size and size <= limit
+      and bond.end_highest(
+        spans,
+        outline.bonds,
+        outline.boundaries,
+        outline.content,
+        (start, end) => {
+          measure(excerpt(document, outline.root, Span { start, end })) returns size
+            and size <= limit
+        },
+      )
+  }
+}
+
+// Each piece says whether it's blank, and none is that could have gone on or joined the one before.
+pub spec fn avoid_blanks<T: Owned + Copy, E>(
+  pieces: [Piece<T>],
+  document: Node<T>,
+  outline: Outline,
+  limit: Int,
+  measure: fn(Node<T>) -> Int fails E,
+) -> Bool {
+  any spans: List<Span> {
+    are_pieces_of(pieces, Source { document, root: outline.root, spans })
+      and (every index, span in spans {
+        pieces[index].is_oversized == span.is_oversized
+          and pieces[index].is_blank != has_content(outline.content, span.start, span.end)
       })
+      and bond.none_blank_needlessly(
+        spans,
+        outline.bonds,
+        outline.boundaries,
+        outline.content,
+        (start, end) => {
+          measure(excerpt(document, outline.root, Span { start, end })) returns size
+            and size <= limit
+        },
+      )
   }
 }
 
