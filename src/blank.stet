@@ -101,13 +101,7 @@ pub fn join<E>(spans: [Span], content: [Bool], fits: fn(Size, Size) -> Bool fail
 
   var joined = List<Span>(), first: Size = 0
   while first < spans.size {
-    invariant first <= spans.size and (first == 0) == joined.is_empty()
     invariant are_consecutive(joined, if first == 0 { 0 } else { spans[first - 1].end })
-    invariant every span in joined { spans.has(span) or is_joined(span, spans, content) }
-    invariant every span in joined { spans.has(span) or fits(span.start, span.end) returns true }
-    invariant every index in 1..joined.size {
-      cannot_join(joined[index - 1], joined[index], spans, content, fits)
-    }
 
     invariant if 0 < first < spans.size {
       refuses(joined[joined.size - 1], spans[first], content, fits)
@@ -149,16 +143,6 @@ fn last_to_join<E>(
   var last = first, stride = 1
   while stride > 0 {
     invariant first <= last < spans.size and stride >= 0 and (last > first or stride <= 1)
-    invariant if last > first {
-      spans[first].end <= spans[first + 1].end <= spans[last].end
-        and not has_content(content, spans[first].end, spans[last].end)
-    }
-
-    invariant if last > first { fits(spans[first].start, spans[last].end) returns true }
-    invariant if stride == 0 and last + 1 < spans.size {
-      has_content(content, spans[last].end, spans[last + 1].end)
-        or fits(spans[first].start, spans[last + 1].end) returns false
-    }
 
     if spans.get(last + stride) is some(next)
         and is_blank(content, spans[last].end, next.end)

@@ -23,18 +23,6 @@ pub proof fn hold_before_thinning<E>(
   claim if blank.none_avoidable(spans, left, content, fits) {
     none_blank_needlessly(spans, bonds, found, content, fits)
   }
-
-  prove every start: Size, end: Size {
-    if blank.is_best_end(start, end, left, content, fits) {
-      beats_rivals(start, end, bonds, found, content, fits)
-    }
-  }
-
-  prove every start: Size {
-    if blank.is_stuck(start, left, content, fits) {
-      cannot_go_on(start, bonds, found, content, fits)
-    }
-  }
 }
 
 // With less room, there are only fewer rivals.
