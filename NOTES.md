@@ -1,22 +1,9 @@
 # Notes
 
 ## Open questions
-- **Is a text "unbreakable" when not one of its characters fits?** It's taken to be, since no cut
-  would help. So under a heading as large as the limit, a paragraph of 10,000 bytes is one oversized
-  piece, and each character is measured to make sure. The other reading gives 10,000 pieces of one
-  character, each of them oversized too.
-- **May context be dropped to make a piece fit?** SPEC.md doesn't say so, so it never is. A row
-  that fits alone, but not under its table's header, is flagged as oversized.
-- **Who gives way in a run of headings that can't all stay together?** The earlier one. A heading
-  stays with its own content before it stays with the heading above it.
-- **Should a heading join an oversized node that follows it?** SPEC.md allows such a piece just one
-  node, so the heading ends the piece before, and is then repeated above the oversized node.
-- **Should a heading be kept with its text if they fit only in a piece that starts earlier?** That
-  happens when a label such as "(cont.)" is larger than the content before the heading. It's done
-  only for a run of headings. Doing it always would pass over a higher boundary.
-- **Should the search look past a boundary that doesn't fit?** It doesn't. So if a tokenizer counts
-  part of a word as more than all of it, a text that only just fits may still be cut. Looking
-  further would cost more calls of the measure.
+- **Is a whole node blank if it has children, and they're all white space?** It's taken to be
+  content, as a table row of empty cells may be, since a sender who skips blank pieces would lose
+  it. The rules of the nodes inside it aren't asked for, so its own has to say that it isn't content.
 
 ## Rules that must always hold
 1. No piece is over my limit, by my measure and with its context counted, unless it's flagged as
@@ -36,8 +23,17 @@
    is blank says so, and no other does.
 
 ## Other rules
+- Context is never dropped to make a piece fit. A row that fits alone, but not under its table's
+  header, is flagged as oversized.
+- A text of which not one character fits with its context is unbreakable. So under a heading as
+  large as the limit, a whole paragraph is one oversized piece.
+- In a run of headings that can't all stay together, the earlier one gives way.
+- A heading doesn't join an oversized node. It ends the piece before, and is repeated above the node.
+- The search doesn't look past a boundary that doesn't fit. So if a tokenizer counts part of a word
+  as more than all of it, a text that only just fits may still be cut.
 - A heading and what follows "would fit" if they do in a piece that starts at that heading, or at
   one that repeats in the run of headings just above it. They differ if a repeat costs more.
+  Only for such a run is a heading kept with its text in a piece that starts earlier.
 - An empty node or a no-break space is content, unless its rule says that it isn't.
 - The boundaries around a node that isn't content rank as they do around any whole node. If it
   doesn't fit, its piece is both oversized and blank.

@@ -107,12 +107,12 @@ its section one oversized piece. If you don't control the documents, repeat only
 `Rule { ..Rule.heading(1), repeats: render(node).size < 100 }`.
 
 **Cost.** The measure usually sees each part of a document 10 to 20 times. With a cheap one, 10 MB
-of text takes about 0.3 seconds ([bench/main.stet](bench/main.stet)) and 130 MB of memory. These
+of text takes about 0.3 seconds ([bench/main.stet](bench/main.stet)) and 140 MB of memory. These
 cost much more:
 - A text whose context leaves no room. The measure is called for each character, with all of that
   context.
 - A long run of nodes that stay with the next. Each is measured with the rest of its piece. If
-  they're all white space, each is measured with the rest of the run, so 16,000 take seconds.
+  none of them has content, each is measured with the rest of the run, so 16,000 take seconds.
 - Text at each of hundreds of levels of nesting, since each level then gets a piece.
 
 ## What's proved and what's tested
@@ -125,10 +125,10 @@ are on `Outline.new` in [src/outline.stet](src/outline.stet).
 | Every piece fits the limit with its context counted, or is flagged. It's flagged only if it wouldn't fit without the flag, and its `size` is what your measure gives for it. | |
 | All that's new in an oversized piece is one flagged node. That's a whole node, or a stretch of one text in which nothing between two neighboring boundaries would fit. | That there's a boundary between every two characters is only tested. |
 | Rejoining the pieces succeeds, and restores the document exactly. | That `rejoin` refuses missing or shuffled pieces is only tested. |
-| No piece ends between a node that stays with the next and what follows it, if both would fit in a piece that starts at that node. What follows is the next word or whole node, with anything that this is itself kept with, and is never a node that isn't content. | Telling white space from content, finding where a word ends, and leaving that word uncut are only tested. So are a word that has to be cut, and a run of headings that fits only because its first isn't a repeat. |
+| No piece ends between a node that stays with the next and what follows it, if both would fit in a piece that starts at that node. What follows is the next word or whole node, with anything that this is itself kept with. | Telling content from white space and from nodes that aren't content, finding where a word ends, and leaving that word uncut are only tested. So are a word that has to be cut, and a run of headings that fits only because its first isn't a repeat. |
 | A node that stays whole, repeats or isn't content is never cut. Each piece has its ancestors, with their values and list numbers, and each repeat is a marked copy of an earlier sibling. | That the right siblings are repeated, and no others, is only tested. |
 | Each cut is at a boundary, and no higher one, or later one as high, comes before the room runs out. There are two exceptions. A piece with content may pass over boundaries that would leave it blank, and a piece may take in a blank stretch after its cut, if that couldn't go on to the end of a word. | That leaves out boundaries inside a word, or between a node and what it stays with. Finding and ranking the boundaries is only tested. |
-| No piece is blank if it could have gone on to the end of a word or node with some content, or would have fit in the piece before, unless that's oversized. `is_blank` says whether any of a piece's positions was found to have content. | That leaves out the same boundaries, so when a word is cut to avoid a blank piece is only tested. So is finding which characters and nodes have content. |
+| No piece is blank if it could have gone on to the end of a word or node with some content, or would have fit in the piece before, unless that's oversized. A piece has `is_blank` just if none of what's new in it was found to be content. | That leaves out the same boundaries. That a word is cut for this just when it has to be is only tested, and so is finding which characters and nodes have content. |
 
 It's also proved that, with a measure that can't fail, `split` refuses only a tree that has marks.
 
