@@ -1,26 +1,31 @@
 # Notes
 
 ## Open questions
-- **Is a whole node blank if it has children, and they're all white space?** It's taken to be
-  content, as a table row of empty cells may be, since a sender who skips blank pieces would lose
-  it. The rules of the nodes inside it aren't asked for, so its own has to say that it isn't content.
+- **May an overlap cause a blank piece after its own?** It's taken that it may, since it comes
+  first. White space that would have joined a piece stays blank if the overlap has taken its room.
 
 ## Rules that must always hold
-1. No piece is over my limit, by my measure and with its context counted, unless it's flagged as
-   oversized. Then all that's new in it is one unbreakable node, which is flagged too: a node that
-   stays whole, or a stretch of one text in which not even one character fits with its context.
-   A piece that would fit without the flag never has it.
-2. Nothing is lost, doubled or moved: dropping the marked repeats and rejoining the pieces gives me
-   my document back.
+1. No piece is over my limit, by my measure and with its context and overlap counted, unless it's
+   flagged as oversized. Then all that's new in it is one unbreakable node, which is flagged too: a
+   node that stays whole, or a stretch of one text in which not even one character fits with its
+   context. A piece that would fit without the flag never has it.
+2. Nothing is lost, doubled or moved: dropping the marked repeats and overlaps and rejoining the
+   pieces gives me my document back.
 3. A heading is never stranded from what follows it when both would fit. White space and nodes that
    aren't content don't count as what follows.
-4. Each piece can be read alone: it has its ancestors, the headings and table headers that it's
-   under and no others, and its list items have the numbers that they had.
+4. Each piece can be read alone: it has its ancestors, the headings and table headers that it or
+   its overlap is under and no others, and its list items have the numbers that they had.
 5. A node that I said stays whole, or isn't content, is never cut.
 6. Each cut is at the highest boundary that fits. Avoiding a blank piece is the only reason to pass
    one over, apart from rule 3, and it never breaks another of these rules.
 7. No piece is blank if it could have gone on to some content, or joined the piece before. One that
    is blank says so, and no other does.
+8. A piece's overlap is an exact, marked copy of the end of what was new in the piece before, and
+   adds no more than my amount to its size. No other piece copies it again.
+9. An overlap has some content. It never starts inside a word or a whole node, reaches back over the
+   start of a section, or includes a node that repeats.
+10. An overlap never makes its piece oversized or blank, and such a piece neither has nor gives one.
+    In rules 6 and 7, a piece's room is what its overlap leaves. In rule 3, no overlap is counted.
 
 ## Other rules
 - Context is never dropped to make a piece fit. A row that fits alone, but not under its table's
@@ -35,6 +40,7 @@
   one that repeats in the run of headings just above it. They differ if a repeat costs more.
   Only for such a run is a heading kept with its text in a piece that starts earlier.
 - An empty node or a no-break space is content, unless its rule says that it isn't.
+- A whole node whose children are all white space is content, unless its own rule says that it isn't.
 - The boundaries around a node that isn't content rank as they do around any whole node. If it
   doesn't fit, its piece is both oversized and blank.
 - A word is cut to stay with a heading only if it wouldn't fit in any piece uncut, with its
@@ -60,6 +66,16 @@
 - If a numbered item repeats, `first_number` gives the repeat's number. The numbers then skip, so
   such a list has to be shown with each item's own.
 - Any limit is accepted. If nothing fits under it, every piece is oversized.
-- `split` refuses a tree that already has marks or flags. `without_marks` makes it a plain document.
+- An overlap may start just where a section does, so it may have a heading that doesn't repeat.
+  It may also start between a node and what that stays with.
+- If the only starts of a sentence or higher that an overlap can use would give it no content, it
+  starts at a word. A line's first word comes with its indentation.
+- A piece has no overlap if a section starts anywhere from its cut up to its first new content.
+- The end that an overlap leaves room for may be at a heading that wouldn't fit with what follows it
+  anyway.
+- If sizes don't add up, an overlap has to be within the amount both at that end and where the piece
+  really ends. So it may start a little later than it could have.
+- `split` refuses a tree that already has marks, flags or overlap. `without_marks` makes it a plain
+  document.
 - `rejoin` checks the pieces' numbers, and that there's a node to continue wherever one is reopened.
   It can't tell that it's the same node, so it may join pieces of two documents with the same count.
