@@ -83,7 +83,8 @@ pub fn split<T: Owned + Copy, E>(
   splitter.split(document, Outline.new(document, rule_for), limit, measure)
 }
 
-// Drops the repeats from all of a document's pieces, given in order, and returns the document.
+// Drops the repeats and overlaps from all of a document's pieces, given in order, and returns the
+// document.
 pub fn rejoin<T: Owned + Copy>(pieces: [Piece<T>]) -> Node<T> fails RejoinError {
   piece.rejoin(pieces)
 }

@@ -131,5 +131,5 @@ pub spec fn repeats_above<T: Owned>(
 
   earlier = extents.get(index)?.context else return []
   if earlier >= min(index, siblings.size) { return [] }
-  repeats_above(earlier, siblings, extents) + [with_marks(siblings[earlier], :repeated)]
+  repeats_above(earlier, siblings, extents) + [with_marks(siblings[earlier], :repeated, false)]
 }

@@ -64,7 +64,8 @@ pub fn rejoin<T: Owned + Copy>(pieces: [Piece<T>]) -> Node<T> fails RejoinError 
   roots.remove(0)
 }
 
-// Adds what's new in `part` after `siblings`. Returns false if it reopens a node that isn't there.
+// Adds what's new in `part` after `siblings`. Returns false if it reopens a node that isn't there,
+// or has an overlap that doesn't end between two characters of its text.
 fn graft<T: Owned + Copy>(edit siblings: List<Node<T>>, part: Node<T>) -> Bool {
   claim if part.mark == :repeated { result and identical(siblings, old siblings) }
   claim if result and part.mark != :repeated {
@@ -91,7 +92,7 @@ fn graft<T: Owned + Copy>(edit siblings: List<Node<T>>, part: Node<T>) -> Bool {
   }
 
   edit node = siblings.last() else return false
-  node.text.add(part.text)
+  node.text.add(part.text.slice(part.overlap_size, part.text.size) else return false)
   spec begun = node
   for index, child in part.children {
     invariant identical(node, Node { ..begun, children: node.children })

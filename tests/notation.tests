@@ -1,5 +1,6 @@
 // A short way to write trees in tests: `ul(li'one' li'two')`. A list item's number follows a #.
-// Before a name, + is a reopened node, * a repeated one and ! an oversized one.
+// Before a name, + is a reopened node, * a repeated one and ! an oversized one. Square brackets
+// are around text that's overlap, and ~ is before a repeated node that's a part of the overlap.
 
 import docchunks { Node, Rule }
 
@@ -37,13 +38,14 @@ pub fn show(node: Node<Text>) -> Text {
   var shown: Text = match node.mark {
     :original => ""
     :reopened => "+"
-    :repeated => "*"
+    :repeated => if node.is_overlap { "~" } else { "*" }
   }
 
   if node.is_oversized { shown.add("!") }
   shown.add(node.value)
   if node.number is some(number) { shown.add("#{number}") }
-  if not node.text.is_empty() { shown.add("'{node.text}'") }
+  overlap = if node.overlap_size > 0 { "[{node.text[..node.overlap_size]}]" } else { "" }
+  if not node.text.is_empty() { shown.add("'{overlap}{node.text[node.overlap_size..]}'") }
   if not node.children.is_empty() { shown.add("({node.children.map(show).join(" ")})") }
   shown
 }

@@ -52,3 +52,23 @@ test "a mark or a flag deep in a document is refused too" {
   if each(true, false) { inner.mark = :repeated } else { inner.is_oversized = true }
   expect docchunks.split(document, 9, text_size, rule_for) fails AlreadyMarked {}
 }
+
+test "a mark of overlap is refused, and can be cleared" {
+  plain = parse("doc(pre(b'aa'))")
+  var document = plain
+  edit inner = document.children[0].children[0]
+  if each(true, false) { inner.is_overlap = true } else { inner.overlap_size = 1 }
+  expect docchunks.split(document, 9, text_size, rule_for) fails AlreadyMarked {}
+  expect document.without_marks() == plain
+}
+
+test "rejoining drops text that's overlap, and refuses an overlap that isn't a part of the text" {
+  document = parse("p'é b'")
+  var pieces = docchunks.split(document, 3, text_size, rule_for)
+  pieces[1].tree.text = "é b"
+  pieces[1].tree.overlap_size = 3
+  expect show(pieces[1].tree) == "+p'[é ]b'" and rejoin(pieces) == document
+
+  pieces[1].tree.overlap_size = each(1, 5)
+  expect rejoin(pieces) fails :mismatched(2)
+}

@@ -51,10 +51,16 @@ proof fn plain_has_no_flags<T: Owned>(node: Node<T>) {
 }
 
 proof fn repeat_has_no_flags<T: Owned>(node: Node<T>) {
-  claim identical(without_flags(with_marks(node, :repeated)), with_marks(node, :repeated))
+  claim identical(
+    without_flags(with_marks(node, :repeated, false)),
+    with_marks(node, :repeated, false),
+  )
 
   prove every child in node.children {
-    identical(without_flags(with_marks(child, :repeated)), with_marks(child, :repeated))
+    identical(
+      without_flags(with_marks(child, :repeated, false)),
+      with_marks(child, :repeated, false),
+    )
   } by {
     repeat_has_no_flags(child)
   }
