@@ -79,10 +79,11 @@ fn cuts_word_needlessly<E>(
 // Joins each blank span to the one before it, if that isn't oversized and still fits.
 pub fn join<E>(spans: [Span], content: [Bool], fits: fn(Size, Size) -> Bool fails E) -> List<Span>
     fails E {
-  proved require spans.size >= 1 and are_consecutive(spans, spans[spans.size - 1].end)
+  proved require spans.size >= 1
+    and are_consecutive(spans, spans[0].start, spans[spans.size - 1].end)
 
   claim if succeeds {
-    result.size >= 1 and are_consecutive(result, spans[spans.size - 1].end)
+    result.size >= 1 and are_consecutive(result, spans[0].start, spans[spans.size - 1].end)
   }
 
   claim if succeeds {
@@ -101,7 +102,11 @@ pub fn join<E>(spans: [Span], content: [Bool], fits: fn(Size, Size) -> Bool fail
 
   var joined = List<Span>(), first: Size = 0
   while first < spans.size {
-    invariant are_consecutive(joined, if first == 0 { 0 } else { spans[first - 1].end })
+    invariant are_consecutive(
+      joined,
+      spans[0].start,
+      if first == 0 { spans[0].start } else { spans[first - 1].end },
+    )
 
     invariant if 0 < first < spans.size {
       refuses(joined[joined.size - 1], spans[first], content, fits)

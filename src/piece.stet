@@ -138,7 +138,7 @@ pub spec fn are_pieces_of<T: Owned>(pieces: [Piece<T>], source: Source<T>) -> Bo
   is_plain(source.document)
     and lays_out(source.root, source.document)
     and source.root.start == 0
-    and are_consecutive(source.spans, source.root.end)
+    and are_consecutive(source.spans, 0, source.root.end)
     and (every span in source.spans { span.end <= source.root.end })
     and pieces.size == source.spans.size
     and every index, piece in pieces {

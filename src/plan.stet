@@ -20,7 +20,7 @@ pub fn spans<E>(
 ) -> List<Span> fails E {
   // The spans follow each other from the first position to the last, with no gap or overlap.
   claim if succeeds {
-    result.size >= 1 and are_consecutive(result, boundaries.size - 1)
+    result.size >= 1 and are_consecutive(result, 0, boundaries.size - 1)
   }
 
   claim if succeeds {
@@ -46,32 +46,49 @@ pub fn spans<E>(
   // No span is blank if it could have gone on, or joined the one before.
   claim if succeeds { blank.none_avoidable(result, boundaries, content, fits) }
 
-  var planned = List<Span>(), start: Size = 0
+  var planned = List<Span>(), next: Span? = best_span(0, boundaries, content, bond_starts, fits)
+  while next is some(first) {
+    stretch = stretch_from(first, boundaries, content, bond_starts, fits)
+    planned.extend(stretch.spans)
+    next = stretch.next
+  }
+
+  planned
+}
+
+// A span and the blank ones after it, joined where they can be. `next` is the span with content
+// that comes after those, before anything has joined it, or none at the document's end.
+pub data Stretch { spans: List<Span>, next: Span? }
+
+pub fn stretch_from<E>(
+  first: Span,
+  boundaries: Boundaries,
+  content: [Bool],
+  bond_starts: [Size],
+  fits: fn(Size, Size) -> Bool fails E,
+) -> Stretch fails E {
+  var parts: List<Span> = [first], start = first.end
   while start < boundaries.size - 1 {
-    invariant start < boundaries.size and are_consecutive(planned, start)
-    invariant every span in planned { respects(span, boundaries) }
-    invariant every span in planned {
-      fits(span.start, span.end) returns does_fit and span.is_oversized != does_fit
+    span = best_span(start, boundaries, content, bond_starts, fits)
+    if not blank.is_blank(content, start, span.end) {
+      return Stretch { spans: blank.join(parts, content, fits), next: span }
     }
 
-    invariant every span in planned {
-      blank.is_best_end(span.start, span.end, boundaries, content, fits)
-    }
-
-    invariant every span in planned {
-      has_content(content, span.start, span.end) or is_stuck(span.start, boundaries, content, fits)
-    }
-
-    invariant every span in planned {
-      if span.is_oversized { no_step_fits(span.start, span.end, boundaries, fits) }
-    }
-
-    span = blank.go_on(next_span(boundaries, start, fits), boundaries, content, bond_starts, fits)
-    planned.push(span)
+    parts.push(span)
     start = span.end
   }
 
-  blank.join(planned, content, fits)
+  Stretch { spans: blank.join(parts, content, fits), next: none }
+}
+
+pub fn best_span<E>(
+  start: Size,
+  boundaries: Boundaries,
+  content: [Bool],
+  bond_starts: [Size],
+  fits: fn(Size, Size) -> Bool fails E,
+) -> Span fails E {
+  blank.go_on(next_span(boundaries, start, fits), boundaries, content, bond_starts, fits)
 }
 
 fn next_span<E>(boundaries: Boundaries, start: Size, fits: fn(Size, Size) -> Bool fails E) -> Span
@@ -234,10 +251,11 @@ pub fn end_of_word(boundaries: Boundaries, first: Size, stop: Size) -> Size {
 
 // The claims above are written in these terms.
 
-pub spec fn are_consecutive(planned: [Span], end: Int) -> Bool {
-  end == (if planned.is_empty() { 0 } else { planned[planned.size - 1].end })
+pub spec fn are_consecutive(planned: [Span], start: Int, end: Int) -> Bool {
+  end == (if planned.is_empty() { start } else { planned[planned.size - 1].end })
     and every index, span in planned {
-      span.start < span.end and span.start == if index == 0 { 0 } else { planned[index - 1].end }
+      span.start < span.end
+        and span.start == if index == 0 { start } else { planned[index - 1].end }
     }
 }
 

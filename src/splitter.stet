@@ -141,7 +141,7 @@ fn bound_spans<E>(
   }
 
   claim if succeeds {
-    plan.are_consecutive(result, boundaries.size - 1) and every span in result {
+    plan.are_consecutive(result, 0, boundaries.size - 1) and every span in result {
       span.end < boundaries.size
         and fits(span.start, span.end) returns does_fit
         and span.is_oversized != does_fit
