@@ -6,35 +6,47 @@ import ./outline { Extent, are_linked_back, lays_out }
 import ./plan { Span }
 import ./tree { Mark, Node, is_plain, marked, with_marks, without_flags }
 
-// Returns the part of `node` that's in `span`, which has to overlap it.
+// Returns the part of `node` that's in `span` or its overlap. There has to be some.
 pub fn excerpt<T: Owned + Copy>(node: Node<T>, extent: Extent, span: Span) -> Node<T> {
-  claim if lays_out(extent, node) and overlaps(span, extent) {
-    is_excerpt(result, node, extent, span)
+  claim if lays_out(extent, node) and meets(span, extent) { is_excerpt(result, node, extent, span) }
+
+  is_overlap = extent.end <= span.start
+  if extent.is_whole {
+    if is_overlap { return marked(node, :repeated, is_overlap) }
+    return Node { ..node, is_oversized: span.is_oversized }
   }
 
-  if extent.is_whole { return Node { ..node, is_oversized: span.is_oversized } }
-
   // The span may begin before the node's text, or end after it.
-  text_start = (span.start - extent.start).clamp(0, node.text.size)
+  from = span.start - span.overlap
+  text_start = (from - extent.start).clamp(0, node.text.size)
+  new_start = (span.start - extent.start).clamp(0, node.text.size)
   text_end = min(span.end - extent.start, node.text.size)
   var part = Node {
     value: node.value,
     text: node.text[text_start..text_end],
     number: node.number,
-    mark: if extent.start < span.start { :reopened } else { :original },
+    mark: if is_overlap {
+      :repeated
+    } else if extent.start < span.start {
+      :reopened
+    } else {
+      :original
+    },
     is_oversized: span.is_oversized and text_start < text_end,
+    is_overlap,
+    overlap_size: new_start - text_start,
   }
 
-  first = extent.children.partition_point(child => child.end <= span.start)
+  first = extent.children.partition_point(child => child.end <= from)
   after_last = extent.children.partition_point(child => child.start < span.end)
   if first < after_last {
     part.children = context_of(first, node.children, extent.children)
   }
 
-  spec is_sound = lays_out(extent, node) and overlaps(span, extent)
+  spec is_sound = lays_out(extent, node) and meets(span, extent)
   spec context = part.children
   prove if is_sound {
-    first == extent.ended_by(span.start)
+    first == extent.ended_by(from)
       and after_last == extent.begun_by(span.end)
       and first <= after_last
   }
@@ -86,30 +98,39 @@ fn context_of<T: Owned + Copy>(
 
 // The claims above are written in these terms.
 
-pub spec fn overlaps(span: Span, extent: Extent) -> Bool {
-  span.start < span.end and span.start < extent.end and extent.start < span.end
+pub spec fn meets(span: Span, extent: Extent) -> Bool {
+  span.start < span.end and span.start - span.overlap < extent.end and extent.start < span.end
 }
 
-// Apart from some repeats before its children, `part` has just what `node` has in the span.
+// Apart from some repeats before its children, `part` has just what `node` has in the span and its
+// overlap, and says which is which.
 pub spec fn is_excerpt<T: Owned>(part: Node<T>, node: Node<T>, extent: Extent, span: Span) -> Bool {
+  is_overlap = extent.end <= span.start
   if extent.is_whole {
+    if is_overlap { return identical(part, with_marks(node, :repeated, true)) }
     return identical(part, Node { ..node, is_oversized: span.is_oversized })
   }
 
-  if not lays_out(extent, node) or not overlaps(span, extent) { return false }
+  if not lays_out(extent, node) or not meets(span, extent) { return false }
 
-  first = extent.ended_by(span.start)
+  from = span.start - span.overlap
+  text_start = extent.bytes_before(from, node.text.size)
+  first = extent.ended_by(from)
   after_last = extent.begun_by(span.end)
   repeats = part.children.size - (after_last - first)
   identical(part.value, node.value)
     and part.number == node.number
-    and part.mark == (if extent.start < span.start { Mark.reopened } else { Mark.original })
-    and part.text
-      == node.text[
-        extent.bytes_before(span.start, node.text.size)..extent.bytes_before(
-          span.end, node.text.size,
-        )
-      ]
+    and part.mark
+      == (if is_overlap {
+        Mark.repeated
+      } else if extent.start < span.start {
+        Mark.reopened
+      } else {
+        Mark.original
+      })
+    and part.text == node.text[text_start..extent.bytes_before(span.end, node.text.size)]
+    and part.is_overlap == is_overlap
+    and part.overlap_size == extent.bytes_before(span.start, node.text.size) - text_start
     and part.is_oversized == (span.is_oversized and part.text.size > 0)
     and 0 <= repeats <= part.children.size
     and identical(

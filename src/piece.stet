@@ -2,7 +2,7 @@
 
 part proofs/piece
 
-import ./excerpt { is_excerpt, overlaps }
+import ./excerpt { is_excerpt, meets }
 import ./outline { Extent, lays_out }
 import ./plan { Span, are_consecutive }
 import ./tree { Node, is_plain }

@@ -10,7 +10,9 @@ import ./boundary { Boundary }
 // One entry for each position, and a last one for the document's end, which is inside no text.
 pub type Boundaries = List<Boundary?> where it.size >= 2 and it[it.size - 1]?.between == :nodes
 
-pub data Span { start: Size, end: Size, is_oversized: Bool = false }
+// The positions that are new in a piece. It also has a copy of the `overlap` positions before
+// those.
+pub data Span { start: Size, end: Size, overlap: Size = 0, is_oversized: Bool = false }
 
 pub fn spans<E>(
   boundaries: Boundaries,
