@@ -4,7 +4,7 @@
 
 import ./boundary { Boundary }
 import ./plan {
-  Boundaries, Span, are_consecutive, end_of_word, ends_word, has_room, highest_end, horizon,
+  Boundaries, Probe, Span, are_consecutive, end_of_word, ends_word, has_room, highest_end, horizon,
   is_preferred, next_boundary, start_of_word,
 }
 
@@ -21,33 +21,35 @@ pub fn go_on<E>(
   boundaries: Boundaries,
   content: [Bool],
   bond_starts: [Size],
-  fits: fn(Size, Size) -> Bool fails E,
+  fits: fn(Probe) -> Bool fails E,
 ) -> Span fails E {
   require span.start < span.end < boundaries.size
 
   claim if succeeds and result != span {
     result.start == span.start
+      and result.overlap == span.overlap
       and span.end < result.end < boundaries.size
       and boundaries[result.end] is not none
       and not result.is_oversized
   }
 
-  claim if succeeds and result != span { fits(result.start, result.end) }
+  claim if succeeds and result != span { fits(result.probe()) }
   claim if succeeds and plan.ends_highest(span, boundaries, fits) {
-    is_best_end(result.start, result.end, boundaries, content, fits)
+    is_best_end(result.start, result.overlap, result.end, boundaries, content, fits)
   }
 
-  claim if succeeds and not has_content(content, result.start, result.end) {
+  claim if succeeds and span.overlap == 0 and not has_content(content, result.start, result.end) {
     is_stuck(result.start, boundaries, content, fits)
   }
 
-  start = span.start
+  Span { start, overlap, .. } = span
   if not is_blank(content, start, span.end) { return span }
 
   // Looking past the horizon would read a long run of white space again for each of its pieces.
-  reach = horizon(boundaries, start, fits)
+  reach = horizon(boundaries, start, overlap, fits)
   first = start + (content[start..reach].find(true) else return span)
-  longer = Span { start, end: highest_end(boundaries, start, first, reach, fits) else return span }
+  end = highest_end(boundaries, start, overlap, first, reach, fits) else return span
+  longer = Span { start, end, overlap }
   if cuts_word_needlessly(longer, boundaries, content, bond_starts, fits) { span } else { longer }
 }
 
@@ -57,7 +59,7 @@ fn cuts_word_needlessly<E>(
   boundaries: Boundaries,
   content: [Bool],
   bond_starts: [Size],
-  fits: fn(Size, Size) -> Bool fails E,
+  fits: fn(Probe) -> Bool fails E,
 ) -> Bool fails E {
   claim if succeeds and result { not ends_word(boundaries, span.end) }
 
@@ -68,16 +70,16 @@ fn cuts_word_needlessly<E>(
   // have been left behind to keep that much in one piece.
   stop = bond_starts.get(bond_starts.partition_point(start => start < span.end)) else last
   kept_end = end_of_word(boundaries, span.end, stop)
-  if span.end < kept_end and fits(word_start, kept_end) { return true }
+  if span.end < kept_end and fits(Probe { start: word_start, end: kept_end }) { return true }
 
   // To a reader, it's just the letters.
   word_end = end_of_word(boundaries, kept_end, last)
   last_letter = span.end + (content[span.end..word_end].find_last(true) else return false)
-  fits(word_start, next_boundary(boundaries, last_letter))
+  fits(Probe { start: word_start, end: next_boundary(boundaries, last_letter) })
 }
 
 // Joins each blank span to the one before it, if that isn't oversized and still fits.
-pub fn join<E>(spans: [Span], content: [Bool], fits: fn(Size, Size) -> Bool fails E) -> List<Span>
+pub fn join<E>(spans: [Span], content: [Bool], fits: fn(Probe) -> Bool fails E) -> List<Span>
     fails E {
   proved require spans.size >= 1
     and are_consecutive(spans, spans[0].start, spans[spans.size - 1].end)
@@ -91,7 +93,7 @@ pub fn join<E>(spans: [Span], content: [Bool], fits: fn(Size, Size) -> Bool fail
   }
 
   claim if succeeds {
-    every span in result { spans.has(span) or fits(span.start, span.end) returns true }
+    every span in result { spans.has(span) or fits(span.probe()) returns true }
   }
 
   claim if succeeds {
@@ -126,7 +128,7 @@ fn last_to_join<E>(
   spans: [Span],
   first: Size,
   content: [Bool],
-  fits: fn(Size, Size) -> Bool fails E,
+  fits: fn(Probe) -> Bool fails E,
 ) -> Size fails E {
   require first < spans.size
 
@@ -137,11 +139,14 @@ fn last_to_join<E>(
       and not has_content(content, spans[first].end, spans[result].end)
   }
 
-  claim if succeeds and result > first { fits(spans[first].start, spans[result].end) returns true }
+  claim if succeeds and result > first {
+    fits(Probe { ..spans[first].probe(), end: spans[result].end }) returns true
+  }
+
   claim if succeeds and result + 1 < spans.size {
     spans[first].is_oversized
       or has_content(content, spans[result].end, spans[result + 1].end)
-      or fits(spans[first].start, spans[result + 1].end) returns false
+      or fits(Probe { ..spans[first].probe(), end: spans[result + 1].end }) returns false
   }
 
   if spans[first].is_oversized { return first }
@@ -151,7 +156,7 @@ fn last_to_join<E>(
 
     if spans.get(last + stride) is some(next)
         and is_blank(content, spans[last].end, next.end)
-        and fits(spans[first].start, next.end) {
+        and fits(Probe { ..spans[first].probe(), end: next.end }) {
       last += stride
       stride *= 2
     } else {
@@ -183,13 +188,16 @@ pub spec fn beats(
 
 pub spec fn is_best_end<E>(
   start: Size,
+  overlap: Size,
   end: Int,
   boundaries: [Boundary?],
   content: [Bool],
-  fits: fn(Size, Size) -> Bool fails E,
+  fits: fn(Probe) -> Bool fails E,
 ) -> Bool {
   every at in start + 1..boundaries.size {
-    if has_room(start, start, at, boundaries, fits) { beats(end, at, start, boundaries, content) }
+    if has_room(start, overlap, start, at, boundaries, fits) {
+      beats(end, at, start, boundaries, content)
+    }
   }
 }
 
@@ -198,10 +206,10 @@ pub spec fn is_stuck<E>(
   start: Size,
   boundaries: [Boundary?],
   content: [Bool],
-  fits: fn(Size, Size) -> Bool fails E,
+  fits: fn(Probe) -> Bool fails E,
 ) -> Bool {
   every at in start + 1..boundaries.size {
-    if ends_word(boundaries, at) and has_room(start, start, at, boundaries, fits) {
+    if ends_word(boundaries, at) and has_room(start, 0, start, at, boundaries, fits) {
       not has_content(content, start, at)
     }
   }
@@ -212,11 +220,11 @@ pub spec fn ends_best<E>(
   span: Span,
   boundaries: [Boundary?],
   content: [Bool],
-  fits: fn(Size, Size) -> Bool fails E,
+  fits: fn(Probe) -> Bool fails E,
 ) -> Bool {
   any own_end: Size {
     span.start < own_end <= span.end
-      and is_best_end(span.start, own_end, boundaries, content, fits)
+      and is_best_end(span.start, span.overlap, own_end, boundaries, content, fits)
       and not has_content(content, own_end, span.end)
       and (own_end == span.end or is_stuck(own_end, boundaries, content, fits))
   }
@@ -227,7 +235,7 @@ pub spec fn none_avoidable<E>(
   spans: [Span],
   boundaries: [Boundary?],
   content: [Bool],
-  fits: fn(Size, Size) -> Bool fails E,
+  fits: fn(Probe) -> Bool fails E,
 ) -> Bool {
   none_can_join(spans, boundaries, content, fits) and every span in spans {
     has_content(content, span.start, span.end) or is_stuck(span.start, boundaries, content, fits)
@@ -239,14 +247,14 @@ pub spec fn none_can_join<E>(
   spans: [Span],
   boundaries: [Boundary?],
   content: [Bool],
-  fits: fn(Size, Size) -> Bool fails E,
+  fits: fn(Probe) -> Bool fails E,
 ) -> Bool {
   every index in 1..spans.size {
     before = spans[index - 1]
     span = spans[index]
     has_content(content, span.start, span.end)
       or before.is_oversized
-      or not has_room(before.start, span.start, span.end, boundaries, fits)
+      or not has_room(before.start, before.overlap, span.start, span.end, boundaries, fits)
   }
 }
 
@@ -256,6 +264,7 @@ spec fn is_joined(span: Span, parts: [Span], content: [Bool]) -> Bool {
     and (any part in parts { part.end == span.end })
     and any index in 1..parts.size {
       parts[index - 1].start == span.start
+        and parts[index - 1].overlap == span.overlap
         and parts[index].end <= span.end
         and not has_content(content, parts[index].start, span.end)
     }
@@ -265,11 +274,11 @@ spec fn refuses<E>(
   before: Span,
   span: Span,
   content: [Bool],
-  fits: fn(Size, Size) -> Bool fails E,
+  fits: fn(Probe) -> Bool fails E,
 ) -> Bool {
   before.is_oversized
     or has_content(content, span.start, span.end)
-    or fits(before.start, span.end) returns false
+    or fits(Probe { ..before.probe(), end: span.end }) returns false
 }
 
 // `span` starts with a part that couldn't join `before`.
@@ -278,7 +287,7 @@ spec fn cannot_join<E>(
   span: Span,
   parts: [Span],
   content: [Bool],
-  fits: fn(Size, Size) -> Bool fails E,
+  fits: fn(Probe) -> Bool fails E,
 ) -> Bool {
   any part in parts {
     part.start == span.start and part.end <= span.end and refuses(before, part, content, fits)

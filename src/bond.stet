@@ -6,14 +6,14 @@ part proofs/bond
 import ./blank { has_content }
 import ./boundary { Boundary }
 import ./plan {
-  Boundaries, Span, end_of_word, ends_word, has_room, is_step, next_boundary, start_of_word,
+  Boundaries, Probe, Span, end_of_word, ends_word, has_room, is_step, next_boundary, start_of_word,
 }
 
 // `start` is where a node that stays with the next begins, and `follower` is the first position
 // after that node that isn't white space. `repeats` is from the node's rule.
 pub data Bond { start: Size, follower: Size, repeats: Bool } where start < follower
 
-pub fn bind_all<E>(edit boundaries: Boundaries, bonds: [Bond], fits: fn(Size, Size) -> Bool fails E)
+pub fn bind_all<E>(edit boundaries: Boundaries, bonds: [Bond], fits: fn(Probe) -> Bool fails E)
     fails E {
   claim if succeeds { is_thinned(boundaries, old boundaries, bonds) }
   claim if succeeds {
@@ -56,7 +56,7 @@ fn bind_run<E>(
   edit boundaries: Boundaries,
   first: Bond,
   later: [Bond],
-  fits: fn(Size, Size) -> Bool fails E,
+  fits: fn(Probe) -> Bool fails E,
 ) fails E {
   claim if succeeds { is_thinned(boundaries, old boundaries, later) }
   claim if succeeds { is_bound_from(first.start, boundaries, old boundaries, fits) }
@@ -89,14 +89,16 @@ fn bind<E>(
   edit boundaries: Boundaries,
   bond: Bond,
   later: [Bond],
-  fits: fn(Size, Size) -> Bool fails E,
+  fits: fn(Probe) -> Bool fails E,
 ) -> Bool fails E {
   claim if succeeds and result {
     every at in bond.start + 1..bond.follower + 1 { boundaries[at] is none }
   }
 
   // Keeping nodes together never makes a stretch that can't be cut and doesn't fit.
-  claim if succeeds and result { fits(bond.start, next_boundary(boundaries, bond.start)) }
+  claim if succeeds and result {
+    fits(Probe { start: bond.start, end: next_boundary(boundaries, bond.start) })
+  }
 
   claim if succeeds { is_thinned(boundaries, old boundaries, [bond]) }
   claim if succeeds { is_bound_from(bond.start, boundaries, old boundaries, fits) }
@@ -113,10 +115,12 @@ fn bound_end<E>(
   boundaries: Boundaries,
   bond: Bond,
   later: [Bond],
-  fits: fn(Size, Size) -> Bool fails E,
+  fits: fn(Probe) -> Bool fails E,
 ) -> Size? fails E {
   claim if succeeds and result is some(end) {
-    bond.follower < end < boundaries.size and boundaries[end] is not none and fits(bond.start, end)
+    bond.follower < end < boundaries.size
+      and boundaries[end] is not none
+      and fits(Probe { start: bond.start, end })
   }
 
   claim if succeeds and result is some(end) {
@@ -126,7 +130,7 @@ fn bound_end<E>(
   claim if succeeds and result is none {
     every end in bond.follower + 1..boundaries.size {
       if ends_word(boundaries, end) {
-        not has_room(bond.start, bond.follower, end, boundaries, fits)
+        not has_room(bond.start, 0, bond.follower, end, boundaries, fits)
       }
     }
   }
@@ -138,11 +142,16 @@ fn bound_end<E>(
   next = later.partition_point(other => other.start < first_end)
   last = boundaries.size - 1
   word_end = end_of_word(boundaries, first_end, min(later.get(next)?.start else last, last))
-  if fits(bond.start, word_end) { return word_end }
+  if fits(Probe { start: bond.start, end: word_end }) { return word_end }
 
   // A part of the word will do only if the word has to be cut wherever it goes.
   word_start = start_of_word(boundaries, bond.start, bond.follower)
-  if fits(bond.start, first_end) and not fits(word_start, word_end) { first_end } else { none }
+  if fits(Probe { start: bond.start, end: first_end })
+      and not fits(Probe { start: word_start, end: word_end }) {
+    first_end
+  } else {
+    none
+  }
 }
 
 // The claims above are written in these terms.
@@ -155,7 +164,7 @@ pub spec fn strand_none<E>(
   spans: [Span],
   bonds: [Bond],
   boundaries: [Boundary?],
-  fits: fn(Size, Size) -> Bool fails E,
+  fits: fn(Probe) -> Bool fails E,
 ) -> Bool {
   every bond in bonds {
     every end in bond.follower + 1..boundaries.size {
@@ -163,7 +172,7 @@ pub spec fn strand_none<E>(
         or every other in bonds { not other.is_broken_by(end) }
       if ends_word(boundaries, end)
           and is_free
-          and has_room(bond.start, bond.follower, end, boundaries, fits) {
+          and has_room(bond.start, 0, bond.follower, end, boundaries, fits) {
         every span in spans { not bond.is_broken_by(span.end) }
       }
     }
@@ -177,7 +186,7 @@ pub spec fn end_highest<E>(
   bonds: [Bond],
   boundaries: [Boundary?],
   content: [Bool],
-  fits: fn(Size, Size) -> Bool fails E,
+  fits: fn(Probe) -> Bool fails E,
 ) -> Bool {
   every span in spans {
     span.end < boundaries.size
@@ -191,11 +200,11 @@ pub spec fn ends_above_rivals<E>(
   bonds: [Bond],
   boundaries: [Boundary?],
   content: [Bool],
-  fits: fn(Size, Size) -> Bool fails E,
+  fits: fn(Probe) -> Bool fails E,
 ) -> Bool {
   any own_end: Size {
     span.start < own_end <= span.end
-      and beats_rivals(span.start, own_end, bonds, boundaries, content, fits)
+      and beats_rivals(span.start, span.overlap, own_end, bonds, boundaries, content, fits)
       and not has_content(content, own_end, span.end)
       and (own_end == span.end or cannot_go_on(own_end, bonds, boundaries, content, fits))
   }
@@ -207,7 +216,7 @@ pub spec fn none_blank_needlessly<E>(
   bonds: [Bond],
   boundaries: [Boundary?],
   content: [Bool],
-  fits: fn(Size, Size) -> Bool fails E,
+  fits: fn(Probe) -> Bool fails E,
 ) -> Bool {
   blank.none_can_join(spans, boundaries, content, fits) and every span in spans {
     has_content(content, span.start, span.end)
@@ -217,14 +226,15 @@ pub spec fn none_blank_needlessly<E>(
 
 spec fn beats_rivals<E>(
   start: Size,
+  overlap: Size,
   end: Int,
   bonds: [Bond],
   boundaries: [Boundary?],
   content: [Bool],
-  fits: fn(Size, Size) -> Bool fails E,
+  fits: fn(Probe) -> Bool fails E,
 ) -> Bool {
   every at in start + 1..boundaries.size {
-    if is_rival(at, bonds, boundaries) and has_room(start, start, at, boundaries, fits) {
+    if is_rival(at, bonds, boundaries) and has_room(start, overlap, start, at, boundaries, fits) {
       blank.beats(end, at, start, boundaries, content)
     }
   }
@@ -235,10 +245,10 @@ spec fn cannot_go_on<E>(
   bonds: [Bond],
   boundaries: [Boundary?],
   content: [Bool],
-  fits: fn(Size, Size) -> Bool fails E,
+  fits: fn(Probe) -> Bool fails E,
 ) -> Bool {
   every at in start + 1..boundaries.size {
-    if is_rival(at, bonds, boundaries) and has_room(start, start, at, boundaries, fits) {
+    if is_rival(at, bonds, boundaries) and has_room(start, 0, start, at, boundaries, fits) {
       not has_content(content, start, at)
     }
   }
@@ -262,10 +272,10 @@ spec fn is_kept_if_it_fits<E>(
   bond: Bond,
   left: [Boundary?],
   found: [Boundary?],
-  fits: fn(Size, Size) -> Bool fails E,
+  fits: fn(Probe) -> Bool fails E,
 ) -> Bool {
   every end in bond.follower + 1..left.size {
-    if ends_word(left, end) and has_room(bond.start, bond.follower, end, found, fits) {
+    if ends_word(left, end) and has_room(bond.start, 0, bond.follower, end, found, fits) {
       every at in bond.start + 1..bond.follower + 1 { left[at] is none }
     }
   }
@@ -275,10 +285,12 @@ spec fn is_kept_if_it_fits<E>(
 spec fn new_steps_fit<E>(
   left: [Boundary?],
   found: [Boundary?],
-  fits: fn(Size, Size) -> Bool fails E,
+  fits: fn(Probe) -> Bool fails E,
 ) -> Bool {
   every from: Size, to: Size {
-    if is_step(left, from, to) and not is_step(found, from, to) { fits(from, to) returns true }
+    if is_step(left, from, to) and not is_step(found, from, to) {
+      fits(Probe { start: from, end: to }) returns true
+    }
   }
 }
 
@@ -287,7 +299,7 @@ spec fn is_bound_from<E>(
   start: Int,
   left: [Boundary?],
   found: [Boundary?],
-  fits: fn(Size, Size) -> Bool fails E,
+  fits: fn(Probe) -> Bool fails E,
 ) -> Bool {
   left.size == found.size
     and (every at in 0..min(start + 1, found.size) { left[at] == found[at] })

@@ -1,5 +1,5 @@
 // Decides where to cut. It sees a document only as a row of positions, each of which may have a
-// boundary before it, and asks `fits(start, end)` about the piece that a range would make.
+// boundary before it, and asks `fits` about the piece that a range would make.
 //
 // A longer range needn't make a larger piece, since a tokenizer may count a whole word as less
 // than a part of it. So every range that's chosen is one that was asked about.
@@ -14,11 +14,18 @@ pub type Boundaries = List<Boundary?> where it.size >= 2 and it[it.size - 1]?.be
 // those.
 pub data Span { start: Size, end: Size, overlap: Size = 0, is_oversized: Bool = false }
 
+// A piece that `fits` is asked about.
+pub data Probe { start: Size, end: Size, overlap: Size = 0 }
+
+pub fn Probe.span(self) -> Span { Span { start: @start, end: @end, overlap: @overlap } }
+
+pub fn Span.probe(self) -> Probe { Probe { start: @start, end: @end, overlap: @overlap } }
+
 pub fn spans<E>(
   boundaries: Boundaries,
   content: [Bool],
   bond_starts: [Size],
-  fits: fn(Size, Size) -> Bool fails E,
+  fits: fn(Probe) -> Bool fails E,
 ) -> List<Span> fails E {
   // The spans follow each other from the first position to the last, with no gap or overlap.
   claim if succeeds {
@@ -31,7 +38,7 @@ pub fn spans<E>(
 
   claim if succeeds {
     every span in result {
-      fits(span.start, span.end) returns does_fit and span.is_oversized != does_fit
+      fits(span.probe()) returns does_fit and span.is_oversized != does_fit
     }
   }
 
@@ -48,7 +55,7 @@ pub fn spans<E>(
   // No span is blank if it could have gone on, or joined the one before.
   claim if succeeds { blank.none_avoidable(result, boundaries, content, fits) }
 
-  var planned = List<Span>(), next: Span? = best_span(0, boundaries, content, bond_starts, fits)
+  var planned = List<Span>(), next: Span? = best_span(0, 0, boundaries, content, bond_starts, fits)
   while next is some(first) {
     stretch = stretch_from(first, boundaries, content, bond_starts, fits)
     planned.extend(stretch.spans)
@@ -67,11 +74,11 @@ pub fn stretch_from<E>(
   boundaries: Boundaries,
   content: [Bool],
   bond_starts: [Size],
-  fits: fn(Size, Size) -> Bool fails E,
+  fits: fn(Probe) -> Bool fails E,
 ) -> Stretch fails E {
   var parts: List<Span> = [first], start = first.end
   while start < boundaries.size - 1 {
-    span = best_span(start, boundaries, content, bond_starts, fits)
+    span = best_span(start, 0, boundaries, content, bond_starts, fits)
     if not blank.is_blank(content, start, span.end) {
       return Stretch { spans: blank.join(parts, content, fits), next: span }
     }
@@ -85,31 +92,46 @@ pub fn stretch_from<E>(
 
 pub fn best_span<E>(
   start: Size,
+  overlap: Size,
   boundaries: Boundaries,
   content: [Bool],
   bond_starts: [Size],
-  fits: fn(Size, Size) -> Bool fails E,
+  fits: fn(Probe) -> Bool fails E,
 ) -> Span fails E {
-  blank.go_on(next_span(boundaries, start, fits), boundaries, content, bond_starts, fits)
+  blank.go_on(next_span(boundaries, start, overlap, fits), boundaries, content, bond_starts, fits)
 }
 
-fn next_span<E>(boundaries: Boundaries, start: Size, fits: fn(Size, Size) -> Bool fails E) -> Span
-    fails E {
+fn next_span<E>(
+  boundaries: Boundaries,
+  start: Size,
+  overlap: Size,
+  fits: fn(Probe) -> Bool fails E,
+) -> Span fails E {
   require start < boundaries.size - 1
 
   claim if succeeds {
-    start == result.start < result.end and respects(result, boundaries)
+    start == result.start < result.end
+      and result.overlap == overlap
+      and respects(result, boundaries)
   }
 
-  claim if succeeds { result.is_oversized == not fits(start, result.end) }
-  claim if succeeds and result.is_oversized { no_step_fits(start, result.end, boundaries, fits) }
+  claim if succeeds {
+    result.is_oversized == not fits(Probe { start, end: result.end, overlap })
+  }
+
+  claim if succeeds and result.is_oversized and overlap == 0 {
+    no_step_fits(start, result.end, boundaries, fits)
+  }
 
   claim if succeeds { ends_highest(result, boundaries, fits) }
 
-  reach = horizon(boundaries, start, fits)
-  if highest_end(boundaries, start, start, reach, fits) is some(end) { return Span { start, end } }
+  reach = horizon(boundaries, start, overlap, fits)
+  if highest_end(boundaries, start, overlap, start, reach, fits) is some(end) {
+    return Span { start, end, overlap }
+  }
+
   end = oversized_end(boundaries, next_boundary(boundaries, start), fits)
-  Span { start, end, is_oversized: not fits(start, end) }
+  Span { start, end, overlap, is_oversized: not fits(Probe { start, end, overlap }) }
 }
 
 // Of the boundaries after `after` and up to `reach` at which a piece from `start` fits, returns the
@@ -117,27 +139,30 @@ fn next_span<E>(boundaries: Boundaries, start: Size, fits: fn(Size, Size) -> Boo
 pub fn highest_end<E>(
   boundaries: Boundaries,
   start: Size,
+  overlap: Size,
   after: Size,
   reach: Size,
-  fits: fn(Size, Size) -> Bool fails E,
+  fits: fn(Probe) -> Bool fails E,
 ) -> Size? fails E {
   require start <= after < reach < boundaries.size and boundaries[reach] is not none
 
   claim if succeeds and result is some(end) { after < end <= reach and boundaries[end] is not none }
 
-  claim if succeeds and result is some(end) { fits(start, end) }
-  claim if succeeds and result is none { not fits(start, next_boundary(boundaries, after)) }
+  claim if succeeds and result is some(end) { fits(Probe { start, end, overlap }) }
+  claim if succeeds and result is none {
+    not fits(Probe { start, end: next_boundary(boundaries, after), overlap })
+  }
 
   claim if succeeds and result is some(end) {
     every at in after + 1..reach + 1 {
-      if has_room(start, start, at, boundaries, fits) {
+      if has_room(start, overlap, start, at, boundaries, fits) {
         at == end or is_preferred(boundaries, end, at)
       }
     }
   }
 
   ends = rising_boundaries(boundaries, after, reach)
-  fitting = ends.partition_point(end => fits(start, end))
+  fitting = ends.partition_point(end => fits(Probe { start, end, overlap }))
   if fitting == 0 { return none }
 
   // The room runs out by `stop`, and nothing before that beats the chosen boundary.
@@ -151,7 +176,7 @@ pub fn highest_end<E>(
 fn oversized_end<E>(
   boundaries: Boundaries,
   first_end: Size,
-  fits: fn(Size, Size) -> Bool fails E,
+  fits: fn(Probe) -> Bool fails E,
 ) -> Size fails E {
   require first_end < boundaries.size and boundaries[first_end] is not none
 
@@ -165,7 +190,7 @@ fn oversized_end<E>(
   var end = first_end
   while end < boundaries.size - 1 and boundaries[end]?.is_inside_text == true {
     next = next_boundary(boundaries, end)
-    if fits(end, next) { break }
+    if fits(Probe { start: end, end: next }) { break }
     end = next
   }
 
@@ -174,19 +199,25 @@ fn oversized_end<E>(
 
 // Returns a boundary that's too far from `start` to fit, or else the document's end. Doubling the
 // distance keeps the measure from being given the whole rest of the document for each piece.
-pub fn horizon<E>(boundaries: Boundaries, start: Size, fits: fn(Size, Size) -> Bool fails E) -> Size
-    fails E {
+pub fn horizon<E>(
+  boundaries: Boundaries,
+  start: Size,
+  overlap: Size,
+  fits: fn(Probe) -> Bool fails E,
+) -> Size fails E {
   require start < boundaries.size - 1
 
   claim if succeeds {
     start < result < boundaries.size and boundaries[result] is not none
   }
 
-  claim if succeeds { result == boundaries.size - 1 or not fits(start, result) }
+  claim if succeeds {
+    result == boundaries.size - 1 or not fits(Probe { start, end: result, overlap })
+  }
 
   last = boundaries.size - 1
   var end = next_boundary(boundaries, start)
-  while end < last and fits(start, end) {
+  while end < last and fits(Probe { start, end, overlap }) {
     end = next_boundary(boundaries, min(end + (end - start), last) - 1)
   }
 
@@ -291,11 +322,11 @@ pub spec fn no_step_fits<E>(
   start: Int,
   end: Int,
   boundaries: [Boundary?],
-  fits: fn(Size, Size) -> Bool fails E,
+  fits: fn(Probe) -> Bool fails E,
 ) -> Bool {
   every from: Size, to: Size {
     if start <= from and to <= end and is_step(boundaries, from, to) {
-      fits(from, to) returns false
+      fits(Probe { start: from, end: to }) returns false
     }
   }
 }
@@ -304,10 +335,10 @@ pub spec fn no_step_fits<E>(
 pub spec fn ends_highest<E>(
   span: Span,
   boundaries: [Boundary?],
-  fits: fn(Size, Size) -> Bool fails E,
+  fits: fn(Probe) -> Bool fails E,
 ) -> Bool {
   every at in span.start + 1..boundaries.size {
-    if has_room(span.start, span.start, at, boundaries, fits) {
+    if has_room(span.start, span.overlap, span.start, at, boundaries, fits) {
       at == span.end or is_preferred(boundaries, span.end, at)
     }
   }
@@ -317,13 +348,14 @@ pub spec fn ends_highest<E>(
 // position is asked about, since it may be inside a character.
 pub spec fn has_room<E>(
   start: Size,
+  overlap: Size,
   after: Size,
   end: Int,
   boundaries: [Boundary?],
-  fits: fn(Size, Size) -> Bool fails E,
+  fits: fn(Probe) -> Bool fails E,
 ) -> Bool {
   every near in after + 1..min(end + 1, boundaries.size) {
-    if boundaries[near] is not none { fits(start, near) returns true }
+    if boundaries[near] is not none { fits(Probe { start, end: near, overlap }) returns true }
   }
 }
 

@@ -6,7 +6,7 @@ fn depths(picture: Str) -> Boundaries {
 
 fn spans_of(picture: Str, limit: Int) -> List<Span> {
   content = List.filled(picture.size - 1, true)
-  spans(depths(picture), content, [], (start, end) => end - start <= limit)
+  spans(depths(picture), content, [], probe => probe.end - probe.start <= limit)
 }
 
 fn ends(picture: Str, limit: Int) -> List<Int> { spans_of(picture, limit).map(span => span.end) }
@@ -23,4 +23,12 @@ test "a stretch with no boundary in reach is oversized, and is alone" {
     Span { start: 1, end: 5, is_oversized: true },
     Span { start: 5, end: 7 },
   ]
+}
+
+test "a span's overlap takes some of its room" {
+  span = best_span(3, 2, depths("0111111110"), [true; 9], [], probe => {
+    probe.overlap + probe.end - probe.start <= 5
+  })
+
+  expect span == Span { start: 3, end: 6, overlap: 2 }
 }

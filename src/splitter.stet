@@ -8,7 +8,7 @@ import ./boundary { Boundary }
 import ./excerpt { excerpt, is_excerpt, only_flags_differ }
 import ./outline { Extent, Outline, has_edge_at }
 import ./piece { Piece, Source, are_pieces_of }
-import ./plan { Boundaries, Span, is_one_node, is_step, no_step_fits }
+import ./plan { Boundaries, Probe, Span, is_one_node, is_step, no_step_fits }
 import ./tree { Node, is_plain, without_flags }
 
 pub fn split<T: Owned + Copy, E>(
@@ -44,8 +44,8 @@ pub fn split<T: Owned + Copy, E>(
 
   Outline { root, boundaries, content, bonds } = take outline
   spec found = boundaries
-  spans = bound_spans(boundaries, content, bonds, (start, end) => {
-    if candidate(document, root, start, end) is some(part) { measure(part) <= limit } else { true }
+  spans = bound_spans(boundaries, content, bonds, probe => {
+    if candidate(document, root, probe) is some(part) { measure(part) <= limit } else { true }
   })
 
   // An oversized span has no boundary but those inside a text, and no node's edge is one of those.
@@ -57,8 +57,8 @@ pub fn split<T: Owned + Copy, E>(
 
   prove every span in spans {
     if span.is_oversized {
-      no_step_fits(span.start, span.end, found, (start, end) => {
-        measure(excerpt(document, root, Span { start, end })) returns size and size <= limit
+      no_step_fits(span.start, span.end, found, probe => {
+        measure(excerpt(document, root, probe.span())) returns size and size <= limit
       })
     }
   }
@@ -68,15 +68,11 @@ pub fn split<T: Owned + Copy, E>(
     bonds,
     found,
     content,
-    (start, end) => {
-      if candidate(document, root, start, end) is some(part) {
-        measure(part) <= limit
-      } else {
-        true
-      }
+    probe => {
+      if candidate(document, root, probe) is some(part) { measure(part) <= limit } else { true }
     },
-    (start, end) => {
-      measure(excerpt(document, root, Span { start, end })) returns size and size <= limit
+    probe => {
+      measure(excerpt(document, root, probe.span())) returns size and size <= limit
     },
   )
 
@@ -103,7 +99,7 @@ pub fn split<T: Owned + Copy, E>(
     part = excerpt(document, root, span)
     proof only_flags_differ(
       part,
-      excerpt(document, root, Span { start: span.start, end: span.end }),
+      excerpt(document, root, Span { ..span, is_oversized: false }),
       document,
       root,
       span,
@@ -125,15 +121,15 @@ pub fn split<T: Owned + Copy, E>(
 
 // Returns the tree that's measured to see whether a range would fit, which has no flag. It's never
 // none, except to a proof, where that stands for a call that didn't return.
-fn candidate<T: Owned + Copy>(document: Node<T>, root: Extent, start: Size, end: Size) -> Node<T>? {
-  excerpt(document, root, Span { start, end })
+fn candidate<T: Owned + Copy>(document: Node<T>, root: Extent, probe: Probe) -> Node<T>? {
+  excerpt(document, root, probe.span())
 }
 
 fn bound_spans<E>(
   take boundaries: Boundaries,
   content: [Bool],
   bonds: [Bond],
-  fits: fn(Size, Size) -> Bool fails E,
+  fits: fn(Probe) -> Bool fails E,
 ) -> List<Span> fails E {
   proved require boundaries[0] is not none
   proved require every each_bond in bonds {
@@ -143,7 +139,7 @@ fn bound_spans<E>(
   claim if succeeds {
     plan.are_consecutive(result, 0, boundaries.size - 1) and every span in result {
       span.end < boundaries.size
-        and fits(span.start, span.end) returns does_fit
+        and fits(span.probe()) returns does_fit
         and span.is_oversized != does_fit
     }
   }
@@ -195,8 +191,8 @@ pub spec fn strand_no_heading<T: Owned + Copy, E>(
 ) -> Bool {
   any spans: List<Span> {
     are_pieces_of(pieces, Source { document, root: outline.root, spans })
-      and bond.strand_none(spans, outline.bonds, outline.boundaries, (start, end) => {
-        measure(excerpt(document, outline.root, Span { start, end })) returns size and size <= limit
+      and bond.strand_none(spans, outline.bonds, outline.boundaries, probe => {
+        measure(excerpt(document, outline.root, probe.span())) returns size and size <= limit
       })
   }
 }
@@ -210,16 +206,9 @@ pub spec fn end_highest<T: Owned + Copy, E>(
 ) -> Bool {
   any spans: List<Span> {
     are_pieces_of(pieces, Source { document, root: outline.root, spans })
-      and bond.end_highest(
-        spans,
-        outline.bonds,
-        outline.boundaries,
-        outline.content,
-        (start, end) => {
-          measure(excerpt(document, outline.root, Span { start, end })) returns size
-            and size <= limit
-        },
-      )
+      and bond.end_highest(spans, outline.bonds, outline.boundaries, outline.content, probe => {
+        measure(excerpt(document, outline.root, probe.span())) returns size and size <= limit
+      })
   }
 }
 
@@ -242,9 +231,8 @@ pub spec fn avoid_blanks<T: Owned + Copy, E>(
         outline.bonds,
         outline.boundaries,
         outline.content,
-        (start, end) => {
-          measure(excerpt(document, outline.root, Span { start, end })) returns size
-            and size <= limit
+        probe => {
+          measure(excerpt(document, outline.root, probe.span())) returns size and size <= limit
         },
       )
   }
@@ -264,8 +252,8 @@ pub spec fn flag_only_unbreakable<T: Owned + Copy, E>(
         pieces[index].is_oversized == span.is_oversized
           and if span.is_oversized {
             (every at in span.start + 1..span.end { not has_edge_at(outline.root, at) })
-              and no_step_fits(span.start, span.end, outline.boundaries, (start, end) => {
-                measure(excerpt(document, outline.root, Span { start, end })) returns size
+              and no_step_fits(span.start, span.end, outline.boundaries, probe => {
+                measure(excerpt(document, outline.root, probe.span())) returns size
                   and size <= limit
               })
           }

@@ -10,7 +10,7 @@ pub proof fn hold_before_thinning<E>(
   left: [Boundary?],
   found: [Boundary?],
   content: [Bool],
-  fits: fn(Size, Size) -> Bool fails E,
+  fits: fn(Probe) -> Bool fails E,
 ) {
   require is_thinned(left, found, bonds)
 
@@ -31,11 +31,11 @@ pub proof fn hold_with_less_room<E>(
   bonds: [Bond],
   boundaries: [Boundary?],
   content: [Bool],
-  fits: fn(Size, Size) -> Bool fails E,
-  stricter: fn(Size, Size) -> Bool fails E,
+  fits: fn(Probe) -> Bool fails E,
+  stricter: fn(Probe) -> Bool fails E,
 ) {
-  require every start: Size, end: Size {
-    if stricter(start, end) returns true { fits(start, end) returns true }
+  require every probe: Probe {
+    if stricter(probe) returns true { fits(probe) returns true }
   }
 
   claim if end_highest(spans, bonds, boundaries, content, fits) {
@@ -46,9 +46,9 @@ pub proof fn hold_with_less_room<E>(
     none_blank_needlessly(spans, bonds, boundaries, content, stricter)
   }
 
-  prove every start: Size, end: Size {
-    if beats_rivals(start, end, bonds, boundaries, content, fits) {
-      beats_rivals(start, end, bonds, boundaries, content, stricter)
+  prove every start: Size, end: Size, overlap: Size {
+    if beats_rivals(start, overlap, end, bonds, boundaries, content, fits) {
+      beats_rivals(start, overlap, end, bonds, boundaries, content, stricter)
     }
   }
 

@@ -11,7 +11,7 @@ pub proof fn only_flags_differ<T: Owned>(
   span: Span,
 ) {
   require is_plain(node), is_excerpt(flagged, node, extent, span)
-  require is_excerpt(measured, node, extent, Span { start: span.start, end: span.end })
+  require is_excerpt(measured, node, extent, Span { ..span, is_oversized: false })
 
   claim identical(without_flags(flagged), measured)
 
