@@ -28,11 +28,15 @@ AlreadyMarked is Shown {
 //
 // `measure` is given whole trees that might become pieces, with their context and marks, so it can
 // render one and count its bytes or tokens. It has to give the same size for the same tree.
+//
+// If `overlap` is above zero, a piece starts with a marked copy of the end of the piece before,
+// which adds at most that much to its size.
 pub fn split<T: Owned + Copy, E>(
   document: Node<T>,
   limit: Int,
   measure: fn(Node<T>) -> Int fails E,
   rule_for: fn(Node<T>) -> Rule,
+  overlap: Int = 0,
 ) -> List<Piece<T>> fails AlreadyMarked | E {
   claim if succeeds {
     result.size >= 1 and every index, each_piece in result {
@@ -80,7 +84,7 @@ pub fn split<T: Owned + Copy, E>(
   }
 
   if document.has_marks() { fail AlreadyMarked {} }
-  splitter.split(document, Outline.new(document, rule_for), limit, measure)
+  splitter.split(document, Outline.new(document, rule_for), limit, overlap, measure)
 }
 
 // Drops the repeats and overlaps from all of a document's pieces, given in order, and returns the

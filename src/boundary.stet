@@ -3,6 +3,8 @@
 // What a boundary lies between, from the highest to the lowest.
 pub type Between = nodes | paragraphs | lines | sentences | words | characters
 
+pub fn Between.is_sentence_or_higher(self) -> Bool { self is not :words | :characters }
+
 // A boundary that starts no section ranks below those that do.
 pub const no_section: u16 = 256
 

@@ -5,6 +5,7 @@ part outline_terms
 
 import ./bond { Bond }
 import ./boundary { Boundary, no_section }
+import ./overlap { Barriers }
 import ./plan { Boundaries }
 import ./prose
 import ./rule { Rule }
@@ -28,6 +29,7 @@ pub data Outline {
   // Whether each position has anything to read.
   content: List<Bool>,
   bonds: List<Bond>,
+  barriers: Barriers,
 }
 
 pub fn Outline.new<T: Owned>(document: Node<T>, rule_for: fn(Node<T>) -> Rule) -> Outline {
@@ -49,7 +51,13 @@ pub fn Outline.new<T: Owned>(document: Node<T>, rule_for: fn(Node<T>) -> Rule) -
       == is_next_content(root, document, rule_for, end, follower)
   }
 
-  Outline { root, boundaries: layout.boundaries, content: layout.content, bonds: layout.bonds }
+  Outline {
+    root,
+    boundaries: layout.boundaries,
+    content: layout.content,
+    bonds: layout.bonds,
+    barriers: layout.barriers,
+  }
 }
 
 // An outline that's being made.
@@ -58,6 +66,7 @@ type Layout {
   boundaries: List<Boundary?> = [none],
   content: List<Bool> = [],
   bonds: List<Bond> = [],
+  barriers: Barriers = Barriers {},
   // The start and rule of each node that stays with the next, and has only white space after it.
   waiting: List<(Size, Rule)> = [],
   // The running text since the last edge of a block.
@@ -190,10 +199,14 @@ fn Layout.add_siblings<T: Owned>(
 
       sections.push(Section { level, outer_context: context })
       @add_block_edge(depth, level)
+      @barriers.section_starts.push(@position())
     }
 
     extents.push(Extent { ..@add_node(node, rule, depth, rule_for), context })
-    if rule.repeats { context = index }
+    if rule.repeats {
+      context = index
+      @barriers.repeat_ends.push(@position())
+    }
   }
 
   extents

@@ -6,6 +6,7 @@
 
 import ./blank { has_content, is_stuck }
 import ./boundary { Boundary }
+import ./overlap { Starts, stretch_with_overlap }
 
 // One entry for each position, and a last one for the document's end, which is inside no text.
 pub type Boundaries = List<Boundary?> where it.size >= 2 and it[it.size - 1]?.between == :nodes
@@ -14,20 +15,24 @@ pub type Boundaries = List<Boundary?> where it.size >= 2 and it[it.size - 1]?.be
 // those.
 pub data Span { start: Size, end: Size, overlap: Size = 0, is_oversized: Bool = false }
 
-// A piece that `fits` is asked about.
-pub data Probe { start: Size, end: Size, overlap: Size = 0 }
+// A piece that `fits` is asked about. With `checks_amount`, it's also asked whether the overlap
+// adds no more than the caller's amount.
+pub data Probe { start: Size, end: Size, overlap: Size = 0, checks_amount: Bool = false }
 
 pub fn Probe.span(self) -> Span { Span { start: @start, end: @end, overlap: @overlap } }
 
 pub fn Span.probe(self) -> Probe { Probe { start: @start, end: @end, overlap: @overlap } }
 
+// `starts` is none if no overlap is wanted.
 pub fn spans<E>(
   boundaries: Boundaries,
   content: [Bool],
   bond_starts: [Size],
+  starts: Starts?,
   fits: fn(Probe) -> Bool fails E,
 ) -> List<Span> fails E {
-  // The spans follow each other from the first position to the last, with no gap or overlap.
+  // The spans follow each other from the first position to the last, and each position is in just
+  // one.
   claim if succeeds {
     result.size >= 1 and are_consecutive(result, 0, boundaries.size - 1)
   }
@@ -56,8 +61,14 @@ pub fn spans<E>(
   claim if succeeds { blank.none_avoidable(result, boundaries, content, fits) }
 
   var planned = List<Span>(), next: Span? = best_span(0, 0, boundaries, content, bond_starts, fits)
-  while next is some(first) {
-    stretch = stretch_from(first, boundaries, content, bond_starts, fits)
+  while next is some(plain) {
+    overlapped = if starts is some(places) and planned.last() is some(before) {
+      stretch_with_overlap(before, plain, places, boundaries, content, bond_starts, fits)
+    } else {
+      none
+    }
+
+    stretch = overlapped else stretch_from(plain, boundaries, content, bond_starts, fits)
     planned.extend(stretch.spans)
     next = stretch.next
   }

@@ -6,7 +6,7 @@ fn depths(picture: Str) -> Boundaries {
 
 fn spans_of(picture: Str, limit: Int) -> List<Span> {
   content = List.filled(picture.size - 1, true)
-  spans(depths(picture), content, [], probe => probe.end - probe.start <= limit)
+  spans(depths(picture), content, [], none, probe => probe.end - probe.start <= limit)
 }
 
 fn ends(picture: Str, limit: Int) -> List<Int> { spans_of(picture, limit).map(span => span.end) }

@@ -7,6 +7,7 @@ import ./bond { Bond }
 import ./boundary { Boundary }
 import ./excerpt { excerpt, is_excerpt, only_flags_differ }
 import ./outline { Extent, Outline, has_edge_at }
+import ./overlap { Starts }
 import ./piece { Piece, Source, are_pieces_of }
 import ./plan { Boundaries, Probe, Span, is_one_node, is_step, no_step_fits }
 import ./tree { Node, is_plain, without_flags }
@@ -15,6 +16,7 @@ pub fn split<T: Owned + Copy, E>(
   document: Node<T>,
   take outline: Outline,
   limit: Int,
+  amount: Int,
   measure: fn(Node<T>) -> Int fails E,
 ) -> List<Piece<T>> fails E {
   proved require is_plain(document) and outline.covers(document) and outline.has_edges()
@@ -42,10 +44,11 @@ pub fn split<T: Owned + Copy, E>(
     flag_only_unbreakable(result, document, outline, limit, measure)
   }
 
-  Outline { root, boundaries, content, bonds } = take outline
+  Outline { root, boundaries, content, bonds, barriers } = take outline
+  starts = if amount > 0 { Starts.new(boundaries, barriers) } else { none }
   spec found = boundaries
-  spans = bound_spans(boundaries, content, bonds, probe => {
-    if candidate(document, root, probe) is some(part) { measure(part) <= limit } else { true }
+  spans = bound_spans(boundaries, content, bonds, starts, probe => {
+    piece_fits(probe, document, root, limit, amount, measure)
   })
 
   // An oversized span has no boundary but those inside a text, and no node's edge is one of those.
@@ -68,9 +71,7 @@ pub fn split<T: Owned + Copy, E>(
     bonds,
     found,
     content,
-    probe => {
-      if candidate(document, root, probe) is some(part) { measure(part) <= limit } else { true }
-    },
+    probe => piece_fits(probe, document, root, limit, amount, measure),
     probe => {
       measure(excerpt(document, root, probe.span())) returns size and size <= limit
     },
@@ -119,6 +120,20 @@ pub fn split<T: Owned + Copy, E>(
   pieces
 }
 
+fn piece_fits<T: Owned + Copy, E>(
+  probe: Probe,
+  document: Node<T>,
+  root: Extent,
+  limit: Int,
+  amount: Int,
+  measure: fn(Node<T>) -> Int fails E,
+) -> Bool fails E {
+  size = measure(candidate(document, root, probe) else return true)
+  if size > limit or not probe.checks_amount { return size <= limit }
+  plain = candidate(document, root, Probe { ..probe, overlap: 0 }) else return false
+  i128(size) - measure(plain) <= amount
+}
+
 // Returns the tree that's measured to see whether a range would fit, which has no flag. It's never
 // none, except to a proof, where that stands for a call that didn't return.
 fn candidate<T: Owned + Copy>(document: Node<T>, root: Extent, probe: Probe) -> Node<T>? {
@@ -129,6 +144,7 @@ fn bound_spans<E>(
   take boundaries: Boundaries,
   content: [Bool],
   bonds: [Bond],
+  starts: Starts?,
   fits: fn(Probe) -> Bool fails E,
 ) -> List<Span> fails E {
   proved require boundaries[0] is not none
@@ -161,7 +177,8 @@ fn bound_spans<E>(
 
   spec found = boundaries
   bond.bind_all(edit boundaries, bonds, fits)
-  spans = plan.spans(boundaries, content, bonds.map(each_bond => each_bond.start).sorted(), fits)
+  bond_starts = bonds.map(each_bond => each_bond.start).sorted()
+  spans = plan.spans(boundaries, content, bond_starts, starts, fits)
 
   prove every at in 0..found.size { boundaries[at] is none or boundaries[at] == found[at] }
   proof bond.hold_before_thinning(spans, bonds, boundaries, found, content, fits)

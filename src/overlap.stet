@@ -1,0 +1,91 @@
+// Chooses how much of the piece before is copied to the start of a piece.
+
+import ./boundary { Between, Boundary }
+import ./plan { Boundaries, Probe, Span, Stretch }
+
+// The places that an overlap may not reach back over, each in order.
+pub data Barriers { section_starts: List<Size> = [], repeat_ends: List<Size> = [] }
+
+// Where an overlap may start. That includes the boundaries that keeping nodes together removes,
+// since nothing is cut there.
+pub type Starts { between: List<Between?>, barriers: Barriers }
+
+pub fn Starts.new(boundaries: [Boundary?], take barriers: Barriers) -> Starts {
+  var between = boundaries.map(boundary => boundary?.between)
+  between[0] = :nodes  // The document starts a sentence, even if its root is inline.
+  Starts { between, barriers }
+}
+
+// Lists the overlaps that may be taken from the end of `before`, for a piece whose first new
+// content is at `first_content`. The longest is first, which is also the order of preference: a
+// word is only listed after the last sentence, since one before it has no room if that sentence has
+// none.
+fn Starts.overlaps(self, before: Span, first_content: Size, content: [Bool]) -> List<Size> {
+  last_content = before.start + (content[before.start..before.end].find_last(true) else return [])
+  section_start = last_up_to(@barriers.section_starts, first_content)
+  repeat_end = last_up_to(@barriers.repeat_ends, before.end)
+
+  var sentences = List<Size>(), words = List<Size>()
+  for at in max(before.start, max(section_start, repeat_end))..last_content + 1 {
+    between = @between[at] else continue
+    if between.is_sentence_or_higher() {
+      sentences.push(before.end - at)
+      words.clear()
+    } else if between == :words {
+      words.push(before.end - at)
+    }
+  }
+
+  sentences + words
+}
+
+fn last_up_to(positions: [Size], end: Size) -> Size {
+  positions[..positions.partition_point(at => at <= end)].last() else 0
+}
+
+// Plans the piece that `plain` would be again, with the longest overlap that it can have from
+// `before`. Returns none if it can't have any.
+pub fn stretch_with_overlap<E>(
+  before: Span,
+  plain: Span,
+  starts: Starts,
+  boundaries: Boundaries,
+  content: [Bool],
+  bond_starts: [Size],
+  fits: fn(Probe) -> Bool fails E,
+) -> Stretch? fails E {
+  if before.is_oversized or plain.is_oversized { return none }
+  start = plain.start
+  first_content = start + try content[start..plain.end].find(true)
+  least_end = try end_to_reach(boundaries, first_content, plain.end)
+  overlaps = starts.overlaps(before, first_content, content)
+
+  // If sizes add up, the first try succeeds. Otherwise an overlap may add more to the whole piece
+  // than to its beginning, and a shorter one is looked for with the end that the last try found.
+  var index: Size = 0, end = least_end
+  loop {
+    index += overlaps[index..].partition_point(overlap => {
+      not fits(Probe { start, end, overlap, checks_amount: true })
+    })
+
+    overlap = try overlaps.get(index)
+    span = plan.best_span(start, overlap, boundaries, content, bond_starts, fits)
+    if not span.is_oversized and span.end >= least_end {
+      stretch = plan.stretch_from(span, boundaries, content, bond_starts, fits)
+      end = stretch.spans[0].end
+      if fits(Probe { start, end, overlap, checks_amount: true }) { return stretch }
+    }
+
+    index += 1
+  }
+}
+
+// Returns the first end of a sentence or anything higher after `first_content`, or else of a word.
+// With no overlap the piece ends at `plain_end`, the highest boundary that it can reach, so there's
+// no need to look further.
+fn end_to_reach(boundaries: Boundaries, first_content: Size, plain_end: Size) -> Size? {
+  ahead = boundaries[first_content + 1..plain_end + 1]
+  offset = ahead.find_where(boundary => boundary?.between.is_sentence_or_higher() == true)
+    else ahead.find_where(boundary => boundary?.between == :words)
+  first_content + 1 + try offset
+}
