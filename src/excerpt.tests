@@ -1,7 +1,8 @@
 import ./outline { Outline }
 import ../tests/notation { parse, rule_for, show }
 
-fn shown(source: Str, span: Span) -> Text {
+// The span has to be between boundaries of this document, as those that are planned are.
+fn shown(source: Text, span: Span) -> Text {
   document = parse(source)
   show(excerpt(document, Outline.new(document, rule_for).root, span))
 }
