@@ -34,12 +34,13 @@ data Model {
   document: Node<Tag>,
   limit: Int,
   measure: Measure,
+  amount: Int,
   atoms: List<Atom> = [],
   places: Map<Int, Place> = Map(),
 }
 
-fn Model.new(document: Node<Tag>, limit: Int, measure: Measure) -> Model {
-  var model = Model { document, limit, measure }
+fn Model.new(document: Node<Tag>, limit: Int, measure: Measure, amount: Int = 0) -> Model {
+  var model = Model { document, limit, measure, amount }
   model.add(document, 0)
   model
 }
@@ -70,23 +71,37 @@ fn is_atom(node: Node<Tag>) -> Bool {
     or (node.text == "" and node.children.is_empty())
 }
 
-fn Model.part(self, node: Node<Tag>, start: Int, end: Int, is_oversized: Bool) -> Node<Tag> {
-  if is_atom(node) { return Node { ..node, is_oversized } }
-  var part = Node { value: node.value, number: node.number }
+// The atoms from `from` up to `start` are the overlap.
+fn Model.part(
+  self,
+  node: Node<Tag>,
+  from: Int,
+  start: Int,
+  end: Int,
+  is_oversized: Bool,
+) -> Node<Tag> {
+  is_overlap = @places[node.value.id].end <= start
+  if is_atom(node) {
+    return if is_overlap { copied(node) } else { Node { ..node, is_oversized } }
+  }
+
+  var part = Node { value: node.value, number: node.number, is_overlap }
   if @places[node.value.id].start < start { part.mark = :reopened }
-  for atom in @atoms[start..end] {
-    if atom.id == node.value.id { part.text.add(atom.letters.join("")) }
+  if is_overlap { part.mark = :repeated }
+  for at in from..end {
+    if @atoms[at].id == node.value.id { part.text.add(@atoms[at].letters.join("")) }
+    if at < start { part.overlap_size = part.text.size }
   }
 
   part.is_oversized = is_oversized and part.text != ""
   is_present = node.children.map(child => {
     place = @places[child.value.id]
-    place.start < end and start < place.end
+    place.start < end and from < place.end
   })
 
   for index, child in node.children {
     if is_present[index] {
-      part.children.push(@part(child, start, end, is_oversized))
+      part.children.push(@part(child, from, start, end, is_oversized))
     } else if child.value.rule.repeats
         and is_present[index..scope_end(node.children, index)].has(true) {
       part.children.push(repeated(child))
@@ -111,9 +126,16 @@ fn repeated(node: Node<Tag>) -> Node<Tag> {
   Node { ..node, mark: :repeated, children: node.children.map(repeated) }
 }
 
-fn Model.fits(self, start: Int, end: Int) -> Bool {
-  @measure.size(@part(@document, start, end, false)) <= @limit
+fn copied(node: Node<Tag>) -> Node<Tag> {
+  children = node.children.map(copied)
+  Node { ..node, mark: :repeated, is_overlap: true, overlap_size: node.text.size, children }
 }
+
+fn Model.size(self, from: Int, start: Int, end: Int) -> Int {
+  @measure.size(@part(@document, from, start, end, false))
+}
+
+fn Model.fits(self, start: Int, end: Int) -> Bool { @size(start, start, end) <= @limit }
 
 const paragraph = 1000
 const line = 1001
@@ -221,11 +243,23 @@ fn Model.is_blank(self, start: Int, end: Int) -> Bool {
 
 fn best(cuts: [Cut]) -> Int? { cuts.min_by(cut => (cut.rank, -cut.at))?.at }
 
+// A piece's overlap is from `from` up to `start`, and what's new in it is from there up to `end`.
+data Range { from: Int, start: Int, end: Int }
+
+fn Model.is_oversized(self, range: Range) -> Bool {
+  @size(range.from, range.start, range.end) > @limit
+}
+
+fn Model.tree(self, range: Range) -> Node<Tag> {
+  @part(@document, range.from, range.start, range.end, @is_oversized(range))
+}
+
 fn Model.trees(self) -> List<Node<Tag>> {
-  var ranges = List<(Int, Int)>(), start = 0
+  var ranges = List<Range>(), start = 0
   cuts = @allowed_cuts()
   while start < @atoms.size {
-    fitting = cuts.filter(cut => cut.at > start and @fits(start, cut.at))
+    from = ranges.last().map(before => @overlap_start(before, cuts)) else start
+    fitting = cuts.filter(cut => cut.at > start and @size(from, start, cut.at) <= @limit)
     var end = best(fitting) else @oversized_end(start)
     if @is_blank(start, end) {
       end = best(fitting.filter(cut => {
@@ -234,18 +268,53 @@ fn Model.trees(self) -> List<Node<Tag>> {
     }
 
     if @is_blank(start, end)
-        and ranges.last() is some((before, _))
-        and @fits(before, start)
-        and @fits(before, end) {
-      ranges[ranges.size - 1] = (before, end)
+        and ranges.last() is some(before)
+        and not @is_oversized(before)
+        and not @is_oversized(Range { ..before, end }) {
+      ranges[ranges.size - 1].end = end
     } else {
-      ranges.push((start, end))
+      ranges.push(Range { from, start, end })
     }
 
     start = end
   }
 
-  ranges.map(((from, to)) => @part(@document, from, to, not @fits(from, to)))
+  ranges.map(range => @tree(range))
+}
+
+// Returns where the overlap of the piece after `before` starts, which is at the cut if it has none.
+fn Model.overlap_start(self, before: Range, cuts: [Cut]) -> Int {
+  start = before.end
+  if @amount <= 0 or @is_oversized(before) { return start }
+  ends = cuts.filter(cut => cut.at > start and not @is_blank(start, cut.at))
+  first_ends = [sentence, word].filter_map(rank => ends.first_where(cut => cut.rank <= rank)?.at)
+  end = first_ends.first_where(at => @fits(start, at)) else return start
+  for rank in [sentence, word] {
+    for from in before.start..start {
+      size = @size(from, start, end)
+      if @may_copy(from, start, rank)
+          and size <= @limit
+          and size - @size(start, start, end) <= @amount {
+        return from
+      }
+    }
+  }
+
+  start
+}
+
+// Says whether the overlap of a piece that has some new content may begin at `from`, room aside.
+fn Model.may_copy(self, from: Int, start: Int, lowest_rank: Int) -> Bool {
+  first_content =
+    start + (@atoms[start..].find_where(atom => not atom.is_blank) else panic("blank"))
+  (from == 0 or @rank(from) <= lowest_rank)
+    and not @is_blank(from, start)
+    and @places.all((_, place) => {
+      crosses_section =
+        place.tag.rule.section_level is not none and from < place.start <= first_content
+      has_repeat = place.tag.rule.repeats and from <= place.start < start
+      not crosses_section and not has_repeat
+    })
 }
 
 // Says whether `at` is inside a word that would fit in a piece, either as a bond would keep it or
@@ -267,7 +336,7 @@ fn Model.oversized_end(self, start: Int) -> Int {
   end
 }
 
-fn Model.pieces(self) -> List<Piece<Tag>> { @measure.split(@document, @limit) }
+fn Model.pieces(self) -> List<Piece<Tag>> { @measure.split(@document, @limit, @amount) }
 
 fn Model.expect_same_pieces(self) { expect @pieces().map(piece => piece.tree) == @trees() }
 
@@ -321,7 +390,29 @@ fn Model.chain_end(self, bond: Bond) -> Int {
 fn new_atom_count(node: Node<Tag>) -> Int {
   if node.mark == :repeated { return 0 }
   if is_atom(node) { return 1 }
-  letters_of(node.text).size + node.children.sum(child => new_atom_count(child))
+  letters_of(node.text[node.overlap_size..]).size
+    + node.children.sum(child => new_atom_count(child))
+}
+
+fn overlap_atom_count(node: Node<Tag>) -> Int {
+  if is_atom(node) { return Int(node.is_overlap) }
+  letters_of(node.text[..node.overlap_size]).size
+    + node.children.sum(child => overlap_atom_count(child))
+}
+
+// Reads off the pieces where they were cut.
+fn ranges_of(pieces: [Piece<Tag>]) -> List<Range> {
+  var ranges = List<Range>()
+  for piece in pieces {
+    start = ranges.last()?.end else 0
+    ranges.push(Range {
+      from: start - overlap_atom_count(piece.tree),
+      start,
+      end: start + new_atom_count(piece.tree),
+    })
+  }
+
+  ranges
 }
 
 // This doesn't depend on how the model chooses its cuts. What follows a node has to fit in a piece
@@ -421,18 +512,19 @@ test "no character or whole node of an oversized piece would fit in a piece" (tr
 // word that's kept with nothing after it, and can't have fit in the piece before.
 fn Model.expect_none_blank_needlessly(self) {
   bonds = @bonds()
-  var start = 0, before: Int? = none
+  var start = 0, before: Range? = none
   for piece in @pieces() {
     end = start + new_atom_count(piece.tree)
     if @is_blank(start, end) {
-      if before is some(earlier) { expect not @fits(earlier, end) }
+      if before is some(earlier) { expect @is_oversized(Range { ..earlier, end }) }
       for cut in end..=@atoms.size {
         if @is_blank(start, cut) or bonds.any(bond => bond.is_broken_by(cut)) { continue }
         if @rank(cut) != inside_word { expect not @fits(start, cut) }
       }
     }
 
-    before = if piece.is_oversized { none } else { start }
+    from = start - overlap_atom_count(piece.tree)
+    before = if piece.is_oversized { none } else { Range { from, start, end } }
     start = end
   }
 }
@@ -474,4 +566,73 @@ fn number_nodes(edit node: Node<Tag>, edit last_id: Int) {
   last_id += 1
   node.value.id = last_id
   for edit child in node.children { number_nodes(edit child, edit last_id) }
+}
+
+// This doesn't depend on how the model chooses its cuts or its overlaps.
+fn Model.expect_sound_overlaps(self) {
+  pieces = @pieces()
+  expect docchunks.rejoin(pieces) == @document
+  ranges = ranges_of(pieces)
+  for index, range in ranges {
+    Range { from, start, end } = range
+    piece = pieces[index]
+    expect piece.tree == @tree(range) and piece.size == @measure.size(piece.tree)
+    expect piece.is_oversized == @is_oversized(range) and piece.is_blank == @is_blank(start, end)
+    if from == start { continue }
+    expect @amount > 0 and piece.size - @size(start, start, end) <= @amount
+    expect index > 0 and from >= ranges[index - 1].start
+    expect not pieces[index - 1..index + 1].any(other => other.is_oversized or other.is_blank)
+    expect @may_copy(from, start, word)
+  }
+}
+
+// Runs all the checks on overlap that the measure allows. The model looks past a cut that doesn't
+// fit, and takes it that an overlap adds as much wherever its piece ends.
+fn Model.expect_right_overlaps(self) {
+  @expect_sound_overlaps()
+  if @measure == :erratic { return }
+  @expect_none_stranded()
+  @expect_none_parted_needlessly()
+  @expect_none_blank_needlessly()
+  if @measure != :rounded { @expect_same_pieces() }
+}
+
+type Amount = Int where -1 <= it <= 70
+
+test "overlaps are the model's, and break no rule" (trial: Trial, amount: Amount) {
+  Model { ..trial.model(), amount }.expect_right_overlaps()
+}
+
+// Random documents have so many sections and whole nodes that most of their pieces can't overlap.
+test "running text overlaps as the model says, with any node in the middle of it" {
+  rule = each(
+    Rule {},
+    Rule.heading(1),
+    Rule.header(),
+    Rule { section_level: 1 },
+    Rule { stays_with_next: true },
+    Rule { is_inline: true },
+    Rule { is_inline: true, stays_whole: true },
+    Rule { is_content: false },
+  )
+  gap = Node.leaf(Tag { id: 0, rule: Rule {} }, "\n")
+  var document = Node.branch(Tag { id: 0, rule: Rule {} }, [
+    Node.branch(Tag { id: 0, rule: Rule {} }, [
+      Node.leaf(Tag { id: 0, rule: Rule { is_inline: true } }, "B a. B é a\n  aa a"),
+      gap,
+      Node.leaf(Tag { id: 0, rule }, "B a"),
+      Node.leaf(Tag { id: 0, rule: Rule { is_inline: true } }, " a a. B"),
+    ]),
+    gap,
+    Node.leaf(Tag { id: 0, rule: Rule {} }, "aaaaaaaa a a. B a"),
+    gap,
+  ])
+
+  var last_id = 0
+  number_nodes(edit document, edit last_id)
+  measure = each(Measure.all)
+  amount = each(4, 30)
+  for limit in 6..=42 by 3 {
+    Model.new(document, limit, measure, amount).expect_right_overlaps()
+  }
 }

@@ -65,7 +65,8 @@ fn random_rule(edit rng: Rng, depth: Int) -> Rule {
 // - labeled: a repeat or a reopened node costs more than its original, as with "(cont.)".
 // - abridged: a repeat's text is left out, and so is all of an oversized node.
 // - erratic: like a tokenizer, it may give a longer text a smaller size. It also charges for marks.
-pub type Measure = steady | labeled | abridged | erratic
+// - rounded: it counts in twos, so what a part adds depends on the rest.
+pub type Measure = steady | labeled | abridged | erratic | rounded
 
 pub fn Measure.size(self, node: Node<Tag>) -> Int {
   if self == :abridged and node.is_oversized { return 0 }
@@ -74,11 +75,12 @@ pub fn Measure.size(self, node: Node<Tag>) -> Int {
     :labeled => 1 + node.text.size + 6 * Int(node.mark)
     :abridged => 1 + if node.mark == :repeated { 0 } else { node.text.size }
     :erratic => node.text.size * 7 % 11 + Int(node.mark)
+    :rounded => return Measure.steady.size(node).ceil_div(2)
   }
 
   own + node.children.sum(child => @size(child))
 }
 
-pub fn Measure.split(self, document: Node<Tag>, limit: Int) -> List<Piece<Tag>> {
-  docchunks.split(document, limit, node => @size(node), node => node.value.rule)
+pub fn Measure.split(self, document: Node<Tag>, limit: Int, overlap: Int = 0) -> List<Piece<Tag>> {
+  docchunks.split(document, limit, node => @size(node), node => node.value.rule, overlap)
 }
