@@ -115,3 +115,8 @@ test "the edges of an inline node that isn't content rank as its text does" {
   expect report("p(span'a b' pin'. ' span'C d e')", 8)
     == ["5 p(span'a b' pin'. ')", "5 +p(span'C d e')"]
 }
+
+test "a whole node whose children are all white space is content, unless its rule says it isn't" {
+  expect blanks("doc(tr(td' ' td'\n'))", 9) == [false]
+  expect blanks("doc(anchor(td' ' td'\n'))", 9) == [true]
+}

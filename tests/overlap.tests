@@ -1,4 +1,4 @@
-import docchunks
+import docchunks { Node }
 import ./notation { parse, rule_for, show, text_size }
 
 // Shows each piece with its size, and says if it's blank.
@@ -86,4 +86,84 @@ test "an oversized piece has no overlap, and gives none" {
   whole = "pre'{"a".repeat(20)}'"
   expect report("doc(p'Stir.' {whole} p'Pour.')", 12, 10)
     == ["5 doc(p'Stir.')", "20 +doc(!{whole})", "5 +doc(p'Pour.')"]
+}
+
+test "an overlap leaves room for a word if a sentence is out of reach, and goes if that is too" {
+  expect report("doc(p'a b c' p'ddd ee ff gg')", 7, 9) == [
+    "5 doc(p'a b c')",
+    "7 +doc(~p'[b c]' p'ddd ')",
+    "7 +doc(+p'[ddd ]ee ')",
+    "5 +doc(+p'ff gg')",
+  ]
+  expect report("doc(p'a b' p'cccccc')", 5, 9)
+    == ["3 doc(p'a b')", "5 +doc(p'ccccc')", "1 +doc(+p'c')"]
+}
+
+test "an overlap leaves room for a heading and what it stays with" {
+  expect report("doc(p'a b c' lead'L' p'dd')", 6, 9)
+    == ["5 doc(p'a b c')", "6 +doc(~p'[b c]' lead'L' p'dd')"]
+}
+
+test "an overlap may start between a node and what that stays with" {
+  expect report("doc(lead'LL' p'a b' p'cc')", 6, 3)
+    == ["5 doc(lead'LL' p'a b')", "5 +doc(~p'[a b]' p'cc')"]
+}
+
+test "an overlap may start where a section does, but no earlier" {
+  expect report("doc(p'a' div(once'B' p'c') p'dd. Eeeeee')", 8, 9)[1]
+    == "6 +doc(~div(~once'[B]' ~p'[c]') p'dd. ')"
+}
+
+test "there's no overlap if only white space comes before a new section" {
+  expect report("doc(div(p'aaaa') div(t'\n' h1'B' p'c'))", 6, 9)
+    == ["4 doc(div(p'aaaa'))", "3 +doc(div(t'\n' h1'B' p'c'))"]
+}
+
+test "an overlap starts at a word sooner than have only white space" {
+  expect report("doc(p'aa bb' t'\n' p'cc')", 6, 4)
+    == ["6 doc(p'aa bb' t'\n')", "5 +doc(~p'[bb]' ~t'[\n]' p'cc')"]
+}
+
+test "white space joins the piece before only if there's room for it with the overlap" {
+  source = "doc(p'aa b c' p'dd' div(t'\n\n' pre'eeeeee'))"
+  expect report(source, 6, 1)[1] == "5 +doc(~p'[c]' p'dd' div(t'\n\n'))"
+  expect report(source, 6, 9)[1..3] == ["5 +doc(~p'[b c]' p'dd')", "2 blank +doc(div(t'\n\n'))"]
+}
+
+test "a blank piece gives no overlap" {
+  expect report("doc(p'aaaa' div(t'\n\n\n\n') p'b')", 4, 9)
+    == ["4 doc(p'aaaa')", "4 blank +doc(div(t'\n\n\n\n'))", "1 +doc(p'b')"]
+}
+
+test "an overlap may start at the start of an inline root" {
+  expect report("span'Go.\nA b. C d.'", 9, 9)[1] == "9 +span'[Go.\n]A b. '"
+}
+
+fn squared_size(tree: Node<Text>) -> Int { text_size(tree) * text_size(tree) }
+
+test "an overlap shrinks if it adds more to the whole piece than to its first sentence" {
+  document = parse("p'A. B. C. D. E. F. G. H. I. J.'")
+  pieces = docchunks.split(document, 15 * 15, squared_size, rule_for, overlap: 100)
+  expect show(pieces[1].tree) == "+p'[E. ]F. G. H. I. '"
+}
+
+test "an overlap gives way if white space that joins its piece would take it over the amount" {
+  document = parse("doc(p'aaaaaaaaaaa bbb' p'ccccc' div(t'\n\n\n' pre'{"d".repeat(15)}'))")
+  (amount, overlap) = each((11 * 11 - 8 * 8, "~p'[bbb]' "), (11 * 11 - 8 * 8 - 1, ""))
+  pieces = docchunks.split(document, 15 * 15, squared_size, rule_for, amount)
+  expect show(pieces[1].tree) == "+doc({overlap}p'ccccc' div(t'\n\n\n'))"
+}
+
+test "sizes and amounts may be as large or as small as an Int" {
+  pieces = docchunks.split(parse("p'aa bb cc'"), 0, tree => {
+    if text_size(tree) > 6 {
+      Int.max_value()
+    } else if tree.overlap_size > 0 {
+      0
+    } else {
+      Int.min_value()
+    }
+  }, rule_for, Int.max_value())
+
+  expect pieces.map(piece => show(piece.tree)) == ["p'aa bb '", "+p'cc'"]
 }
