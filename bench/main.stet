@@ -50,14 +50,14 @@ fn table_of(kind: Kind, count: Size) -> Node<Kind> {
 fn main() {
   for shape in Shape.all {
     document = shape.document()
-    for limit in [4_096, 100_000] {
+    for (limit, overlap) in [(4_096, 0), (100_000, 0), (4_096, 800)] {
       var measured = 0
       started = Clock.monotonic()
       pieces = docchunks.split(document, limit, tree => {
         tree_size = size(tree)
         measured += tree_size
         tree_size
-      }, rule_for)
+      }, rule_for, overlap)
 
       took = Clock.monotonic() - started
       if pieces.any(piece => size(piece.tree) > limit) or docchunks.rejoin(pieces) != document {
@@ -65,7 +65,7 @@ fn main() {
       }
 
       Console.print(
-        "{shape}, limit {limit}: {pieces.size} pieces in {took.ms()} ms, measured {measured / size(document)} times over"
+        "{shape}, limit {limit}, overlap {overlap}: {pieces.size} pieces in {took.ms()} ms, measured {measured / size(document)} times over"
       )
     }
   }

@@ -144,3 +144,26 @@ test "the measuring for each node doesn't grow with a run of blank ones, of any 
 
   expect measured <= 100 * node_count(document)
 }
+
+test "a million sentences overlap by 20 in each piece" {
+  set_time_limit(120s)
+  document = Node<Text>.branch("doc", [Node.leaf("p", "Go on. ".repeat(1_000_000))])
+  pieces = docchunks.split(document, 700, text_size, rule_for, overlap: 140)
+  expect pieces.map(piece => (Int(piece.tree.children[0].overlap_size), piece.size))
+    == [(0, 700)] + List.filled(12_498, (140, 700)) + [(140, 560)]
+  expect not pieces.any(piece => piece.is_blank or piece.is_oversized)
+  expect docchunks.rejoin(pieces) == document
+}
+
+test "with any overlap, the measuring for each piece doesn't grow with the document" {
+  unit = each("Go on. ", "go on ", "a", "Go on.{" ".repeat(300)}")
+  name = each("p", "tr", "span")
+  document = Node<Text>.branch("doc", List.filled(30_000 / unit.size, Node<Text>.leaf(name, unit)))
+  var measured = 0
+  _ = docchunks.split(document, 200, tree => {
+    measured += text_size(tree)
+    text_size(tree)
+  }, rule_for, each(40, 1_000_000))
+
+  expect measured <= 60 * text_size(document)
+}
