@@ -83,6 +83,11 @@ pub fn split<T: Owned + Copy, E>(
     splitter.avoid_blanks(result, document, Outline.new(document, rule_for), limit, measure)
   }
 
+  // An overlap is an exact copy of the end of what was new in the piece before, within the amount.
+  claim if succeeds {
+    splitter.copy_only_ends(result, document, Outline.new(document, rule_for), overlap, measure)
+  }
+
   if document.has_marks() { fail AlreadyMarked {} }
   splitter.split(document, Outline.new(document, rule_for), limit, overlap, measure)
 }

@@ -5,11 +5,22 @@ import ./docchunks { Node, Piece, Rule }
 
 pub data Policy { measure: fn(Node<Text>) -> Int, rule_for: fn(Node<Text>) -> Rule }
 
-pub fn split_by_any_policy(document: Node<Text>, limit: Int, policy: Policy) -> List<Piece<Text>> {
+pub fn split_by_any_policy(
+  document: Node<Text>,
+  limit: Int,
+  policy: Policy,
+  overlap: Int,
+) -> List<Piece<Text>> {
   claim fails == document.has_marks()
   claim if succeeds {
     every piece in result { policy.measure(piece.tree) <= limit or piece.is_oversized }
   }
 
-  docchunks.split(document, limit, node => policy.measure(node), node => policy.rule_for(node))
+  docchunks.split(
+    document,
+    limit,
+    node => policy.measure(node),
+    node => policy.rule_for(node),
+    overlap,
+  )
 }

@@ -2,6 +2,8 @@
 // joins the span before it. It ends only at boundaries that bonds have left, so no heading is
 // stranded for it.
 
+part proofs/blank
+
 import ./boundary { Boundary }
 import ./plan {
   Boundaries, Probe, Span, are_consecutive, end_of_word, ends_word, has_room, highest_end, horizon,
@@ -102,6 +104,12 @@ pub fn join<E>(spans: [Span], content: [Bool], fits: fn(Probe) -> Bool fails E) 
     }
   }
 
+  claim if succeeds { starts_with(result, spans[0]) }
+
+  claim if succeeds and (every at in 1..spans.size { spans[at].overlap == 0 }) {
+    every index in 1..result.size { result[index].overlap == 0 }
+  }
+
   var joined = List<Span>(), first: Size = 0
   while first < spans.size {
     invariant are_consecutive(
@@ -109,6 +117,8 @@ pub fn join<E>(spans: [Span], content: [Bool], fits: fn(Probe) -> Bool fails E) 
       spans[0].start,
       if first == 0 { spans[0].start } else { spans[first - 1].end },
     )
+
+    invariant if first == 0 { joined.size == 0 } else { starts_with(joined, spans[0]) }
 
     invariant if 0 < first < spans.size {
       refuses(joined[joined.size - 1], spans[first], content, fits)
@@ -256,6 +266,15 @@ pub spec fn none_can_join<E>(
       or before.is_oversized
       or not has_room(before.start, before.overlap, span.start, span.end, boundaries, fits)
   }
+}
+
+// The first of `joined` is `first`, with anything that has joined it.
+pub spec fn starts_with(joined: [Span], first: Span) -> Bool {
+  joined.size >= 1
+    and joined[0].start == first.start
+    and joined[0].end >= first.end
+    and joined[0].overlap == first.overlap
+    and joined[0].is_oversized == first.is_oversized
 }
 
 // `span` is one of `parts` with some blank ones after it.

@@ -34,7 +34,7 @@ pub fn excerpt<T: Owned + Copy>(node: Node<T>, extent: Extent, span: Span) -> No
     },
     is_oversized: span.is_oversized and text_start < text_end,
     is_overlap,
-    overlap_size: new_start - text_start,
+    overlap_size: node.text[text_start..new_start].size,
   }
 
   first = extent.children.partition_point(child => child.end <= from)
@@ -131,6 +131,7 @@ pub spec fn is_excerpt<T: Owned>(part: Node<T>, node: Node<T>, extent: Extent, s
     and part.text == node.text[text_start..extent.bytes_before(span.end, node.text.size)]
     and part.is_overlap == is_overlap
     and part.overlap_size == extent.bytes_before(span.start, node.text.size) - text_start
+    and part.text.is_boundary(part.overlap_size)
     and part.is_oversized == (span.is_oversized and part.text.size > 0)
     and 0 <= repeats <= part.children.size
     and identical(

@@ -1,19 +1,25 @@
 // Chooses how much of the piece before is copied to the start of a piece.
 
+import ./blank { has_content }
 import ./boundary { Between, Boundary }
-import ./plan { Boundaries, Probe, Span, Stretch }
+import ./plan { Boundaries, Probe, Span, Stretch, ends_word }
 
 // The places that an overlap may not reach back over, each in order.
 pub data Barriers { section_starts: List<Size> = [], repeat_ends: List<Size> = [] }
 
-// Where an overlap may start. That includes the boundaries that keeping nodes together removes,
-// since nothing is cut there.
-pub type Starts { between: List<Between?>, barriers: Barriers }
+// Where an overlap may start, and how much it may add to a piece's size. The boundaries that
+// keeping nodes together removes are among these, since nothing is cut there.
+pub type Starts { between: List<Between?>, barriers: Barriers, pub readonly amount: Int }
 
-pub fn Starts.new(boundaries: [Boundary?], take barriers: Barriers) -> Starts {
+pub fn Starts.new(boundaries: [Boundary?], take barriers: Barriers, amount: Int) -> Starts {
+  claim result.amount == amount
+  claim every at: Size {
+    if result.has_word_at(at) { at == 0 or ends_word(boundaries, at) }
+  }
+
   var between = boundaries.map(boundary => boundary?.between)
   between[0] = :nodes  // The document starts a sentence, even if its root is inline.
-  Starts { between, barriers }
+  Starts { between, barriers, amount }
 }
 
 // Lists the overlaps that may be taken from the end of `before`, for a piece whose first new
@@ -21,6 +27,12 @@ pub fn Starts.new(boundaries: [Boundary?], take barriers: Barriers) -> Starts {
 // word is only listed after the last sentence, since one before it has no room if that sentence has
 // none.
 fn Starts.overlaps(self, before: Span, first_content: Size, content: [Bool]) -> List<Size> {
+  claim every overlap in result {
+    overlap <= before.end - before.start
+      and @has_word_at(before.end - overlap)
+      and has_content(content, before.end - overlap, before.end)
+  }
+
   last_content = before.start + (content[before.start..before.end].find_last(true) else return [])
   section_start = last_up_to(@barriers.section_starts, first_content)
   repeat_end = last_up_to(@barriers.repeat_ends, before.end)
@@ -54,6 +66,17 @@ pub fn stretch_with_overlap<E>(
   bond_starts: [Size],
   fits: fn(Probe) -> Bool fails E,
 ) -> Stretch? fails E {
+  require before.end == plain.start
+
+  claim if succeeds and result is some(stretch) {
+    plan.is_laid_out(stretch, plain.start, boundaries) and stretch.spans.size >= 1
+  }
+
+  claim if succeeds and result is some(stretch) {
+    plan.is_stretch(stretch, boundaries, content, fits)
+      and is_taken_from(before, stretch.spans[0], starts, content, fits)
+  }
+
   if before.is_oversized or plain.is_oversized { return none }
   start = plain.start
   first_content = start + try content[start..plain.end].find(true)
@@ -65,7 +88,7 @@ pub fn stretch_with_overlap<E>(
   var index: Size = 0, end = least_end
   loop {
     index += overlaps[index..].partition_point(overlap => {
-      not fits(Probe { start, end, overlap, checks_amount: true })
+      not fits(Probe { start, end, overlap, amount: starts.amount })
     })
 
     overlap = try overlaps.get(index)
@@ -73,7 +96,7 @@ pub fn stretch_with_overlap<E>(
     if not span.is_oversized and span.end >= least_end {
       stretch = plan.stretch_from(span, boundaries, content, bond_starts, fits)
       end = stretch.spans[0].end
-      if fits(Probe { start, end, overlap, checks_amount: true }) { return stretch }
+      if fits(Probe { start, end, overlap, amount: starts.amount }) { return stretch }
     }
 
     index += 1
@@ -88,4 +111,44 @@ fn end_to_reach(boundaries: Boundaries, first_content: Size, plain_end: Size) ->
   offset = ahead.find_where(boundary => boundary?.between.is_sentence_or_higher() == true)
     else ahead.find_where(boundary => boundary?.between == :words)
   first_content + 1 + try offset
+}
+
+// The claims above are written in these terms.
+
+pub spec fn Starts.has_word_at(self, at: Int) -> Bool {
+  @between.get(at) is some(some(between)) and between != :characters
+}
+
+// The overlap starts at a word in what was new in `before`, and is within the amount. It has
+// content, as does the rest of its span, and neither span is oversized.
+pub spec fn is_taken_from<E>(
+  before: Span,
+  span: Span,
+  starts: Starts,
+  content: [Bool],
+  fits: fn(Probe) -> Bool fails E,
+) -> Bool {
+  from = span.start - span.overlap
+  from >= before.start
+    and starts.has_word_at(from)
+    and has_content(content, from, span.start)
+    and has_content(content, span.start, span.end)
+    and not before.is_oversized
+    and not span.is_oversized
+    and fits(Probe { ..span.probe(), amount: starts.amount }) returns true
+}
+
+pub spec fn are_overlaps_sound<E>(
+  spans: [Span],
+  starts: Starts?,
+  content: [Bool],
+  fits: fn(Probe) -> Bool fails E,
+) -> Bool {
+  every index, span in spans {
+    if span.overlap > 0 {
+      index > 0
+        and starts is some(places)
+        and is_taken_from(spans[index - 1], span, places, content, fits)
+    }
+  }
 }

@@ -6,7 +6,7 @@
 
 import ./blank { has_content, is_stuck }
 import ./boundary { Boundary }
-import ./overlap { Starts, stretch_with_overlap }
+import ./overlap { Starts, are_overlaps_sound, stretch_with_overlap }
 
 // One entry for each position, and a last one for the document's end, which is inside no text.
 pub type Boundaries = List<Boundary?> where it.size >= 2 and it[it.size - 1]?.between == :nodes
@@ -15,9 +15,9 @@ pub type Boundaries = List<Boundary?> where it.size >= 2 and it[it.size - 1]?.be
 // those.
 pub data Span { start: Size, end: Size, overlap: Size = 0, is_oversized: Bool = false }
 
-// A piece that `fits` is asked about. With `checks_amount`, it's also asked whether the overlap
-// adds no more than the caller's amount.
-pub data Probe { start: Size, end: Size, overlap: Size = 0, checks_amount: Bool = false }
+// A piece that `fits` is asked about. If there's an `amount`, the piece fits only if its overlap
+// also adds no more than that to its size.
+pub data Probe { start: Size, end: Size, overlap: Size = 0, amount: Int? = none }
 
 pub fn Probe.span(self) -> Span { Span { start: @start, end: @end, overlap: @overlap } }
 
@@ -31,8 +31,7 @@ pub fn spans<E>(
   starts: Starts?,
   fits: fn(Probe) -> Bool fails E,
 ) -> List<Span> fails E {
-  // The spans follow each other from the first position to the last, and each position is in just
-  // one.
+  // The spans follow each other from the first position to the last, and share none.
   claim if succeeds {
     result.size >= 1 and are_consecutive(result, 0, boundaries.size - 1)
   }
@@ -60,8 +59,22 @@ pub fn spans<E>(
   // No span is blank if it could have gone on, or joined the one before.
   claim if succeeds { blank.none_avoidable(result, boundaries, content, fits) }
 
+  claim if succeeds { are_overlaps_sound(result, starts, content, fits) }
+
   var planned = List<Span>(), next: Span? = best_span(0, 0, boundaries, content, bond_starts, fits)
   while next is some(plain) {
+    invariant are_consecutive(planned, 0, next?.start else (boundaries.size - 1))
+    invariant every span in planned { respects(span, boundaries) }
+    invariant if next is some(span) { span.start < span.end and respects(span, boundaries) }
+    invariant every span in planned { is_finished(span, boundaries, content, fits) }
+    invariant blank.none_can_join(planned, boundaries, content, fits)
+    invariant are_overlaps_sound(planned, starts, content, fits)
+    invariant if next is some(span) {
+      is_best(span, boundaries, content, fits)
+        and span.overlap == 0
+        and (planned.is_empty() or has_content(content, span.start, span.end))
+    }
+
     overlapped = if starts is some(places) and planned.last() is some(before) {
       stretch_with_overlap(before, plain, places, boundaries, content, bond_starts, fits)
     } else {
@@ -87,18 +100,54 @@ pub fn stretch_from<E>(
   bond_starts: [Size],
   fits: fn(Probe) -> Bool fails E,
 ) -> Stretch fails E {
-  var parts: List<Span> = [first], start = first.end
+  require first.start < first.end < boundaries.size
+
+  claim if succeeds and respects(first, boundaries) { is_laid_out(result, first.start, boundaries) }
+  claim if succeeds and is_best(first, boundaries, content, fits) {
+    is_stretch(result, boundaries, content, fits)
+  }
+
+  claim if succeeds { blank.starts_with(result.spans, first) }
+
+  var parts: List<Span> = [first], start = first.end, next: Span? = none
   while start < boundaries.size - 1 {
+    invariant parts.size >= 1 and parts[0] == first and next is none
+    invariant start < boundaries.size and are_consecutive(parts, first.start, start)
+    invariant every at in 1..parts.size { respects(parts[at], boundaries) }
+    invariant every at in 1..parts.size {
+      parts[at].overlap == 0 and is_best(parts[at], boundaries, content, fits)
+    }
+
     span = best_span(start, 0, boundaries, content, bond_starts, fits)
     if not blank.is_blank(content, start, span.end) {
-      return Stretch { spans: blank.join(parts, content, fits), next: span }
+      next = span
+      break
     }
 
     parts.push(span)
     start = span.end
   }
 
-  Stretch { spans: blank.join(parts, content, fits), next: none }
+  joined = blank.join(parts, content, fits)
+  prove if is_best(first, boundaries, content, fits) {
+    every part in parts { is_best(part, boundaries, content, fits) }
+  }
+
+  prove if is_best(first, boundaries, content, fits) {
+    every span in joined { is_sound(span, boundaries, content, fits) }
+  }
+
+  prove if is_best(first, boundaries, content, fits) {
+    every span in joined { blank.ends_best(span, boundaries, content, fits) }
+  } by {
+    blank.end_best_when_joined(joined, parts, boundaries, content, fits)
+  }
+
+  prove if is_best(first, boundaries, content, fits) {
+    blank.none_can_join(joined, boundaries, content, fits)
+  }
+
+  Stretch { spans: joined, next }
 }
 
 pub fn best_span<E>(
@@ -109,6 +158,17 @@ pub fn best_span<E>(
   bond_starts: [Size],
   fits: fn(Probe) -> Bool fails E,
 ) -> Span fails E {
+  claim if succeeds {
+    start == result.start < result.end
+      and result.overlap == overlap
+      and respects(result, boundaries)
+  }
+
+  claim if succeeds
+      and (overlap == 0 or (not result.is_oversized and has_content(content, start, result.end))) {
+    is_best(result, boundaries, content, fits)
+  }
+
   blank.go_on(next_span(boundaries, start, overlap, fits), boundaries, content, bond_starts, fits)
 }
 
@@ -300,6 +360,66 @@ pub spec fn are_consecutive(planned: [Span], start: Int, end: Int) -> Bool {
     and every index, span in planned {
       span.start < span.end
         and span.start == if index == 0 { start } else { planned[index - 1].end }
+    }
+}
+
+// This holds of a span before anything joins it.
+pub spec fn is_best<E>(
+  span: Span,
+  boundaries: [Boundary?],
+  content: [Bool],
+  fits: fn(Probe) -> Bool fails E,
+) -> Bool {
+  is_sound(span, boundaries, content, fits)
+    and blank.is_best_end(span.start, span.overlap, span.end, boundaries, content, fits)
+}
+
+// This holds of it afterward.
+spec fn is_finished<E>(
+  span: Span,
+  boundaries: [Boundary?],
+  content: [Bool],
+  fits: fn(Probe) -> Bool fails E,
+) -> Bool {
+  is_sound(span, boundaries, content, fits) and blank.ends_best(span, boundaries, content, fits)
+}
+
+// A span is flagged just if it doesn't fit, and is oversized or blank only if it has to be.
+spec fn is_sound<E>(
+  span: Span,
+  boundaries: [Boundary?],
+  content: [Bool],
+  fits: fn(Probe) -> Bool fails E,
+) -> Bool {
+  span.start < span.end
+    and fits(span.probe()) returns does_fit
+    and span.is_oversized != does_fit
+    and (not span.is_oversized or no_step_fits(span.start, span.end, boundaries, fits))
+    and (has_content(content, span.start, span.end)
+      or is_stuck(span.start, boundaries, content, fits))
+}
+
+// The spans run from `start` to the next or the end, and respect the boundaries.
+pub spec fn is_laid_out(stretch: Stretch, start: Size, boundaries: [Boundary?]) -> Bool {
+  are_consecutive(stretch.spans, start, stretch.next?.start else (boundaries.size - 1))
+    and (every span in stretch.spans { respects(span, boundaries) })
+    and if stretch.next is some(span) { span.start < span.end and respects(span, boundaries) }
+}
+
+// The spans are finished, and only the first may have an overlap.
+pub spec fn is_stretch<E>(
+  stretch: Stretch,
+  boundaries: [Boundary?],
+  content: [Bool],
+  fits: fn(Probe) -> Bool fails E,
+) -> Bool {
+  (every span in stretch.spans { is_finished(span, boundaries, content, fits) })
+    and (every index in 1..stretch.spans.size { stretch.spans[index].overlap == 0 })
+    and blank.none_can_join(stretch.spans, boundaries, content, fits)
+    and if stretch.next is some(span) {
+      is_best(span, boundaries, content, fits)
+        and span.overlap == 0
+        and has_content(content, span.start, span.end)
     }
 }
 

@@ -7,9 +7,9 @@ import ./bond { Bond }
 import ./boundary { Boundary }
 import ./excerpt { excerpt, is_excerpt, only_flags_differ }
 import ./outline { Extent, Outline, has_edge_at }
-import ./overlap { Starts }
+import ./overlap { Starts, are_overlaps_sound }
 import ./piece { Piece, Source, are_pieces_of }
-import ./plan { Boundaries, Probe, Span, is_one_node, is_step, no_step_fits }
+import ./plan { Boundaries, Probe, Span, ends_word, is_one_node, is_step, no_step_fits }
 import ./tree { Node, is_plain, without_flags }
 
 pub fn split<T: Owned + Copy, E>(
@@ -44,11 +44,19 @@ pub fn split<T: Owned + Copy, E>(
     flag_only_unbreakable(result, document, outline, limit, measure)
   }
 
+  claim if succeeds { copy_only_ends(result, document, outline, amount, measure) }
+
   Outline { root, boundaries, content, bonds, barriers } = take outline
-  starts = if amount > 0 { Starts.new(boundaries, barriers) } else { none }
+  starts = if amount > 0 { Starts.new(boundaries, barriers, amount) } else { none }
   spec found = boundaries
   spans = bound_spans(boundaries, content, bonds, starts, probe => {
-    piece_fits(probe, document, root, limit, amount, measure)
+    if probe.amount is some(allowed) {
+      candidate(document, root, probe) is some(part)
+        and candidate(document, root, Probe { ..probe, overlap: 0 }) is some(plain)
+        and is_within(measure(part), measure(plain), limit, allowed)
+    } else {
+      if candidate(document, root, probe) is some(part) { measure(part) <= limit } else { true }
+    }
   })
 
   // An oversized span has no boundary but those inside a text, and no node's edge is one of those.
@@ -71,11 +79,40 @@ pub fn split<T: Owned + Copy, E>(
     bonds,
     found,
     content,
-    probe => piece_fits(probe, document, root, limit, amount, measure),
+    probe => {
+      if probe.amount is some(allowed) {
+        candidate(document, root, probe) is some(part)
+          and candidate(document, root, Probe { ..probe, overlap: 0 }) is some(plain)
+          and is_within(measure(part), measure(plain), limit, allowed)
+      } else {
+        if candidate(document, root, probe) is some(part) { measure(part) <= limit } else { true }
+      }
+    },
     probe => {
       measure(excerpt(document, root, probe.span())) returns size and size <= limit
     },
   )
+
+  prove every index, span in spans {
+    if span.overlap > 0 {
+      from = span.start - span.overlap
+      amount > 0
+        and index > 0
+        and from >= spans[index - 1].start
+        and (from == 0 or ends_word(found, from))
+        and has_content(content, from, span.start)
+        and has_content(content, spans[index - 1].start, spans[index - 1].end)
+        and has_content(content, span.start, span.end)
+        and not span.is_oversized
+        and not spans[index - 1].is_oversized
+        and measure(excerpt(document, root, span)) returns size
+        and measure(excerpt(document, root, Span {
+          start: span.start,
+          end: span.end,
+        })) returns plain
+        and size - plain <= amount
+    }
+  }
 
   var pieces = List<Piece<T>>()
   for index, span in spans {
@@ -116,22 +153,24 @@ pub fn split<T: Owned + Copy, E>(
     })
   }
 
+  prove every index, span in spans {
+    if span.overlap > 0 {
+      measure(excerpt(document, root, Span { start: span.start, end: span.end })) returns plain
+        and pieces[index].size - plain <= amount
+    }
+  } by {
+    measured = excerpt(document, root, span)
+    only_flags_differ(pieces[index].tree, measured, document, root, span)
+    only_flags_differ(pieces[index].tree, pieces[index].tree, document, root, span)
+    prove identical(pieces[index].tree, measured)
+  }
+
   prove are_pieces_of(pieces, Source { document, root, spans })
   pieces
 }
 
-fn piece_fits<T: Owned + Copy, E>(
-  probe: Probe,
-  document: Node<T>,
-  root: Extent,
-  limit: Int,
-  amount: Int,
-  measure: fn(Node<T>) -> Int fails E,
-) -> Bool fails E {
-  size = measure(candidate(document, root, probe) else return true)
-  if size > limit or not probe.checks_amount { return size <= limit }
-  plain = candidate(document, root, Probe { ..probe, overlap: 0 }) else return false
-  i128(size) - measure(plain) <= amount
+fn is_within(size: Int, size_without_overlap: Int, limit: Int, amount: Int) -> Bool {
+  size <= limit and i128(size) - size_without_overlap <= amount
 }
 
 // Returns the tree that's measured to see whether a range would fit, which has no flag. It's never
@@ -175,6 +214,8 @@ fn bound_spans<E>(
     }
   }
 
+  claim if succeeds { are_overlaps_sound(result, starts, content, fits) }
+
   spec found = boundaries
   bond.bind_all(edit boundaries, bonds, fits)
   bond_starts = bonds.map(each_bond => each_bond.start).sorted()
@@ -184,6 +225,12 @@ fn bound_spans<E>(
   proof bond.hold_before_thinning(spans, bonds, boundaries, found, content, fits)
 
   // What was kept together fits, so none of it is in an oversized span.
+  prove every span in spans {
+    if no_step_fits(span.start, span.end, boundaries, fits) {
+      has_same_steps(span.start, span.end, boundaries, found)
+    }
+  }
+
   prove every span in spans {
     if has_same_steps(span.start, span.end, boundaries, found) {
       has_same_steps(span.start, span.end, found, boundaries)
@@ -252,6 +299,37 @@ pub spec fn avoid_blanks<T: Owned + Copy, E>(
           measure(excerpt(document, outline.root, probe.span())) returns size and size <= limit
         },
       )
+  }
+}
+
+// An overlap starts at a word in what was new in the piece before, has content, and adds no more
+// than the amount. Neither piece is oversized or blank.
+pub spec fn copy_only_ends<T: Owned + Copy, E>(
+  pieces: [Piece<T>],
+  document: Node<T>,
+  outline: Outline,
+  amount: Int,
+  measure: fn(Node<T>) -> Int fails E,
+) -> Bool {
+  any spans: List<Span> {
+    are_pieces_of(pieces, Source { document, root: outline.root, spans })
+      and every index, span in spans {
+        from = span.start - span.overlap
+        if span.overlap > 0 {
+          amount > 0
+            and index > 0
+            and from >= spans[index - 1].start
+            and (from == 0 or ends_word(outline.boundaries, from))
+            and has_content(outline.content, from, span.start)
+            and not (pieces[index - 1].is_oversized or pieces[index - 1].is_blank)
+            and not (pieces[index].is_oversized or pieces[index].is_blank)
+            and measure(excerpt(document, outline.root, Span {
+              start: span.start,
+              end: span.end,
+            })) returns size
+            and pieces[index].size - size <= amount
+        }
+      }
   }
 }
 

@@ -35,7 +35,7 @@ pub proof fn hold_with_less_room<E>(
   stricter: fn(Probe) -> Bool fails E,
 ) {
   require every probe: Probe {
-    if stricter(probe) returns true { fits(probe) returns true }
+    if probe.amount is none and stricter(probe) returns true { fits(probe) returns true }
   }
 
   claim if end_highest(spans, bonds, boundaries, content, fits) {

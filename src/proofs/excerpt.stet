@@ -17,10 +17,11 @@ pub proof fn only_flags_differ<T: Owned>(
 
   if extent.is_whole {
     plain_has_no_flags(node)
+    repeat_has_no_flags(node, true)
     return
   }
 
-  first = extent.ended_by(span.start)
+  first = extent.ended_by(span.start - span.overlap)
   after_last = extent.begun_by(span.end)
   repeats = flagged.children.size - (after_last - first)
   repeats_have_no_flags(first, node.children, extent.children)
@@ -50,19 +51,19 @@ proof fn plain_has_no_flags<T: Owned>(node: Node<T>) {
   }
 }
 
-proof fn repeat_has_no_flags<T: Owned>(node: Node<T>) {
+proof fn repeat_has_no_flags<T: Owned>(node: Node<T>, is_overlap: Bool) {
   claim identical(
-    without_flags(with_marks(node, :repeated, false)),
-    with_marks(node, :repeated, false),
+    without_flags(with_marks(node, :repeated, is_overlap)),
+    with_marks(node, :repeated, is_overlap),
   )
 
   prove every child in node.children {
     identical(
-      without_flags(with_marks(child, :repeated, false)),
-      with_marks(child, :repeated, false),
+      without_flags(with_marks(child, :repeated, is_overlap)),
+      with_marks(child, :repeated, is_overlap),
     )
   } by {
-    repeat_has_no_flags(child)
+    repeat_has_no_flags(child, is_overlap)
   }
 }
 
@@ -74,6 +75,6 @@ proof fn repeats_have_no_flags<T: Owned>(index: Int, siblings: [Node<T>], extent
 
   if extents.get(index)?.context is some(earlier) and earlier < min(index, siblings.size) {
     repeats_have_no_flags(earlier, siblings, extents)
-    repeat_has_no_flags(siblings[earlier])
+    repeat_has_no_flags(siblings[earlier], false)
   }
 }

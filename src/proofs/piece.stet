@@ -23,6 +23,7 @@ spec fn continues<T: Owned>(siblings: [Node<T>], part: Node<T>, origin: Origin<T
   is_plain(node)
     and lays_out(extent, node)
     and meets(span, extent)
+    and span.start < extent.end
     and is_excerpt(part, node, extent, span)
     and if extent.start < span.start {
       siblings.size >= 1 and is_rebuilt(siblings[siblings.size - 1], node, extent, span.start)
