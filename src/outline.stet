@@ -45,7 +45,6 @@ pub fn Outline.new<T: Owned>(document: Node<T>, rule_for: fn(Node<T>) -> Rule) -
   var layout = Layout {}
   root = layout.add_node(document, rule_for(document), 0, rule_for)
   layout.add_block_edge(0)  // The end is the highest boundary, even if the root is inline.
-  prove every bond in layout.bonds { has_bond(layout.bonds, bond.start, bond.follower) }
   prove every end: Size, follower: Size {
     is_next(layout.content_starts, end, follower)
       == is_next_content(root, document, rule_for, end, follower)

@@ -74,6 +74,7 @@ pub fn split<T: Owned + Copy, E>(
     }
   }
 
+  // The first closure has to be the same as the one that the spans were chosen with.
   proof bond.hold_with_less_room(
     spans,
     bonds,

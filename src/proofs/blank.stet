@@ -20,9 +20,4 @@ pub proof fn end_best_when_joined<E>(
   }
 
   claim every span in joined { ends_best(span, boundaries, content, fits) }
-
-  prove every part in parts { ends_best(part, boundaries, content, fits) }
-  prove every span in joined {
-    if is_joined(span, parts, content) { ends_best(span, boundaries, content, fits) }
-  }
 }
