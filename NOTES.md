@@ -3,6 +3,9 @@
 ## Open questions
 - **May an overlap cause a blank piece after its own?** It's taken that it may, since it comes
   first. White space that would have joined a piece stays blank if the overlap has taken its room.
+- **Is it all right that `Node` has two more fields?** It's taken to be, since the marks of overlap
+  have to go somewhere, and a new `Mark` would break every match on it. A pattern that takes a `Node`
+  apart and lists all its fields now needs a `..` at its end.
 
 ## Rules that must always hold
 1. No piece is over my limit, by my measure and with its context and overlap counted, unless it's

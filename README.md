@@ -56,10 +56,11 @@ fn main() {
 
 ## Calls
 `split(document, limit, measure, rule_for)` returns one or more pieces. Each has its `tree`, its
-`size`, `is_oversized`, `is_blank`, and its `number` out of `count`.
+`size`, `is_oversized`, `is_blank`, and its `number` out of `count`. Add `overlap: 200` to have each
+piece start with the end of the one before, up to 200 by your measure.
 
-`rejoin(pieces)` drops the repeats and returns the document. It fails if a piece is missing or out
-of order.
+`rejoin(pieces)` drops the repeats and overlaps, and returns the document. It fails if a piece is
+missing or out of order.
 
 **The tree.** A `Node<T>` has a `value` of your own type, some `text`, and then its `children`. Only
 text and children are cut, and the value is copied into each piece that has a part of the node.
@@ -69,12 +70,12 @@ text and children are cut, and the value is copied into each piece that has a pa
 | Mark | Meaning |
 |-|-|
 | `:original` | It appears here for the first time. |
-| `:reopened` | It began in an earlier piece. Its value and number are repeats, and its text is new. |
-| `:repeated` | It's only here as context, as is everything inside it. |
+| `:reopened` | It began in an earlier piece. Its value and number are repeats, and its text is new, apart from any overlap. |
+| `:repeated` | It's only here as context or overlap, as is everything inside it. |
 
-**The measure** is given whole candidate pieces, with their context and marks, so it can count
-rendered bytes, characters or tokens. Sizes needn't add up, but the same tree has to get the same
-size. If the measure fails, `split` passes that failure on.
+**The measure** is given whole candidate pieces, with their context, overlap and marks, so it can
+count rendered bytes, characters or tokens. Sizes needn't add up, but the same tree has to get the
+same size. If the measure fails, `split` passes that failure on.
 
 **The rules.** `Rule {}` lets a node be cut anywhere. `Rule.header()` sets the first three of these
 fields, and `Rule.heading(level)` the first four.
@@ -92,6 +93,24 @@ fields, and `Rule.heading(level)` the first four.
 between the shallowest nodes, and among those, the ones before the smallest section level. Then, in
 text, come blank lines, lines, sentences, words and characters.
 
+**Overlap.** With an `overlap` above zero, a piece starts, under its usual headings, with a copy of
+the end of what was new in the piece before. That adds at most your amount to its size, counting any
+ancestors, headings and headers that only the copy needs.
+- It starts as early as it can at a sentence or anything higher, or else at a word, and has some
+  content. It never reaches back over the start of a section, or includes a node that repeats.
+- It takes its room first, so there may be more pieces. But it shrinks or goes, so that the piece
+  still reaches the end of its first new sentence, or of its first new word if no piece could.
+- The first piece has none, and nor does one that starts a section. An oversized or blank piece
+  neither has one nor gives one.
+
+In any node, `text[..node.overlap_size]` is overlap, so you can grey it out or skip its search hits:
+
+| The node | `mark` | `is_overlap` | `overlap_size` |
+|-|-|-|-|
+| is partly overlap and partly new | `:reopened` | false | the bytes of its own text that are overlap |
+| is in the overlap, with nothing new | `:repeated` | true | all of its text |
+| is a repeated heading or header, even inside such a node | `:repeated` | false | 0 |
+
 **Blank pieces.** White space and nodes that aren't content are never dropped. Where they would be
 all that's new in a piece, as with the newline between `<body>` and `<h1>`:
 1. The piece goes on, to the last of the highest boundaries that fit and give it some content. It
@@ -107,8 +126,8 @@ its section one oversized piece. If you don't control the documents, repeat only
 `Rule { ..Rule.heading(1), repeats: render(node).size < 100 }`.
 
 **Cost.** The measure usually sees each part of a document 10 to 20 times. With a cheap one, 10 MB
-of text takes about 0.3 seconds ([bench/main.stet](bench/main.stet)) and 140 MB of memory. These
-cost much more:
+of text takes about 0.3 seconds ([bench/main.stet](bench/main.stet)) and 140 MB of memory. With
+an overlap, it sees each part two or three times as often. These cost much more:
 - A text whose context leaves no room. The measure is called for each character, with all of that
   context.
 - A long run of nodes that stay with the next. Each is measured with the rest of its piece. If
@@ -122,13 +141,18 @@ are on `Outline.new` in [src/outline.stet](src/outline.stet).
 
 | Proved | Where the proof stops |
 |-|-|
-| Every piece fits the limit with its context counted, or is flagged. It's flagged only if it wouldn't fit without the flag, and its `size` is what your measure gives for it. | |
+| Every piece fits the limit with its context and overlap counted, or is flagged. It's flagged only if it wouldn't fit without the flag, and its `size` is what your measure gives for it. | |
 | All that's new in an oversized piece is one flagged node. That's a whole node, or a stretch of one text in which nothing between two neighboring boundaries would fit. | That there's a boundary between every two characters is only tested. |
 | Rejoining the pieces succeeds, and restores the document exactly. | That `rejoin` refuses missing or shuffled pieces is only tested. |
 | No piece ends between a node that stays with the next and what follows it, if both would fit in a piece that starts at that node. What follows is the next word or whole node, with anything that this is itself kept with. | Telling content from white space and from nodes that aren't content, finding where a word ends, and leaving that word uncut are only tested. So are a word that has to be cut, and a run of headings that fits only because its first isn't a repeat. |
 | A node that stays whole, repeats or isn't content is never cut. Each piece has its ancestors, with their values and list numbers, and each repeat is a marked copy of an earlier sibling. | That the right siblings are repeated, and no others, is only tested. |
 | Each cut is at a boundary, and no higher one, or later one as high, comes before the room runs out. There are two exceptions. A piece with content may pass over boundaries that would leave it blank, and a piece may take in a blank stretch after its cut, if that couldn't go on to the end of a word. | That leaves out boundaries inside a word, or between a node and what it stays with. Finding and ranking the boundaries is only tested. |
 | No piece is blank if it could have gone on to the end of a word or node with some content, or would have fit in the piece before, unless that's oversized. A piece has `is_blank` just if none of what's new in it was found to be content. | That leaves out the same boundaries. That a word is cut for this just when it has to be is only tested, and so is finding which characters and nodes have content. |
+| A piece's overlap is an exact, marked copy of the end of what was new in the piece before, so no other piece copies it again. It adds no more than your amount, and there's none if that's zero or less. It has content, and starts at a boundary between words or a higher one. Neither of the two pieces is oversized or blank. | That a piece has an overlap when it can, that this starts as early as it can, and that it leaves room for a sentence or a word are only tested. So is that it stops at sections and at nodes that repeat. |
+
+All of these hold with any overlap. Where a piece ends, and whether a blank one could have joined
+it, are judged with its overlap counted. Whether a heading would fit with what follows, and whether
+a blank piece could have gone on, are judged with none.
 
 It's also proved that, with a measure that can't fail, `split` refuses only a tree that has marks.
 
@@ -138,5 +162,6 @@ longer piece a smaller size, "would fit" means at each boundary on the way too. 
 ends, and doesn't panic, is only tested. Its indexes are checked as it runs.
 
 The tests use examples and random documents, whose texts have accents, emoji, CR LF, quotes and
-Japanese full stops. Their measures count text, charge more or less for marks and flags, or jump
-about as a tokenizer does. Except under that last kind, the pieces are compared with a slow model's.
+Japanese full stops. Their measures count text, charge more or less for marks and flags, round up,
+or jump about as a tokenizer does. Except under that last kind, the pieces are compared with a slow
+model's. Pieces with overlap aren't compared under the one that rounds either.
