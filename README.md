@@ -148,7 +148,7 @@ are on `Outline.new` in [src/outline.stet](src/outline.stet).
 | A node that stays whole, repeats or isn't content is never cut. Each piece has its ancestors, with their values and list numbers, and each repeat is a marked copy of an earlier sibling. | That the right siblings are repeated, and no others, is only tested. |
 | Each cut is at a boundary, and no higher one, or later one as high, comes before the room runs out. There are two exceptions. A piece with content may pass over boundaries that would leave it blank, and a piece may take in a blank stretch after its cut, if that couldn't go on to the end of a word. | That leaves out boundaries inside a word, or between a node and what it stays with. Finding and ranking the boundaries is only tested. |
 | No piece is blank if it could have gone on to the end of a word or node with some content, or would have fit in the piece before, unless that's oversized. A piece has `is_blank` just if none of what's new in it was found to be content. | That leaves out the same boundaries. That a word is cut for this just when it has to be is only tested, and so is finding which characters and nodes have content. |
-| A piece's overlap is an exact, marked copy of the end of what was new in the piece before, so no other piece copies it again. It adds no more than your amount, and there's none if that's zero or less. It has content, and starts at a boundary between words or a higher one. Neither of the two pieces is oversized or blank. | That a piece has an overlap when it can, that this starts as early as it can, and that it leaves room for a sentence or a word are only tested. So is that it stops at sections and at nodes that repeat. |
+| A piece's overlap is an exact, marked copy of the end of what was new in the piece before, so no other piece copies it again. It adds no more than your amount, and there's none if that's zero or less. It has content, and starts at a boundary between words or a higher one. Neither of the two pieces is oversized or blank. | That a piece has an overlap when it can, that this starts as early as it can, and that it leaves room for a sentence or a word are only tested. So is that it stops at sections and at nodes that repeat, and so is finding words and content. |
 
 All of these hold with any overlap. Where a piece ends, and whether a blank one could have joined
 it, are judged with its overlap counted. Whether a heading would fit with what follows, and whether
