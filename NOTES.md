@@ -1,17 +1,19 @@
 # Notes
 
 ## Open questions
-- **May an overlap cause a blank piece after its own?** It's taken that it may, since it comes
-  first. White space that would have joined a piece stays blank if the overlap has taken its room.
-- **Is it all right that `Node` has two more fields?** It's taken to be, since the marks of overlap
-  have to go somewhere, and a new `Mark` would break every match on it. A pattern that takes a `Node`
-  apart and lists all its fields now needs a `..` at its end.
+- **Does a label count toward the limit?** It's taken to, as rule 1 needs, since it's sent with its
+  piece. So labels may make more pieces, and a node that fits alone but not with its label is
+  flagged as oversized.
+- **What gives way if no count comes out true?** Labels that say 4 may leave room for 5 pieces, and
+  labels that say 5 for just 4, as when the last label is the longest. It's taken that the count has
+  to be true and the pieces have to fit, so cuts are added to make up the larger count (rule 12).
+  The other choice is to refuse such a document.
 
 ## Rules that must always hold
-1. No piece is over my limit, by my measure and with its context and overlap counted, unless it's
-   flagged as oversized. Then all that's new in it is one unbreakable node, which is flagged too: a
-   node that stays whole, or a stretch of one text in which not even one character fits with its
-   context. A piece that would fit without the flag never has it.
+1. No piece is over my limit, by my measure and with its context, overlap and label counted, unless
+   it's flagged as oversized. Then all that's new in it is one unbreakable node, which is flagged
+   too: a node that stays whole, or a stretch of one text in which not even one character fits with
+   its context and label. A piece that would fit without the flag never has it.
 2. Nothing is lost, doubled or moved: dropping the marked repeats and overlaps and rejoining the
    pieces gives me my document back.
 3. A heading is never stranded from what follows it when both would fit. White space and nodes that
@@ -29,6 +31,11 @@
    start of a section, or includes a node that repeats.
 10. An overlap never makes its piece oversized or blank, and such a piece neither has nor gives one.
     In rules 6 and 7, a piece's room is what its overlap leaves. In rule 3, no overlap is counted.
+11. When I ask for labels and there are several pieces, each has exactly one, made from its own
+    number and the true count. It's the last child of the root, and is marked as repeated.
+12. In rules 3, 6 and 7, a piece's room is what its own label leaves. They give way only to a cut
+    that's added because no count was found to come out true without one.
+13. With no labels asked for, or if there's one piece without them, labels change no answer.
 
 ## Other rules
 - Context is never dropped to make a piece fit. A row that fits alone, but not under its table's
@@ -78,6 +85,18 @@
   anyway.
 - If sizes don't add up, an overlap has to be within the amount both at that end and where the piece
   really ends. So it may start a little later than it could have.
+- An overlap may leave a blank piece after its own. White space that would have joined a piece stays
+  blank if the overlap has taken its room.
+- A label doesn't count toward an overlap's amount.
+- The search for the count starts from the number of pieces with no labels. So if labels only grow
+  with the count, and both 9 and 10 would come out true, it's usually 9. It doesn't try every count.
+- An added cut strands a heading only if every other place would. Failing that it avoids a blank
+  piece, and then cutting a word. It's at the last of the highest such boundaries in the last piece
+  that has one.
+- A text that's the whole document, and of which characters fit alone but none with a label, is cut
+  into two or more oversized pieces. As one piece it would have no label, and so could be cut.
+- Labels are also made for counts that turn out to be wrong. The count is always at least 2, and the
+  number is from 1 to the count.
 - `split` refuses a tree that already has marks, flags or overlap. `without_marks` makes it a plain
   document.
 - `rejoin` checks the pieces' numbers, and that there's a node to continue wherever one is reopened.
