@@ -2,12 +2,10 @@
 // joins the span before it. It ends only at boundaries that bonds have left, so no heading is
 // stranded for it.
 
-part proofs/blank
-
 import ./boundary { Boundary }
 import ./plan {
-  Boundaries, Probe, Span, are_consecutive, end_of_word, ends_word, has_room, highest_end, horizon,
-  is_preferred, next_boundary, start_of_word,
+  Boundaries, Probe, Span, end_of_word, ends_word, has_room, highest_end, horizon, is_preferred,
+  next_boundary, start_of_word,
 }
 
 pub fn is_blank(content: [Bool], start: Size, end: Size) -> Bool {
@@ -78,103 +76,6 @@ fn cuts_word_needlessly<E>(
   word_end = end_of_word(boundaries, kept_end, last)
   last_letter = span.end + (content[span.end..word_end].find_last(true) else return false)
   fits(Probe { start: word_start, end: next_boundary(boundaries, last_letter) })
-}
-
-// Joins each blank span to the one before it, if that isn't oversized and still fits.
-pub fn join<E>(spans: [Span], content: [Bool], fits: fn(Probe) -> Bool fails E) -> List<Span>
-    fails E {
-  proved require spans.size >= 1
-    and are_consecutive(spans, spans[0].start, spans[spans.size - 1].end)
-
-  claim if succeeds {
-    result.size >= 1 and are_consecutive(result, spans[0].start, spans[spans.size - 1].end)
-  }
-
-  claim if succeeds {
-    every span in result { spans.has(span) or is_joined(span, spans, content) }
-  }
-
-  claim if succeeds {
-    every span in result { spans.has(span) or fits(span.probe()) returns true }
-  }
-
-  claim if succeeds {
-    every index in 1..result.size {
-      cannot_join(result[index - 1], result[index], spans, content, fits)
-    }
-  }
-
-  claim if succeeds { starts_with(result, spans[0]) }
-
-  claim if succeeds and (every at in 1..spans.size { spans[at].overlap == 0 }) {
-    every index in 1..result.size { result[index].overlap == 0 }
-  }
-
-  var joined = List<Span>(), first: Size = 0
-  while first < spans.size {
-    invariant are_consecutive(
-      joined,
-      spans[0].start,
-      if first == 0 { spans[0].start } else { spans[first - 1].end },
-    )
-
-    invariant if first == 0 { joined.size == 0 } else { starts_with(joined, spans[0]) }
-
-    invariant if 0 < first < spans.size {
-      refuses(joined[joined.size - 1], spans[first], content, fits)
-    }
-
-    last = last_to_join(spans, first, content, fits)
-    joined.push(Span { ..spans[first], end: spans[last].end })
-    first = last + 1
-  }
-
-  joined
-}
-
-// Returns the index of the last span that joins the one at `first`, or else `first`. Any number of
-// empty nodes may fit, so it takes them in growing strides, and doesn't measure again for each.
-fn last_to_join<E>(
-  spans: [Span],
-  first: Size,
-  content: [Bool],
-  fits: fn(Probe) -> Bool fails E,
-) -> Size fails E {
-  require first < spans.size
-
-  claim if succeeds { first <= result < spans.size }
-  claim if succeeds and result > first {
-    not spans[first].is_oversized
-      and spans[first].end <= spans[first + 1].end <= spans[result].end
-      and not has_content(content, spans[first].end, spans[result].end)
-  }
-
-  claim if succeeds and result > first {
-    fits(Probe { ..spans[first].probe(), end: spans[result].end }) returns true
-  }
-
-  claim if succeeds and result + 1 < spans.size {
-    spans[first].is_oversized
-      or has_content(content, spans[result].end, spans[result + 1].end)
-      or fits(Probe { ..spans[first].probe(), end: spans[result + 1].end }) returns false
-  }
-
-  if spans[first].is_oversized { return first }
-  var last = first, stride = 1
-  while stride > 0 {
-    invariant first <= last < spans.size and stride >= 0 and (last > first or stride <= 1)
-
-    if spans.get(last + stride) is some(next)
-        and is_blank(content, spans[last].end, next.end)
-        and fits(Probe { ..spans[first].probe(), end: next.end }) {
-      last += stride
-      stride *= 2
-    } else {
-      stride /= 2
-    }
-  }
-
-  last
 }
 
 // The claims above are written in these terms.
@@ -268,28 +169,8 @@ pub spec fn none_can_join<E>(
   }
 }
 
-// The first of `joined` is `first`, with anything that has joined it.
-pub spec fn starts_with(joined: [Span], first: Span) -> Bool {
-  joined.size >= 1
-    and joined[0].start == first.start
-    and joined[0].end >= first.end
-    and joined[0].overlap == first.overlap
-    and joined[0].is_oversized == first.is_oversized
-}
-
-// `span` is one of `parts` with some blank ones after it.
-spec fn is_joined(span: Span, parts: [Span], content: [Bool]) -> Bool {
-  not span.is_oversized
-    and (any part in parts { part.end == span.end })
-    and any index in 1..parts.size {
-      parts[index - 1].start == span.start
-        and parts[index - 1].overlap == span.overlap
-        and parts[index].end <= span.end
-        and not has_content(content, parts[index].start, span.end)
-    }
-}
-
-spec fn refuses<E>(
+// `span` has content, or can't join `before`.
+pub spec fn refuses<E>(
   before: Span,
   span: Span,
   content: [Bool],
@@ -298,17 +179,4 @@ spec fn refuses<E>(
   before.is_oversized
     or has_content(content, span.start, span.end)
     or fits(Probe { ..before.probe(), end: span.end }) returns false
-}
-
-// `span` starts with a part that couldn't join `before`.
-spec fn cannot_join<E>(
-  before: Span,
-  span: Span,
-  parts: [Span],
-  content: [Bool],
-  fits: fn(Probe) -> Bool fails E,
-) -> Bool {
-  any part in parts {
-    part.start == span.start and part.end <= span.end and refuses(before, part, content, fits)
-  }
 }

@@ -69,12 +69,12 @@ pub fn stretch_with_overlap<E>(
   require before.end == plain.start
 
   claim if succeeds and result is some(stretch) {
-    plan.is_laid_out(stretch, plain.start, boundaries) and stretch.spans.size >= 1
+    plan.is_laid_out(stretch, plain.start, boundaries)
   }
 
   claim if succeeds and result is some(stretch) {
     plan.is_stretch(stretch, boundaries, content, fits)
-      and is_taken_from(before, stretch.spans[0], starts, content, fits)
+      and is_taken_from(before, stretch.span, starts, content, fits)
   }
 
   if before.is_oversized or plain.is_oversized { return none }
@@ -95,7 +95,7 @@ pub fn stretch_with_overlap<E>(
     span = plan.best_span(start, overlap, boundaries, content, bond_starts, fits)
     if not span.is_oversized and span.end >= least_end {
       stretch = plan.stretch_from(span, boundaries, content, bond_starts, fits)
-      end = stretch.spans[0].end
+      end = stretch.span.end
       if fits(Probe { start, end, overlap, amount: starts.amount }) { return stretch }
     }
 

@@ -72,7 +72,7 @@ pub fn spans<E>(
     invariant if next is some(span) {
       is_best(span, boundaries, content, fits)
         and span.overlap == 0
-        and (planned.is_empty() or has_content(content, span.start, span.end))
+        and if planned.last() is some(before) { blank.refuses(before, span, content, fits) }
     }
 
     overlapped = if starts is some(places) and planned.last() is some(before) {
@@ -82,17 +82,19 @@ pub fn spans<E>(
     }
 
     stretch = overlapped else stretch_from(plain, boundaries, content, bond_starts, fits)
-    planned.extend(stretch.spans)
+    planned.push(stretch.span)
     next = stretch.next
   }
 
   planned
 }
 
-// A span and the blank ones after it, joined where they can be. `next` is the span with content
-// that comes after those, before anything has joined it, or none at the document's end.
-pub data Stretch { spans: List<Span>, next: Span? }
+// A span with the blank ones that have joined it. `next` is the span after that, before anything
+// has joined it, or none at the document's end.
+pub data Stretch { span: Span, next: Span? }
 
+// Joins the blank spans after `first` to it, if it isn't oversized and for as long as it fits. Any
+// number of empty nodes may fit, so it takes them in growing strides, and doesn't measure for each.
 pub fn stretch_from<E>(
   first: Span,
   boundaries: Boundaries,
@@ -107,47 +109,42 @@ pub fn stretch_from<E>(
     is_stretch(result, boundaries, content, fits)
   }
 
-  claim if succeeds { blank.starts_with(result.spans, first) }
+  claim if succeeds { result.span == Span { ..first, end: result.span.end } }
+  claim if succeeds { result.span.end >= first.end }
 
-  var parts: List<Span> = [first], start = first.end, next: Span? = none
-  while start < boundaries.size - 1 {
-    invariant parts.size >= 1 and parts[0] == first and next is none
-    invariant start < boundaries.size and are_consecutive(parts, first.start, start)
-    invariant every at in 1..parts.size { respects(parts[at], boundaries) }
-    invariant every at in 1..parts.size {
-      parts[at].overlap == 0 and is_best(parts[at], boundaries, content, fits)
+  var parts: List<Span> = [first], last: Size = 0, stride = 1
+  while stride > 0 {
+    plan_ahead(edit parts, last + stride, boundaries, content, bond_starts, fits)
+    if not first.is_oversized
+        and parts.get(last + stride) is some(next)
+        and blank.is_blank(content, parts[last].end, next.end)
+        and fits(Probe { ..first.probe(), end: next.end }) {
+      last += stride
+      stride *= 2
+    } else {
+      stride /= 2
     }
-
-    span = best_span(start, 0, boundaries, content, bond_starts, fits)
-    if not blank.is_blank(content, start, span.end) {
-      next = span
-      break
-    }
-
-    parts.push(span)
-    start = span.end
   }
 
-  joined = blank.join(parts, content, fits)
-  prove if is_best(first, boundaries, content, fits) {
-    every part in parts { is_best(part, boundaries, content, fits) }
-  }
+  Stretch { span: Span { ..first, end: parts[last].end }, next: parts.get(last + 1) }
+}
 
-  prove if is_best(first, boundaries, content, fits) {
-    every span in joined { is_sound(span, boundaries, content, fits) }
+// Adds spans until there's one at index `wanted`, or it has added one with content, or the document
+// has ended.
+fn plan_ahead<E>(
+  edit parts: List<Span>,
+  wanted: Int,
+  boundaries: Boundaries,
+  content: [Bool],
+  bond_starts: [Size],
+  fits: fn(Probe) -> Bool fails E,
+) fails E {
+  while parts.size <= wanted {
+    Span { start, end, .. } = parts[parts.size - 1]
+    if end == boundaries.size - 1 { return }
+    if parts.size > 1 and not blank.is_blank(content, start, end) { return }
+    parts.push(best_span(end, 0, boundaries, content, bond_starts, fits))
   }
-
-  prove if is_best(first, boundaries, content, fits) {
-    every span in joined { blank.ends_best(span, boundaries, content, fits) }
-  } by {
-    blank.end_best_when_joined(joined, parts, boundaries, content, fits)
-  }
-
-  prove if is_best(first, boundaries, content, fits) {
-    blank.none_can_join(joined, boundaries, content, fits)
-  }
-
-  Stretch { spans: joined, next }
 }
 
 pub fn best_span<E>(
@@ -399,27 +396,26 @@ spec fn is_sound<E>(
       or is_stuck(span.start, boundaries, content, fits))
 }
 
-// The spans run from `start` to the next or the end, and respect the boundaries.
+// The span runs from `start` to the next or the end, and both respect the boundaries.
 pub spec fn is_laid_out(stretch: Stretch, start: Size, boundaries: [Boundary?]) -> Bool {
-  are_consecutive(stretch.spans, start, stretch.next?.start else (boundaries.size - 1))
-    and (every span in stretch.spans { respects(span, boundaries) })
+  start == stretch.span.start < stretch.span.end
+    and stretch.span.end == (stretch.next?.start else (boundaries.size - 1))
+    and respects(stretch.span, boundaries)
     and if stretch.next is some(span) { span.start < span.end and respects(span, boundaries) }
 }
 
-// The spans are finished, and only the first may have an overlap.
+// The span is finished, and the next couldn't have joined it.
 pub spec fn is_stretch<E>(
   stretch: Stretch,
   boundaries: [Boundary?],
   content: [Bool],
   fits: fn(Probe) -> Bool fails E,
 ) -> Bool {
-  (every span in stretch.spans { is_finished(span, boundaries, content, fits) })
-    and (every index in 1..stretch.spans.size { stretch.spans[index].overlap == 0 })
-    and blank.none_can_join(stretch.spans, boundaries, content, fits)
+  is_finished(stretch.span, boundaries, content, fits)
     and if stretch.next is some(span) {
       is_best(span, boundaries, content, fits)
         and span.overlap == 0
-        and has_content(content, span.start, span.end)
+        and blank.refuses(stretch.span, span, content, fits)
     }
 }
 
