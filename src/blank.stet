@@ -4,8 +4,8 @@
 
 import ./boundary { Boundary }
 import ./plan {
-  Boundaries, Probe, Span, end_of_word, ends_word, has_room, highest_end, horizon, is_preferred,
-  next_boundary, start_of_word,
+  Boundaries, Opening, Probe, Span, end_of_word, ends_word, has_room, highest_end, horizon,
+  is_preferred, next_boundary, start_of_word,
 }
 
 pub fn is_blank(content: [Bool], start: Size, end: Size) -> Bool {
@@ -26,8 +26,7 @@ pub fn go_on<E>(
   require span.start < span.end < boundaries.size
 
   claim if succeeds and result != span {
-    result.start == span.start
-      and result.overlap == span.overlap
+    result.opening() == span.opening()
       and span.end < result.end < boundaries.size
       and boundaries[result.end] is not none
       and not result.is_oversized
@@ -35,21 +34,22 @@ pub fn go_on<E>(
 
   claim if succeeds and result != span { fits(result.probe()) }
   claim if succeeds and plan.ends_highest(span, boundaries, fits) {
-    is_best_end(result.start, result.overlap, result.end, boundaries, content, fits)
+    is_best_end(result.opening(), result.end, boundaries, content, fits)
   }
 
   claim if succeeds and span.overlap == 0 and not has_content(content, result.start, result.end) {
-    is_stuck(result.start, boundaries, content, fits)
+    is_stuck(result.opening(), boundaries, content, fits)
   }
 
-  Span { start, overlap, .. } = span
+  start = span.start
+  opening = span.opening()
   if not is_blank(content, start, span.end) { return span }
 
   // Looking past the horizon would read a long run of white space again for each of its pieces.
-  reach = horizon(boundaries, start, overlap, fits)
+  reach = horizon(boundaries, opening, fits)
   first = start + (content[start..reach].find(true) else return span)
-  end = highest_end(boundaries, start, overlap, first, reach, fits) else return span
-  longer = Span { start, end, overlap }
+  end = highest_end(boundaries, opening, first, reach, fits) else return span
+  longer = opening.span(end)
   if cuts_word_needlessly(longer, boundaries, content, bond_starts, fits) { span } else { longer }
 }
 
@@ -63,19 +63,19 @@ fn cuts_word_needlessly<E>(
 ) -> Bool fails E {
   claim if succeeds and result { not ends_word(boundaries, span.end) }
 
-  word_start = start_of_word(boundaries, span.start, span.end)
+  word = span.opening().at(start_of_word(boundaries, span.start, span.end))
   last = boundaries.size - 1
 
   // To a bond, a word has the spaces after it, and ends where another bond starts. A heading may
   // have been left behind to keep that much in one piece.
   stop = bond_starts.get(bond_starts.partition_point(start => start < span.end)) else last
   kept_end = end_of_word(boundaries, span.end, stop)
-  if span.end < kept_end and fits(Probe { start: word_start, end: kept_end }) { return true }
+  if span.end < kept_end and fits(word.probe(kept_end)) { return true }
 
   // To a reader, it's just the letters.
   word_end = end_of_word(boundaries, kept_end, last)
   last_letter = span.end + (content[span.end..word_end].find_last(true) else return false)
-  fits(Probe { start: word_start, end: next_boundary(boundaries, last_letter) })
+  fits(word.probe(next_boundary(boundaries, last_letter)))
 }
 
 // The claims above are written in these terms.
@@ -98,29 +98,28 @@ pub spec fn beats(
 }
 
 pub spec fn is_best_end<E>(
-  start: Size,
-  overlap: Size,
+  opening: Opening,
   end: Int,
   boundaries: [Boundary?],
   content: [Bool],
   fits: fn(Probe) -> Bool fails E,
 ) -> Bool {
+  start = opening.start
   every at in start + 1..boundaries.size {
-    if has_room(start, overlap, start, at, boundaries, fits) {
-      beats(end, at, start, boundaries, content)
-    }
+    if has_room(opening, start, at, boundaries, fits) { beats(end, at, start, boundaries, content) }
   }
 }
 
-// A piece from `start` has no room to reach the end of a word that gives it some content.
+// The piece has no room to reach the end of a word that gives it some content.
 pub spec fn is_stuck<E>(
-  start: Size,
+  opening: Opening,
   boundaries: [Boundary?],
   content: [Bool],
   fits: fn(Probe) -> Bool fails E,
 ) -> Bool {
+  start = opening.start
   every at in start + 1..boundaries.size {
-    if ends_word(boundaries, at) and has_room(start, 0, start, at, boundaries, fits) {
+    if ends_word(boundaries, at) and has_room(opening, start, at, boundaries, fits) {
       not has_content(content, start, at)
     }
   }
@@ -135,9 +134,9 @@ pub spec fn ends_best<E>(
 ) -> Bool {
   any own_end: Size {
     span.start < own_end <= span.end
-      and is_best_end(span.start, span.overlap, own_end, boundaries, content, fits)
+      and is_best_end(span.opening(), own_end, boundaries, content, fits)
       and not has_content(content, own_end, span.end)
-      and (own_end == span.end or is_stuck(own_end, boundaries, content, fits))
+      and (own_end == span.end or is_stuck(span.opening().at(own_end), boundaries, content, fits))
   }
 }
 
@@ -149,7 +148,8 @@ pub spec fn none_avoidable<E>(
   fits: fn(Probe) -> Bool fails E,
 ) -> Bool {
   none_can_join(spans, boundaries, content, fits) and every span in spans {
-    has_content(content, span.start, span.end) or is_stuck(span.start, boundaries, content, fits)
+    has_content(content, span.start, span.end)
+      or is_stuck(span.opening().at(span.start), boundaries, content, fits)
   }
 }
 
@@ -165,7 +165,7 @@ pub spec fn none_can_join<E>(
     span = spans[index]
     has_content(content, span.start, span.end)
       or before.is_oversized
-      or not has_room(before.start, before.overlap, span.start, span.end, boundaries, fits)
+      or not has_room(before.opening(), span.start, span.end, boundaries, fits)
   }
 }
 

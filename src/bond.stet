@@ -6,7 +6,8 @@ part proofs/bond
 import ./blank { has_content }
 import ./boundary { Boundary }
 import ./plan {
-  Boundaries, Probe, Span, end_of_word, ends_word, has_room, is_step, next_boundary, start_of_word,
+  Boundaries, Opening, Probe, Span, end_of_word, ends_word, has_room, is_step, next_boundary,
+  start_of_word,
 }
 
 // `start` is where a node that stays with the next begins, and `follower` is the first position
@@ -130,7 +131,7 @@ fn bound_end<E>(
   claim if succeeds and result is none {
     every end in bond.follower + 1..boundaries.size {
       if ends_word(boundaries, end) {
-        not has_room(bond.start, 0, bond.follower, end, boundaries, fits)
+        not has_room(Opening { start: bond.start }, bond.follower, end, boundaries, fits)
       }
     }
   }
@@ -172,7 +173,7 @@ pub spec fn strand_none<E>(
         or every other in bonds { not other.is_broken_by(end) }
       if ends_word(boundaries, end)
           and is_free
-          and has_room(bond.start, 0, bond.follower, end, boundaries, fits) {
+          and has_room(Opening { start: bond.start }, bond.follower, end, boundaries, fits) {
         every span in spans { not bond.is_broken_by(span.end) }
       }
     }
@@ -204,9 +205,10 @@ pub spec fn ends_above_rivals<E>(
 ) -> Bool {
   any own_end: Size {
     span.start < own_end <= span.end
-      and beats_rivals(span.start, span.overlap, own_end, bonds, boundaries, content, fits)
+      and beats_rivals(span.opening(), own_end, bonds, boundaries, content, fits)
       and not has_content(content, own_end, span.end)
-      and (own_end == span.end or cannot_go_on(own_end, bonds, boundaries, content, fits))
+      and (own_end == span.end
+        or cannot_go_on(span.opening().at(own_end), bonds, boundaries, content, fits))
   }
 }
 
@@ -220,35 +222,36 @@ pub spec fn none_blank_needlessly<E>(
 ) -> Bool {
   blank.none_can_join(spans, boundaries, content, fits) and every span in spans {
     has_content(content, span.start, span.end)
-      or cannot_go_on(span.start, bonds, boundaries, content, fits)
+      or cannot_go_on(span.opening().at(span.start), bonds, boundaries, content, fits)
   }
 }
 
 spec fn beats_rivals<E>(
-  start: Size,
-  overlap: Size,
+  opening: Opening,
   end: Int,
   bonds: [Bond],
   boundaries: [Boundary?],
   content: [Bool],
   fits: fn(Probe) -> Bool fails E,
 ) -> Bool {
+  start = opening.start
   every at in start + 1..boundaries.size {
-    if is_rival(at, bonds, boundaries) and has_room(start, overlap, start, at, boundaries, fits) {
+    if is_rival(at, bonds, boundaries) and has_room(opening, start, at, boundaries, fits) {
       blank.beats(end, at, start, boundaries, content)
     }
   }
 }
 
 spec fn cannot_go_on<E>(
-  start: Size,
+  opening: Opening,
   bonds: [Bond],
   boundaries: [Boundary?],
   content: [Bool],
   fits: fn(Probe) -> Bool fails E,
 ) -> Bool {
+  start = opening.start
   every at in start + 1..boundaries.size {
-    if is_rival(at, bonds, boundaries) and has_room(start, 0, start, at, boundaries, fits) {
+    if is_rival(at, bonds, boundaries) and has_room(opening, start, at, boundaries, fits) {
       not has_content(content, start, at)
     }
   }
@@ -275,7 +278,8 @@ spec fn is_kept_if_it_fits<E>(
   fits: fn(Probe) -> Bool fails E,
 ) -> Bool {
   every end in bond.follower + 1..left.size {
-    if ends_word(left, end) and has_room(bond.start, 0, bond.follower, end, found, fits) {
+    if ends_word(left, end)
+        and has_room(Opening { start: bond.start }, bond.follower, end, found, fits) {
       every at in bond.start + 1..bond.follower + 1 { left[at] is none }
     }
   }

@@ -2,7 +2,7 @@
 
 import ./blank { has_content }
 import ./boundary { Between, Boundary }
-import ./plan { Boundaries, Probe, Span, Stretch, ends_word }
+import ./plan { Boundaries, Opening, Probe, Span, Stretch, ends_word }
 
 // The places that an overlap may not reach back over, each in order.
 pub data Barriers { section_starts: List<Size> = [], repeat_ends: List<Size> = [] }
@@ -78,7 +78,7 @@ pub fn stretch_with_overlap<E>(
   }
 
   if before.is_oversized or plain.is_oversized { return none }
-  start = plain.start
+  Span { start, number, .. } = plain
   first_content = start + try content[start..plain.end].find(true)
   least_end = try end_to_reach(boundaries, first_content, plain.end)
   overlaps = starts.overlaps(before, first_content, content)
@@ -88,15 +88,16 @@ pub fn stretch_with_overlap<E>(
   var index: Size = 0, end = least_end
   loop {
     index += overlaps[index..].partition_point(overlap => {
-      not fits(Probe { start, end, overlap, amount: starts.amount })
+      not fits(Probe { start, end, overlap, number, amount: starts.amount })
     })
 
     overlap = try overlaps.get(index)
-    span = plan.best_span(start, overlap, boundaries, content, bond_starts, fits)
+    span =
+      plan.best_span(Opening { start, overlap, number }, boundaries, content, bond_starts, fits)
     if not span.is_oversized and span.end >= least_end {
       stretch = plan.stretch_from(span, boundaries, content, bond_starts, fits)
       end = stretch.span.end
-      if fits(Probe { start, end, overlap, amount: starts.amount }) { return stretch }
+      if fits(Probe { start, end, overlap, number, amount: starts.amount }) { return stretch }
     }
 
     index += 1

@@ -12,16 +12,43 @@ import ./overlap { Starts, are_overlaps_sound, stretch_with_overlap }
 pub type Boundaries = List<Boundary?> where it.size >= 2 and it[it.size - 1]?.between == :nodes
 
 // The positions that are new in a piece. It also has a copy of the `overlap` positions before
-// those.
-pub data Span { start: Size, end: Size, overlap: Size = 0, is_oversized: Bool = false }
+// those. If pieces have labels, the room in one depends on its `number`. Otherwise that's 0.
+pub data Span {
+  start: Size,
+  end: Size,
+  overlap: Size = 0,
+  number: Size = 0,
+  is_oversized: Bool = false,
+}
+
+// A piece whose end hasn't been chosen.
+pub data Opening { start: Size, overlap: Size = 0, number: Size = 0 }
 
 // A piece that `fits` is asked about. If there's an `amount`, the piece fits only if its overlap
 // also adds no more than that to its size.
-pub data Probe { start: Size, end: Size, overlap: Size = 0, amount: Int? = none }
+pub data Probe { start: Size, end: Size, overlap: Size = 0, number: Size = 0, amount: Int? = none }
 
+pub fn Opening.span(self, end: Size) -> Span {
+  Span { start: @start, end, overlap: @overlap, number: @number }
+}
+
+pub fn Opening.probe(self, end: Size) -> Probe {
+  Probe { start: @start, end, overlap: @overlap, number: @number }
+}
+
+// Returns the piece that would start at `start`, with no overlap. That's this one or the next.
+pub fn Opening.at(self, start: Size) -> Opening {
+  Opening { start, number: if start == @start or @number == 0 { @number } else { @number + 1 } }
+}
+
+// The number is left out, since it makes no difference to what's taken from the document.
 pub fn Probe.span(self) -> Span { Span { start: @start, end: @end, overlap: @overlap } }
 
-pub fn Span.probe(self) -> Probe { Probe { start: @start, end: @end, overlap: @overlap } }
+pub fn Span.opening(self) -> Opening {
+  Opening { start: @start, overlap: @overlap, number: @number }
+}
+
+pub fn Span.probe(self) -> Probe { @opening().probe(@end) }
 
 // `starts` is none if no overlap is wanted.
 pub fn spans<E>(
@@ -29,6 +56,7 @@ pub fn spans<E>(
   content: [Bool],
   bond_starts: [Size],
   starts: Starts?,
+  is_numbered: Bool,
   fits: fn(Probe) -> Bool fails E,
 ) -> List<Span> fails E {
   // The spans follow each other from the first position to the last, and share none.
@@ -37,7 +65,9 @@ pub fn spans<E>(
   }
 
   claim if succeeds {
-    every span in result { respects(span, boundaries) }
+    every index, span in result {
+      span.number == (if is_numbered { index + 1 } else { 0 }) and respects(span, boundaries)
+    }
   }
 
   claim if succeeds {
@@ -48,7 +78,9 @@ pub fn spans<E>(
 
   claim if succeeds {
     every span in result {
-      if span.is_oversized { no_step_fits(span.start, span.end, boundaries, fits) }
+      if span.is_oversized {
+        no_step_fits(span.start, span.end, span.number, boundaries, fits)
+      }
     }
   }
 
@@ -61,7 +93,14 @@ pub fn spans<E>(
 
   claim if succeeds { are_overlaps_sound(result, starts, content, fits) }
 
-  var planned = List<Span>(), next: Span? = best_span(0, 0, boundaries, content, bond_starts, fits)
+  var planned = List<Span>()
+  var next: Span? = best_span(
+    Opening { start: 0, number: Int(is_numbered) },
+    boundaries,
+    content,
+    bond_starts,
+    fits,
+  )
   while next is some(plain) {
     invariant are_consecutive(planned, 0, next?.start else (boundaries.size - 1))
     invariant every span in planned { respects(span, boundaries) }
@@ -130,7 +169,8 @@ pub fn stretch_from<E>(
 }
 
 // Adds spans until there's one at index `wanted`, or it has added one with content, or the document
-// has ended.
+// has ended. Each is planned as the piece after the first, since it's only kept if those between
+// have joined that.
 fn plan_ahead<E>(
   edit parts: List<Span>,
   wanted: Int,
@@ -143,94 +183,81 @@ fn plan_ahead<E>(
     Span { start, end, .. } = parts[parts.size - 1]
     if end == boundaries.size - 1 { return }
     if parts.size > 1 and not blank.is_blank(content, start, end) { return }
-    parts.push(best_span(end, 0, boundaries, content, bond_starts, fits))
+    parts.push(best_span(parts[0].opening().at(end), boundaries, content, bond_starts, fits))
   }
 }
 
 pub fn best_span<E>(
-  start: Size,
-  overlap: Size,
+  opening: Opening,
   boundaries: Boundaries,
   content: [Bool],
   bond_starts: [Size],
   fits: fn(Probe) -> Bool fails E,
 ) -> Span fails E {
   claim if succeeds {
-    start == result.start < result.end
-      and result.overlap == overlap
-      and respects(result, boundaries)
+    result.opening() == opening and result.start < result.end and respects(result, boundaries)
   }
 
   claim if succeeds
-      and (overlap == 0 or (not result.is_oversized and has_content(content, start, result.end))) {
+      and (opening.overlap == 0
+        or (not result.is_oversized and has_content(content, result.start, result.end))) {
     is_best(result, boundaries, content, fits)
   }
 
-  blank.go_on(next_span(boundaries, start, overlap, fits), boundaries, content, bond_starts, fits)
+  blank.go_on(next_span(boundaries, opening, fits), boundaries, content, bond_starts, fits)
 }
 
-fn next_span<E>(
-  boundaries: Boundaries,
-  start: Size,
-  overlap: Size,
-  fits: fn(Probe) -> Bool fails E,
-) -> Span fails E {
-  require start < boundaries.size - 1
+fn next_span<E>(boundaries: Boundaries, opening: Opening, fits: fn(Probe) -> Bool fails E) -> Span
+    fails E {
+  require opening.start < boundaries.size - 1
 
   claim if succeeds {
-    start == result.start < result.end
-      and result.overlap == overlap
-      and respects(result, boundaries)
+    result.opening() == opening and result.start < result.end and respects(result, boundaries)
   }
 
-  claim if succeeds {
-    result.is_oversized == not fits(Probe { start, end: result.end, overlap })
-  }
+  claim if succeeds { result.is_oversized == not fits(result.probe()) }
 
-  claim if succeeds and result.is_oversized and overlap == 0 {
-    no_step_fits(start, result.end, boundaries, fits)
+  claim if succeeds and result.is_oversized and opening.overlap == 0 {
+    no_step_fits(result.start, result.end, result.number, boundaries, fits)
   }
 
   claim if succeeds { ends_highest(result, boundaries, fits) }
 
-  reach = horizon(boundaries, start, overlap, fits)
-  if highest_end(boundaries, start, overlap, start, reach, fits) is some(end) {
-    return Span { start, end, overlap }
+  reach = horizon(boundaries, opening, fits)
+  if highest_end(boundaries, opening, opening.start, reach, fits) is some(end) {
+    return opening.span(end)
   }
 
-  end = oversized_end(boundaries, next_boundary(boundaries, start), fits)
-  Span { start, end, overlap, is_oversized: not fits(Probe { start, end, overlap }) }
+  end = oversized_end(boundaries, next_boundary(boundaries, opening.start), opening.number, fits)
+  Span { ..opening.span(end), is_oversized: not fits(opening.probe(end)) }
 }
 
-// Of the boundaries after `after` and up to `reach` at which a piece from `start` fits, returns the
-// last of the highest.
+// Of the boundaries after `after` and up to `reach` at which the piece fits, returns the last of
+// the highest.
 pub fn highest_end<E>(
   boundaries: Boundaries,
-  start: Size,
-  overlap: Size,
+  opening: Opening,
   after: Size,
   reach: Size,
   fits: fn(Probe) -> Bool fails E,
 ) -> Size? fails E {
-  require start <= after < reach < boundaries.size and boundaries[reach] is not none
+  require opening.start <= after < reach < boundaries.size and boundaries[reach] is not none
 
   claim if succeeds and result is some(end) { after < end <= reach and boundaries[end] is not none }
 
-  claim if succeeds and result is some(end) { fits(Probe { start, end, overlap }) }
-  claim if succeeds and result is none {
-    not fits(Probe { start, end: next_boundary(boundaries, after), overlap })
-  }
+  claim if succeeds and result is some(end) { fits(opening.probe(end)) }
+  claim if succeeds and result is none { not fits(opening.probe(next_boundary(boundaries, after))) }
 
   claim if succeeds and result is some(end) {
     every at in after + 1..reach + 1 {
-      if has_room(start, overlap, start, at, boundaries, fits) {
+      if has_room(opening, opening.start, at, boundaries, fits) {
         at == end or is_preferred(boundaries, end, at)
       }
     }
   }
 
   ends = rising_boundaries(boundaries, after, reach)
-  fitting = ends.partition_point(end => fits(Probe { start, end, overlap }))
+  fitting = ends.partition_point(end => fits(opening.probe(end)))
   if fitting == 0 { return none }
 
   // The room runs out by `stop`, and nothing before that beats the chosen boundary.
@@ -244,6 +271,7 @@ pub fn highest_end<E>(
 fn oversized_end<E>(
   boundaries: Boundaries,
   first_end: Size,
+  number: Size,
   fits: fn(Probe) -> Bool fails E,
 ) -> Size fails E {
   require first_end < boundaries.size and boundaries[first_end] is not none
@@ -253,40 +281,36 @@ fn oversized_end<E>(
   }
 
   claim if succeeds { is_one_node(boundaries, first_end, result) }
-  claim if succeeds { no_step_fits(first_end, result, boundaries, fits) }
+  claim if succeeds { no_step_fits(first_end, result, number, boundaries, fits) }
 
   var end = first_end
   while end < boundaries.size - 1 and boundaries[end]?.is_inside_text == true {
     next = next_boundary(boundaries, end)
-    if fits(Probe { start: end, end: next }) { break }
+    if fits(Probe { start: end, end: next, number }) { break }
     end = next
   }
 
   end
 }
 
-// Returns a boundary that's too far from `start` to fit, or else the document's end. Doubling the
+// Returns a boundary that's too far for the piece to fit, or else the document's end. Doubling the
 // distance keeps the measure from being given the whole rest of the document for each piece.
-pub fn horizon<E>(
-  boundaries: Boundaries,
-  start: Size,
-  overlap: Size,
-  fits: fn(Probe) -> Bool fails E,
-) -> Size fails E {
-  require start < boundaries.size - 1
+pub fn horizon<E>(boundaries: Boundaries, opening: Opening, fits: fn(Probe) -> Bool fails E) -> Size
+    fails E {
+  require opening.start < boundaries.size - 1
 
   claim if succeeds {
-    start < result < boundaries.size and boundaries[result] is not none
+    opening.start < result < boundaries.size and boundaries[result] is not none
   }
 
   claim if succeeds {
-    result == boundaries.size - 1 or not fits(Probe { start, end: result, overlap })
+    result == boundaries.size - 1 or not fits(opening.probe(result))
   }
 
   last = boundaries.size - 1
-  var end = next_boundary(boundaries, start)
-  while end < last and fits(Probe { start, end, overlap }) {
-    end = next_boundary(boundaries, min(end + (end - start), last) - 1)
+  var end = next_boundary(boundaries, opening.start)
+  while end < last and fits(opening.probe(end)) {
+    end = next_boundary(boundaries, min(end + (end - opening.start), last) - 1)
   }
 
   end
@@ -368,7 +392,7 @@ pub spec fn is_best<E>(
   fits: fn(Probe) -> Bool fails E,
 ) -> Bool {
   is_sound(span, boundaries, content, fits)
-    and blank.is_best_end(span.start, span.overlap, span.end, boundaries, content, fits)
+    and blank.is_best_end(span.opening(), span.end, boundaries, content, fits)
 }
 
 // This holds of it afterward.
@@ -391,9 +415,9 @@ spec fn is_sound<E>(
   span.start < span.end
     and fits(span.probe()) returns does_fit
     and span.is_oversized != does_fit
-    and (not span.is_oversized or no_step_fits(span.start, span.end, boundaries, fits))
+    and (not span.is_oversized or no_step_fits(span.start, span.end, span.number, boundaries, fits))
     and (has_content(content, span.start, span.end)
-      or is_stuck(span.start, boundaries, content, fits))
+      or is_stuck(span.opening().at(span.start), boundaries, content, fits))
 }
 
 // The span runs from `start` to the next or the end, and both respect the boundaries.
@@ -448,12 +472,13 @@ pub spec fn is_step(boundaries: [Boundary?], from: Int, to: Int) -> Bool {
 pub spec fn no_step_fits<E>(
   start: Int,
   end: Int,
+  number: Size,
   boundaries: [Boundary?],
   fits: fn(Probe) -> Bool fails E,
 ) -> Bool {
   every from: Size, to: Size {
     if start <= from and to <= end and is_step(boundaries, from, to) {
-      fits(Probe { start: from, end: to }) returns false
+      fits(Probe { start: from, end: to, number }) returns false
     }
   }
 }
@@ -465,24 +490,23 @@ pub spec fn ends_highest<E>(
   fits: fn(Probe) -> Bool fails E,
 ) -> Bool {
   every at in span.start + 1..boundaries.size {
-    if has_room(span.start, span.overlap, span.start, at, boundaries, fits) {
+    if has_room(span.opening(), span.start, at, boundaries, fits) {
       at == span.end or is_preferred(boundaries, span.end, at)
     }
   }
 }
 
-// A piece from `start` fits if it ends at any boundary after `after`, up to `end`. No other
+// The piece fits if it ends at any boundary after `after`, up to `end`. No other
 // position is asked about, since it may be inside a character.
 pub spec fn has_room<E>(
-  start: Size,
-  overlap: Size,
+  opening: Opening,
   after: Size,
   end: Int,
   boundaries: [Boundary?],
   fits: fn(Probe) -> Bool fails E,
 ) -> Bool {
   every near in after + 1..min(end + 1, boundaries.size) {
-    if boundaries[near] is not none { fits(Probe { start, end: near, overlap }) returns true }
+    if boundaries[near] is not none { fits(opening.probe(near)) returns true }
   }
 }
 

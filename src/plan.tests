@@ -6,7 +6,7 @@ fn depths(picture: Str) -> Boundaries {
 
 fn spans_of(picture: Str, limit: Int) -> List<Span> {
   content = List.filled(picture.size - 1, true)
-  spans(depths(picture), content, [], none, probe => probe.end - probe.start <= limit)
+  spans(depths(picture), content, [], none, false, probe => probe.end - probe.start <= limit)
 }
 
 fn ends(picture: Str, limit: Int) -> List<Int> { spans_of(picture, limit).map(span => span.end) }
@@ -26,9 +26,26 @@ test "a stretch with no boundary in reach is oversized, and is alone" {
 }
 
 test "a span's overlap takes some of its room" {
-  span = best_span(3, 2, depths("0111111110"), [true; 9], [], probe => {
+  span = best_span(Opening { start: 3, overlap: 2 }, depths("0111111110"), [true; 9], [], probe => {
     probe.overlap + probe.end - probe.start <= 5
   })
 
   expect span == Span { start: 3, end: 6, overlap: 2 }
+}
+
+test "each span has the room that its own number leaves" {
+  planned = spans(depths("0111111110"), [true; 9], [], none, true, probe => {
+    probe.end - probe.start <= 5 - probe.number
+  })
+
+  expect planned.map(span => (Int(span.number), Int(span.end))) == [(1, 4), (2, 7), (3, 9)]
+}
+
+test "a blank span that has joined another doesn't use up a number" {
+  content = [true, false, false, false, false, true]
+  planned = spans(depths("0122210"), content, [], none, true, probe => {
+    probe.end - probe.start <= [2, 1, 3][probe.number - 1]
+  })
+
+  expect planned.map(span => (Int(span.number), Int(span.end))) == [(1, 2), (2, 3), (3, 6)]
 }

@@ -68,7 +68,7 @@ pub fn split<T: Owned + Copy, E>(
 
   prove every span in spans {
     if span.is_oversized {
-      no_step_fits(span.start, span.end, found, probe => {
+      no_step_fits(span.start, span.end, span.number, found, probe => {
         measure(excerpt(document, root, probe.span())) returns size and size <= limit
       })
     }
@@ -210,7 +210,7 @@ fn bound_spans<E>(
     every span in result {
       if span.is_oversized {
         is_one_node(boundaries, span.start + 1, span.end)
-          and no_step_fits(span.start, span.end, boundaries, fits)
+          and no_step_fits(span.start, span.end, span.number, boundaries, fits)
       }
     }
   }
@@ -220,14 +220,14 @@ fn bound_spans<E>(
   spec found = boundaries
   bond.bind_all(edit boundaries, bonds, fits)
   bond_starts = bonds.map(each_bond => each_bond.start).sorted()
-  spans = plan.spans(boundaries, content, bond_starts, starts, fits)
+  spans = plan.spans(boundaries, content, bond_starts, starts, false, fits)
 
   prove every at in 0..found.size { boundaries[at] is none or boundaries[at] == found[at] }
   proof bond.hold_before_thinning(spans, bonds, boundaries, found, content, fits)
 
   // What was kept together fits, so none of it is in an oversized span.
   prove every span in spans {
-    if no_step_fits(span.start, span.end, boundaries, fits) {
+    if no_step_fits(span.start, span.end, span.number, boundaries, fits) {
       has_same_steps(span.start, span.end, boundaries, found)
     }
   }
@@ -348,7 +348,7 @@ pub spec fn flag_only_unbreakable<T: Owned + Copy, E>(
         pieces[index].is_oversized == span.is_oversized
           and if span.is_oversized {
             (every at in span.start + 1..span.end { not has_edge_at(outline.root, at) })
-              and no_step_fits(span.start, span.end, outline.boundaries, probe => {
+              and no_step_fits(span.start, span.end, span.number, outline.boundaries, probe => {
                 measure(excerpt(document, outline.root, probe.span())) returns size
                   and size <= limit
               })

@@ -46,15 +46,15 @@ pub proof fn hold_with_less_room<E>(
     none_blank_needlessly(spans, bonds, boundaries, content, stricter)
   }
 
-  prove every start: Size, end: Size, overlap: Size {
-    if beats_rivals(start, overlap, end, bonds, boundaries, content, fits) {
-      beats_rivals(start, overlap, end, bonds, boundaries, content, stricter)
+  prove every opening: Opening, end: Size {
+    if beats_rivals(opening, end, bonds, boundaries, content, fits) {
+      beats_rivals(opening, end, bonds, boundaries, content, stricter)
     }
   }
 
-  prove every start: Size {
-    if cannot_go_on(start, bonds, boundaries, content, fits) {
-      cannot_go_on(start, bonds, boundaries, content, stricter)
+  prove every opening: Opening {
+    if cannot_go_on(opening, bonds, boundaries, content, fits) {
+      cannot_go_on(opening, bonds, boundaries, content, stricter)
     }
   }
 }
