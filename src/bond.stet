@@ -1,5 +1,7 @@
 // Keeps nodes with what follows them, by removing the boundaries in between wherever both would
-// fit in one piece. This comes before any cut is chosen, so no choice can strand a heading.
+// fit in one piece. This comes before any cut is chosen, so no choice can strand a heading. If
+// pieces are numbered, whether both fit depends on the piece, so it's decided again just before
+// each cut.
 
 part proofs/bond
 
@@ -14,39 +16,88 @@ import ./plan {
 // after that node that isn't white space. `repeats` is from the node's rule.
 pub data Bond { start: Size, follower: Size, repeats: Bool } where start < follower
 
-pub fn bind_all<E>(edit boundaries: Boundaries, bonds: [Bond], fits: fn(Probe) -> Bool fails E)
-    fails E {
+// What it takes to keep a document's nodes together.
+pub data Binding {
+  // These are in order of start.
+  bonds: List<Bond>,
+  bond_starts: List<Size>,
+  // The boundaries before any were removed. They're only saved if pieces are numbered.
+  found: ProofOnly<List<Boundary?>>,
+  saved: Boundaries?,
+}
+
+pub fn Binding.new(bonds: [Bond], boundaries: Boundaries, is_numbered: Bool) -> Binding {
+  claim result.found == boundaries and (result.saved is not none) == is_numbered
+  claim every bond: Bond { result.bonds.has(bond) == bonds.has(bond) }
+
+  ordered = bonds.sorted_by(bond => (bond.start, -bond.follower))
+  Binding {
+    bond_starts: ordered.map(bond => bond.start),
+    bonds: ordered,
+    found: proof_only(boundaries),
+    saved: if is_numbered { boundaries } else { none },
+  }
+}
+
+// Decides again which nodes stay together, from the start of a piece up to the boundary at `reach`.
+pub fn rebind<E>(
+  edit boundaries: Boundaries,
+  saved: Boundaries,
+  bonds: [Bond],
+  opening: Opening,
+  reach: Size,
+  fits: fn(Probe) -> Bool fails E,
+) fails E {
+  for at in opening.start..reach { boundaries[at] = saved[at] }
+  bind_all(edit boundaries, bonds, opening, reach, fits)
+}
+
+// Binds the nodes that start from `opening` up to `reach`. The bonds are in order of start.
+pub fn bind_all<E>(
+  edit boundaries: Boundaries,
+  bonds: [Bond],
+  opening: Opening,
+  reach: Size,
+  fits: fn(Probe) -> Bool fails E,
+) fails E {
   claim if succeeds { is_thinned(boundaries, old boundaries, bonds) }
   claim if succeeds {
-    every bond in bonds { is_kept_if_it_fits(bond, boundaries, old boundaries, fits) }
+    every bond in bonds {
+      if opening.start <= bond.start < reach {
+        is_kept_if_it_fits(bond, opening, boundaries, old boundaries, fits)
+      }
+    }
   }
 
   spec can_start = every bond in bonds {
-    bond.start < (old boundaries).size and (old boundaries)[bond.start] is not none
+    if opening.start <= bond.start < reach {
+      bond.start < (old boundaries).size and (old boundaries)[bond.start] is not none
+    }
   }
 
-  claim if succeeds and can_start { new_steps_fit(boundaries, old boundaries, fits) }
+  claim if succeeds and can_start { new_steps_fit(opening, boundaries, old boundaries, fits) }
 
-  ordered = bonds.sorted_by(each_bond => (each_bond.start, -each_bond.follower))
+  first = bonds.partition_point(bond => bond.start < opening.start)
+  after_last = bonds.partition_point(bond => bond.start < reach)
 
   // Going backward gives each heading its own content before the heading above has a say.
-  for index in reverse 0..ordered.size {
+  for index in reverse first..after_last {
     invariant is_thinned(boundaries, old boundaries, bonds)
-    invariant every done in index..ordered.size {
-      is_kept_if_it_fits(ordered[done], boundaries, old boundaries, fits)
+    invariant every done in index..after_last {
+      is_kept_if_it_fits(bonds[done], opening, boundaries, old boundaries, fits)
     }
 
-    invariant if can_start { new_steps_fit(boundaries, old boundaries, fits) }
+    invariant if can_start { new_steps_fit(opening, boundaries, old boundaries, fits) }
     invariant every at in 0..boundaries.size {
-      if every done in index..ordered.size { at <= ordered[done].start } {
+      if every done in index..after_last { at <= bonds[done].start } {
         boundaries[at] == (old boundaries)[at]
       }
     }
 
-    bond = ordered[index]
-    later = ordered[index + 1..]
-    if bind(edit boundaries, bond, later, fits) and bond.repeats {
-      bind_run(edit boundaries, bond, later, fits)
+    bond = bonds[index]
+    later = bonds[index + 1..]
+    if bind(edit boundaries, bond, later, opening, fits) and bond.repeats {
+      bind_run(edit boundaries, bond, later, opening, fits)
     }
   }
 }
@@ -57,16 +108,19 @@ fn bind_run<E>(
   edit boundaries: Boundaries,
   first: Bond,
   later: [Bond],
+  opening: Opening,
   fits: fn(Probe) -> Bool fails E,
 ) fails E {
   claim if succeeds { is_thinned(boundaries, old boundaries, later) }
-  claim if succeeds { is_bound_from(first.start, boundaries, old boundaries, fits) }
+  claim if succeeds {
+    is_bound_from(first.start, opening, boundaries, old boundaries, fits)
+  }
 
   while nearest_stranded(later, next_boundary(boundaries, first.start)) is some(follower) {
     invariant is_thinned(boundaries, old boundaries, later)
-    invariant is_bound_from(first.start, boundaries, old boundaries, fits)
+    invariant is_bound_from(first.start, opening, boundaries, old boundaries, fits)
 
-    if not bind(edit boundaries, Bond { ..first, follower }, later, fits) { break }
+    if not bind(edit boundaries, Bond { ..first, follower }, later, opening, fits) { break }
   }
 }
 
@@ -90,6 +144,7 @@ fn bind<E>(
   edit boundaries: Boundaries,
   bond: Bond,
   later: [Bond],
+  opening: Opening,
   fits: fn(Probe) -> Bool fails E,
 ) -> Bool fails E {
   claim if succeeds and result {
@@ -98,14 +153,19 @@ fn bind<E>(
 
   // Keeping nodes together never makes a stretch that can't be cut and doesn't fit.
   claim if succeeds and result {
-    fits(Probe { start: bond.start, end: next_boundary(boundaries, bond.start) })
+    fits(opening.at(bond.start).probe(next_boundary(boundaries, bond.start)))
   }
 
   claim if succeeds { is_thinned(boundaries, old boundaries, [bond]) }
-  claim if succeeds { is_bound_from(bond.start, boundaries, old boundaries, fits) }
-  claim if succeeds { is_kept_if_it_fits(bond, boundaries, old boundaries, fits) }
+  claim if succeeds {
+    is_bound_from(bond.start, opening, boundaries, old boundaries, fits)
+  }
 
-  end = bound_end(boundaries, bond, later, fits) else return false
+  claim if succeeds {
+    is_kept_if_it_fits(bond, opening, boundaries, old boundaries, fits)
+  }
+
+  end = bound_end(boundaries, bond, later, opening, fits) else return false
   for at in bond.start + 1..end { boundaries[at] = none }
   true
 }
@@ -116,12 +176,13 @@ fn bound_end<E>(
   boundaries: Boundaries,
   bond: Bond,
   later: [Bond],
+  opening: Opening,
   fits: fn(Probe) -> Bool fails E,
 ) -> Size? fails E {
   claim if succeeds and result is some(end) {
     bond.follower < end < boundaries.size
       and boundaries[end] is not none
-      and fits(Probe { start: bond.start, end })
+      and fits(opening.at(bond.start).probe(end))
   }
 
   claim if succeeds and result is some(end) {
@@ -131,11 +192,12 @@ fn bound_end<E>(
   claim if succeeds and result is none {
     every end in bond.follower + 1..boundaries.size {
       if ends_word(boundaries, end) {
-        not has_room(Opening { start: bond.start }, bond.follower, end, boundaries, fits)
+        not has_room(opening.at(bond.start), bond.follower, end, boundaries, fits)
       }
     }
   }
 
+  together = opening.at(bond.start)
   first_end = next_boundary(boundaries, bond.follower)
 
   // A word also ends where another bond starts. Otherwise, in a text with no spaces, each of many
@@ -143,12 +205,11 @@ fn bound_end<E>(
   next = later.partition_point(other => other.start < first_end)
   last = boundaries.size - 1
   word_end = end_of_word(boundaries, first_end, min(later.get(next)?.start else last, last))
-  if fits(Probe { start: bond.start, end: word_end }) { return word_end }
+  if fits(together.probe(word_end)) { return word_end }
 
   // A part of the word will do only if the word has to be cut wherever it goes.
   word_start = start_of_word(boundaries, bond.start, bond.follower)
-  if fits(Probe { start: bond.start, end: first_end })
-      and not fits(Probe { start: word_start, end: word_end }) {
+  if fits(together.probe(first_end)) and not fits(opening.at(word_start).probe(word_end)) {
     first_end
   } else {
     none
@@ -273,13 +334,13 @@ spec fn is_thinned(left: [Boundary?], found: [Boundary?], bonds: [Bond]) -> Bool
 
 spec fn is_kept_if_it_fits<E>(
   bond: Bond,
+  opening: Opening,
   left: [Boundary?],
   found: [Boundary?],
   fits: fn(Probe) -> Bool fails E,
 ) -> Bool {
   every end in bond.follower + 1..left.size {
-    if ends_word(left, end)
-        and has_room(Opening { start: bond.start }, bond.follower, end, found, fits) {
+    if ends_word(left, end) and has_room(opening.at(bond.start), bond.follower, end, found, fits) {
       every at in bond.start + 1..bond.follower + 1 { left[at] is none }
     }
   }
@@ -287,13 +348,14 @@ spec fn is_kept_if_it_fits<E>(
 
 // Each stretch that has lost a boundary fits in a piece.
 spec fn new_steps_fit<E>(
+  opening: Opening,
   left: [Boundary?],
   found: [Boundary?],
   fits: fn(Probe) -> Bool fails E,
 ) -> Bool {
   every from: Size, to: Size {
     if is_step(left, from, to) and not is_step(found, from, to) {
-      fits(Probe { start: from, end: to }) returns true
+      fits(opening.at(from).probe(to)) returns true
     }
   }
 }
@@ -301,11 +363,14 @@ spec fn new_steps_fit<E>(
 // Nothing up to `start` has changed, and what's been joined to it fits.
 spec fn is_bound_from<E>(
   start: Int,
+  opening: Opening,
   left: [Boundary?],
   found: [Boundary?],
   fits: fn(Probe) -> Bool fails E,
 ) -> Bool {
   left.size == found.size
     and (every at in 0..min(start + 1, found.size) { left[at] == found[at] })
-    and if 0 <= start < found.size and found[start] is not none { new_steps_fit(left, found, fits) }
+    and if 0 <= start < found.size and found[start] is not none {
+      new_steps_fit(opening, left, found, fits)
+    }
 }

@@ -1,6 +1,7 @@
 // Chooses how much of the piece before is copied to the start of a piece.
 
 import ./blank { has_content }
+import ./bond { Binding }
 import ./boundary { Between, Boundary }
 import ./plan { Boundaries, Opening, Probe, Span, Stretch, ends_word }
 
@@ -61,9 +62,9 @@ pub fn stretch_with_overlap<E>(
   before: Span,
   plain: Span,
   starts: Starts,
-  boundaries: Boundaries,
+  edit boundaries: Boundaries,
   content: [Bool],
-  bond_starts: [Size],
+  binding: Binding,
   fits: fn(Probe) -> Bool fails E,
 ) -> Stretch? fails E {
   require before.end == plain.start
@@ -93,9 +94,9 @@ pub fn stretch_with_overlap<E>(
 
     overlap = try overlaps.get(index)
     span =
-      plan.best_span(Opening { start, overlap, number }, boundaries, content, bond_starts, fits)
+      plan.best_span(Opening { start, overlap, number }, edit boundaries, content, binding, fits)
     if not span.is_oversized and span.end >= least_end {
-      stretch = plan.stretch_from(span, boundaries, content, bond_starts, fits)
+      stretch = plan.stretch_from(span, edit boundaries, content, binding, fits)
       end = stretch.span.end
       if fits(Probe { start, end, overlap, number, amount: starts.amount }) { return stretch }
     }

@@ -5,6 +5,7 @@
 // than a part of it. So every range that's chosen is one that was asked about.
 
 import ./blank { has_content, is_stuck }
+import ./bond { Binding }
 import ./boundary { Boundary }
 import ./overlap { Starts, are_overlaps_sound, stretch_with_overlap }
 
@@ -52,11 +53,10 @@ pub fn Span.probe(self) -> Probe { @opening().probe(@end) }
 
 // `starts` is none if no overlap is wanted.
 pub fn spans<E>(
-  boundaries: Boundaries,
+  edit boundaries: Boundaries,
   content: [Bool],
-  bond_starts: [Size],
+  binding: Binding,
   starts: Starts?,
-  is_numbered: Bool,
   fits: fn(Probe) -> Bool fails E,
 ) -> List<Span> fails E {
   // The spans follow each other from the first position to the last, and share none.
@@ -66,7 +66,8 @@ pub fn spans<E>(
 
   claim if succeeds {
     every index, span in result {
-      span.number == (if is_numbered { index + 1 } else { 0 }) and respects(span, boundaries)
+      span.number == (if binding.saved is not none { index + 1 } else { 0 })
+        and respects(span, boundaries)
     }
   }
 
@@ -94,13 +95,8 @@ pub fn spans<E>(
   claim if succeeds { are_overlaps_sound(result, starts, content, fits) }
 
   var planned = List<Span>()
-  var next: Span? = best_span(
-    Opening { start: 0, number: Int(is_numbered) },
-    boundaries,
-    content,
-    bond_starts,
-    fits,
-  )
+  first = Opening { start: 0, number: if binding.saved is none { 0 } else { 1 } }
+  var next: Span? = best_span(first, edit boundaries, content, binding, fits)
   while next is some(plain) {
     invariant are_consecutive(planned, 0, next?.start else (boundaries.size - 1))
     invariant every span in planned { respects(span, boundaries) }
@@ -115,12 +111,12 @@ pub fn spans<E>(
     }
 
     overlapped = if starts is some(places) and planned.last() is some(before) {
-      stretch_with_overlap(before, plain, places, boundaries, content, bond_starts, fits)
+      stretch_with_overlap(before, plain, places, edit boundaries, content, binding, fits)
     } else {
       none
     }
 
-    stretch = overlapped else stretch_from(plain, boundaries, content, bond_starts, fits)
+    stretch = overlapped else stretch_from(plain, edit boundaries, content, binding, fits)
     planned.push(stretch.span)
     next = stretch.next
   }
@@ -136,9 +132,9 @@ pub data Stretch { span: Span, next: Span? }
 // number of empty nodes may fit, so it takes them in growing strides, and doesn't measure for each.
 pub fn stretch_from<E>(
   first: Span,
-  boundaries: Boundaries,
+  edit boundaries: Boundaries,
   content: [Bool],
-  bond_starts: [Size],
+  binding: Binding,
   fits: fn(Probe) -> Bool fails E,
 ) -> Stretch fails E {
   require first.start < first.end < boundaries.size
@@ -153,7 +149,7 @@ pub fn stretch_from<E>(
 
   var parts: List<Span> = [first], last: Size = 0, stride = 1
   while stride > 0 {
-    plan_ahead(edit parts, last + stride, boundaries, content, bond_starts, fits)
+    plan_ahead(edit parts, last + stride, edit boundaries, content, binding, fits)
     if not first.is_oversized
         and parts.get(last + stride) is some(next)
         and blank.is_blank(content, parts[last].end, next.end)
@@ -174,24 +170,24 @@ pub fn stretch_from<E>(
 fn plan_ahead<E>(
   edit parts: List<Span>,
   wanted: Int,
-  boundaries: Boundaries,
+  edit boundaries: Boundaries,
   content: [Bool],
-  bond_starts: [Size],
+  binding: Binding,
   fits: fn(Probe) -> Bool fails E,
 ) fails E {
   while parts.size <= wanted {
     Span { start, end, .. } = parts[parts.size - 1]
     if end == boundaries.size - 1 { return }
     if parts.size > 1 and not blank.is_blank(content, start, end) { return }
-    parts.push(best_span(parts[0].opening().at(end), boundaries, content, bond_starts, fits))
+    parts.push(best_span(parts[0].opening().at(end), edit boundaries, content, binding, fits))
   }
 }
 
 pub fn best_span<E>(
   opening: Opening,
-  boundaries: Boundaries,
+  edit boundaries: Boundaries,
   content: [Bool],
-  bond_starts: [Size],
+  binding: Binding,
   fits: fn(Probe) -> Bool fails E,
 ) -> Span fails E {
   claim if succeeds {
@@ -204,6 +200,28 @@ pub fn best_span<E>(
     is_best(result, boundaries, content, fits)
   }
 
+  if binding.saved is some(saved) and not binding.bonds.is_empty() {
+    var reach = horizon(boundaries, opening, fits)
+    loop {
+      bond.rebind(edit boundaries, saved, binding.bonds, opening, reach, fits)
+      span = span_as_bound(opening, boundaries, content, binding.bond_starts, fits)
+      if span.end <= reach { return span }
+
+      // It's an oversized text, or a longer piece was smaller.
+      reach = span.end
+    }
+  }
+
+  span_as_bound(opening, boundaries, content, binding.bond_starts, fits)
+}
+
+fn span_as_bound<E>(
+  opening: Opening,
+  boundaries: Boundaries,
+  content: [Bool],
+  bond_starts: [Size],
+  fits: fn(Probe) -> Bool fails E,
+) -> Span fails E {
   blank.go_on(next_span(boundaries, opening, fits), boundaries, content, bond_starts, fits)
 }
 

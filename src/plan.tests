@@ -1,3 +1,5 @@
+import ./bond { Bond }
+
 // Each digit is a boundary between nodes at that depth, and a dot is a position that has none.
 fn depths(picture: Str) -> Boundaries {
   picture.bytes.map(c => c.to_digit(10)
@@ -5,8 +7,10 @@ fn depths(picture: Str) -> Boundaries {
 }
 
 fn spans_of(picture: Str, limit: Int) -> List<Span> {
+  var boundaries: Boundaries = depths(picture)
   content = List.filled(picture.size - 1, true)
-  spans(depths(picture), content, [], none, false, probe => probe.end - probe.start <= limit)
+  binding = Binding.new([], boundaries, false)
+  spans(edit boundaries, content, binding, none, probe => probe.end - probe.start <= limit)
 }
 
 fn ends(picture: Str, limit: Int) -> List<Int> { spans_of(picture, limit).map(span => span.end) }
@@ -26,26 +30,43 @@ test "a stretch with no boundary in reach is oversized, and is alone" {
 }
 
 test "a span's overlap takes some of its room" {
-  span = best_span(Opening { start: 3, overlap: 2 }, depths("0111111110"), [true; 9], [], probe => {
+  var boundaries: Boundaries = depths("0111111110")
+  binding = Binding.new([], boundaries, false)
+  span = best_span(Opening { start: 3, overlap: 2 }, edit boundaries, [true; 9], binding, probe => {
     probe.overlap + probe.end - probe.start <= 5
   })
 
   expect span == Span { start: 3, end: 6, overlap: 2 }
 }
 
-test "each span has the room that its own number leaves" {
-  planned = spans(depths("0111111110"), [true; 9], [], none, true, probe => {
-    probe.end - probe.start <= 5 - probe.number
+// Returns where the spans end, if each number has its own room. Any others have that of the last.
+fn numbered_ends(picture: Str, content: [Bool], bonds: [Bond], rooms: [Int]) -> List<Int> {
+  var boundaries: Boundaries = depths(picture)
+  binding = Binding.new(bonds, boundaries, true)
+  planned = spans(edit boundaries, content, binding, none, probe => {
+    probe.end - probe.start <= rooms[min(probe.number, rooms.size) - 1]
   })
 
-  expect planned.map(span => (Int(span.number), Int(span.end))) == [(1, 4), (2, 7), (3, 9)]
+  for index, span in planned { expect span.number == index + 1 }
+  planned.map(span => span.end)
+}
+
+test "each span has the room that its own number leaves" {
+  expect numbered_ends("0111111110", [true; 9], [], [4, 3, 2]) == [4, 7, 9]
 }
 
 test "a blank span that has joined another doesn't use up a number" {
   content = [true, false, false, false, false, true]
-  planned = spans(depths("0122210"), content, [], none, true, probe => {
-    probe.end - probe.start <= [2, 1, 3][probe.number - 1]
-  })
+  expect numbered_ends("0122210", content, [], [2, 1, 3]) == [2, 3, 6]
+}
 
-  expect planned.map(span => (Int(span.number), Int(span.end))) == [(1, 2), (2, 3), (3, 6)]
+test "a node stays with the next just if both fit in the piece that they would start" {
+  bonds = [Bond { start: 1, follower: 2, repeats: false }]
+  expect numbered_ends("011.0", [true; 4], bonds, [2, 3]) == [1, 4]
+  expect numbered_ends("011.0", [true; 4], bonds, [3, 2]) == [2, 4]
+}
+
+test "nodes that were bound for one piece are parted for another with less room" {
+  bonds = [Bond { start: 2, follower: 3, repeats: false }]
+  expect numbered_ends("0011.0", [true; 5], bonds, [2, 3, 2]) == [1, 3, 5]
 }

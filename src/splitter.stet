@@ -3,13 +3,13 @@
 part proofs/splitter
 
 import ./blank { has_content, is_blank }
-import ./bond { Bond }
+import ./bond { Binding, Bond }
 import ./boundary { Boundary }
 import ./excerpt { excerpt, is_excerpt, only_flags_differ }
 import ./outline { Extent, Outline, has_edge_at }
 import ./overlap { Starts, are_overlaps_sound }
 import ./piece { Piece, Source, are_pieces_of }
-import ./plan { Boundaries, Probe, Span, ends_word, is_one_node, is_step, no_step_fits }
+import ./plan { Boundaries, Opening, Probe, Span, ends_word, is_one_node, is_step, no_step_fits }
 import ./tree { Node, is_plain, without_flags }
 
 pub fn split<T: Owned + Copy, E>(
@@ -218,9 +218,9 @@ fn bound_spans<E>(
   claim if succeeds { are_overlaps_sound(result, starts, content, fits) }
 
   spec found = boundaries
-  bond.bind_all(edit boundaries, bonds, fits)
-  bond_starts = bonds.map(each_bond => each_bond.start).sorted()
-  spans = plan.spans(boundaries, content, bond_starts, starts, false, fits)
+  binding = Binding.new(bonds, boundaries, false)
+  bond.bind_all(edit boundaries, binding.bonds, Opening { start: 0 }, boundaries.size, fits)
+  spans = plan.spans(edit boundaries, content, binding, starts, fits)
 
   prove every at in 0..found.size { boundaries[at] is none or boundaries[at] == found[at] }
   proof bond.hold_before_thinning(spans, bonds, boundaries, found, content, fits)
