@@ -31,12 +31,16 @@ AlreadyMarked is Shown {
 //
 // If `overlap` is above zero, a piece starts with a marked copy of the end of the piece before,
 // which adds at most that much to its size.
+//
+// If there's a `label` and more than one piece, each ends with the node that it makes from the
+// piece's number and the count. That's marked as repeated, and counts toward the limit.
 pub fn split<T: Owned + Copy, E>(
   document: Node<T>,
   limit: Int,
   measure: fn(Node<T>) -> Int fails E,
   rule_for: fn(Node<T>) -> Rule,
   overlap: Int = 0,
+  label: (fn(Int, Int) -> Node<T>)? = none,
 ) -> List<Piece<T>> fails AlreadyMarked | E {
   claim if succeeds {
     result.size >= 1 and every index, each_piece in result {
@@ -89,11 +93,11 @@ pub fn split<T: Owned + Copy, E>(
   }
 
   if document.has_marks() { fail AlreadyMarked {} }
-  splitter.split(document, Outline.new(document, rule_for), limit, overlap, measure)
+  splitter.split(document, Outline.new(document, rule_for), limit, overlap, label, measure)
 }
 
-// Drops the repeats and overlaps from all of a document's pieces, given in order, and returns the
-// document.
+// Drops the repeats, overlaps and labels from all of a document's pieces, given in order, and
+// returns the document.
 pub fn rejoin<T: Owned + Copy>(pieces: [Piece<T>]) -> Node<T> fails RejoinError {
   piece.rejoin(pieces)
 }

@@ -5,7 +5,9 @@ part proofs/splitter
 import ./blank { has_content, is_blank }
 import ./bond { Binding, Bond }
 import ./boundary { Boundary }
+import ./count { Settled, settle }
 import ./excerpt { excerpt, is_excerpt, only_flags_differ }
+import ./label { MakeLabel, with_label }
 import ./outline { Extent, Outline, has_edge_at }
 import ./overlap { Starts, are_overlaps_sound }
 import ./piece { Piece, Source, are_pieces_of }
@@ -17,6 +19,7 @@ pub fn split<T: Owned + Copy, E>(
   take outline: Outline,
   limit: Int,
   amount: Int,
+  label: MakeLabel<T>?,
   measure: fn(Node<T>) -> Int fails E,
 ) -> List<Piece<T>> fails E {
   proved require is_plain(document) and outline.covers(document) and outline.has_edges()
@@ -48,71 +51,13 @@ pub fn split<T: Owned + Copy, E>(
 
   Outline { root, boundaries, content, bonds, barriers } = take outline
   starts = if amount > 0 { Starts.new(boundaries, barriers, amount) } else { none }
-  spec found = boundaries
-  spans = bound_spans(boundaries, content, bonds, starts, probe => {
-    if probe.amount is some(allowed) {
-      candidate(document, root, probe) is some(part)
-        and candidate(document, root, Probe { ..probe, overlap: 0 }) is some(plain)
-        and is_within(measure(part), measure(plain), limit, allowed)
-    } else {
-      if candidate(document, root, probe) is some(part) { measure(part) <= limit } else { true }
-    }
-  })
-
-  // An oversized span has no boundary but those inside a text, and no node's edge is one of those.
-  prove every span in spans {
-    if is_one_node(found, span.start + 1, span.end) {
-      every at in span.start + 1..span.end { not has_edge_at(root, at) }
-    }
-  }
-
-  prove every span in spans {
-    if span.is_oversized {
-      no_step_fits(span.start, span.end, span.number, found, probe => {
-        measure(excerpt(document, root, probe.span())) returns size and size <= limit
-      })
-    }
-  }
-
-  // The first closure has to be the same as the one that the spans were chosen with.
-  proof bond.hold_with_less_room(
-    spans,
-    bonds,
-    found,
-    content,
-    probe => {
-      if probe.amount is some(allowed) {
-        candidate(document, root, probe) is some(part)
-          and candidate(document, root, Probe { ..probe, overlap: 0 }) is some(plain)
-          and is_within(measure(part), measure(plain), limit, allowed)
-      } else {
-        if candidate(document, root, probe) is some(part) { measure(part) <= limit } else { true }
-      }
-    },
-    probe => {
-      measure(excerpt(document, root, probe.span())) returns size and size <= limit
-    },
-  )
-
-  prove every index, span in spans {
-    if span.overlap > 0 {
-      from = span.start - span.overlap
-      amount > 0
-        and index > 0
-        and from >= spans[index - 1].start
-        and (from == 0 or ends_word(found, from))
-        and has_content(content, from, span.start)
-        and has_content(content, spans[index - 1].start, spans[index - 1].end)
-        and has_content(content, span.start, span.end)
-        and not span.is_oversized
-        and not spans[index - 1].is_oversized
-        and measure(excerpt(document, root, span)) returns size
-        and measure(excerpt(document, root, Span {
-          start: span.start,
-          end: span.end,
-        })) returns plain
-        and size - plain <= amount
-    }
+  job = Job { root, content, bonds, starts, limit, label }
+  Settled { spans, .. } = if label is none {
+    Settled { spans: job.spans(document, boundaries, 1, [], measure) }
+  } else {
+    settle(boundaries, job.content, job.bonds, (count, forced) => {
+      job.spans(document, boundaries, count, forced, measure)
+    })
   }
 
   var pieces = List<Piece<T>>()
@@ -121,8 +66,8 @@ pub fn split<T: Owned + Copy, E>(
       made.number == at + 1
         and made.count == spans.size
         and made.is_oversized == spans[at].is_oversized
-        and made.is_blank != has_content(content, spans[at].start, spans[at].end)
-        and is_excerpt(made.tree, document, root, spans[at])
+        and made.is_blank != has_content(job.content, spans[at].start, spans[at].end)
+        and is_excerpt(made.tree, document, job.root, spans[at])
     }
 
     // Each piece is the one that was asked about when its span was chosen, apart from its flag.
@@ -135,12 +80,12 @@ pub fn split<T: Owned + Copy, E>(
         and made.is_oversized == (unflagged > limit)
     }
 
-    part = excerpt(document, root, span)
+    part = with_label(excerpt(document, job.root, span), label, span.number, spans.size)
     proof only_flags_differ(
       part,
-      excerpt(document, root, Span { ..span, is_oversized: false }),
+      excerpt(document, job.root, Span { ..span, is_oversized: false }),
       document,
-      root,
+      job.root,
       span,
     )
     size = measure(part)
@@ -148,7 +93,7 @@ pub fn split<T: Owned + Copy, E>(
       tree: part,
       size,
       is_oversized: span.is_oversized,
-      is_blank: is_blank(content, span.start, span.end),
+      is_blank: is_blank(job.content, span.start, span.end),
       number: index + 1,
       count: spans.size,
     })
@@ -156,18 +101,67 @@ pub fn split<T: Owned + Copy, E>(
 
   prove every index, span in spans {
     if span.overlap > 0 {
-      measure(excerpt(document, root, Span { start: span.start, end: span.end })) returns plain
+      measure(excerpt(document, job.root, Span { start: span.start, end: span.end })) returns plain
         and pieces[index].size - plain <= amount
     }
   } by {
-    measured = excerpt(document, root, span)
-    only_flags_differ(pieces[index].tree, measured, document, root, span)
-    only_flags_differ(pieces[index].tree, pieces[index].tree, document, root, span)
+    measured = excerpt(document, job.root, span)
+    only_flags_differ(pieces[index].tree, measured, document, job.root, span)
+    only_flags_differ(pieces[index].tree, pieces[index].tree, document, job.root, span)
     prove identical(pieces[index].tree, measured)
   }
 
-  prove are_pieces_of(pieces, Source { document, root, spans })
+  prove are_pieces_of(pieces, Source { document, root: job.root, spans })
   pieces
+}
+
+// What stays the same while the count is looked for.
+data Job<T: Owned> {
+  root: Extent,
+  content: List<Bool>,
+  bonds: List<Bond>,
+  starts: Starts?,
+  limit: Int,
+  label: MakeLabel<T>?,
+}
+
+// Plans the pieces for labels that say `count`, or for none if that's 1.
+fn Job.spans<T: Owned + Copy, E>(
+  self,
+  document: Node<T>,
+  take boundaries: Boundaries,
+  count: Size,
+  forced: [Size],
+  measure: fn(Node<T>) -> Int fails E,
+) -> List<Span> fails E {
+  // An oversized text goes on for as long as nothing fits, but only while it's inside one node.
+  for at in forced {
+    if edit boundaries[at] is some(boundary) { boundary.is_inside_text = false }
+  }
+
+  bound_spans(boundaries, @content, @bonds, @starts, count, probe => {
+    not crosses(probe, forced) and @fits(document, probe, count, measure)
+  })
+}
+
+fn crosses(probe: Probe, cuts: [Size]) -> Bool {
+  cuts.get(cuts.partition_point(at => at <= probe.start)) is some(at) and at < probe.end
+}
+
+fn Job.fits<T: Owned + Copy, E>(
+  self,
+  document: Node<T>,
+  probe: Probe,
+  count: Size,
+  measure: fn(Node<T>) -> Int fails E,
+) -> Bool fails E {
+  if probe.amount is some(allowed) {
+    @candidate(document, probe, count) is some(part)
+      and @candidate(document, Probe { ..probe, overlap: 0 }, count) is some(plain)
+      and is_within(measure(part), measure(plain), @limit, allowed)
+  } else {
+    if @candidate(document, probe, count) is some(part) { measure(part) <= @limit } else { true }
+  }
 }
 
 fn is_within(size: Int, size_without_overlap: Int, limit: Int, amount: Int) -> Bool {
@@ -176,8 +170,8 @@ fn is_within(size: Int, size_without_overlap: Int, limit: Int, amount: Int) -> B
 
 // Returns the tree that's measured to see whether a range would fit, which has no flag. It's never
 // none, except to a proof, where that stands for a call that didn't return.
-fn candidate<T: Owned + Copy>(document: Node<T>, root: Extent, probe: Probe) -> Node<T>? {
-  excerpt(document, root, probe.span())
+fn Job.candidate<T: Owned + Copy>(self, document: Node<T>, probe: Probe, count: Size) -> Node<T>? {
+  with_label(excerpt(document, @root, probe.span()), @label, probe.number, count)
 }
 
 fn bound_spans<E>(
@@ -185,6 +179,7 @@ fn bound_spans<E>(
   content: [Bool],
   bonds: [Bond],
   starts: Starts?,
+  count: Size,
   fits: fn(Probe) -> Bool fails E,
 ) -> List<Span> fails E {
   proved require boundaries[0] is not none
@@ -218,8 +213,12 @@ fn bound_spans<E>(
   claim if succeeds { are_overlaps_sound(result, starts, content, fits) }
 
   spec found = boundaries
-  binding = Binding.new(bonds, boundaries, false)
-  bond.bind_all(edit boundaries, binding.bonds, Opening { start: 0 }, boundaries.size, fits)
+  binding = Binding.new(bonds, boundaries, count > 1)
+
+  // With labels, this only settles where a run of bonds that's longer than a piece is broken. It
+  // uses the last numbers, whose labels are usually the longest.
+  opening = Opening { start: 0, number: count - 1 }
+  bond.bind_all(edit boundaries, binding.bonds, opening, boundaries.size, fits)
   spans = plan.spans(edit boundaries, content, binding, starts, fits)
 
   prove every at in 0..found.size { boundaries[at] is none or boundaries[at] == found[at] }

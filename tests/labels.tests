@@ -1,0 +1,169 @@
+import docchunks { Node, Piece }
+import ./notation { parse, rule_for, show, text_size }
+
+fn fraction(number: Int, count: Int) -> Node<Text> { Node.leaf("n", " ({number}/{count})") }
+
+fn pieces_of(
+  source: Str,
+  limit: Int,
+  take label: fn(Int, Int) -> Node<Text>,
+  overlap: Int = 0,
+) -> List<Piece<Text>> {
+  document = parse(source)
+  pieces = docchunks.split(document, limit, text_size, rule_for, overlap, label)
+  expect docchunks.rejoin(pieces) == document
+  for piece in pieces {
+    expect piece.size == text_size(piece.tree) and piece.is_oversized == (piece.size > limit)
+  }
+
+  pieces
+}
+
+// Shows each piece with its size, and says if it's blank.
+fn report(pieces: [Piece<Text>]) -> List<Text> {
+  pieces.map(piece => "{piece.size} {if piece.is_blank { "blank " } else { "" }}{show(piece.tree)}")
+}
+
+const tea = "doc(h1'Tea' p'Boil the water.' p'Warm the teapot.' p'Add the leaves.')"
+
+test "each piece ends with its label" {
+  expect report(pieces_of(tea, 30, fraction)) == [
+    "24 doc(h1'Tea' p'Boil the water.' *n' (1/3)')",
+    "25 +doc(*h1'Tea' p'Warm the teapot.' *n' (2/3)')",
+    "24 +doc(*h1'Tea' p'Add the leaves.' *n' (3/3)')",
+  ]
+  expect report(docchunks.split(parse(tea), 30, text_size, rule_for)) == [
+    "18 doc(h1'Tea' p'Boil the water.')",
+    "19 +doc(*h1'Tea' p'Warm the teapot.')",
+    "18 +doc(*h1'Tea' p'Add the leaves.')",
+  ]
+}
+
+fn part_number(number: Int, _count: Int) -> Node<Text> { parse("n(t'Part ' b'{number}')") }
+
+test "everything in a label is repeated, and none of it is overlap" {
+  expect report(pieces_of(tea, 30, part_number)) == [
+    "24 doc(h1'Tea' p'Boil the water.' *n(*t'Part ' *b'1'))",
+    "25 +doc(*h1'Tea' p'Warm the teapot.' *n(*t'Part ' *b'2'))",
+    "24 +doc(*h1'Tea' p'Add the leaves.' *n(*t'Part ' *b'3'))",
+  ]
+}
+
+test "one piece has no label, even if it would have no room for one or is oversized" {
+  expect report(pieces_of("doc(h1'Tea' p'Boil the water.')", each(30, 18), fraction))
+    == ["18 doc(h1'Tea' p'Boil the water.')"]
+  expect report(pieces_of("doc", 30, fraction)) == ["0 doc"]
+  expect report(pieces_of("doc(pre'Stir.')", 4, fraction)) == ["5 doc(!pre'Stir.')"]
+}
+
+test "a root that has only text gets its label as a child" {
+  expect report(pieces_of("p'Boil the water. Warm the teapot.'", 26, fraction))
+    == ["22 p'Boil the water. '(*n' (1/2)')", "22 +p'Warm the teapot.'(*n' (2/2)')"]
+}
+
+test "a label comes after a list, and isn't in it" {
+  source = "doc(ol(tr'Boil the water' tr'Warm the teapot' tr'Add the leaves'))"
+  pieces = pieces_of(source, 26, fraction)
+  expect report(pieces) == [
+    "20 doc(ol(tr#1'Boil the water') *n' (1/3)')",
+    "21 +doc(+ol(tr#2'Warm the teapot') *n' (2/3)')",
+    "20 +doc(+ol(tr#3'Add the leaves') *n' (3/3)')",
+  ]
+  expect pieces.map(piece => piece.tree.children[0].first_number()) == [1, 2, 3]
+}
+
+test "a label isn't copied into an overlap, and doesn't count toward its amount" {
+  expect report(pieces_of(tea, 33, fraction, overlap: 8)) == [
+    "24 doc(h1'Tea' p'Boil the water.' *n' (1/3)')",
+    "31 +doc(*h1'Tea' ~p'[water.]' p'Warm the teapot.' *n' (2/3)')",
+    "31 +doc(*h1'Tea' ~p'[teapot.]' p'Add the leaves.' *n' (3/3)')",
+  ]
+}
+
+test "oversized and blank pieces have labels, which aren't flagged or content" {
+  whole = "pre'{"a".repeat(20)}'"
+  expect report(pieces_of("doc({whole} t'\n' {whole})", 12, fraction)) == [
+    "26 doc(!{whole} *n' (1/3)')",
+    "7 blank +doc(t'\n' *n' (2/3)')",
+    "26 +doc(!{whole} *n' (3/3)')",
+  ]
+}
+
+test "a label takes room, so there may be more pieces or an oversized one" {
+  expect report(pieces_of("doc(p'aaaa' p'bbbb' pre'cccccccc')", 10, fraction)) == [
+    "10 doc(p'aaaa' *n' (1/3)')",
+    "10 +doc(p'bbbb' *n' (2/3)')",
+    "14 +doc(!pre'cccccccc' *n' (3/3)')",
+  ]
+}
+
+fn marked_label(_number: Int, _count: Int) -> Node<Text> {
+  inner = Node<Text> {
+    value: "b",
+    text: "x",
+    is_overlap: true,
+    overlap_size: 1,
+    is_oversized: true,
+  }
+
+  Node { value: "n", mark: :reopened, is_oversized: true, children: [inner] }
+}
+
+test "a label's own marks are replaced, and no rule is asked about it" {
+  pieces = docchunks.split(parse("p'a b'"), 2, text_size, node => {
+    expect node.value == "p"
+    rule_for(node)
+  }, label: marked_label)
+
+  expect report(pieces) == ["2 p'a'(*n(*b'x'))", "2 blank +p' '(*n(*b'x'))", "2 +p'b'(*n(*b'x'))"]
+}
+
+test "a failure of the measure is passed on, even if it's only for a label" {
+  expect docchunks.split(parse(tea), 30, tree => {
+    if tree.children.any(child => child.value == "n") { fail TooLong {} }
+    text_size(tree)
+  }, rule_for, label: fraction) fails TooLong {}
+}
+
+data TooLong {}
+
+// Returns how many of a row of one-byte nodes each piece has.
+fn row_lengths(length: Int, limit: Int) -> List<Int> {
+  pieces = pieces_of("doc({List.filled(length, "tr'a'").join(" ")})", limit, fraction)
+  pieces.map(piece => piece.tree.children.size - 1)
+}
+
+test "each piece has just the room that its own label leaves" {
+  expect row_lengths(36, 10) == List.filled(9, 4)
+  expect row_lengths(37, 10) == List.filled(9, 3) + List.filled(5, 2)
+}
+
+test "a heading stays with what follows just if both fit with their own piece's label" {
+  section = "h1'T' pre'aaa'"
+  shown = report(pieces_of("doc({List.filled(10, section).join(" ")})", 11, fraction))
+  expect shown[8..] == [
+    "11 +doc({section} *n' (9/11)')",
+    "9 +doc(h1'T' *n' (10/11)')",
+    "12 +doc(*h1'T' !pre'aaa' *n' (11/11)')",
+  ]
+}
+
+fn with_ending(number: Int, count: Int) -> Node<Text> {
+  Node.leaf("n", if number == count { " (end)" } else { "+" })
+}
+
+test "if the end fits only in a piece that isn't the last, a cut is added before it" {
+  expect report(pieces_of("doc(p'Aaaa bbb.' p'Cc. Dd. E.')", 11, with_ending))
+    == ["10 doc(p'Aaaa bbb.' *n'+')", "9 +doc(p'Cc. Dd. ' *n'+')", "8 +doc(+p'E.' *n' (end)')"]
+}
+
+test "a text that has no room for a label isn't one oversized piece, which would have none" {
+  expect report(pieces_of("p'aa bb'", 4, fraction))
+    == ["9 !p'aa '(*n' (1/2)')", "8 +!p'bb'(*n' (2/2)')"]
+}
+
+test "a text whose characters fit only while the count has one digit still gets a true count" {
+  pieces = pieces_of("p'{"a".repeat(12)}'", 7, fraction)
+  expect pieces.map(piece => piece.tree.children[0].text)
+    == List.filled_by(10, index => " ({index + 1}/10)")
+}
