@@ -34,8 +34,8 @@ pub fn settle<E>(
   }
 }
 
-// Adds cuts until there are at least `least` pieces, and as many as their labels say. It ends since
-// the count only rises, and after cuts are added there are never too few pieces for it.
+// Adds cuts until there are at least `least` pieces, and as many as their labels say. The count only
+// rises, since the forced cuts alone make enough pieces for it.
 fn make_up<E>(
   least: Size,
   boundaries: [Boundary?],
@@ -47,16 +47,17 @@ fn make_up<E>(
     plan(result.spans.size, result.forced) returns spans and spans == result.spans
   }
 
-  var count = least, forced = List<Size>()
+  var count = least
   loop {
-    spans = plan(count, forced)
-    if spans.size == count { return Settled { spans, forced } }
-    if spans.size > count {
-      count = spans.size
-    } else {
+    var spans = plan(count, []), forced = List<Size>()
+    if spans.size < count {
       added = least_harmful_cuts(count - spans.size, spans, boundaries, content, bonds)
       forced = (spans.map(span => span.end) + added).sorted()
+      spans = plan(count, forced)
     }
+
+    if spans.size == count { return Settled { spans, forced } }
+    count = spans.size
   }
 }
 
