@@ -95,6 +95,8 @@
   that has one.
 - A text that's the whole document, and of which characters fit alone but none with a label, is cut
   into two or more oversized pieces. As one piece it would have no label, and so could be cut.
+- If labels differ in size, a run of three or more nodes that stay with the next, and can't all stay
+  together, may be broken at another place than its pieces' own labels would give.
 - Labels are also made for counts that turn out to be wrong. The count is always at least 2, and the
   number is from 1 to the count.
 - `split` refuses a tree that already has marks, flags or overlap. `without_marks` makes it a plain

@@ -34,8 +34,8 @@ pub fn settle<E>(
   }
 }
 
-// Adds cuts until there are at least `least` pieces, and as many as their labels say. The count only
-// rises, since the forced cuts alone make enough pieces for it.
+// Adds cuts until there are at least `least` pieces, and as many as their labels say. The count
+// only rises, since the forced cuts alone make enough pieces for it.
 fn make_up<E>(
   least: Size,
   boundaries: [Boundary?],

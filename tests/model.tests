@@ -2,7 +2,7 @@
 // which are its characters and the nodes that can't be cut, and looks at every cut between two.
 
 import docchunks { Node, Piece, Rule }
-import ./sample { Limit, Measure, Script, Tag }
+import ./sample { Label, Limit, Measure, Script, Tag }
 
 // The model knows a character only by finding it in `sample.letters`.
 type KnownScript = Script where it != :fragmented
@@ -35,6 +35,12 @@ data Model {
   limit: Int,
   measure: Measure,
   amount: Int,
+  label: Label? = none,
+  // Labels say `count`, and there are none if that's 1. The piece at `piece_start` has `number`,
+  // and any that starts later is the next.
+  count: Int = 1,
+  number: Int = 1,
+  piece_start: Int = 0,
   atoms: List<Atom> = [],
   places: Map<Int, Place> = Map(),
 }
@@ -131,8 +137,21 @@ fn copied(node: Node<Tag>) -> Node<Tag> {
   Node { ..node, mark: :repeated, is_overlap: true, overlap_size: node.text.size, children }
 }
 
+fn Model.labeled(self, take tree: Node<Tag>, start: Int) -> Node<Tag> {
+  if @count > 1 and @label is some(label) {
+    number = if start > @piece_start { @number + 1 } else { @number }
+    tree.children.push(repeated(label.node(number, max(number, @count))))
+  }
+
+  tree
+}
+
+fn Model.at_piece(self, index: Int, start: Int) -> Model {
+  Model { ..self, number: index + 1, piece_start: start }
+}
+
 fn Model.size(self, from: Int, start: Int, end: Int) -> Int {
-  @measure.size(@part(@document, from, start, end, false))
+  @measure.size(@labeled(@part(@document, from, start, end, false), start))
 }
 
 fn Model.fits(self, start: Int, end: Int) -> Bool { @size(start, start, end) <= @limit }
@@ -215,6 +234,8 @@ fn Model.allowed_cuts(self) -> List<Cut> {
   var cuts = List.filled_by(@atoms.size, index => Cut { at: index + 1, rank: @rank(index + 1) })
   bonds = @bonds()
   for index, bond in reverse bonds {
+    if bond.start < @piece_start { break }
+
     // A node that repeats also takes in the run after it, for as long as that fits.
     var follower = bond.follower
     while @kept_end(cuts, bond.start, follower) is some(end) {
@@ -251,26 +272,33 @@ fn Model.is_oversized(self, range: Range) -> Bool {
 }
 
 fn Model.tree(self, range: Range) -> Node<Tag> {
-  @part(@document, range.from, range.start, range.end, @is_oversized(range))
+  part = @part(@document, range.from, range.start, range.end, @is_oversized(range))
+  @labeled(part, range.start)
 }
 
 fn Model.trees(self) -> List<Node<Tag>> {
-  var ranges = List<Range>(), start = 0
-  cuts = @allowed_cuts()
+  var ranges = List<Range>(), start = 0, cuts = @allowed_cuts()
   while start < @atoms.size {
-    from = ranges.last().map(before => @overlap_start(before, cuts)) else start
-    fitting = cuts.filter(cut => cut.at > start and @size(from, start, cut.at) <= @limit)
-    var end = best(fitting) else @oversized_end(start)
+    here = @at_piece(ranges.size, start)
+    if @count > 1 { cuts = here.allowed_cuts() }
+    previous = @at_piece(ranges.size - 1, ranges.last()?.start else 0)
+    from = match ranges.last() {
+      some(before) if not previous.is_oversized(before) => here.overlap_start(before, cuts)
+      else => start
+    }
+
+    fitting = cuts.filter(cut => cut.at > start and here.size(from, start, cut.at) <= @limit)
+    var end = best(fitting) else here.oversized_end(start)
     if @is_blank(start, end) {
       end = best(fitting.filter(cut => {
-        not @is_blank(start, cut.at) and not @cuts_needlessly(cuts, start, cut.at)
+        not @is_blank(start, cut.at) and not here.cuts_needlessly(cuts, start, cut.at)
       })) else end
     }
 
     if @is_blank(start, end)
         and ranges.last() is some(before)
-        and not @is_oversized(before)
-        and not @is_oversized(Range { ..before, end }) {
+        and not previous.is_oversized(before)
+        and not previous.is_oversized(Range { ..before, end }) {
       ranges[ranges.size - 1].end = end
     } else {
       ranges.push(Range { from, start, end })
@@ -279,13 +307,13 @@ fn Model.trees(self) -> List<Node<Tag>> {
     start = end
   }
 
-  ranges.map(range => @tree(range))
+  List.filled_by(ranges.size, index => @at_piece(index, ranges[index].start).tree(ranges[index]))
 }
 
 // Returns where the overlap of the piece after `before` starts, which is at the cut if it has none.
 fn Model.overlap_start(self, before: Range, cuts: [Cut]) -> Int {
   start = before.end
-  if @amount <= 0 or @is_oversized(before) { return start }
+  if @amount <= 0 { return start }
   ends = cuts.filter(cut => cut.at > start and not @is_blank(start, cut.at))
   first_ends = [sentence, word].filter_map(rank => ends.first_where(cut => cut.rank <= rank)?.at)
   end = first_ends.first_where(at => @fits(start, at)) else return start
@@ -332,11 +360,14 @@ fn Model.cuts_needlessly(self, cuts: [Cut], start: Int, at: Int) -> Bool {
 
 fn Model.oversized_end(self, start: Int) -> Int {
   var end = start + 1
-  while @atoms.get(end)?.id == @atoms[start].id and not @fits(end, end + 1) { end += 1 }
+  while @atoms.get(end)?.id == @atoms[start].id and not @fits_with_own_label(end) { end += 1 }
   end
 }
 
-fn Model.pieces(self) -> List<Piece<Tag>> { @measure.split(@document, @limit, @amount) }
+// Says whether one atom would fit alone, with the label of the piece that it's in.
+fn Model.fits_with_own_label(self, at: Int) -> Bool { @at_piece(@number - 1, at).fits(at, at + 1) }
+
+fn Model.pieces(self) -> List<Piece<Tag>> { @measure.split(@document, @limit, @amount, @label) }
 
 fn Model.expect_same_pieces(self) { expect @pieces().map(piece => piece.tree) == @trees() }
 
@@ -419,18 +450,25 @@ fn ranges_of(pieces: [Piece<Tag>]) -> List<Range> {
 // that starts at it, or at any node that repeats in the run above it.
 fn Model.expect_none_stranded(self) {
   bonds = @bonds()
-  var cut = 0
-  for piece in @pieces() {
-    cut += new_atom_count(piece.tree)
+  for number, range in ranges_of(@pieces()) {
+    here = @at_piece(number, range.start)
+    cut = range.end
     for index, bond in bonds {
-      if not bond.is_broken_by(cut) { continue }
-      expect not @fits(bond.start, @chain_end(bond))
+      if not bond.is_broken_by(cut) or @is_out_of_reach(bond, range) { continue }
+      expect not here.fits(bond.start, @chain_end(bond))
       for above in bonds[..index] {
         end = @chain_end(above)
-        if above.repeats and cut < end { expect not @fits(above.start, end) }
+        if above.repeats and cut < end and not @is_out_of_reach(above, range) {
+          expect not here.fits(above.start, end)
+        }
       }
     }
   }
+}
+
+// With labels, a node is judged by the piece that it starts in, since a later one has other room.
+fn Model.is_out_of_reach(self, bond: Bond, range: Range) -> Bool {
+  @count > 1 and bond.start < range.start
 }
 
 test "no node is stranded when it would fit with what follows" (trial: GrowingTrial) {
@@ -512,20 +550,19 @@ test "no character or whole node of an oversized piece would fit in a piece" (tr
 // word that's kept with nothing after it, and can't have fit in the piece before.
 fn Model.expect_none_blank_needlessly(self) {
   bonds = @bonds()
-  var start = 0, before: Range? = none
-  for piece in @pieces() {
-    end = start + new_atom_count(piece.tree)
-    if @is_blank(start, end) {
-      if before is some(earlier) { expect @is_oversized(Range { ..earlier, end }) }
-      for cut in end..=@atoms.size {
-        if @is_blank(start, cut) or bonds.any(bond => bond.is_broken_by(cut)) { continue }
-        if @rank(cut) != inside_word { expect not @fits(start, cut) }
-      }
+  pieces = @pieces()
+  ranges = ranges_of(pieces)
+  for index, range in ranges {
+    Range { start, end, .. } = range
+    if not @is_blank(start, end) { continue }
+    if ranges.get(index - 1) is some(before) and not pieces[index - 1].is_oversized {
+      expect @at_piece(index - 1, before.start).is_oversized(Range { ..before, end })
     }
 
-    from = start - overlap_atom_count(piece.tree)
-    before = if piece.is_oversized { none } else { Range { from, start, end } }
-    start = end
+    for cut in end..=@atoms.size {
+      if @is_blank(start, cut) or bonds.any(bond => bond.is_broken_by(cut)) { continue }
+      if @rank(cut) != inside_word { expect not @at_piece(index, start).fits(start, cut) }
+    }
   }
 }
 
@@ -576,10 +613,12 @@ fn Model.expect_sound_overlaps(self) {
   for index, range in ranges {
     Range { from, start, end } = range
     piece = pieces[index]
-    expect piece.tree == @tree(range) and piece.size == @measure.size(piece.tree)
-    expect piece.is_oversized == @is_oversized(range) and piece.is_blank == @is_blank(start, end)
+    here = @at_piece(index, start)
+    expect piece.tree == here.tree(range) and piece.size == @measure.size(piece.tree)
+    expect piece.is_oversized == here.is_oversized(range)
+      and piece.is_blank == @is_blank(start, end)
     if from == start { continue }
-    expect @amount > 0 and piece.size - @size(start, start, end) <= @amount
+    expect @amount > 0 and piece.size - here.size(start, start, end) <= @amount
     expect index > 0 and from >= ranges[index - 1].start
     expect not pieces[index - 1..index + 1].any(other => other.is_oversized or other.is_blank)
     expect @may_copy(from, start, word)
@@ -634,5 +673,92 @@ test "running text overlaps as the model says, with any node in the middle of it
   amount = each(4, 30)
   for limit in 6..=42 by 3 {
     Model.new(document, limit, measure, amount).expect_right_overlaps()
+  }
+}
+
+// Says whether labels that say some count up to `most` make too few pieces, though those that say
+// one less make too many.
+fn Model.skips_a_count(self, most: Int) -> Bool {
+  var had_too_many = false
+  for count in 1..=most {
+    size = Model { ..self, count }.trees().size
+    if had_too_many and size < count { return true }
+    had_too_many = size > count
+  }
+
+  false
+}
+
+fn Model.has_long_run(self) -> Bool {
+  bonds = @bonds()
+  bonds.any(bond => {
+    end = @chain_end(bond)
+    bonds.count(other => bond.start <= other.start < end) >= 3
+  })
+}
+
+// Runs all the checks that the measure allows, with the true count in each label.
+fn Model.expect_right_labels(self) {
+  pieces = @pieces()
+  unlabeled = Model { ..self, label: none }.pieces()
+  if pieces.size == 1 or unlabeled.size == 1 { expect pieces == unlabeled }
+
+  model = Model { ..self, count: pieces.size }
+  model.expect_sound_overlaps()
+  for index, range in ranges_of(pieces) {
+    if not pieces[index].is_oversized { continue }
+    for at in range.start..range.end {
+      expect @atoms[at].id == @atoms[range.start].id
+      expect not model.at_piece(index, range.start).fits_with_own_label(at)
+    }
+  }
+
+  if @measure == :erratic or (@measure == :rounded and @amount > 0) { return }
+
+  // Where a long run is broken depends on the labels of later pieces, which the model doesn't know.
+  if @label != :fixed and @has_long_run() { return }
+  expected = model.trees()
+  if expected.size != pieces.size and @skips_a_count(pieces.size) { return }
+  model.expect_none_stranded()
+  model.expect_none_blank_needlessly()
+  expect pieces.map(piece => piece.tree) == expected
+}
+
+test "labeled pieces are the model's, and break no rule" (trial: Trial, label: Label) {
+  Model { ..trial.model(), label }.expect_right_labels()
+}
+
+test "so are labeled pieces that overlap" (trial: Trial, label: Label, amount: Amount) {
+  Model { ..trial.model(), label, amount }.expect_right_labels()
+}
+
+test "no cut is added if the count that added cuts led to is true without them" {
+  (seed, limit, measure) = each((444468174, 39, Measure.labeled), (640830061, 12, Measure.steady))
+  model = Model { ..Model.new(sample.document(seed, :plain), limit, measure), label: :jumpy }
+  Model { ..model, count: model.pieces().size }.expect_same_pieces()
+}
+
+test "a long run strands no node, though it's broken where later labels were only guessed" {
+  model = Model { ..Model.new(sample.document(450576056, :plain), 23, :steady), label: :jumpy }
+  model.expect_right_labels()
+  Model { ..model, count: model.pieces().size }.expect_none_stranded()
+}
+
+// Random documents seldom have a heading that only just fits with its text.
+test "headings are kept with their text by each piece's own label, at every limit" {
+  rule = each(Rule.heading(1), Rule { stays_with_next: true })
+  gap = Node.leaf(Tag { id: 0, rule: Rule {} }, "\n")
+  section: List<Node<Tag>> = [
+    Node.leaf(Tag { id: 0, rule }, "BB"),
+    Node.leaf(Tag { id: 0, rule: Rule { stays_whole: each(false, true) } }, "aaaa aa"),
+  ]
+
+  nodes = if each(false, true) { section + [gap] } else { section }
+  var document = Node.branch(Tag { id: 0, rule: Rule {} }, List.filled(4, nodes).join([]))
+  var last_id = 0
+  number_nodes(edit document, edit last_id)
+  label = each(Label.all)
+  for limit in 8..=28 {
+    Model { ..Model.new(document, limit, :steady), label }.expect_right_labels()
   }
 }

@@ -81,6 +81,40 @@ pub fn Measure.size(self, node: Node<Tag>) -> Int {
   own + node.children.sum(child => @size(child))
 }
 
-pub fn Measure.split(self, document: Node<Tag>, limit: Int, overlap: Int = 0) -> List<Piece<Tag>> {
-  docchunks.split(document, limit, node => @size(node), node => node.value.rule, overlap)
+// Each of these has a text of some length, and a child that holds its two numbers.
+// - fixed: it's always as long.
+// - growing: it grows with both numbers as digits do, but at 3 and 6 rather than 10 and 100.
+// - ending: the last is the longest.
+// - jumpy: its length has no order.
+pub type Label = fixed | growing | ending | jumpy
+
+pub fn Label.node(self, number: Int, count: Int) -> Node<Tag> {
+  require 1 <= number <= count and count >= 2
+
+  length = match self {
+    :fixed => 1
+    :growing => min(number / 3, 2) + min(count / 3, 2)
+    :ending => if number == count { 6 } else { 0 }
+    :jumpy => (number * 5 + count * 3) % 7
+  }
+
+  // No document has these ids.
+  Node {
+    value: Tag { id: -number, rule: Rule {} },
+    text: "#".repeat(length),
+    children: [Node.leaf(Tag { id: -count, rule: Rule {} })],
+  }
+}
+
+fn label_node(label: Label, number: Int, count: Int) -> Node<Tag> { label.node(number, count) }
+
+pub fn Measure.split(
+  self,
+  document: Node<Tag>,
+  limit: Int,
+  overlap: Int = 0,
+  label: Label? = none,
+) -> List<Piece<Tag>> {
+  make = label.map(kind => label_node(kind, _, _))
+  docchunks.split(document, limit, node => @size(node), node => node.value.rule, overlap, make)
 }
