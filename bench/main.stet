@@ -47,17 +47,28 @@ fn table_of(kind: Kind, count: Size) -> Node<Kind> {
   }))
 }
 
+fn label(number: Int, count: Int) -> Node<Kind> { Node.leaf(:block, " ({number}/{count})") }
+
+const settings = [(4_096, 0, false), (100_000, 0, false), (4_096, 800, false), (4_096, 0, true)]
+
 fn main() {
   for shape in Shape.all {
     document = shape.document()
-    for (limit, overlap) in [(4_096, 0), (100_000, 0), (4_096, 800)] {
+    for (limit, overlap, has_labels) in settings {
       var measured = 0
       started = Clock.monotonic()
-      pieces = docchunks.split(document, limit, tree => {
-        tree_size = size(tree)
-        measured += tree_size
-        tree_size
-      }, rule_for, overlap)
+      pieces = docchunks.split(
+        document,
+        limit,
+        tree => {
+          tree_size = size(tree)
+          measured += tree_size
+          tree_size
+        },
+        rule_for,
+        overlap,
+        if has_labels { label } else { none },
+      )
 
       took = Clock.monotonic() - started
       if pieces.any(piece => size(piece.tree) > limit) or docchunks.rejoin(pieces) != document {
@@ -65,7 +76,7 @@ fn main() {
       }
 
       Console.print(
-        "{shape}, limit {limit}, overlap {overlap}: {pieces.size} pieces in {took.ms()} ms, measured {measured / size(document)} times over"
+        "{shape}, limit {limit}, overlap {overlap}, labels {has_labels}: {pieces.size} pieces in {took.ms()} ms, measured {measured / size(document)} times over"
       )
     }
   }

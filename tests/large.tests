@@ -167,3 +167,48 @@ test "with any overlap, the measuring for each piece doesn't grow with the docum
 
   expect measured <= 60 * text_size(document)
 }
+
+fn fraction(number: Int, count: Int) -> Node<Text> { Node.leaf("n", " ({number}/{count})") }
+
+test "a hundred thousand pieces each get their label" {
+  set_time_limit(120s)
+  document = Node<Text>.branch("doc", List.filled(100_000, Node<Text>.leaf("pre", "a".repeat(60))))
+  pieces = docchunks.split(document, 100, text_size, rule_for, label: fraction)
+  expect pieces.map(piece => piece.tree.children[1].text)
+    == List.filled_by(100_000, index => " ({index + 1}/100000)")
+  expect pieces[0].size == 71 and pieces[99_999].size == 76
+  expect docchunks.rejoin(pieces) == document
+}
+
+fn uneven(number: Int, count: Int) -> Node<Text> {
+  Node.leaf("n", "#".repeat((number * number + count) % 7))
+}
+
+test "with labels of any size, the measuring for each piece doesn't grow with the document" {
+  unit: List<Node<Text>> = match each(0..5) {
+    0 => [Node.leaf("span", "Go on. ")]
+    1 => [Node.leaf("h1", "Tea"), Node.leaf("pre", "a".repeat(34))]
+    2 => [Node.leaf("h1", "Tea"), Node.leaf("p", "Go on. ".repeat(9))]
+    3 => [Node.leaf("lead", "aaaaa")]
+    else => [Node.leaf("t", "\n")]
+  }
+
+  document = Node<Text>.branch("doc", List.filled(2_000, unit).join([]))
+
+  // If a label's size jumps about with the count, a dozen counts may be tried before one is true.
+  is_uneven = each(false, true)
+  times_over = if is_uneven { 600 } else { 100 }
+  var measured = 0
+  pieces = docchunks.split(
+    document,
+    40,
+    tree => {
+      measured += text_size(tree)
+      text_size(tree)
+    },
+    rule_for,
+    label: if is_uneven { uneven } else { fraction },
+  )
+
+  expect docchunks.rejoin(pieces) == document and measured <= times_over * text_size(document)
+}
