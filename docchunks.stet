@@ -58,38 +58,40 @@ pub fn split<T: Owned + Copy, E>(
     }
   }
 
+  spec outline = Outline.new(document, rule_for)
+
   // All that's new in such a piece is one node that no cut would make fit.
   claim if succeeds {
-    splitter.flag_only_unbreakable(
-      result,
-      document,
-      Outline.new(document, rule_for),
-      limit,
-      measure,
-    )
+    splitter.flag_only_unbreakable(result, document, outline, limit, label, measure)
   }
 
   // Nothing is lost, doubled or moved.
   claim if succeeds { identical(rejoin(result), document) }
 
+  // If there are several pieces, each has just one label, with its own number and the true count.
+  claim if succeeds { splitter.have_own_labels(result, document, outline, label) }
+
+  // The next three rules give way only to the cuts that are added to make labels' count true.
+  spec may_add_cuts = splitter.skips_a_count(document, outline, limit, overlap, label, measure)
+
   // A heading is never stranded from what follows when both would fit.
   claim if succeeds {
-    splitter.strand_no_heading(result, document, Outline.new(document, rule_for), limit, measure)
+    splitter.strand_no_heading(result, document, outline, limit, label, measure) or may_add_cuts
   }
 
   // Each cut is at the highest boundary that fits, unless that would leave a piece blank.
   claim if succeeds {
-    splitter.end_highest(result, document, Outline.new(document, rule_for), limit, measure)
+    splitter.end_highest(result, document, outline, limit, label, measure) or may_add_cuts
   }
 
   // No piece is blank if it could have gone on, or joined the piece before.
   claim if succeeds {
-    splitter.avoid_blanks(result, document, Outline.new(document, rule_for), limit, measure)
+    splitter.avoid_blanks(result, document, outline, limit, label, measure) or may_add_cuts
   }
 
   // An overlap is an exact copy of the end of what was new in the piece before, within the amount.
   claim if succeeds {
-    splitter.copy_only_ends(result, document, Outline.new(document, rule_for), overlap, measure)
+    splitter.copy_only_ends(result, document, outline, limit, overlap, label, measure)
   }
 
   if document.has_marks() { fail AlreadyMarked {} }

@@ -125,34 +125,6 @@ pub spec fn is_stuck<E>(
   }
 }
 
-// The span has its best end, apart from any blank stretch that couldn't go on and has joined it.
-pub spec fn ends_best<E>(
-  span: Span,
-  boundaries: [Boundary?],
-  content: [Bool],
-  fits: fn(Probe) -> Bool fails E,
-) -> Bool {
-  any own_end: Size {
-    span.start < own_end <= span.end
-      and is_best_end(span.opening(), own_end, boundaries, content, fits)
-      and not has_content(content, own_end, span.end)
-      and (own_end == span.end or is_stuck(span.opening().at(own_end), boundaries, content, fits))
-  }
-}
-
-// No blank span could have gone on, or joined the one before.
-pub spec fn none_avoidable<E>(
-  spans: [Span],
-  boundaries: [Boundary?],
-  content: [Bool],
-  fits: fn(Probe) -> Bool fails E,
-) -> Bool {
-  none_can_join(spans, boundaries, content, fits) and every span in spans {
-    has_content(content, span.start, span.end)
-      or is_stuck(span.opening().at(span.start), boundaries, content, fits)
-  }
-}
-
 // No blank span would have fit at the end of the one before.
 pub spec fn none_can_join<E>(
   spans: [Span],

@@ -7,9 +7,10 @@ part proofs/bond
 
 import ./blank { has_content }
 import ./boundary { Boundary }
+import ./outline { is_edge }
 import ./plan {
-  Boundaries, Opening, Probe, Span, end_of_word, ends_word, has_room, is_step, next_boundary,
-  start_of_word,
+  Boundaries, Opening, Probe, Span, end_of_word, is_one_node, no_step_fits, respects, ends_word,
+  has_room, is_step, next_boundary, start_of_word,
 }
 
 // `start` is where a node that stays with the next begins, and `follower` is the first position
@@ -24,18 +25,45 @@ pub data Binding {
   // The boundaries before any were removed. They're only saved if pieces are numbered.
   found: ProofOnly<List<Boundary?>>,
   saved: Boundaries?,
+  // Those at which a piece may end, whatever its number.
+  cuts: ProofOnly<List<Boundary?>>,
 }
 
-pub fn Binding.new(bonds: [Bond], boundaries: Boundaries, is_numbered: Bool) -> Binding {
-  claim result.found == boundaries and (result.saved is not none) == is_numbered
-  claim every bond: Bond { result.bonds.has(bond) == bonds.has(bond) }
+// Binds all of a document's nodes, for a piece with this `number` and the one after it. If that
+// isn't 0, it only settles where a run that's longer than a piece is broken.
+pub fn Binding.new<E>(
+  edit boundaries: Boundaries,
+  bonds: [Bond],
+  number: Size,
+  fits: fn(Probe) -> Bool fails E,
+) -> Binding fails E {
+  proved require start_at_edges(bonds, boundaries)
+
+  claim if succeeds {
+    result.found == old boundaries
+      and (result.saved is none) == (number == 0)
+      and result.goes_with(boundaries)
+      and ((old boundaries)[0] is none or result.is_cut(0))
+  }
+
+  claim if succeeds { have_same_members(result.bonds, bonds) }
+  claim if succeeds { result.steps_fit(fits) }
+  claim if succeeds and number == 0 {
+    every bond in result.bonds {
+      is_kept_if_it_fits(bond, Opening { start: 0 }, result.cuts, result.found, fits)
+    }
+  }
 
   ordered = bonds.sorted_by(bond => (bond.start, -bond.follower))
+  found: ProofOnly<List<Boundary?>> = proof_only(boundaries)
+  saved: Boundaries? = if number > 0 { boundaries } else { none }
+  bind_all(edit boundaries, ordered, Opening { start: 0, number }, boundaries.size, fits)
   Binding {
     bond_starts: ordered.map(bond => bond.start),
     bonds: ordered,
-    found: proof_only(boundaries),
-    saved: if is_numbered { boundaries } else { none },
+    found,
+    saved,
+    cuts: proof_only(if number > 0 { found } else { boundaries }),
   }
 }
 
@@ -48,19 +76,52 @@ pub fn rebind<E>(
   reach: Size,
   fits: fn(Probe) -> Bool fails E,
 ) fails E {
-  for at in opening.start..reach { boundaries[at] = saved[at] }
+  proved require is_thinned(boundaries, saved, bonds)
+    and is_ordered(bonds)
+    and start_at_edges(bonds, saved)
+    and opening.start < reach < boundaries.size
+    and saved[opening.start] is not none
+    and boundaries[reach] is not none
+
+  claim if succeeds { is_thinned(boundaries, saved, bonds) }
+  claim if succeeds {
+    every end in opening.start..reach + 1 {
+      is_bound_for(opening, end, boundaries, saved, bonds, fits)
+    }
+  }
+
+  for at in opening.start..reach {
+    invariant boundaries.size == saved.size and every other in 0..saved.size {
+      boundaries[other]
+        == if opening.start <= other < at { saved[other] } else { (old boundaries)[other] }
+    }
+
+    boundaries[at] = saved[at]
+  }
+
   bind_all(edit boundaries, bonds, opening, reach, fits)
 }
 
 // Binds the nodes that start from `opening` up to `reach`. The bonds are in order of start.
-pub fn bind_all<E>(
+fn bind_all<E>(
   edit boundaries: Boundaries,
   bonds: [Bond],
   opening: Opening,
   reach: Size,
   fits: fn(Probe) -> Bool fails E,
 ) fails E {
+  proved require is_ordered(bonds)
+  proved require every bond in bonds {
+    if opening.start <= bond.start < reach { is_edge(boundaries, bond.start) }
+  }
+
   claim if succeeds { is_thinned(boundaries, old boundaries, bonds) }
+  claim if succeeds {
+    every at in 0..min(opening.start + 1, boundaries.size) {
+      boundaries[at] == (old boundaries)[at]
+    }
+  }
+
   claim if succeeds {
     every bond in bonds {
       if opening.start <= bond.start < reach {
@@ -69,13 +130,7 @@ pub fn bind_all<E>(
     }
   }
 
-  spec can_start = every bond in bonds {
-    if opening.start <= bond.start < reach {
-      bond.start < (old boundaries).size and (old boundaries)[bond.start] is not none
-    }
-  }
-
-  claim if succeeds and can_start { new_steps_fit(opening, boundaries, old boundaries, fits) }
+  claim if succeeds { new_steps_fit(opening, boundaries, old boundaries, fits) }
 
   first = bonds.partition_point(bond => bond.start < opening.start)
   after_last = bonds.partition_point(bond => bond.start < reach)
@@ -87,7 +142,7 @@ pub fn bind_all<E>(
       is_kept_if_it_fits(bonds[done], opening, boundaries, old boundaries, fits)
     }
 
-    invariant if can_start { new_steps_fit(opening, boundaries, old boundaries, fits) }
+    invariant new_steps_fit(opening, boundaries, old boundaries, fits)
     invariant every at in 0..boundaries.size {
       if every done in index..after_last { at <= bonds[done].start } {
         boundaries[at] == (old boundaries)[at]
@@ -241,6 +296,39 @@ pub spec fn strand_none<E>(
   }
 }
 
+// The span doesn't end between a node in it and its follower, if they fit in a piece that starts at
+// that node, up to the end of a word that isn't kept with what comes after it. This leaves out a
+// node that has no content, since the white space that it's in may have joined another piece.
+pub spec fn keeps_bonds<E>(
+  span: Span,
+  bonds: [Bond],
+  boundaries: [Boundary?],
+  content: [Bool],
+  fits: fn(Probe) -> Bool fails E,
+) -> Bool {
+  every bond in bonds {
+    if span.start <= bond.start
+        and bond.is_broken_by(span.end)
+        and has_content(content, bond.start, span.end) {
+      cannot_keep(bond, span.opening(), bonds, boundaries, fits)
+    }
+  }
+}
+
+spec fn cannot_keep<E>(
+  bond: Bond,
+  opening: Opening,
+  bonds: [Bond],
+  boundaries: [Boundary?],
+  fits: fn(Probe) -> Bool fails E,
+) -> Bool {
+  every end in bond.follower + 1..boundaries.size {
+    if is_rival(end, bonds, boundaries) {
+      not has_room(opening.at(bond.start), bond.follower, end, boundaries, fits)
+    }
+  }
+}
+
 // Each span ends at a boundary, and at none that's lower or earlier than it has to be, except to
 // avoid a blank piece. So a blank stretch that couldn't go on may come after the span's own end.
 pub spec fn end_highest<E>(
@@ -287,7 +375,7 @@ pub spec fn none_blank_needlessly<E>(
   }
 }
 
-spec fn beats_rivals<E>(
+pub spec fn beats_rivals<E>(
   opening: Opening,
   end: Int,
   bonds: [Bond],
@@ -303,7 +391,7 @@ spec fn beats_rivals<E>(
   }
 }
 
-spec fn cannot_go_on<E>(
+pub spec fn cannot_go_on<E>(
   opening: Opening,
   bonds: [Bond],
   boundaries: [Boundary?],
@@ -324,7 +412,7 @@ spec fn is_rival(at: Int, bonds: [Bond], boundaries: [Boundary?]) -> Bool {
 }
 
 // Boundaries have only been removed, and only from inside a bond or a word.
-spec fn is_thinned(left: [Boundary?], found: [Boundary?], bonds: [Bond]) -> Bool {
+pub spec fn is_thinned(left: [Boundary?], found: [Boundary?], bonds: [Bond]) -> Bool {
   left.size == found.size and every at in 0..found.size {
     left[at] == found[at]
       or (left[at] is none
@@ -332,7 +420,7 @@ spec fn is_thinned(left: [Boundary?], found: [Boundary?], bonds: [Bond]) -> Bool
   }
 }
 
-spec fn is_kept_if_it_fits<E>(
+pub spec fn is_kept_if_it_fits<E>(
   bond: Bond,
   opening: Opening,
   left: [Boundary?],
@@ -346,7 +434,7 @@ spec fn is_kept_if_it_fits<E>(
   }
 }
 
-// Each stretch that has lost a boundary fits in a piece.
+// Each stretch that has lost a boundary starts at a node, and fits in a piece.
 spec fn new_steps_fit<E>(
   opening: Opening,
   left: [Boundary?],
@@ -355,7 +443,7 @@ spec fn new_steps_fit<E>(
 ) -> Bool {
   every from: Size, to: Size {
     if is_step(left, from, to) and not is_step(found, from, to) {
-      fits(opening.at(from).probe(to)) returns true
+      is_edge(found, from) and fits(opening.at(from).probe(to)) returns true
     }
   }
 }
@@ -370,7 +458,61 @@ spec fn is_bound_from<E>(
 ) -> Bool {
   left.size == found.size
     and (every at in 0..min(start + 1, found.size) { left[at] == found[at] })
-    and if 0 <= start < found.size and found[start] is not none {
-      new_steps_fit(opening, left, found, fits)
-    }
+    and if is_edge(found, start) { new_steps_fit(opening, left, found, fits) }
+}
+
+// `left` are the boundaries that are left while the document is being planned.
+pub spec fn Binding.goes_with(self, left: [Boundary?]) -> Bool {
+  is_thinned(left, @found, @bonds)
+    and is_ordered(@bonds)
+    and start_at_edges(@bonds, @found)
+    and if @saved is some(saved) { saved == @found and @cuts == @found } else { left == @cuts }
+}
+
+// If nodes are only bound once, what was kept together fits in a piece.
+pub spec fn Binding.steps_fit<E>(self, fits: fn(Probe) -> Bool fails E) -> Bool {
+  @saved is not none or new_steps_fit(Opening { start: 0 }, @cuts, @found, fits)
+}
+
+pub spec fn Binding.is_cut(self, at: Int) -> Bool { 0 <= at < @cuts.size and @cuts[at] is not none }
+
+pub spec fn Binding.can_open(self, opening: Opening) -> Bool {
+  @is_cut(opening.start) and (opening.number == 0) == (@saved is none)
+}
+
+// From the start of the piece up to `end`, nodes have been bound for it.
+pub spec fn is_bound_for<E>(
+  opening: Opening,
+  end: Int,
+  left: [Boundary?],
+  found: [Boundary?],
+  bonds: [Bond],
+  fits: fn(Probe) -> Bool fails E,
+) -> Bool {
+  left.get(opening.start) is some(some(_))
+    and (every from: Size, to: Size {
+      if opening.start <= from
+          and to <= end
+          and is_step(left, from, to)
+          and not is_step(found, from, to) {
+        is_edge(found, from) and fits(opening.at(from).probe(to)) returns true
+      }
+    })
+    and (opening.number == 0 or every bond in bonds {
+      if opening.start <= bond.start < end { is_kept_if_it_fits(bond, opening, left, found, fits) }
+    })
+}
+
+spec fn is_ordered(bonds: [Bond]) -> Bool {
+  every later in 0..bonds.size {
+    every earlier in 0..later { bonds[earlier].start <= bonds[later].start }
+  }
+}
+
+pub spec fn start_at_edges(bonds: [Bond], boundaries: [Boundary?]) -> Bool {
+  every bond in bonds { is_edge(boundaries, bond.start) }
+}
+
+pub spec fn have_same_members(bonds: [Bond], others: [Bond]) -> Bool {
+  (every bond in bonds { others.has(bond) }) and every bond in others { bonds.has(bond) }
 }

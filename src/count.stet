@@ -5,60 +5,53 @@ import ./bond { Bond }
 import ./boundary { Boundary }
 import ./plan { Span }
 
-// The spans for labels that say how many of them there are. None crosses one of the `forced` cuts,
-// of which there usually aren't any.
-pub data Settled { spans: List<Span>, forced: List<Size> = [] }
+// The next plan to try has labels that say `count`, or none if that's 1, and no span of it crosses
+// one of the `forced` cuts. The search is over when a plan has `count` spans.
+pub type Search {
+  pub readonly count: Size = 1,
+  pub readonly forced: List<Size> = [],
+  // Labels that say `low` make more pieces than that, and those that say `high` make fewer.
+  pub readonly low: Size = 0,
+  pub readonly high: Size? = none,
+}
+  claim @count > @low and (@count == 1 or @low >= 1) and @high != 1
+  claim if @high is some(above) { @low >= 1 and (@count < above or above == @low + 1) }
+  claim @forced.is_empty() or @high == @low + 1
 
-// `plan` is given a count and the cuts that it has to make, in order. A count of 1 means no labels.
-pub fn settle<E>(
+pub fn Search.new() -> Search { Search {} }
+
+// Moves on from a plan that didn't have `count` spans.
+pub fn Search.advance(
+  edit self,
+  spans: [Span],
   boundaries: [Boundary?],
   content: [Bool],
   bonds: [Bond],
-  plan: fn(Size, [Size]) -> List<Span> fails E,
-) -> Settled fails E {
-  claim if succeeds {
-    plan(result.spans.size, result.forced) returns spans and spans == result.spans
-  }
+) {
+  require spans.size >= 1 and spans.size != @count
 
-  // Labels that say `low` make more pieces than that, and those that say `high` make fewer.
-  var low: Size = 0, high: Size? = none, count: Size = 1
-  loop {
-    spans = plan(count, [])
-    if spans.size == count { return Settled { spans } }
-    if spans.size > count { low = count } else { high = count }
-    count = spans.size
-    if high is some(above) {
-      if above == low + 1 { return make_up(above, boundaries, content, bonds, plan) }
-      if not (low < count < above) { count = (low + above) / 2 }
-    }
+  spec was_plain = old @forced.is_empty()
+
+  claim @low == old @low or (was_plain and @low == old @count and spans.size > @low)
+  claim @high == old @high or (was_plain and @high == old @count and spans.size < old @count)
+
+  if @high != @low + 1 {
+    (low, high) = if spans.size > @count { (@count, @high) } else { (@low, some(@count)) }
+    self = Search { count: next_count(spans.size, low, high), low, high }
+  } else if spans.size > @count {
+    // From here the count only rises, since the forced cuts alone make enough pieces for it.
+    self = Search { count: spans.size, low: @low, high: @high }
+  } else {
+    added = least_harmful_cuts(@count - spans.size, spans, boundaries, content, bonds)
+    @forced = (spans.map(span => span.end) + added).sorted()
   }
 }
 
-// Adds cuts until there are at least `least` pieces, and as many as their labels say. The count
-// only rises, since the forced cuts alone make enough pieces for it.
-fn make_up<E>(
-  least: Size,
-  boundaries: [Boundary?],
-  content: [Bool],
-  bonds: [Bond],
-  plan: fn(Size, [Size]) -> List<Span> fails E,
-) -> Settled fails E {
-  claim if succeeds {
-    plan(result.spans.size, result.forced) returns spans and spans == result.spans
-  }
-
-  var count = least
-  loop {
-    var spans = plan(count, []), forced = List<Size>()
-    if spans.size < count {
-      added = least_harmful_cuts(count - spans.size, spans, boundaries, content, bonds)
-      forced = (spans.map(span => span.end) + added).sorted()
-      spans = plan(count, forced)
-    }
-
-    if spans.size == count { return Settled { spans, forced } }
-    count = spans.size
-  }
+// Tries the count that the last plan came to, unless that's ruled out. If every count is, cuts will
+// be added to make up `high`.
+fn next_count(size: Size, low: Size, high: Size?) -> Size {
+  above = high else return size
+  if low < size < above { size } else { (low + above + 1) / 2 }
 }
 
 // What an added cut may do, from the least bad to the worst.

@@ -5,6 +5,22 @@ fn spans_to(ends: [Size]) -> List<Span> {
   List.filled_by(ends.size, index => Span { start: ends.get(index - 1) else 0, end: ends[index] })
 }
 
+data Settled { spans: List<Span>, forced: List<Size> = [] }
+
+fn settle(
+  boundaries: [Boundary?],
+  content: [Bool],
+  bonds: [Bond],
+  plan: fn(Size, [Size]) -> List<Span>,
+) -> Settled {
+  var search = Search.new()
+  loop {
+    spans = plan(search.count, search.forced)
+    if spans.size == search.count { return Settled { spans, forced: search.forced } }
+    search.advance(spans, boundaries, content, bonds)
+  }
+}
+
 // Settles a row of 20 nodes, of which labels that say `count` make `sizes[count - 1]` pieces. All
 // but the last of those have one node.
 fn settled(sizes: [Size]) -> Settled {

@@ -17,7 +17,7 @@ pub spec fn has_edge_at(extent: Extent, at: Int) -> Bool {
   extent.start == at or extent.end == at or any child in extent.children { has_edge_at(child, at) }
 }
 
-spec fn is_edge(boundaries: [Boundary?], at: Int) -> Bool {
+pub spec fn is_edge(boundaries: [Boundary?], at: Int) -> Bool {
   0 <= at < boundaries.size and boundaries[at]?.is_inside_text == false
 }
 

@@ -3,8 +3,9 @@
 part proofs/piece
 
 import ./excerpt { is_excerpt, meets }
+import ./label { ends_with_repeat, without_label }
 import ./outline { Extent, lays_out }
-import ./plan { Span, are_consecutive }
+import ./plan { Span, are_consecutive, are_numbered }
 import ./tree { Node, is_plain }
 
 pub data Piece<T: Owned> {
@@ -57,6 +58,17 @@ pub fn rejoin<T: Owned + Copy>(pieces: [Piece<T>]) -> Node<T> fails RejoinError 
 
     if piece.count != first.count or number > first.count { fail :mismatched(number) }
     if piece.number != number { fail :missing(number) }
+    prove every source: Source<T> {
+      if are_pieces_of(pieces, source) {
+        continues(roots, piece.tree, Origin {
+          node: source.document,
+          extent: source.root,
+          span: source.spans[index],
+          is_labeled: source.is_labeled,
+        })
+      }
+    }
+
     if not graft(edit roots, piece.tree) or roots.size != 1 { fail :mismatched(number) }
   }
 
@@ -102,16 +114,16 @@ fn graft<T: Owned + Copy>(edit siblings: List<Node<T>>, part: Node<T>) -> Bool {
 
     invariant every origin: Origin<T> {
       if continues(old siblings, part, origin) and not origin.extent.is_whole {
-        has_grafted(node.children, part.children.size - index, origin)
+        has_grafted(node.children, max(origin.unlabeled_size(part) - index, 0), origin)
       }
     }
 
     spec before = node.children
     prove every origin: Origin<T> {
       if continues(old siblings, part, origin) and not origin.extent.is_whole {
-        Origin { node: whole, extent, span } = origin
-        at = extent.begun_by(span.end) - (part.children.size - index)
-        if at < extent.ended_by(span.start) {
+        Origin { node: whole, extent, span, .. } = origin
+        at = extent.begun_by(span.end) - (origin.unlabeled_size(part) - index)
+        if at < extent.ended_by(span.start) or index >= origin.unlabeled_size(part) {
           child.mark == :repeated
         } else {
           continues(before, child, Origin {
@@ -132,7 +144,7 @@ fn graft<T: Owned + Copy>(edit siblings: List<Node<T>>, part: Node<T>) -> Bool {
 // The claims above are written in these terms.
 
 // A document, with its positions and the spans that it's cut into.
-pub data Source<T: Owned> { document: Node<T>, root: Extent, spans: List<Span> }
+pub data Source<T: Owned> { document: Node<T>, root: Extent, spans: List<Span>, is_labeled: Bool }
 
 pub spec fn are_pieces_of<T: Owned>(pieces: [Piece<T>], source: Source<T>) -> Bool {
   is_plain(source.document)
@@ -140,10 +152,18 @@ pub spec fn are_pieces_of<T: Owned>(pieces: [Piece<T>], source: Source<T>) -> Bo
     and source.root.start == 0
     and are_consecutive(source.spans, 0, source.root.end)
     and (every span in source.spans { span.end <= source.root.end })
+    and are_numbered(source.spans, source.is_labeled)
+    and not (source.is_labeled and source.root.is_whole)
     and pieces.size == source.spans.size
     and every index, piece in pieces {
       piece.number == index + 1
         and piece.count == pieces.size
-        and is_excerpt(piece.tree, source.document, source.root, source.spans[index])
+        and (not source.is_labeled or ends_with_repeat(piece.tree))
+        and is_excerpt(
+          without_label(piece.tree, source.is_labeled),
+          source.document,
+          source.root,
+          source.spans[index],
+        )
     }
 }

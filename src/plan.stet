@@ -4,7 +4,9 @@
 // A longer range needn't make a larger piece, since a tokenizer may count a whole word as less
 // than a part of it. So every range that's chosen is one that was asked about.
 
-import ./blank { has_content, is_stuck }
+part proofs/plan
+
+import ./blank { has_content }
 import ./bond { Binding }
 import ./boundary { Boundary }
 import ./overlap { Starts, are_overlaps_sound, stretch_with_overlap }
@@ -39,11 +41,14 @@ pub fn Opening.probe(self, end: Size) -> Probe {
 
 // Returns the piece that would start at `start`, with no overlap. That's this one or the next.
 pub fn Opening.at(self, start: Size) -> Opening {
-  Opening { start, number: if start == @start or @number == 0 { @number } else { @number + 1 } }
+  // Each piece has a position, so no number is near the largest. But claims ask about any.
+  next = min(@number + 1, Size.largest())
+  Opening { start, number: if start == @start or @number == 0 { @number } else { next } }
 }
 
-// The number is left out, since it makes no difference to what's taken from the document.
-pub fn Probe.span(self) -> Span { Span { start: @start, end: @end, overlap: @overlap } }
+pub fn Probe.span(self) -> Span {
+  Span { start: @start, end: @end, overlap: @overlap, number: @number }
+}
 
 pub fn Span.opening(self) -> Opening {
   Opening { start: @start, overlap: @overlap, number: @number }
@@ -59,54 +64,44 @@ pub fn spans<E>(
   starts: Starts?,
   fits: fn(Probe) -> Bool fails E,
 ) -> List<Span> fails E {
+  proved require binding.goes_with(boundaries) and binding.is_cut(0)
+
   // The spans follow each other from the first position to the last, and share none.
   claim if succeeds {
-    result.size >= 1 and are_consecutive(result, 0, boundaries.size - 1)
+    result.size >= 1 and are_consecutive(result, 0, binding.found.size - 1)
+  }
+
+  claim if succeeds { are_numbered(result, binding.saved is not none) }
+  claim if succeeds {
+    every span in result { is_placed(span, binding) }
   }
 
   claim if succeeds {
-    every index, span in result {
-      span.number == (if binding.saved is not none { index + 1 } else { 0 })
-        and respects(span, boundaries)
-    }
+    every span in result { is_finished(span, binding, content, fits) }
   }
 
-  claim if succeeds {
-    every span in result {
-      fits(span.probe()) returns does_fit and span.is_oversized != does_fit
-    }
-  }
-
-  claim if succeeds {
-    every span in result {
-      if span.is_oversized {
-        no_step_fits(span.start, span.end, span.number, boundaries, fits)
-      }
-    }
-  }
-
-  claim if succeeds {
-    every span in result { blank.ends_best(span, boundaries, content, fits) }
-  }
-
-  // No span is blank if it could have gone on, or joined the one before.
-  claim if succeeds { blank.none_avoidable(result, boundaries, content, fits) }
-
+  claim if succeeds { blank.none_can_join(result, binding.found, content, fits) }
   claim if succeeds { are_overlaps_sound(result, starts, content, fits) }
 
   var planned = List<Span>()
   first = Opening { start: 0, number: if binding.saved is none { 0 } else { 1 } }
   var next: Span? = best_span(first, edit boundaries, content, binding, fits)
   while next is some(plain) {
-    invariant are_consecutive(planned, 0, next?.start else (boundaries.size - 1))
-    invariant every span in planned { respects(span, boundaries) }
-    invariant if next is some(span) { span.start < span.end and respects(span, boundaries) }
-    invariant every span in planned { is_finished(span, boundaries, content, fits) }
-    invariant blank.none_can_join(planned, boundaries, content, fits)
+    invariant binding.goes_with(boundaries)
+    invariant are_consecutive(planned, 0, next?.start else (binding.found.size - 1))
+    invariant are_numbered(planned, binding.saved is not none)
+    invariant every span in planned { is_placed(span, binding) }
+    invariant if next is some(span) {
+      is_placed(span, binding)
+        and span.overlap == 0
+        and span.number == (if binding.saved is none { 0 } else { planned.size + 1 })
+    }
+
+    invariant every span in planned { is_finished(span, binding, content, fits) }
+    invariant blank.none_can_join(planned, binding.found, content, fits)
     invariant are_overlaps_sound(planned, starts, content, fits)
     invariant if next is some(span) {
-      is_best(span, boundaries, content, fits)
-        and span.overlap == 0
+      is_best(span, binding, content, fits)
         and if planned.last() is some(before) { blank.refuses(before, span, content, fits) }
     }
 
@@ -137,18 +132,37 @@ pub fn stretch_from<E>(
   binding: Binding,
   fits: fn(Probe) -> Bool fails E,
 ) -> Stretch fails E {
-  require first.start < first.end < boundaries.size
+  proved require binding.goes_with(boundaries) and is_placed(first, binding)
 
-  claim if succeeds and respects(first, boundaries) { is_laid_out(result, first.start, boundaries) }
-  claim if succeeds and is_best(first, boundaries, content, fits) {
-    is_stretch(result, boundaries, content, fits)
+  claim if succeeds { binding.goes_with(boundaries) }
+  claim if succeeds { is_laid_out(result, binding) }
+  claim if succeeds and is_best(first, binding, content, fits) {
+    is_stretch(result, binding, content, fits)
   }
 
-  claim if succeeds { result.span == Span { ..first, end: result.span.end } }
-  claim if succeeds { result.span.end >= first.end }
+  claim if succeeds {
+    result.span == Span { ..first, end: result.span.end } and result.span.end >= first.end
+  }
 
   var parts: List<Span> = [first], last: Size = 0, stride = 1
   while stride > 0 {
+    invariant binding.goes_with(boundaries)
+    invariant are_parts(parts, binding) and parts[0] == first
+    invariant every at in 1..parts.size { is_best(parts[at], binding, content, fits) }
+    invariant last < parts.size and stride >= 0 and (last > 0 or stride <= 1)
+    invariant not has_content(content, first.end, parts[last].end)
+    invariant if last > 0 {
+      not first.is_oversized and fits(Probe { ..first.probe(), end: parts[last].end }) returns true
+    }
+
+    invariant if stride == 0 and last + 1 == parts.size {
+      parts[last].end == binding.found.size - 1
+    }
+
+    invariant if stride == 0 and last + 1 < parts.size {
+      blank.refuses(Span { ..first, end: parts[last].end }, parts[last + 1], content, fits)
+    }
+
     plan_ahead(edit parts, last + stride, edit boundaries, content, binding, fits)
     if not first.is_oversized
         and parts.get(last + stride) is some(next)
@@ -161,7 +175,9 @@ pub fn stretch_from<E>(
     }
   }
 
-  Stretch { span: Span { ..first, end: parts[last].end }, next: parts.get(last + 1) }
+  span = Span { ..first, end: parts[last].end }
+  proof holds_when_joined(span, first, parts[min(last, 1)], binding, content, fits)
+  Stretch { span, next: parts.get(last + 1) }
 }
 
 // Adds spans until there's one at index `wanted`, or it has added one with content, or the document
@@ -175,7 +191,31 @@ fn plan_ahead<E>(
   binding: Binding,
   fits: fn(Probe) -> Bool fails E,
 ) fails E {
+  proved require binding.goes_with(boundaries) and are_parts(parts, binding)
+
+  claim if succeeds { binding.goes_with(boundaries) }
+  claim if succeeds { are_parts(parts, binding) }
+  claim if succeeds {
+    every at in old parts.size..parts.size { is_best(parts[at], binding, content, fits) }
+  }
+
+  claim if succeeds {
+    parts.size >= old parts.size and every at in 0..old parts.size { parts[at] == (old parts)[at] }
+  }
+
+  claim if succeeds and parts.size <= wanted {
+    last = parts[parts.size - 1]
+    last.end == binding.found.size - 1
+      or (parts.size > 1 and has_content(content, last.start, last.end))
+  }
+
   while parts.size <= wanted {
+    invariant binding.goes_with(boundaries)
+    invariant are_parts(parts, binding)
+    invariant parts.size >= old parts.size
+      and every at in 0..old parts.size { parts[at] == (old parts)[at] }
+    invariant every at in old parts.size..parts.size { is_best(parts[at], binding, content, fits) }
+
     Span { start, end, .. } = parts[parts.size - 1]
     if end == boundaries.size - 1 { return }
     if parts.size > 1 and not blank.is_blank(content, start, end) { return }
@@ -190,39 +230,60 @@ pub fn best_span<E>(
   binding: Binding,
   fits: fn(Probe) -> Bool fails E,
 ) -> Span fails E {
-  claim if succeeds {
-    result.opening() == opening and result.start < result.end and respects(result, boundaries)
-  }
+  proved require binding.goes_with(boundaries) and binding.can_open(opening)
 
+  claim if succeeds { binding.goes_with(boundaries) }
+  claim if succeeds { result.opening() == opening and is_placed(result, binding) }
   claim if succeeds
       and (opening.overlap == 0
         or (not result.is_oversized and has_content(content, result.start, result.end))) {
-    is_best(result, boundaries, content, fits)
+    is_best(result, binding, content, fits)
   }
 
-  if binding.saved is some(saved) and not binding.bonds.is_empty() {
-    var reach = horizon(boundaries, opening, fits)
-    loop {
-      bond.rebind(edit boundaries, saved, binding.bonds, opening, reach, fits)
-      span = span_as_bound(opening, boundaries, content, binding.bond_starts, fits)
-      if span.end <= reach { return span }
+  saved = binding.saved else return span_as_bound(opening, boundaries, content, binding, fits)
+  var reach = horizon(boundaries, opening, fits)
+  loop {
+    invariant binding.goes_with(boundaries)
+    invariant opening.start < reach < boundaries.size and boundaries[reach] is not none
 
-      // It's an oversized text, or a longer piece was smaller.
-      reach = span.end
-    }
+    bond.rebind(edit boundaries, saved, binding.bonds, opening, reach, fits)
+    span = span_as_bound(opening, boundaries, content, binding, fits)
+    if span.end <= reach { return span }
+
+    // It's an oversized text, or a longer piece was smaller.
+    reach = span.end
   }
-
-  span_as_bound(opening, boundaries, content, binding.bond_starts, fits)
 }
 
 fn span_as_bound<E>(
   opening: Opening,
   boundaries: Boundaries,
   content: [Bool],
-  bond_starts: [Size],
+  binding: Binding,
   fits: fn(Probe) -> Bool fails E,
 ) -> Span fails E {
-  blank.go_on(next_span(boundaries, opening, fits), boundaries, content, bond_starts, fits)
+  proved require binding.goes_with(boundaries) and binding.can_open(opening)
+
+  claim if succeeds {
+    result.opening() == opening and result.start < result.end and respects(result, boundaries)
+  }
+
+  claim if succeeds
+      and (opening.number == 0
+        or bond.is_bound_for(opening, result.end, boundaries, binding.found, binding.bonds, fits))
+      and (opening.overlap == 0
+        or (not result.is_oversized and has_content(content, result.start, result.end))) {
+    is_best(result, binding, content, fits)
+  }
+
+  own = next_span(boundaries, opening, fits)
+  span = blank.go_on(own, boundaries, content, binding.bond_starts, fits)
+  prove if opening.number == 0 and binding.steps_fit(fits) {
+    bond.is_bound_for(opening, span.end, boundaries, binding.found, binding.bonds, fits)
+  }
+
+  proof bond.hold_before_thinning(span, binding.bonds, boundaries, binding.found, content, fits)
+  span
 }
 
 fn next_span<E>(boundaries: Boundaries, opening: Opening, fits: fn(Probe) -> Bool fails E) -> Span
@@ -402,67 +463,101 @@ pub spec fn are_consecutive(planned: [Span], start: Int, end: Int) -> Bool {
     }
 }
 
+pub spec fn are_numbered(planned: [Span], is_numbered: Bool) -> Bool {
+  every index, span in planned {
+    span.number == if is_numbered { index + 1 } else { 0 }
+  }
+}
+
 // This holds of a span before anything joins it.
 pub spec fn is_best<E>(
   span: Span,
-  boundaries: [Boundary?],
+  binding: Binding,
   content: [Bool],
   fits: fn(Probe) -> Bool fails E,
 ) -> Bool {
-  is_sound(span, boundaries, content, fits)
-    and blank.is_best_end(span.opening(), span.end, boundaries, content, fits)
+  is_sound(span, binding, content, fits)
+    and bond.beats_rivals(span.opening(), span.end, binding.bonds, binding.found, content, fits)
 }
 
 // This holds of it afterward.
-spec fn is_finished<E>(
+pub spec fn is_finished<E>(
   span: Span,
-  boundaries: [Boundary?],
+  binding: Binding,
   content: [Bool],
   fits: fn(Probe) -> Bool fails E,
 ) -> Bool {
-  is_sound(span, boundaries, content, fits) and blank.ends_best(span, boundaries, content, fits)
+  is_sound(span, binding, content, fits)
+    and bond.ends_above_rivals(span, binding.bonds, binding.found, content, fits)
 }
 
-// A span is flagged just if it doesn't fit, and is oversized or blank only if it has to be.
+// A span is flagged just if it doesn't fit, and is oversized or blank only if it has to be. If it's
+// numbered, it strands nothing.
 spec fn is_sound<E>(
   span: Span,
-  boundaries: [Boundary?],
+  binding: Binding,
   content: [Bool],
   fits: fn(Probe) -> Bool fails E,
 ) -> Bool {
-  span.start < span.end
-    and fits(span.probe()) returns does_fit
+  fits(span.probe()) returns does_fit
     and span.is_oversized != does_fit
-    and (not span.is_oversized or no_step_fits(span.start, span.end, span.number, boundaries, fits))
+    and (if span.is_oversized and binding.steps_fit(fits) {
+      is_one_node(binding.found, span.start + 1, span.end)
+        and no_step_fits(span.start, span.end, span.number, binding.found, fits)
+    })
     and (has_content(content, span.start, span.end)
-      or is_stuck(span.opening().at(span.start), boundaries, content, fits))
+      or bond.cannot_go_on(
+        span.opening().at(span.start),
+        binding.bonds,
+        binding.found,
+        content,
+        fits,
+      ))
+    and (span.number == 0 or bond.keeps_bonds(span, binding.bonds, binding.found, content, fits))
 }
 
-// The span runs from `start` to the next or the end, and both respect the boundaries.
-pub spec fn is_laid_out(stretch: Stretch, start: Size, boundaries: [Boundary?]) -> Bool {
-  start == stretch.span.start < stretch.span.end
-    and stretch.span.end == (stretch.next?.start else (boundaries.size - 1))
-    and respects(stretch.span, boundaries)
-    and if stretch.next is some(span) { span.start < span.end and respects(span, boundaries) }
+// These follow each other, and those after the first are planned as the next piece.
+spec fn are_parts(parts: [Span], binding: Binding) -> Bool {
+  parts.size >= 1 and every index, part in parts {
+    is_placed(part, binding)
+      and (index == 0 or part.opening() == parts[0].opening().at(parts[index - 1].end))
+      and every earlier in 0..index { parts[earlier].end <= part.start }
+  }
+}
+
+// The span starts and ends where a piece may.
+pub spec fn is_placed(span: Span, binding: Binding) -> Bool {
+  binding.can_open(span.opening())
+    and span.start < span.end < binding.found.size
+    and binding.is_cut(span.end)
+    and binding.found[span.end] is not none
+}
+
+// The span runs up to the next piece, or to the end.
+pub spec fn is_laid_out(stretch: Stretch, binding: Binding) -> Bool {
+  is_placed(stretch.span, binding)
+    and if stretch.next is some(span) {
+      is_placed(span, binding) and span.opening() == stretch.span.opening().at(stretch.span.end)
+    } else {
+      stretch.span.end == binding.found.size - 1
+    }
 }
 
 // The span is finished, and the next couldn't have joined it.
 pub spec fn is_stretch<E>(
   stretch: Stretch,
-  boundaries: [Boundary?],
+  binding: Binding,
   content: [Bool],
   fits: fn(Probe) -> Bool fails E,
 ) -> Bool {
-  is_finished(stretch.span, boundaries, content, fits)
+  is_finished(stretch.span, binding, content, fits)
     and if stretch.next is some(span) {
-      is_best(span, boundaries, content, fits)
-        and span.overlap == 0
-        and blank.refuses(stretch.span, span, content, fits)
+      is_best(span, binding, content, fits) and blank.refuses(stretch.span, span, content, fits)
     }
 }
 
 // A span ends at a boundary, and an oversized one doesn't reach from one node into another.
-spec fn respects(span: Span, boundaries: [Boundary?]) -> Bool {
+pub spec fn respects(span: Span, boundaries: [Boundary?]) -> Bool {
   span.end < boundaries.size
     and boundaries[span.end] is not none
     and (not span.is_oversized or is_one_node(boundaries, span.start + 1, span.end))

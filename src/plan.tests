@@ -9,7 +9,7 @@ fn depths(picture: Str) -> Boundaries {
 fn spans_of(picture: Str, limit: Int) -> List<Span> {
   var boundaries: Boundaries = depths(picture)
   content = List.filled(picture.size - 1, true)
-  binding = Binding.new([], boundaries, false)
+  binding = Binding.new(edit boundaries, [], 0, _ => true)
   spans(edit boundaries, content, binding, none, probe => probe.end - probe.start <= limit)
 }
 
@@ -31,7 +31,7 @@ test "a stretch with no boundary in reach is oversized, and is alone" {
 
 test "a span's overlap takes some of its room" {
   var boundaries: Boundaries = depths("0111111110")
-  binding = Binding.new([], boundaries, false)
+  binding = Binding.new(edit boundaries, [], 0, _ => true)
   span = best_span(Opening { start: 3, overlap: 2 }, edit boundaries, [true; 9], binding, probe => {
     probe.overlap + probe.end - probe.start <= 5
   })
@@ -42,7 +42,7 @@ test "a span's overlap takes some of its room" {
 // Returns where the spans end, if each number has its own room. Any others have that of the last.
 fn numbered_ends(picture: Str, content: [Bool], bonds: [Bond], rooms: [Int]) -> List<Int> {
   var boundaries: Boundaries = depths(picture)
-  binding = Binding.new(bonds, boundaries, true)
+  binding = Binding.new(edit boundaries, bonds, 1, _ => true)
   planned = spans(edit boundaries, content, binding, none, probe => {
     probe.end - probe.start <= rooms[min(probe.number, rooms.size) - 1]
   })

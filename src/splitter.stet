@@ -1,18 +1,18 @@
 // Cuts a document that has been laid out, and measures the pieces.
 
-part proofs/splitter
+part splitter_terms
 
 import ./blank { has_content, is_blank }
 import ./bond { Binding, Bond }
 import ./boundary { Boundary }
-import ./count { Settled, settle }
-import ./excerpt { excerpt, is_excerpt, only_flags_differ }
-import ./label { MakeLabel, with_label }
-import ./outline { Extent, Outline, has_edge_at }
+import ./count { Search }
+import ./excerpt { excerpt, is_excerpt, meets, only_flags_differ, repeat_has_no_flags }
+import ./label { MakeLabel, ends_with, with_label, without_label }
+import ./outline { Extent, Outline, has_edge_at, is_edge, lays_out }
 import ./overlap { Starts, are_overlaps_sound }
 import ./piece { Piece, Source, are_pieces_of }
-import ./plan { Boundaries, Opening, Probe, Span, ends_word, is_one_node, is_step, no_step_fits }
-import ./tree { Node, is_plain, without_flags }
+import ./plan { Boundaries, Probe, Span, ends_word, is_one_node, is_step, no_step_fits }
+import ./tree { Node, is_plain, with_marks, without_flags }
 
 pub fn split<T: Owned + Copy, E>(
   document: Node<T>,
@@ -40,26 +40,47 @@ pub fn split<T: Owned + Copy, E>(
   }
 
   claim if succeeds { identical(piece.rejoin(result), document) }
-  claim if succeeds { strand_no_heading(result, document, outline, limit, measure) }
-  claim if succeeds { end_highest(result, document, outline, limit, measure) }
-  claim if succeeds { avoid_blanks(result, document, outline, limit, measure) }
+  claim if succeeds { have_own_labels(result, document, outline, label) }
   claim if succeeds {
-    flag_only_unbreakable(result, document, outline, limit, measure)
+    flag_only_unbreakable(result, document, outline, limit, label, measure)
   }
 
-  claim if succeeds { copy_only_ends(result, document, outline, amount, measure) }
+  claim if succeeds {
+    copy_only_ends(result, document, outline, limit, amount, label, measure)
+  }
 
+  spec is_forced = skips_a_count(document, old outline, limit, amount, label, measure)
+
+  claim if succeeds {
+    strand_no_heading(result, document, outline, limit, label, measure) or is_forced
+  }
+
+  claim if succeeds {
+    end_highest(result, document, outline, limit, label, measure) or is_forced
+  }
+
+  claim if succeeds {
+    avoid_blanks(result, document, outline, limit, label, measure) or is_forced
+  }
+
+  spec whole = outline
   Outline { root, boundaries, content, bonds, barriers } = take outline
   starts = if amount > 0 { Starts.new(boundaries, barriers, amount) } else { none }
   job = Job { root, content, bonds, starts, limit, label }
-  Settled { spans, .. } = if label is none {
-    Settled { spans: job.spans(document, boundaries, 1, [], measure) }
+  spans = if label is none {
+    job.spans(document, boundaries, 1, [], measure)
   } else {
-    settle(boundaries, job.content, job.bonds, (count, forced) => {
-      job.spans(document, boundaries, count, forced, measure)
-    })
+    job.labeled_spans(document, boundaries, measure)
   }
 
+  spec setting = Setting.new(document, whole, limit, label, spans.size)
+  spec is_labeled = label is not none and spans.size > 1
+  prove setting.is_plan(spans) and plan.are_numbered(spans, is_labeled)
+  prove setting.flags_only_unbreakable(spans, measure)
+  prove setting.copies_only_ends(spans, amount, measure)
+  prove setting.cuts_best(spans, measure) or is_forced
+
+  count = if label is none { 1 } else { spans.size }
   var pieces = List<Piece<T>>()
   for index, span in spans {
     invariant pieces.size == index and every at, made in pieces {
@@ -67,7 +88,13 @@ pub fn split<T: Owned + Copy, E>(
         and made.count == spans.size
         and made.is_oversized == spans[at].is_oversized
         and made.is_blank != has_content(job.content, spans[at].start, spans[at].end)
-        and is_excerpt(made.tree, document, job.root, spans[at])
+        and is_excerpt(without_label(made.tree, is_labeled), document, job.root, spans[at])
+    }
+
+    invariant every made in pieces {
+      if is_labeled and label is some(make) {
+        ends_with(made.tree, with_marks(make(made.number, made.count), :repeated, false))
+      }
     }
 
     // Each piece is the one that was asked about when its span was chosen, apart from its flag.
@@ -80,14 +107,23 @@ pub fn split<T: Owned + Copy, E>(
         and made.is_oversized == (unflagged > limit)
     }
 
-    part = with_label(excerpt(document, job.root, span), label, span.number, spans.size)
-    proof only_flags_differ(
+    invariant every at, made in pieces {
+      tree_for(document, job.root, label, count, spans[at]) returns _
+        and identical(tree_for(document, job.root, label, count, spans[at]), made.tree)
+    }
+
+    part = tree_for(document, job.root, label, count, span)
+    proof only_flags_differ_with_label(
       part,
-      excerpt(document, job.root, Span { ..span, is_oversized: false }),
+      tree_for(document, job.root, label, count, Span { ..span, is_oversized: false }),
       document,
       job.root,
+      label,
+      count,
       span,
     )
+    prove job.candidate(document, span.probe(), count) is some(plain)
+      and identical(without_flags(part), plain)
     size = measure(part)
     pieces.push(Piece {
       tree: part,
@@ -99,20 +135,24 @@ pub fn split<T: Owned + Copy, E>(
     })
   }
 
-  prove every index, span in spans {
-    if span.overlap > 0 {
-      measure(excerpt(document, job.root, Span { start: span.start, end: span.end })) returns plain
-        and pieces[index].size - plain <= amount
-    }
-  } by {
-    measured = excerpt(document, job.root, span)
-    only_flags_differ(pieces[index].tree, measured, document, job.root, span)
-    only_flags_differ(pieces[index].tree, pieces[index].tree, document, job.root, span)
-    prove identical(pieces[index].tree, measured)
+  prove are_pieces_of(pieces, Source { document, root: job.root, spans, is_labeled })
+  prove setting.are_pieces(pieces, spans)
+  pieces
+}
+
+// Returns a piece's tree, with its label if it has one.
+fn tree_for<T: Owned + Copy>(
+  document: Node<T>,
+  root: Extent,
+  label: MakeLabel<T>?,
+  count: Size,
+  span: Span,
+) -> Node<T> {
+  claim if lays_out(root, document) and meets(span, root) {
+    is_tree_for(result, document, root, label, count, span)
   }
 
-  prove are_pieces_of(pieces, Source { document, root: job.root, spans })
-  pieces
+  with_label(excerpt(document, root, span), label, span.number, count)
 }
 
 // What stays the same while the count is looked for.
@@ -125,6 +165,54 @@ data Job<T: Owned> {
   label: MakeLabel<T>?,
 }
 
+// Plans the pieces for labels that say how many of them there are.
+fn Job.labeled_spans<T: Owned + Copy, E>(
+  self,
+  document: Node<T>,
+  boundaries: Boundaries,
+  measure: fn(Node<T>) -> Int fails E,
+) -> List<Span> fails E {
+  proved require @goes_with(document, boundaries)
+
+  claim if succeeds {
+    @setting(document, boundaries, result.size).is_plan(result)
+      and plan.are_numbered(result, result.size > 1)
+  }
+
+  claim if succeeds {
+    every span in result { @is_flagged_rightly(document, span, result.size, measure) }
+  }
+
+  claim if succeeds {
+    @setting(document, boundaries, result.size).flags_only_unbreakable(result, measure)
+  }
+
+  claim if succeeds {
+    @setting(document, boundaries, result.size)
+      .copies_only_ends(result, @starts?.amount else 0, measure)
+  }
+
+  claim if succeeds {
+    @setting(document, boundaries, result.size).cuts_best(result, measure)
+      or @skips_a_count(document, boundaries, measure)
+  }
+
+  var search = Search.new()
+  loop {
+    invariant if search.low >= 1 {
+      @spans(document, boundaries, search.low, [], measure) returns more and more.size > search.low
+    }
+
+    invariant if search.high is some(high) {
+      @spans(document, boundaries, high, [], measure) returns fewer and fewer.size < high
+    }
+
+    spans = @spans(document, boundaries, search.count, search.forced, measure)
+    if spans.size == search.count { return spans }
+    search.advance(spans, boundaries, @content, @bonds)
+  }
+}
+
 // Plans the pieces for labels that say `count`, or for none if that's 1.
 fn Job.spans<T: Owned + Copy, E>(
   self,
@@ -134,34 +222,87 @@ fn Job.spans<T: Owned + Copy, E>(
   forced: [Size],
   measure: fn(Node<T>) -> Int fails E,
 ) -> List<Span> fails E {
-  // An oversized text goes on for as long as nothing fits, but only while it's inside one node.
-  for at in forced {
-    if edit boundaries[at] is some(boundary) { boundary.is_inside_text = false }
+  require count >= 1
+  proved require @goes_with(document, boundaries)
+
+  spec setting = @setting(document, old boundaries, count)
+
+  claim if succeeds {
+    setting.is_plan(result) and plan.are_numbered(result, count > 1)
   }
 
-  bound_spans(boundaries, @content, @bonds, @starts, count, probe => {
-    not crosses(probe, forced) and @fits(document, probe, count, measure)
+  claim if succeeds {
+    every span in result { @is_flagged_rightly(document, span, count, measure) }
+  }
+
+  claim if succeeds { setting.flags_only_unbreakable(result, measure) }
+  claim if succeeds {
+    setting.copies_only_ends(result, @starts?.amount else 0, measure)
+  }
+
+  claim if succeeds and forced.is_empty() { setting.cuts_best(result, measure) }
+
+  // An oversized text goes on for as long as nothing fits, but only while it's inside one node.
+  for index, at in forced {
+    invariant boundaries.size == setting.boundaries.size and every other in 0..boundaries.size {
+      boundaries[other]
+        == if forced[..index].has(other) {
+          as_edge(setting.boundaries[other])
+        } else {
+          setting.boundaries[other]
+        }
+    }
+
+    boundaries[at] = as_edge(boundaries[at])
+  }
+
+  spec marked = boundaries
+  spans = bound_spans(boundaries, @content, @bonds, @starts, count, probe => {
+    if crosses(probe, forced) {
+      false
+    } else if probe.amount is some(allowed) {
+      @candidate(document, probe, count) is some(part)
+        and @candidate(document, Probe { ..probe, overlap: 0 }, count) is some(plain)
+        and is_within(measure(part), measure(plain), @limit, allowed)
+    } else {
+      if @candidate(document, probe, count) is some(part) { measure(part) <= @limit } else { true }
+    }
   })
+
+  prove every at in 0..marked.size { marked[at]?.between == setting.boundaries[at]?.between }
+  prove every from: Size, to: Size {
+    is_step(marked, from, to) == is_step(setting.boundaries, from, to)
+  }
+
+  prove every at: Size {
+    if is_edge(setting.boundaries, at) { is_edge(marked, at) }
+  }
+
+  prove if forced.is_empty() { marked == setting.boundaries }
+
+  // An oversized span has no boundary but those inside a text, and no node's edge is one of those.
+  prove every span in spans {
+    if span.is_oversized {
+      every at in span.start + 1..span.end {
+        not has_edge_at(@root, at) and (not forced.has(at) or marked[at] is none)
+      }
+    }
+  }
+
+  spans
+}
+
+fn as_edge(entry: Boundary?) -> Boundary? {
+  entry.map(boundary => Boundary { ..boundary, is_inside_text: false })
 }
 
 fn crosses(probe: Probe, cuts: [Size]) -> Bool {
-  cuts.get(cuts.partition_point(at => at <= probe.start)) is some(at) and at < probe.end
-}
-
-fn Job.fits<T: Owned + Copy, E>(
-  self,
-  document: Node<T>,
-  probe: Probe,
-  count: Size,
-  measure: fn(Node<T>) -> Int fails E,
-) -> Bool fails E {
-  if probe.amount is some(allowed) {
-    @candidate(document, probe, count) is some(part)
-      and @candidate(document, Probe { ..probe, overlap: 0 }, count) is some(plain)
-      and is_within(measure(part), measure(plain), @limit, allowed)
-  } else {
-    if @candidate(document, probe, count) is some(part) { measure(part) <= @limit } else { true }
+  claim if result {
+    any at in cuts { probe.start < at < probe.end }
   }
+
+  cuts.get(cuts.partition_point(at => at <= probe.start)) is some(at)
+    and probe.start < at < probe.end
 }
 
 fn is_within(size: Int, size_without_overlap: Int, limit: Int, amount: Int) -> Bool {
@@ -171,7 +312,7 @@ fn is_within(size: Int, size_without_overlap: Int, limit: Int, amount: Int) -> B
 // Returns the tree that's measured to see whether a range would fit, which has no flag. It's never
 // none, except to a proof, where that stands for a call that didn't return.
 fn Job.candidate<T: Owned + Copy>(self, document: Node<T>, probe: Probe, count: Size) -> Node<T>? {
-  with_label(excerpt(document, @root, probe.span()), @label, probe.number, count)
+  tree_for(document, @root, @label, count, probe.span())
 }
 
 fn bound_spans<E>(
@@ -182,20 +323,26 @@ fn bound_spans<E>(
   count: Size,
   fits: fn(Probe) -> Bool fails E,
 ) -> List<Span> fails E {
-  proved require boundaries[0] is not none
-  proved require every each_bond in bonds {
-    each_bond.start < boundaries.size and boundaries[each_bond.start] is not none
-  }
+  proved require boundaries[0] is not none and bond.start_at_edges(bonds, boundaries) and count >= 1
 
   claim if succeeds {
     plan.are_consecutive(result, 0, boundaries.size - 1) and every span in result {
-      span.end < boundaries.size
-        and fits(span.probe()) returns does_fit
-        and span.is_oversized != does_fit
+      span.end < boundaries.size and boundaries[span.end] is not none
     }
   }
 
-  claim if succeeds { bond.strand_none(result, bonds, boundaries, fits) }
+  claim if succeeds {
+    every span in result {
+      fits(span.probe()) returns does_fit and span.is_oversized != does_fit
+    }
+  }
+
+  claim if succeeds { result.size >= 1 and plan.are_numbered(result, count > 1) }
+  claim if succeeds and count == 1 { bond.strand_none(result, bonds, boundaries, fits) }
+  claim if succeeds and count > 1 {
+    every span in result { bond.keeps_bonds(span, bonds, boundaries, content, fits) }
+  }
+
   claim if succeeds { bond.end_highest(result, bonds, boundaries, content, fits) }
   claim if succeeds {
     bond.none_blank_needlessly(result, bonds, boundaries, content, fits)
@@ -212,146 +359,9 @@ fn bound_spans<E>(
 
   claim if succeeds { are_overlaps_sound(result, starts, content, fits) }
 
-  spec found = boundaries
-  binding = Binding.new(bonds, boundaries, count > 1)
-
-  // With labels, this only settles where a run of bonds that's longer than a piece is broken. It
-  // uses the last numbers, whose labels are usually the longest.
-  opening = Opening { start: 0, number: count - 1 }
-  bond.bind_all(edit boundaries, binding.bonds, opening, boundaries.size, fits)
+  // The last labels are usually the longest.
+  binding = Binding.new(edit boundaries, bonds, count - 1, fits)
   spans = plan.spans(edit boundaries, content, binding, starts, fits)
-
-  prove every at in 0..found.size { boundaries[at] is none or boundaries[at] == found[at] }
-  proof bond.hold_before_thinning(spans, bonds, boundaries, found, content, fits)
-
-  // What was kept together fits, so none of it is in an oversized span.
-  prove every span in spans {
-    if no_step_fits(span.start, span.end, span.number, boundaries, fits) {
-      has_same_steps(span.start, span.end, boundaries, found)
-    }
-  }
-
-  prove every span in spans {
-    if has_same_steps(span.start, span.end, boundaries, found) {
-      has_same_steps(span.start, span.end, found, boundaries)
-        and (not span.is_oversized or is_one_node(found, span.start + 1, span.end))
-    }
-  } by {
-    prove boundaries[span.start] is not none
-    same_steps(span.start, span.end, boundaries, found)
-  }
-
+  proof bond.hold_in_any_order(spans, binding.bonds, bonds, binding.found, content, fits)
   spans
-}
-
-// The claims above are written in these terms.
-
-pub spec fn strand_no_heading<T: Owned + Copy, E>(
-  pieces: [Piece<T>],
-  document: Node<T>,
-  outline: Outline,
-  limit: Int,
-  measure: fn(Node<T>) -> Int fails E,
-) -> Bool {
-  any spans: List<Span> {
-    are_pieces_of(pieces, Source { document, root: outline.root, spans })
-      and bond.strand_none(spans, outline.bonds, outline.boundaries, probe => {
-        measure(excerpt(document, outline.root, probe.span())) returns size and size <= limit
-      })
-  }
-}
-
-pub spec fn end_highest<T: Owned + Copy, E>(
-  pieces: [Piece<T>],
-  document: Node<T>,
-  outline: Outline,
-  limit: Int,
-  measure: fn(Node<T>) -> Int fails E,
-) -> Bool {
-  any spans: List<Span> {
-    are_pieces_of(pieces, Source { document, root: outline.root, spans })
-      and bond.end_highest(spans, outline.bonds, outline.boundaries, outline.content, probe => {
-        measure(excerpt(document, outline.root, probe.span())) returns size and size <= limit
-      })
-  }
-}
-
-// Each piece says whether it's blank, and none is that could have gone on or joined the one before.
-pub spec fn avoid_blanks<T: Owned + Copy, E>(
-  pieces: [Piece<T>],
-  document: Node<T>,
-  outline: Outline,
-  limit: Int,
-  measure: fn(Node<T>) -> Int fails E,
-) -> Bool {
-  any spans: List<Span> {
-    are_pieces_of(pieces, Source { document, root: outline.root, spans })
-      and (every index, span in spans {
-        pieces[index].is_oversized == span.is_oversized
-          and pieces[index].is_blank != has_content(outline.content, span.start, span.end)
-      })
-      and bond.none_blank_needlessly(
-        spans,
-        outline.bonds,
-        outline.boundaries,
-        outline.content,
-        probe => {
-          measure(excerpt(document, outline.root, probe.span())) returns size and size <= limit
-        },
-      )
-  }
-}
-
-// An overlap starts at a word in what was new in the piece before, has content, and adds no more
-// than the amount. Neither piece is oversized or blank.
-pub spec fn copy_only_ends<T: Owned + Copy, E>(
-  pieces: [Piece<T>],
-  document: Node<T>,
-  outline: Outline,
-  amount: Int,
-  measure: fn(Node<T>) -> Int fails E,
-) -> Bool {
-  any spans: List<Span> {
-    are_pieces_of(pieces, Source { document, root: outline.root, spans })
-      and every index, span in spans {
-        from = span.start - span.overlap
-        if span.overlap > 0 {
-          amount > 0
-            and index > 0
-            and from >= spans[index - 1].start
-            and (from == 0 or ends_word(outline.boundaries, from))
-            and has_content(outline.content, from, span.start)
-            and not (pieces[index - 1].is_oversized or pieces[index - 1].is_blank)
-            and not (pieces[index].is_oversized or pieces[index].is_blank)
-            and measure(excerpt(document, outline.root, Span {
-              start: span.start,
-              end: span.end,
-            })) returns size
-            and pieces[index].size - size <= amount
-        }
-      }
-  }
-}
-
-// No node starts or ends inside an oversized piece, and no part of it would fit if it were cut.
-pub spec fn flag_only_unbreakable<T: Owned + Copy, E>(
-  pieces: [Piece<T>],
-  document: Node<T>,
-  outline: Outline,
-  limit: Int,
-  measure: fn(Node<T>) -> Int fails E,
-) -> Bool {
-  any spans: List<Span> {
-    are_pieces_of(pieces, Source { document, root: outline.root, spans })
-      and every index, span in spans {
-        pieces[index].is_oversized == span.is_oversized
-          and if span.is_oversized {
-            (every at in span.start + 1..span.end { not has_edge_at(outline.root, at) })
-              and no_step_fits(span.start, span.end, span.number, outline.boundaries, probe => {
-                measure(excerpt(document, outline.root, probe.span())) returns size
-                  and size <= limit
-              })
-          }
-      }
-  }
 }

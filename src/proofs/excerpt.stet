@@ -51,7 +51,7 @@ proof fn plain_has_no_flags<T: Owned>(node: Node<T>) {
   }
 }
 
-proof fn repeat_has_no_flags<T: Owned>(node: Node<T>, is_overlap: Bool) {
+pub proof fn repeat_has_no_flags<T: Owned>(node: Node<T>, is_overlap: Bool) {
   claim identical(
     without_flags(with_marks(node, :repeated, is_overlap)),
     with_marks(node, :repeated, is_overlap),

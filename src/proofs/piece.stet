@@ -15,16 +15,22 @@ spec fn is_rebuilt<T: Owned>(built: Node<T>, node: Node<T>, extent: Extent, cut:
 }
 
 // What a part of a piece was cut from.
-data Origin<T: Owned> { node: Node<T>, extent: Extent, span: Span }
+data Origin<T: Owned> { node: Node<T>, extent: Extent, span: Span, is_labeled: Bool = false }
+
+// How many children `part` has before any label.
+spec fn Origin.unlabeled_size(self, part: Node<T>) -> Int {
+  part.children.size - (if @is_labeled { 1 } else { 0 })
+}
 
 // `part` is what `node` has in the span, and any of `node` before that is the last of `siblings`.
 spec fn continues<T: Owned>(siblings: [Node<T>], part: Node<T>, origin: Origin<T>) -> Bool {
-  Origin { node, extent, span } = origin
+  Origin { node, extent, span, .. } = origin
   is_plain(node)
     and lays_out(extent, node)
     and meets(span, extent)
     and span.start < extent.end
-    and is_excerpt(part, node, extent, span)
+    and (not origin.is_labeled or (ends_with_repeat(part) and not extent.is_whole))
+    and is_excerpt(without_label(part, origin.is_labeled), node, extent, span)
     and if extent.start < span.start {
       siblings.size >= 1 and is_rebuilt(siblings[siblings.size - 1], node, extent, span.start)
     }
@@ -32,7 +38,7 @@ spec fn continues<T: Owned>(siblings: [Node<T>], part: Node<T>, origin: Origin<T
 
 // `children` are rebuilt up to the end of the span, apart from the last `left` of them.
 spec fn has_grafted<T: Owned>(children: [Node<T>], left: Int, origin: Origin<T>) -> Bool {
-  Origin { node, extent, span } = origin
+  Origin { node, extent, span, .. } = origin
   next = extent.begun_by(span.end) - left
   is_under_way = next > extent.ended_by(span.start)
   children.size == (if is_under_way { next } else { extent.begun_by(span.start) })

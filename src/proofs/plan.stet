@@ -1,0 +1,34 @@
+// A lemma about the span that joining makes.
+
+part of plan
+
+// A joined span's own end is that of `first`, and `second` is the blank span that came after that.
+proof fn holds_when_joined<E>(
+  span: Span,
+  first: Span,
+  second: Span,
+  binding: Binding,
+  content: [Bool],
+  fits: fn(Probe) -> Bool fails E,
+) {
+  require span == Span { ..first, end: span.end }, first.start < first.end <= span.end
+  require not has_content(content, first.end, span.end)
+
+  spec has_joined = not first.is_oversized
+    and fits(span.probe()) returns true
+    and second.opening() == first.opening().at(first.end)
+    and second.end <= span.end
+    and is_best(second, binding, content, fits)
+
+  claim if is_best(first, binding, content, fits) and (span.end == first.end or has_joined) {
+    is_finished(span, binding, content, fits)
+  }
+
+  prove if span.end > first.end and has_joined {
+    bond.cannot_go_on(span.opening().at(first.end), binding.bonds, binding.found, content, fits)
+  }
+
+  prove if bond.keeps_bonds(first, binding.bonds, binding.found, content, fits) {
+    bond.keeps_bonds(span, binding.bonds, binding.found, content, fits)
+  }
+}

@@ -1,0 +1,375 @@
+// The terms that the claims about a split are written in.
+
+part of splitter
+
+// If there's a label and more than one piece, each ends with the one for its own number and the
+// true count. All the rest of it is from the document.
+pub spec fn have_own_labels<T: Owned + Copy>(
+  pieces: [Piece<T>],
+  document: Node<T>,
+  outline: Outline,
+  label: MakeLabel<T>?,
+) -> Bool {
+  is_labeled = label is not none and pieces.size > 1
+  (any spans: List<Span> {
+    are_pieces_of(pieces, Source { document, root: outline.root, spans, is_labeled })
+  })
+    and every index, each_piece in pieces {
+      if is_labeled and label is some(make) {
+        ends_with(each_piece.tree, with_marks(make(index + 1, pieces.size), :repeated, false))
+      }
+    }
+}
+
+pub spec fn strand_no_heading<T: Owned + Copy, E>(
+  pieces: [Piece<T>],
+  document: Node<T>,
+  outline: Outline,
+  limit: Int,
+  label: MakeLabel<T>?,
+  measure: fn(Node<T>) -> Int fails E,
+) -> Bool {
+  setting = Setting.new(document, outline, limit, label, pieces.size)
+  any spans: List<Span> {
+    setting.are_pieces(pieces, spans) and setting.strands_none(spans, measure)
+  }
+}
+
+pub spec fn end_highest<T: Owned + Copy, E>(
+  pieces: [Piece<T>],
+  document: Node<T>,
+  outline: Outline,
+  limit: Int,
+  label: MakeLabel<T>?,
+  measure: fn(Node<T>) -> Int fails E,
+) -> Bool {
+  setting = Setting.new(document, outline, limit, label, pieces.size)
+  any spans: List<Span> {
+    setting.are_pieces(pieces, spans) and setting.ends_highest(spans, measure)
+  }
+}
+
+pub spec fn avoid_blanks<T: Owned + Copy, E>(
+  pieces: [Piece<T>],
+  document: Node<T>,
+  outline: Outline,
+  limit: Int,
+  label: MakeLabel<T>?,
+  measure: fn(Node<T>) -> Int fails E,
+) -> Bool {
+  setting = Setting.new(document, outline, limit, label, pieces.size)
+  any spans: List<Span> {
+    setting.are_pieces(pieces, spans) and setting.avoids_blanks(spans, measure)
+  }
+}
+
+pub spec fn flag_only_unbreakable<T: Owned + Copy, E>(
+  pieces: [Piece<T>],
+  document: Node<T>,
+  outline: Outline,
+  limit: Int,
+  label: MakeLabel<T>?,
+  measure: fn(Node<T>) -> Int fails E,
+) -> Bool {
+  setting = Setting.new(document, outline, limit, label, pieces.size)
+  any spans: List<Span> {
+    setting.are_pieces(pieces, spans) and setting.flags_only_unbreakable(spans, measure)
+  }
+}
+
+pub spec fn copy_only_ends<T: Owned + Copy, E>(
+  pieces: [Piece<T>],
+  document: Node<T>,
+  outline: Outline,
+  limit: Int,
+  amount: Int,
+  label: MakeLabel<T>?,
+  measure: fn(Node<T>) -> Int fails E,
+) -> Bool {
+  setting = Setting.new(document, outline, limit, label, pieces.size)
+  any spans: List<Span> {
+    setting.are_pieces(pieces, spans) and setting.copies_only_ends(spans, amount, measure)
+  }
+}
+
+// Labels that say some count make fewer pieces than that, though those that say one less make more
+// than they say.
+pub spec fn skips_a_count<T: Owned + Copy, E>(
+  document: Node<T>,
+  outline: Outline,
+  limit: Int,
+  amount: Int,
+  label: MakeLabel<T>?,
+  measure: fn(Node<T>) -> Int fails E,
+) -> Bool {
+  Outline { root, boundaries, content, bonds, barriers } = outline
+  starts = if amount > 0 { Starts.new(boundaries, barriers, amount) } else { none }
+  job = Job { root, content, bonds, starts, limit, label }
+  label is not none and job.skips_a_count(document, boundaries, measure)
+}
+
+spec fn Job.skips_a_count<T: Owned + Copy, E>(
+  self,
+  document: Node<T>,
+  boundaries: Boundaries,
+  measure: fn(Node<T>) -> Int fails E,
+) -> Bool {
+  @goes_with(document, boundaries) and any low: Size, high: Size {
+    1 <= low
+      and high == low + 1
+      and @spans(document, boundaries, low, [], measure) returns more
+      and @spans(document, boundaries, high, [], measure) returns fewer
+      and fewer.size < high <= more.size
+  }
+}
+
+spec fn Job.setting<T: Owned + Copy>(
+  self,
+  document: Node<T>,
+  boundaries: List<Boundary?>,
+  count: Size,
+) -> Setting<T> {
+  Setting {
+    document,
+    root: @root,
+    boundaries,
+    content: @content,
+    bonds: @bonds,
+    limit: @limit,
+    label: @label,
+    count,
+  }
+}
+
+spec fn Setting.cuts_best<T: Owned + Copy, E>(
+  self,
+  spans: [Span],
+  measure: fn(Node<T>) -> Int fails E,
+) -> Bool {
+  @strands_none(spans, measure) and @ends_highest(spans, measure) and @avoids_blanks(spans, measure)
+}
+
+// A document that's laid out, with what decides whether a piece of it would fit.
+data Setting<T: Owned> {
+  document: Node<T>,
+  root: Extent,
+  boundaries: List<Boundary?>,
+  content: List<Bool>,
+  bonds: List<Bond>,
+  limit: Int,
+  label: MakeLabel<T>?,
+  count: Size,
+}
+
+spec fn Setting.new<T: Owned + Copy>(
+  document: Node<T>,
+  outline: Outline,
+  limit: Int,
+  label: MakeLabel<T>?,
+  count: Size,
+) -> Setting<T> {
+  Outline { root, boundaries, content, bonds, .. } = outline
+  Setting {
+    document,
+    root,
+    boundaries,
+    content,
+    bonds,
+    limit,
+    label,
+    count: if label is none { 1 } else { count },
+  }
+}
+
+spec fn Setting.would_fit<T: Owned + Copy, E>(
+  self,
+  probe: Probe,
+  measure: fn(Node<T>) -> Int fails E,
+) -> Bool {
+  measure(tree_for(@document, @root, @label, @count, probe.span())) returns size and size <= @limit
+}
+
+spec fn Setting.is_plan(self, spans: [Span]) -> Bool {
+  spans.size >= 1
+    and plan.are_consecutive(spans, 0, @root.end)
+    and every span in spans { span.end <= @root.end }
+}
+
+// The pieces are those of the spans, and say whether they're oversized or blank.
+spec fn Setting.are_pieces<T: Owned + Copy>(self, pieces: [Piece<T>], spans: List<Span>) -> Bool {
+  is_labeled = @label is not none and @count > 1
+  are_pieces_of(pieces, Source { document: @document, root: @root, spans, is_labeled })
+    and every index, span in spans {
+      pieces[index].is_oversized == span.is_oversized
+        and pieces[index].is_blank != has_content(@content, span.start, span.end)
+        and tree_for(@document, @root, @label, @count, span) returns _
+        and identical(tree_for(@document, @root, @label, @count, span), pieces[index].tree)
+    }
+}
+
+spec fn Setting.strands_none<T: Owned + Copy, E>(
+  self,
+  spans: [Span],
+  measure: fn(Node<T>) -> Int fails E,
+) -> Bool {
+  if @label is none or @count == 1 {
+    bond.strand_none(spans, @bonds, @boundaries, probe => @would_fit(probe, measure))
+  } else {
+    every span in spans {
+      bond.keeps_bonds(span, @bonds, @boundaries, @content, probe => @would_fit(probe, measure))
+    }
+  }
+}
+
+spec fn Setting.ends_highest<T: Owned + Copy, E>(
+  self,
+  spans: [Span],
+  measure: fn(Node<T>) -> Int fails E,
+) -> Bool {
+  bond.end_highest(spans, @bonds, @boundaries, @content, probe => @would_fit(probe, measure))
+}
+
+// No span is blank that could have gone on or joined the one before.
+spec fn Setting.avoids_blanks<T: Owned + Copy, E>(
+  self,
+  spans: [Span],
+  measure: fn(Node<T>) -> Int fails E,
+) -> Bool {
+  bond.none_blank_needlessly(
+    spans,
+    @bonds,
+    @boundaries,
+    @content,
+    probe => @would_fit(probe, measure),
+  )
+}
+
+// An overlap starts at a word in what was new in the span before, has content, and adds no more
+// than the amount. Neither span is oversized or blank.
+spec fn Setting.copies_only_ends<T: Owned + Copy, E>(
+  self,
+  spans: [Span],
+  amount: Int,
+  measure: fn(Node<T>) -> Int fails E,
+) -> Bool {
+  every index, span in spans {
+    from = span.start - span.overlap
+    if span.overlap > 0 {
+      amount > 0
+        and index > 0
+        and from >= spans[index - 1].start
+        and (from == 0 or ends_word(@boundaries, from))
+        and has_content(@content, from, span.start)
+        and has_content(@content, span.start, span.end)
+        and not spans[index - 1].is_oversized
+        and not span.is_oversized
+        and measure(tree_for(@document, @root, @label, @count, span)) returns size
+        and measure(tree_for(@document, @root, @label, @count, Span {
+          ..span,
+          overlap: 0,
+        })) returns plain
+        and size - plain <= amount
+    }
+  }
+}
+
+// No node starts or ends inside an oversized span, and no part of it would fit if it were cut.
+spec fn Setting.flags_only_unbreakable<T: Owned + Copy, E>(
+  self,
+  spans: [Span],
+  measure: fn(Node<T>) -> Int fails E,
+) -> Bool {
+  every span in spans {
+    if span.is_oversized {
+      (every at in span.start + 1..span.end { not has_edge_at(@root, at) })
+        and no_step_fits(
+          span.start,
+          span.end,
+          span.number,
+          @boundaries,
+          probe => @would_fit(probe, measure),
+        )
+    }
+  }
+}
+
+spec fn Job.goes_with(self, document: Node<T>, boundaries: [Boundary?]) -> Bool {
+  lays_out(@root, document)
+    and @root.start == 0
+    and @root.end == boundaries.size - 1
+    and (every at: Size {
+      if has_edge_at(@root, at) { is_edge(boundaries, at) }
+    })
+    and bond.start_at_edges(@bonds, boundaries)
+    and if @starts is some(starts) {
+      starts.amount > 0 and every at: Size {
+        if starts.has_word_at(at) { at == 0 or ends_word(boundaries, at) }
+      }
+    }
+}
+
+spec fn Job.is_flagged_rightly<T: Owned + Copy, E>(
+  self,
+  document: Node<T>,
+  span: Span,
+  count: Size,
+  measure: fn(Node<T>) -> Int fails E,
+) -> Bool {
+  if @candidate(document, span.probe(), count) is some(part) {
+    measure(part) returns size and span.is_oversized == (size > @limit)
+  } else {
+    not span.is_oversized
+  }
+}
+
+// The tree is the span's excerpt, followed by its label if it has one.
+spec fn is_tree_for<T: Owned>(
+  tree: Node<T>,
+  document: Node<T>,
+  root: Extent,
+  label: MakeLabel<T>?,
+  count: Size,
+  span: Span,
+) -> Bool {
+  if span.number > 0 and label is some(make) {
+    is_excerpt(without_label(tree, true), document, root, span)
+      and ends_with(tree, with_marks(make(span.number, max(span.number, count)), :repeated, false))
+  } else {
+    is_excerpt(tree, document, root, span)
+  }
+}
+
+// A label has no flag, so it's still only the flag that makes the piece differ from the one
+// measured.
+proof fn only_flags_differ_with_label<T: Owned>(
+  flagged: Node<T>,
+  measured: Node<T>,
+  document: Node<T>,
+  root: Extent,
+  label: MakeLabel<T>?,
+  count: Size,
+  span: Span,
+) {
+  require is_plain(document), is_tree_for(flagged, document, root, label, count, span)
+  require is_tree_for(measured, document, root, label, count, Span { ..span, is_oversized: false })
+
+  claim identical(without_flags(flagged), measured)
+
+  is_labeled = span.number > 0 and label is not none
+  only_flags_differ(
+    without_label(flagged, is_labeled),
+    without_label(measured, is_labeled),
+    document,
+    root,
+    span,
+  )
+  if span.number > 0 and label is some(make) {
+    repeat_has_no_flags(make(span.number, max(span.number, count)), false)
+    prove every at in 0..flagged.children.size - 1 {
+      identical(
+        without_flags(without_label(flagged, true)).children[at],
+        without_flags(flagged.children[at]),
+      )
+    }
+  }
+}
