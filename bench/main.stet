@@ -51,7 +51,16 @@ fn label(number: Int, count: Int) -> Node<Kind> { Node.leaf(:block, " ({number}/
 
 const settings = [(4_096, 0, false), (100_000, 0, false), (4_096, 800, false), (4_096, 0, true)]
 
+// Each row is a piece of its own, so this mostly times the labels.
+fn time_many_labels() {
+  document = Node<Kind>.branch(:block, List.filled(100_000, Node<Kind>.leaf(:row, sentence)))
+  started = Clock.monotonic()
+  pieces = docchunks.split(document, 100, size, rule_for, label: label)
+  Console.print("{pieces.size} labeled pieces in {(Clock.monotonic() - started).ms()} ms")
+}
+
 fn main() {
+  time_many_labels()
   for shape in Shape.all {
     document = shape.document()
     for (limit, overlap, has_labels) in settings {

@@ -1,6 +1,7 @@
 // Ends a piece with a node of the caller's own, such as "(2/7)".
 
-import ./tree { Node, marked, with_marks }
+import ./excerpt { repeat_has_no_flags }
+import ./tree { Node, marked, with_marks, without_flags }
 
 // Makes the label for a piece's number and the count of pieces.
 pub type MakeLabel<T: Owned> = fn(Int, Int) -> Node<T>
@@ -15,13 +16,17 @@ pub fn with_label<T: Owned>(
 ) -> Node<T> {
   claim if number > 0 and label is some(make) {
     identical(without_label(result, true), old tree)
+      and ends_with_repeat(result)
+      and ends_unflagged(result)
       and ends_with(result, with_marks(make(number, max(number, count)), :repeated, false))
   } else {
     identical(result, old tree)
   }
 
   if number > 0 and label is some(make) {
-    tree.children.push(marked(make(number, max(number, count)), :repeated))
+    node = make(number, max(number, count))
+    proof repeat_has_no_flags(node, false)
+    tree.children.push(marked(node, :repeated))
   }
 
   tree
@@ -40,4 +45,9 @@ pub spec fn ends_with<T: Owned>(tree: Node<T>, child: Node<T>) -> Bool {
 
 pub spec fn ends_with_repeat<T: Owned>(tree: Node<T>) -> Bool {
   tree.children.size >= 1 and tree.children[tree.children.size - 1].mark == :repeated
+}
+
+pub spec fn ends_unflagged<T: Owned>(tree: Node<T>) -> Bool {
+  last = tree.children.last() else return false
+  identical(without_flags(last), last)
 }

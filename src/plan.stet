@@ -112,6 +112,8 @@ pub fn spans<E>(
     }
 
     stretch = overlapped else stretch_from(plain, edit boundaries, content, binding, fits)
+    prove is_stretch(stretch, binding, content, fits)
+    prove is_finished(stretch.span, binding, content, fits)
     planned.push(stretch.span)
     next = stretch.next
   }
@@ -487,13 +489,15 @@ pub spec fn is_finished<E>(
   content: [Bool],
   fits: fn(Probe) -> Bool fails E,
 ) -> Bool {
+  opaque
+
   is_sound(span, binding, content, fits)
     and bond.ends_above_rivals(span, binding.bonds, binding.found, content, fits)
 }
 
 // A span is flagged just if it doesn't fit, and is oversized or blank only if it has to be. If it's
 // numbered, it strands nothing.
-spec fn is_sound<E>(
+pub spec fn is_sound<E>(
   span: Span,
   binding: Binding,
   content: [Bool],

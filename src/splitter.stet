@@ -6,8 +6,8 @@ import ./blank { has_content, is_blank }
 import ./bond { Binding, Bond }
 import ./boundary { Boundary }
 import ./count { Search }
-import ./excerpt { excerpt, is_excerpt, meets, only_flags_differ, repeat_has_no_flags }
-import ./label { MakeLabel, ends_with, with_label, without_label }
+import ./excerpt { excerpt, is_excerpt, meets, only_flags_differ }
+import ./label { MakeLabel, ends_unflagged, ends_with, ends_with_repeat, with_label, without_label }
 import ./outline { Extent, Outline, has_edge_at, is_edge, lays_out }
 import ./overlap { Starts, are_overlaps_sound }
 import ./piece { Piece, Source, are_pieces_of }
@@ -78,6 +78,17 @@ pub fn split<T: Owned + Copy, E>(
   prove setting.is_plan(spans) and plan.are_numbered(spans, is_labeled)
   prove setting.flags_only_unbreakable(spans, measure)
   prove setting.copies_only_ends(spans, amount, measure)
+  prove identical(
+    setting,
+    job.setting(document, whole.boundaries, if label is none { 1 } else { spans.size }),
+  )
+  prove if label is none { setting.cuts_best(spans, measure) }
+  prove if label is not none {
+    job.setting(document, whole.boundaries, spans.size).cuts_best(spans, measure)
+      or job.skips_a_count(document, whole.boundaries, measure)
+  }
+
+  prove identical(job, Job.new(whole, limit, amount, label))
   prove setting.cuts_best(spans, measure) or is_forced
 
   count = if label is none { 1 } else { spans.size }
@@ -88,6 +99,7 @@ pub fn split<T: Owned + Copy, E>(
         and made.count == spans.size
         and made.is_oversized == spans[at].is_oversized
         and made.is_blank != has_content(job.content, spans[at].start, spans[at].end)
+        and (not is_labeled or ends_with_repeat(made.tree))
         and is_excerpt(without_label(made.tree, is_labeled), document, job.root, spans[at])
     }
 
@@ -122,8 +134,6 @@ pub fn split<T: Owned + Copy, E>(
       count,
       span,
     )
-    prove job.candidate(document, span.probe(), count) is some(plain)
-      and identical(without_flags(part), plain)
     size = measure(part)
     pieces.push(Piece {
       tree: part,
@@ -253,21 +263,21 @@ fn Job.spans<T: Owned + Copy, E>(
         }
     }
 
+    invariant every done in forced[..index] { is_edge(boundaries, done) }
+
+    if boundaries[at] is none { panic("a cut is only forced at a boundary") }
     boundaries[at] = as_edge(boundaries[at])
   }
 
   spec marked = boundaries
-  spans = bound_spans(boundaries, @content, @bonds, @starts, count, probe => {
-    if crosses(probe, forced) {
-      false
-    } else if probe.amount is some(allowed) {
-      @candidate(document, probe, count) is some(part)
-        and @candidate(document, Probe { ..probe, overlap: 0 }, count) is some(plain)
-        and is_within(measure(part), measure(plain), @limit, allowed)
-    } else {
-      if @candidate(document, probe, count) is some(part) { measure(part) <= @limit } else { true }
-    }
-  })
+  spans = bound_spans(
+    boundaries,
+    @content,
+    @bonds,
+    @starts,
+    count,
+    probe => @fits(document, probe, count, forced, measure),
+  )
 
   prove every at in 0..marked.size { marked[at]?.between == setting.boundaries[at]?.between }
   prove every from: Size, to: Size {
@@ -280,13 +290,50 @@ fn Job.spans<T: Owned + Copy, E>(
 
   prove if forced.is_empty() { marked == setting.boundaries }
 
-  // An oversized span has no boundary but those inside a text, and no node's edge is one of those.
+  prove every at in forced { is_edge(marked, at) }
+
+  // An oversized span has no boundary but those inside a text, and no node's edge or forced cut is
+  // one of those.
+  prove every span in spans {
+    if is_one_node(marked, span.start + 1, span.end) {
+      every at in span.start + 1..span.end { not is_edge(marked, at) }
+    }
+  }
+
+  prove every span in spans {
+    if is_one_node(marked, span.start + 1, span.end) {
+      every at in span.start + 1..span.end { not has_edge_at(@root, at) }
+    }
+  }
+
+  prove every span in spans {
+    if is_one_node(marked, span.start + 1, span.end) {
+      every at in forced { at <= span.start or at >= span.end }
+    }
+  }
+
+  prove every span in spans { @is_flagged_rightly(document, span, count, measure) }
   prove every span in spans {
     if span.is_oversized {
-      every at in span.start + 1..span.end {
-        not has_edge_at(@root, at) and (not forced.has(at) or marked[at] is none)
-      }
+      no_step_fits(
+        span.start,
+        span.end,
+        span.number,
+        marked,
+        probe => setting.would_fit(probe, measure),
+      )
     }
+  }
+
+  // The closure has to be the same as the one that the spans were chosen with. Stet only sees that
+  // if it reads no field itself.
+  prove if forced.is_empty() { setting.cuts_best(spans, measure) } by {
+    cuts_best_by_the_measure(
+      setting,
+      spans,
+      probe => @fits(document, probe, count, forced, measure),
+      measure,
+    )
   }
 
   spans
@@ -303,6 +350,26 @@ fn crosses(probe: Probe, cuts: [Size]) -> Bool {
 
   cuts.get(cuts.partition_point(at => at <= probe.start)) is some(at)
     and probe.start < at < probe.end
+}
+
+// It's inline so that a proof sees its calls of `candidate`.
+inline fn Job.fits<T: Owned + Copy, E>(
+  self,
+  document: Node<T>,
+  probe: Probe,
+  count: Size,
+  forced: [Size],
+  measure: fn(Node<T>) -> Int fails E,
+) -> Bool fails E {
+  if crosses(probe, forced) {
+    false
+  } else if probe.amount is some(allowed) {
+    @candidate(document, probe, count) is some(part)
+      and @candidate(document, Probe { ..probe, overlap: 0 }, count) is some(plain)
+      and is_within(measure(part), measure(plain), @limit, allowed)
+  } else {
+    if @candidate(document, probe, count) is some(part) { measure(part) <= @limit } else { true }
+  }
 }
 
 fn is_within(size: Int, size_without_overlap: Int, limit: Int, amount: Int) -> Bool {
@@ -362,6 +429,27 @@ fn bound_spans<E>(
   // The last labels are usually the longest.
   binding = Binding.new(edit boundaries, bonds, count - 1, fits)
   spans = plan.spans(edit boundaries, content, binding, starts, fits)
+  prove every span in spans {
+    plan.is_sound(span, binding, content, fits)
+      and bond.ends_above_rivals(span, binding.bonds, binding.found, content, fits)
+  } by {
+    unfold plan.is_finished(span, binding, content, fits) 1
+  }
+
+  prove every span in spans {
+    fits(span.probe()) returns does_fit and span.is_oversized != does_fit
+  }
+
+  prove if count > 1 {
+    every span in spans {
+      bond.keeps_bonds(span, binding.bonds, binding.found, content, fits)
+    }
+  }
+
+  prove if count == 1 { bond.strand_none(spans, binding.bonds, binding.found, fits) } by {
+    bond.strand_none_if_kept(spans, binding.bonds, binding.cuts, binding.found, fits)
+  }
+
   proof bond.hold_in_any_order(spans, binding.bonds, bonds, binding.found, content, fits)
   spans
 }

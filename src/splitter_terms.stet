@@ -102,10 +102,21 @@ pub spec fn skips_a_count<T: Owned + Copy, E>(
   label: MakeLabel<T>?,
   measure: fn(Node<T>) -> Int fails E,
 ) -> Bool {
+  label is not none and any job: Job<T> {
+    identical(job, Job.new(outline, limit, amount, label))
+      and job.skips_a_count(document, outline.boundaries, measure)
+  }
+}
+
+spec fn Job.new<T: Owned + Copy>(
+  outline: Outline,
+  limit: Int,
+  amount: Int,
+  label: MakeLabel<T>?,
+) -> Job<T> {
   Outline { root, boundaries, content, bonds, barriers } = outline
   starts = if amount > 0 { Starts.new(boundaries, barriers, amount) } else { none }
-  job = Job { root, content, bonds, starts, limit, label }
-  label is not none and job.skips_a_count(document, boundaries, measure)
+  Job { root, content, bonds, starts, limit, label }
 }
 
 spec fn Job.skips_a_count<T: Owned + Copy, E>(
@@ -114,6 +125,8 @@ spec fn Job.skips_a_count<T: Owned + Copy, E>(
   boundaries: Boundaries,
   measure: fn(Node<T>) -> Int fails E,
 ) -> Bool {
+  opaque
+
   @goes_with(document, boundaries) and any low: Size, high: Size {
     1 <= low
       and high == low + 1
@@ -146,6 +159,8 @@ spec fn Setting.cuts_best<T: Owned + Copy, E>(
   spans: [Span],
   measure: fn(Node<T>) -> Int fails E,
 ) -> Bool {
+  opaque
+
   @strands_none(spans, measure) and @ends_highest(spans, measure) and @avoids_blanks(spans, measure)
 }
 
@@ -212,7 +227,7 @@ spec fn Setting.strands_none<T: Owned + Copy, E>(
   spans: [Span],
   measure: fn(Node<T>) -> Int fails E,
 ) -> Bool {
-  if @label is none or @count == 1 {
+  if @count == 1 {
     bond.strand_none(spans, @bonds, @boundaries, probe => @would_fit(probe, measure))
   } else {
     every span in spans {
@@ -333,6 +348,8 @@ spec fn is_tree_for<T: Owned>(
 ) -> Bool {
   if span.number > 0 and label is some(make) {
     is_excerpt(without_label(tree, true), document, root, span)
+      and ends_with_repeat(tree)
+      and ends_unflagged(tree)
       and ends_with(tree, with_marks(make(span.number, max(span.number, count)), :repeated, false))
   } else {
     is_excerpt(tree, document, root, span)
@@ -363,13 +380,62 @@ proof fn only_flags_differ_with_label<T: Owned>(
     root,
     span,
   )
-  if span.number > 0 and label is some(make) {
-    repeat_has_no_flags(make(span.number, max(span.number, count)), false)
-    prove every at in 0..flagged.children.size - 1 {
-      identical(
+  if is_labeled {
+    last = flagged.children.size - 1
+    prove measured.children.size == flagged.children.size
+    prove identical(flagged.children[last], measured.children[last])
+    prove identical(without_flags(flagged.children[last]), measured.children[last])
+    prove every at in 0..last {
+      identical(without_flags(flagged.children[at]), measured.children[at])
+    } by {
+      prove identical(without_label(flagged, true).children[at], flagged.children[at])
+      prove identical(without_label(measured, true).children[at], measured.children[at])
+      prove identical(
         without_flags(without_label(flagged, true)).children[at],
         without_flags(flagged.children[at]),
       )
     }
+
+    prove every at in 0..flagged.children.size {
+      identical(without_flags(flagged.children[at]), measured.children[at])
+    }
   }
+}
+
+// What holds of the test that spans were chosen with holds of the measure, if that's as strict.
+proof fn cuts_best_by_the_measure<T: Owned + Copy, E>(
+  setting: Setting<T>,
+  spans: [Span],
+  fits: fn(Probe) -> Bool fails E,
+  measure: fn(Node<T>) -> Int fails E,
+) {
+  require every probe: Probe {
+    if probe.amount is none and setting.would_fit(probe, measure) { fits(probe) returns true }
+  }
+
+  require bond.end_highest(spans, setting.bonds, setting.boundaries, setting.content, fits)
+  require bond.none_blank_needlessly(
+    spans, setting.bonds, setting.boundaries, setting.content, fits,
+  )
+  require if setting.count == 1 {
+    bond.strand_none(spans, setting.bonds, setting.boundaries, fits)
+  } else {
+    every span in spans {
+      bond.keeps_bonds(span, setting.bonds, setting.boundaries, setting.content, fits)
+    }
+  }
+
+  claim setting.cuts_best(spans, measure)
+
+  bond.hold_with_less_room(
+    spans,
+    setting.bonds,
+    setting.boundaries,
+    setting.content,
+    fits,
+    probe => setting.would_fit(probe, measure),
+  )
+  prove setting.strands_none(spans, measure)
+  prove setting.ends_highest(spans, measure)
+  prove setting.avoids_blanks(spans, measure)
 }

@@ -63,6 +63,32 @@ proof fn same_steps(start: Size, end: Size, left: [Boundary?], found: [Boundary?
   }
 }
 
+// A span can't end where a boundary has been removed.
+pub proof fn strand_none_if_kept<E>(
+  spans: [Span],
+  bonds: [Bond],
+  left: [Boundary?],
+  found: [Boundary?],
+  fits: fn(Probe) -> Bool fails E,
+) {
+  require is_thinned(left, found, bonds)
+  require every span in spans { span.end < left.size and left[span.end] is not none }
+  require every bond in bonds {
+    is_kept_if_it_fits(bond, Opening { start: 0 }, left, found, fits)
+  }
+
+  claim strand_none(spans, bonds, found, fits)
+
+  prove every bond in bonds {
+    (Opening { start: 0 }).at(bond.start) == Opening { start: bond.start }
+  }
+
+  prove every span in spans { left[span.end] == found[span.end] }
+  prove every end in 0..found.size {
+    if is_rival(end, bonds, found) { ends_word(left, end) }
+  }
+}
+
 // The order of the bonds makes no difference.
 pub proof fn hold_in_any_order<E>(
   spans: [Span],
@@ -128,6 +154,10 @@ pub proof fn hold_with_less_room<E>(
 ) {
   require every probe: Probe {
     if probe.amount is none and stricter(probe) returns true { fits(probe) returns true }
+  }
+
+  claim if strand_none(spans, bonds, boundaries, fits) {
+    strand_none(spans, bonds, boundaries, stricter)
   }
 
   claim if end_highest(spans, bonds, boundaries, content, fits) {

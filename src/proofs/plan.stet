@@ -12,7 +12,7 @@ proof fn holds_when_joined<E>(
   fits: fn(Probe) -> Bool fails E,
 ) {
   require span == Span { ..first, end: span.end }, first.start < first.end <= span.end
-  require not has_content(content, first.end, span.end)
+  require not has_content(content, first.end, span.end), binding.found.size <= Size.largest()
 
   spec has_joined = not first.is_oversized
     and fits(span.probe()) returns true
