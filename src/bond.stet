@@ -37,9 +37,9 @@ pub fn Binding.new<E>(
   number: Size,
   fits: fn(Probe) -> Bool fails E,
 ) -> Binding fails E {
-  proved require start_at_edges(bonds, boundaries)
+  spec is_ready = start_at_edges(bonds, old boundaries)
 
-  claim if succeeds {
+  claim if succeeds and is_ready {
     result.found == old boundaries
       and (result.saved is none) == (number == 0)
       and result.goes_with(boundaries)
@@ -47,8 +47,8 @@ pub fn Binding.new<E>(
   }
 
   claim if succeeds { have_same_members(result.bonds, bonds) }
-  claim if succeeds { result.steps_fit(fits) }
-  claim if succeeds and number == 0 {
+  claim if succeeds and is_ready { result.steps_fit(fits) }
+  claim if succeeds and is_ready and number == 0 {
     every bond in result.bonds {
       is_kept_if_it_fits(bond, Opening { start: 0 }, result.cuts, result.found, fits)
     }
@@ -76,24 +76,26 @@ pub fn rebind<E>(
   reach: Size,
   fits: fn(Probe) -> Bool fails E,
 ) fails E {
-  proved require is_thinned(boundaries, saved, bonds)
+  spec is_ready = is_thinned(old boundaries, saved, bonds)
     and is_ordered(bonds)
     and start_at_edges(bonds, saved)
-    and opening.start < reach < boundaries.size
+    and opening.start < reach < (old boundaries).size
     and saved[opening.start] is not none
-    and boundaries[reach] is not none
+    and (old boundaries)[reach] is not none
 
-  claim if succeeds { is_thinned(boundaries, saved, bonds) }
-  claim if succeeds {
+  claim if succeeds and is_ready { is_thinned(boundaries, saved, bonds) }
+  claim if succeeds and is_ready {
     every end in opening.start..reach + 1 {
       is_bound_for(opening, end, boundaries, saved, bonds, fits)
     }
   }
 
   for at in opening.start..reach {
-    invariant boundaries.size == saved.size and every other in 0..saved.size {
-      boundaries[other]
-        == if opening.start <= other < at { saved[other] } else { (old boundaries)[other] }
+    invariant if is_ready {
+      boundaries.size == saved.size and every other in 0..saved.size {
+        boundaries[other]
+          == if opening.start <= other < at { saved[other] } else { (old boundaries)[other] }
+      }
     }
 
     boundaries[at] = saved[at]
@@ -110,19 +112,18 @@ fn bind_all<E>(
   reach: Size,
   fits: fn(Probe) -> Bool fails E,
 ) fails E {
-  proved require is_ordered(bonds)
-  proved require every bond in bonds {
-    if opening.start <= bond.start < reach { is_edge(boundaries, bond.start) }
+  spec can_start = is_ordered(bonds) and every bond in bonds {
+    if opening.start <= bond.start < reach { is_edge(old boundaries, bond.start) }
   }
 
   claim if succeeds { is_thinned(boundaries, old boundaries, bonds) }
-  claim if succeeds {
+  claim if succeeds and can_start {
     every at in 0..min(opening.start + 1, boundaries.size) {
       boundaries[at] == (old boundaries)[at]
     }
   }
 
-  claim if succeeds {
+  claim if succeeds and can_start {
     every bond in bonds {
       if opening.start <= bond.start < reach {
         is_kept_if_it_fits(bond, opening, boundaries, old boundaries, fits)
@@ -130,7 +131,7 @@ fn bind_all<E>(
     }
   }
 
-  claim if succeeds { new_steps_fit(opening, boundaries, old boundaries, fits) }
+  claim if succeeds and can_start { new_steps_fit(opening, boundaries, old boundaries, fits) }
 
   first = bonds.partition_point(bond => bond.start < opening.start)
   after_last = bonds.partition_point(bond => bond.start < reach)
@@ -142,7 +143,7 @@ fn bind_all<E>(
       is_kept_if_it_fits(bonds[done], opening, boundaries, old boundaries, fits)
     }
 
-    invariant new_steps_fit(opening, boundaries, old boundaries, fits)
+    invariant if can_start { new_steps_fit(opening, boundaries, old boundaries, fits) }
     invariant every at in 0..boundaries.size {
       if every done in index..after_last { at <= bonds[done].start } {
         boundaries[at] == (old boundaries)[at]

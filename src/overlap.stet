@@ -68,16 +68,16 @@ pub fn stretch_with_overlap<E>(
   fits: fn(Probe) -> Bool fails E,
 ) -> Stretch? fails E {
   require before.end == plain.start
-  proved require binding.goes_with(boundaries) and binding.can_open(plain.opening())
+  spec is_ready = binding.goes_with(old boundaries) and binding.can_open(plain.opening())
 
-  claim if succeeds { binding.goes_with(boundaries) }
-  claim if succeeds and result is some(stretch) {
+  claim if succeeds and is_ready { binding.goes_with(boundaries) }
+  claim if succeeds and is_ready and result is some(stretch) {
     plan.is_laid_out(stretch, binding)
       and stretch.span.start == plain.start
       and stretch.span.number == plain.number
   }
 
-  claim if succeeds and result is some(stretch) {
+  claim if succeeds and is_ready and result is some(stretch) {
     plan.is_stretch(stretch, binding, content, fits)
       and is_taken_from(before, stretch.span, starts, content, fits)
   }
@@ -92,7 +92,7 @@ pub fn stretch_with_overlap<E>(
   // than to its beginning, and a shorter one is looked for with the end that the last try found.
   var index: Size = 0, end = least_end
   loop {
-    invariant binding.goes_with(boundaries)
+    invariant if is_ready { binding.goes_with(boundaries) }
 
     index += overlaps[index..].partition_point(overlap => {
       not fits(Probe { start, end, overlap, number, amount: starts.amount })
@@ -102,8 +102,8 @@ pub fn stretch_with_overlap<E>(
     span =
       plan.best_span(Opening { start, overlap, number }, edit boundaries, content, binding, fits)
     if not span.is_oversized and span.end >= least_end {
-      prove has_content(content, span.start, span.end)
-      prove plan.is_best(span, binding, content, fits)
+      prove if is_ready { has_content(content, span.start, span.end) }
+      prove if is_ready { plan.is_best(span, binding, content, fits) }
       stretch = plan.stretch_from(span, edit boundaries, content, binding, fits)
       end = stretch.span.end
       if fits(Probe { start, end, overlap, number, amount: starts.amount }) { return stretch }

@@ -64,45 +64,58 @@ pub fn spans<E>(
   starts: Starts?,
   fits: fn(Probe) -> Bool fails E,
 ) -> List<Span> fails E {
-  proved require binding.goes_with(boundaries) and binding.is_cut(0)
+  spec is_ready = binding.goes_with(old boundaries) and binding.is_cut(0)
 
   // The spans follow each other from the first position to the last, and share none.
-  claim if succeeds {
+  claim if succeeds and is_ready {
     result.size >= 1 and are_consecutive(result, 0, binding.found.size - 1)
   }
 
-  claim if succeeds { are_numbered(result, binding.saved is not none) }
-  claim if succeeds {
+  claim if succeeds and is_ready { are_numbered(result, binding.saved is not none) }
+  claim if succeeds and is_ready {
     every span in result { is_placed(span, binding) }
   }
 
-  claim if succeeds {
+  claim if succeeds and is_ready {
     every span in result { is_finished(span, binding, content, fits) }
   }
 
-  claim if succeeds { blank.none_can_join(result, binding.found, content, fits) }
-  claim if succeeds { are_overlaps_sound(result, starts, content, fits) }
+  claim if succeeds and is_ready { blank.none_can_join(result, binding.found, content, fits) }
+  claim if succeeds and is_ready { are_overlaps_sound(result, starts, content, fits) }
 
   var planned = List<Span>()
   first = Opening { start: 0, number: if binding.saved is none { 0 } else { 1 } }
   var next: Span? = best_span(first, edit boundaries, content, binding, fits)
   while next is some(plain) {
-    invariant binding.goes_with(boundaries)
-    invariant are_consecutive(planned, 0, next?.start else (binding.found.size - 1))
-    invariant are_numbered(planned, binding.saved is not none)
-    invariant every span in planned { is_placed(span, binding) }
-    invariant if next is some(span) {
-      is_placed(span, binding)
-        and span.overlap == 0
-        and span.number == (if binding.saved is none { 0 } else { planned.size + 1 })
+    invariant if is_ready { binding.goes_with(boundaries) }
+    invariant if is_ready {
+      are_consecutive(planned, 0, next?.start else (binding.found.size - 1))
     }
 
-    invariant every span in planned { is_finished(span, binding, content, fits) }
-    invariant blank.none_can_join(planned, binding.found, content, fits)
-    invariant are_overlaps_sound(planned, starts, content, fits)
-    invariant if next is some(span) {
-      is_best(span, binding, content, fits)
-        and if planned.last() is some(before) { blank.refuses(before, span, content, fits) }
+    invariant if is_ready { are_numbered(planned, binding.saved is not none) }
+    invariant if is_ready {
+      every span in planned { is_placed(span, binding) }
+    }
+
+    invariant if is_ready {
+      if next is some(span) {
+        is_placed(span, binding)
+          and span.overlap == 0
+          and span.number == (if binding.saved is none { 0 } else { planned.size + 1 })
+      }
+    }
+
+    invariant if is_ready {
+      every span in planned { is_finished(span, binding, content, fits) }
+    }
+
+    invariant if is_ready { blank.none_can_join(planned, binding.found, content, fits) }
+    invariant if is_ready { are_overlaps_sound(planned, starts, content, fits) }
+    invariant if is_ready {
+      if next is some(span) {
+        is_best(span, binding, content, fits)
+          and if planned.last() is some(before) { blank.refuses(before, span, content, fits) }
+      }
     }
 
     overlapped = if starts is some(places) and planned.last() is some(before) {
@@ -112,8 +125,8 @@ pub fn spans<E>(
     }
 
     stretch = overlapped else stretch_from(plain, edit boundaries, content, binding, fits)
-    prove is_stretch(stretch, binding, content, fits)
-    prove is_finished(stretch.span, binding, content, fits)
+    prove if is_ready { is_stretch(stretch, binding, content, fits) }
+    prove if is_ready { is_finished(stretch.span, binding, content, fits) }
     planned.push(stretch.span)
     next = stretch.next
   }
@@ -134,35 +147,46 @@ pub fn stretch_from<E>(
   binding: Binding,
   fits: fn(Probe) -> Bool fails E,
 ) -> Stretch fails E {
-  proved require binding.goes_with(boundaries) and is_placed(first, binding)
+  spec is_ready = binding.goes_with(old boundaries) and is_placed(first, binding)
 
-  claim if succeeds { binding.goes_with(boundaries) }
-  claim if succeeds { is_laid_out(result, binding) }
-  claim if succeeds and is_best(first, binding, content, fits) {
+  claim if succeeds and is_ready { binding.goes_with(boundaries) }
+  claim if succeeds and is_ready { is_laid_out(result, binding) }
+  claim if succeeds and is_ready and is_best(first, binding, content, fits) {
     is_stretch(result, binding, content, fits)
   }
 
-  claim if succeeds {
+  claim if succeeds and is_ready {
     result.span == Span { ..first, end: result.span.end } and result.span.end >= first.end
   }
 
   var parts: List<Span> = [first], last: Size = 0, stride = 1
   while stride > 0 {
-    invariant binding.goes_with(boundaries)
-    invariant are_parts(parts, binding) and parts[0] == first
-    invariant every at in 1..parts.size { is_best(parts[at], binding, content, fits) }
-    invariant last < parts.size and stride >= 0 and (last > 0 or stride <= 1)
-    invariant not has_content(content, first.end, parts[last].end)
-    invariant if last > 0 {
-      not first.is_oversized and fits(Probe { ..first.probe(), end: parts[last].end }) returns true
+    invariant if is_ready { binding.goes_with(boundaries) }
+    invariant if is_ready { are_parts(parts, binding) and parts[0] == first }
+    invariant if is_ready {
+      every at in 1..parts.size { is_best(parts[at], binding, content, fits) }
     }
 
-    invariant if stride == 0 and last + 1 == parts.size {
-      parts[last].end == binding.found.size - 1
+    invariant if is_ready {
+      last < parts.size and stride >= 0 and (last > 0 or stride <= 1)
     }
 
-    invariant if stride == 0 and last + 1 < parts.size {
-      blank.refuses(Span { ..first, end: parts[last].end }, parts[last + 1], content, fits)
+    invariant if is_ready { not has_content(content, first.end, parts[last].end) }
+    invariant if is_ready {
+      if last > 0 {
+        not first.is_oversized
+          and fits(Probe { ..first.probe(), end: parts[last].end }) returns true
+      }
+    }
+
+    invariant if is_ready {
+      if stride == 0 and last + 1 == parts.size { parts[last].end == binding.found.size - 1 }
+    }
+
+    invariant if is_ready {
+      if stride == 0 and last + 1 < parts.size {
+        blank.refuses(Span { ..first, end: parts[last].end }, parts[last + 1], content, fits)
+      }
     }
 
     plan_ahead(edit parts, last + stride, edit boundaries, content, binding, fits)
@@ -178,7 +202,12 @@ pub fn stretch_from<E>(
   }
 
   span = Span { ..first, end: parts[last].end }
-  proof holds_when_joined(span, first, parts[min(last, 1)], binding, content, fits)
+  prove if is_ready and is_best(first, binding, content, fits) {
+    is_finished(span, binding, content, fits)
+  } by {
+    holds_when_joined(span, first, parts[min(last, 1)], binding, content, fits)
+  }
+
   Stretch { span, next: parts.get(last + 1) }
 }
 
@@ -193,30 +222,35 @@ fn plan_ahead<E>(
   binding: Binding,
   fits: fn(Probe) -> Bool fails E,
 ) fails E {
-  proved require binding.goes_with(boundaries) and are_parts(parts, binding)
+  spec is_ready = binding.goes_with(old boundaries) and are_parts(old parts, binding)
 
-  claim if succeeds { binding.goes_with(boundaries) }
-  claim if succeeds { are_parts(parts, binding) }
-  claim if succeeds {
+  claim if succeeds and is_ready { binding.goes_with(boundaries) }
+  claim if succeeds and is_ready { are_parts(parts, binding) }
+  claim if succeeds and is_ready {
     every at in old parts.size..parts.size { is_best(parts[at], binding, content, fits) }
   }
 
-  claim if succeeds {
+  claim if succeeds and is_ready {
     parts.size >= old parts.size and every at in 0..old parts.size { parts[at] == (old parts)[at] }
   }
 
-  claim if succeeds and parts.size <= wanted {
+  claim if succeeds and is_ready and parts.size <= wanted {
     last = parts[parts.size - 1]
     last.end == binding.found.size - 1
       or (parts.size > 1 and has_content(content, last.start, last.end))
   }
 
   while parts.size <= wanted {
-    invariant binding.goes_with(boundaries)
-    invariant are_parts(parts, binding)
-    invariant parts.size >= old parts.size
-      and every at in 0..old parts.size { parts[at] == (old parts)[at] }
-    invariant every at in old parts.size..parts.size { is_best(parts[at], binding, content, fits) }
+    invariant if is_ready { binding.goes_with(boundaries) }
+    invariant if is_ready { are_parts(parts, binding) }
+    invariant if is_ready {
+      parts.size >= old parts.size
+        and every at in 0..old parts.size { parts[at] == (old parts)[at] }
+    }
+
+    invariant if is_ready {
+      every at in old parts.size..parts.size { is_best(parts[at], binding, content, fits) }
+    }
 
     Span { start, end, .. } = parts[parts.size - 1]
     if end == boundaries.size - 1 { return }
@@ -232,11 +266,12 @@ pub fn best_span<E>(
   binding: Binding,
   fits: fn(Probe) -> Bool fails E,
 ) -> Span fails E {
-  proved require binding.goes_with(boundaries) and binding.can_open(opening)
+  spec is_ready = binding.goes_with(old boundaries) and binding.can_open(opening)
 
-  claim if succeeds { binding.goes_with(boundaries) }
-  claim if succeeds { result.opening() == opening and is_placed(result, binding) }
+  claim if succeeds and is_ready { binding.goes_with(boundaries) }
+  claim if succeeds and is_ready { result.opening() == opening and is_placed(result, binding) }
   claim if succeeds
+      and is_ready
       and (opening.overlap == 0
         or (not result.is_oversized and has_content(content, result.start, result.end))) {
     is_best(result, binding, content, fits)
@@ -245,8 +280,10 @@ pub fn best_span<E>(
   saved = binding.saved else return span_as_bound(opening, boundaries, content, binding, fits)
   var reach = horizon(boundaries, opening, fits)
   loop {
-    invariant binding.goes_with(boundaries)
-    invariant opening.start < reach < boundaries.size and boundaries[reach] is not none
+    invariant if is_ready { binding.goes_with(boundaries) }
+    invariant if is_ready {
+      opening.start < reach < boundaries.size and boundaries[reach] is not none
+    }
 
     bond.rebind(edit boundaries, saved, binding.bonds, opening, reach, fits)
     span = span_as_bound(opening, boundaries, content, binding, fits)
@@ -264,13 +301,14 @@ fn span_as_bound<E>(
   binding: Binding,
   fits: fn(Probe) -> Bool fails E,
 ) -> Span fails E {
-  proved require binding.goes_with(boundaries) and binding.can_open(opening)
+  spec is_ready = binding.goes_with(boundaries) and binding.can_open(opening)
 
-  claim if succeeds {
+  claim if succeeds and is_ready {
     result.opening() == opening and result.start < result.end and respects(result, boundaries)
   }
 
   claim if succeeds
+      and is_ready
       and (opening.number == 0
         or bond.is_bound_for(opening, result.end, boundaries, binding.found, binding.bonds, fits))
       and (opening.overlap == 0
@@ -280,11 +318,22 @@ fn span_as_bound<E>(
 
   own = next_span(boundaries, opening, fits)
   span = blank.go_on(own, boundaries, content, binding.bond_starts, fits)
-  prove if opening.number == 0 and binding.steps_fit(fits) {
-    bond.is_bound_for(opening, span.end, boundaries, binding.found, binding.bonds, fits)
+  prove if is_ready {
+    if opening.number == 0 and binding.steps_fit(fits) {
+      bond.is_bound_for(opening, span.end, boundaries, binding.found, binding.bonds, fits)
+    }
   }
 
-  proof bond.hold_before_thinning(span, binding.bonds, boundaries, binding.found, content, fits)
+  prove if is_ready
+      and (opening.number == 0
+        or bond.is_bound_for(opening, span.end, boundaries, binding.found, binding.bonds, fits))
+      and (opening.overlap == 0
+        or (not span.is_oversized and has_content(content, span.start, span.end))) {
+    is_best(span, binding, content, fits)
+  } by {
+    bond.hold_before_thinning(span, binding.bonds, boundaries, binding.found, content, fits)
+  }
+
   span
 }
 

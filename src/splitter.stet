@@ -1,4 +1,8 @@
 // Cuts a document that has been laid out, and measures the pieces.
+//
+// Here and in the planner, what a function needs is a condition of its claims, named `is_ready`. As
+// a `proved require` it would be proved again in each program that uses the package, and Stet can't
+// do that if the program's measure may fail.
 
 part splitter_terms
 
@@ -22,9 +26,10 @@ pub fn split<T: Owned + Copy, E>(
   label: MakeLabel<T>?,
   measure: fn(Node<T>) -> Int fails E,
 ) -> List<Piece<T>> fails E {
-  proved require is_plain(document) and outline.covers(document) and outline.has_edges()
+  spec is_ready =
+    is_plain(document) and (old outline).covers(document) and (old outline).has_edges()
 
-  claim if succeeds {
+  claim if succeeds and is_ready {
     result.size >= 1 and every index, each_piece in result {
       each_piece.size == measure(each_piece.tree)
         and (each_piece.size <= limit or each_piece.is_oversized)
@@ -33,33 +38,33 @@ pub fn split<T: Owned + Copy, E>(
     }
   }
 
-  claim if succeeds {
+  claim if succeeds and is_ready {
     every each_piece in result {
       each_piece.is_oversized == (measure(without_flags(each_piece.tree)) > limit)
     }
   }
 
-  claim if succeeds { identical(piece.rejoin(result), document) }
-  claim if succeeds { have_own_labels(result, document, outline, label) }
-  claim if succeeds {
+  claim if succeeds and is_ready { identical(piece.rejoin(result), document) }
+  claim if succeeds and is_ready { have_own_labels(result, document, outline, label) }
+  claim if succeeds and is_ready {
     flag_only_unbreakable(result, document, outline, limit, label, measure)
   }
 
-  claim if succeeds {
+  claim if succeeds and is_ready {
     copy_only_ends(result, document, outline, limit, amount, label, measure)
   }
 
   spec is_forced = skips_a_count(document, old outline, limit, amount, label, measure)
 
-  claim if succeeds {
+  claim if succeeds and is_ready {
     strand_no_heading(result, document, outline, limit, label, measure) or is_forced
   }
 
-  claim if succeeds {
+  claim if succeeds and is_ready {
     end_highest(result, document, outline, limit, label, measure) or is_forced
   }
 
-  claim if succeeds {
+  claim if succeeds and is_ready {
     avoid_blanks(result, document, outline, limit, label, measure) or is_forced
   }
 
@@ -75,65 +80,87 @@ pub fn split<T: Owned + Copy, E>(
 
   spec setting = Setting.new(document, whole, limit, label, spans.size)
   spec is_labeled = label is not none and spans.size > 1
-  prove setting.is_plan(spans) and plan.are_numbered(spans, is_labeled)
-  prove setting.flags_only_unbreakable(spans, measure)
-  prove setting.copies_only_ends(spans, amount, measure)
-  prove identical(
-    setting,
-    job.setting(document, whole.boundaries, if label is none { 1 } else { spans.size }),
-  )
-  prove if label is none { setting.cuts_best(spans, measure) }
-  prove if label is not none {
-    job.setting(document, whole.boundaries, spans.size).cuts_best(spans, measure)
-      or job.skips_a_count(document, whole.boundaries, measure)
+  prove if is_ready {
+    setting.is_plan(spans) and plan.are_numbered(spans, is_labeled)
   }
 
-  prove identical(job, Job.new(whole, limit, amount, label))
-  prove setting.cuts_best(spans, measure) or is_forced
+  prove if is_ready { setting.flags_only_unbreakable(spans, measure) }
+  prove if is_ready { setting.copies_only_ends(spans, amount, measure) }
+  prove if is_ready {
+    identical(
+      setting,
+      job.setting(document, whole.boundaries, if label is none { 1 } else { spans.size }),
+    )
+  }
+
+  prove if is_ready {
+    if label is none { setting.cuts_best(spans, measure) }
+  }
+
+  prove if is_ready {
+    if label is not none {
+      job.setting(document, whole.boundaries, spans.size).cuts_best(spans, measure)
+        or job.skips_a_count(document, whole.boundaries, measure)
+    }
+  }
+
+  prove if is_ready { identical(job, Job.new(whole, limit, amount, label)) }
+  prove if is_ready { setting.cuts_best(spans, measure) or is_forced }
 
   count = if label is none { 1 } else { spans.size }
   var pieces = List<Piece<T>>()
   for index, span in spans {
-    invariant pieces.size == index and every at, made in pieces {
-      made.number == at + 1
-        and made.count == spans.size
-        and made.is_oversized == spans[at].is_oversized
-        and made.is_blank != has_content(job.content, spans[at].start, spans[at].end)
-        and (not is_labeled or ends_with_repeat(made.tree))
-        and is_excerpt(without_label(made.tree, is_labeled), document, job.root, spans[at])
+    invariant if is_ready {
+      pieces.size == index and every at, made in pieces {
+        made.number == at + 1
+          and made.count == spans.size
+          and made.is_oversized == spans[at].is_oversized
+          and made.is_blank != has_content(job.content, spans[at].start, spans[at].end)
+          and (not is_labeled or ends_with_repeat(made.tree))
+          and is_excerpt(without_label(made.tree, is_labeled), document, job.root, spans[at])
+      }
     }
 
-    invariant every made in pieces {
-      if is_labeled and label is some(make) {
-        ends_with(made.tree, with_marks(make(made.number, made.count), :repeated, false))
+    invariant if is_ready {
+      every made in pieces {
+        if is_labeled and label is some(make) {
+          ends_with(made.tree, with_marks(make(made.number, made.count), :repeated, false))
+        }
       }
     }
 
     // Each piece is the one that was asked about when its span was chosen, apart from its flag.
-    invariant every made in pieces {
-      measure(made.tree) returns size and made.size == size and (size <= limit or made.is_oversized)
+    invariant if is_ready {
+      every made in pieces {
+        measure(made.tree) returns size
+          and made.size == size
+          and (size <= limit or made.is_oversized)
+      }
     }
 
-    invariant every made in pieces {
-      measure(without_flags(made.tree)) returns unflagged
-        and made.is_oversized == (unflagged > limit)
+    invariant if is_ready {
+      every made in pieces {
+        measure(without_flags(made.tree)) returns unflagged
+          and made.is_oversized == (unflagged > limit)
+      }
     }
 
-    invariant every at, made in pieces {
-      tree_for(document, job.root, label, count, spans[at]) returns _
-        and identical(tree_for(document, job.root, label, count, spans[at]), made.tree)
+    invariant if is_ready {
+      every at, made in pieces {
+        tree_for(document, job.root, label, count, spans[at]) returns _
+          and identical(tree_for(document, job.root, label, count, spans[at]), made.tree)
+      }
     }
 
     part = tree_for(document, job.root, label, count, span)
-    proof only_flags_differ_with_label(
-      part,
-      tree_for(document, job.root, label, count, Span { ..span, is_oversized: false }),
-      document,
-      job.root,
-      label,
-      count,
-      span,
-    )
+    prove if is_ready
+        and tree_for(document, job.root, label, count, span.probe().span()) returns unflagged {
+      identical(without_flags(part), unflagged)
+    } by {
+      measured = tree_for(document, job.root, label, count, span.probe().span())
+      only_flags_differ_with_label(part, measured, document, job.root, label, count, span)
+    }
+
     size = measure(part)
     pieces.push(Piece {
       tree: part,
@@ -145,8 +172,11 @@ pub fn split<T: Owned + Copy, E>(
     })
   }
 
-  prove are_pieces_of(pieces, Source { document, root: job.root, spans, is_labeled })
-  prove setting.are_pieces(pieces, spans)
+  prove if is_ready {
+    are_pieces_of(pieces, Source { document, root: job.root, spans, is_labeled })
+  }
+
+  prove if is_ready { setting.are_pieces(pieces, spans) }
   pieces
 }
 
@@ -182,39 +212,44 @@ fn Job.labeled_spans<T: Owned + Copy, E>(
   boundaries: Boundaries,
   measure: fn(Node<T>) -> Int fails E,
 ) -> List<Span> fails E {
-  proved require @goes_with(document, boundaries)
+  spec is_ready = @goes_with(document, boundaries)
 
-  claim if succeeds {
+  claim if succeeds and is_ready {
     @setting(document, boundaries, result.size).is_plan(result)
       and plan.are_numbered(result, result.size > 1)
   }
 
-  claim if succeeds {
+  claim if succeeds and is_ready {
     every span in result { @is_flagged_rightly(document, span, result.size, measure) }
   }
 
-  claim if succeeds {
+  claim if succeeds and is_ready {
     @setting(document, boundaries, result.size).flags_only_unbreakable(result, measure)
   }
 
-  claim if succeeds {
+  claim if succeeds and is_ready {
     @setting(document, boundaries, result.size)
       .copies_only_ends(result, @starts?.amount else 0, measure)
   }
 
-  claim if succeeds {
+  claim if succeeds and is_ready {
     @setting(document, boundaries, result.size).cuts_best(result, measure)
       or @skips_a_count(document, boundaries, measure)
   }
 
   var search = Search.new()
   loop {
-    invariant if search.low >= 1 {
-      @spans(document, boundaries, search.low, [], measure) returns more and more.size > search.low
+    invariant if is_ready {
+      if search.low >= 1 {
+        @spans(document, boundaries, search.low, [], measure) returns more
+          and more.size > search.low
+      }
     }
 
-    invariant if search.high is some(high) {
-      @spans(document, boundaries, high, [], measure) returns fewer and fewer.size < high
+    invariant if is_ready {
+      if search.high is some(high) {
+        @spans(document, boundaries, high, [], measure) returns fewer and fewer.size < high
+      }
     }
 
     spans = @spans(document, boundaries, search.count, search.forced, measure)
@@ -233,37 +268,41 @@ fn Job.spans<T: Owned + Copy, E>(
   measure: fn(Node<T>) -> Int fails E,
 ) -> List<Span> fails E {
   require count >= 1
-  proved require @goes_with(document, boundaries)
+  spec is_ready = @goes_with(document, old boundaries)
 
   spec setting = @setting(document, old boundaries, count)
 
-  claim if succeeds {
+  claim if succeeds and is_ready {
     setting.is_plan(result) and plan.are_numbered(result, count > 1)
   }
 
-  claim if succeeds {
+  claim if succeeds and is_ready {
     every span in result { @is_flagged_rightly(document, span, count, measure) }
   }
 
-  claim if succeeds { setting.flags_only_unbreakable(result, measure) }
-  claim if succeeds {
+  claim if succeeds and is_ready { setting.flags_only_unbreakable(result, measure) }
+  claim if succeeds and is_ready {
     setting.copies_only_ends(result, @starts?.amount else 0, measure)
   }
 
-  claim if succeeds and forced.is_empty() { setting.cuts_best(result, measure) }
+  claim if succeeds and is_ready and forced.is_empty() { setting.cuts_best(result, measure) }
 
   // An oversized text goes on for as long as nothing fits, but only while it's inside one node.
   for index, at in forced {
-    invariant boundaries.size == setting.boundaries.size and every other in 0..boundaries.size {
-      boundaries[other]
-        == if forced[..index].has(other) {
-          as_edge(setting.boundaries[other])
-        } else {
-          setting.boundaries[other]
-        }
+    invariant if is_ready {
+      boundaries.size == setting.boundaries.size and every other in 0..boundaries.size {
+        boundaries[other]
+          == if forced[..index].has(other) {
+            as_edge(setting.boundaries[other])
+          } else {
+            setting.boundaries[other]
+          }
+      }
     }
 
-    invariant every done in forced[..index] { is_edge(boundaries, done) }
+    invariant if is_ready {
+      every done in forced[..index] { is_edge(boundaries, done) }
+    }
 
     if boundaries[at] is none { panic("a cut is only forced at a boundary") }
     boundaries[at] = as_edge(boundaries[at])
@@ -279,55 +318,77 @@ fn Job.spans<T: Owned + Copy, E>(
     probe => @fits(document, probe, count, forced, measure),
   )
 
-  prove every at in 0..marked.size { marked[at]?.between == setting.boundaries[at]?.between }
-  prove every from: Size, to: Size {
-    is_step(marked, from, to) == is_step(setting.boundaries, from, to)
+  prove if is_ready {
+    every at in 0..marked.size { marked[at]?.between == setting.boundaries[at]?.between }
   }
 
-  prove every at: Size {
-    if is_edge(setting.boundaries, at) { is_edge(marked, at) }
+  prove if is_ready {
+    every from: Size, to: Size {
+      is_step(marked, from, to) == is_step(setting.boundaries, from, to)
+    }
   }
 
-  prove if forced.is_empty() { marked == setting.boundaries }
+  prove if is_ready {
+    every at: Size {
+      if is_edge(setting.boundaries, at) { is_edge(marked, at) }
+    }
+  }
 
-  prove every at in forced { is_edge(marked, at) }
+  prove if is_ready {
+    if forced.is_empty() { marked == setting.boundaries }
+  }
+
+  prove if is_ready {
+    every at in forced { is_edge(marked, at) }
+  }
 
   // An oversized span has no boundary but those inside a text, and no node's edge or forced cut is
   // one of those.
-  prove every span in spans {
-    if is_one_node(marked, span.start + 1, span.end) {
-      every at in span.start + 1..span.end { not is_edge(marked, at) }
+  prove if is_ready {
+    every span in spans {
+      if is_one_node(marked, span.start + 1, span.end) {
+        every at in span.start + 1..span.end { not is_edge(marked, at) }
+      }
     }
   }
 
-  prove every span in spans {
-    if is_one_node(marked, span.start + 1, span.end) {
-      every at in span.start + 1..span.end { not has_edge_at(@root, at) }
+  prove if is_ready {
+    every span in spans {
+      if is_one_node(marked, span.start + 1, span.end) {
+        every at in span.start + 1..span.end { not has_edge_at(@root, at) }
+      }
     }
   }
 
-  prove every span in spans {
-    if is_one_node(marked, span.start + 1, span.end) {
-      every at in forced { at <= span.start or at >= span.end }
+  prove if is_ready {
+    every span in spans {
+      if is_one_node(marked, span.start + 1, span.end) {
+        every at in forced { at <= span.start or at >= span.end }
+      }
     }
   }
 
-  prove every span in spans { @is_flagged_rightly(document, span, count, measure) }
-  prove every span in spans {
-    if span.is_oversized {
-      no_step_fits(
-        span.start,
-        span.end,
-        span.number,
-        marked,
-        probe => setting.would_fit(probe, measure),
-      )
+  prove if is_ready {
+    every span in spans { @is_flagged_rightly(document, span, count, measure) }
+  }
+
+  prove if is_ready {
+    every span in spans {
+      if span.is_oversized {
+        no_step_fits(
+          span.start,
+          span.end,
+          span.number,
+          marked,
+          probe => setting.would_fit(probe, measure),
+        )
+      }
     }
   }
 
   // The closure has to be the same as the one that the spans were chosen with. Stet only sees that
   // if it reads no field itself.
-  prove if forced.is_empty() { setting.cuts_best(spans, measure) } by {
+  prove if is_ready and forced.is_empty() { setting.cuts_best(spans, measure) } by {
     cuts_best_by_the_measure(
       setting,
       spans,
@@ -390,32 +451,36 @@ fn bound_spans<E>(
   count: Size,
   fits: fn(Probe) -> Bool fails E,
 ) -> List<Span> fails E {
-  proved require boundaries[0] is not none and bond.start_at_edges(bonds, boundaries) and count >= 1
+  spec is_ready =
+    (old boundaries)[0] is not none and bond.start_at_edges(bonds, old boundaries) and count >= 1
 
-  claim if succeeds {
+  claim if succeeds and is_ready {
     plan.are_consecutive(result, 0, boundaries.size - 1) and every span in result {
       span.end < boundaries.size and boundaries[span.end] is not none
     }
   }
 
-  claim if succeeds {
+  claim if succeeds and is_ready {
     every span in result {
       fits(span.probe()) returns does_fit and span.is_oversized != does_fit
     }
   }
 
-  claim if succeeds { result.size >= 1 and plan.are_numbered(result, count > 1) }
-  claim if succeeds and count == 1 { bond.strand_none(result, bonds, boundaries, fits) }
-  claim if succeeds and count > 1 {
+  claim if succeeds and is_ready { result.size >= 1 and plan.are_numbered(result, count > 1) }
+  claim if succeeds and is_ready and count == 1 {
+    bond.strand_none(result, bonds, boundaries, fits)
+  }
+
+  claim if succeeds and is_ready and count > 1 {
     every span in result { bond.keeps_bonds(span, bonds, boundaries, content, fits) }
   }
 
-  claim if succeeds { bond.end_highest(result, bonds, boundaries, content, fits) }
-  claim if succeeds {
+  claim if succeeds and is_ready { bond.end_highest(result, bonds, boundaries, content, fits) }
+  claim if succeeds and is_ready {
     bond.none_blank_needlessly(result, bonds, boundaries, content, fits)
   }
 
-  claim if succeeds {
+  claim if succeeds and is_ready {
     every span in result {
       if span.is_oversized {
         is_one_node(boundaries, span.start + 1, span.end)
@@ -424,29 +489,37 @@ fn bound_spans<E>(
     }
   }
 
-  claim if succeeds { are_overlaps_sound(result, starts, content, fits) }
+  claim if succeeds and is_ready { are_overlaps_sound(result, starts, content, fits) }
 
   // The last labels are usually the longest.
   binding = Binding.new(edit boundaries, bonds, count - 1, fits)
   spans = plan.spans(edit boundaries, content, binding, starts, fits)
   prove every span in spans {
-    plan.is_sound(span, binding, content, fits)
-      and bond.ends_above_rivals(span, binding.bonds, binding.found, content, fits)
+    if is_ready {
+      plan.is_sound(span, binding, content, fits)
+        and bond.ends_above_rivals(span, binding.bonds, binding.found, content, fits)
+    }
   } by {
     unfold plan.is_finished(span, binding, content, fits) 1
   }
 
-  prove every span in spans {
-    fits(span.probe()) returns does_fit and span.is_oversized != does_fit
-  }
-
-  prove if count > 1 {
+  prove if is_ready {
     every span in spans {
-      bond.keeps_bonds(span, binding.bonds, binding.found, content, fits)
+      fits(span.probe()) returns does_fit and span.is_oversized != does_fit
     }
   }
 
-  prove if count == 1 { bond.strand_none(spans, binding.bonds, binding.found, fits) } by {
+  prove if is_ready {
+    if count > 1 {
+      every span in spans {
+        bond.keeps_bonds(span, binding.bonds, binding.found, content, fits)
+      }
+    }
+  }
+
+  prove if is_ready and count == 1 {
+    bond.strand_none(spans, binding.bonds, binding.found, fits)
+  } by {
     bond.strand_none_if_kept(spans, binding.bonds, binding.cuts, binding.found, fits)
   }
 
