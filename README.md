@@ -57,10 +57,11 @@ fn main() {
 ## Calls
 `split(document, limit, measure, rule_for)` returns one or more pieces. Each has its `tree`, its
 `size`, `is_oversized`, `is_blank`, and its `number` out of `count`. Add `overlap: 200` to have each
-piece start with the end of the one before, up to 200 by your measure.
+piece start with the end of the one before, up to 200 by your measure. Add `label: your_function` to
+have each end with a label such as "(2/7)".
 
-`rejoin(pieces)` drops the repeats and overlaps, and returns the document. It fails if a piece is
-missing or out of order.
+`rejoin(pieces)` drops the repeats, overlaps and labels, and returns the document. It fails if a
+piece is missing or out of order.
 
 **The tree.** A `Node<T>` has a `value` of your own type, some `text`, and then its `children`. Only
 text and children are cut, and the value is copied into each piece that has a part of the node.
@@ -71,11 +72,11 @@ text and children are cut, and the value is copied into each piece that has a pa
 |-|-|
 | `:original` | It appears here for the first time. |
 | `:reopened` | It began in an earlier piece. Its value and number are repeats, and its text is new, apart from any overlap. |
-| `:repeated` | It's only here as context or overlap, as is everything inside it. |
+| `:repeated` | It's only here as context, overlap or a label, as is everything inside it. |
 
-**The measure** is given whole candidate pieces, with their context, overlap and marks, so it can
-count rendered bytes, characters or tokens. Sizes needn't add up, but the same tree has to get the
-same size. If the measure fails, `split` passes that failure on.
+**The measure** is given whole candidate pieces, with their context, overlap, label and marks, so it
+can count rendered bytes, characters or tokens. Sizes needn't add up, but the same tree has to get
+the same size. If the measure fails, `split` passes that failure on.
 
 **The rules.** `Rule {}` lets a node be cut anywhere. `Rule.header()` sets the first three of these
 fields, and `Rule.heading(level)` the first four.
@@ -111,6 +112,40 @@ In any node, `text[..node.overlap_size]` is overlap, so you can grey it out or s
 | is in the overlap, with nothing new | `:repeated` | true | all of its text |
 | is a repeated heading or header, even inside such a node | `:repeated` | false | 0 |
 
+**Labels.** `label` takes a piece's number and the count of pieces, and returns a node of your own.
+It's a named function and not a closure. To give it more, write `label: part_of(title, _, _)`.
+
+```stet
+import local/docchunks { Node, Rule }
+
+fn fraction(number: Int, count: Int) -> Node<Text> { Node.leaf("label", " ({number}/{count})") }
+
+fn render(node: Node<Text>) -> Text { node.text + node.children.map(render).join("") }
+
+fn main() {
+  document = Node<Text>.leaf("p", "Boil the water. Warm the teapot. Add the leaves.")
+  pieces = docchunks.split(document, 26, tree => render(tree).size, _ => Rule {}, label: fraction)
+  for piece in pieces { Console.print(render(piece.tree)) }
+}
+```
+```text
+Boil the water.  (1/3)
+Warm the teapot.  (2/3)
+Add the leaves. (3/3)
+```
+
+- If there are several pieces, each has its label as the last child of its root, even if it's
+  oversized or blank. A document that's one piece without labels gets none.
+- All of a label is `:repeated`, and none is overlap. Your rules aren't asked about it, and it's
+  never cut, flagged or copied into an overlap. It isn't content.
+- It counts toward the limit, so there may be more pieces, and a node that fits alone but not with
+  its label is oversized. Each piece has just the room that its own label leaves.
+- So the count depends on itself, and `split` tries counts until one comes out true. Your function
+  is also called for those that don't, always with a number from 1 to the count.
+- Sometimes none does, as when the end of a document fits with "(more)" but not with a longer
+  "(the end)". Then cuts are added to make the count true, where they do the least harm and as late
+  as they can be. The pieces still fit.
+
 **Blank pieces.** White space and nodes that aren't content are never dropped. Where they would be
 all that's new in a piece, as with the newline between `<body>` and `<h1>`:
 1. The piece goes on, to the last of the highest boundaries that fit and give it some content. It
@@ -127,7 +162,9 @@ its section one oversized piece. If you don't control the documents, repeat only
 
 **Cost.** The measure usually sees each part of a document 10 to 20 times. With a cheap one, 10 MB
 of text takes about 0.3 seconds ([bench/main.stet](bench/main.stet)) and 140 MB of memory. With
-an overlap, it sees each part two or three times as often. These cost much more:
+an overlap, it sees each part two or three times as often. So it does with labels such as "(2/7)",
+which also take a few copies of that memory. These cost much more:
+- Labels whose sizes jump about with the count, since a dozen counts may then be tried.
 - A text whose context leaves no room. The measure is called for each character, with all of that
   context.
 - A long run of nodes that stay with the next. Each is measured with the rest of its piece. If
@@ -135,13 +172,13 @@ an overlap, it sees each part two or three times as often. These cost much more:
 - Text at each of hundreds of levels of nesting, since each level then gets a piece.
 
 ## What's proved and what's tested
-These are proved of the pieces that `split` returns, for any rules and any measure that has no side
-effects. The claims are in [docchunks.stet](docchunks.stet), and those that tie them to your rules
+These are proved of the pieces that `split` returns, for any rules, any label and any measure that
+has no side effects. The claims are in [docchunks.stet](docchunks.stet), and those that tie them to your rules
 are on `Outline.new` in [src/outline.stet](src/outline.stet).
 
 | Proved | Where the proof stops |
 |-|-|
-| Every piece fits the limit with its context and overlap counted, or is flagged. It's flagged only if it wouldn't fit without the flag, and its `size` is what your measure gives for it. | |
+| Every piece fits the limit with its context, overlap and label counted, or is flagged. It's flagged only if it wouldn't fit without the flag, and its `size` is what your measure gives for it. | |
 | All that's new in an oversized piece is one flagged node. That's a whole node, or a stretch of one text in which nothing between two neighboring boundaries would fit. | That there's a boundary between every two characters is only tested. |
 | Rejoining the pieces succeeds, and restores the document exactly. | That `rejoin` refuses missing or shuffled pieces is only tested. |
 | No piece ends between a node that stays with the next and what follows it, if both would fit in a piece that starts at that node. What follows is the next word or whole node, with anything that this is itself kept with. | Telling content from white space and from nodes that aren't content, finding where a word ends, and leaving that word uncut are only tested. So are a word that has to be cut, and a run of headings that fits only because its first isn't a repeat. |
@@ -149,6 +186,14 @@ are on `Outline.new` in [src/outline.stet](src/outline.stet).
 | Each cut is at a boundary, and no higher one, or later one as high, comes before the room runs out. There are two exceptions. A piece with content may pass over boundaries that would leave it blank, and a piece may take in a blank stretch after its cut, if that couldn't go on to the end of a word. | That leaves out boundaries inside a word, or between a node and what it stays with. Finding and ranking the boundaries is only tested. |
 | No piece is blank if it could have gone on to the end of a word or node with some content, or would have fit in the piece before, unless that's oversized. A piece has `is_blank` just if none of what's new in it was found to be content. | That leaves out the same boundaries. That a word is cut for this just when it has to be is only tested, and so is finding which characters and nodes have content. |
 | A piece's overlap is an exact, marked copy of the end of what was new in the piece before, so no other piece copies it again. It adds no more than your amount, and there's none if that's zero or less. It has content, and starts at a boundary between words or a higher one. Neither of the two pieces is oversized or blank. | That a piece has an overlap when it can, that this starts as early as it can, and that it leaves room for a sentence or a word are only tested. So is that it stops at sections and at nodes that repeat, and so is finding words and content. |
+| If you give a label and there are several pieces, each ends with the one for its own number and the true count. All of that is marked as repeated, with no flag or overlap, and the rest of the piece is from the document. Otherwise a piece has nothing but what's from the document. | That a document which is one piece without labels stays one is only tested. So is that your rules aren't asked about a label. |
+
+With labels, whether something would fit is judged with the label that its piece would have. The
+proof on nodes that stay with the next then leaves out those that have no content, and a run that
+can't all stay together. The rows on those nodes, on where a cut is and on avoiding blank pieces
+say nothing about a document whose count is skipped: labels that say some count make too few pieces,
+and those that say one less make too many. Only then are cuts added. That they're added only if no
+count that was tried is true, and where they do the least harm, is only tested.
 
 All of these hold with any overlap. Where a piece ends, and whether a blank one could have joined
 it, are judged with its overlap counted. Whether a heading would fit with what follows, and whether
@@ -156,12 +201,16 @@ a blank piece could have gone on, are judged with none.
 
 It's also proved that, with a measure that can't fail, `split` refuses only a tree that has marks.
 
-The proofs are checked for nodes whose values are Text. They cover the calls that return, and take
-it that a piece can be built and measured between any two boundaries. If your measure can give a
-longer piece a smaller size, "would fit" means at each boundary on the way too. That `split` always
-ends, and doesn't panic, is only tested. Its indexes are checked as it runs.
+The proofs are checked for nodes whose values are Text, and measures that can't fail. They cover the
+calls that return, and take it that a piece can be built and measured between any two boundaries. If
+your measure can give a longer piece a smaller size, "would fit" means at each boundary on the way
+too. That `split` always ends, and doesn't panic, is only tested. Its indexes are checked as it
+runs.
 
 The tests use examples and random documents, whose texts have accents, emoji, CR LF, quotes and
 Japanese full stops. Their measures count text, charge more or less for marks and flags, round up,
 or jump about as a tokenizer does. Except under that last kind, the pieces are compared with a slow
-model's. Pieces with overlap aren't compared under the one that rounds either.
+model's. Pieces with overlap aren't compared under the one that rounds either. Labels are tried with
+a fixed size, one that grows, a long last one and one that jumps about. Labeled pieces aren't
+compared if cuts were added, or if labels differ in size and there's a run of three or more nodes
+that stay with the next.
