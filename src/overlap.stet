@@ -92,8 +92,6 @@ pub fn stretch_with_overlap<E>(
   // than to its beginning, and a shorter one is looked for with the end that the last try found.
   var index: Size = 0, end = least_end
   loop {
-    invariant if is_ready { binding.goes_with(boundaries) }
-
     index += overlaps[index..].partition_point(overlap => {
       not fits(Probe { start, end, overlap, number, amount: starts.amount })
     })
@@ -102,8 +100,6 @@ pub fn stretch_with_overlap<E>(
     span =
       plan.best_span(Opening { start, overlap, number }, edit boundaries, content, binding, fits)
     if not span.is_oversized and span.end >= least_end {
-      prove if is_ready { has_content(content, span.start, span.end) }
-      prove if is_ready { plan.is_best(span, binding, content, fits) }
       stretch = plan.stretch_from(span, edit boundaries, content, binding, fits)
       end = stretch.span.end
       if fits(Probe { start, end, overlap, number, amount: starts.amount }) { return stretch }

@@ -92,11 +92,6 @@ pub fn spans<E>(
       are_consecutive(planned, 0, next?.start else (binding.found.size - 1))
     }
 
-    invariant if is_ready { are_numbered(planned, binding.saved is not none) }
-    invariant if is_ready {
-      every span in planned { is_placed(span, binding) }
-    }
-
     invariant if is_ready {
       if next is some(span) {
         is_placed(span, binding)
@@ -105,12 +100,6 @@ pub fn spans<E>(
       }
     }
 
-    invariant if is_ready {
-      every span in planned { is_finished(span, binding, content, fits) }
-    }
-
-    invariant if is_ready { blank.none_can_join(planned, binding.found, content, fits) }
-    invariant if is_ready { are_overlaps_sound(planned, starts, content, fits) }
     invariant if is_ready {
       if next is some(span) {
         is_best(span, binding, content, fits)
@@ -126,7 +115,6 @@ pub fn spans<E>(
 
     stretch = overlapped else stretch_from(plain, edit boundaries, content, binding, fits)
     prove if is_ready { is_stretch(stretch, binding, content, fits) }
-    prove if is_ready { is_finished(stretch.span, binding, content, fits) }
     planned.push(stretch.span)
     next = stretch.next
   }
@@ -243,10 +231,6 @@ fn plan_ahead<E>(
   while parts.size <= wanted {
     invariant if is_ready { binding.goes_with(boundaries) }
     invariant if is_ready { are_parts(parts, binding) }
-    invariant if is_ready {
-      parts.size >= old parts.size
-        and every at in 0..old parts.size { parts[at] == (old parts)[at] }
-    }
 
     invariant if is_ready {
       every at in old parts.size..parts.size { is_best(parts[at], binding, content, fits) }

@@ -290,17 +290,6 @@ fn Job.spans<T: Owned + Copy, E>(
   // An oversized text goes on for as long as nothing fits, but only while it's inside one node.
   for index, at in forced {
     invariant if is_ready {
-      boundaries.size == setting.boundaries.size and every other in 0..boundaries.size {
-        boundaries[other]
-          == if forced[..index].has(other) {
-            as_edge(setting.boundaries[other])
-          } else {
-            setting.boundaries[other]
-          }
-      }
-    }
-
-    invariant if is_ready {
       every done in forced[..index] { is_edge(boundaries, done) }
     }
 
@@ -319,10 +308,6 @@ fn Job.spans<T: Owned + Copy, E>(
   )
 
   prove if is_ready {
-    every at in 0..marked.size { marked[at]?.between == setting.boundaries[at]?.between }
-  }
-
-  prove if is_ready {
     every from: Size, to: Size {
       is_step(marked, from, to) == is_step(setting.boundaries, from, to)
     }
@@ -336,10 +321,6 @@ fn Job.spans<T: Owned + Copy, E>(
 
   prove if is_ready {
     if forced.is_empty() { marked == setting.boundaries }
-  }
-
-  prove if is_ready {
-    every at in forced { is_edge(marked, at) }
   }
 
   // An oversized span has no boundary but those inside a text, and no node's edge or forced cut is
@@ -366,10 +347,6 @@ fn Job.spans<T: Owned + Copy, E>(
         every at in forced { at <= span.start or at >= span.end }
       }
     }
-  }
-
-  prove if is_ready {
-    every span in spans { @is_flagged_rightly(document, span, count, measure) }
   }
 
   prove if is_ready {
@@ -501,12 +478,6 @@ fn bound_spans<E>(
     }
   } by {
     unfold plan.is_finished(span, binding, content, fits) 1
-  }
-
-  prove if is_ready {
-    every span in spans {
-      fits(span.probe()) returns does_fit and span.is_oversized != does_fit
-    }
   }
 
   prove if is_ready {

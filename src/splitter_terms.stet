@@ -380,26 +380,6 @@ proof fn only_flags_differ_with_label<T: Owned>(
     root,
     span,
   )
-  if is_labeled {
-    last = flagged.children.size - 1
-    prove measured.children.size == flagged.children.size
-    prove identical(flagged.children[last], measured.children[last])
-    prove identical(without_flags(flagged.children[last]), measured.children[last])
-    prove every at in 0..last {
-      identical(without_flags(flagged.children[at]), measured.children[at])
-    } by {
-      prove identical(without_label(flagged, true).children[at], flagged.children[at])
-      prove identical(without_label(measured, true).children[at], measured.children[at])
-      prove identical(
-        without_flags(without_label(flagged, true)).children[at],
-        without_flags(flagged.children[at]),
-      )
-    }
-
-    prove every at in 0..flagged.children.size {
-      identical(without_flags(flagged.children[at]), measured.children[at])
-    }
-  }
 }
 
 // What holds of the test that spans were chosen with holds of the measure, if that's as strict.

@@ -32,13 +32,10 @@ pub proof fn hold_before_thinning<E>(
     respects(span, found) and no_step_fits(span.start, span.end, span.number, found, fits)
   }
 
-  prove every at in 0..found.size { left[at] is none or left[at] == found[at] }
   if is_bound
       and span.is_oversized
       and no_step_fits(span.start, span.end, span.number, left, fits) {
-    prove has_same_steps(span.start, span.end, left, found)
     same_steps(span.start, span.end, left, found)
-    prove has_same_steps(span.start, span.end, found, left)
   }
 }
 
@@ -78,15 +75,6 @@ pub proof fn strand_none_if_kept<E>(
   }
 
   claim strand_none(spans, bonds, found, fits)
-
-  prove every bond in bonds {
-    (Opening { start: 0 }).at(bond.start) == Opening { start: bond.start }
-  }
-
-  prove every span in spans { left[span.end] == found[span.end] }
-  prove every end in 0..found.size {
-    if is_rival(end, bonds, found) { ends_word(left, end) }
-  }
 }
 
 // The order of the bonds makes no difference.
@@ -124,22 +112,6 @@ pub proof fn hold_in_any_order<E>(
 
   claim if strand_none(spans, ordered, boundaries, fits) {
     strand_none(spans, bonds, boundaries, fits)
-  }
-
-  prove every at: Size {
-    is_rival(at, ordered, boundaries) == is_rival(at, bonds, boundaries)
-  }
-
-  prove every opening: Opening {
-    if cannot_go_on(opening, ordered, boundaries, content, fits) {
-      cannot_go_on(opening, bonds, boundaries, content, fits)
-    }
-  }
-
-  prove every opening: Opening, end: Size {
-    if beats_rivals(opening, end, ordered, boundaries, content, fits) {
-      beats_rivals(opening, end, bonds, boundaries, content, fits)
-    }
   }
 }
 

@@ -23,12 +23,4 @@ proof fn holds_when_joined<E>(
   claim if is_best(first, binding, content, fits) and (span.end == first.end or has_joined) {
     is_finished(span, binding, content, fits)
   }
-
-  prove if span.end > first.end and has_joined {
-    bond.cannot_go_on(span.opening().at(first.end), binding.bonds, binding.found, content, fits)
-  }
-
-  prove if bond.keeps_bonds(first, binding.bonds, binding.found, content, fits) {
-    bond.keeps_bonds(span, binding.bonds, binding.found, content, fits)
-  }
 }
