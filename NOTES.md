@@ -90,9 +90,8 @@
 - A label doesn't count toward an overlap's amount.
 - The search for the count starts from the number of pieces with no labels. So if labels only grow
   with the count, and both 9 and 10 would come out true, it's usually 9. It doesn't try every count.
-- An added cut strands a heading only if every other place would. Failing that it avoids a blank
-  piece, and then cutting a word. It's at the last of the highest such boundaries in the last piece
-  that has one.
+- An added cut would sooner cut a word than leave a blank piece, and sooner do that than strand a
+  heading. Of those that do the least harm, it's the last of the highest in the last piece with one.
 - A text that's the whole document, and of which characters fit alone but none with a label, is cut
   into two or more oversized pieces. As one piece it would have no label, and so could be cut.
 - If labels differ in size, a run of three or more nodes that stay with the next, and can't all stay

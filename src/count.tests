@@ -65,16 +65,17 @@ test "any way that pieces depend on the count settles" (sizes: [PieceCount; 20])
   if forced.is_empty() { expect sizes[spans.size - 1] == spans.size }
 }
 
-fn added(source: Str, ends: [Size], wanted: Size) -> List<Size> {
-  outline = Outline.new(parse(source), rule_for)
+fn outline_of(source: Str) -> Outline { Outline.new(parse(source), rule_for) }
+
+fn added(outline: Outline, ends: [Size], wanted: Size) -> List<Size> {
   least_harmful_cuts(wanted, spans_to(ends), outline.boundaries, outline.content, outline.bonds)
 }
 
 test "a cut is added at the last of the highest boundaries in the last span that has one" {
-  expect added("doc(p'a b' p'c' p'd e' pre'f')", [7, 8], 3) == [4, 3, 6]
-  expect added("doc(p'a' p'b' p'c d')", [2, 5], 2) == [4, 1]
+  expect added(outline_of("doc(p'a b' p'c' p'd e' pre'f')"), [7, 8], 3) == [4, 3, 6]
+  expect added(outline_of("doc(p'a' p'b' p'c d')"), [2, 5], 2) == [4, 1]
 }
 
 test "an added cut sooner cuts a word than leaves a blank, and does that sooner than strand" {
-  expect added("doc(h1'A' p'bb' t'\n' p'c' t'\n')", [6], 5) == [4, 2, 5, 3, 1]
+  expect added(outline_of("doc(h1'A' p'bb' t'\n' p'c' t'\n')"), [6], 5) == [4, 2, 5, 3, 1]
 }

@@ -40,8 +40,14 @@ test "a span's overlap takes some of its room" {
 }
 
 // Returns where the spans end, if each number has its own room. Any others have that of the last.
-fn numbered_ends(picture: Str, content: [Bool], bonds: [Bond], rooms: [Int]) -> List<Int> {
-  var boundaries: Boundaries = depths(picture)
+fn numbered_ends(
+  take boundaries: Boundaries,
+  content: [Bool],
+  bonds: [Bond],
+  rooms: [Int],
+) -> List<Int> {
+  require content.size == boundaries.size - 1
+
   binding = Binding.new(edit boundaries, bonds, 1, _ => true)
   planned = spans(edit boundaries, content, binding, none, probe => {
     probe.end - probe.start <= rooms[min(probe.number, rooms.size) - 1]
@@ -52,21 +58,21 @@ fn numbered_ends(picture: Str, content: [Bool], bonds: [Bond], rooms: [Int]) -> 
 }
 
 test "each span has the room that its own number leaves" {
-  expect numbered_ends("0111111110", [true; 9], [], [4, 3, 2]) == [4, 7, 9]
+  expect numbered_ends(depths("0111111110"), [true; 9], [], [4, 3, 2]) == [4, 7, 9]
 }
 
 test "a blank span that has joined another doesn't use up a number" {
   content = [true, false, false, false, false, true]
-  expect numbered_ends("0122210", content, [], [2, 1, 3]) == [2, 3, 6]
+  expect numbered_ends(depths("0122210"), content, [], [2, 1, 3]) == [2, 3, 6]
 }
 
 test "a node stays with the next just if both fit in the piece that they would start" {
   bonds = [Bond { start: 1, follower: 2, repeats: false }]
-  expect numbered_ends("011.0", [true; 4], bonds, [2, 3]) == [1, 4]
-  expect numbered_ends("011.0", [true; 4], bonds, [3, 2]) == [2, 4]
+  expect numbered_ends(depths("011.0"), [true; 4], bonds, [2, 3]) == [1, 4]
+  expect numbered_ends(depths("011.0"), [true; 4], bonds, [3, 2]) == [2, 4]
 }
 
 test "nodes that were bound for one piece are parted for another with less room" {
   bonds = [Bond { start: 2, follower: 3, repeats: false }]
-  expect numbered_ends("0011.0", [true; 5], bonds, [2, 3, 2]) == [1, 3, 5]
+  expect numbered_ends(depths("0011.0"), [true; 5], bonds, [2, 3, 2]) == [1, 3, 5]
 }
