@@ -172,40 +172,42 @@ which also take a few copies of that memory. These cost much more:
 - Text at each of hundreds of levels of nesting, since each level then gets a piece.
 
 ## What's proved and what's tested
-These are proved of the pieces that `split` returns, for any rules, any label and any measure that
-has no side effects. The claims are in [docchunks.stet](docchunks.stet), and those that tie them to your rules
-are on `Outline.new` in [src/outline.stet](src/outline.stet).
+The rules below are proved of the pieces that `split` returns, for any rules, overlap and label, and
+any measure that can't fail and has no side effects. The claims are in
+[docchunks.stet](docchunks.stet), and those that tie them to your rules are on `Outline.new` in
+[src/outline.stet](src/outline.stet).
 
-| Proved | Where the proof stops |
+| Proved | Only tested |
 |-|-|
 | Every piece fits the limit with its context, overlap and label counted, or is flagged. It's flagged only if it wouldn't fit without the flag, and its `size` is what your measure gives for it. | |
-| All that's new in an oversized piece is one flagged node. That's a whole node, or a stretch of one text in which nothing between two neighboring boundaries would fit. | That there's a boundary between every two characters is only tested. |
-| Rejoining the pieces succeeds, and restores the document exactly. | That `rejoin` refuses missing or shuffled pieces is only tested. |
-| No piece ends between a node that stays with the next and what follows it, if both would fit in a piece that starts at that node. What follows is the next word or whole node, with anything that this is itself kept with. | Telling content from white space and from nodes that aren't content, finding where a word ends, and leaving that word uncut are only tested. So are a word that has to be cut, and a run of headings that fits only because its first isn't a repeat. |
-| A node that stays whole, repeats or isn't content is never cut. Each piece has its ancestors, with their values and list numbers, and each repeat is a marked copy of an earlier sibling. | That the right siblings are repeated, and no others, is only tested. |
-| Each cut is at a boundary, and no higher one, or later one as high, comes before the room runs out. There are two exceptions. A piece with content may pass over boundaries that would leave it blank, and a piece may take in a blank stretch after its cut, if that couldn't go on to the end of a word. | That leaves out boundaries inside a word, or between a node and what it stays with. Finding and ranking the boundaries is only tested. |
-| No piece is blank if it could have gone on to the end of a word or node with some content, or would have fit in the piece before, unless that's oversized. A piece has `is_blank` just if none of what's new in it was found to be content. | That leaves out the same boundaries. That a word is cut for this just when it has to be is only tested, and so is finding which characters and nodes have content. |
-| A piece's overlap is an exact, marked copy of the end of what was new in the piece before, so no other piece copies it again. It adds no more than your amount, and there's none if that's zero or less. It has content, and starts at a boundary between words or a higher one. Neither of the two pieces is oversized or blank. | That a piece has an overlap when it can, that this starts as early as it can, and that it leaves room for a sentence or a word are only tested. So is that it stops at sections and at nodes that repeat, and so is finding words and content. |
-| If you give a label and there are several pieces, each ends with the one for its own number and the true count. All of that is marked as repeated, with no flag or overlap, and the rest of the piece is from the document. Otherwise a piece has nothing but what's from the document. | That a document which is one piece without labels stays one is only tested. So is that your rules aren't asked about a label. |
+| All that's new in an oversized piece is one flagged node: a whole node, or a stretch of one text in which no character would fit. | |
+| Rejoining the pieces succeeds, and restores the document exactly. | That `rejoin` refuses missing or shuffled pieces. |
+| A node that stays whole, repeats or isn't content is never cut. Each piece has its ancestors, with their values and list numbers. Each repeated heading or header is a marked copy of an earlier sibling. | That the right siblings are repeated, and no others. |
+| An overlap is an exact, marked copy of the end of what was new in the piece before, and adds no more than your amount. It has content, and doesn't start inside a word. Neither of the two pieces is oversized or blank. | That a piece has an overlap when it can, and that this starts as early as it can, leaves room for a sentence or a word, and stops at sections and at nodes that repeat. |
+| If you give a label and there are several pieces, each ends with just one, for its own number and the true count. All of it is marked as repeated, with no flag or overlap. Otherwise no piece has one. | That a document which is one piece without labels stays one, and that your rules aren't asked about a label. |
+| A piece has `is_blank` just if nothing new in it is content. | |
+| `split` refuses only a tree that has marks. | That it always ends, and doesn't panic. Its indexes are checked as it runs. |
 
-With labels, whether something would fit is judged with the label that its piece would have. The
-proof on nodes that stay with the next then leaves out those that have no content, and a run that
-can't all stay together. The rows on those nodes, on where a cut is and on avoiding blank pieces
-say nothing about a document whose count is skipped: labels that say some count make too few pieces,
-and those that say one less make too many. Only then are cuts added. That they're added only if no
-count that was tried is true, and where they do the least harm, is only tested.
+Three more rules say where the cuts are. **With labels, these three aren't proved of every
+document.** If labels that say 4 make more than 4 pieces, and labels that say 5 make fewer than 5,
+cuts may be added to make the count true. For a document with any such pair of counts, nothing is
+proved about where it's cut or how many pieces it has. Some get a piece for each word or letter,
+which is a known bug ([REVIEWS.md](REVIEWS.md)).
 
-All of these hold with any overlap. Where a piece ends, and whether a blank one could have joined
-it, are judged with its overlap counted. Whether a heading would fit with what follows, and whether
-a blank piece could have gone on, are judged with none.
+| Proved | Only tested |
+|-|-|
+| No piece ends between a node that stays with the next and what follows it, if both would fit in a piece that starts at that node. What follows is the next word or whole node, with anything that this is itself kept with. | That the word is left uncut, and what happens if it has to be cut. A run of headings that fits only because its first isn't a repeat. With labels, a node that has no content, and a run that can't all stay together. |
+| Each cut is at the last of the highest boundaries that fit. To avoid a blank piece, a piece may go on to a lower one, or take in a blank stretch after its cut. | The choice of a boundary inside a word, or between a node and what it stays with. |
+| No piece is blank if it could have gone on to the end of a word or node with some content, or would have fit in the piece before, unless that's oversized. | Going on to one of those same boundaries, and that a word is cut for this just when it has to be. |
 
-It's also proved that, with a measure that can't fail, `split` refuses only a tree that has marks.
-
-The proofs are checked for nodes whose values are Text, and measures that can't fail. They cover the
-calls that return, and take it that a piece can be built and measured between any two boundaries. If
-your measure can give a longer piece a smaller size, "would fit" means at each boundary on the way
-too. That `split` always ends, and doesn't panic, is only tested. Its indexes are checked as it
-runs.
+These limits apply to both tables:
+- Reading the text is only tested. That's finding where characters, words and sentences end, ranking
+  the boundaries, and telling content from white space and from nodes that aren't content.
+- "Would fit" counts the label that the piece would have. It counts the overlap too, except in
+  asking whether a heading would fit with what follows, or a blank piece could have gone on. If your
+  measure can give a longer piece a smaller size, it means at each boundary on the way too.
+- The proofs are checked for nodes whose values are Text. They cover the calls that return, and take
+  it that a piece can be built and measured between any two boundaries.
 
 The tests use examples and random documents, whose texts have accents, emoji, CR LF, quotes and
 Japanese full stops. Their measures count text, charge more or less for marks and flags, round up,
