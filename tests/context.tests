@@ -48,3 +48,25 @@ test "a text is cut as soon as its context leaves room for one character" {
   expect cut("doc(h1'Long' p'a b')", 5)
     == ["doc(h1'Long' p'a')", "+doc(*h1'Long' +p' ')", "+doc(*h1'Long' +p'b')"]
 }
+
+test "a heading isn't repeated if only white space is left of its section" {
+  tea = "h1'Tea' p'Boil the water and warm it.'"
+  expect cut("doc({tea} t'\n' h1'Coffee' t'\n' p'Grind it.')", 30)
+    == ["doc({tea})", "+doc(t'\n' h1'Coffee' t'\n' p'Grind it.')"]
+}
+
+test "the heading of an outer section that has more to read is still repeated" {
+  hot = "h1'Tea' h2'Hot' p'Boil the water.'"
+  expect cut("doc({hot} t'\n' h2'Iced' p'Chill it.')", 21)
+    == ["doc({hot})", "+doc(*h1'Tea' t'\n' h2'Iced' p'Chill it.')"]
+}
+
+test "a table with only white space left is reopened without its header" {
+  expect cut("doc(table(thead'Kind' tr'Green tea' t'\n') p'Stir.')", 13)
+    == ["doc(table(thead'Kind' tr'Green tea'))", "+doc(+table(t'\n') p'Stir.')"]
+}
+
+test "a blank piece has a heading just if there's more to read under it" {
+  expect cut("doc(h1'A' p'bb cc ' anchor'x')", 3)
+    == ["doc(h1'A' p'bb')", "+doc(*h1'A' +p' ')", "+doc(*h1'A' +p'cc')", "+doc(+p' ' anchor'x')"]
+}

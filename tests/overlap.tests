@@ -71,6 +71,12 @@ test "a header counts toward the amount only if the piece wouldn't otherwise hav
     == [first, "14 +doc(+table(*thead'Name' ~tr'[Nepal]' tr'China'))"]
 }
 
+test "a header is repeated for an overlap, though only white space is new in its table" {
+  source = "doc(table(thead'Kind' tr'Black' tr'Green' t'\n') p'Go.')"
+  expect report(source, 14, 9)[1] == "13 +doc(+table(*thead'Kind' ~tr'[Green]' t'\n') p'Go.')"
+  expect report(source, 14, 8)[1] == "4 +doc(+table(t'\n') p'Go.')"
+}
+
 test "a list starts at the number of the item in its overlap" {
   source = "doc(ol(li'Boil the water' li'Warm the pot' li'Add the leaves'))"
   expect report(source, 26, 8) == [
