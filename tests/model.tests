@@ -108,9 +108,12 @@ fn Model.part(
   for index, child in node.children {
     if is_present[index] {
       part.children.push(@part(child, from, start, end, is_oversized))
-    } else if child.value.rule.repeats
-        and is_present[index..scope_end(node.children, index)].has(true) {
-      part.children.push(repeated(child))
+    } else if child.value.rule.repeats {
+      last = scope_end(node.children, index) - 1
+      if is_present[index..last + 1].has(true)
+          and not @is_blank(from, @places[node.children[last].value.id].end) {
+        part.children.push(repeated(child))
+      }
     }
   }
 
@@ -622,6 +625,31 @@ fn Model.expect_sound_overlaps(self) {
     expect index > 0 and from >= ranges[index - 1].start
     expect not pieces[index - 1..index + 1].any(other => other.is_oversized or other.is_blank)
     expect @may_copy(from, start, word)
+  }
+}
+
+// This doesn't depend on which repeats the model gives a piece.
+test "a piece with content is under no heading or header that it says nothing about" (
+  trial: Trial,
+  amount: Amount,
+) {
+  model = Model { ..trial.model(), amount }
+  pieces = model.pieces()
+  for index, range in ranges_of(pieces) {
+    if pieces[index].is_blank { continue }
+    model.expect_content_under_repeats(model.document, pieces[index].tree, range)
+  }
+}
+
+fn Model.expect_content_under_repeats(self, node: Node<Tag>, part: Node<Tag>, range: Range) {
+  for child in part.children {
+    index = node.children.find_where(other => other.value == child.value) else panic("not a child")
+    if child.mark == :repeated and not child.is_overlap {
+      last = node.children[scope_end(node.children, index) - 1]
+      expect not @is_blank(range.from, min(range.end, @places[last.value.id].end))
+    } else {
+      @expect_content_under_repeats(node.children[index], child, range)
+    }
   }
 }
 
