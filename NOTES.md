@@ -19,7 +19,9 @@
 3. A heading is never stranded from what follows it when both would fit. White space and nodes that
    aren't content don't count as what follows.
 4. Each piece can be read alone: it has its ancestors, the headings and table headers that it or
-   its overlap is under and no others, and its list items have the numbers that they had.
+   its overlap is under and no others, and its list items have the numbers that they had. Even if
+   it's blank, it isn't under one whose section or parent has no content left where it starts, with
+   its overlap.
 5. A node that I said stays whole, or isn't content, is never cut.
 6. Each cut is at the highest boundary that fits. Avoiding a blank piece is the only reason to pass
    one over, apart from rule 3, and it never breaks another of these rules.

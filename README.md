@@ -85,7 +85,7 @@ fields, and `Rule.heading(level)` the first four.
 |-|-|
 | `stays_whole` | is never cut. |
 | `stays_with_next` | is in one piece with the first word or whole node after it, if both would fit. |
-| `repeats` | is copied above its later siblings, to the end of its section or parent. It's never cut. |
+| `repeats` | is copied above its later siblings, to the end of its section or parent, unless no content is left of that where the piece or its overlap starts. It's never cut. |
 | `section_level` | starts a section, which ends at the next sibling with that level or a smaller one. |
 | `is_inline` | is part of running text, like a link, so its edges aren't preferred places to cut. |
 | `is_content` | has something to read, which is the default. Set it to false for an empty anchor or a spacer, and the node counts as white space, with all that's inside it. It's then never cut, and isn't what a heading stays with. It's still measured and kept. |

@@ -40,7 +40,7 @@ pub fn excerpt<T: Owned + Copy>(node: Node<T>, extent: Extent, span: Span) -> No
   first = extent.children.partition_point(child => child.end <= from)
   after_last = extent.children.partition_point(child => child.start < span.end)
   if first < after_last {
-    part.children = context_of(first, node.children, extent.children)
+    part.children = context_of(first, from, node.children, extent.children)
   }
 
   spec is_sound = lays_out(extent, node) and meets(span, extent)
@@ -69,26 +69,28 @@ pub fn excerpt<T: Owned + Copy>(node: Node<T>, extent: Extent, span: Span) -> No
   part
 }
 
-// Returns marked copies of the siblings that are repeated above the one at `index`, in order.
+// Returns marked copies of the siblings that are repeated above the one at `index`, in order, for a
+// piece that starts at `from`.
 fn context_of<T: Owned + Copy>(
   index: Size,
+  from: Int,
   siblings: [Node<T>],
   extents: [Extent],
 ) -> List<Node<T>> {
   claim if index < extents.size and are_linked_back(extents) {
-    identical(result, repeats_above(index, siblings, extents))
+    identical(result, repeats_above(index, from, siblings, extents))
   }
 
   var context = List<Node<T>>(), at = index
   while extents[at].context is some(earlier) {
     invariant if are_linked_back(extents) {
       identical(
-        repeats_above(index, siblings, extents),
-        repeats_above(at, siblings, extents) + context.reversed(),
+        repeats_above(index, from, siblings, extents),
+        repeats_above(at, from, siblings, extents) + context.reversed(),
       )
     }
 
-    context.push(marked(siblings[earlier], :repeated))
+    if from < extents[earlier].repeats_until { context.push(marked(siblings[earlier], :repeated)) }
     at = earlier
   }
 
@@ -136,7 +138,11 @@ pub spec fn is_excerpt<T: Owned>(part: Node<T>, node: Node<T>, extent: Extent, s
     and 0 <= repeats <= part.children.size
     and identical(
       part.children[..repeats],
-      if first < after_last { repeats_above(first, node.children, extent.children) } else { [] },
+      if first < after_last {
+        repeats_above(first, from, node.children, extent.children)
+      } else {
+        []
+      },
     )
     and every at in first..after_last {
       is_excerpt(part.children[repeats + at - first], node.children[at], extent.children[at], span)
@@ -145,6 +151,7 @@ pub spec fn is_excerpt<T: Owned>(part: Node<T>, node: Node<T>, extent: Extent, s
 
 pub spec fn repeats_above<T: Owned>(
   index: Int,
+  from: Int,
   siblings: [Node<T>],
   extents: [Extent],
 ) -> [Node<T>] {
@@ -153,5 +160,7 @@ pub spec fn repeats_above<T: Owned>(
 
   earlier = extents.get(index)?.context else return []
   if earlier >= min(index, siblings.size) { return [] }
-  repeats_above(earlier, siblings, extents) + [with_marks(siblings[earlier], :repeated, false)]
+  outer = repeats_above(earlier, from, siblings, extents)
+  if from >= extents[earlier].repeats_until { return outer }
+  outer + [with_marks(siblings[earlier], :repeated, false)]
 }

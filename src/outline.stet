@@ -21,6 +21,9 @@ pub data Extent {
   children: List<Extent>,
   // The index of the nearest sibling that's repeated above this node. Its own extent has the next.
   context: Size? = none,
+  // If this node repeats, it's only in pieces that start before here. That's where the last content
+  // of its section or parent ends.
+  repeats_until: Size = 0,
 }
 
 pub data Outline {
@@ -64,6 +67,8 @@ type Layout {
   // The last of these is the one before the next position.
   boundaries: List<Boundary?> = [none],
   content: List<Bool> = [],
+  // The position after the last that has content.
+  content_end: Size = 0,
   bonds: List<Bond> = [],
   barriers: Barriers = Barriers {},
   // The start and rule of each node that stays with the next, and has only white space after it.
@@ -192,6 +197,7 @@ fn Layout.add_siblings<T: Owned>(
     rule = rule_for(node)
     if rule.section_level is some(level) {
       while sections.last() is some(section) and section.level >= level {
+        end_repeats(edit extents, context, section.outer_context, @content_end)
         context = section.outer_context
         _ = sections.pop()
       }
@@ -208,13 +214,24 @@ fn Layout.add_siblings<T: Owned>(
     }
   }
 
+  end_repeats(edit extents, context, none, @content_end)
   extents
+}
+
+// Ends the repeats of the sibling at `inner`, and of those above it that come after `outer`.
+fn end_repeats(edit extents: List<Extent>, inner: Size?, outer: Size?, until: Size) {
+  var next = inner
+  while next != outer and next is some(index) {
+    extents[index].repeats_until = until
+    next = extents[index].context
+  }
 }
 
 fn Layout.add_text(edit self, text: Str) {
   start = @position()
   @boundaries.grow_by(text.size, none)
   prose.mark_content(edit @content, text)
+  if @content[start..].find_last(true) is some(offset) { @content_end = start + offset + 1 }
   if prose.content_start(text) is some(offset) {
     add_bonds(edit @bonds, edit @waiting, start + offset)
     @content_starts = proof_only(@content_starts + [start + offset])

@@ -6,8 +6,8 @@ pub data Rule {
   stays_whole: Bool = false,
   // The node is in one piece with the first word or whole node after it, if both would fit.
   stays_with_next: Bool = false,
-  // The node is copied into each piece that has any of its later siblings, up to the end of the
-  // section that it starts or is in. It's never cut either.
+  // The node is copied into each piece that starts in its later siblings, before the end of the
+  // content of the section that it starts or is in. It's never cut either.
   repeats: Bool = false,
   // The node starts a section, which ends at the next sibling with the same level or a smaller one.
   // Among siblings, the highest boundary is the one before the smallest level.

@@ -21,10 +21,11 @@ pub proof fn only_flags_differ<T: Owned>(
     return
   }
 
-  first = extent.ended_by(span.start - span.overlap)
+  from = span.start - span.overlap
+  first = extent.ended_by(from)
   after_last = extent.begun_by(span.end)
   repeats = flagged.children.size - (after_last - first)
-  repeats_have_no_flags(first, node.children, extent.children)
+  repeats_have_no_flags(first, from, node.children, extent.children)
   prove every at in 0..flagged.children.size {
     identical(without_flags(flagged.children[at]), measured.children[at])
   } by {
@@ -67,14 +68,19 @@ pub proof fn repeat_has_no_flags<T: Owned>(node: Node<T>, is_overlap: Bool) {
   }
 }
 
-proof fn repeats_have_no_flags<T: Owned>(index: Int, siblings: [Node<T>], extents: [Extent]) {
+proof fn repeats_have_no_flags<T: Owned>(
+  index: Int,
+  from: Int,
+  siblings: [Node<T>],
+  extents: [Extent],
+) {
   decreases max(index, 0)
-  claim every repeat in repeats_above(index, siblings, extents) {
+  claim every repeat in repeats_above(index, from, siblings, extents) {
     identical(without_flags(repeat), repeat)
   }
 
   if extents.get(index)?.context is some(earlier) and earlier < min(index, siblings.size) {
-    repeats_have_no_flags(earlier, siblings, extents)
+    repeats_have_no_flags(earlier, from, siblings, extents)
     repeat_has_no_flags(siblings[earlier], false)
   }
 }
