@@ -30,6 +30,14 @@ test "an overlap starts at a word if no sentence is within the amount" {
   ]
 }
 
+test "a French closing quote isn't a sentence for an overlap to start at" {
+  expect report("p'Il a dit : « Fais bouillir eau. » Puis il est sorti dans le jardin.'", 50, 20)
+    == [
+      "36 p'Il a dit : « Fais bouillir eau. » '",
+      "50 +p'[bouillir eau. » ]Puis il est sorti dans le jardin.'",
+    ]
+}
+
 test "there's no overlap if no word is within the amount" {
   expect report(tea, 36, each(3, 0, -1, Int.min_value())) == [
     "33 doc(h1'Tea' p'Boil the water. Warm the pot. ')",

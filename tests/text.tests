@@ -35,6 +35,24 @@ test "every kind of full stop ends a sentence, with any closing quote or bracket
   expect parts("{sentence}B c d e", sentence.size + 6)[0] == sentence
 }
 
+test "Chinese and Japanese brackets stay with the sentence that they close" {
+  expect parts("【水を沸かして！】次にポットを温めます。", 45)
+    == ["【水を沸かして！】", "次にポットを温めます。"]
+  expect parts("他读了《你好吗？》这本书以后就走了。", 45)
+    == ["他读了《你好吗？》", "这本书以后就走了。"]
+}
+
+test "a German sentence ends after its closing quote" {
+  expect parts("Er sagte: „Koch das Wasser.“ Dann ging er in den Garten hinaus.", 50)
+    == ["Er sagte: „Koch das Wasser.“ ", "Dann ging er in den Garten hinaus."]
+}
+
+test "an opening quote starts the next sentence" {
+  expect parts("Er ging. »Koch das Wasser.« Dann kam er.", 28)
+    == ["Er ging. ", "»Koch das Wasser.« ", "Dann kam er."]
+  expect parts("他走了。“你好吗？”她问。", 27) == ["他走了。", "“你好吗？”她问。"]
+}
+
 test "Japanese is cut after a full stop" {
   expect parts("「雨！？」風が吹く。", 21) == ["「雨！？」", "風が吹く。"]
 }
