@@ -17,7 +17,29 @@ fn is_space(letter: Str) -> Bool { letter is " " | "\t" | "\u{3000}" | "\n" | "\
 
 fn is_line_end(letter: Str) -> Bool { letter is "\n" | "\r\n" }
 
-fn is_closer(letter: Str) -> Bool { letter is "\"" | ")" | "」" }
+fn is_bracket(letter: Str) -> Bool { letter is ")" | "」" | "】" }
+
+// The end of a text counts as white space.
+fn has_space_after(text: [Text], at: Int) -> Bool { is_space(text.get(at + 1) else " ") }
+
+fn is_french_closer(text: [Text], at: Int) -> Bool {
+  text.get(at) == "»"
+    and (text.get(at - 1) else "") is " " | "\u{a0}" | "\u{3000}"
+    and has_space_after(text, at)
+}
+
+// Says whether a letter would belong to the sentence before it, even after a space.
+fn only_closes(text: [Text], at: Int) -> Bool {
+  is_bracket(text[at])
+    or is_french_closer(text, at)
+    or (text[at] == "\u{a0}" and is_french_closer(text, at + 1))
+}
+
+fn is_closer(text: [Text], at: Int) -> Bool {
+  only_closes(text, at)
+    or text[at] is "\"" | "»"
+    or (text[at] == "“" and has_space_after(text, at) and not is_space(text.get(at - 1) else ""))
+}
 
 // An atom's letters are what a reader sees of it. A node with nothing in it reads as a B.
 data Atom { id: Int, letters: List<Text>, is_blank: Bool }
@@ -209,12 +231,20 @@ fn text_rank(before: [Text], after: [Text]) -> Int {
   }
 
   if gap.any(is_line_end) or next > 0 { return inside_word }
-  stop = before.last_where(letter => not is_space(letter) and not is_closer(letter)) else ""
-  if stop is "。" | "！" and not is_closer(after[0]) and after[0] is not "." | "?" | "。" | "！" {
+  text: List<Text> = before + after
+  var stop: Text = ""
+  for at, letter in before {
+    if not is_space(letter) and not is_closer(text, at) { stop = letter }
+  }
+
+  if stop is "。" | "！"
+      and not is_closer(text, before.size)
+      and after[0] is not "." | "?" | "。" | "！" {
     return sentence
   }
 
   if gap.is_empty() { return inside_word }
+  if only_closes(text, before.size) { return word }
   if stop is "." | "?" and after[0] is not "a" | "é" | "e\u{301}" { sentence } else { word }
 }
 
@@ -385,9 +415,9 @@ test "the pieces are the model's" (trial: GrowingTrial) { trial.model().expect_s
 
 // A cut shows a boundary's rank only if the limit falls just so, which random documents often miss.
 test "a short text is cut as the model cuts it, at every limit" {
-  ending = each("", ".", "?", "。", "！", "e\u{301}") + each("", "\"", "」")
+  ending = each("", ".", "?", "。", "！", "e\u{301}") + each("", "\"", "」", "“", " »")
   gap = each("", " ", "\u{3000}", "\u{a0}", "\r\n", "\r\n\t\r\n ")
-  text = "B. B a{ending}{gap}{each("a", "B", "。", ")", "🇫🇷")}a a"
+  text = "B. B a{ending}{gap}{each("a", "B", "。", ")", "🇫🇷", "“", "» ")}a a"
   document = Node.leaf(Tag { id: 0, rule: Rule {} }, text)
   for limit in 6..=text.size { Model.new(document, limit, :steady).expect_same_pieces() }
 }

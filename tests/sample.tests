@@ -9,8 +9,9 @@ pub type Limit = Int where -1 <= it <= 60
 
 // Each of these is one character to a reader, whichever of the others are beside it.
 pub const letters =
-  "a|B|é|雨|e\u{301}|🇫🇷|👩\u{200d}🔬|.|?|。|！|\"|)|」| |\t|\u{3000}|\u{a0}|\n|\r\n".split('|')
-    .map(letter => "{letter}")
+  "a|B|é|雨|e\u{301}|🇫🇷|👩\u{200d}🔬|.|?|。|！|\"|)|」|】|“|»| |\t|\u{3000}|\u{a0}|\n|\r\n".split(
+    '|'
+  ).map(letter => "{letter}")
 
 // These join with their neighbors, so a character may run from one node into the next.
 const fragments: List<Text> = ["\r", "\n", "\u{301}", "\u{200d}", "🇫", "👩", "\u{600}"]

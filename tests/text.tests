@@ -1,4 +1,5 @@
 import docchunks { Node }
+import unicode
 import ./notation { cut, rule_for, text_size }
 
 fn parts(text: Str, limit: Int) -> List<Text> {
@@ -33,6 +34,47 @@ test "every kind of full stop ends a sentence, with any closing quote or bracket
   closer = each("", "\"", "'", ")", "]", "”", "’", "»", "」", "』", "）")
   sentence = "A{stop.trim()}{closer}{if stop.ends_with(" ") { " " } else { "" }}"
   expect parts("{sentence}B c d e", sentence.size + 6)[0] == sentence
+}
+
+fn each_with_property(name: Str) -> Char {
+  ranges = unicode.property_ranges(name) else panic("not a property")
+  range = each(0..ranges.size / 2)
+  Char(u32(each(ranges[2 * range]..=ranges[2 * range + 1])))
+}
+
+// If the sentence is known to end just there, a piece with room for two more words stops at it, and
+// the next piece's overlap doesn't start any later than the sentence does.
+fn expect_one_sentence(sentence: Str) {
+  expect parts("{sentence}B c d e", sentence.size + 6)[0] == sentence
+
+  document = Node<Text>.branch("doc", [Node.leaf("p", "Bb. {sentence}"), Node.leaf("p", "Ccccc")])
+  pieces = docchunks.split(document, sentence.size + 8, text_size, rule_for, sentence.size - 1)
+  expect pieces[1].tree.children[0].text == sentence.trim_prefix("A ")
+}
+
+test "any closing bracket belongs to the sentence whose stop it follows" {
+  bracket = each_with_property("Close_Punctuation")
+  expect_one_sentence("A a{each(".{bracket} ", "。{bracket}", ". {bracket} ")}")
+}
+
+test "so does any quotation mark with white space after it and none before" {
+  expect_one_sentence("A a{each(".", "。")}{each_with_property("Quotation_Mark")}{each(" ", "\t")}")
+}
+
+test "so does a French closing quote, after any kind of space" {
+  space = each_with_property("Space_Separator")
+  expect_one_sentence("A a{each(".", "。")}{space}» ")
+}
+
+test "a closing quote that ends a text isn't a sentence of its own" {
+  ending = each(". »", "。“")
+  expect parts("B. A a{ending}", 5 + ending.size) == ["B. ", "A a{ending}"]
+}
+
+test "any quotation mark that opens a word starts the next sentence" {
+  quote = each_with_property("Quotation_Mark")
+  if unicode.category(quote) == :close_punctuation { return }
+  expect parts("A a. {quote}B c d e", 13)[0] == "A a. "
 }
 
 test "Chinese and Japanese brackets stay with the sentence that they close" {
