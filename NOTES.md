@@ -1,6 +1,8 @@
 # Notes
 
 ## Open questions
+- **Does a closing bracket belong to a sentence if there's a space after the stop?** It's taken to,
+  since any closing bracket does. So in "( Stir. ) Pour." a sentence starts at "Pour", and not at ")".
 - **Does a label count toward the limit?** It's taken to, as rule 1 needs, since it's sent with its
   piece. So labels may make more pieces, and a node that fits alone but not with its label is
   flagged as oversized.
@@ -68,6 +70,8 @@
 - A node that stays with the next isn't cut just so that its tail can go along.
 - A heading is context only inside its own parent, though it stays with what follows that parent.
 - Spaces stay with the word before them, and indentation with its line.
+- To a closing quote, the end of a text counts as white space. The space before a French » may be of
+  any width, and a piece or an overlap may still start there, as it may at any word.
 - A line ends at LF or CR LF. A lone CR, a form feed or a Unicode line separator ranks as a space.
 - If a boundary would be in the white space at either end of a whole inline node, it's at that
   node's edge. An empty inline node, such as a picture, counts as a letter of the text around it.

@@ -94,6 +94,13 @@ fields, and `Rule.heading(level)` the first four.
 between the shallowest nodes, and among those, the ones before the smallest section level. Then, in
 text, come blank lines, lines, sentences, words and characters.
 
+Sentences are found by punctuation alone. These marks belong to the sentence whose stop they follow:
+any closing bracket; `"`, `'`, `”`, `’` or `»` straight after the stop; any quotation mark with white
+space after it and none before; and a `»` with a space or no-break space before it and white space
+after. A typed "1. " or "Dr. " ends a sentence, unless a small letter follows. An inline anchor or
+footnote mark after a stop hides the sentence's end. A run of blank lines is cut at its end, unless
+it doesn't fit in a piece.
+
 **Overlap.** With an `overlap` above zero, a piece starts, under its usual headings, with a copy of
 the end of what was new in the piece before. That adds at most your amount to its size, counting any
 ancestors, headings and headers that only the copy needs.

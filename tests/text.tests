@@ -74,7 +74,7 @@ test "a closing quote that ends a text isn't a sentence of its own" {
 test "any quotation mark that opens a word starts the next sentence" {
   quote = each_with_property("Quotation_Mark")
   if unicode.category(quote) == :close_punctuation { return }
-  expect parts("A a. {quote}B c d e", 13)[0] == "A a. "
+  expect parts("A a. {quote}B c d e", 12)[0] == "A a. "
 }
 
 test "Chinese and Japanese brackets stay with the sentence that they close" {
