@@ -65,6 +65,17 @@ test "a newline goes on into a word only if that would be cut anyway" {
   expect report("doc({newline} p'Stir.')", 4) == ["4 doc({newline} p'Sti')", "2 +doc(+p'r.')"]
 }
 
+test "blank lines at the start of a text don't get a word cut that would fit" {
+  expect report("p'\n\nUnbelievable things'", 13)
+    == ["2 blank p'\n\n'", "13 +p'Unbelievable '", "6 +p'things'"]
+  expect report("doc(h1'Tea' p'\n\nUnbelievable')", 15)
+    == ["5 doc(h1'Tea' p'\n\n')", "15 +doc(*h1'Tea' +p'Unbelievable')"]
+
+  newlines = "\n".repeat(157)
+  expect report("p'{newlines}Boil the water.'", 160)
+    == ["157 blank p'{newlines}'", "15 +p'Boil the water.'"]
+}
+
 test "a word that fits only without the spaces after it isn't cut to avoid a blank piece" {
   expect report("doc(t'\n' p'Stir. Go')", 5)
     == ["1 blank doc(t'\n')", "5 +doc(p'Stir.')", "3 +doc(+p' Go')"]
