@@ -76,6 +76,17 @@ test "blank lines at the start of a text don't get a word cut that would fit" {
     == ["157 blank p'{newlines}'", "15 +p'Boil the water.'"]
 }
 
+test "whatever blank lines come before it, a word isn't cut if its line would fit in a piece" {
+  lines = each("\n", "\r\n", " \n", "\n\t\n") + each("", "\n", "\n".repeat(9))
+  line = each("", "  ") + "Unbelievable"
+  text = each("p'{lines}{line}'", "p'{lines}'(em'{line}')", "p(link'{lines}' span'{line}')")
+  (before, context_size) =
+    each(("", 0), ("p'Go.' ", 0), ("t'\n' ", 0), ("once'A' ", 0), ("h1'A' ", 1))
+  for room in line.size..line.size + lines.size + 3 {
+    expect report("doc({before}{text})", room + context_size).any(piece => piece.contains(line))
+  }
+}
+
 test "a word that fits only without the spaces after it isn't cut to avoid a blank piece" {
   expect report("doc(t'\n' p'Stir. Go')", 5)
     == ["1 blank doc(t'\n')", "5 +doc(p'Stir.')", "3 +doc(+p' Go')"]

@@ -222,7 +222,7 @@ fn Model.letters(self, start: Int, end: Int) -> List<Text> {
 }
 
 fn text_rank(before: [Text], after: [Text]) -> Int {
-  last = before.find_last_where(letter => not is_space(letter)) else return inside_word
+  last: Int = before.find_last_where(letter => not is_space(letter)) else -1
   next = after.find_where(letter => not is_space(letter)) else return inside_word
   gap = before[last + 1..]
   if after[..next].any(is_line_end) { return inside_word }
@@ -230,7 +230,7 @@ fn text_rank(before: [Text], after: [Text]) -> Int {
     return if gap.count(is_line_end) > 1 { paragraph } else { line }
   }
 
-  if gap.any(is_line_end) or next > 0 { return inside_word }
+  if last < 0 or gap.any(is_line_end) or next > 0 { return inside_word }
   text: List<Text> = before + after
   var stop: Text = ""
   for at, letter in before {
