@@ -69,7 +69,8 @@
   So in minified JSON, each key stays with just its own value.
 - A node that stays with the next isn't cut just so that its tail can go along.
 - A heading is context only inside its own parent, though it stays with what follows that parent.
-- Spaces stay with the word before them, and indentation with its line.
+- Spaces stay with the word before them, and indentation with its line. Blank lines aren't
+  indentation, even at the start of a text, so a piece or an overlap may start after them.
 - To a closing quote, the end of a text counts as white space. The space before a French » may be of
   any width, and a piece or an overlap may still start there, as it may at any word.
 - A line ends at LF or CR LF. A lone CR, a form feed or a Unicode line separator ranks as a space.

@@ -16,7 +16,7 @@ pub fn breaks(text: Str) -> List<Between?> {
   claim result.size == text.size
 
   var found = List<Between?>.filled(text.size, none)
-  var at: Size = 0, word_end: Size? = none, stop = Stop.no_stop
+  var at: Size = 0, word_end: Size = 0, stop = Stop.no_stop
   for grapheme in unicode.graphemes(text) {
     found[at] = :characters
     if not is_blank(grapheme) {
@@ -27,17 +27,11 @@ pub fn breaks(text: Str) -> List<Between?> {
         closing_of(text[..at], first, text[at + grapheme.size..])
       }
 
-      if word_end is some(gap_start) {
-        gap = text[gap_start..at]
-        if gap.find_last('\n') is some(newline) {
-          found[gap_start + newline + 1] = if gap[..newline].has('\n') {
-            :paragraphs
-          } else {
-            :lines
-          }
-        } else {
-          found[at] = within_line(stop, not gap.is_empty(), first, closing)
-        }
+      gap = text[word_end..at]
+      if gap.find_last('\n') is some(newline) {
+        found[word_end + newline + 1] = if gap[..newline].has('\n') { :paragraphs } else { :lines }
+      } else if word_end > 0 {
+        found[at] = within_line(stop, not gap.is_empty(), first, closing)
       }
 
       if closing == :does_not_close { stop = stop_at(first) }
