@@ -42,6 +42,18 @@ test "a word is cut for a heading only if it would be cut anyway" {
   expect cut("doc(once'AA' p'longer')", 4) == ["doc(once'AA' p'lo')", "+doc(+p'nger')"]
 }
 
+test "a heading stays with a word whose spaces don't fit, and those start the next piece" {
+  expect cut("doc(once'Tea' p'Boil the water.')", 7)
+    == ["doc(once'Tea' p'Boil')", "+doc(+p' the ')", "+doc(+p'water.')"]
+  expect cut("doc(once'Brew' p'Boil    more')", 8)
+    == ["doc(once'Brew' p'Boil')", "+doc(+p'    more')"]
+  expect cut("doc(once'Brew' p'Boil   ')", 9) == ["doc(once'Brew' p'Boil ')", "+doc(+p'  ')"]
+}
+
+test "so does a run of headings, though the last of them has room for the spaces" {
+  expect cut("doc(once'A' once'B' p'cc d')", 4) == ["doc(once'A' once'B' p'cc')", "+doc(+p' d')"]
+}
+
 test "a heading stays with an indented word that would fit uncut only without its indentation" {
   expect cut("doc(h1'A' p'  words')", 6) == ["doc(h1'A' p'  wor')", "+doc(*h1'A' +p'ds')"]
   expect cut("doc(h1'題' p'\u{3000}雨が降る。')", 18)
