@@ -286,6 +286,9 @@ fn Model.kept_end(self, cuts: [Cut], start: Int, follower: Int) -> Int? {
   later = cuts.filter(cut => cut.at > follower)
   bond_starts = @bonds().map(bond => bond.start)
   var end = later.filter(cut => cut.rank != inside_word or bond_starts.has(cut.at))[0].at
+  letters_end = later.filter(cut => cut.at <= end and @is_blank(cut.at, end))[0].at
+  if @fits(start, letters_end) { return letters_end }
+
   breaks = cuts.filter(cut => start < cut.at <= follower and cut.rank != inside_word)
   if not @fits(start, end) and not @fits(breaks.last()?.at else start, end) { end = later[0].at }
   if @fits(start, end) { end } else { none }
@@ -441,6 +444,7 @@ test "a text is cut as the model cuts it, whichever part of it is a whole inline
 }
 
 // Returns the end of the word after a bond, and after any bonds that start before that word ends.
+// That leaves out the white space after the word.
 fn Model.chain_end(self, bond: Bond) -> Int {
   var end = bond.follower + 1
   for other in @bonds() {
@@ -448,6 +452,7 @@ fn Model.chain_end(self, bond: Bond) -> Int {
     while @rank(end) == inside_word { end += 1 }
   }
 
+  while @atoms[end - 1].is_blank { end -= 1 }
   end
 }
 
@@ -534,11 +539,12 @@ test "a heading is kept with a word of any length, whatever lies between them" {
   text_rule = Rule { is_inline: each(false, true) }
   document = Node.branch(Tag { id: 0, rule: Rule {} }, [
     Node.leaf(Tag { id: 1, rule }, "BB"),
-    Node.leaf(Tag { id: 2, rule: text_rule }, "{gap}aaaaaa{each("", " a")}"),
+    Node.leaf(Tag { id: 2, rule: text_rule }, "{gap}aaaaaa{each("", " a", "   a", "\n\n")}"),
   ])
 
   for limit in 4..=16 {
     model = Model.new(document, limit, :steady)
+    model.expect_none_stranded()
     model.expect_none_parted_needlessly()
     model.expect_same_pieces()
   }
