@@ -19,7 +19,8 @@
 2. Nothing is lost, doubled or moved: dropping the marked repeats and overlaps and rejoining the
    pieces gives me my document back.
 3. A heading is never stranded from what follows it when both would fit. White space and nodes that
-   aren't content don't count as what follows.
+   aren't content don't count as what follows, and nor do the spaces after its word. Those that
+   don't fit start the next piece, even if that's then blank.
 4. Each piece can be read alone: it has its ancestors, the headings and table headers that it or
    its overlap is under and no others, and its list items have the numbers that they had. Even if
    it's blank, it isn't under one whose section or parent has no content left where it starts, with

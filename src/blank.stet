@@ -4,8 +4,8 @@
 
 import ./boundary { Boundary }
 import ./plan {
-  Boundaries, Opening, Probe, Span, end_of_word, ends_word, has_room, highest_end, horizon,
-  is_preferred, next_boundary, start_of_word,
+  Boundaries, Opening, Probe, Span, end_of_letters, end_of_word, ends_word, has_room, highest_end,
+  horizon, is_preferred, next_boundary, start_of_word,
 }
 
 pub fn is_blank(content: [Bool], start: Size, end: Size) -> Bool {
@@ -74,8 +74,7 @@ fn cuts_word_needlessly<E>(
 
   // To a reader, it's just the letters.
   word_end = end_of_word(boundaries, kept_end, last)
-  last_letter = span.end + (content[span.end..word_end].find_last(true) else return false)
-  fits(word.probe(next_boundary(boundaries, last_letter)))
+  fits(word.probe(end_of_letters(boundaries, content, span.end, word_end) else return false))
 }
 
 // The claims above are written in these terms.

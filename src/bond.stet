@@ -9,8 +9,8 @@ import ./blank { has_content }
 import ./boundary { Boundary }
 import ./outline { is_edge }
 import ./plan {
-  Boundaries, Opening, Probe, Span, end_of_word, is_one_node, no_step_fits, respects, ends_word,
-  has_room, is_step, next_boundary, start_of_word,
+  Boundaries, Opening, Probe, Span, end_of_letters, end_of_word, is_one_node, no_step_fits,
+  respects, ends_word, has_room, is_step, next_boundary, start_of_word,
 }
 
 // `start` is where a node that stays with the next begins, and `follower` is the first position
@@ -33,6 +33,7 @@ pub data Binding {
 // isn't 0, it only settles where a run that's longer than a piece is broken.
 pub fn Binding.new<E>(
   edit boundaries: Boundaries,
+  content: [Bool],
   bonds: [Bond],
   number: Size,
   fits: fn(Probe) -> Bool fails E,
@@ -57,7 +58,7 @@ pub fn Binding.new<E>(
   ordered = bonds.sorted_by(bond => (bond.start, -bond.follower))
   found: ProofOnly<List<Boundary?>> = proof_only(boundaries)
   saved: Boundaries? = if number > 0 { boundaries } else { none }
-  bind_all(edit boundaries, ordered, Opening { start: 0, number }, boundaries.size, fits)
+  bind_all(edit boundaries, content, ordered, Opening { start: 0, number }, boundaries.size, fits)
   Binding {
     bond_starts: ordered.map(bond => bond.start),
     bonds: ordered,
@@ -71,6 +72,7 @@ pub fn Binding.new<E>(
 pub fn rebind<E>(
   edit boundaries: Boundaries,
   saved: Boundaries,
+  content: [Bool],
   bonds: [Bond],
   opening: Opening,
   reach: Size,
@@ -101,12 +103,13 @@ pub fn rebind<E>(
     boundaries[at] = saved[at]
   }
 
-  bind_all(edit boundaries, bonds, opening, reach, fits)
+  bind_all(edit boundaries, content, bonds, opening, reach, fits)
 }
 
 // Binds the nodes that start from `opening` up to `reach`. The bonds are in order of start.
 fn bind_all<E>(
   edit boundaries: Boundaries,
+  content: [Bool],
   bonds: [Bond],
   opening: Opening,
   reach: Size,
@@ -135,6 +138,7 @@ fn bind_all<E>(
 
   first = bonds.partition_point(bond => bond.start < opening.start)
   after_last = bonds.partition_point(bond => bond.start < reach)
+  held = held_bonds(bonds[first..after_last])
 
   // Going backward gives each heading its own content before the heading above has a say.
   for index in reverse first..after_last {
@@ -151,18 +155,32 @@ fn bind_all<E>(
     }
 
     bond = bonds[index]
+    is_held = held[index - first]
     later = bonds[index + 1..]
-    if bind(edit boundaries, bond, later, opening, fits) and bond.repeats {
-      bind_run(edit boundaries, bond, later, opening, fits)
+    if bind(edit boundaries, content, bond, is_held, later, opening, fits) and bond.repeats {
+      bind_run(edit boundaries, content, bond, is_held, later, opening, fits)
     }
   }
+}
+
+// Says of each bond whether it starts inside an earlier one. They're in order of start.
+fn held_bonds(bonds: [Bond]) -> List<Bool> {
+  var held = List<Bool>(), free_from: Int = 0
+  for bond in bonds {
+    held.push(bond.start < free_from)
+    free_from = max(free_from, bond.follower + 1)
+  }
+
+  held
 }
 
 // A repeat may be larger than its original, as when it's labeled "(cont.)". So whatever in the run
 // after `first` didn't fit under a copy of it gets another try under the node itself.
 fn bind_run<E>(
   edit boundaries: Boundaries,
+  content: [Bool],
   first: Bond,
+  is_held: Bool,
   later: [Bond],
   opening: Opening,
   fits: fn(Probe) -> Bool fails E,
@@ -176,7 +194,17 @@ fn bind_run<E>(
     invariant is_thinned(boundaries, old boundaries, later)
     invariant is_bound_from(first.start, opening, boundaries, old boundaries, fits)
 
-    if not bind(edit boundaries, Bond { ..first, follower }, later, opening, fits) { break }
+    if not bind(
+      edit boundaries,
+      content,
+      Bond { ..first, follower },
+      is_held,
+      later,
+      opening,
+      fits,
+    ) {
+      break
+    }
   }
 }
 
@@ -198,7 +226,9 @@ fn nearest_stranded(bonds: [Bond], cut: Size) -> Size? {
 // Returns false, and changes nothing, if the node wouldn't fit with what follows.
 fn bind<E>(
   edit boundaries: Boundaries,
+  content: [Bool],
   bond: Bond,
+  is_held: Bool,
   later: [Bond],
   opening: Opening,
   fits: fn(Probe) -> Bool fails E,
@@ -221,7 +251,7 @@ fn bind<E>(
     is_kept_if_it_fits(bond, opening, boundaries, old boundaries, fits)
   }
 
-  end = bound_end(boundaries, bond, later, opening, fits) else return false
+  end = bound_end(boundaries, content, bond, is_held, later, opening, fits) else return false
   for at in bond.start + 1..end { boundaries[at] = none }
   true
 }
@@ -230,7 +260,9 @@ fn bind<E>(
 // has the bonds after this one, in order of start.
 fn bound_end<E>(
   boundaries: Boundaries,
+  content: [Bool],
   bond: Bond,
+  is_held: Bool,
   later: [Bond],
   opening: Opening,
   fits: fn(Probe) -> Bool fails E,
@@ -261,7 +293,13 @@ fn bound_end<E>(
   next = later.partition_point(other => other.start < first_end)
   last = boundaries.size - 1
   word_end = end_of_word(boundaries, first_end, min(later.get(next)?.start else last, last))
-  if fits(together.probe(word_end)) { return word_end }
+
+  // The spaces after the word go along if they fit. But an earlier node that holds this one may
+  // need their room, so then it's left to that node to take them.
+  letters_end = end_of_letters(boundaries, content, bond.follower, word_end) else first_end
+  (preferred, other) = if is_held { (letters_end, word_end) } else { (word_end, letters_end) }
+  if fits(together.probe(preferred)) { return preferred }
+  if other != preferred and fits(together.probe(other)) { return other }
 
   // A part of the word will do only if the word has to be cut wherever it goes.
   word_start = start_of_word(boundaries, bond.start, bond.follower)

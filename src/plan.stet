@@ -269,7 +269,7 @@ pub fn best_span<E>(
       opening.start < reach < boundaries.size and boundaries[reach] is not none
     }
 
-    bond.rebind(edit boundaries, saved, binding.bonds, opening, reach, fits)
+    bond.rebind(edit boundaries, saved, content, binding.bonds, opening, reach, fits)
     span = span_as_bound(opening, boundaries, content, binding, fits)
     if span.end <= reach { return span }
 
@@ -486,6 +486,16 @@ pub fn end_of_word(boundaries: Boundaries, first: Size, stop: Size) -> Size {
   }
 
   end
+}
+
+// Returns the boundary after the last content from `start` up to the boundary at `word_end`.
+pub fn end_of_letters(
+  boundaries: Boundaries,
+  content: [Bool],
+  start: Size,
+  word_end: Size,
+) -> Size? {
+  next_boundary(boundaries, start + try content[start..word_end].find_last(true))
 }
 
 // The claims above are written in these terms.

@@ -9,7 +9,7 @@ fn depths(picture: Str) -> Boundaries {
 fn spans_of(picture: Str, limit: Int) -> List<Span> {
   var boundaries: Boundaries = depths(picture)
   content = List.filled(picture.size - 1, true)
-  binding = Binding.new(edit boundaries, [], 0, _ => true)
+  binding = Binding.new(edit boundaries, content, [], 0, _ => true)
   spans(edit boundaries, content, binding, none, probe => probe.end - probe.start <= limit)
 }
 
@@ -31,7 +31,7 @@ test "a stretch with no boundary in reach is oversized, and is alone" {
 
 test "a span's overlap takes some of its room" {
   var boundaries: Boundaries = depths("0111111110")
-  binding = Binding.new(edit boundaries, [], 0, _ => true)
+  binding = Binding.new(edit boundaries, [true; 9], [], 0, _ => true)
   span = best_span(Opening { start: 3, overlap: 2 }, edit boundaries, [true; 9], binding, probe => {
     probe.overlap + probe.end - probe.start <= 5
   })
@@ -48,7 +48,7 @@ fn numbered_ends(
 ) -> List<Int> {
   require content.size == boundaries.size - 1
 
-  binding = Binding.new(edit boundaries, bonds, 1, _ => true)
+  binding = Binding.new(edit boundaries, content, bonds, 1, _ => true)
   planned = spans(edit boundaries, content, binding, none, probe => {
     probe.end - probe.start <= rooms[min(probe.number, rooms.size) - 1]
   })

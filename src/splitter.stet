@@ -469,7 +469,7 @@ fn bound_spans<E>(
   claim if succeeds and is_ready { are_overlaps_sound(result, starts, content, fits) }
 
   // The last labels are usually the longest.
-  binding = Binding.new(edit boundaries, bonds, count - 1, fits)
+  binding = Binding.new(edit boundaries, content, bonds, count - 1, fits)
   spans = plan.spans(edit boundaries, content, binding, starts, fits)
   prove every span in spans {
     if is_ready {

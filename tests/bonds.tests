@@ -54,6 +54,10 @@ test "so does a run of headings, though the last of them has room for the spaces
   expect cut("doc(once'A' once'B' p'cc d')", 4) == ["doc(once'A' once'B' p'cc')", "+doc(+p' d')"]
 }
 
+test "a key sooner moves to the next piece than part from the spaces after its value" {
+  expect cut("p(span'aa' key'b:' span'c d')", 5) == ["p(span'aa')", "+p(key'b:' span'c d')"]
+}
+
 test "a heading stays with an indented word that would fit uncut only without its indentation" {
   expect cut("doc(h1'A' p'  words')", 6) == ["doc(h1'A' p'  wor')", "+doc(*h1'A' +p'ds')"]
   expect cut("doc(h1'題' p'\u{3000}雨が降る。')", 18)

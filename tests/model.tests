@@ -271,7 +271,9 @@ fn Model.allowed_cuts(self) -> List<Cut> {
 
     // A node that repeats also takes in the run after it, for as long as that fits.
     var follower = bond.follower
-    while @kept_end(cuts, bond.start, follower) is some(end) {
+    is_held =
+      bonds[..index].any(other => other.start >= @piece_start and other.follower >= bond.start)
+    while @kept_end(cuts, bond.start, follower, is_held) is some(end) {
       cuts.retain(cut => cut.at <= bond.start or cut.at >= end)
       if not bond.repeats { break }
       stranded = bonds[index..].filter(later => later.is_broken_by(end))
@@ -282,12 +284,13 @@ fn Model.allowed_cuts(self) -> List<Cut> {
   cuts
 }
 
-fn Model.kept_end(self, cuts: [Cut], start: Int, follower: Int) -> Int? {
+// The spaces after the word are kept too, if they fit and no earlier node may need their room.
+fn Model.kept_end(self, cuts: [Cut], start: Int, follower: Int, is_held: Bool) -> Int? {
   later = cuts.filter(cut => cut.at > follower)
   bond_starts = @bonds().map(bond => bond.start)
   var end = later.filter(cut => cut.rank != inside_word or bond_starts.has(cut.at))[0].at
   letters_end = later.filter(cut => cut.at <= end and @is_blank(cut.at, end))[0].at
-  if @fits(start, letters_end) { return letters_end }
+  if @fits(start, letters_end) and (is_held or not @fits(start, end)) { return letters_end }
 
   breaks = cuts.filter(cut => start < cut.at <= follower and cut.rank != inside_word)
   if not @fits(start, end) and not @fits(breaks.last()?.at else start, end) { end = later[0].at }
