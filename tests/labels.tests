@@ -167,3 +167,81 @@ test "a text whose characters fit only while the count has one digit still gets 
   expect pieces.map(piece => piece.tree.children[0].text)
     == List.filled_by(10, index => " ({index + 1}/10)")
 }
+
+fn more_or_end(number: Int, count: Int) -> Node<Text> {
+  Node.leaf("n", if number == count { " (the end)" } else { " (more)" })
+}
+
+// Returns the pieces that `ending` makes after two short paragraphs, which have to be left whole.
+fn last_pieces(ending: Str, limit: Int) -> List<Text> {
+  source = "doc(p'Boil the water.' p'Warm the teapot.' {ending})"
+  shown = report(pieces_of(source, limit, more_or_end))
+  expect shown[..2]
+    == ["22 doc(p'Boil the water.' *n' (more)')", "23 +doc(p'Warm the teapot.' *n' (more)')"]
+  shown[2..]
+}
+
+test "no cut is added that gains nothing, whatever harm the one that's needed does" {
+  whole = "pre'Add the tea leaves.'"
+  expect last_pieces("{whole} t'\n'", 29)
+    == ["26 +doc({whole} *n' (more)')", "11 blank +doc(t'\n' *n' (the end)')"]
+  expect last_pieces("h1'Tea' {whole}", 30)
+    == ["10 +doc(h1'Tea' *n' (more)')", "32 +doc(*h1'Tea' !{whole} *n' (the end)')"]
+  expect last_pieces("p'https://tea.example/brew'", 32)
+    == ["30 +doc(p'https://tea.example/bre' *n' (more)')", "11 +doc(+p'w' *n' (the end)')"]
+}
+
+test "a long document isn't shredded for the sake of its last newline" {
+  paragraph = "p'The keeper walks the row of hives at dawn, and listens at each.' "
+  source = "doc({paragraph.repeat(480)}pre'{"a".repeat(150)}' t'\n')"
+  expect pieces_of(source, 160, more_or_end).map(piece => piece.size)
+    == List.filled(240, 133) + [157, 11]
+}
+
+const last_six = "p'Add the leaves. Serve it hot.' t'\n' p'Warm the teapot. Stir. Stir.' "
+  + "p'Boil the water.' pre'xxxxxxxxxxxx' t'\n'"
+
+fn new_text(node: Node<Text>) -> Text {
+  if node.mark == :repeated { return "" }
+  node.text[node.overlap_size..] + node.children.map(new_text).join("")
+}
+
+fn new_words(node: Node<Text>) -> List<Text> {
+  if node.mark == :repeated { return [] }
+  node.text[node.overlap_size..].words().map(word => "{word}") + node.children.flat_map(new_words)
+}
+
+test "with an overlap, labels that gain a digit get no word cut" {
+  pieces = pieces_of("doc({last_six})", 20, fraction, overlap: 10)
+  expect pieces.flat_map(piece => new_words(piece.tree)) == new_words(parse("doc({last_six})"))
+  expect pieces[8..].map(piece => piece.size) == [19, 9]
+}
+
+test "nor do they make a thousand pieces into ten thousand" {
+  pieces = pieces_of("doc({"p'Boil-the-pot.' ".repeat(990)}{last_six})", 24, fraction, overlap: 10)
+  expect pieces.size == 1_000 and not pieces.any(piece => piece.is_oversized)
+}
+
+fn countdown(number: Int, count: Int) -> Node<Text> {
+  Node.leaf("n", if number == count { " (end)" } else { " ({count - number} more)" })
+}
+
+test "no paragraph is cut if a shorter last label leaves room for an overlap" {
+  source = "doc(p'Boil the water.' p'Warm the pot.' pre'Add the tea leaves.' t'\n')"
+  expect pieces_of(source, 29, countdown, overlap: 8).map(piece => new_text(piece.tree))
+    == ["Boil the water.", "Warm the pot.", "Add the tea leaves.", "\n"]
+}
+
+fn in_words(number: Int, count: Int) -> Node<Text> {
+  Node.leaf("n", " ({number} of {["two", "three", "four", "five"][count - 2]})")
+}
+
+test "an added cut is at a higher boundary sooner than a later one" {
+  source = "doc(p'Boil it.' p'Stir it.' p'Warm the spoon.' p'Add the leaves.')"
+  expect report(pieces_of(source, 28, in_words)) == [
+    "20 doc(p'Boil it.' *n' (1 of four)')",
+    "20 +doc(p'Stir it.' *n' (2 of four)')",
+    "27 +doc(p'Warm the spoon.' *n' (3 of four)')",
+    "27 +doc(p'Add the leaves.' *n' (4 of four)')",
+  ]
+}
