@@ -316,6 +316,11 @@ fn Model.tree(self, range: Range) -> Node<Tag> {
 }
 
 fn Model.trees(self) -> List<Node<Tag>> {
+  ranges = @ranges()
+  List.filled_by(ranges.size, index => @at_piece(index, ranges[index].start).tree(ranges[index]))
+}
+
+fn Model.ranges(self) -> List<Range> {
   var ranges = List<Range>(), start = 0, cuts = @allowed_cuts()
   while start < @atoms.size {
     here = @at_piece(ranges.size, start)
@@ -346,7 +351,7 @@ fn Model.trees(self) -> List<Node<Tag>> {
     start = end
   }
 
-  List.filled_by(ranges.size, index => @at_piece(index, ranges[index].start).tree(ranges[index]))
+  ranges
 }
 
 // Returns where the overlap of the piece after `before` starts, which is at the cut if it has none.
@@ -743,17 +748,45 @@ test "running text overlaps as the model says, with any node in the middle of it
   }
 }
 
-// Says whether labels that say some count up to `most` make too few pieces, though those that say
-// one less make too many.
-fn Model.skips_a_count(self, most: Int) -> Bool {
-  var had_too_many = false
-  for count in 1..=most {
-    size = Model { ..self, count }.trees().size
-    if had_too_many and size < count { return true }
-    had_too_many = size > count
+// `planned` are too few pieces for the count. So one less has to make too many, and the pieces have
+// to be these with just enough cuts added.
+fn Model.expect_only_needed_cuts(self, planned: [Range]) {
+  expect Model { ..self, count: @count - 1 }.ranges().size >= @count
+
+  ends = ranges_of(@pieces()).map(range => range.end)
+  added = ends.filter(end => not planned.any(range => range.end == end))
+  expect added.size == @count - planned.size
+  if added.size > 1 or @amount > 0 { return }
+
+  serving = List
+    .filled_by(@atoms.size, at => at)
+    .filter_map(at => { (try @harm_of_cut(planned, at), @rank(at), -at) })
+  expect serving.min()?.2 == -added[0]
+}
+
+// Returns how bad it is to add just one cut to pieces that have no overlap, or none if that doesn't
+// make just one more.
+fn Model.harm_of_cut(self, planned: [Range], at: Int) -> Int? {
+  cut = try planned.find_where(range => range.start < at < range.end)
+  Range { start, end, .. } = planned[cut]
+  var oversizes = 0
+  for index in cut..planned.size {
+    range = planned[index]
+    from = max(range.start, at)
+    moved = @at_piece(index + 1, from)
+    if moved.fits(from, range.end) { continue }
+    if moved.oversized_end(from) < range.end or moved.fits(from, from + 1) { return none }
+    if not @at_piece(index, range.start).is_oversized(range) { oversizes += 1 }
   }
 
-  false
+  4 * oversizes
+    + if @bonds().any(bond => bond.is_broken_by(at)) {
+      3
+    } else if @is_blank(start, at) or @is_blank(at, end) {
+      2
+    } else {
+      Int(@rank(at) == inside_word)
+    }
 }
 
 fn Model.has_long_run(self) -> Bool {
@@ -784,11 +817,11 @@ fn Model.expect_right_labels(self) {
 
   // Where a long run is broken depends on the labels of later pieces, which the model doesn't know.
   if @label != :fixed and @has_long_run() { return }
-  expected = model.trees()
-  if expected.size != pieces.size and @skips_a_count(pieces.size) { return }
+  planned = model.ranges()
+  if planned.size < pieces.size { return model.expect_only_needed_cuts(planned) }
   model.expect_none_stranded()
   model.expect_none_blank_needlessly()
-  expect pieces.map(piece => piece.tree) == expected
+  expect pieces.map(piece => piece.tree) == model.trees()
 }
 
 test "labeled pieces are the model's, and break no rule" (trial: Trial, label: Label) {
@@ -797,6 +830,15 @@ test "labeled pieces are the model's, and break no rule" (trial: Trial, label: L
 
 test "so are labeled pieces that overlap" (trial: Trial, label: Label, amount: Amount) {
   Model { ..trial.model(), label, amount }.expect_right_labels()
+}
+
+// Few random documents get added cuts at any one limit.
+test "cuts are only added as the model would add them, at every limit" (seed: Int, label: Label) {
+  document = sample.document(seed, :plain)
+  for limit in 8..=40 {
+    model = Model { ..Model.new(document, limit, :steady, seed.floor_mod(2) * 8), label }
+    if model.atoms.size <= 60 { model.expect_right_labels() }
+  }
 }
 
 test "no cut is added if the count that added cuts led to is true without them" {
