@@ -36,7 +36,7 @@ test "every kind of full stop ends a sentence, with any closing quote or bracket
   expect parts("{sentence}B c d e", sentence.size + 6)[0] == sentence
 }
 
-fn each_with_property(name: Str) -> Char {
+fn each_with_property(name: Text) -> Char {
   ranges = unicode.property_ranges(name) else panic("not a property")
   range = each(0..ranges.size / 2)
   Char(u32(each(ranges[2 * range]..=ranges[2 * range + 1])))
@@ -44,7 +44,7 @@ fn each_with_property(name: Str) -> Char {
 
 // If the sentence is known to end just there, a piece with room for two more words stops at it, and
 // the next piece's overlap doesn't start any later than the sentence does.
-fn expect_one_sentence(sentence: Str) {
+fn expect_one_sentence(sentence: Text) {
   expect parts("{sentence}B c d e", sentence.size + 6)[0] == sentence
 
   document = Node<Text>.branch("doc", [Node.leaf("p", "Bb. {sentence}"), Node.leaf("p", "Ccccc")])
