@@ -3,13 +3,6 @@
 ## Open questions
 - **Does a closing bracket belong to a sentence if there's a space after the stop?** It's taken to,
   since any closing bracket does. So in "( Stir. ) Pour." a sentence starts at "Pour", and not at ")".
-- **Does a label count toward the limit?** It's taken to, as rule 1 needs, since it's sent with its
-  piece. So labels may make more pieces, and a node that fits alone but not with its label is
-  flagged as oversized.
-- **What gives way if no count comes out true?** Labels that say 4 may leave room for 5 pieces, and
-  labels that say 5 for just 4, as when the last label is the longest. It's taken that the count has
-  to be true and the pieces have to fit, so cuts are added to make up the larger count (rule 12).
-  The other choice is to refuse such a document.
 
 ## Rules that must always hold
 1. No piece is over my limit, by my measure and with its context, overlap and label counted, unless
@@ -37,9 +30,11 @@
 10. An overlap never makes its piece oversized or blank, and such a piece neither has nor gives one.
     In rules 6 and 7, a piece's room is what its overlap leaves. In rule 3, no overlap is counted.
 11. When I ask for labels and there are several pieces, each has exactly one, made from its own
-    number and the true count. It's the last child of the root, and is marked as repeated.
-12. In rules 3, 6 and 7, a piece's room is what its own label leaves. They give way only to a cut
-    that's added because no count was found to come out true without one.
+    number and the true count. It's the last child of the root, and is marked as repeated. It counts
+    toward the limit, so a node that fits alone but not with its label is flagged as oversized.
+12. If no count is found to come out true, cuts are added to make up the larger one. Only as many
+    are added as it needs, and none that gains nothing, even if a needed one leaves a blank piece. In
+    rules 3, 6 and 7, a piece's room is what its own label leaves, and they give way only to these.
 13. With no labels asked for, or if there's one piece without them, labels change no answer.
 
 ## Other rules
@@ -98,8 +93,13 @@
 - A label doesn't count toward an overlap's amount.
 - The search for the count starts from the number of pieces with no labels. So if labels only grow
   with the count, and both 9 and 10 would come out true, it's usually 9. It doesn't try every count.
-- An added cut would sooner cut a word than leave a blank piece, and sooner do that than strand a
-  heading. Of those that do the least harm, it's the last of the highest in the last piece with one.
+- An added cut serves if no piece after it would have to be cut again with its new number. The other
+  cuts stay where they were. If no cuts serve, the next count is tried.
+- An added cut would sooner cut a word than leave a blank piece, sooner do that than make a piece
+  oversized, and sooner do that than strand a heading. Of those that serve and do the least harm,
+  it's the last of the highest. Several are chosen in turn from the end, so a better set may exist.
+- Only a harmless cut is added for the sake of shortening the next piece's overlap. If an added cut
+  ends a piece before its first sentence does, its overlap leaves room for all of it.
 - A text that's the whole document, and of which characters fit alone but none with a label, is cut
   into two or more oversized pieces. As one piece it would have no label, and so could be cut.
 - If labels differ in size, a run of three or more nodes that stay with the next, and can't all stay

@@ -150,8 +150,8 @@ Add the leaves. (3/3)
 - So the count depends on itself, and `split` tries counts until one comes out true. Your function
   is also called for those that don't, always with a number from 1 to the count.
 - Sometimes none does, as when the end of a document fits with "(more)" but not with a longer
-  "(the end)". Then cuts are added to make the count true, where they do the least harm and as late
-  as they can be. The pieces still fit.
+  "(the end)". Then just enough cuts are added to make the count true. Of those that would serve
+  and do the least harm, a higher boundary is taken before a later one. The pieces still fit.
 
 **Blank pieces.** White space and nodes that aren't content are never dropped. Where they would be
 all that's new in a piece, as with the newline between `<body>` and `<h1>`:
@@ -198,8 +198,8 @@ any measure that can't fail and has no side effects. The claims are in
 Three more rules say where the cuts are. **With labels, these three aren't proved of every
 document.** If labels that say 4 make more than 4 pieces, and labels that say 5 make fewer than 5,
 cuts may be added to make the count true. For a document with any such pair of counts, nothing is
-proved about where it's cut or how many pieces it has. Some get a piece for each word or letter,
-which is a known bug ([REVIEWS.md](REVIEWS.md)).
+proved about where it's cut or how many pieces it has. That only the needed cuts are added is
+tested.
 
 | Proved | Only tested |
 |-|-|

@@ -109,6 +109,36 @@ pub fn stretch_with_overlap<E>(
   }
 }
 
+// Gives a span whose end is settled the longest overlap that leaves room to reach `least_end`.
+// Returns none if that leaves no room for the rest.
+pub fn with_overlap<E>(
+  before: Span,
+  plain: Span,
+  first_content: Size,
+  least_end: Size,
+  starts: Starts,
+  content: [Bool],
+  fits: fn(Probe) -> Bool fails E,
+) -> Span? fails E {
+  if before.is_oversized { return plain }
+  Span { start, end, number, .. } = plain
+  overlaps = starts.overlaps(before, first_content, content)
+  var index = overlaps.partition_point(overlap => {
+    not fits(Probe { start, end: least_end, overlap, number, amount: starts.amount })
+  })
+
+  if overlaps.get(index) is some(overlap) and not fits(Probe { start, end, overlap, number }) {
+    return none
+  }
+
+  // If sizes don't add up, it may add more to the whole piece than to its beginning.
+  index += overlaps[index..].partition_point(overlap => {
+    not fits(Probe { start, end, overlap, number, amount: starts.amount })
+  })
+
+  Span { ..plain, overlap: overlaps.get(index) else 0 }
+}
+
 // Returns the first end of a sentence or anything higher after `first_content`, or else of a word.
 // With no overlap the piece ends at `plain_end`, the highest boundary that it can reach, so there's
 // no need to look further.

@@ -342,7 +342,8 @@ fn next_span<E>(boundaries: Boundaries, opening: Opening, fits: fn(Probe) -> Boo
     return opening.span(end)
   }
 
-  end = oversized_end(boundaries, next_boundary(boundaries, opening.start), opening.number, fits)
+  first_end = next_boundary(boundaries, opening.start)
+  end = oversized_end(boundaries, first_end, boundaries.size - 1, opening.number, fits)
   Span { ..opening.span(end), is_oversized: not fits(opening.probe(end)) }
 }
 
@@ -380,15 +381,30 @@ pub fn highest_end<E>(
   ends[fitting - 1]
 }
 
-// Extends an oversized character over those after it in the same text that don't fit either.
-// Otherwise a context that leaves no room would be sent again with every character.
+// Says whether a span is one whole node, or a stretch of one text, of which no part would fit.
+pub fn is_unbreakable<E>(
+  span: Span,
+  boundaries: Boundaries,
+  fits: fn(Probe) -> Bool fails E,
+) -> Bool fails E {
+  first_end = next_boundary(boundaries, span.start)
+  not fits(Probe { start: span.start, end: first_end, number: span.number })
+    and oversized_end(boundaries, first_end, span.end, span.number, fits) == span.end
+}
+
+// Extends an oversized character over those after it in the same text that don't fit either, until
+// it reaches `stop`. Otherwise a context that leaves no room would be sent again with every
+// character.
 fn oversized_end<E>(
   boundaries: Boundaries,
   first_end: Size,
+  stop: Size,
   number: Size,
   fits: fn(Probe) -> Bool fails E,
 ) -> Size fails E {
-  require first_end < boundaries.size and boundaries[first_end] is not none
+  require first_end < boundaries.size
+    and stop < boundaries.size
+    and boundaries[first_end] is not none
 
   claim if succeeds {
     first_end <= result < boundaries.size and boundaries[result] is not none
@@ -398,7 +414,7 @@ fn oversized_end<E>(
   claim if succeeds { no_step_fits(first_end, result, number, boundaries, fits) }
 
   var end = first_end
-  while end < boundaries.size - 1 and boundaries[end]?.is_inside_text == true {
+  while end < stop and boundaries[end]?.is_inside_text == true {
     next = next_boundary(boundaries, end)
     if fits(Probe { start: end, end: next, number }) { break }
     end = next

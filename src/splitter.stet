@@ -6,6 +6,7 @@
 
 part splitter_terms
 
+import ./added
 import ./blank { has_content, is_blank }
 import ./bond { Binding, Bond }
 import ./boundary { Boundary }
@@ -73,7 +74,7 @@ pub fn split<T: Owned + Copy, E>(
   starts = if amount > 0 { Starts.new(boundaries, barriers, amount) } else { none }
   job = Job { root, content, bonds, starts, limit, label }
   spans = if label is none {
-    job.spans(document, boundaries, 1, [], measure)
+    job.spans(document, boundaries, 1, measure)
   } else {
     job.labeled_spans(document, boundaries, measure)
   }
@@ -241,20 +242,25 @@ fn Job.labeled_spans<T: Owned + Copy, E>(
   loop {
     invariant if is_ready {
       if search.low >= 1 {
-        @spans(document, boundaries, search.low, [], measure) returns more
-          and more.size > search.low
+        @spans(document, boundaries, search.low, measure) returns more and more.size > search.low
       }
     }
 
     invariant if is_ready {
       if search.high is some(high) {
-        @spans(document, boundaries, high, [], measure) returns fewer and fewer.size < high
+        @spans(document, boundaries, high, measure) returns fewer and fewer.size < high
       }
     }
 
-    spans = @spans(document, boundaries, search.count, search.forced, measure)
+    spans = @spans(document, boundaries, search.count, measure)
     if spans.size == search.count { return spans }
-    search.advance(spans, boundaries, @content, @bonds)
+    if spans.size < search.count
+        and search.is_exhausted()
+        and @with_cuts(document, boundaries, search.count, spans, measure) is some(enough) {
+      return enough
+    }
+
+    search.advance(spans.size)
   }
 }
 
@@ -264,7 +270,6 @@ fn Job.spans<T: Owned + Copy, E>(
   document: Node<T>,
   take boundaries: Boundaries,
   count: Size,
-  forced: [Size],
   measure: fn(Node<T>) -> Int fails E,
 ) -> List<Span> fails E {
   require count >= 1
@@ -285,91 +290,24 @@ fn Job.spans<T: Owned + Copy, E>(
     setting.copies_only_ends(result, @starts?.amount else 0, measure)
   }
 
-  claim if succeeds and is_ready and forced.is_empty() { setting.cuts_best(result, measure) }
+  claim if succeeds and is_ready { setting.cuts_best(result, measure) }
 
-  // An oversized text goes on for as long as nothing fits, but only while it's inside one node.
-  for index, at in forced {
-    invariant if is_ready {
-      every done in forced[..index] { is_edge(boundaries, done) }
-    }
-
-    if boundaries[at] is none { panic("a cut is only forced at a boundary") }
-    boundaries[at] = as_edge(boundaries[at])
-  }
-
-  spec marked = boundaries
   spans = bound_spans(
     boundaries,
     @content,
     @bonds,
     @starts,
     count,
-    probe => @fits(document, probe, count, forced, measure),
+    probe => @fits(document, probe, count, measure),
   )
-
-  prove if is_ready {
-    every from: Size, to: Size {
-      is_step(marked, from, to) == is_step(setting.boundaries, from, to)
-    }
-  }
-
-  prove if is_ready {
-    every at: Size {
-      if is_edge(setting.boundaries, at) { is_edge(marked, at) }
-    }
-  }
-
-  prove if is_ready {
-    if forced.is_empty() { marked == setting.boundaries }
-  }
-
-  // An oversized span has no boundary but those inside a text, and no node's edge or forced cut is
-  // one of those.
-  prove if is_ready {
-    every span in spans {
-      if is_one_node(marked, span.start + 1, span.end) {
-        every at in span.start + 1..span.end { not is_edge(marked, at) }
-      }
-    }
-  }
-
-  prove if is_ready {
-    every span in spans {
-      if is_one_node(marked, span.start + 1, span.end) {
-        every at in span.start + 1..span.end { not has_edge_at(@root, at) }
-      }
-    }
-  }
-
-  prove if is_ready {
-    every span in spans {
-      if is_one_node(marked, span.start + 1, span.end) {
-        every at in forced { at <= span.start or at >= span.end }
-      }
-    }
-  }
-
-  prove if is_ready {
-    every span in spans {
-      if span.is_oversized {
-        no_step_fits(
-          span.start,
-          span.end,
-          span.number,
-          marked,
-          probe => setting.would_fit(probe, measure),
-        )
-      }
-    }
-  }
 
   // The closure has to be the same as the one that the spans were chosen with. Stet only sees that
   // if it reads no field itself.
-  prove if is_ready and forced.is_empty() { setting.cuts_best(spans, measure) } by {
+  prove if is_ready { setting.cuts_best(spans, measure) } by {
     cuts_best_by_the_measure(
       setting,
       spans,
-      probe => @fits(document, probe, count, forced, measure),
+      probe => @fits(document, probe, count, measure),
       measure,
     )
   }
@@ -377,17 +315,24 @@ fn Job.spans<T: Owned + Copy, E>(
   spans
 }
 
-fn as_edge(entry: Boundary?) -> Boundary? {
-  entry.map(boundary => Boundary { ..boundary, is_inside_text: false })
-}
-
-fn crosses(probe: Probe, cuts: [Size]) -> Bool {
-  claim if result {
-    any at in cuts { probe.start < at < probe.end }
-  }
-
-  cuts.get(cuts.partition_point(at => at <= probe.start)) is some(at)
-    and probe.start < at < probe.end
+// Adds cuts to `spans`, which are too few for labels that say `count`.
+fn Job.with_cuts<T: Owned + Copy, E>(
+  self,
+  document: Node<T>,
+  boundaries: Boundaries,
+  count: Size,
+  spans: [Span],
+  measure: fn(Node<T>) -> Int fails E,
+) -> List<Span>? fails E {
+  added.with_cuts(
+    spans,
+    count,
+    boundaries,
+    @content,
+    @bonds,
+    @starts,
+    probe => @fits(document, probe, count, measure),
+  )
 }
 
 // It's inline so that a proof sees its calls of `candidate`.
@@ -396,12 +341,9 @@ inline fn Job.fits<T: Owned + Copy, E>(
   document: Node<T>,
   probe: Probe,
   count: Size,
-  forced: [Size],
   measure: fn(Node<T>) -> Int fails E,
 ) -> Bool fails E {
-  if crosses(probe, forced) {
-    false
-  } else if probe.amount is some(allowed) {
+  if probe.amount is some(allowed) {
     @candidate(document, probe, count) is some(part)
       and @candidate(document, Probe { ..probe, overlap: 0 }, count) is some(plain)
       and is_within(measure(part), measure(plain), @limit, allowed)

@@ -130,8 +130,8 @@ spec fn Job.skips_a_count<T: Owned + Copy, E>(
   @goes_with(document, boundaries) and any low: Size, high: Size {
     1 <= low
       and high == low + 1
-      and @spans(document, boundaries, low, [], measure) returns more
-      and @spans(document, boundaries, high, [], measure) returns fewer
+      and @spans(document, boundaries, low, measure) returns more
+      and @spans(document, boundaries, high, measure) returns fewer
       and fewer.size < high <= more.size
   }
 }

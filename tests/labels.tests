@@ -245,3 +245,9 @@ test "an added cut is at a higher boundary sooner than a later one" {
     "27 +doc(p'Add the leaves.' *n' (4 of four)')",
   ]
 }
+
+test "a harmless cut serves if it shortens the overlap that crowds the next piece" {
+  source = "doc(p'Boil the water and warm it.' p'Go on. Stir it.' pre'Add the tea leaves.' t'\n')"
+  expect pieces_of(source, 44, more_or_end, overlap: 15).map(piece => new_text(piece.tree))
+    == ["Boil the water and warm it.", "Go on. ", "Stir it.", "Add the tea leaves.\n"]
+}

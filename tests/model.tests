@@ -779,14 +779,10 @@ fn Model.harm_of_cut(self, planned: [Range], at: Int) -> Int? {
     if not @at_piece(index, range.start).is_oversized(range) { oversizes += 1 }
   }
 
-  4 * oversizes
-    + if @bonds().any(bond => bond.is_broken_by(at)) {
-      3
-    } else if @is_blank(start, at) or @is_blank(at, end) {
-      2
-    } else {
-      Int(@rank(at) == inside_word)
-    }
+  strands = @bonds().any(bond => bond.is_broken_by(at))
+  leaves_blank = @is_blank(start, at) or @is_blank(at, end)
+  other_harm = if strands { 0 } else if leaves_blank { 2 } else { Int(@rank(at) == inside_word) }
+  (Int(strands) * @count + oversizes) * 3 + other_harm
 }
 
 fn Model.has_long_run(self) -> Bool {
@@ -841,10 +837,15 @@ test "cuts are only added as the model would add them, at every limit" (seed: In
   }
 }
 
-test "no cut is added if the count that added cuts led to is true without them" {
+test "a count that added cuts can make true isn't passed over for a larger one" {
   (seed, limit, measure) = each((444468174, 39, Measure.labeled), (640830061, 12, Measure.steady))
   model = Model { ..Model.new(sample.document(seed, :plain), limit, measure), label: :jumpy }
-  Model { ..model, count: model.pieces().size }.expect_same_pieces()
+  model.expect_right_labels()
+}
+
+test "an added cut still serves if it lets an oversized piece fit, and so give an overlap" {
+  model = Model.new(sample.document(5922, :plain), 30, :steady, 30)
+  Model { ..model, label: :jumpy }.expect_right_labels()
 }
 
 test "a long run strands no node, though it's broken where later labels were only guessed" {
