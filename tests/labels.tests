@@ -148,6 +148,13 @@ test "a heading stays with what follows just if both fit with their own piece's 
   ]
 }
 
+fn tally(number: Int, _count: Int) -> Node<Text> { Node.leaf("n", "|".repeat(number)) }
+
+test "a node with no content stays with what follows, if the white space before it joins a piece" {
+  expect report(pieces_of("doc(p'aaaa' div(t'\n' lead' ' pre'bbbbb'))", 8, tally))
+    == ["6 doc(p'aaaa' div(t'\n') *n'|')", "8 +doc(+div(lead' ' pre'bbbbb') *n'||')"]
+}
+
 fn with_ending(number: Int, count: Int) -> Node<Text> {
   Node.leaf("n", if number == count { " (end)" } else { "+" })
 }
