@@ -2,6 +2,7 @@
 // which are its characters and the nodes that can't be cut, and looks at every cut between two.
 
 import docchunks { Node, Piece, Rule }
+import random
 import ./sample { Label, Limit, Measure, Script, Tag }
 
 // The model knows a character only by finding it in `sample.letters`.
@@ -524,12 +525,11 @@ test "no node is stranded when it would fit with what follows" (trial: GrowingTr
 // This needs no idea of what a word is. A node that's parted from what follows it can't have fit in
 // front of the piece which has that.
 fn Model.expect_none_parted_needlessly(self) {
-  var ends = List<Int>()
-  for piece in @pieces() { ends.push((ends.last() else 0) + new_atom_count(piece.tree)) }
+  ranges = ranges_of(@pieces())
   for bond in @bonds() {
-    if ends.any(end => bond.is_broken_by(end)) {
-      expect not @fits(bond.start, ends.filter(end => end > bond.follower)[0])
-    }
+    index = ranges.find_where(range => bond.is_broken_by(range.end)) else continue
+    end = ranges.filter(range => range.end > bond.follower)[0].end
+    expect not @at_piece(index, ranges[index].start).fits(bond.start, end)
   }
 }
 
@@ -816,6 +816,7 @@ fn Model.expect_right_labels(self) {
   planned = model.ranges()
   if planned.size < pieces.size { return model.expect_only_needed_cuts(planned) }
   model.expect_none_stranded()
+  model.expect_none_parted_needlessly()
   model.expect_none_blank_needlessly()
   expect pieces.map(piece => piece.tree) == model.trees()
 }
@@ -871,4 +872,60 @@ test "headings are kept with their text by each piece's own label, at every limi
   for limit in 8..=28 {
     Model { ..Model.new(document, limit, :steady), label }.expect_right_labels()
   }
+}
+
+// Makes six texts, each of which may be in a node of its own with what comes before it. That may be
+// some newlines, and then it's a run of nodes that stay with the next, of which `with_content` is
+// the share that have content.
+fn runs(seed: Int, shortest: Int, longest: Int, with_content: F64) -> List<Node<Tag>> {
+  var rng = random.new(seed), nodes = List<Node<Tag>>()
+  plain = Tag { id: 0, rule: Rule {} }
+  for _ in 0..6 {
+    var group = List<Node<Tag>>()
+    if rng.chance(0.5) { group.push(Node.leaf(plain, "\n".repeat(1 + rng.below(3)))) }
+    for _ in 0..shortest + rng.below(longest - shortest + 1) {
+      rule = Rule { stays_with_next: true, stays_whole: true, is_content: rng.chance(with_content) }
+      group.push(Node.leaf(Tag { id: 0, rule }, "B".repeat(1 + rng.below(4))))
+    }
+
+    group.push(Node.leaf(plain, "a".repeat(1 + rng.below(9)) + " a".repeat(rng.below(3))))
+    if rng.chance(0.5) { nodes.push(Node.branch(plain, group)) } else { nodes.append(group) }
+  }
+
+  nodes
+}
+
+// An added cut may strand a node. So this ends the document with enough oversized nodes that its
+// last labels are alike, and then the count makes no difference and comes out true by itself.
+fn unevenly_labeled(nodes: List<Node<Tag>>, limit: Int, measure: Measure, amount: Int) -> Model {
+  filler = Node.leaf(Tag { id: 0, rule: Rule { stays_whole: true } }, "a".repeat(2 * limit))
+  var document = Node.branch(Tag { id: 0, rule: Rule {} }, nodes + List.filled(14, filler))
+  var last_id = 0
+  number_nodes(edit document, edit last_id)
+  model = Model { ..Model.new(document, limit, measure, amount), label: :uneven }
+  Model { ..model, count: model.pieces().size }
+}
+
+type Room = Int where 8 <= it <= 30
+
+test "with labels that differ in size, a node with no content isn't stranded" (
+  seed: Int,
+  limit: Room,
+) {
+  model = unevenly_labeled(runs(seed, 1, 2, 0.0), limit, :steady, each(0, 8))
+  model.expect_none_stranded()
+  model.expect_none_parted_needlessly()
+}
+
+test "nor is a node in a run that can't all stay together, with content or not" (
+  seed: Int,
+  limit: Room,
+) {
+  nodes = runs(seed, 3, 8, each(0.0, 0.6, 1.0))
+  unevenly_labeled(nodes, limit, :steady, each(0, 8)).expect_none_stranded()
+}
+
+test "nor is any node of a random document" (trial: GrowingTrial, limit: Room, amount: Amount) {
+  nodes: List<Node<Tag>> = [sample.document(trial.seed, trial.script)]
+  unevenly_labeled(nodes, limit, trial.measure, amount).expect_none_stranded()
 }

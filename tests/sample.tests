@@ -87,7 +87,8 @@ pub fn Measure.size(self, node: Node<Tag>) -> Int {
 // - growing: it grows with both numbers as digits do, but at 3 and 6 rather than 10 and 100.
 // - ending: the last is the longest.
 // - jumpy: its length has no order.
-pub type Label = fixed | growing | ending | jumpy
+// - uneven: nor has this one's, but only up to number 12, and whatever the count.
+pub type Label = fixed | growing | ending | jumpy | uneven
 
 pub fn Label.node(self, number: Int, count: Int) -> Node<Tag> {
   require 1 <= number <= count and count >= 2
@@ -97,6 +98,7 @@ pub fn Label.node(self, number: Int, count: Int) -> Node<Tag> {
     :growing => min(number / 3, 2) + min(count / 3, 2)
     :ending => if number == count { 6 } else { 0 }
     :jumpy => (number * 5 + count * 3) % 7
+    :uneven => if number <= 12 { number * 5 % 7 } else { 3 }
   }
 
   // No document has these ids.
