@@ -104,6 +104,8 @@
   into two or more oversized pieces. As one piece it would have no label, and so could be cut.
 - If labels differ in size, a run of three or more nodes that stay with the next, and can't all stay
   together, may be broken at another place than its pieces' own labels would give.
+- A node with no content stays with what follows if both fit with the label of the piece that they
+  would start, even if that's only so once the white space before them has joined another piece.
 - Labels are also made for counts that turn out to be wrong. The count is always at least 2, and the
   number is from 1 to the count.
 - `split` refuses a tree that already has marks, flags or overlap. `without_marks` makes it a plain

@@ -104,6 +104,30 @@ pub fn rebind<E>(
   }
 
   bind_all(edit boundaries, content, bonds, opening, reach, fits)
+  bind_after_blank(edit boundaries, content, bonds, opening, reach, fits)
+}
+
+// The blank start of a piece may join the piece before, and then a node in it starts this piece
+// and not the next. So those that have no content get another try, with this piece's number.
+fn bind_after_blank<E>(
+  edit boundaries: Boundaries,
+  content: [Bool],
+  bonds: [Bond],
+  opening: Opening,
+  reach: Size,
+  fits: fn(Probe) -> Bool fails E,
+) fails E {
+  first = bonds.partition_point(bond => bond.start <= opening.start)
+  after_last = bonds.partition_point(bond => bond.start < reach)
+  if first >= after_last { return }
+
+  first_content = opening.start + (content[opening.start..].find(true) else return)
+  for index in reverse first..after_last {
+    bond = bonds[index]
+    if bond.follower > first_content or boundaries[bond.start] is none { continue }
+    own = Opening { start: bond.start, number: opening.number }
+    if not bind(edit boundaries, content, bond, true, bonds[index + 1..], own, fits) { break }
+  }
 }
 
 // Binds the nodes that start from `opening` up to `reach`. The bonds are in order of start.

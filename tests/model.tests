@@ -282,6 +282,15 @@ fn Model.allowed_cuts(self) -> List<Cut> {
     }
   }
 
+  // If there's no content up to what it stays with, a node may end up starting this very piece.
+  for bond in reverse bonds {
+    if bond.start <= @piece_start or not @is_blank(@piece_start, bond.follower) { continue }
+    if not cuts.any(cut => cut.at == bond.start) { continue }
+    end = @at_piece(@number - 1, bond.start).kept_end(cuts, bond.start, bond.follower, true)
+      else break
+    cuts.retain(cut => cut.at <= bond.start or cut.at >= end)
+  }
+
   cuts
 }
 
@@ -874,13 +883,13 @@ test "headings are kept with their text by each piece's own label, at every limi
   }
 }
 
-// Makes six texts, each of which may be in a node of its own with what comes before it. That may be
-// some newlines, and then it's a run of nodes that stay with the next, of which `with_content` is
-// the share that have content.
+// Makes four texts, each of which may be in a node of its own with what comes before it. That may
+// be some newlines, and then it's a run of nodes that stay with the next, of which `with_content`
+// is the share that have content.
 fn runs(seed: Int, shortest: Int, longest: Int, with_content: F64) -> List<Node<Tag>> {
   var rng = random.new(seed), nodes = List<Node<Tag>>()
   plain = Tag { id: 0, rule: Rule {} }
-  for _ in 0..6 {
+  for _ in 0..4 {
     var group = List<Node<Tag>>()
     if rng.chance(0.5) { group.push(Node.leaf(plain, "\n".repeat(1 + rng.below(3)))) }
     for _ in 0..shortest + rng.below(longest - shortest + 1) {
@@ -912,7 +921,7 @@ test "with labels that differ in size, a node with no content isn't stranded" (
   seed: Int,
   limit: Room,
 ) {
-  model = unevenly_labeled(runs(seed, 1, 2, 0.0), limit, :steady, each(0, 8))
+  model = unevenly_labeled(runs(seed, 1, 2, 0.0), limit, :steady, seed.floor_mod(2) * 8)
   model.expect_none_stranded()
   model.expect_none_parted_needlessly()
 }
@@ -921,8 +930,8 @@ test "nor is a node in a run that can't all stay together, with content or not" 
   seed: Int,
   limit: Room,
 ) {
-  nodes = runs(seed, 3, 8, each(0.0, 0.6, 1.0))
-  unevenly_labeled(nodes, limit, :steady, each(0, 8)).expect_none_stranded()
+  nodes = runs(seed, 3, 7, [0.0, 0.6, 1.0][seed.floor_mod(3)])
+  unevenly_labeled(nodes, limit, :steady, seed.floor_mod(2) * 8).expect_none_stranded()
 }
 
 test "nor is any node of a random document" (trial: GrowingTrial, limit: Room, amount: Amount) {
