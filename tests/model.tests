@@ -343,10 +343,10 @@ fn Model.ranges(self) -> List<Range> {
 
     fitting = cuts.filter(cut => cut.at > start and here.size(from, start, cut.at) <= @limit)
     var end = best(fitting) else here.oversized_end(start)
-    if @is_blank(start, end) {
-      end = best(fitting.filter(cut => {
-        not @is_blank(start, cut.at) and not here.cuts_needlessly(cuts, start, cut.at)
-      })) else end
+    if @is_blank(start, end)
+        and best(fitting.filter(cut => not @is_blank(start, cut.at))) is some(longer)
+        and not here.cuts_needlessly(cuts, start, longer) {
+      end = longer
     }
 
     if @is_blank(start, end)
@@ -856,6 +856,11 @@ test "a count that added cuts can make true isn't passed over for a larger one" 
 test "an added cut still serves if it lets an oversized piece fit, and so give an overlap" {
   model = Model.new(sample.document(5922, :plain), 30, :steady, 30)
   Model { ..model, label: :jumpy }.expect_right_labels()
+}
+
+test "a piece stays blank sooner than part a word from spaces that stay with the next" {
+  model = Model.new(sample.document(327689, :plain), 14, :steady, 8)
+  Model { ..model, label: :growing }.expect_right_labels()
 }
 
 test "a long run strands no node, though it's broken where later labels were only guessed" {
