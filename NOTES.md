@@ -3,6 +3,11 @@
 ## Open questions
 - **Does a closing bracket belong to a sentence if there's a space after the stop?** It's taken to,
   since any closing bracket does. So in "( Stir. ) Pour." a sentence starts at "Pour", and not at ")".
+- **May a long run be broken by a guess at later labels?** If labels differ in size, a node may be
+  parted from the next in its run since that one was to stay with its own follower, and then doesn't
+  under the label that it really gets. The two would have fit together, so rule 3 gives way. It's
+  left so, since moving that cut changes the labels after it. A node is never parted from the rest of
+  its run if all of that fits.
 
 ## Rules that must always hold
 1. No piece is over my limit, by my measure and with its context, overlap and label counted, unless
@@ -102,8 +107,9 @@
   ends a piece before its first sentence does, its overlap leaves room for all of it.
 - A text that's the whole document, and of which characters fit alone but none with a label, is cut
   into two or more oversized pieces. As one piece it would have no label, and so could be cut.
-- If labels differ in size, a run of three or more nodes that stay with the next, and can't all stay
-  together, may be broken at another place than its pieces' own labels would give.
+- If labels differ in size, a run of nodes that stay with the next, and can't all stay together, may
+  be broken at another place than its pieces' own labels would give. That takes three or more nodes,
+  or two if the first has no content.
 - A node with no content stays with what follows if both fit with the label of the piece that they
   would start, even if that's only so once the white space before them has joined another piece.
 - Labels are also made for counts that turn out to be wrong. The count is always at least 2, and the

@@ -802,6 +802,20 @@ fn Model.has_long_run(self) -> Bool {
   })
 }
 
+// Says whether a node with no content stays with one that stays with the next in turn. If the first
+// joins the piece before, the second has another label than the one that it was judged by.
+fn Model.has_blank_led_run(self) -> Bool {
+  bonds = @bonds()
+  bonds.any(bond => {
+    @is_blank(bond.start, bond.follower)
+      and bonds.any(
+        next => next.start < @chain_end(bond)
+          and next.follower > bond.follower
+          and next.start >= bond.start
+      )
+  })
+}
+
 // Runs all the checks that the measure allows, with the true count in each label.
 fn Model.expect_right_labels(self) {
   pieces = @pieces()
@@ -825,7 +839,7 @@ fn Model.expect_right_labels(self) {
   planned = model.ranges()
   if planned.size < pieces.size { return model.expect_only_needed_cuts(planned) }
   model.expect_none_stranded()
-  model.expect_none_parted_needlessly()
+  if @label == :fixed or not @has_blank_led_run() { model.expect_none_parted_needlessly() }
   model.expect_none_blank_needlessly()
   expect pieces.map(piece => piece.tree) == model.trees()
 }
