@@ -4,8 +4,10 @@
 
 import ./bond { Bond }
 import ./boundary { Boundary }
-import ./overlap { Starts, with_overlap }
-import ./plan { Boundaries, Probe, Span, is_unbreakable }
+import ./overlap { Starts, is_taken_from, with_overlap }
+import ./plan {
+  Boundaries, Probe, Span, are_consecutive, are_numbered, is_one_node, is_unbreakable, no_step_fits,
+}
 
 // Returns `count` spans, or none if it finds no cuts that serve.
 pub fn with_cuts<E>(
@@ -18,6 +20,19 @@ pub fn with_cuts<E>(
   fits: fn(Probe) -> Bool fails E,
 ) -> List<Span>? fails E {
   require 1 <= spans.size < count
+  spec is_ready = are_consecutive(spans, 0, boundaries.size - 1)
+    and are_numbered(spans, true)
+    and every span in spans { span.end < boundaries.size }
+
+  claim if succeeds and is_ready and result is some(planned) {
+    planned.size == count
+      and are_consecutive(planned, 0, boundaries.size - 1)
+      and are_numbered(planned, true)
+  }
+
+  claim if succeeds and is_ready and result is some(planned) {
+    are_kept_or_sound(planned, spans, boundaries, content, starts, fits)
+  }
 
   harms = harms_of(spans, boundaries, content, bonds)
   draft = Draft { spans, boundaries, content, harms, starts }
@@ -25,7 +40,18 @@ pub fn with_cuts<E>(
 
   unchanged = spans.partition_point(span => span.end < cuts[cuts.size - 1])
   var planned = copy spans[..unchanged]
-  for end in (spans[unchanged..].map(span => span.end) + cuts).sorted() {
+  ends = (spans[unchanged..].map(span => span.end) + cuts).sorted()
+  for index, end in ends {
+    invariant planned.size == unchanged + index
+    invariant if is_ready {
+      are_consecutive(planned, 0, planned.last()?.end else 0) and are_numbered(planned, true)
+    }
+
+    invariant if index > 0 { planned[planned.size - 1].end == ends[index - 1] }
+    invariant if is_ready {
+      are_kept_or_sound(planned, spans, boundaries, content, starts, fits)
+    }
+
     plain = Span { start: planned.last()?.end else 0, end, number: planned.size + 1 }
 
     // A piece that's no longer oversized may give the next an overlap that it has no room for.
@@ -98,6 +124,8 @@ fn Task.is_met_by(self, cut: Cut?) -> Bool { not @worst_goal.beats(cut) }
 // Chooses the cuts from the last to the first, so that the number of each piece after one is known.
 fn Draft.choose_cuts<E>(self, wanted: Size, fits: fn(Probe) -> Bool fails E) -> List<Size>?
     fails E {
+  claim if succeeds and result is some(cuts) { cuts.size == wanted }
+
   var cuts = List<Size>(), goals = List<Cut>()
   while cuts.size < wanted {
     end = cuts.last() else @content.size
@@ -222,6 +250,18 @@ fn Draft.cut_at(self, at: Size) -> Cut? {
 // Gives `plain` its overlap or its flag. Returns none if it would have to be cut.
 fn Draft.as_one_piece<E>(self, before: Span?, plain: Span, fits: fn(Probe) -> Bool fails E) -> Span?
     fails E {
+  require plain.start < plain.end < @boundaries.size
+    and plain.overlap == 0
+    and not plain.is_oversized
+
+  claim if succeeds and result is some(span) {
+    span.start == plain.start and span.end == plain.end and span.number == plain.number
+  }
+
+  claim if succeeds and result is some(span) {
+    is_sound(before, span, @boundaries, @content, @starts, fits)
+  }
+
   if not fits(plain.probe()) {
     if not is_unbreakable(plain, @boundaries, fits) { return none }
     return Span { ..plain, is_oversized: true }
@@ -246,4 +286,46 @@ fn Draft.end_to_reach(self, first_content: Size, end: Size) -> Size? {
   }
 
   if has_word { end } else { none }
+}
+
+// The claims above are written in these terms.
+
+// Each span is one of the `earlier`, as is the one before it, or else has the right flag and
+// overlap.
+pub spec fn are_kept_or_sound<E>(
+  spans: [Span],
+  earlier: [Span],
+  boundaries: [Boundary?],
+  content: [Bool],
+  starts: Starts?,
+  fits: fn(Probe) -> Bool fails E,
+) -> Bool {
+  every index, span in spans {
+    before: Span? = spans.get(index - 1)
+    span.end < boundaries.size
+      and ((earlier.get(index) == span and earlier.get(index - 1) == before)
+        or is_sound(before, span, boundaries, content, starts, fits))
+  }
+}
+
+spec fn is_sound<E>(
+  before: Span?,
+  span: Span,
+  boundaries: [Boundary?],
+  content: [Bool],
+  starts: Starts?,
+  fits: fn(Probe) -> Bool fails E,
+) -> Bool {
+  if span.overlap > 0 {
+    return before is some(previous)
+      and starts is some(places)
+      and is_taken_from(previous, span, places, content, fits)
+  }
+
+  fits(span.probe()) returns does_fit
+    and span.is_oversized != does_fit
+    and if span.is_oversized {
+      is_one_node(boundaries, span.start + 1, span.end)
+        and no_step_fits(span.start, span.end, span.number, boundaries, fits)
+    }
 }

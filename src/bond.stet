@@ -117,12 +117,23 @@ fn bind_after_blank<E>(
   reach: Size,
   fits: fn(Probe) -> Bool fails E,
 ) fails E {
+  spec is_ready = is_ordered(bonds) and every bond in bonds {
+    bond.start < (old boundaries).size
+      and ((old boundaries)[bond.start] is none or is_edge(old boundaries, bond.start))
+  }
+
+  claim if succeeds { is_thinned(boundaries, old boundaries, bonds) }
+  claim if succeeds and is_ready { is_bound_after(opening.start, boundaries, old boundaries) }
+
   first = bonds.partition_point(bond => bond.start <= opening.start)
   after_last = bonds.partition_point(bond => bond.start < reach)
   if first >= after_last { return }
 
   first_content = opening.start + (content[opening.start..].find(true) else return)
   for index in reverse first..after_last {
+    invariant is_thinned(boundaries, old boundaries, bonds)
+    invariant if is_ready { is_bound_after(opening.start, boundaries, old boundaries) }
+
     bond = bonds[index]
     if bond.follower > first_content or boundaries[bond.start] is none { continue }
     own = Opening { start: bond.start, number: opening.number }
@@ -524,6 +535,18 @@ spec fn is_bound_from<E>(
     and if is_edge(found, start) { new_steps_fit(opening, left, found, fits) }
 }
 
+// Nothing up to `start` has changed, and each stretch that has lost a boundary starts at a later
+// node.
+spec fn is_bound_after(start: Int, left: [Boundary?], found: [Boundary?]) -> Bool {
+  left.size == found.size
+    and (every at in 0..min(start + 1, found.size) { left[at] == found[at] })
+    and every from: Size, to: Size {
+      if is_step(left, from, to) and not is_step(found, from, to) {
+        from > start and is_edge(found, from)
+      }
+    }
+}
+
 // `left` are the boundaries that are left while the document is being planned.
 pub spec fn Binding.goes_with(self, left: [Boundary?]) -> Bool {
   is_thinned(left, @found, @bonds)
@@ -558,7 +581,8 @@ pub spec fn is_bound_for<E>(
           and to <= end
           and is_step(left, from, to)
           and not is_step(found, from, to) {
-        is_edge(found, from) and fits(opening.at(from).probe(to)) returns true
+        is_edge(found, from)
+          and (from > opening.start or fits(opening.at(from).probe(to)) returns true)
       }
     })
     and (opening.number == 0 or every bond in bonds {

@@ -90,7 +90,8 @@ fn context_of<T: Owned + Copy>(
       )
     }
 
-    if from < extents[earlier].repeats_until { context.push(marked(siblings[earlier], :repeated)) }
+    sibling = siblings[earlier]
+    if from < extents[earlier].repeats_until { context.push(marked(sibling, :repeated)) }
     at = earlier
   }
 

@@ -120,6 +120,18 @@ pub fn with_overlap<E>(
   content: [Bool],
   fits: fn(Probe) -> Bool fails E,
 ) -> Span? fails E {
+  require before.end == plain.start
+
+  claim if succeeds and result is some(span) { span == Span { ..plain, overlap: span.overlap } }
+
+  claim if succeeds
+      and result is some(span)
+      and span.overlap > plain.overlap
+      and not plain.is_oversized
+      and has_content(content, plain.start, plain.end) {
+    is_taken_from(before, span, starts, content, fits)
+  }
+
   if before.is_oversized { return plain }
   Span { start, end, number, .. } = plain
   overlaps = starts.overlaps(before, first_content, content)

@@ -387,6 +387,11 @@ pub fn is_unbreakable<E>(
   boundaries: Boundaries,
   fits: fn(Probe) -> Bool fails E,
 ) -> Bool fails E {
+  claim if succeeds and result {
+    is_one_node(boundaries, span.start + 1, span.end)
+      and no_step_fits(span.start, span.end, span.number, boundaries, fits)
+  }
+
   first_end = next_boundary(boundaries, span.start)
   not fits(Probe { start: span.start, end: first_end, number: span.number })
     and oversized_end(boundaries, first_end, span.end, span.number, fits) == span.end

@@ -324,6 +324,36 @@ fn Job.with_cuts<T: Owned + Copy, E>(
   spans: [Span],
   measure: fn(Node<T>) -> Int fails E,
 ) -> List<Span>? fails E {
+  spec setting = @setting(document, boundaries, count)
+  spec amount = @starts?.amount else 0
+  spec is_ready =
+    @goes_with(document, boundaries) and setting.is_plan(spans) and plan.are_numbered(spans, true)
+
+  claim if succeeds and is_ready and result is some(more) {
+    more.size == count and setting.is_plan(more) and plan.are_numbered(more, true)
+  }
+
+  claim if succeeds
+      and is_ready
+      and result is some(more)
+      and (every span in spans { @is_flagged_rightly(document, span, count, measure) }) {
+    every span in more { @is_flagged_rightly(document, span, count, measure) }
+  }
+
+  claim if succeeds
+      and is_ready
+      and result is some(more)
+      and setting.flags_only_unbreakable(spans, measure) {
+    setting.flags_only_unbreakable(more, measure)
+  }
+
+  claim if succeeds
+      and is_ready
+      and result is some(more)
+      and setting.copies_only_ends(spans, amount, measure) {
+    setting.copies_only_ends(more, amount, measure)
+  }
+
   added.with_cuts(
     spans,
     count,
