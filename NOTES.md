@@ -2,12 +2,13 @@
 
 ## Open questions
 - **Does a closing bracket belong to a sentence if there's a space after the stop?** It's taken to,
-  since any closing bracket does. So in "( Stir. ) Pour." a sentence starts at "Pour", and not at ")".
+  since any closing bracket does. So in "( Stir. ) Pour." a sentence starts at "Pour", and not at
+  ")".
 - **May a long run be broken by a guess at later labels?** If labels differ in size, a node may be
   parted from the next in its run since that one was to stay with its own follower, and then doesn't
   under the label that it really gets. The two would have fit together, so rule 3 gives way. It's
-  left so, since moving that cut changes the labels after it. A node is never parted from the rest of
-  its run if all of that fits.
+  left so, since moving that cut changes the labels after it. A node is never parted from the rest
+  of its run if all of that fits.
 
 ## Rules that must always hold
 1. No piece is over my limit, by my measure and with its context, overlap and label counted, unless
@@ -38,8 +39,9 @@
     number and the true count. It's the last child of the root, and is marked as repeated. It counts
     toward the limit, so a node that fits alone but not with its label is flagged as oversized.
 12. If no count is found to come out true, cuts are added to make up the larger one. Only as many
-    are added as it needs, and none that gains nothing, even if a needed one leaves a blank piece. In
-    rules 3, 6 and 7, a piece's room is what its own label leaves, and they give way only to these.
+    are added as it needs, and none that gains nothing, even if a needed one leaves a blank piece.
+    In rules 3, 6 and 7, a piece's room is what its own label leaves, and they give way only to
+    these.
 13. With no labels asked for, or if there's one piece without them, labels change no answer.
 
 ## Other rules
@@ -48,14 +50,16 @@
 - A text of which not one character fits with its context is unbreakable. So under a heading as
   large as the limit, a whole paragraph is one oversized piece.
 - In a run of headings that can't all stay together, the earlier one gives way.
-- A heading doesn't join an oversized node. It ends the piece before, and is repeated above the node.
+- A heading doesn't join an oversized node. It ends the piece before, and is repeated above the
+  node.
 - The search doesn't look past a boundary that doesn't fit. So if a tokenizer counts part of a word
   as more than all of it, a text that only just fits may still be cut.
 - A heading and what follows "would fit" if they do in a piece that starts at that heading, or at
   one that repeats in the run of headings just above it. They differ if a repeat costs more.
   Only for such a run is a heading kept with its text in a piece that starts earlier.
 - An empty node or a no-break space is content, unless its rule says that it isn't.
-- A whole node whose children are all white space is content, unless its own rule says that it isn't.
+- A whole node whose children are all white space is content, unless its own rule says that it
+  isn't.
 - The boundaries around a node that isn't content rank as they do around any whole node. If it
   doesn't fit, its piece is both oversized and blank.
 - A word is cut to stay with a heading only if it wouldn't fit in any piece uncut, with its

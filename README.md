@@ -84,7 +84,7 @@ fields, and `Rule.heading(level)` the first four.
 | Field | The node |
 |-|-|
 | `stays_whole` | is never cut. |
-| `stays_with_next` | is in one piece with the first word or whole node after it, if both would fit. |
+| `stays_with_next` | is in one piece with the first word or whole node after it, if both would fit. The spaces after that word may start the next piece. |
 | `repeats` | is copied above its later siblings, to the end of its section or parent, unless no content is left of that where the piece or its overlap starts. It's never cut. |
 | `section_level` | starts a section, which ends at the next sibling with that level or a smaller one. |
 | `is_inline` | is part of running text, like a link, so its edges aren't preferred places to cut. |
@@ -95,11 +95,11 @@ between the shallowest nodes, and among those, the ones before the smallest sect
 text, come blank lines, lines, sentences, words and characters.
 
 Sentences are found by punctuation alone. These marks belong to the sentence whose stop they follow:
-any closing bracket; `"`, `'`, `”`, `’` or `»` straight after the stop; any quotation mark with white
-space after it and none before; and a `»` with a space or no-break space before it and white space
-after. A typed "1. " or "Dr. " ends a sentence, unless a small letter follows. An inline anchor or
-footnote mark after a stop hides the sentence's end. A run of blank lines is cut at its end, unless
-it doesn't fit in a piece.
+any closing bracket; `"`, `'`, `”`, `’` or `»` straight after the stop; any quotation mark with
+white space after it and none before; and a `»` with a space or no-break space before it and white
+space after. A typed "1. " or "Dr. " ends a sentence, unless a small letter follows. An inline
+anchor or footnote mark after a stop hides the sentence's end. A run of blank lines is cut at its
+end, and inside it only as a last resort, as a word is.
 
 **Overlap.** With an `overlap` above zero, a piece starts, under its usual headings, with a copy of
 the end of what was new in the piece before. That adds at most your amount to its size, counting any
@@ -203,7 +203,7 @@ tested.
 
 | Proved | Only tested |
 |-|-|
-| No piece ends between a node that stays with the next and what follows it, if both would fit in a piece that starts at that node. What follows is the next word or whole node, with anything that this is itself kept with. | That the word is left uncut, and what happens if it has to be cut. A run of headings that fits only because its first isn't a repeat. With labels, a node that has no content, and a run that can't all stay together. |
+| No piece ends between a node that stays with the next and what follows it, if both would fit in a piece that starts at that node. What follows is the next word with the spaces after it, or the next whole node, with anything that this is itself kept with. | That they stay together if they fit only without those spaces. That the word is left uncut, and what happens if it has to be cut. A run of headings that fits only because its first isn't a repeat. With labels, a node that has no content, and that a run that can't all stay together parts no node from a rest of it that would fit. |
 | Each cut is at the last of the highest boundaries that fit. To avoid a blank piece, a piece may go on to a lower one, or take in a blank stretch after its cut. | The choice of a boundary inside a word, or between a node and what it stays with. |
 | No piece is blank if it could have gone on to the end of a word or node with some content, or would have fit in the piece before, unless that's oversized. | Going on to one of those same boundaries, and that a word is cut for this just when it has to be. |
 
@@ -217,9 +217,13 @@ These limits apply to both tables:
   it that a piece can be built and measured between any two boundaries.
 
 The tests use examples and random documents, whose texts have accents, emoji, CR LF, quotes and
-Japanese full stops. Their measures count text, charge more or less for marks and flags, round up,
-or jump about as a tokenizer does. Except under that last kind, the pieces are compared with a slow
-model's. Pieces with overlap aren't compared under the one that rounds either. Labels are tried with
-a fixed size, one that grows, a long last one and one that jumps about. Labeled pieces aren't
-compared if cuts were added, or if labels differ in size and there's a run of three or more nodes
-that stay with the next.
+Japanese full stops. Every closing bracket and quotation mark in Unicode is tried. The measures
+count text, charge more or less for marks and flags, round up, or jump about as a tokenizer does.
+Except under that last kind, the pieces are compared with a slow model's. Pieces with overlap aren't
+compared under the one that rounds either.
+
+Labels are tried with a fixed size, one that grows, a long last one and two that jump about. If cuts
+were added, one piece fewer has to be too few, and the model's own cuts have to stay. If just one
+was added and there's no overlap, it has to be the best that would serve. If labels differ in size
+and there's a run of three or more nodes that stay with the next, the pieces aren't compared. Such
+runs have their own tests for stranding, as do nodes with no content.
