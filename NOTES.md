@@ -1,15 +1,5 @@
 # Notes
 
-## Open questions
-- **Does a closing bracket belong to a sentence if there's a space after the stop?** It's taken to,
-  since any closing bracket does. So in "( Stir. ) Pour." a sentence starts at "Pour", and not at
-  ")".
-- **May a long run be broken by a guess at later labels?** If labels differ in size, a node may be
-  parted from the next in its run since that one was to stay with its own follower, and then doesn't
-  under the label that it really gets. The two would have fit together, so rule 3 gives way. It's
-  left so, since moving that cut changes the labels after it. A node is never parted from the rest
-  of its run if all of that fits.
-
 ## Rules that must always hold
 1. No piece is over my limit, by my measure and with its context, overlap and label counted, unless
    it's flagged as oversized. Then all that's new in it is one unbreakable node, which is flagged
@@ -19,7 +9,9 @@
    pieces gives me my document back.
 3. A heading is never stranded from what follows it when both would fit. White space and nodes that
    aren't content don't count as what follows, and nor do the spaces after its word. Those that
-   don't fit start the next piece, even if that's then blank.
+   don't fit start the next piece, even if that's then blank. There's one exception: with labels
+   that differ in size, a run that can't all stay together may part two neighbors that would have
+   fit. A node is never parted from the rest of its run if all of that fits.
 4. Each piece can be read alone: it has its ancestors, the headings and table headers that it or
    its overlap is under and no others, and its list items have the numbers that they had. Even if
    it's blank, it isn't under one whose section or parent has no content left where it starts, with
@@ -76,6 +68,8 @@
 - A heading is context only inside its own parent, though it stays with what follows that parent.
 - Spaces stay with the word before them, and indentation with its line. Blank lines aren't
   indentation, even at the start of a text, so a piece or an overlap may start after them.
+- A closing bracket belongs to the sentence before it even after a space, so in "( Stir. ) Pour." a
+  sentence starts at "Pour".
 - To a closing quote, the end of a text counts as white space. The space before a French » may be of
   any width, and a piece or an overlap may still start there, as it may at any word.
 - A line ends at LF or CR LF. A lone CR, a form feed or a Unicode line separator ranks as a space.
@@ -111,9 +105,6 @@
   ends a piece before its first sentence does, its overlap leaves room for all of it.
 - A text that's the whole document, and of which characters fit alone but none with a label, is cut
   into two or more oversized pieces. As one piece it would have no label, and so could be cut.
-- If labels differ in size, a run of nodes that stay with the next, and can't all stay together, may
-  be broken at another place than its pieces' own labels would give. That takes three or more nodes,
-  or two if the first has no content.
 - A node with no content stays with what follows if both fit with the label of the piece that they
   would start, even if that's only so once the white space before them has joined another piece.
 - Labels are also made for counts that turn out to be wrong. The count is always at least 2, and the
