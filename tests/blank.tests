@@ -1,20 +1,11 @@
-import docchunks
-import ./notation { parse, rule_for, show, text_size }
+import ./notation { pieces_of, report }
 
 const paragraph = "p'Boil the water. Warm the pot.'"
-
-// Shows each piece with its size, and says if it's blank.
-fn report(source: Str, limit: Int) -> List<Text> {
-  document = parse(source)
-  pieces = docchunks.split(document, limit, text_size, rule_for)
-  expect docchunks.rejoin(pieces) == document
-  pieces.map(piece => "{piece.size} {if piece.is_blank { "blank " } else { "" }}{show(piece.tree)}")
-}
 
 fn each_newline() -> Text { "{each("t", "span")}'\n'" }
 
 fn blanks(source: Str, limit: Int) -> List<Bool> {
-  docchunks.split(parse(source), limit, text_size, rule_for).map(piece => piece.is_blank)
+  pieces_of(source, limit).map(piece => piece.is_blank)
 }
 
 test "a piece is blank if all that's new in it is white space, whatever it repeats" {

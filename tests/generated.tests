@@ -1,13 +1,7 @@
 // The rules that can be read straight off the pieces, tried on random documents.
 
-import docchunks { Node, Piece }
-import ./sample { Limit, Measure, Script, Tag }
-
-data Trial { seed: Int, script: Script, limit: Limit, measure: Measure }
-
-fn Trial.document(self) -> Node<Tag> { sample.document(@seed, @script) }
-
-fn Trial.pieces(self) -> List<Piece<Tag>> { @measure.split(@document(), @limit) }
+import docchunks { Node }
+import ./sample { Tag, Trial }
 
 // Lists the nodes that aren't repeats, without looking inside those that can't be cut.
 fn new_nodes(node: Node<Tag>) -> List<Node<Tag>> {

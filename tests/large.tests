@@ -1,5 +1,5 @@
 import docchunks { Node, Rule }
-import ./notation { rule_for, text_size }
+import ./notation { fraction, rule_for, text_size }
 
 test "the measuring for each piece doesn't grow with the document" {
   sentence = "The keeper walks the row of hives at dawn. "
@@ -167,8 +167,6 @@ test "with any overlap, the measuring for each piece doesn't grow with the docum
 
   expect measured <= 60 * text_size(document)
 }
-
-fn fraction(number: Int, count: Int) -> Node<Text> { Node.leaf("n", " ({number}/{count})") }
 
 test "a hundred thousand pieces each get their label" {
   set_time_limit(120s)

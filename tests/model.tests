@@ -3,10 +3,7 @@
 
 import docchunks { Node, Piece, Rule }
 import random
-import ./sample { Label, Limit, Measure, Script, Tag }
-
-// The model knows a character only by finding it in `sample.letters`.
-type KnownScript = Script where it != :fragmented
+import ./sample { Label, Measure, Tag, Trial }
 
 fn letters_of(text: Str) -> List<Text> {
   if text.is_empty() { return [] }
@@ -425,12 +422,13 @@ fn Model.pieces(self) -> List<Piece<Tag>> { @measure.split(@document, @limit, @a
 
 fn Model.expect_same_pieces(self) { expect @pieces().map(piece => piece.tree) == @trees() }
 
-data Trial { seed: Int, script: KnownScript, limit: Limit, measure: Measure }
+// The model knows a character only by finding it in `sample.letters`.
+type KnownTrial = Trial where it.script != :fragmented
 
-fn Trial.model(self) -> Model { Model.new(sample.document(@seed, @script), @limit, @measure) }
+fn Trial.model(self) -> Model { Model.new(@document(), @limit, @measure) }
 
 // The model looks past a cut that doesn't fit, so it needs a measure that grows with the piece.
-type GrowingTrial = Trial where it.measure != :erratic
+type GrowingTrial = KnownTrial where it.measure != :erratic
 
 test "the pieces are the model's" (trial: GrowingTrial) { trial.model().expect_same_pieces() }
 
@@ -587,7 +585,7 @@ test "every short run of headings is kept with its text, whatever a repeat costs
   }
 }
 
-test "no character or whole node of an oversized piece would fit in a piece" (trial: Trial) {
+test "no character or whole node of an oversized piece would fit in a piece" (trial: KnownTrial) {
   model = trial.model()
   var start = 0
   for piece in model.pieces() {
@@ -683,7 +681,7 @@ fn Model.expect_sound_overlaps(self) {
 
 // This doesn't depend on which repeats the model gives a piece.
 test "a piece with content is under no heading or header that it says nothing about" (
-  trial: Trial,
+  trial: KnownTrial,
   amount: Amount,
 ) {
   model = Model { ..trial.model(), amount }
@@ -719,7 +717,7 @@ fn Model.expect_right_overlaps(self) {
 
 type Amount = Int where -1 <= it <= 70
 
-test "overlaps are the model's, and break no rule" (trial: Trial, amount: Amount) {
+test "overlaps are the model's, and break no rule" (trial: KnownTrial, amount: Amount) {
   Model { ..trial.model(), amount }.expect_right_overlaps()
 }
 
@@ -844,11 +842,11 @@ fn Model.expect_right_labels(self) {
   expect pieces.map(piece => piece.tree) == model.trees()
 }
 
-test "labeled pieces are the model's, and break no rule" (trial: Trial, label: Label) {
+test "labeled pieces are the model's, and break no rule" (trial: KnownTrial, label: Label) {
   Model { ..trial.model(), label }.expect_right_labels()
 }
 
-test "so are labeled pieces that overlap" (trial: Trial, label: Label, amount: Amount) {
+test "so are labeled pieces that overlap" (trial: KnownTrial, label: Label, amount: Amount) {
   Model { ..trial.model(), label, amount }.expect_right_labels()
 }
 
@@ -954,6 +952,6 @@ test "nor is a node in a run that can't all stay together, with content or not" 
 }
 
 test "nor is any node of a random document" (trial: GrowingTrial, limit: Room, amount: Amount) {
-  nodes: List<Node<Tag>> = [sample.document(trial.seed, trial.script)]
+  nodes: List<Node<Tag>> = [trial.document()]
   unevenly_labeled(nodes, limit, trial.measure, amount).expect_none_stranded()
 }

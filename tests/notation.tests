@@ -2,7 +2,7 @@
 // Before a name, + is a reopened node, * a repeated one and ! an oversized one. Square brackets
 // are around text that's overlap, and ~ is before a repeated node that's a part of the overlap.
 
-import docchunks { Node, Rule }
+import docchunks { Node, Piece, Rule }
 
 const name_bytes = ascii_set_where(c => c.is_letter() or c.is_digit())
 
@@ -76,3 +76,37 @@ pub fn rule_for(node: Node<Text>) -> Rule {
 pub fn cut(source: Str, limit: Int) -> List<Text> {
   docchunks.split(parse(source), limit, text_size, rule_for).map(piece => show(piece.tree))
 }
+
+// Splits as `cut` does, and checks the pieces' sizes and flags, and that they rejoin.
+pub fn pieces_of(
+  source: Str,
+  limit: Int,
+  overlap: Int = 0,
+  label: (fn(Int, Int) -> Node<Text>)? = none,
+) -> List<Piece<Text>> {
+  document = parse(source)
+  pieces = docchunks.split(document, limit, text_size, rule_for, overlap, label)
+  expect docchunks.rejoin(pieces) == document
+  for piece in pieces {
+    expect piece.size == text_size(piece.tree) and piece.is_oversized == (piece.size > limit)
+  }
+
+  pieces
+}
+
+// Shows each piece with its size, and says if it's blank.
+pub fn describe(pieces: [Piece<Text>]) -> List<Text> {
+  pieces.map(piece => "{piece.size} {if piece.is_blank { "blank " } else { "" }}{show(piece.tree)}")
+}
+
+pub fn report(
+  source: Str,
+  limit: Int,
+  overlap: Int = 0,
+  label: (fn(Int, Int) -> Node<Text>)? = none,
+) -> List<Text> {
+  describe(pieces_of(source, limit, overlap, label))
+}
+
+// Makes a label such as " (2/7)".
+pub fn fraction(number: Int, count: Int) -> Node<Text> { Node.leaf("n", " ({number}/{count})") }

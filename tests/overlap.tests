@@ -1,13 +1,5 @@
 import docchunks { Node }
-import ./notation { parse, rule_for, show, text_size }
-
-// Shows each piece with its size, and says if it's blank.
-fn report(source: Str, limit: Int, overlap: Int) -> List<Text> {
-  document = parse(source)
-  pieces = docchunks.split(document, limit, text_size, rule_for, overlap)
-  expect docchunks.rejoin(pieces) == document
-  pieces.map(piece => "{piece.size} {if piece.is_blank { "blank " } else { "" }}{show(piece.tree)}")
-}
+import ./notation { parse, report, rule_for, show, text_size }
 
 const tea =
   "doc(h1'Tea' p'Boil the water. Warm the pot. Add the leaves. Wait a while. Pour it out.')"

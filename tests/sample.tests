@@ -121,3 +121,10 @@ pub fn Measure.split(
   make = label.map(kind => label_node(kind, _, _))
   docchunks.split(document, limit, node => @size(node), node => node.value.rule, overlap, make)
 }
+
+// A random document, and how it's split.
+pub data Trial { seed: Int, script: Script, limit: Limit, measure: Measure }
+
+pub fn Trial.document(self) -> Node<Tag> { document(@seed, @script) }
+
+pub fn Trial.pieces(self) -> List<Piece<Tag>> { @measure.split(@document(), @limit) }
