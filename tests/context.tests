@@ -1,4 +1,4 @@
-import ./notation { cut }
+import ./notation { cut, describe, pieces_of, report }
 
 test "a table's caption and header are repeated and counted, until the table ends" {
   expect cut("doc(table(caption'C' thead(th'H') tr'aa' tr'bb') p'cccc')", 4) == [
@@ -69,4 +69,22 @@ test "a table with only white space left is reopened without its header" {
 test "a blank piece has a heading just if there's more to read under it" {
   expect cut("doc(h1'A' p'bb cc ' anchor'x')", 3)
     == ["doc(h1'A' p'bb')", "+doc(*h1'A' +p' ')", "+doc(*h1'A' +p'cc')", "+doc(+p' ' anchor'x')"]
+}
+
+test "a numbered header keeps its number where it's repeated, and its list starts at that" {
+  pieces = pieces_of("ol(thead'Kit' tr'Boil' tr'Warm' tr'Stir')", 7)
+  expect describe(pieces) == [
+    "7 ol(thead#1'Kit' tr#2'Boil')",
+    "7 +ol(*thead#1'Kit' tr#3'Warm')",
+    "7 +ol(*thead#1'Kit' tr#4'Stir')",
+  ]
+  expect pieces.map(piece => piece.tree.first_number()) == [1, 1, 1]
+}
+
+test "sibling headers pile up, since none ends the one before" {
+  expect report("doc(thead'A' p'Boil.' thead'B' p'Stir.' p'Pour.')", 7) == [
+    "6 doc(thead'A' p'Boil.')",
+    "7 +doc(*thead'A' thead'B' p'Stir.')",
+    "7 +doc(*thead'A' *thead'B' p'Pour.')",
+  ]
 }

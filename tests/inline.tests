@@ -1,4 +1,4 @@
-import ./notation { cut }
+import ./notation { cut, report }
 
 test "a paragraph is cut at a sentence, and not at the edge of an emphasized word" {
   expect cut("p(span'A ' em'b' span' c. D ' em'e' span' f g.')", 11)
@@ -31,4 +31,15 @@ test "the edges of a whole inline node rank as its text does" {
 test "each key in a text with no spaces stays with its own value" {
   expect cut("p(key'a:' span'12,' key'b:' span'34,' key'c:' span'56')", 8)
     == ["p(key'a:' span'12,')", "+p(key'b:' span'34,')", "+p(key'c:' span'56')"]
+}
+
+test "an anchor or a footnote mark after a stop hides the end of the sentence" {
+  first = "span'Boil the water.'"
+  second = "span' Warm the pot and stir.'"
+  expect report("p({first} {second})", 30)
+    == ["16 p({first} span' ')", "22 +p(+span'Warm the pot and stir.')"]
+  expect report("p({first} pin {second})", 30)
+    == ["29 p({first} pin span' Warm the pot ')", "9 +p(+span'and stir.')"]
+  expect report("p({first} link'[1]' {second})", 30)
+    == ["28 p({first} link'[1]' span' Warm the ')", "13 +p(+span'pot and stir.')"]
 }

@@ -236,3 +236,16 @@ test "a harmless cut serves if it shortens the overlap that crowds the next piec
   expect pieces_of(source, 44, overlap: 15, label: more_or_end).map(piece => new_text(piece.tree))
     == ["Boil the water and warm it.", "Go on. ", "Stir it.", "Add the tea leaves.\n"]
 }
+
+test "headings, a table's header, overlap and labels all work together" {
+  text = "p'Boil the water. Warm the pot. Add the leaves.'"
+  rows = "thead'Kind' tr'Plum' tr'Quince' tr'Black cherry'"
+  source = "doc(h1'Tea' {text} t'\n' h1'Jam' table({rows} tr'Apricot'))"
+  expect report(source, 38, overlap: 14, label: fraction) == [
+    "25 doc(h1'Tea' p'Boil the water. ' *n' (1/5)')",
+    "34 +doc(*h1'Tea' +p'[the water. ]Warm the pot. ' *n' (2/5)')",
+    "38 +doc(*h1'Tea' +p'[Warm the pot. ]Add the leaves.' *n' (3/5)')",
+    "36 +doc(t'\n' h1'Jam' table({rows}) *n' (4/5)')",
+    "32 +doc(*h1'Jam' +table(*thead'Kind' ~tr'[Black cherry]' tr'Apricot') *n' (5/5)')",
+  ]
+}

@@ -1,6 +1,6 @@
 import docchunks { Node }
 import unicode
-import ./notation { cut, rule_for, text_size }
+import ./notation { cut, report, rule_for, text_size }
 
 fn parts(text: Str, limit: Int) -> List<Text> {
   docchunks.split(Node<Text>.leaf("p", text), limit, text_size, rule_for)
@@ -128,4 +128,24 @@ test "a word isn't flagged if it's one token, though each of its characters is t
   word = Node<Text>.leaf("p", "雨風")
   pieces = docchunks.split(word, 1, node => if node.text == "雨風" { 1 } else { 2 }, rule_for)
   expect pieces.size == 1 and pieces[0].tree == word and not pieces[0].is_oversized
+}
+
+test "a lone CR, a form feed or a line separator ranks as a space, and only an LF ends a line" {
+  (gap, size) = each(("\r", 17), ("\u{c}", 17), ("\u{2028}", 19))
+  expect report("p'Boil it{gap}and stir it well'", 19)
+    == ["{size} p'Boil it{gap}and stir '", "7 +p'it well'"]
+  expect report("p'Boil it\nand stir it well'", 19) == ["8 p'Boil it\n'", "16 +p'and stir it well'"]
+}
+
+test "an abbreviation or a typed number ends a sentence" {
+  expect report("p'Ask Dr. Lee about the tea.'", 20)
+    == ["8 p'Ask Dr. '", "18 +p'Lee about the tea.'"]
+  expect report("p'1. Boil the water and warm the pot.'", 32)
+    == ["3 p'1. '", "32 +p'Boil the water and warm the pot.'"]
+}
+
+test "a word boundary is taken sooner than a place inside a run of blank lines" {
+  newlines = "\n".repeat(10)
+  expect report("p'Boil the water.{newlines}Warm the pot.'", 20)
+    == ["9 p'Boil the '", "16 +p'water.{newlines}'", "13 +p'Warm the pot.'"]
 }
