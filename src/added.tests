@@ -36,7 +36,7 @@ test "an added cut sooner cuts a word than leaves a blank, and does that sooner 
   expect cuts_in_turn("doc(h1'A' p'bb' t'\n' p'c' t'\n')", [6], 5) == [4, 2, 5, 3, 1]
 }
 
-test "it would sooner leave a blank than make a piece oversized, but wouldn't strand" {
+test "an added cut would sooner leave a blank than make a piece oversized, but wouldn't strand" {
   (last_two, ends) = each(("pre'd' t' '", [2, 3, 4, 5]), ("h1'D' pre'e'", [1, 2, 3, 5]))
   source = "doc(p'a' p'b' pre'c' {last_two})"
   expect ends_with_cuts(source, [2, 3, 5], 4, at => if at == 3 { 0 } else { 9 }) == ends

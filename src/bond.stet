@@ -209,7 +209,7 @@ fn held_bonds(bonds: [Bond]) -> List<Bool> {
   held
 }
 
-// A repeat may be larger than its original, as when it's labeled "(cont.)". So whatever in the run
+// A repeat may be larger than its original, as when "(cont.)" is added. So whatever in the run
 // after `first` didn't fit under a copy of it gets another try under the node itself.
 fn bind_run<E>(
   edit boundaries: Boundaries,

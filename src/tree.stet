@@ -4,9 +4,9 @@
 // - original: it appears here for the first time.
 // - reopened: it began in an earlier piece. Its value and number are repeats, its text is new apart
 //   from any overlap, and its children have marks of their own.
-// - repeated: it's a copy that's only here as context or overlap, and so is everything inside it.
+// - repeated: it's only here as context, overlap or a label, and so is everything inside it.
 //
-// An overlap has no case of its own, since callers match on these three.
+// Overlaps and labels have no cases of their own, since callers match on these three.
 pub type Mark = original | reopened | repeated
 
 // `value` is the caller's own, such as a tag with its attributes, and is copied into every piece

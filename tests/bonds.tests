@@ -50,7 +50,7 @@ test "a heading stays with a word whose spaces don't fit, and those start the ne
   expect cut("doc(once'Brew' p'Boil   ')", 9) == ["doc(once'Brew' p'Boil ')", "+doc(+p'  ')"]
 }
 
-test "so does a run of headings, though the last of them has room for the spaces" {
+test "a run of headings stays with a word, though only the last has room for its spaces" {
   expect cut("doc(once'A' once'B' p'cc d')", 4) == ["doc(once'A' once'B' p'cc')", "+doc(+p' d')"]
 }
 
@@ -68,25 +68,25 @@ test "a heading may end the document" {
   expect cut("doc(p'aa' h1'A' t' ')", 2) == ["doc(p'aa')", "+doc(h1'A' t' ')"]
 }
 
-fn size_with_labels(node: Node<Text>) -> Int {
-  label = if node.mark == :repeated { "(cont.)" } else { "" }
-  label.size + node.text.size + node.children.sum(child => size_with_labels(child))
+fn size_with_suffixes(node: Node<Text>) -> Int {
+  suffix = if node.mark == :repeated { "(cont.)" } else { "" }
+  suffix.size + node.text.size + node.children.sum(child => size_with_suffixes(child))
 }
 
 test "a run of headings stays with a row that fits under them, but not under their repeats" {
   document = parse("doc(h1'A' h2'B' table(thead'H' tr'a' tr'b'))")
-  pieces = docchunks.split(document, 4, size_with_labels, rule_for)
+  pieces = docchunks.split(document, 4, size_with_suffixes, rule_for)
   expect show(pieces[0].tree) == "doc(h1'A' h2'B' table(thead'H' tr'a'))"
 }
 
 test "a run of three headings stays with its text, though no two fit under a repeat" {
   document = parse("doc(h1'A' h2'B' h3'C' p'aa bb')")
-  pieces = docchunks.split(document, 6, size_with_labels, rule_for)
+  pieces = docchunks.split(document, 6, size_with_suffixes, rule_for)
   expect show(pieces[0].tree) == "doc(h1'A' h2'B' h3'C' p'aa ')"
 }
 
 test "a heading stays with its text inside a node that's too large to stay with the next" {
   document = parse("doc(h1'A' lead(h2'B' p'aa bb') p'c')")
-  pieces = docchunks.split(document, 5, size_with_labels, rule_for)
+  pieces = docchunks.split(document, 5, size_with_suffixes, rule_for)
   expect show(pieces[0].tree) == "doc(h1'A' lead(h2'B' p'aa '))"
 }

@@ -201,7 +201,7 @@ test "with an overlap, labels that gain a digit get no word cut" {
   expect pieces[8..].map(piece => piece.size) == [19, 9]
 }
 
-test "nor do they make a thousand pieces into ten thousand" {
+test "with an overlap, labels that gain a digit don't make a thousand pieces into ten thousand" {
   pieces =
     pieces_of("doc({"p'Boil-the-pot.' ".repeat(990)}{last_six})", 24, overlap: 10, label: fraction)
   expect pieces.size == 1_000 and not pieces.any(piece => piece.is_oversized)

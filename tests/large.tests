@@ -90,8 +90,8 @@ test "in a long row of small nodes, with any rules, nothing much larger than a p
   )
 }
 
-// Under the heading's label, each of these is oversized and blank, and all of them join the
-// heading.
+// Under the heading's repeat, with its "(cont.)", each of these is oversized and blank. All of them
+// join the heading.
 test "a long run of blank nodes that join one piece aren't each measured with all the others" {
   gaps = List.filled(2_000, Node<Text>.leaf("t", "\n"))
   document = Node<Text>.branch("doc", [
@@ -110,8 +110,8 @@ test "a long run of blank nodes that join one piece aren't each measured with al
 }
 
 fn trimmed_size(node: Node<Text>) -> Int {
-  label = if node.mark == :repeated { " (cont.)" } else { "" }
-  label.size + node.text.trim().size + node.children.sum(child => trimmed_size(child))
+  suffix = if node.mark == :repeated { " (cont.)" } else { "" }
+  suffix.size + node.text.trim().size + node.children.sum(child => trimmed_size(child))
 }
 
 test "a long run of newlines is cut into full blank pieces, with little measuring for each" {

@@ -576,7 +576,7 @@ test "every short run of headings is kept with its text, whatever a repeat costs
 
   document.children.push(Node.leaf(Tag { id: 5, rule: Rule {} }, "aa aa"))
 
-  measure = each(Measure.labeled, :abridged)
+  measure = each(Measure.continued, :abridged)
   for limit in 9..=22 {
     model = Model.new(document, limit, measure)
     model.expect_none_stranded()
@@ -643,7 +643,7 @@ test "blank nodes around any other are cut as the model cuts them, at every limi
 
   var last_id = 0
   number_nodes(edit document, edit last_id)
-  measure = each(Measure.steady, :labeled)
+  measure = each(Measure.steady, :continued)
   for limit in 3..=26 {
     model = Model.new(document, limit, measure)
     model.expect_none_blank_needlessly()
@@ -846,7 +846,11 @@ test "labeled pieces are the model's, and break no rule" (trial: KnownTrial, lab
   Model { ..trial.model(), label }.expect_right_labels()
 }
 
-test "so are labeled pieces that overlap" (trial: KnownTrial, label: Label, amount: Amount) {
+test "labeled pieces that overlap are the model's, and break no rule" (
+  trial: KnownTrial,
+  label: Label,
+  amount: Amount,
+) {
   Model { ..trial.model(), label, amount }.expect_right_labels()
 }
 
@@ -860,7 +864,7 @@ test "cuts are only added as the model would add them, at every limit" (seed: In
 }
 
 test "a count that added cuts can make true isn't passed over for a larger one" {
-  (seed, limit, measure) = each((444468174, 39, Measure.labeled), (640830061, 12, Measure.steady))
+  (seed, limit, measure) = each((444468174, 39, Measure.continued), (640830061, 12, Measure.steady))
   model = Model { ..Model.new(sample.document(seed, :plain), limit, measure), label: :jumpy }
   model.expect_right_labels()
 }
@@ -943,7 +947,7 @@ test "with labels that differ in size, a node with no content isn't stranded" (
   model.expect_none_parted_needlessly()
 }
 
-test "nor is a node in a run that can't all stay together, with content or not" (
+test "with labels that differ in size, no node is parted from a rest of its run that would fit" (
   seed: Int,
   limit: Room,
 ) {
@@ -951,7 +955,11 @@ test "nor is a node in a run that can't all stay together, with content or not" 
   unevenly_labeled(nodes, limit, :steady, seed.floor_mod(2) * 8).expect_none_stranded()
 }
 
-test "nor is any node of a random document" (trial: GrowingTrial, limit: Room, amount: Amount) {
+test "with labels that differ in size, no node of a random document is stranded" (
+  trial: GrowingTrial,
+  limit: Room,
+  amount: Amount,
+) {
   nodes: List<Node<Tag>> = [trial.document()]
   unevenly_labeled(nodes, limit, trial.measure, amount).expect_none_stranded()
 }

@@ -63,17 +63,17 @@ fn random_rule(edit rng: Rng, depth: Int) -> Rule {
 }
 
 // Each of these counts the text, and one more for each node.
-// - labeled: a repeat or a reopened node costs more than its original, as with "(cont.)".
+// - continued: a repeat or a reopened node costs more than its original, as with "(cont.)".
 // - abridged: a repeat's text is left out, and so is all of an oversized node.
 // - erratic: like a tokenizer, it may give a longer text a smaller size. It also charges for marks.
 // - rounded: it counts in twos, so what a part adds depends on the rest.
-pub type Measure = steady | labeled | abridged | erratic | rounded
+pub type Measure = steady | continued | abridged | erratic | rounded
 
 pub fn Measure.size(self, node: Node<Tag>) -> Int {
   if self == :abridged and node.is_oversized { return 0 }
   own = match self {
     :steady => 1 + node.text.size
-    :labeled => 1 + node.text.size + 6 * Int(node.mark)
+    :continued => 1 + node.text.size + 6 * Int(node.mark)
     :abridged => 1 + if node.mark == :repeated { 0 } else { node.text.size }
     :erratic => node.text.size * 7 % 11 + Int(node.mark)
     :rounded => return Measure.steady.size(node).ceil_div(2)
@@ -87,7 +87,7 @@ pub fn Measure.size(self, node: Node<Tag>) -> Int {
 // - growing: it grows with both numbers as digits do, but at 3 and 6 rather than 10 and 100.
 // - ending: the last is the longest.
 // - jumpy: its length has no order.
-// - uneven: nor has this one's, but only up to number 12, and whatever the count.
+// - uneven: its length has no order up to number 12, and doesn't depend on the count.
 pub type Label = fixed | growing | ending | jumpy | uneven
 
 pub fn Label.node(self, number: Int, count: Int) -> Node<Tag> {

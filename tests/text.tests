@@ -57,11 +57,11 @@ test "any closing bracket belongs to the sentence whose stop it follows" {
   expect_one_sentence("A a{each(".{bracket} ", "。{bracket}", ". {bracket} ")}")
 }
 
-test "so does any quotation mark with white space after it and none before" {
+test "any quotation mark with white space after it and none before closes its sentence" {
   expect_one_sentence("A a{each(".", "。")}{each_with_property("Quotation_Mark")}{each(" ", "\t")}")
 }
 
-test "so does a French closing quote, after any kind of space" {
+test "a French closing quote belongs to its sentence, after any kind of space" {
   space = each_with_property("Space_Separator")
   expect_one_sentence("A a{each(".", "。")}{space}» ")
 }
