@@ -1,5 +1,5 @@
 import ./outline { Outline }
-import ../tests/notation { parse, rule_for }
+import ../tests/support/notation { parse, rule_for }
 
 // Returns where the spans end once there are `count`. They did end at `ends`, and any piece has
 // room for as many positions as `room` gives for its number.

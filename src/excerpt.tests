@@ -1,5 +1,5 @@
 import ./outline { Outline }
-import ../tests/notation { parse, rule_for, show }
+import ../tests/support/notation { parse, rule_for, show }
 
 // The span has to be between boundaries of this document, as those that are planned are.
 fn shown(source: Text, span: Span) -> Text {

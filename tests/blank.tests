@@ -1,4 +1,4 @@
-import ./notation { pieces_of, report }
+import ./support/notation { pieces_of, report }
 
 const paragraph = "p'Boil the water. Warm the pot.'"
 

@@ -1,5 +1,5 @@
 import docchunks { Node }
-import ./notation { cut, parse, rule_for, show }
+import ./support/notation { cut, parse, rule_for, show }
 
 test "a node moves to the next piece with what follows it" {
   expect cut("doc(p'aa' lead'L' p'bb')", 3) == ["doc(p'aa')", "+doc(lead'L' p'bb')"]

@@ -1,4 +1,4 @@
-import ./notation { cut, describe, pieces_of, report }
+import ./support/notation { cut, describe, pieces_of, report }
 
 test "a table's caption and header are repeated and counted, until the table ends" {
   expect cut("doc(table(caption'C' thead(th'H') tr'aa' tr'bb') p'cccc')", 4) == [

@@ -1,4 +1,4 @@
-import ./notation { cut, report }
+import ./support/notation { cut, report }
 
 test "a paragraph is cut at a sentence, and not at the edge of an emphasized word" {
   expect cut("p(span'A ' em'b' span' c. D ' em'e' span' f g.')", 11)

@@ -1,5 +1,5 @@
 import docchunks { Node }
-import ./notation { describe, fraction, parse, pieces_of, report, rule_for, text_size }
+import ./support/notation { describe, fraction, parse, pieces_of, report, rule_for, text_size }
 
 const tea = "doc(h1'Tea' p'Boil the water.' p'Warm the teapot.' p'Add the leaves.')"
 

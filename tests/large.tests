@@ -1,5 +1,5 @@
 import docchunks { Node, Rule }
-import ./notation { fraction, rule_for, text_size }
+import ./support/notation { fraction, rule_for, text_size }
 
 test "the measuring for each piece doesn't grow with the document" {
   sentence = "The keeper walks the row of hives at dawn. "

@@ -2,8 +2,8 @@
 // which are its characters and the nodes that can't be cut, and looks at every cut between two.
 
 import docchunks { Node, Piece, Rule }
-import random
-import ./sample { Label, Measure, Tag, Trial }
+import ./support/documents { branch, leaf, runs }
+import ./support/sample { Label, Measure, Tag, Trial }
 
 fn letters_of(text: Str) -> List<Text> {
   if text.is_empty() { return [] }
@@ -437,7 +437,7 @@ test "a short text is cut as the model cuts it, at every limit" {
   ending = each("", ".", "?", "。", "！", "e\u{301}") + each("", "\"", "」", "“", " »")
   gap = each("", " ", "\u{3000}", "\u{a0}", "\r\n", "\r\n\t\r\n ")
   text = "B. B a{ending}{gap}{each("a", "B", "。", ")", "🇫🇷", "“", "» ")}a a"
-  document = Node.leaf(Tag { id: 0, rule: Rule {} }, text)
+  document = leaf(text)
   for limit in 6..=text.size { Model.new(document, limit, :steady).expect_same_pieces() }
 }
 
@@ -445,17 +445,9 @@ test "a text is cut as the model cuts it, whichever part of it is a whole inline
   letters = letters_of("a B. B\n  a? a\n\nB。B  a")
   start = each(0..letters.size)
   end = each(start..=letters.size)
-  inline_rule = Rule { is_inline: true }
-  whole = Tag { id: 1, rule: Rule { ..inline_rule, stays_whole: true } }
-  document = Node {
-    value: Tag { id: 0, rule: Rule {} },
-    text: letters[..start].join(""),
-    children: [
-      Node.leaf(whole, letters[start..end].join("")),
-      Node.leaf(Tag { id: 2, rule: inline_rule }, letters[end..].join("")),
-    ],
-  }
-
+  whole = leaf(letters[start..end].join(""), Rule { is_inline: true, stays_whole: true })
+  rest = leaf(letters[end..].join(""), Rule { is_inline: true })
+  document = branch([whole, rest], text: letters[..start].join(""))
   for limit in 5..=24 { Model.new(document, limit, :steady).expect_same_pieces() }
 }
 
@@ -552,10 +544,8 @@ test "a heading is kept with a word of any length, whatever lies between them" {
   )
   gap = each("", " ", "\u{3000}", "\n", "\n  ", "  \n")
   text_rule = Rule { is_inline: each(false, true) }
-  document = Node.branch(Tag { id: 0, rule: Rule {} }, [
-    Node.leaf(Tag { id: 1, rule }, "BB"),
-    Node.leaf(Tag { id: 2, rule: text_rule }, "{gap}aaaaaa{each("", " a", "   a", "\n\n")}"),
-  ])
+  document =
+    branch([leaf("BB", rule), leaf("{gap}aaaaaa{each("", " a", "   a", "\n\n")}", text_rule)])
 
   for limit in 4..=16 {
     model = Model.new(document, limit, :steady)
@@ -569,13 +559,7 @@ test "a heading is kept with a word of any length, whatever lies between them" {
 test "every short run of headings is kept with its text, whatever a repeat costs" {
   rules = [Rule.heading(1), Rule.heading(2), Rule.header(), Rule { stays_with_next: true }]
   run = [each(rules), each(rules), each(rules), each(rules)]
-  var document = Node.leaf(Tag { id: 0, rule: Rule {} })
-  for index, rule in run {
-    document.children.push(Node.leaf(Tag { id: index + 1, rule }, "B"))
-  }
-
-  document.children.push(Node.leaf(Tag { id: 5, rule: Rule {} }, "aa aa"))
-
+  document = branch(run.map(rule => leaf("B", rule)) + [leaf("aa aa")])
   measure = each(Measure.continued, :abridged)
   for limit in 9..=22 {
     model = Model.new(document, limit, measure)
@@ -627,22 +611,11 @@ test "no piece is blank if it could have gone on or joined another" (trial: Grow
 // Random documents seldom have blank nodes at every turn, as parsed HTML does.
 test "blank nodes around any other are cut as the model cuts them, at every limit" {
   (gap_text, is_content) = each(("\n", true), ("   ", true), ("", false), ("a B", false))
-  gap = Node.leaf(Tag { id: 0, rule: Rule { is_inline: each(false, true), is_content } }, gap_text)
+  gap = leaf(gap_text, Rule { is_inline: each(false, true), is_content })
   rule = each(Rule {}, Rule.heading(1), Rule { stays_with_next: true }, Rule { is_inline: true })
   text = each("aaaaaa", "aaaa   a", "  aaaa", "a. B a")
-  var document = Node.branch(Tag { id: 0, rule: Rule {} }, [
-    gap,
-    Node.leaf(Tag { id: 0, rule }, "BB"),
-    Node.branch(Tag { id: 0, rule: Rule {} }, [
-      gap,
-      Node.leaf(Tag { id: 0, rule: Rule {} }, text),
-      gap,
-    ]),
-    gap,
-  ])
+  document = branch([gap, leaf("BB", rule), branch([gap, leaf(text), gap]), gap])
 
-  var last_id = 0
-  number_nodes(edit document, edit last_id)
   measure = each(Measure.steady, :continued)
   for limit in 3..=26 {
     model = Model.new(document, limit, measure)
@@ -651,12 +624,6 @@ test "blank nodes around any other are cut as the model cuts them, at every limi
     model.expect_none_parted_needlessly()
     model.expect_same_pieces()
   }
-}
-
-fn number_nodes(edit node: Node<Tag>, edit last_id: Int) {
-  last_id += 1
-  node.value.id = last_id
-  for edit child in node.children { number_nodes(edit child, edit last_id) }
 }
 
 // This doesn't depend on how the model chooses its cuts or its overlaps.
@@ -733,21 +700,19 @@ test "running text overlaps as the model says, with any node in the middle of it
     Rule { is_inline: true, stays_whole: true },
     Rule { is_content: false },
   )
-  gap = Node.leaf(Tag { id: 0, rule: Rule {} }, "\n")
-  var document = Node.branch(Tag { id: 0, rule: Rule {} }, [
-    Node.branch(Tag { id: 0, rule: Rule {} }, [
-      Node.leaf(Tag { id: 0, rule: Rule { is_inline: true } }, "B a. B é a\n  aa a"),
+  gap = leaf("\n")
+  document = branch([
+    branch([
+      leaf("B a. B é a\n  aa a", Rule { is_inline: true }),
       gap,
-      Node.leaf(Tag { id: 0, rule }, "B a"),
-      Node.leaf(Tag { id: 0, rule: Rule { is_inline: true } }, " a a. B"),
+      leaf("B a", rule),
+      leaf(" a a. B", Rule { is_inline: true }),
     ]),
     gap,
-    Node.leaf(Tag { id: 0, rule: Rule {} }, "aaaaaaaa a a. B a"),
+    leaf("aaaaaaaa a a. B a"),
     gap,
   ])
 
-  var last_id = 0
-  number_nodes(edit document, edit last_id)
   measure = each(Measure.all)
   amount = each(4, 30)
   for limit in 6..=42 by 3 {
@@ -888,50 +853,25 @@ test "a long run strands no node, though it's broken where later labels were onl
 // Random documents seldom have a heading that only just fits with its text.
 test "headings are kept with their text by each piece's own label, at every limit" {
   rule = each(Rule.heading(1), Rule { stays_with_next: true })
-  gap = Node.leaf(Tag { id: 0, rule: Rule {} }, "\n")
+  gap = leaf("\n")
   section: List<Node<Tag>> = [
-    Node.leaf(Tag { id: 0, rule }, "BB"),
-    Node.leaf(Tag { id: 0, rule: Rule { stays_whole: each(false, true) } }, "aaaa aa"),
+    leaf("BB", rule),
+    leaf("aaaa aa", Rule { stays_whole: each(false, true) }),
   ]
 
   nodes = if each(false, true) { section + [gap] } else { section }
-  var document = Node.branch(Tag { id: 0, rule: Rule {} }, List.filled(4, nodes).join([]))
-  var last_id = 0
-  number_nodes(edit document, edit last_id)
+  document = branch(List.filled(4, nodes).join([]))
   label = each(Label.all)
   for limit in 8..=28 {
     Model { ..Model.new(document, limit, :steady), label }.expect_right_labels()
   }
 }
 
-// Makes four texts, each of which may be in a node of its own with what comes before it. That may
-// be some newlines, and then it's a run of nodes that stay with the next, of which `with_content`
-// is the share that have content.
-fn runs(seed: Int, shortest: Int, longest: Int, with_content: F64) -> List<Node<Tag>> {
-  var rng = random.new(seed), nodes = List<Node<Tag>>()
-  plain = Tag { id: 0, rule: Rule {} }
-  for _ in 0..4 {
-    var group = List<Node<Tag>>()
-    if rng.chance(0.5) { group.push(Node.leaf(plain, "\n".repeat(1 + rng.below(3)))) }
-    for _ in 0..shortest + rng.below(longest - shortest + 1) {
-      rule = Rule { stays_with_next: true, stays_whole: true, is_content: rng.chance(with_content) }
-      group.push(Node.leaf(Tag { id: 0, rule }, "B".repeat(1 + rng.below(4))))
-    }
-
-    group.push(Node.leaf(plain, "a".repeat(1 + rng.below(9)) + " a".repeat(rng.below(3))))
-    if rng.chance(0.5) { nodes.push(Node.branch(plain, group)) } else { nodes.append(group) }
-  }
-
-  nodes
-}
-
 // An added cut may strand a node. So this ends the document with enough oversized nodes that its
 // last labels are alike, and then the count makes no difference and comes out true by itself.
 fn unevenly_labeled(nodes: List<Node<Tag>>, limit: Int, measure: Measure, amount: Int) -> Model {
-  filler = Node.leaf(Tag { id: 0, rule: Rule { stays_whole: true } }, "a".repeat(2 * limit))
-  var document = Node.branch(Tag { id: 0, rule: Rule {} }, nodes + List.filled(14, filler))
-  var last_id = 0
-  number_nodes(edit document, edit last_id)
+  filler = leaf("a".repeat(2 * limit), Rule { stays_whole: true })
+  document = branch(nodes + List.filled(14, filler))
   model = Model { ..Model.new(document, limit, measure, amount), label: :uneven }
   Model { ..model, count: model.pieces().size }
 }

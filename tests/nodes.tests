@@ -1,5 +1,5 @@
 import docchunks { Node }
-import ./notation { cut, parse, rule_for, show, text_size }
+import ./support/notation { cut, parse, rule_for, show, text_size }
 
 test "a document that fits is one piece, even if it's empty" {
   expect cut("doc(p'ab' hr p'cd')", 4) == ["doc(p'ab' hr p'cd')"]

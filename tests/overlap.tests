@@ -1,5 +1,5 @@
 import docchunks { Node }
-import ./notation { parse, report, rule_for, show, text_size }
+import ./support/notation { parse, report, rule_for, show, text_size }
 
 const tea =
   "doc(h1'Tea' p'Boil the water. Warm the pot. Add the leaves. Wait a while. Pour it out.')"

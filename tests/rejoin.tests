@@ -1,5 +1,5 @@
 import docchunks { AlreadyMarked, Piece, rejoin }
-import ./notation { parse, rule_for, show, text_size }
+import ./support/notation { parse, rule_for, show, text_size }
 
 const source = "doc(ol(li'aa' li(p'bb' pre'long')) p'cc')"
 

@@ -1,6 +1,6 @@
 import docchunks { Node }
 import unicode
-import ./notation { cut, report, rule_for, text_size }
+import ./support/notation { cut, report, rule_for, text_size }
 
 fn parts(text: Str, limit: Int) -> List<Text> {
   docchunks.split(Node<Text>.leaf("p", text), limit, text_size, rule_for)

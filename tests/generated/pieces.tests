@@ -1,7 +1,7 @@
 // The rules that can be read straight off the pieces, tried on random documents.
 
 import docchunks { Node }
-import ./sample { Tag, Trial }
+import ../support/sample { Tag, Trial }
 
 // Lists the nodes that aren't repeats, without looking inside those that can't be cut.
 fn new_nodes(node: Node<Tag>) -> List<Node<Tag>> {
