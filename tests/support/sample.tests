@@ -6,6 +6,7 @@ import random { Rng }
 pub data Tag { id: Int, rule: Rule }
 
 pub type Limit = Int where -1 <= it <= 60
+pub type Amount = Int where -1 <= it <= 70
 
 // Each of these is one character to a reader, whichever of the others are beside it.
 pub const letters =
