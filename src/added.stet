@@ -31,7 +31,7 @@ pub fn with_cuts<E>(
   }
 
   claim if succeeds and is_ready and result is some(planned) {
-    are_kept_or_sound(planned, spans, boundaries, content, starts, fits)
+    are_kept_or_remade(planned, spans, boundaries, content, starts, fits)
   }
 
   harms = harms_of(spans, boundaries, content, bonds)
@@ -49,7 +49,7 @@ pub fn with_cuts<E>(
 
     invariant if index > 0 { planned[planned.size - 1].end == ends[index - 1] }
     invariant if is_ready {
-      are_kept_or_sound(planned, spans, boundaries, content, starts, fits)
+      are_kept_or_remade(planned, spans, boundaries, content, starts, fits)
     }
 
     plain = Span { start: planned.last()?.end else 0, end, number: planned.size + 1 }
@@ -259,7 +259,7 @@ fn Draft.as_one_piece<E>(self, before: Span?, plain: Span, fits: fn(Probe) -> Bo
   }
 
   claim if succeeds and result is some(span) {
-    is_sound(before, span, @boundaries, @content, @starts, fits)
+    has_right_flag_and_overlap(before, span, @boundaries, @content, @starts, fits)
   }
 
   if not fits(plain.probe()) {
@@ -292,7 +292,7 @@ fn Draft.end_to_reach(self, first_content: Size, end: Size) -> Size? {
 
 // Each span is one of the `earlier`, as is the one before it, or else has the right flag and
 // overlap.
-pub spec fn are_kept_or_sound<E>(
+pub spec fn are_kept_or_remade<E>(
   spans: [Span],
   earlier: [Span],
   boundaries: [Boundary?],
@@ -304,11 +304,11 @@ pub spec fn are_kept_or_sound<E>(
     before: Span? = spans.get(index - 1)
     span.end < boundaries.size
       and ((earlier.get(index) == span and earlier.get(index - 1) == before)
-        or is_sound(before, span, boundaries, content, starts, fits))
+        or has_right_flag_and_overlap(before, span, boundaries, content, starts, fits))
   }
 }
 
-spec fn is_sound<E>(
+spec fn has_right_flag_and_overlap<E>(
   before: Span?,
   span: Span,
   boundaries: [Boundary?],

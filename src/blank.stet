@@ -33,7 +33,7 @@ pub fn go_on<E>(
   }
 
   claim if succeeds and result != span { fits(result.probe()) }
-  claim if succeeds and plan.ends_highest(span, boundaries, fits) {
+  claim if succeeds and plan.has_highest_end(span, boundaries, fits) {
     is_best_end(result.opening(), result.end, boundaries, content, fits)
   }
 

@@ -351,7 +351,7 @@ pub spec fn Bond.is_broken_by(self, cut: Int) -> Bool { @start < cut <= @followe
 
 // No span ends between a node and its follower, if they fit up to the end of what follows. That's
 // the end of a word, other than one that's itself kept with what comes after it.
-pub spec fn strand_none<E>(
+pub spec fn none_stranded<E>(
   spans: [Span],
   bonds: [Bond],
   boundaries: [Boundary?],
@@ -405,7 +405,7 @@ spec fn cannot_keep<E>(
 
 // Each span ends at a boundary, and at none that's lower or earlier than it has to be, except to
 // avoid a blank piece. So a blank stretch that couldn't go on may come after the span's own end.
-pub spec fn end_highest<E>(
+pub spec fn none_cut_too_low<E>(
   spans: [Span],
   bonds: [Bond],
   boundaries: [Boundary?],

@@ -43,16 +43,16 @@ pub fn excerpt<T: Owned + Copy>(node: Node<T>, extent: Extent, span: Span) -> No
     part.children = context_of(first, from, node.children, extent.children)
   }
 
-  spec is_sound = lays_out(extent, node) and meets(span, extent)
+  spec is_ready = lays_out(extent, node) and meets(span, extent)
   spec context = part.children
-  prove if is_sound {
+  prove if is_ready {
     first == extent.ended_by(from)
       and after_last == extent.begun_by(span.end)
       and first <= after_last
   }
 
   for index in first..after_last {
-    invariant if is_sound {
+    invariant if is_ready {
       every at in first..index {
         is_excerpt(
           part.children[context.size + at - first],

@@ -335,7 +335,7 @@ fn next_span<E>(boundaries: Boundaries, opening: Opening, fits: fn(Probe) -> Boo
     no_step_fits(result.start, result.end, result.number, boundaries, fits)
   }
 
-  claim if succeeds { ends_highest(result, boundaries, fits) }
+  claim if succeeds { has_highest_end(result, boundaries, fits) }
 
   reach = horizon(boundaries, opening, fits)
   if highest_end(boundaries, opening, opening.start, reach, fits) is some(end) {
@@ -542,7 +542,7 @@ pub spec fn is_best<E>(
   content: [Bool],
   fits: fn(Probe) -> Bool fails E,
 ) -> Bool {
-  is_sound(span, binding, content, fits)
+  does_no_needless_harm(span, binding, content, fits)
     and bond.beats_rivals(span.opening(), span.end, binding.bonds, binding.found, content, fits)
 }
 
@@ -555,13 +555,13 @@ pub spec fn is_finished<E>(
 ) -> Bool {
   opaque
 
-  is_sound(span, binding, content, fits)
+  does_no_needless_harm(span, binding, content, fits)
     and bond.ends_above_rivals(span, binding.bonds, binding.found, content, fits)
 }
 
 // A span is flagged just if it doesn't fit, and is oversized or blank only if it has to be. If it's
 // numbered, it strands nothing.
-pub spec fn is_sound<E>(
+pub spec fn does_no_needless_harm<E>(
   span: Span,
   binding: Binding,
   content: [Bool],
@@ -665,7 +665,7 @@ pub spec fn no_step_fits<E>(
 }
 
 // The span ends at the last of the highest boundaries before the place where the room runs out.
-pub spec fn ends_highest<E>(
+pub spec fn has_highest_end<E>(
   span: Span,
   boundaries: [Boundary?],
   fits: fn(Probe) -> Bool fails E,

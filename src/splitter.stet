@@ -55,18 +55,18 @@ pub fn split<T: Owned + Copy, E>(
     copy_only_ends(result, document, outline, limit, amount, label, measure)
   }
 
-  spec is_forced = skips_a_count(document, old outline, limit, amount, label, measure)
+  spec may_add_cuts = skips_a_count(document, old outline, limit, amount, label, measure)
 
   claim if succeeds and is_ready {
-    strand_no_heading(result, document, outline, limit, label, measure) or is_forced
+    strand_no_heading(result, document, outline, limit, label, measure) or may_add_cuts
   }
 
   claim if succeeds and is_ready {
-    end_highest(result, document, outline, limit, label, measure) or is_forced
+    end_highest(result, document, outline, limit, label, measure) or may_add_cuts
   }
 
   claim if succeeds and is_ready {
-    avoid_blanks(result, document, outline, limit, label, measure) or is_forced
+    avoid_blanks(result, document, outline, limit, label, measure) or may_add_cuts
   }
 
   spec whole = outline
@@ -106,7 +106,7 @@ pub fn split<T: Owned + Copy, E>(
   }
 
   prove if is_ready { identical(job, Job.new(whole, limit, amount, label)) }
-  prove if is_ready { setting.cuts_best(spans, measure) or is_forced }
+  prove if is_ready { setting.cuts_best(spans, measure) or may_add_cuts }
 
   count = if label is none { 1 } else { spans.size }
   var pieces = List<Piece<T>>()
@@ -417,14 +417,17 @@ fn bound_spans<E>(
 
   claim if succeeds and is_ready { result.size >= 1 and plan.are_numbered(result, count > 1) }
   claim if succeeds and is_ready and count == 1 {
-    bond.strand_none(result, bonds, boundaries, fits)
+    bond.none_stranded(result, bonds, boundaries, fits)
   }
 
   claim if succeeds and is_ready and count > 1 {
     every span in result { bond.keeps_bonds(span, bonds, boundaries, content, fits) }
   }
 
-  claim if succeeds and is_ready { bond.end_highest(result, bonds, boundaries, content, fits) }
+  claim if succeeds and is_ready {
+    bond.none_cut_too_low(result, bonds, boundaries, content, fits)
+  }
+
   claim if succeeds and is_ready {
     bond.none_blank_needlessly(result, bonds, boundaries, content, fits)
   }
@@ -445,7 +448,7 @@ fn bound_spans<E>(
   spans = plan.spans(edit boundaries, content, binding, starts, fits)
   prove every span in spans {
     if is_ready {
-      plan.is_sound(span, binding, content, fits)
+      plan.does_no_needless_harm(span, binding, content, fits)
         and bond.ends_above_rivals(span, binding.bonds, binding.found, content, fits)
     }
   } by {
@@ -461,9 +464,9 @@ fn bound_spans<E>(
   }
 
   prove if is_ready and count == 1 {
-    bond.strand_none(spans, binding.bonds, binding.found, fits)
+    bond.none_stranded(spans, binding.bonds, binding.found, fits)
   } by {
-    bond.strand_none_if_kept(spans, binding.bonds, binding.cuts, binding.found, fits)
+    bond.none_stranded_if_kept(spans, binding.bonds, binding.cuts, binding.found, fits)
   }
 
   proof bond.hold_in_any_order(spans, binding.bonds, bonds, binding.found, content, fits)

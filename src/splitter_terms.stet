@@ -31,7 +31,7 @@ pub spec fn strand_no_heading<T: Owned + Copy, E>(
 ) -> Bool {
   setting = Setting.new(document, outline, limit, label, pieces.size)
   any spans: List<Span> {
-    setting.are_pieces(pieces, spans) and setting.strands_none(spans, measure)
+    setting.are_pieces(pieces, spans) and setting.strands_no_heading(spans, measure)
   }
 }
 
@@ -45,7 +45,7 @@ pub spec fn end_highest<T: Owned + Copy, E>(
 ) -> Bool {
   setting = Setting.new(document, outline, limit, label, pieces.size)
   any spans: List<Span> {
-    setting.are_pieces(pieces, spans) and setting.ends_highest(spans, measure)
+    setting.are_pieces(pieces, spans) and setting.cuts_at_highest_boundaries(spans, measure)
   }
 }
 
@@ -161,7 +161,9 @@ spec fn Setting.cuts_best<T: Owned + Copy, E>(
 ) -> Bool {
   opaque
 
-  @strands_none(spans, measure) and @ends_highest(spans, measure) and @avoids_blanks(spans, measure)
+  @strands_no_heading(spans, measure)
+    and @cuts_at_highest_boundaries(spans, measure)
+    and @avoids_blanks(spans, measure)
 }
 
 // A document that's laid out, with what decides whether a piece of it would fit.
@@ -222,13 +224,13 @@ spec fn Setting.are_pieces<T: Owned + Copy>(self, pieces: [Piece<T>], spans: Lis
     }
 }
 
-spec fn Setting.strands_none<T: Owned + Copy, E>(
+spec fn Setting.strands_no_heading<T: Owned + Copy, E>(
   self,
   spans: [Span],
   measure: fn(Node<T>) -> Int fails E,
 ) -> Bool {
   if @count == 1 {
-    bond.strand_none(spans, @bonds, @boundaries, probe => @would_fit(probe, measure))
+    bond.none_stranded(spans, @bonds, @boundaries, probe => @would_fit(probe, measure))
   } else {
     every span in spans {
       bond.keeps_bonds(span, @bonds, @boundaries, @content, probe => @would_fit(probe, measure))
@@ -236,12 +238,12 @@ spec fn Setting.strands_none<T: Owned + Copy, E>(
   }
 }
 
-spec fn Setting.ends_highest<T: Owned + Copy, E>(
+spec fn Setting.cuts_at_highest_boundaries<T: Owned + Copy, E>(
   self,
   spans: [Span],
   measure: fn(Node<T>) -> Int fails E,
 ) -> Bool {
-  bond.end_highest(spans, @bonds, @boundaries, @content, probe => @would_fit(probe, measure))
+  bond.none_cut_too_low(spans, @bonds, @boundaries, @content, probe => @would_fit(probe, measure))
 }
 
 // No span is blank that could have gone on or joined the one before.
@@ -393,12 +395,12 @@ proof fn cuts_best_by_the_measure<T: Owned + Copy, E>(
     if probe.amount is none and setting.would_fit(probe, measure) { fits(probe) returns true }
   }
 
-  require bond.end_highest(spans, setting.bonds, setting.boundaries, setting.content, fits)
+  require bond.none_cut_too_low(spans, setting.bonds, setting.boundaries, setting.content, fits)
   require bond.none_blank_needlessly(
     spans, setting.bonds, setting.boundaries, setting.content, fits,
   )
   require if setting.count == 1 {
-    bond.strand_none(spans, setting.bonds, setting.boundaries, fits)
+    bond.none_stranded(spans, setting.bonds, setting.boundaries, fits)
   } else {
     every span in spans {
       bond.keeps_bonds(span, setting.bonds, setting.boundaries, setting.content, fits)
@@ -415,7 +417,7 @@ proof fn cuts_best_by_the_measure<T: Owned + Copy, E>(
     fits,
     probe => setting.would_fit(probe, measure),
   )
-  prove setting.strands_none(spans, measure)
-  prove setting.ends_highest(spans, measure)
+  prove setting.strands_no_heading(spans, measure)
+  prove setting.cuts_at_highest_boundaries(spans, measure)
   prove setting.avoids_blanks(spans, measure)
 }

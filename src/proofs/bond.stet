@@ -61,7 +61,7 @@ proof fn same_steps(start: Size, end: Size, left: [Boundary?], found: [Boundary?
 }
 
 // A span can't end where a boundary has been removed.
-pub proof fn strand_none_if_kept<E>(
+pub proof fn none_stranded_if_kept<E>(
   spans: [Span],
   bonds: [Bond],
   left: [Boundary?],
@@ -74,7 +74,7 @@ pub proof fn strand_none_if_kept<E>(
     is_kept_if_it_fits(bond, Opening { start: 0 }, left, found, fits)
   }
 
-  claim strand_none(spans, bonds, found, fits)
+  claim none_stranded(spans, bonds, found, fits)
 }
 
 // The order of the bonds makes no difference.
@@ -110,8 +110,8 @@ pub proof fn hold_in_any_order<E>(
     }
   }
 
-  claim if strand_none(spans, ordered, boundaries, fits) {
-    strand_none(spans, bonds, boundaries, fits)
+  claim if none_stranded(spans, ordered, boundaries, fits) {
+    none_stranded(spans, bonds, boundaries, fits)
   }
 }
 
@@ -128,12 +128,12 @@ pub proof fn hold_with_less_room<E>(
     if probe.amount is none and stricter(probe) returns true { fits(probe) returns true }
   }
 
-  claim if strand_none(spans, bonds, boundaries, fits) {
-    strand_none(spans, bonds, boundaries, stricter)
+  claim if none_stranded(spans, bonds, boundaries, fits) {
+    none_stranded(spans, bonds, boundaries, stricter)
   }
 
-  claim if end_highest(spans, bonds, boundaries, content, fits) {
-    end_highest(spans, bonds, boundaries, content, stricter)
+  claim if none_cut_too_low(spans, bonds, boundaries, content, fits) {
+    none_cut_too_low(spans, bonds, boundaries, content, stricter)
   }
 
   claim if none_blank_needlessly(spans, bonds, boundaries, content, fits) {
