@@ -3,11 +3,10 @@
 // of them would then have to be cut again.
 
 import ./bond { Bond }
-import ./boundary { Boundary }
+import ./boundary { Boundaries, Boundary, is_one_node }
 import ./overlap { Starts, is_taken_from, with_overlap }
-import ./plan {
-  Boundaries, Probe, Span, are_consecutive, are_numbered, is_one_node, is_unbreakable, no_step_fits,
-}
+import ./reach { is_unbreakable, no_step_fits }
+import ./span { Probe, Span, are_consecutive, are_numbered }
 
 // Returns `count` spans, or none if it finds no cuts that serve.
 pub fn with_cuts<E>(

@@ -2,11 +2,10 @@
 // joins the span before it. It ends only at boundaries that bonds have left, so no heading is
 // stranded for it.
 
-import ./boundary { Boundary }
-import ./plan {
-  Boundaries, Opening, Probe, Span, end_of_letters, end_of_word, ends_word, has_room, highest_end,
-  horizon, is_preferred, next_boundary, start_of_word,
-}
+import ./boundary { Boundaries, Boundary, is_preferred }
+import ./reach { has_highest_end, has_room, highest_end, horizon }
+import ./span { Opening, Probe, Span }
+import ./word { end_of_letters, end_of_word, ends_word, start_of_word }
 
 pub fn is_blank(content: [Bool], start: Size, end: Size) -> Bool {
   claim start <= end and result == not has_content(content, start, end)
@@ -33,7 +32,7 @@ pub fn go_on<E>(
   }
 
   claim if succeeds and result != span { fits(result.probe()) }
-  claim if succeeds and plan.has_highest_end(span, boundaries, fits) {
+  claim if succeeds and has_highest_end(span, boundaries, fits) {
     is_best_end(result.opening(), result.end, boundaries, content, fits)
   }
 

@@ -5,13 +5,12 @@
 
 part proofs/bond
 
-import ./blank { has_content }
-import ./boundary { Boundary }
+import ./blank { has_content, is_best_end, is_stuck, none_can_join }
+import ./boundary { Boundaries, Boundary, is_step, next_boundary }
 import ./outline { is_edge }
-import ./plan {
-  Boundaries, Opening, Probe, Span, end_of_letters, end_of_word, is_one_node, no_step_fits,
-  respects, ends_word, has_room, is_step, next_boundary, start_of_word,
-}
+import ./reach { has_room, no_step_fits, respects }
+import ./span { Opening, Probe, Span }
+import ./word { end_of_letters, end_of_word, ends_word, start_of_word }
 
 // `start` is where a node that stays with the next begins, and `follower` is the first position
 // after that node that isn't white space. `repeats` is from the node's rule.
@@ -443,7 +442,7 @@ pub spec fn none_blank_needlessly<E>(
   content: [Bool],
   fits: fn(Probe) -> Bool fails E,
 ) -> Bool {
-  blank.none_can_join(spans, boundaries, content, fits) and every span in spans {
+  none_can_join(spans, boundaries, content, fits) and every span in spans {
     has_content(content, span.start, span.end)
       or cannot_go_on(span.opening().at(span.start), bonds, boundaries, content, fits)
   }

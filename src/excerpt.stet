@@ -3,7 +3,7 @@
 part proofs/excerpt
 
 import ./outline { Extent, are_linked_back, lays_out }
-import ./plan { Span }
+import ./span { Span }
 import ./tree { Mark, Node, is_plain, marked, with_marks, without_flags }
 
 // Returns the part of `node` that's in `span` or its overlap. There has to be some.

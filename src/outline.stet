@@ -4,9 +4,8 @@
 part outline_terms
 
 import ./bond { Bond }
-import ./boundary { Boundary, no_section }
+import ./boundary { Boundaries, Boundary, no_section }
 import ./overlap { Barriers }
-import ./plan { Boundaries }
 import ./prose
 import ./rule { Rule }
 import ./run { Run }

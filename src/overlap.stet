@@ -2,8 +2,10 @@
 
 import ./blank { has_content }
 import ./bond { Binding }
-import ./boundary { Between, Boundary }
-import ./plan { Boundaries, Opening, Probe, Span, Stretch, ends_word }
+import ./boundary { Between, Boundaries, Boundary }
+import ./plan { Stretch, best_span, is_laid_out, is_stretch, stretch_from }
+import ./span { Opening, Probe, Span }
+import ./word { ends_word }
 
 // The places that an overlap may not reach back over, each in order.
 pub data Barriers { section_starts: List<Size> = [], repeat_ends: List<Size> = [] }
@@ -72,13 +74,13 @@ pub fn stretch_with_overlap<E>(
 
   claim if succeeds and is_ready { binding.goes_with(boundaries) }
   claim if succeeds and is_ready and result is some(stretch) {
-    plan.is_laid_out(stretch, binding)
+    is_laid_out(stretch, binding)
       and stretch.span.start == plain.start
       and stretch.span.number == plain.number
   }
 
   claim if succeeds and is_ready and result is some(stretch) {
-    plan.is_stretch(stretch, binding, content, fits)
+    is_stretch(stretch, binding, content, fits)
       and is_taken_from(before, stretch.span, starts, content, fits)
   }
 
@@ -97,10 +99,9 @@ pub fn stretch_with_overlap<E>(
     })
 
     overlap = try overlaps.get(index)
-    span =
-      plan.best_span(Opening { start, overlap, number }, edit boundaries, content, binding, fits)
+    span = best_span(Opening { start, overlap, number }, edit boundaries, content, binding, fits)
     if not span.is_oversized and span.end >= least_end {
-      stretch = plan.stretch_from(span, edit boundaries, content, binding, fits)
+      stretch = stretch_from(span, edit boundaries, content, binding, fits)
       end = stretch.span.end
       if fits(Probe { start, end, overlap, number, amount: starts.amount }) { return stretch }
     }

@@ -5,7 +5,7 @@ part proofs/piece
 import ./excerpt { is_excerpt, meets }
 import ./label { ends_with_repeat, without_label }
 import ./outline { Extent, lays_out }
-import ./plan { Span, are_consecutive, are_numbered }
+import ./span { Span, are_consecutive, are_numbered }
 import ./tree { Node, is_plain }
 
 pub data Piece<T: Owned> {

@@ -3,7 +3,7 @@ import ./bond { Bond }
 // Each digit is a boundary between nodes at that depth, and a dot is a position that has none.
 fn depths(picture: Str) -> Boundaries {
   picture.bytes.map(c => c.to_digit(10)
-    .map(depth => Boundary { between: :nodes, depth: u32(depth) }))
+    .map(depth => boundary.Boundary { between: :nodes, depth: u32(depth) }))
 }
 
 fn spans_of(picture: Str, limit: Int) -> List<Span> {

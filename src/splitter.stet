@@ -8,16 +8,22 @@ part splitter_terms
 
 import ./added
 import ./blank { has_content, is_blank }
-import ./bond { Binding, Bond }
-import ./boundary { Boundary }
+import ./bond {
+  Binding, Bond, ends_above_rivals, hold_in_any_order, hold_with_less_room, keeps_bonds,
+  none_blank_needlessly, none_cut_too_low, none_stranded, none_stranded_if_kept, start_at_edges,
+}
+import ./boundary { Boundaries, Boundary, is_one_node }
 import ./count { Search }
 import ./excerpt { excerpt, is_excerpt, meets, only_flags_differ }
 import ./label { MakeLabel, ends_unflagged, ends_with, ends_with_repeat, with_label, without_label }
 import ./outline { Extent, Outline, has_edge_at, is_edge, lays_out }
 import ./overlap { Starts, are_overlaps_sound }
 import ./piece { Piece, Source, are_pieces_of }
-import ./plan { Boundaries, Probe, Span, ends_word, is_one_node, is_step, no_step_fits }
+import ./plan { does_no_needless_harm, is_finished }
+import ./reach { no_step_fits }
+import ./span { Probe, Span, are_consecutive, are_numbered }
 import ./tree { Node, is_plain, with_marks, without_flags }
+import ./word { ends_word }
 
 pub fn split<T: Owned + Copy, E>(
   document: Node<T>,
@@ -81,9 +87,7 @@ pub fn split<T: Owned + Copy, E>(
 
   spec setting = Setting.new(document, whole, limit, label, spans.size)
   spec is_labeled = label is not none and spans.size > 1
-  prove if is_ready {
-    setting.is_plan(spans) and plan.are_numbered(spans, is_labeled)
-  }
+  prove if is_ready { setting.is_plan(spans) and are_numbered(spans, is_labeled) }
 
   prove if is_ready { setting.flags_only_unbreakable(spans, measure) }
   prove if is_ready { setting.copies_only_ends(spans, amount, measure) }
@@ -217,7 +221,7 @@ fn Job.labeled_spans<T: Owned + Copy, E>(
 
   claim if succeeds and is_ready {
     @setting(document, boundaries, result.size).is_plan(result)
-      and plan.are_numbered(result, result.size > 1)
+      and are_numbered(result, result.size > 1)
   }
 
   claim if succeeds and is_ready {
@@ -277,9 +281,7 @@ fn Job.spans<T: Owned + Copy, E>(
 
   spec setting = @setting(document, old boundaries, count)
 
-  claim if succeeds and is_ready {
-    setting.is_plan(result) and plan.are_numbered(result, count > 1)
-  }
+  claim if succeeds and is_ready { setting.is_plan(result) and are_numbered(result, count > 1) }
 
   claim if succeeds and is_ready {
     every span in result { @is_flagged_rightly(document, span, count, measure) }
@@ -327,10 +329,10 @@ fn Job.with_cuts<T: Owned + Copy, E>(
   spec setting = @setting(document, boundaries, count)
   spec amount = @starts?.amount else 0
   spec is_ready =
-    @goes_with(document, boundaries) and setting.is_plan(spans) and plan.are_numbered(spans, true)
+    @goes_with(document, boundaries) and setting.is_plan(spans) and are_numbered(spans, true)
 
   claim if succeeds and is_ready and result is some(more) {
-    more.size == count and setting.is_plan(more) and plan.are_numbered(more, true)
+    more.size == count and setting.is_plan(more) and are_numbered(more, true)
   }
 
   claim if succeeds
@@ -401,10 +403,10 @@ fn bound_spans<E>(
   fits: fn(Probe) -> Bool fails E,
 ) -> List<Span> fails E {
   spec is_ready =
-    (old boundaries)[0] is not none and bond.start_at_edges(bonds, old boundaries) and count >= 1
+    (old boundaries)[0] is not none and start_at_edges(bonds, old boundaries) and count >= 1
 
   claim if succeeds and is_ready {
-    plan.are_consecutive(result, 0, boundaries.size - 1) and every span in result {
+    are_consecutive(result, 0, boundaries.size - 1) and every span in result {
       span.end < boundaries.size and boundaries[span.end] is not none
     }
   }
@@ -415,21 +417,17 @@ fn bound_spans<E>(
     }
   }
 
-  claim if succeeds and is_ready { result.size >= 1 and plan.are_numbered(result, count > 1) }
-  claim if succeeds and is_ready and count == 1 {
-    bond.none_stranded(result, bonds, boundaries, fits)
-  }
+  claim if succeeds and is_ready { result.size >= 1 and are_numbered(result, count > 1) }
+  claim if succeeds and is_ready and count == 1 { none_stranded(result, bonds, boundaries, fits) }
 
   claim if succeeds and is_ready and count > 1 {
-    every span in result { bond.keeps_bonds(span, bonds, boundaries, content, fits) }
+    every span in result { keeps_bonds(span, bonds, boundaries, content, fits) }
   }
 
-  claim if succeeds and is_ready {
-    bond.none_cut_too_low(result, bonds, boundaries, content, fits)
-  }
+  claim if succeeds and is_ready { none_cut_too_low(result, bonds, boundaries, content, fits) }
 
   claim if succeeds and is_ready {
-    bond.none_blank_needlessly(result, bonds, boundaries, content, fits)
+    none_blank_needlessly(result, bonds, boundaries, content, fits)
   }
 
   claim if succeeds and is_ready {
@@ -448,27 +446,25 @@ fn bound_spans<E>(
   spans = plan.spans(edit boundaries, content, binding, starts, fits)
   prove every span in spans {
     if is_ready {
-      plan.does_no_needless_harm(span, binding, content, fits)
-        and bond.ends_above_rivals(span, binding.bonds, binding.found, content, fits)
+      does_no_needless_harm(span, binding, content, fits)
+        and ends_above_rivals(span, binding.bonds, binding.found, content, fits)
     }
   } by {
-    unfold plan.is_finished(span, binding, content, fits) 1
+    unfold is_finished(span, binding, content, fits) 1
   }
 
   prove if is_ready {
     if count > 1 {
       every span in spans {
-        bond.keeps_bonds(span, binding.bonds, binding.found, content, fits)
+        keeps_bonds(span, binding.bonds, binding.found, content, fits)
       }
     }
   }
 
-  prove if is_ready and count == 1 {
-    bond.none_stranded(spans, binding.bonds, binding.found, fits)
-  } by {
-    bond.none_stranded_if_kept(spans, binding.bonds, binding.cuts, binding.found, fits)
+  prove if is_ready and count == 1 { none_stranded(spans, binding.bonds, binding.found, fits) } by {
+    none_stranded_if_kept(spans, binding.bonds, binding.cuts, binding.found, fits)
   }
 
-  proof bond.hold_in_any_order(spans, binding.bonds, bonds, binding.found, content, fits)
+  proof hold_in_any_order(spans, binding.bonds, bonds, binding.found, content, fits)
   spans
 }

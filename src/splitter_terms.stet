@@ -208,7 +208,7 @@ spec fn Setting.would_fit<T: Owned + Copy, E>(
 
 spec fn Setting.is_plan(self, spans: [Span]) -> Bool {
   spans.size >= 1
-    and plan.are_consecutive(spans, 0, @root.end)
+    and are_consecutive(spans, 0, @root.end)
     and every span in spans { span.end <= @root.end }
 }
 
@@ -230,10 +230,10 @@ spec fn Setting.strands_no_heading<T: Owned + Copy, E>(
   measure: fn(Node<T>) -> Int fails E,
 ) -> Bool {
   if @count == 1 {
-    bond.none_stranded(spans, @bonds, @boundaries, probe => @would_fit(probe, measure))
+    none_stranded(spans, @bonds, @boundaries, probe => @would_fit(probe, measure))
   } else {
     every span in spans {
-      bond.keeps_bonds(span, @bonds, @boundaries, @content, probe => @would_fit(probe, measure))
+      keeps_bonds(span, @bonds, @boundaries, @content, probe => @would_fit(probe, measure))
     }
   }
 }
@@ -243,7 +243,7 @@ spec fn Setting.cuts_at_highest_boundaries<T: Owned + Copy, E>(
   spans: [Span],
   measure: fn(Node<T>) -> Int fails E,
 ) -> Bool {
-  bond.none_cut_too_low(spans, @bonds, @boundaries, @content, probe => @would_fit(probe, measure))
+  none_cut_too_low(spans, @bonds, @boundaries, @content, probe => @would_fit(probe, measure))
 }
 
 // No span is blank that could have gone on or joined the one before.
@@ -252,13 +252,7 @@ spec fn Setting.avoids_blanks<T: Owned + Copy, E>(
   spans: [Span],
   measure: fn(Node<T>) -> Int fails E,
 ) -> Bool {
-  bond.none_blank_needlessly(
-    spans,
-    @bonds,
-    @boundaries,
-    @content,
-    probe => @would_fit(probe, measure),
-  )
+  none_blank_needlessly(spans, @bonds, @boundaries, @content, probe => @would_fit(probe, measure))
 }
 
 // An overlap starts at a word in what was new in the span before, has content, and adds no more
@@ -317,7 +311,7 @@ spec fn Job.goes_with(self, document: Node<T>, boundaries: [Boundary?]) -> Bool 
     and (every at: Size {
       if has_edge_at(@root, at) { is_edge(boundaries, at) }
     })
-    and bond.start_at_edges(@bonds, boundaries)
+    and start_at_edges(@bonds, boundaries)
     and if @starts is some(starts) {
       starts.amount > 0 and every at: Size {
         if starts.has_word_at(at) { at == 0 or ends_word(boundaries, at) }
@@ -395,21 +389,19 @@ proof fn cuts_best_by_the_measure<T: Owned + Copy, E>(
     if probe.amount is none and setting.would_fit(probe, measure) { fits(probe) returns true }
   }
 
-  require bond.none_cut_too_low(spans, setting.bonds, setting.boundaries, setting.content, fits)
-  require bond.none_blank_needlessly(
-    spans, setting.bonds, setting.boundaries, setting.content, fits,
-  )
+  require none_cut_too_low(spans, setting.bonds, setting.boundaries, setting.content, fits)
+  require none_blank_needlessly(spans, setting.bonds, setting.boundaries, setting.content, fits)
   require if setting.count == 1 {
-    bond.none_stranded(spans, setting.bonds, setting.boundaries, fits)
+    none_stranded(spans, setting.bonds, setting.boundaries, fits)
   } else {
     every span in spans {
-      bond.keeps_bonds(span, setting.bonds, setting.boundaries, setting.content, fits)
+      keeps_bonds(span, setting.bonds, setting.boundaries, setting.content, fits)
     }
   }
 
   claim setting.cuts_best(spans, measure)
 
-  bond.hold_with_less_room(
+  hold_with_less_room(
     spans,
     setting.bonds,
     setting.boundaries,

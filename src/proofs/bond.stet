@@ -17,11 +17,11 @@ pub proof fn hold_before_thinning<E>(
 
   spec is_bound = is_bound_for(span.opening(), span.end, left, found, bonds, fits)
 
-  claim if blank.is_best_end(span.opening(), span.end, left, content, fits) {
+  claim if is_best_end(span.opening(), span.end, left, content, fits) {
     beats_rivals(span.opening(), span.end, bonds, found, content, fits)
   }
 
-  claim if blank.is_stuck(span.opening(), left, content, fits) {
+  claim if is_stuck(span.opening(), left, content, fits) {
     cannot_go_on(span.opening(), bonds, found, content, fits)
   }
 
