@@ -4,6 +4,7 @@
 
 import ./bond { Bond }
 import ./boundary { Boundaries, Boundary, is_one_node }
+import ./content { find_content, find_last_content }
 import ./overlap { Starts, is_taken_from, with_overlap }
 import ./reach { is_unbreakable, no_step_fits }
 import ./span { Probe, Span, are_consecutive, are_numbered }
@@ -90,7 +91,7 @@ fn harms_of(spans: [Span], boundaries: Boundaries, content: [Bool], bonds: [Bond
   var harms = List.filled(boundaries.size, Harm.leaves_blank)
   for bond in bonds { harms[bond.start + 1..bond.follower + 1].fill(:strands) }
   for span in spans {
-    first_content = span.start + (content[span.start..span.end].find(true) else continue)
+    first_content = find_content(content, span.start, span.end) else continue
     var best: Cut? = none
     for at in first_content + 1..span.end {
       if harms[at] != :strands and boundaries[at] is some(boundary) {
@@ -211,8 +212,8 @@ fn Draft.cut_inside<E>(
 ) -> Cut? fails E {
   span = @spans[index]
   moved = @moved(index, task)
-  first_content = moved.start + (@content[moved.start..moved.end].find(true) else 0)
-  last_content = moved.start + (@content[moved.start..moved.end].find_last(true) else 0)
+  first_content = find_content(@content, moved.start, moved.end) else moved.start
+  last_content = find_last_content(@content, moved.start, moved.end) else moved.start
 
   var best: Cut? = none
   for at in reverse moved.start + 1..moved.end {
@@ -268,7 +269,7 @@ fn Draft.as_one_piece<E>(self, before: Span?, plain: Span, fits: fn(Probe) -> Bo
 
   starts = @starts else return plain
   previous = before else return plain
-  first_content = plain.start + (@content[plain.start..plain.end].find(true) else return plain)
+  first_content = find_content(@content, plain.start, plain.end) else return plain
   least_end = @end_to_reach(first_content, plain.end) else return plain
   with_overlap(previous, plain, first_content, least_end, starts, @content, fits)
 }

@@ -3,15 +3,10 @@
 // stranded for it.
 
 import ./boundary { Boundaries, Boundary, is_preferred }
+import ./content { find_content, has_content, is_blank }
 import ./reach { has_highest_end, has_room, highest_end, horizon }
 import ./span { Opening, Probe, Span }
 import ./word { end_of_letters, end_of_word, ends_word, start_of_word }
-
-pub fn is_blank(content: [Bool], start: Size, end: Size) -> Bool {
-  claim start <= end and result == not has_content(content, start, end)
-
-  not content[start..end].has(true)
-}
 
 // Lengthens a blank span to the last of the highest boundaries that fit and give it some content.
 // Returns it as it is if there's none, or if it isn't blank. `bond_starts` are in order.
@@ -46,7 +41,7 @@ pub fn go_on<E>(
 
   // Looking past the horizon would read a long run of white space again for each of its pieces.
   reach = horizon(boundaries, opening, fits)
-  first = start + (content[start..reach].find(true) else return span)
+  first = find_content(content, start, reach) else return span
   end = highest_end(boundaries, opening, first, reach, fits) else return span
   longer = opening.span(end)
   if cuts_word_needlessly(longer, boundaries, content, bond_starts, fits) { span } else { longer }
@@ -77,10 +72,6 @@ fn cuts_word_needlessly<E>(
 }
 
 // The claims above are written in these terms.
-
-pub spec fn has_content(content: [Bool], start: Int, end: Int) -> Bool {
-  any at in 0..content.size { start <= at < end and content[at] }
-}
 
 // A piece that ends at `end` passes over `other` only to have some content.
 pub spec fn beats(

@@ -5,8 +5,9 @@
 
 part proofs/bond
 
-import ./blank { has_content, is_best_end, is_stuck, none_can_join }
+import ./blank { is_best_end, is_stuck, none_can_join }
 import ./boundary { Boundaries, Boundary, is_step, next_boundary }
+import ./content { find_content, has_content }
 import ./outline { is_edge }
 import ./reach { has_room, no_step_fits, respects }
 import ./span { Opening, Probe, Span }
@@ -128,7 +129,7 @@ fn bind_after_blank<E>(
   after_last = bonds.partition_point(bond => bond.start < reach)
   if first >= after_last { return }
 
-  first_content = opening.start + (content[opening.start..].find(true) else return)
+  first_content = find_content(content, opening.start, content.size) else return
   for index in reverse first..after_last {
     invariant is_thinned(boundaries, old boundaries, bonds)
     invariant if is_ready { is_bound_after(opening.start, boundaries, old boundaries) }

@@ -1,8 +1,8 @@
 // Chooses how much of the piece before is copied to the start of a piece.
 
-import ./blank { has_content }
 import ./bond { Binding }
 import ./boundary { Between, Boundaries, Boundary }
+import ./content { find_content, find_last_content, has_content }
 import ./plan { Stretch, best_span, is_laid_out, is_stretch, stretch_from }
 import ./span { Opening, Probe, Span }
 import ./word { ends_word }
@@ -36,7 +36,7 @@ fn Starts.overlaps(self, before: Span, first_content: Size, content: [Bool]) -> 
       and has_content(content, before.end - overlap, before.end)
   }
 
-  last_content = before.start + (content[before.start..before.end].find_last(true) else return [])
+  last_content = find_last_content(content, before.start, before.end) else return []
   section_start = last_up_to(@barriers.section_starts, first_content)
   repeat_end = last_up_to(@barriers.repeat_ends, before.end)
 
@@ -86,7 +86,7 @@ pub fn stretch_with_overlap<E>(
 
   if before.is_oversized or plain.is_oversized { return none }
   Span { start, number, .. } = plain
-  first_content = start + try content[start..plain.end].find(true)
+  first_content = try find_content(content, start, plain.end)
   least_end = try end_to_reach(boundaries, first_content, plain.end)
   overlaps = starts.overlaps(before, first_content, content)
 

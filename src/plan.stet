@@ -3,12 +3,13 @@
 
 part proofs/plan
 
-import ./blank { has_content, is_blank, none_can_join }
+import ./blank { none_can_join }
 import ./bond {
   Binding, beats_rivals, cannot_go_on, ends_above_rivals, hold_before_thinning, is_bound_for,
   keeps_bonds, rebind,
 }
 import ./boundary { Boundaries, is_one_node }
+import ./content { has_content, is_blank }
 import ./overlap { Starts, are_overlaps_sound, stretch_with_overlap }
 import ./reach { horizon, next_span, no_step_fits, respects }
 import ./span { Opening, Probe, Span, are_consecutive, are_numbered }

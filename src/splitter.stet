@@ -7,12 +7,12 @@
 part splitter_terms
 
 import ./added
-import ./blank { has_content, is_blank }
 import ./bond {
   Binding, Bond, ends_above_rivals, hold_in_any_order, hold_with_less_room, keeps_bonds,
   none_blank_needlessly, none_cut_too_low, none_stranded, none_stranded_if_kept, start_at_edges,
 }
 import ./boundary { Boundaries, Boundary, is_one_node }
+import ./content { has_content, is_blank }
 import ./count { Search }
 import ./excerpt { excerpt, is_excerpt, meets, only_flags_differ }
 import ./label { MakeLabel, ends_unflagged, ends_with, ends_with_repeat, with_label, without_label }

@@ -1,6 +1,7 @@
 // Finds the ends of a word among a document's boundaries.
 
 import ./boundary { Boundaries, Boundary, next_boundary }
+import ./content { find_last_content }
 
 // Returns where a piece would begin with the word at `position`, which is before any indentation.
 // It looks no further back than `earliest`.
@@ -34,7 +35,7 @@ pub fn end_of_letters(
   start: Size,
   word_end: Size,
 ) -> Size? {
-  next_boundary(boundaries, start + try content[start..word_end].find_last(true))
+  next_boundary(boundaries, try find_last_content(content, start, word_end))
 }
 
 // The claims above are written in these terms.
