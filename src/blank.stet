@@ -1,6 +1,5 @@
-// Avoids pieces with nothing to read. A blank span goes on to some content if it can, and otherwise
-// joins the span before it. It ends only at boundaries that bonds have left, so no heading is
-// stranded for it.
+// Has a blank span go on to some content, if it can. It ends only at boundaries that bonds have
+// left, so no heading is stranded for it.
 
 import ./boundary { Boundaries, Boundary, is_preferred }
 import ./content { find_content, has_content, is_blank }
@@ -112,32 +111,4 @@ pub spec fn is_stuck<E>(
       not has_content(content, start, at)
     }
   }
-}
-
-// No blank span would have fit at the end of the one before.
-pub spec fn none_can_join<E>(
-  spans: [Span],
-  boundaries: [Boundary?],
-  content: [Bool],
-  fits: fn(Probe) -> Bool fails E,
-) -> Bool {
-  every index in 1..spans.size {
-    before = spans[index - 1]
-    span = spans[index]
-    has_content(content, span.start, span.end)
-      or before.is_oversized
-      or not has_room(before.opening(), span.start, span.end, boundaries, fits)
-  }
-}
-
-// `span` has content, or can't join `before`.
-pub spec fn refuses<E>(
-  before: Span,
-  span: Span,
-  content: [Bool],
-  fits: fn(Probe) -> Bool fails E,
-) -> Bool {
-  before.is_oversized
-    or has_content(content, span.start, span.end)
-    or fits(Probe { ..before.probe(), end: span.end }) returns false
 }

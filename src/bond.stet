@@ -5,9 +5,10 @@
 
 part proofs/bond
 
-import ./blank { is_best_end, is_stuck, none_can_join }
+import ./blank { is_best_end, is_stuck }
 import ./boundary { Boundaries, Boundary, is_step, next_boundary }
 import ./content { find_content, has_content }
+import ./join { none_can_join }
 import ./outline { is_edge }
 import ./reach { has_room, no_step_fits, respects }
 import ./span { Opening, Probe, Span }

@@ -3,7 +3,8 @@
 import ./bond { Binding }
 import ./boundary { Between, Boundaries, Boundary }
 import ./content { find_content, find_last_content, has_content }
-import ./plan { Stretch, best_span, is_laid_out, is_stretch, stretch_from }
+import ./join { Stretch, is_laid_out, is_stretch, stretch_from }
+import ./plan { best_span }
 import ./span { Opening, Probe, Span }
 import ./word { ends_word }
 
