@@ -3,15 +3,11 @@
 // pieces are numbered, whether both fit depends on the piece, so it's decided again just before
 // each cut.
 
-part proofs/bond
-
-import ./blank { is_best_end, is_stuck }
 import ./boundary { Boundaries, Boundary, is_step, next_boundary }
-import ./content { find_content, has_content }
-import ./join { none_can_join }
+import ./content { find_content }
 import ./outline { is_edge }
-import ./reach { has_room, no_step_fits, respects }
-import ./span { Opening, Probe, Span }
+import ./reach { has_room }
+import ./span { Opening, Probe }
 import ./word { end_of_letters, end_of_word, ends_word, start_of_word }
 
 // `start` is where a node that stays with the next begins, and `follower` is the first position
@@ -349,142 +345,6 @@ fn bound_end<E>(
 // The claims above are written in these terms.
 
 pub spec fn Bond.is_broken_by(self, cut: Int) -> Bool { @start < cut <= @follower }
-
-// No span ends between a node and its follower, if they fit up to the end of what follows. That's
-// the end of a word, other than one that's itself kept with what comes after it.
-pub spec fn none_stranded<E>(
-  spans: [Span],
-  bonds: [Bond],
-  boundaries: [Boundary?],
-  fits: fn(Probe) -> Bool fails E,
-) -> Bool {
-  every bond in bonds {
-    every end in bond.follower + 1..boundaries.size {
-      is_free = (any span in spans { span.end == end })
-        or every other in bonds { not other.is_broken_by(end) }
-      if ends_word(boundaries, end)
-          and is_free
-          and has_room(Opening { start: bond.start }, bond.follower, end, boundaries, fits) {
-        every span in spans { not bond.is_broken_by(span.end) }
-      }
-    }
-  }
-}
-
-// The span doesn't end between a node in it and its follower, if they fit in a piece that starts at
-// that node, up to the end of a word that isn't kept with what comes after it. This leaves out a
-// node that has no content, since the white space that it's in may have joined another piece.
-pub spec fn keeps_bonds<E>(
-  span: Span,
-  bonds: [Bond],
-  boundaries: [Boundary?],
-  content: [Bool],
-  fits: fn(Probe) -> Bool fails E,
-) -> Bool {
-  every bond in bonds {
-    if span.start <= bond.start
-        and bond.is_broken_by(span.end)
-        and has_content(content, bond.start, span.end) {
-      cannot_keep(bond, span.opening(), bonds, boundaries, fits)
-    }
-  }
-}
-
-spec fn cannot_keep<E>(
-  bond: Bond,
-  opening: Opening,
-  bonds: [Bond],
-  boundaries: [Boundary?],
-  fits: fn(Probe) -> Bool fails E,
-) -> Bool {
-  every end in bond.follower + 1..boundaries.size {
-    if is_rival(end, bonds, boundaries) {
-      not has_room(opening.at(bond.start), bond.follower, end, boundaries, fits)
-    }
-  }
-}
-
-// Each span ends at a boundary, and at none that's lower or earlier than it has to be, except to
-// avoid a blank piece. So a blank stretch that couldn't go on may come after the span's own end.
-pub spec fn none_cut_too_low<E>(
-  spans: [Span],
-  bonds: [Bond],
-  boundaries: [Boundary?],
-  content: [Bool],
-  fits: fn(Probe) -> Bool fails E,
-) -> Bool {
-  every span in spans {
-    span.end < boundaries.size
-      and boundaries[span.end] is not none
-      and ends_above_rivals(span, bonds, boundaries, content, fits)
-  }
-}
-
-pub spec fn ends_above_rivals<E>(
-  span: Span,
-  bonds: [Bond],
-  boundaries: [Boundary?],
-  content: [Bool],
-  fits: fn(Probe) -> Bool fails E,
-) -> Bool {
-  any own_end: Size {
-    span.start < own_end <= span.end
-      and beats_rivals(span.opening(), own_end, bonds, boundaries, content, fits)
-      and not has_content(content, own_end, span.end)
-      and (own_end == span.end
-        or cannot_go_on(span.opening().at(own_end), bonds, boundaries, content, fits))
-  }
-}
-
-// No span is blank if it could have gone on, or joined the one before.
-pub spec fn none_blank_needlessly<E>(
-  spans: [Span],
-  bonds: [Bond],
-  boundaries: [Boundary?],
-  content: [Bool],
-  fits: fn(Probe) -> Bool fails E,
-) -> Bool {
-  none_can_join(spans, boundaries, content, fits) and every span in spans {
-    has_content(content, span.start, span.end)
-      or cannot_go_on(span.opening().at(span.start), bonds, boundaries, content, fits)
-  }
-}
-
-pub spec fn beats_rivals<E>(
-  opening: Opening,
-  end: Int,
-  bonds: [Bond],
-  boundaries: [Boundary?],
-  content: [Bool],
-  fits: fn(Probe) -> Bool fails E,
-) -> Bool {
-  start = opening.start
-  every at in start + 1..boundaries.size {
-    if is_rival(at, bonds, boundaries) and has_room(opening, start, at, boundaries, fits) {
-      blank.beats(end, at, start, boundaries, content)
-    }
-  }
-}
-
-pub spec fn cannot_go_on<E>(
-  opening: Opening,
-  bonds: [Bond],
-  boundaries: [Boundary?],
-  content: [Bool],
-  fits: fn(Probe) -> Bool fails E,
-) -> Bool {
-  start = opening.start
-  every at in start + 1..boundaries.size {
-    if is_rival(at, bonds, boundaries) and has_room(opening, start, at, boundaries, fits) {
-      not has_content(content, start, at)
-    }
-  }
-}
-
-// This leaves out the boundaries inside a word or a bond, which may have been removed.
-spec fn is_rival(at: Int, bonds: [Bond], boundaries: [Boundary?]) -> Bool {
-  ends_word(boundaries, at) and every bond in bonds { not bond.is_broken_by(at) }
-}
 
 // Boundaries have only been removed, and only from inside a bond or a word.
 pub spec fn is_thinned(left: [Boundary?], found: [Boundary?], bonds: [Bond]) -> Bool {

@@ -2,16 +2,15 @@
 // boundary before it, and asks `fits` about the piece that a range would make.
 
 import ./blank
-import ./bond {
-  Binding, beats_rivals, cannot_go_on, ends_above_rivals, hold_before_thinning, is_bound_for,
-  keeps_bonds, rebind,
-}
+import ./bond { Binding, is_bound_for, rebind }
 import ./boundary { Boundaries, is_one_node }
 import ./content { has_content }
 import ./join { is_stretch, none_can_join, stretch_from }
 import ./overlap { Starts, are_overlaps_sound, stretch_with_overlap }
 import ./reach { horizon, next_span, no_step_fits, respects }
+import ./rival { beats_rivals, cannot_go_on, ends_above_rivals, hold_before_thinning }
 import ./span { Opening, Probe, Span, are_consecutive, are_numbered }
+import ./stranding { keeps_bonds }
 
 // `starts` is none if no overlap is wanted.
 pub fn spans<E>(

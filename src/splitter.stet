@@ -7,10 +7,7 @@
 part splitter_terms
 
 import ./added
-import ./bond {
-  Binding, Bond, ends_above_rivals, hold_in_any_order, hold_with_less_room, keeps_bonds,
-  none_blank_needlessly, none_cut_too_low, none_stranded, none_stranded_if_kept, start_at_edges,
-}
+import ./bond { Binding, Bond, start_at_edges }
 import ./boundary { Boundaries, Boundary, is_one_node }
 import ./content { has_content, is_blank }
 import ./count { Search }
@@ -21,7 +18,12 @@ import ./overlap { Starts, are_overlaps_sound }
 import ./piece { Piece, Source, are_pieces_of }
 import ./plan { does_no_needless_harm, is_finished }
 import ./reach { no_step_fits }
+import ./rival {
+  ends_above_rivals, hold_in_any_order, hold_with_less_room, none_blank_needlessly,
+  none_cut_too_low, none_stranded_if_kept,
+}
 import ./span { Probe, Span, are_consecutive, are_numbered }
+import ./stranding { keeps_bonds, none_stranded }
 import ./tree { Node, is_plain, with_marks, without_flags }
 import ./word { ends_word }
 

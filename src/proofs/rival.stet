@@ -1,7 +1,7 @@
 // Lemmas that carry the claims on a span's end over to other boundaries, or another test of
 // fitting.
 
-part of bond
+part of rival
 
 // No rival is among the boundaries that keeping nodes together removes, and what was kept together
 // fits, so none of it is in an oversized span.
