@@ -1,6 +1,6 @@
 // Joins blank spans that couldn't go on to any content to the span before them.
 
-import ./bond { Binding }
+import ./binding { Binding }
 import ./boundary { Boundaries, Boundary }
 import ./content { has_content, is_blank }
 import ./plan { best_span, is_best, is_finished, is_placed }

@@ -1,6 +1,6 @@
 // Chooses how much of the piece before is copied to the start of a piece.
 
-import ./bond { Binding }
+import ./binding { Binding }
 import ./boundary { Between, Boundaries, Boundary }
 import ./content { find_content, find_last_content, has_content }
 import ./join { Stretch, is_laid_out, is_stretch, stretch_from }

@@ -1,8 +1,8 @@
 // Decides where to cut. It sees a document only as a row of positions, each of which may have a
 // boundary before it, and asks `fits` about the piece that a range would make.
 
+import ./binding { Binding, is_bound_for, rebind }
 import ./blank
-import ./bond { Binding, is_bound_for, rebind }
 import ./boundary { Boundaries, is_one_node }
 import ./content { has_content }
 import ./join { is_stretch, none_can_join, stretch_from }

@@ -3,8 +3,9 @@
 
 part proofs/rival
 
+import ./binding { have_same_members, is_bound_for }
 import ./blank { is_best_end, is_stuck }
-import ./bond { Bond, have_same_members, is_bound_for, is_kept_if_it_fits, is_thinned }
+import ./bond { Bond, is_kept_if_it_fits, is_thinned }
 import ./boundary { Boundary, is_step }
 import ./content { has_content }
 import ./join { none_can_join }

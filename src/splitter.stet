@@ -7,7 +7,8 @@
 part splitter_terms
 
 import ./added
-import ./bond { Binding, Bond, start_at_edges }
+import ./binding { Binding, start_at_edges }
+import ./bond { Bond }
 import ./boundary { Boundaries, Boundary, is_one_node }
 import ./content { has_content, is_blank }
 import ./count { Search }
