@@ -5,6 +5,7 @@
 import ./bond { Bond }
 import ./boundary { Boundaries, Boundary, is_one_node }
 import ./content { find_content, find_last_content }
+import ./label { Label }
 import ./overlap { Starts, is_taken_from, with_overlap }
 import ./reach { is_unbreakable, no_step_fits }
 import ./span { Probe, Span, are_consecutive, are_numbered }
@@ -21,13 +22,13 @@ pub fn with_cuts<E>(
 ) -> List<Span>? fails E {
   require 1 <= spans.size < count
   spec is_ready = are_consecutive(spans, 0, boundaries.size - 1)
-    and are_numbered(spans, true)
+    and are_numbered(spans, Label.first(count))
     and every span in spans { span.end < boundaries.size }
 
   claim if succeeds and is_ready and result is some(planned) {
     planned.size == count
       and are_consecutive(planned, 0, boundaries.size - 1)
-      and are_numbered(planned, true)
+      and are_numbered(planned, Label.first(count))
   }
 
   claim if succeeds and is_ready and result is some(planned) {
@@ -35,7 +36,7 @@ pub fn with_cuts<E>(
   }
 
   harms = harms_of(spans, boundaries, content, bonds)
-  draft = Draft { spans, boundaries, content, harms, starts }
+  draft = Draft { spans, count, boundaries, content, harms, starts }
   cuts = try draft.choose_cuts(count - spans.size, fits)
 
   unchanged = spans.partition_point(span => span.end < cuts[cuts.size - 1])
@@ -44,7 +45,8 @@ pub fn with_cuts<E>(
   for index, end in ends {
     invariant planned.size == unchanged + index
     invariant if is_ready {
-      are_consecutive(planned, 0, planned.last()?.end else 0) and are_numbered(planned, true)
+      are_consecutive(planned, 0, planned.last()?.end else 0)
+        and are_numbered(planned, Label.first(count))
     }
 
     invariant if index > 0 { planned[planned.size - 1].end == ends[index - 1] }
@@ -52,7 +54,11 @@ pub fn with_cuts<E>(
       are_kept_or_remade(planned, spans, boundaries, content, starts, fits)
     }
 
-    plain = Span { start: planned.last()?.end else 0, end, number: planned.size + 1 }
+    plain = Span {
+      start: planned.last()?.end else 0,
+      end,
+      label: Label { number: planned.size + 1, count },
+    }
 
     // A piece that's no longer oversized may give the next an overlap that it has no room for.
     span =
@@ -106,9 +112,10 @@ fn harms_of(spans: [Span], boundaries: Boundaries, content: [Bool], bonds: [Bond
   harms
 }
 
-// A plan that has too few spans.
+// A plan that has fewer spans than the `count` that its labels say.
 data Draft {
   spans: [Span],
+  count: Size,
   boundaries: read Boundaries,
   content: [Bool],
   harms: [Harm],
@@ -196,8 +203,9 @@ fn Draft.last_cut<E>(self, task: Task, fits: fn(Probe) -> Bool fails E) -> Cut? 
 
 // Returns what's left of a span, with the number that it has if all the cuts come before it.
 fn Draft.moved(self, index: Size, task: Task) -> Span {
-  Span { start, end, number, .. } = @spans[index]
-  Span { start, end: min(end, task.end), number: number + task.left }
+  Span { start, end, .. } = @spans[index]
+  label = Label { number: index + 1 + task.left, count: @count }
+  Span { start, end: min(end, task.end), label }
 }
 
 // Returns a span's best cut that serves and beats `rival`, looking back no further than a goal.
@@ -226,7 +234,7 @@ fn Draft.cut_inside<E>(
       cut.harm = if is_inside { harm_to_word(cut.boundary) } else { :leaves_blank }
     }
 
-    head = Span { start: span.start, end: at, number: span.number }
+    head = Span { start: span.start, end: at, label: span.label }
     if cut.beats(best else rival)
         and (crowded is none or cut.harm == :nothing)
         and @as_one_piece(Span { ..span, end: at }, Span { ..moved, start: at }, fits) is some(tail)
@@ -255,7 +263,7 @@ fn Draft.as_one_piece<E>(self, before: Span?, plain: Span, fits: fn(Probe) -> Bo
     and not plain.is_oversized
 
   claim if succeeds and result is some(span) {
-    span.start == plain.start and span.end == plain.end and span.number == plain.number
+    span.start == plain.start and span.end == plain.end and span.label == plain.label
   }
 
   claim if succeeds and result is some(span) {
@@ -326,6 +334,6 @@ spec fn has_right_flag_and_overlap<E>(
     and span.is_oversized != does_fit
     and if span.is_oversized {
       is_one_node(boundaries, span.start + 1, span.end)
-        and no_step_fits(span.start, span.end, span.number, boundaries, fits)
+        and no_step_fits(span.start, span.end, span.label, boundaries, fits)
     }
 }

@@ -6,11 +6,15 @@ import ../tests/support/notation { parse, rule_for }
 fn ends_with_cuts(source: Text, ends: [Size], count: Size, room: fn(Int) -> Int) -> List<Size>? {
   Outline { boundaries, content, bonds, .. } = Outline.new(parse(source), rule_for)
   spans = List.filled_by(ends.size, index => {
-    Span { start: ends.get(index - 1) else 0, end: ends[index], number: index + 1 }
+    Span {
+      start: ends.get(index - 1) else 0,
+      end: ends[index],
+      label: Label { number: index + 1, count },
+    }
   })
 
   made = try with_cuts(spans, count, boundaries, content, bonds, none, probe => {
-    probe.end - probe.start <= room(probe.number)
+    probe.end - probe.start <= room(probe.label?.number else panic("no label"))
   })
 
   made.map(span => span.end)

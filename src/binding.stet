@@ -5,6 +5,7 @@
 import ./bond { Bond, bind, bind_all, is_kept_if_it_fits, is_ordered, is_thinned, new_steps_fit }
 import ./boundary { Boundaries, Boundary, is_step }
 import ./content { find_content }
+import ./label { Label }
 import ./outline { is_edge }
 import ./span { Opening, Probe }
 
@@ -13,34 +14,36 @@ pub data Binding {
   // These are in order of start.
   bonds: List<Bond>,
   bond_starts: List<Size>,
-  // The boundaries before any were removed. They're only saved if pieces are numbered.
+  first_label: Label?,
+  // The boundaries before any were removed, and the copy of them that `rebind` starts from. They're
+  // large, so that's left empty if it won't be needed.
   found: ProofOnly<List<Boundary?>>,
-  saved: Boundaries?,
-  // Those at which a piece may end, whatever its number.
+  saved: List<Boundary?>,
+  // Those at which a piece may end, whatever its label.
   cuts: ProofOnly<List<Boundary?>>,
 }
 
-// Binds all of a document's nodes, for a piece with this `number` and the one after it. If that
-// isn't 0, it only settles where a run that's longer than a piece is broken.
+// Binds all of a document's nodes. With labels it has to guess at those, and so only settles where
+// a run that's longer than a piece is broken.
 pub fn Binding.new<E>(
   edit boundaries: Boundaries,
   content: [Bool],
   bonds: [Bond],
-  number: Size,
+  first_label: Label?,
   fits: fn(Probe) -> Bool fails E,
 ) -> Binding fails E {
   spec is_ready = start_at_edges(bonds, old boundaries)
 
   claim if succeeds and is_ready {
     result.found == old boundaries
-      and (result.saved is none) == (number == 0)
+      and result.first_label == first_label
       and result.goes_with(boundaries)
       and ((old boundaries)[0] is none or result.is_cut(0))
   }
 
   claim if succeeds { have_same_members(result.bonds, bonds) }
   claim if succeeds and is_ready { result.steps_fit(fits) }
-  claim if succeeds and is_ready and number == 0 {
+  claim if succeeds and is_ready and first_label is none {
     every bond in result.bonds {
       is_kept_if_it_fits(bond, Opening { start: 0 }, result.cuts, result.found, fits)
     }
@@ -48,21 +51,29 @@ pub fn Binding.new<E>(
 
   ordered = bonds.sorted_by(bond => (bond.start, -bond.follower))
   found: ProofOnly<List<Boundary?>> = proof_only(boundaries)
-  saved: Boundaries? = if number > 0 { boundaries } else { none }
-  bind_all(edit boundaries, content, ordered, Opening { start: 0, number }, boundaries.size, fits)
+  saved: List<Boundary?> = if first_label is none { [] } else { boundaries }
+  bind_all(edit boundaries, content, ordered, guessed_opening(first_label), boundaries.size, fits)
   Binding {
     bond_starts: ordered.map(bond => bond.start),
     bonds: ordered,
+    first_label,
     found,
     saved,
-    cuts: proof_only(if number > 0 { found } else { boundaries }),
+    cuts: proof_only(if first_label is none { boundaries } else { found }),
   }
+}
+
+// The last labels are usually the longest, so the document is taken to start in the last piece but
+// one. Any node after its start is then judged by the last label.
+fn guessed_opening(first_label: Label?) -> Opening {
+  count = first_label?.count else return Opening { start: 0 }
+  Opening { start: 0, label: Label { number: count - 1, count } }
 }
 
 // Decides again which nodes stay together, from the start of a piece up to the boundary at `reach`.
 pub fn rebind<E>(
   edit boundaries: Boundaries,
-  saved: Boundaries,
+  saved: [Boundary?],
   content: [Bool],
   bonds: [Bond],
   opening: Opening,
@@ -99,7 +110,7 @@ pub fn rebind<E>(
 }
 
 // The blank start of a piece may join the piece before, and then a node in it starts this piece
-// and not the next. So those that have no content get another try, with this piece's number.
+// and not the next. So those that have no content get another try, with this piece's label.
 fn bind_after_blank<E>(
   edit boundaries: Boundaries,
   content: [Bool],
@@ -127,7 +138,7 @@ fn bind_after_blank<E>(
 
     bond = bonds[index]
     if bond.follower > first_content or boundaries[bond.start] is none { continue }
-    own = Opening { start: bond.start, number: opening.number }
+    own = Opening { start: bond.start, label: opening.label }
     if not bind(edit boundaries, content, bond, true, bonds[index + 1..], own, fits) { break }
   }
 }
@@ -139,18 +150,18 @@ pub spec fn Binding.goes_with(self, left: [Boundary?]) -> Bool {
   is_thinned(left, @found, @bonds)
     and is_ordered(@bonds)
     and start_at_edges(@bonds, @found)
-    and if @saved is some(saved) { saved == @found and @cuts == @found } else { left == @cuts }
+    and if @first_label is none { left == @cuts } else { @saved == @found and @cuts == @found }
 }
 
 // If nodes are only bound once, what was kept together fits in a piece.
 pub spec fn Binding.steps_fit<E>(self, fits: fn(Probe) -> Bool fails E) -> Bool {
-  @saved is not none or new_steps_fit(Opening { start: 0 }, @cuts, @found, fits)
+  @first_label is not none or new_steps_fit(Opening { start: 0 }, @cuts, @found, fits)
 }
 
 pub spec fn Binding.is_cut(self, at: Int) -> Bool { 0 <= at < @cuts.size and @cuts[at] is not none }
 
 pub spec fn Binding.can_open(self, opening: Opening) -> Bool {
-  @is_cut(opening.start) and (opening.number == 0) == (@saved is none)
+  @is_cut(opening.start) and (opening.label is none) == (@first_label is none)
 }
 
 // From the start of the piece up to `end`, nodes have been bound for it.
@@ -172,7 +183,7 @@ pub spec fn is_bound_for<E>(
           and (from > opening.start or fits(opening.at(from).probe(to)) returns true)
       }
     })
-    and (opening.number == 0 or every bond in bonds {
+    and (opening.label is none or every bond in bonds {
       if opening.start <= bond.start < end { is_kept_if_it_fits(bond, opening, left, found, fits) }
     })
 }

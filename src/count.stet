@@ -1,8 +1,7 @@
 // Finds how many pieces there are when they have labels. A label says the count and takes room, so
 // the count depends on itself.
 
-// The next plan to try has labels that say `count`, or none if that's 1. The search is over when a
-// plan has `count` spans.
+// The next plan to try has the labels of `count` pieces. The search is over when it has that many.
 pub type Search {
   pub readonly count: Size = 1,
   // Labels that say `low` make more pieces than that, and those that say `high` make fewer.

@@ -3,19 +3,32 @@
 import ./excerpt { repeat_has_no_flags }
 import ./tree { Node, marked, with_marks, without_flags }
 
-// Makes the label for a piece's number and the count of pieces.
+// What a piece's label says. Wherever the package has a `Label?`, it's none just if the pieces that
+// are being planned have no labels.
+pub data Label { number: Size, count: Size }
+
+// Returns the label of the first of `count` pieces. A single piece has none.
+pub fn Label.first(count: Size) -> Label? {
+  if count > 1 { Label { number: 1, count } } else { none }
+}
+
+pub fn Label.next(self) -> Label {
+  // Each piece has a position, so no number is near the largest. But claims ask about any.
+  Label { ..self, number: min(@number + 1, Size.largest()) }
+}
+
+// The caller's function, which makes a label's node from its number and count.
 pub type MakeLabel<T: Owned> = fn(Int, Int) -> Node<T>
 
-// A `number` of 0 means that pieces have no labels. While the count is only a guess, a number may
-// be past it, and then the piece is taken to be the last.
+// While the count is only a guess, a number may be past it, and then the piece is taken to be the
+// last.
 pub fn with_label<T: Owned>(
   take tree: Node<T>,
-  label: MakeLabel<T>?,
-  number: Size,
-  count: Size,
+  label: Label?,
+  make_label: MakeLabel<T>?,
 ) -> Node<T> {
-  claim if number > 0 and label is some(make) {
-    identical(without_label(result, true), old tree)
+  claim if label is some(Label { number, count }) and make_label is some(make) {
+    identical(without_label(result, label), old tree)
       and ends_with_repeat(result)
       and ends_unflagged(result)
       and ends_with(result, with_marks(make(number, max(number, count)), :repeated, false))
@@ -23,7 +36,7 @@ pub fn with_label<T: Owned>(
     identical(result, old tree)
   }
 
-  if number > 0 and label is some(make) {
+  if label is some(Label { number, count }) and make_label is some(make) {
     node = make(number, max(number, count))
     proof repeat_has_no_flags(node, false)
     tree.children.push(marked(node, :repeated))
@@ -34,8 +47,16 @@ pub fn with_label<T: Owned>(
 
 // The claims above are written in these terms.
 
-pub spec fn without_label<T: Owned>(tree: Node<T>, is_labeled: Bool) -> Node<T> {
-  if not is_labeled { return tree }
+pub spec fn can_be_first(label: Label?) -> Bool { (label?.number else 1) == 1 }
+
+// In a plan whose first piece has the label `first`, the piece at `index` has `label`.
+pub spec fn is_label_at(label: Label?, index: Int, first: Label?) -> Bool {
+  count = first?.count else return label is none
+  label is some(own) and own.number == index + 1 and own.count == count
+}
+
+pub spec fn without_label<T: Owned>(tree: Node<T>, label: Label?) -> Node<T> {
+  if label is none { return tree }
   Node { ..tree, children: tree.children[..max(tree.children.size - 1, 0)] }
 }
 

@@ -77,7 +77,7 @@ pub fn stretch_with_overlap<E>(
   claim if succeeds and is_ready and result is some(stretch) {
     is_laid_out(stretch, binding)
       and stretch.span.start == plain.start
-      and stretch.span.number == plain.number
+      and stretch.span.label == plain.label
   }
 
   claim if succeeds and is_ready and result is some(stretch) {
@@ -86,7 +86,7 @@ pub fn stretch_with_overlap<E>(
   }
 
   if before.is_oversized or plain.is_oversized { return none }
-  Span { start, number, .. } = plain
+  Span { start, label, .. } = plain
   first_content = try find_content(content, start, plain.end)
   least_end = try end_to_reach(boundaries, first_content, plain.end)
   overlaps = starts.overlaps(before, first_content, content)
@@ -96,15 +96,15 @@ pub fn stretch_with_overlap<E>(
   var index: Size = 0, end = least_end
   loop {
     index += overlaps[index..].partition_point(overlap => {
-      not fits(Probe { start, end, overlap, number, amount: starts.amount })
+      not fits(Probe { start, end, overlap, label, amount: starts.amount })
     })
 
     overlap = try overlaps.get(index)
-    span = best_span(Opening { start, overlap, number }, edit boundaries, content, binding, fits)
+    span = best_span(Opening { start, overlap, label }, edit boundaries, content, binding, fits)
     if not span.is_oversized and span.end >= least_end {
       stretch = stretch_from(span, edit boundaries, content, binding, fits)
       end = stretch.span.end
-      if fits(Probe { start, end, overlap, number, amount: starts.amount }) { return stretch }
+      if fits(Probe { start, end, overlap, label, amount: starts.amount }) { return stretch }
     }
 
     index += 1
@@ -135,19 +135,19 @@ pub fn with_overlap<E>(
   }
 
   if before.is_oversized { return plain }
-  Span { start, end, number, .. } = plain
+  Span { start, end, label, .. } = plain
   overlaps = starts.overlaps(before, first_content, content)
   var index = overlaps.partition_point(overlap => {
-    not fits(Probe { start, end: least_end, overlap, number, amount: starts.amount })
+    not fits(Probe { start, end: least_end, overlap, label, amount: starts.amount })
   })
 
-  if overlaps.get(index) is some(overlap) and not fits(Probe { start, end, overlap, number }) {
+  if overlaps.get(index) is some(overlap) and not fits(Probe { start, end, overlap, label }) {
     return none
   }
 
   // If sizes don't add up, it may add more to the whole piece than to its beginning.
   index += overlaps[index..].partition_point(overlap => {
-    not fits(Probe { start, end, overlap, number, amount: starts.amount })
+    not fits(Probe { start, end, overlap, label, amount: starts.amount })
   })
 
   Span { ..plain, overlap: overlaps.get(index) else 0 }

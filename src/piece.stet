@@ -3,9 +3,9 @@
 part proofs/piece
 
 import ./excerpt { is_excerpt, meets }
-import ./label { ends_with_repeat, without_label }
+import ./label { Label, ends_with_repeat, without_label }
 import ./outline { Extent, lays_out }
-import ./span { Span, are_consecutive, are_numbered }
+import ./span { Span, are_consecutive }
 import ./tree { Node, is_plain }
 
 pub data Piece<T: Owned> {
@@ -64,7 +64,7 @@ pub fn rejoin<T: Owned + Copy>(pieces: [Piece<T>]) -> Node<T> fails RejoinError 
           node: source.document,
           extent: source.root,
           span: source.spans[index],
-          is_labeled: source.is_labeled,
+          label: source.spans[index].label,
         })
       }
     }
@@ -144,26 +144,22 @@ fn graft<T: Owned + Copy>(edit siblings: List<Node<T>>, part: Node<T>) -> Bool {
 // The claims above are written in these terms.
 
 // A document, with its positions and the spans that it's cut into.
-pub data Source<T: Owned> { document: Node<T>, root: Extent, spans: List<Span>, is_labeled: Bool }
+pub data Source<T: Owned> { document: Node<T>, root: Extent, spans: List<Span> }
 
 pub spec fn are_pieces_of<T: Owned>(pieces: [Piece<T>], source: Source<T>) -> Bool {
   is_plain(source.document)
     and lays_out(source.root, source.document)
     and source.root.start == 0
     and are_consecutive(source.spans, 0, source.root.end)
-    and (every span in source.spans { span.end <= source.root.end })
-    and are_numbered(source.spans, source.is_labeled)
-    and not (source.is_labeled and source.root.is_whole)
+    and (every span in source.spans {
+      span.end <= source.root.end and (span.label is none or not source.root.is_whole)
+    })
     and pieces.size == source.spans.size
     and every index, piece in pieces {
+      span = source.spans[index]
       piece.number == index + 1
         and piece.count == pieces.size
-        and (not source.is_labeled or ends_with_repeat(piece.tree))
-        and is_excerpt(
-          without_label(piece.tree, source.is_labeled),
-          source.document,
-          source.root,
-          source.spans[index],
-        )
+        and (span.label is none or ends_with_repeat(piece.tree))
+        and is_excerpt(without_label(piece.tree, span.label), source.document, source.root, span)
     }
 }

@@ -6,6 +6,7 @@ import ./blank
 import ./boundary { Boundaries, is_one_node }
 import ./content { has_content }
 import ./join { is_stretch, none_can_join, stretch_from }
+import ./label { can_be_first, is_label_at }
 import ./overlap { Starts, are_overlaps_sound, stretch_with_overlap }
 import ./reach { horizon, next_span, no_step_fits, respects }
 import ./rival { beats_rivals, cannot_go_on, ends_above_rivals, hold_before_thinning }
@@ -20,14 +21,15 @@ pub fn spans<E>(
   starts: Starts?,
   fits: fn(Probe) -> Bool fails E,
 ) -> List<Span> fails E {
-  spec is_ready = binding.goes_with(old boundaries) and binding.is_cut(0)
+  spec is_ready =
+    binding.goes_with(old boundaries) and binding.is_cut(0) and can_be_first(binding.first_label)
 
   // The spans follow each other from the first position to the last, and share none.
   claim if succeeds and is_ready {
     result.size >= 1 and are_consecutive(result, 0, binding.found.size - 1)
   }
 
-  claim if succeeds and is_ready { are_numbered(result, binding.saved is not none) }
+  claim if succeeds and is_ready { are_numbered(result, binding.first_label) }
   claim if succeeds and is_ready {
     every span in result { is_placed(span, binding) }
   }
@@ -40,7 +42,7 @@ pub fn spans<E>(
   claim if succeeds and is_ready { are_overlaps_sound(result, starts, content, fits) }
 
   var planned = List<Span>()
-  first = Opening { start: 0, number: if binding.saved is none { 0 } else { 1 } }
+  first = Opening { start: 0, label: binding.first_label }
   var next: Span? = best_span(first, edit boundaries, content, binding, fits)
   while next is some(plain) {
     invariant if is_ready { binding.goes_with(boundaries) }
@@ -52,7 +54,7 @@ pub fn spans<E>(
       if next is some(span) {
         is_placed(span, binding)
           and span.overlap == 0
-          and span.number == (if binding.saved is none { 0 } else { planned.size + 1 })
+          and is_label_at(span.label, planned.size, binding.first_label)
       }
     }
 
@@ -96,7 +98,10 @@ pub fn best_span<E>(
     is_best(result, binding, content, fits)
   }
 
-  saved = binding.saved else return span_as_bound(opening, boundaries, content, binding, fits)
+  if opening.label is none {
+    return span_as_bound(opening, boundaries, content, binding, fits)
+  }
+
   var reach = horizon(boundaries, opening, fits)
   loop {
     invariant if is_ready { binding.goes_with(boundaries) }
@@ -104,7 +109,7 @@ pub fn best_span<E>(
       opening.start < reach < boundaries.size and boundaries[reach] is not none
     }
 
-    rebind(edit boundaries, saved, content, binding.bonds, opening, reach, fits)
+    rebind(edit boundaries, binding.saved, content, binding.bonds, opening, reach, fits)
     span = span_as_bound(opening, boundaries, content, binding, fits)
     if span.end <= reach { return span }
 
@@ -128,7 +133,7 @@ fn span_as_bound<E>(
 
   claim if succeeds
       and is_ready
-      and (opening.number == 0
+      and (opening.label is none
         or is_bound_for(opening, result.end, boundaries, binding.found, binding.bonds, fits))
       and (opening.overlap == 0
         or (not result.is_oversized and has_content(content, result.start, result.end))) {
@@ -138,13 +143,13 @@ fn span_as_bound<E>(
   own = next_span(boundaries, opening, fits)
   span = blank.go_on(own, boundaries, content, binding.bond_starts, fits)
   prove if is_ready {
-    if opening.number == 0 and binding.steps_fit(fits) {
+    if opening.label is none and binding.steps_fit(fits) {
       is_bound_for(opening, span.end, boundaries, binding.found, binding.bonds, fits)
     }
   }
 
   prove if is_ready
-      and (opening.number == 0
+      and (opening.label is none
         or is_bound_for(opening, span.end, boundaries, binding.found, binding.bonds, fits))
       and (opening.overlap == 0
         or (not span.is_oversized and has_content(content, span.start, span.end))) {
@@ -182,8 +187,8 @@ pub spec fn is_finished<E>(
     and ends_above_rivals(span, binding.bonds, binding.found, content, fits)
 }
 
-// A span is flagged just if it doesn't fit, and is oversized or blank only if it has to be. If it's
-// numbered, it strands nothing.
+// A span is flagged just if it doesn't fit, and is oversized or blank only if it has to be. If it
+// has a label, it strands nothing.
 pub spec fn does_no_needless_harm<E>(
   span: Span,
   binding: Binding,
@@ -194,11 +199,11 @@ pub spec fn does_no_needless_harm<E>(
     and span.is_oversized != does_fit
     and (if span.is_oversized and binding.steps_fit(fits) {
       is_one_node(binding.found, span.start + 1, span.end)
-        and no_step_fits(span.start, span.end, span.number, binding.found, fits)
+        and no_step_fits(span.start, span.end, span.label, binding.found, fits)
     })
     and (has_content(content, span.start, span.end)
       or cannot_go_on(span.opening().at(span.start), binding.bonds, binding.found, content, fits))
-    and (span.number == 0 or keeps_bonds(span, binding.bonds, binding.found, content, fits))
+    and (span.label is none or keeps_bonds(span, binding.bonds, binding.found, content, fits))
 }
 
 // The span starts and ends where a piece may.

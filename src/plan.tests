@@ -1,15 +1,17 @@
 import ./bond { Bond }
+import ./boundary { Boundary }
+import ./label { Label }
 
 // Each digit is a boundary between nodes at that depth, and a dot is a position that has none.
 fn depths(picture: Str) -> Boundaries {
   picture.bytes.map(c => c.to_digit(10)
-    .map(depth => boundary.Boundary { between: :nodes, depth: u32(depth) }))
+    .map(depth => Boundary { between: :nodes, depth: u32(depth) }))
 }
 
 fn spans_of(picture: Str, limit: Int) -> List<Span> {
   var boundaries: Boundaries = depths(picture)
   content = List.filled(picture.size - 1, true)
-  binding = Binding.new(edit boundaries, content, [], 0, _ => true)
+  binding = Binding.new(edit boundaries, content, [], none, _ => true)
   spans(edit boundaries, content, binding, none, probe => probe.end - probe.start <= limit)
 }
 
@@ -31,7 +33,7 @@ test "a stretch with no boundary in reach is oversized, and is alone" {
 
 test "a span's overlap takes some of its room" {
   var boundaries: Boundaries = depths("0111111110")
-  binding = Binding.new(edit boundaries, [true; 9], [], 0, _ => true)
+  binding = Binding.new(edit boundaries, [true; 9], [], none, _ => true)
   span = best_span(Opening { start: 3, overlap: 2 }, edit boundaries, [true; 9], binding, probe => {
     probe.overlap + probe.end - probe.start <= 5
   })
@@ -48,12 +50,13 @@ fn numbered_ends(
 ) -> List<Int> {
   require content.size == boundaries.size - 1
 
-  binding = Binding.new(edit boundaries, content, bonds, 1, _ => true)
+  binding = Binding.new(edit boundaries, content, bonds, Label.first(99), _ => true)
   planned = spans(edit boundaries, content, binding, none, probe => {
-    probe.end - probe.start <= rooms[min(probe.number, rooms.size) - 1]
+    number = probe.label?.number else panic("no label")
+    probe.end - probe.start <= rooms[min(number, rooms.size) - 1]
   })
 
-  for index, span in planned { expect span.number == index + 1 }
+  for index, span in planned { expect span.label?.number == index + 1 }
   planned.map(span => span.end)
 }
 

@@ -5,6 +5,7 @@
 // than a part of it. So every range that's chosen is one that `fits` was asked about.
 
 import ./boundary { Boundaries, Boundary, is_one_node, is_preferred, is_step, next_boundary }
+import ./label { Label }
 import ./span { Opening, Probe, Span }
 
 pub fn next_span<E>(
@@ -21,7 +22,7 @@ pub fn next_span<E>(
   claim if succeeds { result.is_oversized == not fits(result.probe()) }
 
   claim if succeeds and result.is_oversized and opening.overlap == 0 {
-    no_step_fits(result.start, result.end, result.number, boundaries, fits)
+    no_step_fits(result.start, result.end, result.label, boundaries, fits)
   }
 
   claim if succeeds { has_highest_end(result, boundaries, fits) }
@@ -32,7 +33,7 @@ pub fn next_span<E>(
   }
 
   first_end = next_boundary(boundaries, opening.start)
-  end = oversized_end(boundaries, first_end, boundaries.size - 1, opening.number, fits)
+  end = oversized_end(boundaries, first_end, boundaries.size - 1, opening.label, fits)
   Span { ..opening.span(end), is_oversized: not fits(opening.probe(end)) }
 }
 
@@ -123,12 +124,12 @@ pub fn is_unbreakable<E>(
 ) -> Bool fails E {
   claim if succeeds and result {
     is_one_node(boundaries, span.start + 1, span.end)
-      and no_step_fits(span.start, span.end, span.number, boundaries, fits)
+      and no_step_fits(span.start, span.end, span.label, boundaries, fits)
   }
 
   first_end = next_boundary(boundaries, span.start)
-  not fits(Probe { start: span.start, end: first_end, number: span.number })
-    and oversized_end(boundaries, first_end, span.end, span.number, fits) == span.end
+  not fits(Probe { start: span.start, end: first_end, label: span.label })
+    and oversized_end(boundaries, first_end, span.end, span.label, fits) == span.end
 }
 
 // Extends an oversized character over those after it in the same text that don't fit either, until
@@ -138,7 +139,7 @@ fn oversized_end<E>(
   boundaries: Boundaries,
   first_end: Size,
   stop: Size,
-  number: Size,
+  label: Label?,
   fits: fn(Probe) -> Bool fails E,
 ) -> Size fails E {
   require first_end < boundaries.size
@@ -150,12 +151,12 @@ fn oversized_end<E>(
   }
 
   claim if succeeds { is_one_node(boundaries, first_end, result) }
-  claim if succeeds { no_step_fits(first_end, result, number, boundaries, fits) }
+  claim if succeeds { no_step_fits(first_end, result, label, boundaries, fits) }
 
   var end = first_end
   while end < stop and boundaries[end]?.is_inside_text == true {
     next = next_boundary(boundaries, end)
-    if fits(Probe { start: end, end: next, number }) { break }
+    if fits(Probe { start: end, end: next, label }) { break }
     end = next
   }
 
@@ -174,13 +175,13 @@ pub spec fn respects(span: Span, boundaries: [Boundary?]) -> Bool {
 pub spec fn no_step_fits<E>(
   start: Int,
   end: Int,
-  number: Size,
+  label: Label?,
   boundaries: [Boundary?],
   fits: fn(Probe) -> Bool fails E,
 ) -> Bool {
   every from: Size, to: Size {
     if start <= from and to <= end and is_step(boundaries, from, to) {
-      fits(Probe { start: from, end: to, number }) returns false
+      fits(Probe { start: from, end: to, label }) returns false
     }
   }
 }

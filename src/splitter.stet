@@ -13,7 +13,10 @@ import ./boundary { Boundaries, Boundary, is_one_node }
 import ./content { has_content, is_blank }
 import ./count { Search }
 import ./excerpt { excerpt, is_excerpt, meets, only_flags_differ }
-import ./label { MakeLabel, ends_unflagged, ends_with, ends_with_repeat, with_label, without_label }
+import ./label {
+  Label, MakeLabel, can_be_first, ends_unflagged, ends_with, ends_with_repeat, with_label,
+  without_label,
+}
 import ./outline { Extent, Outline, has_edge_at, is_edge, lays_out }
 import ./overlap { Starts, are_overlaps_sound }
 import ./piece { Piece, Source, are_pieces_of }
@@ -33,7 +36,7 @@ pub fn split<T: Owned + Copy, E>(
   take outline: Outline,
   limit: Int,
   amount: Int,
-  label: MakeLabel<T>?,
+  make_label: MakeLabel<T>?,
   measure: fn(Node<T>) -> Int fails E,
 ) -> List<Piece<T>> fails E {
   spec is_ready =
@@ -55,67 +58,60 @@ pub fn split<T: Owned + Copy, E>(
   }
 
   claim if succeeds and is_ready { identical(piece.rejoin(result), document) }
-  claim if succeeds and is_ready { have_own_labels(result, document, outline, label) }
+  claim if succeeds and is_ready { have_own_labels(result, document, outline, make_label) }
   claim if succeeds and is_ready {
-    flag_only_unbreakable(result, document, outline, limit, label, measure)
+    flag_only_unbreakable(result, document, outline, limit, make_label, measure)
   }
 
   claim if succeeds and is_ready {
-    copy_only_ends(result, document, outline, limit, amount, label, measure)
+    copy_only_ends(result, document, outline, limit, amount, make_label, measure)
   }
 
-  spec may_add_cuts = skips_a_count(document, old outline, limit, amount, label, measure)
+  spec may_add_cuts = skips_a_count(document, old outline, limit, amount, make_label, measure)
 
   claim if succeeds and is_ready {
-    strand_no_heading(result, document, outline, limit, label, measure) or may_add_cuts
-  }
-
-  claim if succeeds and is_ready {
-    end_highest(result, document, outline, limit, label, measure) or may_add_cuts
+    strand_no_heading(result, document, outline, limit, make_label, measure) or may_add_cuts
   }
 
   claim if succeeds and is_ready {
-    avoid_blanks(result, document, outline, limit, label, measure) or may_add_cuts
+    end_highest(result, document, outline, limit, make_label, measure) or may_add_cuts
+  }
+
+  claim if succeeds and is_ready {
+    avoid_blanks(result, document, outline, limit, make_label, measure) or may_add_cuts
   }
 
   spec whole = outline
   Outline { root, boundaries, content, bonds, barriers } = take outline
   starts = if amount > 0 { Starts.new(boundaries, barriers, amount) } else { none }
-  job = Job { root, content, bonds, starts, limit, label }
-  spans = if label is none {
-    job.spans(document, boundaries, 1, measure)
+  job = Job { root, content, bonds, starts, limit, make_label }
+  spans = if make_label is none {
+    job.spans(document, boundaries, none, measure)
   } else {
     job.labeled_spans(document, boundaries, measure)
   }
 
-  spec setting = Setting.new(document, whole, limit, label, spans.size)
-  spec is_labeled = label is not none and spans.size > 1
-  prove if is_ready { setting.is_plan(spans) and are_numbered(spans, is_labeled) }
+  spec setting = Setting.new(document, whole, limit, make_label)
+  prove if is_ready { setting.is_plan(spans) and setting.has_true_labels(spans) }
 
   prove if is_ready { setting.flags_only_unbreakable(spans, measure) }
   prove if is_ready { setting.copies_only_ends(spans, amount, measure) }
+  prove if is_ready { identical(setting, job.setting(document, whole.boundaries)) }
+
   prove if is_ready {
-    identical(
-      setting,
-      job.setting(document, whole.boundaries, if label is none { 1 } else { spans.size }),
-    )
+    if make_label is none { setting.cuts_best(spans, measure) }
   }
 
   prove if is_ready {
-    if label is none { setting.cuts_best(spans, measure) }
-  }
-
-  prove if is_ready {
-    if label is not none {
-      job.setting(document, whole.boundaries, spans.size).cuts_best(spans, measure)
+    if make_label is not none {
+      job.setting(document, whole.boundaries).cuts_best(spans, measure)
         or job.skips_a_count(document, whole.boundaries, measure)
     }
   }
 
-  prove if is_ready { identical(job, Job.new(whole, limit, amount, label)) }
+  prove if is_ready { identical(job, Job.new(whole, limit, amount, make_label)) }
   prove if is_ready { setting.cuts_best(spans, measure) or may_add_cuts }
 
-  count = if label is none { 1 } else { spans.size }
   var pieces = List<Piece<T>>()
   for index, span in spans {
     invariant if is_ready {
@@ -124,14 +120,14 @@ pub fn split<T: Owned + Copy, E>(
           and made.count == spans.size
           and made.is_oversized == spans[at].is_oversized
           and made.is_blank != has_content(job.content, spans[at].start, spans[at].end)
-          and (not is_labeled or ends_with_repeat(made.tree))
-          and is_excerpt(without_label(made.tree, is_labeled), document, job.root, spans[at])
+          and (spans[at].label is none or ends_with_repeat(made.tree))
+          and is_excerpt(without_label(made.tree, spans[at].label), document, job.root, spans[at])
       }
     }
 
     invariant if is_ready {
       every made in pieces {
-        if is_labeled and label is some(make) {
+        if make_label is some(make) and spans.size > 1 {
           ends_with(made.tree, with_marks(make(made.number, made.count), :repeated, false))
         }
       }
@@ -155,18 +151,18 @@ pub fn split<T: Owned + Copy, E>(
 
     invariant if is_ready {
       every at, made in pieces {
-        tree_for(document, job.root, label, count, spans[at]) returns _
-          and identical(tree_for(document, job.root, label, count, spans[at]), made.tree)
+        tree_for(document, job.root, make_label, spans[at]) returns _
+          and identical(tree_for(document, job.root, make_label, spans[at]), made.tree)
       }
     }
 
-    part = tree_for(document, job.root, label, count, span)
+    part = tree_for(document, job.root, make_label, span)
     prove if is_ready
-        and tree_for(document, job.root, label, count, span.probe().span()) returns unflagged {
+        and tree_for(document, job.root, make_label, span.probe().span()) returns unflagged {
       identical(without_flags(part), unflagged)
     } by {
-      measured = tree_for(document, job.root, label, count, span.probe().span())
-      only_flags_differ_with_label(part, measured, document, job.root, label, count, span)
+      measured = tree_for(document, job.root, make_label, span.probe().span())
+      only_flags_differ_with_label(part, measured, document, job.root, make_label, span)
     }
 
     size = measure(part)
@@ -181,7 +177,7 @@ pub fn split<T: Owned + Copy, E>(
   }
 
   prove if is_ready {
-    are_pieces_of(pieces, Source { document, root: job.root, spans, is_labeled })
+    are_pieces_of(pieces, Source { document, root: job.root, spans })
   }
 
   prove if is_ready { setting.are_pieces(pieces, spans) }
@@ -192,15 +188,14 @@ pub fn split<T: Owned + Copy, E>(
 fn tree_for<T: Owned + Copy>(
   document: Node<T>,
   root: Extent,
-  label: MakeLabel<T>?,
-  count: Size,
+  make_label: MakeLabel<T>?,
   span: Span,
 ) -> Node<T> {
   claim if lays_out(root, document) and meets(span, root) {
-    is_tree_for(result, document, root, label, count, span)
+    is_tree_for(result, document, root, make_label, span)
   }
 
-  with_label(excerpt(document, root, span), label, span.number, count)
+  with_label(excerpt(document, root, span), span.label, make_label)
 }
 
 // What stays the same while the count is looked for.
@@ -210,7 +205,7 @@ data Job<T: Owned> {
   bonds: List<Bond>,
   starts: Starts?,
   limit: Int,
-  label: MakeLabel<T>?,
+  make_label: MakeLabel<T>?,
 }
 
 // Plans the pieces for labels that say how many of them there are.
@@ -223,25 +218,24 @@ fn Job.labeled_spans<T: Owned + Copy, E>(
   spec is_ready = @goes_with(document, boundaries)
 
   claim if succeeds and is_ready {
-    @setting(document, boundaries, result.size).is_plan(result)
-      and are_numbered(result, result.size > 1)
+    @setting(document, boundaries).is_plan(result)
+      and are_numbered(result, Label.first(result.size))
   }
 
   claim if succeeds and is_ready {
-    every span in result { @is_flagged_rightly(document, span, result.size, measure) }
+    every span in result { @is_flagged_rightly(document, span, measure) }
   }
 
   claim if succeeds and is_ready {
-    @setting(document, boundaries, result.size).flags_only_unbreakable(result, measure)
+    @setting(document, boundaries).flags_only_unbreakable(result, measure)
   }
 
   claim if succeeds and is_ready {
-    @setting(document, boundaries, result.size)
-      .copies_only_ends(result, @starts?.amount else 0, measure)
+    @setting(document, boundaries).copies_only_ends(result, @starts?.amount else 0, measure)
   }
 
   claim if succeeds and is_ready {
-    @setting(document, boundaries, result.size).cuts_best(result, measure)
+    @setting(document, boundaries).cuts_best(result, measure)
       or @skips_a_count(document, boundaries, measure)
   }
 
@@ -249,17 +243,18 @@ fn Job.labeled_spans<T: Owned + Copy, E>(
   loop {
     invariant if is_ready {
       if search.low >= 1 {
-        @spans(document, boundaries, search.low, measure) returns more and more.size > search.low
+        @spans(document, boundaries, Label.first(search.low), measure) returns more
+          and more.size > search.low
       }
     }
 
     invariant if is_ready {
       if search.high is some(high) {
-        @spans(document, boundaries, high, measure) returns fewer and fewer.size < high
+        @spans(document, boundaries, Label.first(high), measure) returns fewer and fewer.size < high
       }
     }
 
-    spans = @spans(document, boundaries, search.count, measure)
+    spans = @spans(document, boundaries, Label.first(search.count), measure)
     if spans.size == search.count { return spans }
     if spans.size < search.count
         and search.is_exhausted()
@@ -271,23 +266,23 @@ fn Job.labeled_spans<T: Owned + Copy, E>(
   }
 }
 
-// Plans the pieces for labels that say `count`, or for none if that's 1.
+// Plans the pieces from `first_label` on, whether or not its count comes out true.
 fn Job.spans<T: Owned + Copy, E>(
   self,
   document: Node<T>,
   take boundaries: Boundaries,
-  count: Size,
+  first_label: Label?,
   measure: fn(Node<T>) -> Int fails E,
 ) -> List<Span> fails E {
-  require count >= 1
-  spec is_ready = @goes_with(document, old boundaries)
-
-  spec setting = @setting(document, old boundaries, count)
-
-  claim if succeeds and is_ready { setting.is_plan(result) and are_numbered(result, count > 1) }
+  spec is_ready = @goes_with(document, old boundaries) and can_be_first(first_label)
+  spec setting = @setting(document, old boundaries)
 
   claim if succeeds and is_ready {
-    every span in result { @is_flagged_rightly(document, span, count, measure) }
+    setting.is_plan(result) and are_numbered(result, first_label)
+  }
+
+  claim if succeeds and is_ready {
+    every span in result { @is_flagged_rightly(document, span, measure) }
   }
 
   claim if succeeds and is_ready { setting.flags_only_unbreakable(result, measure) }
@@ -302,19 +297,14 @@ fn Job.spans<T: Owned + Copy, E>(
     @content,
     @bonds,
     @starts,
-    count,
-    probe => @fits(document, probe, count, measure),
+    first_label,
+    probe => @fits(document, probe, measure),
   )
 
   // The closure has to be the same as the one that the spans were chosen with. Stet only sees that
   // if it reads no field itself.
   prove if is_ready { setting.cuts_best(spans, measure) } by {
-    cuts_best_by_the_measure(
-      setting,
-      spans,
-      probe => @fits(document, probe, count, measure),
-      measure,
-    )
+    cuts_best_by_the_measure(setting, spans, probe => @fits(document, probe, measure), measure)
   }
 
   spans
@@ -329,20 +319,21 @@ fn Job.with_cuts<T: Owned + Copy, E>(
   spans: [Span],
   measure: fn(Node<T>) -> Int fails E,
 ) -> List<Span>? fails E {
-  spec setting = @setting(document, boundaries, count)
+  spec setting = @setting(document, boundaries)
   spec amount = @starts?.amount else 0
-  spec is_ready =
-    @goes_with(document, boundaries) and setting.is_plan(spans) and are_numbered(spans, true)
+  spec is_ready = @goes_with(document, boundaries)
+    and setting.is_plan(spans)
+    and are_numbered(spans, Label.first(count))
 
   claim if succeeds and is_ready and result is some(more) {
-    more.size == count and setting.is_plan(more) and are_numbered(more, true)
+    more.size == count and setting.is_plan(more) and are_numbered(more, Label.first(count))
   }
 
   claim if succeeds
       and is_ready
       and result is some(more)
-      and (every span in spans { @is_flagged_rightly(document, span, count, measure) }) {
-    every span in more { @is_flagged_rightly(document, span, count, measure) }
+      and (every span in spans { @is_flagged_rightly(document, span, measure) }) {
+    every span in more { @is_flagged_rightly(document, span, measure) }
   }
 
   claim if succeeds
@@ -366,7 +357,7 @@ fn Job.with_cuts<T: Owned + Copy, E>(
     @content,
     @bonds,
     @starts,
-    probe => @fits(document, probe, count, measure),
+    probe => @fits(document, probe, measure),
   )
 }
 
@@ -375,15 +366,14 @@ inline fn Job.fits<T: Owned + Copy, E>(
   self,
   document: Node<T>,
   probe: Probe,
-  count: Size,
   measure: fn(Node<T>) -> Int fails E,
 ) -> Bool fails E {
   if probe.amount is some(allowed) {
-    @candidate(document, probe, count) is some(part)
-      and @candidate(document, Probe { ..probe, overlap: 0 }, count) is some(plain)
+    @candidate(document, probe) is some(part)
+      and @candidate(document, Probe { ..probe, overlap: 0 }) is some(plain)
       and is_within(measure(part), measure(plain), @limit, allowed)
   } else {
-    if @candidate(document, probe, count) is some(part) { measure(part) <= @limit } else { true }
+    if @candidate(document, probe) is some(part) { measure(part) <= @limit } else { true }
   }
 }
 
@@ -393,8 +383,8 @@ fn is_within(size: Int, size_without_overlap: Int, limit: Int, amount: Int) -> B
 
 // Returns the tree that's measured to see whether a range would fit, which has no flag. It's never
 // none, except to a proof, where that stands for a call that didn't return.
-fn Job.candidate<T: Owned + Copy>(self, document: Node<T>, probe: Probe, count: Size) -> Node<T>? {
-  tree_for(document, @root, @label, count, probe.span())
+fn Job.candidate<T: Owned + Copy>(self, document: Node<T>, probe: Probe) -> Node<T>? {
+  tree_for(document, @root, @make_label, probe.span())
 }
 
 fn bound_spans<E>(
@@ -402,11 +392,12 @@ fn bound_spans<E>(
   content: [Bool],
   bonds: [Bond],
   starts: Starts?,
-  count: Size,
+  first_label: Label?,
   fits: fn(Probe) -> Bool fails E,
 ) -> List<Span> fails E {
-  spec is_ready =
-    (old boundaries)[0] is not none and start_at_edges(bonds, old boundaries) and count >= 1
+  spec is_ready = (old boundaries)[0] is not none
+    and start_at_edges(bonds, old boundaries)
+    and can_be_first(first_label)
 
   claim if succeeds and is_ready {
     are_consecutive(result, 0, boundaries.size - 1) and every span in result {
@@ -420,10 +411,12 @@ fn bound_spans<E>(
     }
   }
 
-  claim if succeeds and is_ready { result.size >= 1 and are_numbered(result, count > 1) }
-  claim if succeeds and is_ready and count == 1 { none_stranded(result, bonds, boundaries, fits) }
+  claim if succeeds and is_ready { result.size >= 1 and are_numbered(result, first_label) }
+  claim if succeeds and is_ready and first_label is none {
+    none_stranded(result, bonds, boundaries, fits)
+  }
 
-  claim if succeeds and is_ready and count > 1 {
+  claim if succeeds and is_ready and first_label is not none {
     every span in result { keeps_bonds(span, bonds, boundaries, content, fits) }
   }
 
@@ -437,15 +430,14 @@ fn bound_spans<E>(
     every span in result {
       if span.is_oversized {
         is_one_node(boundaries, span.start + 1, span.end)
-          and no_step_fits(span.start, span.end, span.number, boundaries, fits)
+          and no_step_fits(span.start, span.end, span.label, boundaries, fits)
       }
     }
   }
 
   claim if succeeds and is_ready { are_overlaps_sound(result, starts, content, fits) }
 
-  // The last labels are usually the longest.
-  binding = Binding.new(edit boundaries, content, bonds, count - 1, fits)
+  binding = Binding.new(edit boundaries, content, bonds, first_label, fits)
   spans = plan.spans(edit boundaries, content, binding, starts, fits)
   prove every span in spans {
     if is_ready {
@@ -457,14 +449,16 @@ fn bound_spans<E>(
   }
 
   prove if is_ready {
-    if count > 1 {
+    if first_label is not none {
       every span in spans {
         keeps_bonds(span, binding.bonds, binding.found, content, fits)
       }
     }
   }
 
-  prove if is_ready and count == 1 { none_stranded(spans, binding.bonds, binding.found, fits) } by {
+  prove if is_ready and first_label is none {
+    none_stranded(spans, binding.bonds, binding.found, fits)
+  } by {
     none_stranded_if_kept(spans, binding.bonds, binding.cuts, binding.found, fits)
   }
 

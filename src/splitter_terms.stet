@@ -8,14 +8,12 @@ pub spec fn have_own_labels<T: Owned + Copy>(
   pieces: [Piece<T>],
   document: Node<T>,
   outline: Outline,
-  label: MakeLabel<T>?,
+  make_label: MakeLabel<T>?,
 ) -> Bool {
-  is_labeled = label is not none and pieces.size > 1
-  (any spans: List<Span> {
-    are_pieces_of(pieces, Source { document, root: outline.root, spans, is_labeled })
-  })
+  setting = Setting.new(document, outline, 0, make_label)
+  (any spans: List<Span> { setting.are_pieces(pieces, spans) })
     and every index, each_piece in pieces {
-      if is_labeled and label is some(make) {
+      if make_label is some(make) and pieces.size > 1 {
         ends_with(each_piece.tree, with_marks(make(index + 1, pieces.size), :repeated, false))
       }
     }
@@ -26,10 +24,10 @@ pub spec fn strand_no_heading<T: Owned + Copy, E>(
   document: Node<T>,
   outline: Outline,
   limit: Int,
-  label: MakeLabel<T>?,
+  make_label: MakeLabel<T>?,
   measure: fn(Node<T>) -> Int fails E,
 ) -> Bool {
-  setting = Setting.new(document, outline, limit, label, pieces.size)
+  setting = Setting.new(document, outline, limit, make_label)
   any spans: List<Span> {
     setting.are_pieces(pieces, spans) and setting.strands_no_heading(spans, measure)
   }
@@ -40,10 +38,10 @@ pub spec fn end_highest<T: Owned + Copy, E>(
   document: Node<T>,
   outline: Outline,
   limit: Int,
-  label: MakeLabel<T>?,
+  make_label: MakeLabel<T>?,
   measure: fn(Node<T>) -> Int fails E,
 ) -> Bool {
-  setting = Setting.new(document, outline, limit, label, pieces.size)
+  setting = Setting.new(document, outline, limit, make_label)
   any spans: List<Span> {
     setting.are_pieces(pieces, spans) and setting.cuts_at_highest_boundaries(spans, measure)
   }
@@ -54,10 +52,10 @@ pub spec fn avoid_blanks<T: Owned + Copy, E>(
   document: Node<T>,
   outline: Outline,
   limit: Int,
-  label: MakeLabel<T>?,
+  make_label: MakeLabel<T>?,
   measure: fn(Node<T>) -> Int fails E,
 ) -> Bool {
-  setting = Setting.new(document, outline, limit, label, pieces.size)
+  setting = Setting.new(document, outline, limit, make_label)
   any spans: List<Span> {
     setting.are_pieces(pieces, spans) and setting.avoids_blanks(spans, measure)
   }
@@ -68,10 +66,10 @@ pub spec fn flag_only_unbreakable<T: Owned + Copy, E>(
   document: Node<T>,
   outline: Outline,
   limit: Int,
-  label: MakeLabel<T>?,
+  make_label: MakeLabel<T>?,
   measure: fn(Node<T>) -> Int fails E,
 ) -> Bool {
-  setting = Setting.new(document, outline, limit, label, pieces.size)
+  setting = Setting.new(document, outline, limit, make_label)
   any spans: List<Span> {
     setting.are_pieces(pieces, spans) and setting.flags_only_unbreakable(spans, measure)
   }
@@ -83,10 +81,10 @@ pub spec fn copy_only_ends<T: Owned + Copy, E>(
   outline: Outline,
   limit: Int,
   amount: Int,
-  label: MakeLabel<T>?,
+  make_label: MakeLabel<T>?,
   measure: fn(Node<T>) -> Int fails E,
 ) -> Bool {
-  setting = Setting.new(document, outline, limit, label, pieces.size)
+  setting = Setting.new(document, outline, limit, make_label)
   any spans: List<Span> {
     setting.are_pieces(pieces, spans) and setting.copies_only_ends(spans, amount, measure)
   }
@@ -99,11 +97,11 @@ pub spec fn skips_a_count<T: Owned + Copy, E>(
   outline: Outline,
   limit: Int,
   amount: Int,
-  label: MakeLabel<T>?,
+  make_label: MakeLabel<T>?,
   measure: fn(Node<T>) -> Int fails E,
 ) -> Bool {
-  label is not none and any job: Job<T> {
-    identical(job, Job.new(outline, limit, amount, label))
+  make_label is not none and any job: Job<T> {
+    identical(job, Job.new(outline, limit, amount, make_label))
       and job.skips_a_count(document, outline.boundaries, measure)
   }
 }
@@ -112,11 +110,11 @@ spec fn Job.new<T: Owned + Copy>(
   outline: Outline,
   limit: Int,
   amount: Int,
-  label: MakeLabel<T>?,
+  make_label: MakeLabel<T>?,
 ) -> Job<T> {
   Outline { root, boundaries, content, bonds, barriers } = outline
   starts = if amount > 0 { Starts.new(boundaries, barriers, amount) } else { none }
-  Job { root, content, bonds, starts, limit, label }
+  Job { root, content, bonds, starts, limit, make_label }
 }
 
 spec fn Job.skips_a_count<T: Owned + Copy, E>(
@@ -130,8 +128,8 @@ spec fn Job.skips_a_count<T: Owned + Copy, E>(
   @goes_with(document, boundaries) and any low: Size, high: Size {
     1 <= low
       and high == low + 1
-      and @spans(document, boundaries, low, measure) returns more
-      and @spans(document, boundaries, high, measure) returns fewer
+      and @spans(document, boundaries, Label.first(low), measure) returns more
+      and @spans(document, boundaries, Label.first(high), measure) returns fewer
       and fewer.size < high <= more.size
   }
 }
@@ -140,7 +138,6 @@ spec fn Job.setting<T: Owned + Copy>(
   self,
   document: Node<T>,
   boundaries: List<Boundary?>,
-  count: Size,
 ) -> Setting<T> {
   Setting {
     document,
@@ -149,8 +146,7 @@ spec fn Job.setting<T: Owned + Copy>(
     content: @content,
     bonds: @bonds,
     limit: @limit,
-    label: @label,
-    count,
+    make_label: @make_label,
   }
 }
 
@@ -174,28 +170,17 @@ data Setting<T: Owned> {
   content: List<Bool>,
   bonds: List<Bond>,
   limit: Int,
-  label: MakeLabel<T>?,
-  count: Size,
+  make_label: MakeLabel<T>?,
 }
 
 spec fn Setting.new<T: Owned + Copy>(
   document: Node<T>,
   outline: Outline,
   limit: Int,
-  label: MakeLabel<T>?,
-  count: Size,
+  make_label: MakeLabel<T>?,
 ) -> Setting<T> {
   Outline { root, boundaries, content, bonds, .. } = outline
-  Setting {
-    document,
-    root,
-    boundaries,
-    content,
-    bonds,
-    limit,
-    label,
-    count: if label is none { 1 } else { count },
-  }
+  Setting { document, root, boundaries, content, bonds, limit, make_label }
 }
 
 spec fn Setting.would_fit<T: Owned + Copy, E>(
@@ -203,7 +188,7 @@ spec fn Setting.would_fit<T: Owned + Copy, E>(
   probe: Probe,
   measure: fn(Node<T>) -> Int fails E,
 ) -> Bool {
-  measure(tree_for(@document, @root, @label, @count, probe.span())) returns size and size <= @limit
+  measure(tree_for(@document, @root, @make_label, probe.span())) returns size and size <= @limit
 }
 
 spec fn Setting.is_plan(self, spans: [Span]) -> Bool {
@@ -212,15 +197,27 @@ spec fn Setting.is_plan(self, spans: [Span]) -> Bool {
     and every span in spans { span.end <= @root.end }
 }
 
+// Spans have labels just if the caller makes them and there are several. Each then says its own
+// number and the true count.
+spec fn Setting.has_true_labels(self, spans: [Span]) -> Bool {
+  every index, span in spans {
+    if @make_label is not none and spans.size > 1 {
+      span.label is some(Label { number, count }) and number == index + 1 and count == spans.size
+    } else {
+      span.label is none
+    }
+  }
+}
+
 // The pieces are those of the spans, and say whether they're oversized or blank.
 spec fn Setting.are_pieces<T: Owned + Copy>(self, pieces: [Piece<T>], spans: List<Span>) -> Bool {
-  is_labeled = @label is not none and @count > 1
-  are_pieces_of(pieces, Source { document: @document, root: @root, spans, is_labeled })
+  are_pieces_of(pieces, Source { document: @document, root: @root, spans })
+    and @has_true_labels(spans)
     and every index, span in spans {
       pieces[index].is_oversized == span.is_oversized
         and pieces[index].is_blank != has_content(@content, span.start, span.end)
-        and tree_for(@document, @root, @label, @count, span) returns _
-        and identical(tree_for(@document, @root, @label, @count, span), pieces[index].tree)
+        and tree_for(@document, @root, @make_label, span) returns _
+        and identical(tree_for(@document, @root, @make_label, span), pieces[index].tree)
     }
 }
 
@@ -229,7 +226,7 @@ spec fn Setting.strands_no_heading<T: Owned + Copy, E>(
   spans: [Span],
   measure: fn(Node<T>) -> Int fails E,
 ) -> Bool {
-  if @count == 1 {
+  if spans.first()?.label is none {
     none_stranded(spans, @bonds, @boundaries, probe => @would_fit(probe, measure))
   } else {
     every span in spans {
@@ -274,8 +271,8 @@ spec fn Setting.copies_only_ends<T: Owned + Copy, E>(
         and has_content(@content, span.start, span.end)
         and not spans[index - 1].is_oversized
         and not span.is_oversized
-        and measure(tree_for(@document, @root, @label, @count, span)) returns size
-        and measure(tree_for(@document, @root, @label, @count, Span {
+        and measure(tree_for(@document, @root, @make_label, span)) returns size
+        and measure(tree_for(@document, @root, @make_label, Span {
           ..span,
           overlap: 0,
         })) returns plain
@@ -296,7 +293,7 @@ spec fn Setting.flags_only_unbreakable<T: Owned + Copy, E>(
         and no_step_fits(
           span.start,
           span.end,
-          span.number,
+          span.label,
           @boundaries,
           probe => @would_fit(probe, measure),
         )
@@ -323,10 +320,9 @@ spec fn Job.is_flagged_rightly<T: Owned + Copy, E>(
   self,
   document: Node<T>,
   span: Span,
-  count: Size,
   measure: fn(Node<T>) -> Int fails E,
 ) -> Bool {
-  if @candidate(document, span.probe(), count) is some(part) {
+  if @candidate(document, span.probe()) is some(part) {
     measure(part) returns size and span.is_oversized == (size > @limit)
   } else {
     not span.is_oversized
@@ -338,15 +334,14 @@ spec fn is_tree_for<T: Owned>(
   tree: Node<T>,
   document: Node<T>,
   root: Extent,
-  label: MakeLabel<T>?,
-  count: Size,
+  make_label: MakeLabel<T>?,
   span: Span,
 ) -> Bool {
-  if span.number > 0 and label is some(make) {
-    is_excerpt(without_label(tree, true), document, root, span)
+  if span.label is some(Label { number, count }) and make_label is some(make) {
+    is_excerpt(without_label(tree, span.label), document, root, span)
       and ends_with_repeat(tree)
       and ends_unflagged(tree)
-      and ends_with(tree, with_marks(make(span.number, max(span.number, count)), :repeated, false))
+      and ends_with(tree, with_marks(make(number, max(number, count)), :repeated, false))
   } else {
     is_excerpt(tree, document, root, span)
   }
@@ -359,19 +354,18 @@ proof fn only_flags_differ_with_label<T: Owned>(
   measured: Node<T>,
   document: Node<T>,
   root: Extent,
-  label: MakeLabel<T>?,
-  count: Size,
+  make_label: MakeLabel<T>?,
   span: Span,
 ) {
-  require is_plain(document), is_tree_for(flagged, document, root, label, count, span)
-  require is_tree_for(measured, document, root, label, count, Span { ..span, is_oversized: false })
+  require is_plain(document), is_tree_for(flagged, document, root, make_label, span)
+  require is_tree_for(measured, document, root, make_label, Span { ..span, is_oversized: false })
 
   claim identical(without_flags(flagged), measured)
 
-  is_labeled = span.number > 0 and label is not none
+  label = if make_label is none { none } else { span.label }
   only_flags_differ(
-    without_label(flagged, is_labeled),
-    without_label(measured, is_labeled),
+    without_label(flagged, label),
+    without_label(measured, label),
     document,
     root,
     span,
@@ -391,7 +385,7 @@ proof fn cuts_best_by_the_measure<T: Owned + Copy, E>(
 
   require none_cut_too_low(spans, setting.bonds, setting.boundaries, setting.content, fits)
   require none_blank_needlessly(spans, setting.bonds, setting.boundaries, setting.content, fits)
-  require if setting.count == 1 {
+  require if spans.first()?.label is none {
     none_stranded(spans, setting.bonds, setting.boundaries, fits)
   } else {
     every span in spans {

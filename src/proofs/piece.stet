@@ -14,12 +14,12 @@ spec fn is_rebuilt<T: Owned>(built: Node<T>, node: Node<T>, extent: Extent, cut:
     }
 }
 
-// What a part of a piece was cut from.
-data Origin<T: Owned> { node: Node<T>, extent: Extent, span: Span, is_labeled: Bool = false }
+// What a part of a piece was cut from. Only the root has the piece's `label`.
+data Origin<T: Owned> { node: Node<T>, extent: Extent, span: Span, label: Label? = none }
 
 // How many children `part` has before any label.
 spec fn Origin.unlabeled_size(self, part: Node<T>) -> Int {
-  part.children.size - (if @is_labeled { 1 } else { 0 })
+  part.children.size - (if @label is none { 0 } else { 1 })
 }
 
 // `part` is what `node` has in the span, and any of `node` before that is the last of `siblings`.
@@ -29,8 +29,8 @@ spec fn continues<T: Owned>(siblings: [Node<T>], part: Node<T>, origin: Origin<T
     and lays_out(extent, node)
     and meets(span, extent)
     and span.start < extent.end
-    and (not origin.is_labeled or (ends_with_repeat(part) and not extent.is_whole))
-    and is_excerpt(without_label(part, origin.is_labeled), node, extent, span)
+    and (origin.label is none or (ends_with_repeat(part) and not extent.is_whole))
+    and is_excerpt(without_label(part, origin.label), node, extent, span)
     and if extent.start < span.start {
       siblings.size >= 1 and is_rebuilt(siblings[siblings.size - 1], node, extent, span.start)
     }

@@ -25,16 +25,14 @@ pub proof fn hold_before_thinning<E>(
     cannot_go_on(span.opening(), bonds, found, content, fits)
   }
 
-  claim if is_bound and span.number > 0 { keeps_bonds(span, bonds, found, content, fits) }
+  claim if is_bound and span.label is not none { keeps_bonds(span, bonds, found, content, fits) }
   claim if is_bound
       and span.is_oversized
-      and no_step_fits(span.start, span.end, span.number, left, fits) {
-    respects(span, found) and no_step_fits(span.start, span.end, span.number, found, fits)
+      and no_step_fits(span.start, span.end, span.label, left, fits) {
+    respects(span, found) and no_step_fits(span.start, span.end, span.label, found, fits)
   }
 
-  if is_bound
-      and span.is_oversized
-      and no_step_fits(span.start, span.end, span.number, left, fits) {
+  if is_bound and span.is_oversized and no_step_fits(span.start, span.end, span.label, left, fits) {
     same_steps(span.start, span.end, left, found)
   }
 }
