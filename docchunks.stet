@@ -6,7 +6,8 @@ pub module
 import ./src/outline { Outline }
 import ./src/piece
 import ./src/rule
-import ./src/splitter
+import ./src/span { Span }
+import ./src/splitter { Setting }
 import ./src/tree
 
 pub type Node<T: Owned> = tree.Node<T>
@@ -58,40 +59,56 @@ pub fn split<T: Owned + Copy, E>(
     }
   }
 
+  // These rules are about the spans of the document's positions that the pieces were made from.
   spec outline = Outline.new(document, rule_for)
+  spec setting = Setting.new(document, outline, limit, label)
 
-  // All that's new in such a piece is one node that no cut would make fit.
+  // All that's new in a flagged piece is one node that no cut would make fit.
   claim if succeeds {
-    splitter.flag_only_unbreakable(result, document, outline, limit, label, measure)
+    any spans: List<Span> {
+      setting.are_pieces(result, spans) and setting.flags_only_unbreakable(spans, measure)
+    }
   }
 
   // Nothing is lost, doubled or moved.
   claim if succeeds { identical(rejoin(result), document) }
 
   // If there are several pieces, each has just one label, with its own number and the true count.
-  claim if succeeds { splitter.have_own_labels(result, document, outline, label) }
+  claim if succeeds {
+    any spans: List<Span> {
+      setting.are_pieces(result, spans) and setting.labels_each_piece(result)
+    }
+  }
 
   // The next three rules give way only to the cuts that are added to make labels' count true.
   spec may_add_cuts = splitter.skips_a_count(document, outline, limit, overlap, label, measure)
 
   // A heading is never stranded from what follows when both would fit.
   claim if succeeds {
-    splitter.strand_no_heading(result, document, outline, limit, label, measure) or may_add_cuts
+    may_add_cuts or any spans: List<Span> {
+      setting.are_pieces(result, spans) and setting.strands_no_heading(spans, measure)
+    }
   }
 
   // Each cut is at the highest boundary that fits, unless that would leave a piece blank.
   claim if succeeds {
-    splitter.end_highest(result, document, outline, limit, label, measure) or may_add_cuts
+    may_add_cuts or any spans: List<Span> {
+      setting.are_pieces(result, spans) and setting.cuts_at_highest_boundaries(spans, measure)
+    }
   }
 
   // No piece is blank if it could have gone on, or joined the piece before.
   claim if succeeds {
-    splitter.avoid_blanks(result, document, outline, limit, label, measure) or may_add_cuts
+    may_add_cuts or any spans: List<Span> {
+      setting.are_pieces(result, spans) and setting.avoids_blanks(spans, measure)
+    }
   }
 
   // An overlap is an exact copy of the end of what was new in the piece before, within the amount.
   claim if succeeds {
-    splitter.copy_only_ends(result, document, outline, limit, overlap, label, measure)
+    any spans: List<Span> {
+      setting.are_pieces(result, spans) and setting.copies_only_ends(spans, overlap, measure)
+    }
   }
 
   if document.has_marks() { fail AlreadyMarked {} }

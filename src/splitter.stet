@@ -41,6 +41,7 @@ pub fn split<T: Owned + Copy, E>(
 ) -> List<Piece<T>> fails E {
   spec is_ready =
     is_plain(document) and (old outline).covers(document) and (old outline).has_edges()
+  spec setting = Setting.new(document, old outline, limit, make_label)
 
   claim if succeeds and is_ready {
     result.size >= 1 and every index, each_piece in result {
@@ -58,27 +59,42 @@ pub fn split<T: Owned + Copy, E>(
   }
 
   claim if succeeds and is_ready { identical(piece.rejoin(result), document) }
-  claim if succeeds and is_ready { have_own_labels(result, document, outline, make_label) }
   claim if succeeds and is_ready {
-    flag_only_unbreakable(result, document, outline, limit, make_label, measure)
+    any spans: List<Span> {
+      setting.are_pieces(result, spans) and setting.labels_each_piece(result)
+    }
   }
 
   claim if succeeds and is_ready {
-    copy_only_ends(result, document, outline, limit, amount, make_label, measure)
+    any spans: List<Span> {
+      setting.are_pieces(result, spans) and setting.flags_only_unbreakable(spans, measure)
+    }
+  }
+
+  claim if succeeds and is_ready {
+    any spans: List<Span> {
+      setting.are_pieces(result, spans) and setting.copies_only_ends(spans, amount, measure)
+    }
   }
 
   spec may_add_cuts = skips_a_count(document, old outline, limit, amount, make_label, measure)
 
   claim if succeeds and is_ready {
-    strand_no_heading(result, document, outline, limit, make_label, measure) or may_add_cuts
+    may_add_cuts or any spans: List<Span> {
+      setting.are_pieces(result, spans) and setting.strands_no_heading(spans, measure)
+    }
   }
 
   claim if succeeds and is_ready {
-    end_highest(result, document, outline, limit, make_label, measure) or may_add_cuts
+    may_add_cuts or any spans: List<Span> {
+      setting.are_pieces(result, spans) and setting.cuts_at_highest_boundaries(spans, measure)
+    }
   }
 
   claim if succeeds and is_ready {
-    avoid_blanks(result, document, outline, limit, make_label, measure) or may_add_cuts
+    may_add_cuts or any spans: List<Span> {
+      setting.are_pieces(result, spans) and setting.avoids_blanks(spans, measure)
+    }
   }
 
   spec whole = outline
@@ -91,7 +107,6 @@ pub fn split<T: Owned + Copy, E>(
     job.labeled_spans(document, boundaries, measure)
   }
 
-  spec setting = Setting.new(document, whole, limit, make_label)
   prove if is_ready { setting.is_plan(spans) and setting.has_true_labels(spans) }
 
   prove if is_ready { setting.flags_only_unbreakable(spans, measure) }

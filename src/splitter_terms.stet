@@ -2,91 +2,13 @@
 
 part of splitter
 
-// If there's a label and more than one piece, each ends with the one for its own number and the
-// true count. All the rest of it is from the document.
-pub spec fn have_own_labels<T: Owned + Copy>(
-  pieces: [Piece<T>],
-  document: Node<T>,
-  outline: Outline,
-  make_label: MakeLabel<T>?,
-) -> Bool {
-  setting = Setting.new(document, outline, 0, make_label)
-  (any spans: List<Span> { setting.are_pieces(pieces, spans) })
-    and every index, each_piece in pieces {
-      if make_label is some(make) and pieces.size > 1 {
-        ends_with(each_piece.tree, with_marks(make(index + 1, pieces.size), :repeated, false))
-      }
+// If the caller makes labels and there's more than one piece, each ends with the one for its own
+// number and the true count.
+pub spec fn Setting.labels_each_piece<T: Owned + Copy>(self, pieces: [Piece<T>]) -> Bool {
+  every index, each_piece in pieces {
+    if @make_label is some(make) and pieces.size > 1 {
+      ends_with(each_piece.tree, with_marks(make(index + 1, pieces.size), :repeated, false))
     }
-}
-
-pub spec fn strand_no_heading<T: Owned + Copy, E>(
-  pieces: [Piece<T>],
-  document: Node<T>,
-  outline: Outline,
-  limit: Int,
-  make_label: MakeLabel<T>?,
-  measure: fn(Node<T>) -> Int fails E,
-) -> Bool {
-  setting = Setting.new(document, outline, limit, make_label)
-  any spans: List<Span> {
-    setting.are_pieces(pieces, spans) and setting.strands_no_heading(spans, measure)
-  }
-}
-
-pub spec fn end_highest<T: Owned + Copy, E>(
-  pieces: [Piece<T>],
-  document: Node<T>,
-  outline: Outline,
-  limit: Int,
-  make_label: MakeLabel<T>?,
-  measure: fn(Node<T>) -> Int fails E,
-) -> Bool {
-  setting = Setting.new(document, outline, limit, make_label)
-  any spans: List<Span> {
-    setting.are_pieces(pieces, spans) and setting.cuts_at_highest_boundaries(spans, measure)
-  }
-}
-
-pub spec fn avoid_blanks<T: Owned + Copy, E>(
-  pieces: [Piece<T>],
-  document: Node<T>,
-  outline: Outline,
-  limit: Int,
-  make_label: MakeLabel<T>?,
-  measure: fn(Node<T>) -> Int fails E,
-) -> Bool {
-  setting = Setting.new(document, outline, limit, make_label)
-  any spans: List<Span> {
-    setting.are_pieces(pieces, spans) and setting.avoids_blanks(spans, measure)
-  }
-}
-
-pub spec fn flag_only_unbreakable<T: Owned + Copy, E>(
-  pieces: [Piece<T>],
-  document: Node<T>,
-  outline: Outline,
-  limit: Int,
-  make_label: MakeLabel<T>?,
-  measure: fn(Node<T>) -> Int fails E,
-) -> Bool {
-  setting = Setting.new(document, outline, limit, make_label)
-  any spans: List<Span> {
-    setting.are_pieces(pieces, spans) and setting.flags_only_unbreakable(spans, measure)
-  }
-}
-
-pub spec fn copy_only_ends<T: Owned + Copy, E>(
-  pieces: [Piece<T>],
-  document: Node<T>,
-  outline: Outline,
-  limit: Int,
-  amount: Int,
-  make_label: MakeLabel<T>?,
-  measure: fn(Node<T>) -> Int fails E,
-) -> Bool {
-  setting = Setting.new(document, outline, limit, make_label)
-  any spans: List<Span> {
-    setting.are_pieces(pieces, spans) and setting.copies_only_ends(spans, amount, measure)
   }
 }
 
@@ -163,7 +85,7 @@ spec fn Setting.cuts_best<T: Owned + Copy, E>(
 }
 
 // A document that's laid out, with what decides whether a piece of it would fit.
-data Setting<T: Owned> {
+pub data Setting<T: Owned> {
   document: Node<T>,
   root: Extent,
   boundaries: List<Boundary?>,
@@ -173,7 +95,7 @@ data Setting<T: Owned> {
   make_label: MakeLabel<T>?,
 }
 
-spec fn Setting.new<T: Owned + Copy>(
+pub spec fn Setting.new<T: Owned + Copy>(
   document: Node<T>,
   outline: Outline,
   limit: Int,
@@ -210,7 +132,11 @@ spec fn Setting.has_true_labels(self, spans: [Span]) -> Bool {
 }
 
 // The pieces are those of the spans, and say whether they're oversized or blank.
-spec fn Setting.are_pieces<T: Owned + Copy>(self, pieces: [Piece<T>], spans: List<Span>) -> Bool {
+pub spec fn Setting.are_pieces<T: Owned + Copy>(
+  self,
+  pieces: [Piece<T>],
+  spans: List<Span>,
+) -> Bool {
   are_pieces_of(pieces, Source { document: @document, root: @root, spans })
     and @has_true_labels(spans)
     and every index, span in spans {
@@ -221,7 +147,7 @@ spec fn Setting.are_pieces<T: Owned + Copy>(self, pieces: [Piece<T>], spans: Lis
     }
 }
 
-spec fn Setting.strands_no_heading<T: Owned + Copy, E>(
+pub spec fn Setting.strands_no_heading<T: Owned + Copy, E>(
   self,
   spans: [Span],
   measure: fn(Node<T>) -> Int fails E,
@@ -235,7 +161,7 @@ spec fn Setting.strands_no_heading<T: Owned + Copy, E>(
   }
 }
 
-spec fn Setting.cuts_at_highest_boundaries<T: Owned + Copy, E>(
+pub spec fn Setting.cuts_at_highest_boundaries<T: Owned + Copy, E>(
   self,
   spans: [Span],
   measure: fn(Node<T>) -> Int fails E,
@@ -244,7 +170,7 @@ spec fn Setting.cuts_at_highest_boundaries<T: Owned + Copy, E>(
 }
 
 // No span is blank that could have gone on or joined the one before.
-spec fn Setting.avoids_blanks<T: Owned + Copy, E>(
+pub spec fn Setting.avoids_blanks<T: Owned + Copy, E>(
   self,
   spans: [Span],
   measure: fn(Node<T>) -> Int fails E,
@@ -254,7 +180,7 @@ spec fn Setting.avoids_blanks<T: Owned + Copy, E>(
 
 // An overlap starts at a word in what was new in the span before, has content, and adds no more
 // than the amount. Neither span is oversized or blank.
-spec fn Setting.copies_only_ends<T: Owned + Copy, E>(
+pub spec fn Setting.copies_only_ends<T: Owned + Copy, E>(
   self,
   spans: [Span],
   amount: Int,
@@ -282,7 +208,7 @@ spec fn Setting.copies_only_ends<T: Owned + Copy, E>(
 }
 
 // No node starts or ends inside an oversized span, and no part of it would fit if it were cut.
-spec fn Setting.flags_only_unbreakable<T: Owned + Copy, E>(
+pub spec fn Setting.flags_only_unbreakable<T: Owned + Copy, E>(
   self,
   spans: [Span],
   measure: fn(Node<T>) -> Int fails E,
