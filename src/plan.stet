@@ -1,20 +1,104 @@
 // Decides where to cut. It sees a document only as a row of positions, each of which may have a
 // boundary before it, and asks `fits` about the piece that a range would make.
 
-import ./binding { Binding, is_bound_for, rebind }
+import ./binding { Binding, is_bound_for, rebind, start_at_edges }
 import ./blank
+import ./bond { Bond }
 import ./boundary { Boundaries, is_one_node }
 import ./content { has_content }
 import ./join { is_stretch, none_can_join, stretch_from }
-import ./label { can_be_first, is_label_at }
+import ./label { Label, can_be_first, is_label_at }
 import ./overlap { Starts, are_overlaps_sound, stretch_with_overlap }
 import ./reach { horizon, next_span, no_step_fits, respects }
-import ./rival { beats_rivals, cannot_go_on, ends_above_rivals, hold_before_thinning }
+import ./rival {
+  beats_rivals, cannot_go_on, ends_above_rivals, hold_before_thinning, hold_in_any_order,
+  none_blank_needlessly, none_cut_too_low, none_stranded_if_kept,
+}
 import ./span { Opening, Probe, Span, are_consecutive, are_numbered }
-import ./stranding { keeps_bonds }
+import ./stranding { keeps_bonds, none_stranded }
 
-// `starts` is none if no overlap is wanted.
+// Binds the nodes, and plans all of the spans. `starts` is none if no overlap is wanted.
 pub fn spans<E>(
+  take boundaries: Boundaries,
+  content: [Bool],
+  bonds: [Bond],
+  starts: Starts?,
+  first_label: Label?,
+  fits: fn(Probe) -> Bool fails E,
+) -> List<Span> fails E {
+  spec is_ready = (old boundaries)[0] is not none
+    and start_at_edges(bonds, old boundaries)
+    and can_be_first(first_label)
+
+  claim if succeeds and is_ready {
+    are_consecutive(result, 0, boundaries.size - 1) and every span in result {
+      span.end < boundaries.size and boundaries[span.end] is not none
+    }
+  }
+
+  claim if succeeds and is_ready {
+    every span in result {
+      fits(span.probe()) returns does_fit and span.is_oversized != does_fit
+    }
+  }
+
+  claim if succeeds and is_ready { result.size >= 1 and are_numbered(result, first_label) }
+  claim if succeeds and is_ready and first_label is none {
+    none_stranded(result, bonds, boundaries, fits)
+  }
+
+  claim if succeeds and is_ready and first_label is not none {
+    every span in result { keeps_bonds(span, bonds, boundaries, content, fits) }
+  }
+
+  claim if succeeds and is_ready { none_cut_too_low(result, bonds, boundaries, content, fits) }
+
+  claim if succeeds and is_ready {
+    none_blank_needlessly(result, bonds, boundaries, content, fits)
+  }
+
+  claim if succeeds and is_ready {
+    every span in result {
+      if span.is_oversized {
+        is_one_node(boundaries, span.start + 1, span.end)
+          and no_step_fits(span.start, span.end, span.label, boundaries, fits)
+      }
+    }
+  }
+
+  claim if succeeds and is_ready { are_overlaps_sound(result, starts, content, fits) }
+
+  binding = Binding.new(edit boundaries, content, bonds, first_label, fits)
+  planned = spans_in_turn(edit boundaries, content, binding, starts, fits)
+  prove every span in planned {
+    if is_ready {
+      does_no_needless_harm(span, binding, content, fits)
+        and ends_above_rivals(span, binding.bonds, binding.found, content, fits)
+    }
+  } by {
+    unfold is_finished(span, binding, content, fits) 1
+  }
+
+  prove if is_ready {
+    if first_label is not none {
+      every span in planned {
+        keeps_bonds(span, binding.bonds, binding.found, content, fits)
+      }
+    }
+  }
+
+  prove if is_ready and first_label is none {
+    none_stranded(planned, binding.bonds, binding.found, fits)
+  } by {
+    none_stranded_if_kept(planned, binding.bonds, binding.cuts, binding.found, fits)
+  }
+
+  proof hold_in_any_order(planned, binding.bonds, bonds, binding.found, content, fits)
+  planned
+}
+
+// Plans each span from the end of the one before.
+fn spans_in_turn<E>(
   edit boundaries: Boundaries,
   content: [Bool],
   binding: Binding,

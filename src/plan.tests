@@ -12,7 +12,7 @@ fn spans_of(picture: Str, limit: Int) -> List<Span> {
   var boundaries: Boundaries = depths(picture)
   content = List.filled(picture.size - 1, true)
   binding = Binding.new(edit boundaries, content, [], none, _ => true)
-  spans(edit boundaries, content, binding, none, probe => probe.end - probe.start <= limit)
+  spans_in_turn(edit boundaries, content, binding, none, probe => probe.end - probe.start <= limit)
 }
 
 fn ends(picture: Str, limit: Int) -> List<Int> { spans_of(picture, limit).map(span => span.end) }
@@ -51,7 +51,7 @@ fn numbered_ends(
   require content.size == boundaries.size - 1
 
   binding = Binding.new(edit boundaries, content, bonds, Label.first(99), _ => true)
-  planned = spans(edit boundaries, content, binding, none, probe => {
+  planned = spans_in_turn(edit boundaries, content, binding, none, probe => {
     number = probe.label?.number else panic("no label")
     probe.end - probe.start <= rooms[min(number, rooms.size) - 1]
   })

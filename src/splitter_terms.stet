@@ -72,7 +72,8 @@ spec fn Job.setting<T: Owned + Copy>(
   }
 }
 
-spec fn Setting.cuts_best<T: Owned + Copy, E>(
+// These three rules give way to added cuts.
+pub spec fn Setting.cuts_best<T: Owned + Copy, E>(
   self,
   spans: [Span],
   measure: fn(Node<T>) -> Int fails E,
@@ -255,6 +256,38 @@ spec fn Job.is_flagged_rightly<T: Owned + Copy, E>(
   }
 }
 
+// These are the pieces for the first of the spans.
+spec fn Job.are_built<T: Owned + Copy>(
+  self,
+  pieces: [Piece<T>],
+  document: Node<T>,
+  spans: [Span],
+) -> Bool {
+  pieces.size <= spans.size and every index, made in pieces {
+    span = spans[index]
+    made.number == index + 1
+      and made.count == spans.size
+      and made.is_oversized == span.is_oversized
+      and made.is_blank != has_content(@content, span.start, span.end)
+      and is_tree_for(made.tree, document, @root, @make_label, span)
+      and tree_for(document, @root, @make_label, span) returns _
+      and identical(tree_for(document, @root, @make_label, span), made.tree)
+  }
+}
+
+// The piece has its true size, and is flagged just if it wouldn't fit without the flag.
+spec fn Job.is_measured<T: Owned + Copy, E>(
+  self,
+  made: Piece<T>,
+  measure: fn(Node<T>) -> Int fails E,
+) -> Bool {
+  measure(made.tree) returns size
+    and made.size == size
+    and (size <= @limit or made.is_oversized)
+    and measure(without_flags(made.tree)) returns unflagged
+    and made.is_oversized == (unflagged > @limit)
+}
+
 // The tree is the span's excerpt, followed by its label if it has one.
 spec fn is_tree_for<T: Owned>(
   tree: Node<T>,
@@ -271,65 +304,4 @@ spec fn is_tree_for<T: Owned>(
   } else {
     is_excerpt(tree, document, root, span)
   }
-}
-
-// A label has no flag, so it's still only the flag that makes the piece differ from the one
-// measured.
-proof fn only_flags_differ_with_label<T: Owned>(
-  flagged: Node<T>,
-  measured: Node<T>,
-  document: Node<T>,
-  root: Extent,
-  make_label: MakeLabel<T>?,
-  span: Span,
-) {
-  require is_plain(document), is_tree_for(flagged, document, root, make_label, span)
-  require is_tree_for(measured, document, root, make_label, Span { ..span, is_oversized: false })
-
-  claim identical(without_flags(flagged), measured)
-
-  label = if make_label is none { none } else { span.label }
-  only_flags_differ(
-    without_label(flagged, label),
-    without_label(measured, label),
-    document,
-    root,
-    span,
-  )
-}
-
-// What holds of the test that spans were chosen with holds of the measure, if that's as strict.
-proof fn cuts_best_by_the_measure<T: Owned + Copy, E>(
-  setting: Setting<T>,
-  spans: [Span],
-  fits: fn(Probe) -> Bool fails E,
-  measure: fn(Node<T>) -> Int fails E,
-) {
-  require every probe: Probe {
-    if probe.amount is none and setting.would_fit(probe, measure) { fits(probe) returns true }
-  }
-
-  require none_cut_too_low(spans, setting.bonds, setting.boundaries, setting.content, fits)
-  require none_blank_needlessly(spans, setting.bonds, setting.boundaries, setting.content, fits)
-  require if spans.first()?.label is none {
-    none_stranded(spans, setting.bonds, setting.boundaries, fits)
-  } else {
-    every span in spans {
-      keeps_bonds(span, setting.bonds, setting.boundaries, setting.content, fits)
-    }
-  }
-
-  claim setting.cuts_best(spans, measure)
-
-  hold_with_less_room(
-    spans,
-    setting.bonds,
-    setting.boundaries,
-    setting.content,
-    fits,
-    probe => setting.would_fit(probe, measure),
-  )
-  prove setting.strands_no_heading(spans, measure)
-  prove setting.cuts_at_highest_boundaries(spans, measure)
-  prove setting.avoids_blanks(spans, measure)
 }
