@@ -2,7 +2,9 @@
 // whether two nodes fit depends on the label of the piece that they would start, so it's done again
 // just before each cut.
 
-import ./bond { Bond, bind, bind_all, is_kept_if_it_fits, is_ordered, is_thinned, new_steps_fit }
+import ./bond {
+  Bond, bind, bind_all, count_before, is_kept_if_it_fits, is_ordered, is_thinned, new_steps_fit,
+}
 import ./boundary { Boundaries, Boundary, is_step }
 import ./content { find_content }
 import ./label { Label }
@@ -71,6 +73,11 @@ fn guessed_opening(first_label: Label?) -> Opening {
 }
 
 // Decides again which nodes stay together, from the start of a piece up to the boundary at `reach`.
+//
+// A node stays with what follows if both fit in any piece that it may start, and there may be two,
+// with different labels. Every node may start the next piece. One in the blank start of this piece
+// may also start this one, since what's before it may join the piece before. That depends on which
+// nodes are bound to each other already, so it's decided second.
 pub fn rebind<E>(
   edit boundaries: Boundaries,
   saved: [Boundary?],
@@ -106,12 +113,12 @@ pub fn rebind<E>(
   }
 
   bind_all(edit boundaries, content, bonds, opening, reach, fits)
-  bind_after_blank(edit boundaries, content, bonds, opening, reach, fits)
+  bind_in_blank_start(edit boundaries, content, bonds, opening, reach, fits)
 }
 
-// The blank start of a piece may join the piece before, and then a node in it starts this piece
-// and not the next. So those that have no content get another try, with this piece's label.
-fn bind_after_blank<E>(
+// Binds the nodes in the blank start of a piece, each as if it were the first in that piece. One
+// that's already bound to an earlier node can't be the first.
+fn bind_in_blank_start<E>(
   edit boundaries: Boundaries,
   content: [Bool],
   bonds: [Bond],
@@ -127,8 +134,8 @@ fn bind_after_blank<E>(
   claim if succeeds { is_thinned(boundaries, old boundaries, bonds) }
   claim if succeeds and is_ready { is_bound_after(opening.start, boundaries, old boundaries) }
 
-  first = bonds.partition_point(bond => bond.start <= opening.start)
-  after_last = bonds.partition_point(bond => bond.start < reach)
+  first = count_before(bonds, opening.start + 1)
+  after_last = count_before(bonds, reach)
   if first >= after_last { return }
 
   first_content = find_content(content, opening.start, content.size) else return
@@ -138,8 +145,11 @@ fn bind_after_blank<E>(
 
     bond = bonds[index]
     if bond.follower > first_content or boundaries[bond.start] is none { continue }
+
+    // The node may yet start the next piece, so it takes as little as it can.
     own = Opening { start: bond.start, label: opening.label }
-    if not bind(edit boundaries, content, bond, true, bonds[index + 1..], own, fits) { break }
+    later = bonds[index + 1..]
+    if not bind(edit boundaries, content, bond, :after_letters, later, own, fits) { break }
   }
 }
 

@@ -11,7 +11,11 @@ import ./word { end_of_letters, end_of_word, ends_word, start_of_word }
 // after that node that isn't white space. `repeats` is from the node's rule.
 pub data Bond { start: Size, follower: Size, repeats: Bool } where start < follower
 
-// Binds the nodes that start from `opening` up to `reach`. The bonds are in order of start.
+// Whether a node stays with just the letters of the word after it, or with that word's spaces too.
+pub type WordEnd = after_letters | after_spaces
+
+// Binds the nodes that start from `opening` up to `reach`, each for the piece that it would start
+// if there were a cut just before it. The bonds are in order of start.
 pub fn bind_all<E>(
   edit boundaries: Boundaries,
   content: [Bool],
@@ -41,9 +45,9 @@ pub fn bind_all<E>(
 
   claim if succeeds and can_start { new_steps_fit(opening, boundaries, old boundaries, fits) }
 
-  first = bonds.partition_point(bond => bond.start < opening.start)
-  after_last = bonds.partition_point(bond => bond.start < reach)
-  held = held_bonds(bonds[first..after_last])
+  first = count_before(bonds, opening.start)
+  after_last = count_before(bonds, reach)
+  word_ends = preferred_ends(bonds[first..after_last])
 
   // Going backward gives each heading its own content before the heading above has a say.
   for index in reverse first..after_last {
@@ -60,23 +64,30 @@ pub fn bind_all<E>(
     }
 
     bond = bonds[index]
-    is_held = held[index - first]
+    preferred = word_ends[index - first]
     later = bonds[index + 1..]
-    if bind(edit boundaries, content, bond, is_held, later, opening, fits) and bond.repeats {
-      bind_run(edit boundaries, content, bond, is_held, later, opening, fits)
+    if bind(edit boundaries, content, bond, preferred, later, opening, fits) and bond.repeats {
+      bind_run(edit boundaries, content, bond, preferred, later, opening, fits)
     }
   }
 }
 
-// Says of each bond whether it starts inside an earlier one. They're in order of start.
-fn held_bonds(bonds: [Bond]) -> List<Bool> {
-  var held = List<Bool>(), free_from: Int = 0
+// Returns how many of the bonds start before `position`. They're in order of start.
+pub fn count_before(bonds: [Bond], position: Int) -> Size {
+  bonds.partition_point(bond => bond.start < position)
+}
+
+// A word's spaces go along with it if they fit. But where a bond starts inside an earlier one, the
+// earlier node may need their room, so it's left to that node to take them. The bonds are in order
+// of start.
+fn preferred_ends(bonds: [Bond]) -> List<WordEnd> {
+  var ends = List<WordEnd>(), free_from: Int = 0
   for bond in bonds {
-    held.push(bond.start < free_from)
+    ends.push(if bond.start < free_from { :after_letters } else { :after_spaces })
     free_from = max(free_from, bond.follower + 1)
   }
 
-  held
+  ends
 }
 
 // A repeat may be larger than its original, as when "(cont.)" is added. So whatever in the run
@@ -85,7 +96,7 @@ fn bind_run<E>(
   edit boundaries: Boundaries,
   content: [Bool],
   first: Bond,
-  is_held: Bool,
+  preferred: WordEnd,
   later: [Bond],
   opening: Opening,
   fits: fn(Probe) -> Bool fails E,
@@ -103,7 +114,7 @@ fn bind_run<E>(
       edit boundaries,
       content,
       Bond { ..first, follower },
-      is_held,
+      preferred,
       later,
       opening,
       fits,
@@ -133,7 +144,7 @@ pub fn bind<E>(
   edit boundaries: Boundaries,
   content: [Bool],
   bond: Bond,
-  is_held: Bool,
+  preferred: WordEnd,
   later: [Bond],
   opening: Opening,
   fits: fn(Probe) -> Bool fails E,
@@ -156,18 +167,19 @@ pub fn bind<E>(
     is_kept_if_it_fits(bond, opening, boundaries, old boundaries, fits)
   }
 
-  end = bound_end(boundaries, content, bond, is_held, later, opening, fits) else return false
+  end = bound_end(boundaries, content, bond, preferred, later, opening, fits) else return false
   for at in bond.start + 1..end { boundaries[at] = none }
   true
 }
 
-// Returns the end of the shortest piece that keeps the bond, or none if that wouldn't fit. `later`
-// has the bonds after this one, in order of start.
+// Returns the end of what the node stays with, or none if a piece that starts at the node has no
+// room for that. It's the `preferred` end of the follower's word if that fits, or else the other,
+// or else that of its first character. `later` has the bonds after this one, in order of start.
 fn bound_end<E>(
   boundaries: Boundaries,
   content: [Bool],
   bond: Bond,
-  is_held: Bool,
+  preferred: WordEnd,
   later: [Bond],
   opening: Opening,
   fits: fn(Probe) -> Bool fails E,
@@ -195,16 +207,18 @@ fn bound_end<E>(
 
   // A word also ends where another bond starts. Otherwise, in a text with no spaces, each of many
   // bonds would be measured with all the rest of it.
-  next = later.partition_point(other => other.start < first_end)
+  next = count_before(later, first_end)
   last = boundaries.size - 1
   word_end = end_of_word(boundaries, first_end, min(later.get(next)?.start else last, last))
 
-  // The spaces after the word go along if they fit. But an earlier node that holds this one may
-  // need their room, so then it's left to that node to take them.
   letters_end = end_of_letters(boundaries, content, bond.follower, word_end) else first_end
-  (preferred, other) = if is_held { (letters_end, word_end) } else { (word_end, letters_end) }
-  if fits(together.probe(preferred)) { return preferred }
-  if other != preferred and fits(together.probe(other)) { return other }
+  (best, other) = match preferred {
+    :after_letters => (letters_end, word_end)
+    :after_spaces => (word_end, letters_end)
+  }
+
+  if fits(together.probe(best)) { return best }
+  if other != best and fits(together.probe(other)) { return other }
 
   // A part of the word will do only if the word has to be cut wherever it goes.
   word_start = start_of_word(boundaries, bond.start, bond.follower)
