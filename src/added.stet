@@ -277,23 +277,7 @@ fn Draft.as_one_piece<E>(self, before: Span?, plain: Span, fits: fn(Probe) -> Bo
 
   starts = @starts else return plain
   previous = before else return plain
-  first_content = find_content(@content, plain.start, plain.end) else return plain
-  least_end = @end_to_reach(first_content, plain.end) else return plain
-  with_overlap(previous, plain, first_content, least_end, starts, @content, fits)
-}
-
-// Returns the end that a piece's overlap has to leave room for, which is that of its first sentence
-// or else its own. Returns none if it ends inside its first word.
-fn Draft.end_to_reach(self, first_content: Size, end: Size) -> Size? {
-  var has_word = false
-  for at in first_content + 1..end + 1 {
-    if at < end and @harms[at] == :strands { continue }
-    between = @boundaries[at]?.between else continue
-    if between.is_sentence_or_higher() { return at }
-    if between == :words { has_word = true }
-  }
-
-  if has_word { end } else { none }
+  with_overlap(previous, plain, starts, @boundaries, @content, at => @harms[at] == :strands, fits)
 }
 
 // The claims above are written in these terms.

@@ -1,4 +1,7 @@
-// Chooses how much of the piece before is copied to the start of a piece.
+// Chooses how much of the piece before is copied to the start of a piece. It's the longest overlap
+// that's within the amount, and leaves room to reach the end of the first sentence. The planner
+// then chooses the piece's end, by `stretch_with_overlap`. But once cuts have been added the end is
+// settled, and `with_overlap` may not move it.
 
 import ./binding { Binding }
 import ./boundary { Between, Boundaries, Boundary }
@@ -55,6 +58,21 @@ fn Starts.overlaps(self, before: Span, first_content: Size, content: [Bool]) -> 
   sentences + words
 }
 
+// Returns the index of the longest overlap, from `index` on, that's within the amount and leaves
+// `plain` room to reach `end`. That's past the last if there's none.
+fn Starts.find_fitting<E>(
+  self,
+  overlaps: [Size],
+  index: Size,
+  plain: Span,
+  end: Size,
+  fits: fn(Probe) -> Bool fails E,
+) -> Size fails E {
+  index + overlaps[index..].partition_point(overlap => {
+    not fits(Probe { start: plain.start, end, overlap, label: plain.label, amount: @amount })
+  })
+}
+
 fn last_up_to(positions: [Size], end: Size) -> Size {
   positions[..positions.partition_point(at => at <= end)].last() else 0
 }
@@ -88,17 +106,14 @@ pub fn stretch_with_overlap<E>(
   if before.is_oversized or plain.is_oversized { return none }
   Span { start, label, .. } = plain
   first_content = try find_content(content, start, plain.end)
-  least_end = try end_to_reach(boundaries, first_content, plain.end)
+  least_end = try end_to_reach(boundaries, first_content, plain.end, _ => true)
   overlaps = starts.overlaps(before, first_content, content)
 
   // If sizes add up, the first try succeeds. Otherwise an overlap may add more to the whole piece
   // than to its beginning, and a shorter one is looked for with the end that the last try found.
   var index: Size = 0, end = least_end
   loop {
-    index += overlaps[index..].partition_point(overlap => {
-      not fits(Probe { start, end, overlap, label, amount: starts.amount })
-    })
-
+    index = starts.find_fitting(overlaps, index, plain, end, fits)
     overlap = try overlaps.get(index)
     span = best_span(Opening { start, overlap, label }, edit boundaries, content, binding, fits)
     if not span.is_oversized and span.end >= least_end {
@@ -111,15 +126,16 @@ pub fn stretch_with_overlap<E>(
   }
 }
 
-// Gives a span whose end is settled the longest overlap that leaves room to reach `least_end`.
-// Returns none if that leaves no room for the rest.
+// Gives a span whose end is settled the overlap that the planner would. Returns none if that leaves
+// no room for the rest of it. No nodes are bound in `boundaries`, so `strands` says where a cut
+// would part two that stay together.
 pub fn with_overlap<E>(
   before: Span,
   plain: Span,
-  first_content: Size,
-  least_end: Size,
   starts: Starts,
+  boundaries: Boundaries,
   content: [Bool],
+  strands: fn(Size) -> Bool,
   fits: fn(Probe) -> Bool fails E,
 ) -> Span? fails E {
   require before.end == plain.start
@@ -136,32 +152,44 @@ pub fn with_overlap<E>(
 
   if before.is_oversized { return plain }
   Span { start, end, label, .. } = plain
-  overlaps = starts.overlaps(before, first_content, content)
-  var index = overlaps.partition_point(overlap => {
-    not fits(Probe { start, end: least_end, overlap, label, amount: starts.amount })
-  })
+  first_content = find_content(content, start, end) else return plain
+  first_end = end_to_reach(boundaries, first_content, end, at => at == end or not strands(at))
+    else return plain
 
+  // If the piece stops short of its first sentence's end, it needs room for all of itself.
+  least_end = if ends_sentence(boundaries[first_end]) { first_end } else { end }
+  overlaps = starts.overlaps(before, first_content, content)
+  index = starts.find_fitting(overlaps, 0, plain, least_end, fits)
   if overlaps.get(index) is some(overlap) and not fits(Probe { start, end, overlap, label }) {
     return none
   }
 
   // If sizes don't add up, it may add more to the whole piece than to its beginning.
-  index += overlaps[index..].partition_point(overlap => {
-    not fits(Probe { start, end, overlap, label, amount: starts.amount })
-  })
-
-  Span { ..plain, overlap: overlaps.get(index) else 0 }
+  overlap = overlaps.get(starts.find_fitting(overlaps, index, plain, end, fits)) else 0
+  Span { ..plain, overlap }
 }
 
-// Returns the first end of a sentence or anything higher after `first_content`, or else of a word.
-// With no overlap the piece ends at `plain_end`, the highest boundary that it can reach, so there's
-// no need to look further.
-fn end_to_reach(boundaries: Boundaries, first_content: Size, plain_end: Size) -> Size? {
-  ahead = boundaries[first_content + 1..plain_end + 1]
-  offset = ahead.find_where(boundary => boundary?.between.is_sentence_or_higher() == true)
-    else ahead.find_where(boundary => boundary?.between == :words)
-  first_content + 1 + try offset
+// Returns the first end of a sentence or anything higher after `first_content`, or else of a word,
+// of those where a piece `may_end`. With no overlap it ends at `plain_end`, so there's no need to
+// look further.
+fn end_to_reach(
+  boundaries: Boundaries,
+  first_content: Size,
+  plain_end: Size,
+  may_end: fn(Size) -> Bool,
+) -> Size? {
+  claim if result is some(end) { first_content < end <= plain_end }
+
+  var word_end: Size? = none
+  for at in first_content + 1..plain_end + 1 {
+    if ends_sentence(boundaries[at]) and may_end(at) { return at }
+    if word_end is none and boundaries[at]?.between == :words and may_end(at) { word_end = at }
+  }
+
+  word_end
 }
+
+fn ends_sentence(boundary: Boundary?) -> Bool { boundary?.between.is_sentence_or_higher() == true }
 
 // The claims above are written in these terms.
 
