@@ -74,11 +74,7 @@ pub fn split<T: Owned + Copy, E>(
   claim if succeeds { identical(rejoin(result), document) }
 
   // If there are several pieces, each has just one label, with its own number and the true count.
-  claim if succeeds {
-    any spans: List<Span> {
-      setting.are_pieces(result, spans) and setting.labels_each_piece(result)
-    }
-  }
+  claim if succeeds { setting.labels_each_piece(result) }
 
   // The next three rules give way only to the cuts that are added to make labels' count true.
   spec may_add_cuts = splitter.skips_a_count(document, outline, limit, overlap, label, measure)

@@ -24,14 +24,15 @@ pub fn with_cuts<E>(
   fits: fn(Probe) -> Bool fails E,
 ) -> List<Span>? fails E {
   require 1 <= spans.size < count
+  spec first_label = Label { number: 1, count }
   spec is_ready = are_consecutive(spans, 0, boundaries.size - 1)
-    and are_numbered(spans, Label.first(count))
+    and are_numbered(spans, first_label)
     and every span in spans { span.end < boundaries.size }
 
   claim if succeeds and is_ready and result is some(planned) {
     planned.size == count
       and are_consecutive(planned, 0, boundaries.size - 1)
-      and are_numbered(planned, Label.first(count))
+      and are_numbered(planned, first_label)
   }
 
   claim if succeeds and is_ready and result is some(planned) {
@@ -48,8 +49,7 @@ pub fn with_cuts<E>(
   for index, end in ends {
     invariant planned.size == unchanged + index
     invariant if is_ready {
-      are_consecutive(planned, 0, planned.last()?.end else 0)
-        and are_numbered(planned, Label.first(count))
+      are_consecutive(planned, 0, planned.last()?.end else 0) and are_numbered(planned, first_label)
     }
 
     invariant if index > 0 { planned[planned.size - 1].end == ends[index - 1] }

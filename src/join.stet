@@ -3,8 +3,9 @@
 import ./binding { Binding }
 import ./boundary { Boundaries, Boundary }
 import ./content { has_content, is_blank }
-import ./plan { best_span, is_best, is_finished, is_placed }
+import ./plan { best_span, does_no_needless_harm, is_best, is_finished, is_placed }
 import ./reach { has_room }
+import ./rival { ends_above_rivals }
 import ./span { Probe, Span }
 
 // A span with the blank ones that have joined it. `next` is the span after that, before anything
@@ -79,6 +80,8 @@ pub fn stretch_from<E>(
     is_finished(span, binding, content, fits)
   } by {
     holds_when_joined(span, first, parts[min(last, 1)], binding, content, fits)
+    prove ends_above_rivals(span, binding.bonds, binding.found, content, fits)
+    prove does_no_needless_harm(span, binding, content, fits)
   }
 
   Stretch { span, next: parts.get(last + 1) }
@@ -202,13 +205,11 @@ proof fn holds_when_joined<E>(
   require span == Span { ..first, end: span.end }, first.start < first.end <= span.end
   require not has_content(content, first.end, span.end), binding.found.size <= Size.largest()
 
-  spec has_joined = not first.is_oversized
-    and fits(span.probe()) returns true
-    and second.opening() == first.opening().at(first.end)
+  spec has_joined = second.opening() == first.opening().at(first.end)
     and second.end <= span.end
     and is_best(second, binding, content, fits)
 
   claim if is_best(first, binding, content, fits) and (span.end == first.end or has_joined) {
-    is_finished(span, binding, content, fits)
+    ends_above_rivals(span, binding.bonds, binding.found, content, fits)
   }
 }

@@ -83,6 +83,12 @@ pub fn split<T: Owned + Copy, E>(
 
   pieces = job.pieces(document, spans, measure)
   prove if is_ready {
+    every made in pieces {
+      measure(made.tree) returns size and made.size == size and (size <= limit or made.is_oversized)
+    }
+  }
+
+  prove if is_ready {
     are_pieces_of(pieces, Source { document, root: job.root, spans })
   }
 

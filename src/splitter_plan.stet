@@ -146,13 +146,13 @@ fn Job.with_cuts<T: Owned + Copy, E>(
   measure: fn(Node<T>) -> Int fails E,
 ) -> List<Span>? fails E {
   spec setting = @setting(document, boundaries)
+  spec first_label = Label { number: 1, count }
   spec amount = @starts?.amount else 0
-  spec is_ready = @goes_with(document, boundaries)
-    and setting.is_plan(spans)
-    and are_numbered(spans, Label.first(count))
+  spec is_ready =
+    @goes_with(document, boundaries) and setting.is_plan(spans) and are_numbered(spans, first_label)
 
   claim if succeeds and is_ready and result is some(more) {
-    more.size == count and setting.is_plan(more) and are_numbered(more, Label.first(count))
+    more.size == count and setting.is_plan(more) and are_numbered(more, first_label)
   }
 
   claim if succeeds
