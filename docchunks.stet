@@ -60,6 +60,7 @@ pub fn split<T: Owned + Copy, E>(
   }
 
   // These rules are about the spans of the document's positions that the pieces were made from.
+  // `are_pieces` says that each piece is its span with its context and any label, and nothing else.
   spec outline = Outline.new(document, rule_for)
   spec setting = Setting.new(document, outline, limit, label)
 
@@ -77,7 +78,8 @@ pub fn split<T: Owned + Copy, E>(
   claim if succeeds { setting.labels_each_piece(result) }
 
   // The next three rules give way only to the cuts that are added to make labels' count true.
-  spec may_add_cuts = splitter.skips_a_count(document, outline, limit, overlap, label, measure)
+  spec may_add_cuts =
+    splitter.may_need_added_cuts(document, outline, limit, overlap, label, measure)
 
   // A heading is never stranded from what follows when both would fit.
   claim if succeeds {

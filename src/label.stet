@@ -9,6 +9,9 @@ pub data Label { number: Size, count: Size }
 
 // Returns the label of the first of `count` pieces. A single piece has none.
 pub fn Label.first(count: Size) -> Label? {
+  claim (result is none) == (count <= 1)
+  claim if result is some(first) { first.number == 1 and first.count == count }
+
   if count > 1 { Label { number: 1, count } } else { none }
 }
 

@@ -164,6 +164,7 @@ fn spans_in_turn<E>(
   planned
 }
 
+// Chooses where a piece ends, before anything joins it.
 pub fn best_span<E>(
   opening: Opening,
   edit boundaries: Boundaries,
@@ -202,6 +203,7 @@ pub fn best_span<E>(
   }
 }
 
+// Chooses among the boundaries that binding has left.
 fn span_as_bound<E>(
   opening: Opening,
   boundaries: Boundaries,

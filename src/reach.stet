@@ -8,6 +8,7 @@ import ./boundary { Boundaries, Boundary, is_one_node, is_preferred, is_step, ne
 import ./label { Label }
 import ./span { Opening, Probe, Span }
 
+// Returns the span up to the best boundary that fits, or else an oversized one.
 pub fn next_span<E>(
   boundaries: Boundaries,
   opening: Opening,

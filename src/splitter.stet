@@ -58,14 +58,14 @@ pub fn split<T: Owned + Copy, E>(
   claim if succeeds and is_ready { identical(piece.rejoin(result), document) }
   claim if succeeds and is_ready { setting.labels_each_piece(result) }
 
-  spec may_add_cuts = skips_a_count(document, old outline, limit, amount, make_label, measure)
+  spec may_add_cuts = may_need_added_cuts(document, old outline, limit, amount, make_label, measure)
 
   claim if succeeds and is_ready {
     any spans: List<Span> {
       setting.are_pieces(result, spans)
         and setting.flags_only_unbreakable(spans, measure)
         and setting.copies_only_ends(spans, amount, measure)
-        and (may_add_cuts or setting.cuts_best(spans, measure))
+        and (may_add_cuts or setting.obeys_rules_on_cuts(spans, measure))
     }
   }
 
@@ -79,7 +79,7 @@ pub fn split<T: Owned + Copy, E>(
   prove if is_ready { setting.is_plan(spans) and setting.has_true_labels(spans) }
   prove if is_ready { setting.flags_only_unbreakable(spans, measure) }
   prove if is_ready { setting.copies_only_ends(spans, amount, measure) }
-  prove if is_ready { setting.cuts_best(spans, measure) or may_add_cuts }
+  prove if is_ready { setting.obeys_rules_on_cuts(spans, measure) or may_add_cuts }
 
   pieces = job.pieces(document, spans, measure)
   prove if is_ready {

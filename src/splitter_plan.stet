@@ -23,7 +23,7 @@ fn Job.plan<T: Owned + Copy, E>(
   }
 
   claim if succeeds and is_ready {
-    setting.cuts_best(result, measure)
+    setting.obeys_rules_on_cuts(result, measure)
       or (@make_label is not none and @skips_a_count(document, old boundaries, measure))
   }
 
@@ -61,7 +61,7 @@ fn Job.labeled_spans<T: Owned + Copy, E>(
   }
 
   claim if succeeds and is_ready {
-    @setting(document, boundaries).cuts_best(result, measure)
+    @setting(document, boundaries).obeys_rules_on_cuts(result, measure)
       or @skips_a_count(document, boundaries, measure)
   }
 
@@ -116,7 +116,7 @@ fn Job.spans<T: Owned + Copy, E>(
     setting.copies_only_ends(result, @starts?.amount else 0, measure)
   }
 
-  claim if succeeds and is_ready { setting.cuts_best(result, measure) }
+  claim if succeeds and is_ready { setting.obeys_rules_on_cuts(result, measure) }
 
   spans = plan.spans(
     boundaries,
@@ -129,8 +129,8 @@ fn Job.spans<T: Owned + Copy, E>(
 
   // The closure has to be the same as the one that the spans were chosen with. Stet only sees that
   // if it reads no field itself.
-  prove if is_ready { setting.cuts_best(spans, measure) } by {
-    cuts_best_by_the_measure(setting, spans, probe => @fits(document, probe, measure), measure)
+  prove if is_ready { setting.obeys_rules_on_cuts(spans, measure) } by {
+    hold_by_the_measure(setting, spans, probe => @fits(document, probe, measure), measure)
   }
 
   spans

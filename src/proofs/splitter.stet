@@ -28,7 +28,7 @@ proof fn only_flags_differ_with_label<T: Owned>(
 }
 
 // What holds of the test that spans were chosen with holds of the measure, if that's as strict.
-proof fn cuts_best_by_the_measure<T: Owned + Copy, E>(
+proof fn hold_by_the_measure<T: Owned + Copy, E>(
   setting: Setting<T>,
   spans: [Span],
   fits: fn(Probe) -> Bool fails E,
@@ -48,7 +48,7 @@ proof fn cuts_best_by_the_measure<T: Owned + Copy, E>(
     }
   }
 
-  claim setting.cuts_best(spans, measure)
+  claim setting.obeys_rules_on_cuts(spans, measure)
 
   hold_with_less_room(
     spans,
