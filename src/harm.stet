@@ -55,7 +55,7 @@ pub fn Cut.beats(self, rival: Cut?) -> Bool {
 pub data Places {
   strands: List<Bool>,
   // It would leave a blank piece if the better cuts near it were made too. Of those between the
-  // same two bits of content, that's all but the best.
+  // same two bits of content, that's all but the last of the highest.
   is_spare: List<Bool>,
 }
 
@@ -64,14 +64,13 @@ pub fn Places.new(spans: [Span], boundaries: Boundaries, content: [Bool], bonds:
   for bond in bonds { strands[bond.start + 1..bond.follower + 1].fill(true) }
   for span in spans {
     first_content = find_content(content, span.start, span.end) else continue
-    var best: Cut? = none
+    var best: (Size, Boundary)? = none
     for at in first_content + 1..span.end {
       if not strands[at] and boundaries[at] is some(boundary) {
-        cut = Cut.new(at, boundary, strands: false, leaves_blank: false)
-        if cut.beats(best) { best = cut }
+        if best?.1.is_above(boundary) != true { best = (at, boundary) }
       }
 
-      if content[at] and best.take() is some(cut) { is_spare[cut.at] = false }
+      if content[at] and best.take() is some((chosen, _)) { is_spare[chosen] = false }
     }
   }
 
