@@ -31,13 +31,14 @@ fn Draft.choose_cuts<E>(self, wanted: Size, fits: fn(Probe) -> Bool fails E) -> 
 
 // Returns the `wanted` best cuts before `end`, whether or not they serve, with the best first.
 fn Draft.ideal_cuts(self, end: Size, wanted: Size) -> List<Cut> {
+  // It goes backward, so a cut loses any tie with one that's listed already.
   var best = Heap<Cut>()
   for span in reverse @spans {
     for at in reverse span.start + 1..min(span.end, end) {
       cut = @cut_among_others(at) else continue
       if best.size < wanted {
         best.push(cut, is_worse)
-      } else if best.peek() is some(worst) and cut.beats(worst) {
+      } else if best.peek() is some(worst) and cut.outranks(worst) {
         _ = best.replace_first(cut, is_worse)
       }
     }
@@ -97,8 +98,7 @@ fn Draft.cut_to_make_room<E>(
   hunt: Hunt,
   fits: fn(Probe) -> Bool fails E,
 ) -> Cut? fails E {
-  // With more cuts to come, it's likely to need one whatever is cut after it. So its own wins a
-  // tie.
+  // If more cuts are to come, it's likely to need one of them anyway. So its own wins a tie.
   if hunt.left > 1
       and @best_cut_in(part, hunt, none, fits) is some(own)
       and hunt.best?.outranks(own) != true {
