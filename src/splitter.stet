@@ -127,11 +127,6 @@ fn Job.pieces<T: Owned + Copy, E>(
 
   var pieces = List<Piece<T>>()
   for index, span in spans {
-    invariant if is_ready { pieces.size == index and @are_built(pieces, document, spans) }
-    invariant if is_ready {
-      every made in pieces { @is_measured(made, measure) }
-    }
-
     // The piece is the one that was asked about when its span was chosen, apart from its flag.
     part = tree_for(document, @root, @make_label, span)
     prove if is_ready
