@@ -42,15 +42,17 @@ fn main() {
 
   for piece in docchunks.split(document, 40, tree => render(tree).size, rule_for) {
     if piece.is_oversized { Log.line("piece {piece.number} is over the limit") }
-    Console.print(render(piece.tree))
+    Console.print("--- {piece.number} of {piece.count}")
+    Console.print(render(piece.tree).trim())
   }
 }
 ```
 ```text
+--- 1 of 2
 # Tea
 1. Boil the water
 2. Warm the pot
-
+--- 2 of 2
 # Tea (cont.)
 3. Add the leaves
 ```
